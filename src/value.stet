@@ -1,0 +1,87 @@
+// The values in a record's fields, and how much can be known about how a service compares them.
+import json
+import text_search
+import time
+
+// A `code` is compared exactly, byte by byte. A `text` is compared by the service's own collation,
+// which may ignore case, accents and punctuation, and may put words in any order.
+pub table Type | expected: Str                | has_known_order: Bool {
+  number       | "a number"                   | true
+  time         | "a date or an ISO 8601 time" | true
+  boolean      | "true or false"              | true
+  code         | "a string or a number"       | true
+  text         | "a string or a number"       | false
+}
+
+// `written` is the service's own spelling, which is what's sent back to it in a filter.
+pub type Value { pub readonly written: Text, meaning: Meaning }
+
+type Meaning =
+  | number(json.Number)
+  | time(seconds: Int, nanoseconds: Int)
+  | bytes
+  | text(folded: Text)
+
+pub type Comparison = less | equal | greater
+
+// Returns none if `written` isn't a value of that type.
+pub fn Value.parse(kind: Type, written: Str) -> Value? {
+  meaning: Meaning = match kind {
+    :number => :number(try json.Number.of(written))
+    :time => try parse_time(written)
+    :boolean => if written is "true" | "false" { :bytes } else { return none }
+    :code => :bytes
+    :text => :text(fold(written))
+  }
+
+  Value { written, meaning }
+}
+
+// A date stands for its first moment, and a time with no offset is in UTC.
+fn parse_time(written: Str) -> Meaning? {
+  for ending in ["", "Z", "T00:00:00Z"] {
+    timestamp = time.Timestamp.parse("{written}{ending}") catch _ { continue }
+    (seconds, nanoseconds) = timestamp.to_parts()
+    return :time(seconds, nanoseconds)
+  }
+
+  none
+}
+
+// Removes what a database's collation may ignore: case, accents, spaces and punctuation.
+pub fn fold(text: Str) -> Text {
+  var folded = ""
+  for char in text_search.fold(text).chars {
+    if Int(char) > 127 or char is 'a'..='z' | '0'..='9' { folded.push_char(char) }
+  }
+
+  folded
+}
+
+// Returns none if only the service knows the answer.
+pub fn Value.compare(self, other: Value) -> Comparison? {
+  if @written == other.written { return :equal }
+
+  match (@meaning, other.meaning) {
+    (:number(a), :number(b)) => compare(try a.compare(b), 0)
+    (:time(a, a_nanos), :time(b, b_nanos)) => compare((a, a_nanos), (b, b_nanos))
+    (:bytes, :bytes) => compare(@written, other.written)
+    else => none
+  }
+}
+
+fn compare<T: Ordered>(a: T, b: T) -> Comparison {
+  if a < b { :less } else if b < a { :greater } else { :equal }
+}
+
+// Whether a correct service could take the two for the same value.
+pub fn Value.may_equal(self, other: Value) -> Bool {
+  if @meaning is :text(a) and other.meaning is :text(b) { return a == b }
+  @compare(other) is none | some(:equal)
+}
+
+pub Value is Shown {
+  fn text(self) -> Text {
+    if @meaning is :text(_) { json.quote(@written) } else { @written }
+  }
+}

@@ -1,0 +1,39 @@
+fn value(kind: Type, written: Str) -> Value {
+  Value.parse(kind, written) else panic("the test's value doesn't fit its type")
+}
+
+fn order(kind: Type, a: Str, b: Str) -> Comparison? { value(kind, a).compare(value(kind, b)) }
+
+test order {
+  :number, "9", "10"                                    => :less
+  :number, "1.50", "15e-1"                              => :equal
+  :number, "-0", "0"                                    => :equal
+  :number, "9007199254740993", "9007199254740992"       => :greater
+  :time, "2026-03-01T10:00:00+02:00", "2026-03-01T09:00:00Z" => :less
+  :time, "2026-03-01", "2026-03-01 00:00:00"            => :equal
+  :time, "2026-03-01T00:00:00.000000001Z", "2026-03-01" => :greater
+  :time, "9999-12-31", "1969-01-01"                     => :greater
+  :boolean, "false", "true"                             => :less
+  :code, "Z", "a"                                       => :less
+  :text, "apple", "apple"                               => :equal
+  :text, "apple", "pear"                                => none
+}
+
+fn texts_may_equal(a: Str, b: Str) -> Bool { value(:text, a).may_equal(value(:text, b)) }
+
+test texts_may_equal {
+  "Café", "cafe "     => true
+  "O'Neil", "oneil"   => true
+  "Straße", "STRASSE" => true
+  "apple", "apples"   => false
+  "東京", "京都"      => false
+}
+
+expect Value.parse(:number, "12 kg") is none
+expect Value.parse(:time, "2026-02-30") is none
+expect Value.parse(:boolean, "yes") is none
+
+test "numbers compare by value" (a: Int, b: Int) {
+  expect (order(:number, "{a}", "{b}.0") == :less) == (a < b)
+  expect value(:number, "{a}").may_equal(value(:number, "{b}.0")) == (a == b)
+}
