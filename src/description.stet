@@ -1,0 +1,110 @@
+// What the user says about a service: its fields, the searches that it supports, and where its
+// answers keep things. README.md describes the file.
+import json { Json }
+import ./value
+
+// A path such as "meta.total" names a member of a JSON object, and "" the whole of it.
+pub data Description {
+  records: Text = "",
+  id: Name = "id",
+  total: Place?,
+  paging: Paging?,
+  fields: Map<Text, Field>,  // by their paths in a record
+  ties: Ties = :any,
+}
+
+pub Description is Json
+
+pub type Name = Text where not it.is_empty(), "can't be empty"
+pub type Place = body(Name) | header(Name)
+pub type PageSize = Int where 1 <= it <= 0x7fff_ffff
+
+pub data Paging { size: Name, max_size: PageSize, by: Style }
+pub type Style = offset(Offsets) | page(PageNumbers) | cursor(Cursors)
+pub Style is Json { tag = :member("style") }
+
+pub data Offsets { param: Name }
+pub data PageNumbers { param: Name, first: FirstPage = 1 }
+pub type FirstPage = Int where 0 <= it <= 1
+
+// Without `next`, a page's cursor is the id of its last record.
+pub data Cursors { param: Name, next: Place? }
+
+pub data Field {
+  kind: value.Type,
+  filters: Map<Text, Operator> = Map(),  // by their query parameters
+  ascending: Name?,                      // a piece of a query, such as "sort=price&order=asc"
+  descending: Name?,
+}
+
+pub Field is Json { kind as "type" }
+
+// `search` is a full-text search, which is given a word of the field and may match as it likes.
+pub type Operator = equals | not_equals | below | at_most | at_least | above | contains | search
+
+// What the service promises about records that its sort doesn't tell apart.
+pub type Ties = any | stable | ascending(Tiebreak) | descending(Tiebreak) | with_sort(Tiebreak)
+pub Ties is Json { tag = :member("order") }
+
+pub data Tiebreak { by: Name }
+
+pub data Invalid { reason: Text }
+
+pub fn parse(source: [u8]) -> Description {
+  description = json.decode_strict<Description>(source) catch e { fail Invalid { reason: "{e}" } }
+  description.check_params()
+  description.check_operators()
+  description.check_tiebreak()
+  description
+}
+
+pub fn Style.param(self) -> Str {
+  match self {
+    :offset(style) => style.param
+    :page(style) => style.param
+    :cursor(style) => style.param
+  }
+}
+
+// A service without paging is never sent a size, so any will do for it.
+pub fn Description.max_page_size(self) -> PageSize { @paging?.max_size else 1 }
+
+// If a query had a parameter twice, a correct service could ignore either.
+fn Description.check_params(self) {
+  var params = List<Text>()
+  if @paging is some(paging) { params.append([paging.size, paging.by.param()]) }
+  for _, field in @fields { params.append(field.filters.keys()) }
+
+  for index, param in params {
+    if param.is_empty() {
+      fail Invalid { reason: "a filter's parameter can't be empty" }
+    }
+
+    if params[..index].has(param) {
+      fail Invalid { reason: "the parameter {param} has two uses" }
+    }
+  }
+}
+
+fn Description.check_operators(self) {
+  for name, field in @fields {
+    for param, operator in field.filters {
+      if operator is :contains | :search and field.kind is not :text {
+        fail Invalid { reason: "{param} looks for words, so {name} needs the type text" }
+      }
+    }
+  }
+}
+
+fn Description.check_tiebreak(self) {
+  match @ties {
+    :any | :stable => {}
+    :ascending(tiebreak) | :descending(tiebreak) | :with_sort(tiebreak) => {
+      field = @fields.get(tiebreak.by)
+        else fail Invalid { reason: "ties go by {tiebreak.by}, which isn't among the fields" }
+      if not field.kind.has_known_order {
+        fail Invalid { reason: "ties can't go by a text, so give {tiebreak.by} the type code" }
+      }
+    }
+  }
+}

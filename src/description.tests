@@ -1,0 +1,32 @@
+const demo: [u8] = embed "../demo/shop.json"
+
+test "the demo's description is read" {
+  description = parse(demo)
+  expect description.total == :body("meta.total")
+  expect description.max_page_size() == 25
+  expect description.fields["price"].filters["min_price"] == :at_least
+  expect description.ties == :any
+}
+
+fn refusal(source: Str) -> Text {
+  _ = parse(source) catch e { return e.reason }
+  "accepted"
+}
+
+test "a description that can't be right is refused" {
+  expect refusal(`{"fields": {}}`) == "accepted"
+  expect refusal(`{"fields": {}, "pageing": {}}`).contains("pageing")
+  expect refusal(`{"fields": {"a": {"type": "number", "filters": {"q": "contains"}}}}`)
+    == "q looks for words, so a needs the type text"
+  expect refusal(`{"fields": {}, "ties": {"order": "ascending", "by": "id"}}`)
+    == "ties go by id, which isn't among the fields"
+  expect refusal(`{"fields": {"a": {"type": "text"}}, "ties": {"order": "with_sort", "by": "a"}}`)
+    == "ties can't go by a text, so give a the type code"
+}
+
+test "paging needs a size, and parameters of its own" {
+  start = `{"fields": {}, "paging": {"by": {"style": "page", "param": "p"}, `
+  expect refusal(start + `"size": "n", "max_size": 1}}`) == "accepted"
+  expect refusal(start + `"size": "n", "max_size": 0}}`).contains("max_size")
+  expect refusal(start + `"size": "p", "max_size": 9}}`) == "the parameter p has two uses"
+}
