@@ -1,0 +1,28 @@
+// Short ways for tests to write records and searches.
+import ./description { Operator }
+import ./search { Filter, Record, Sort }
+import ./value { Value }
+
+pub fn number(n: Int) -> Value { Value.parse(:number, "{n}") else panic("an Int is a number") }
+pub fn text(s: Str) -> Value { Value.parse(:text, s) else panic("any string is a text") }
+
+pub fn priced(id: Int, price: Int) -> Record {
+  Record { id: "{id}", values: Map.of_pairs([("id", number(id)), ("price", number(price))]) }
+}
+
+pub fn named(id: Int, name: Str) -> Record {
+  Record { id: "{id}", values: Map.of_pairs([("id", number(id)), ("name", text(name))]) }
+}
+
+pub fn blank(id: Int) -> Record { Record { id: "{id}" } }
+
+pub fn price(operator: Operator, bound: Int) -> Filter {
+  Filter { param: "price_{operator.name}", field: "price", operator, value: number(bound) }
+}
+
+pub fn name(operator: Operator, wanted: Str) -> Filter {
+  Filter { param: "name_{operator.name}", field: "name", operator, value: text(wanted) }
+}
+
+pub fn up(field: Str) -> Sort { Sort { field, is_descending: false, query: "sort={field}" } }
+pub fn down(field: Str) -> Sort { Sort { field, is_descending: true, query: "sort=-{field}" } }

@@ -1,0 +1,78 @@
+// A search, its query, and which records it should find.
+import url
+import ./description { Operator }
+import ./value { Comparison, Value }
+
+// `values` has the described fields in which this record has a value.
+pub data Record { id: Text, values: Map<Text, Value> = Map() }
+
+pub data Filter { param: Text, field: Text, operator: Operator, value: Value }
+pub data Sort { field: Text, is_descending: Bool, query: Text }
+pub data Search { filters: List<Filter> = [], sort: Sort? = none }
+
+// Where the verdict is `unsure`, a correct service may list the record or leave it out.
+pub type Verdict = matches | ruled_out | unsure
+
+// `comparison` is of the record's value with the filter's.
+table allows(operator: Operator, comparison: Comparison) -> Bool {
+  :below or :at_most or :not_equals  | :less    => true
+  :equals or :at_most or :at_least   | :equal   => true
+  :above or :at_least or :not_equals | :greater => true
+  _                                  | _        => false
+}
+
+pub fn Filter.verdict(self, record: Record) -> Verdict {
+  if @operator is :search { return :unsure }
+
+  // Services differ on whether a null is in a range, and on whether it differs from a value.
+  held = record.values.get(@field) else {
+    return if @operator is :equals | :contains { :ruled_out } else { :unsure }
+  }
+
+  if @operator is :contains { return contains_verdict(held.written, @value.written) }
+  if held.compare(@value) is some(comparison) {
+    return if allows(@operator, comparison) { :matches } else { :ruled_out }
+  }
+
+  match @operator {
+    :equals if not held.may_equal(@value) => :ruled_out
+    :not_equals if not held.may_equal(@value) => :matches
+    else => :unsure
+  }
+}
+
+fn contains_verdict(text: Str, word: Str) -> Verdict {
+  if text.contains(word) { return :matches }
+  if value.fold(text).contains(value.fold(word)) { :unsure } else { :ruled_out }
+}
+
+pub Filter is Shown {
+  fn text(self) -> Text { "{@param}={@value.written}" }
+}
+
+pub fn Search.rules_out(self, record: Record) -> Bool {
+  @filters.any(filter => filter.verdict(record) is :ruled_out)
+}
+
+pub fn Search.narrowed(self, filter: Filter) -> Search {
+  Search { ..self, filters: @filters + [filter] }
+}
+
+pub fn Search.query(self) -> Text {
+  var query = ""
+  for filter in @filters {
+    url.add_param(edit query, filter.param, filter.value.written)
+  }
+
+  if @sort is some(sort) {
+    for param in url.parse_query(sort.query) { url.add_param(edit query, param.name, param.value) }
+  }
+
+  query
+}
+
+// Names a record and its value in one field, as in `record 7 (price 12.5)`.
+pub fn Record.describe(self, field: Str) -> Text {
+  held = @values.get(field) else return "record {@id} (no {field})"
+  "record {@id} ({field} {held})"
+}

@@ -1,0 +1,44 @@
+import ./helpers { blank, down, name, named, price, priced }
+
+test "a number's verdict is that of plain arithmetic" {
+  held = each(-1, 0, 1)
+  operator = each(Operator.equals, :not_equals, :below, :at_most, :at_least, :above)
+  is_match = match operator {
+    :equals => held == 0
+    :not_equals => held != 0
+    :below => held < 0
+    :at_most => held <= 0
+    :at_least => held >= 0
+    else => held > 0
+  }
+
+  expect price(operator, 0).verdict(priced(1, held)) == if is_match { :matches } else { :ruled_out }
+}
+
+fn text_verdict(held: Str, operator: Operator, wanted: Str) -> Verdict {
+  name(operator, wanted).verdict(named(1, held))
+}
+
+test text_verdict {
+  "Lamp", :equals, "Lamp"       => :matches
+  "LAMP", :equals, "Lamp"       => :unsure
+  "Desk", :equals, "Lamp"       => :ruled_out
+  "LAMP", :not_equals, "Lamp"   => :unsure
+  "Desk", :not_equals, "Lamp"   => :matches
+  "Desk", :below, "Lamp"        => :unsure
+  "Lamp", :below, "Lamp"        => :ruled_out
+  "Red lamp", :contains, "lamp" => :matches
+  "Red LAMP", :contains, "lamp" => :unsure
+  "Red desk", :contains, "lamp" => :ruled_out
+  "Red desk", :search, "lamp"   => :unsure
+}
+
+test "a null equals nothing, and may or may not be in a range" {
+  expect price(:equals, 5).verdict(blank(1)) == :ruled_out
+  expect price(each(Operator.below, :at_least, :not_equals), 5).verdict(blank(1)) == :unsure
+}
+
+test "a value can't add to the query" {
+  search = Search { sort: down("price") }.narrowed(name(:equals, "R&D +1"))
+  expect search.query() == "name_equals=R%26D+%2B1&sort=-price"
+}
