@@ -1,0 +1,92 @@
+// Finds the records, the total and the next cursor in one of the service's answers.
+import json
+import url
+import web
+import ./description { Description, Place }
+import ./search { Record }
+import ./value { Value }
+
+pub data Page { query: Text, records: List<Record> = [], total: Int? = none, cursor: Text? = none }
+
+// The answer doesn't have the shape that the description gives.
+pub data Unreadable { reason: Text }
+
+pub fn parse(description: Description, query: Str, response: web.Response) -> Page {
+  document = json.parse(response.body) catch _ { fail Unreadable { reason: "it isn't JSON" } }
+  body = document.root()
+  records: List<Record> = match member(body, description.records).value() {
+    :list(items) => items.map(item => parse_record(description, item))
+    // Many servers write an empty list as null, or leave it out.
+    :null | :missing => []
+    else => fail Unreadable { reason: "it has no list at {json.quote(description.records)}" }
+  }
+
+  var page = Page { query, records }
+  if description.total is some(place) and find(place, body, response) is some(total) {
+    page.total = total.to_int() else fail Unreadable { reason: "its total is {json.quote(total)}" }
+  }
+
+  if description.paging?.by is some(:cursor(cursors)) {
+    page.cursor = match cursors.next {
+      some(place) => find(place, body, response).map(next => cursor_in(next, cursors.param))
+      none => page.records.last()?.id
+    }
+  }
+
+  page
+}
+
+fn parse_record(description: Description, item: json.Node) -> Record {
+  id = scalar(item, description.id)
+    else fail Unreadable { reason: "a record has no {description.id}" }
+
+  var record = Record { id }
+  for name, field in description.fields {
+    written = scalar(item, name) else continue
+    if Value.parse(field.kind, written) is some(held) {
+      record.values[name] = held
+    } else if not written.is_empty() {
+      fail Unreadable {
+        reason: "record {id}'s {name} is {json.quote(written)}, and not {field.kind.expected}",
+      }
+    }
+  }
+
+  record
+}
+
+// A name may have dots of its own, as "@odata.count" does, so the whole path is tried first.
+fn member(node: json.Node, path: Str) -> json.Node {
+  if path.is_empty() { return node }
+  if node.get(path) is some(whole) { return whole }
+
+  var found = node
+  for name in path.split('.') { found = found.at(name) }
+  found
+}
+
+// Returns none for a null or a missing member.
+fn scalar(node: json.Node, path: Str) -> Text? {
+  match member(node, path).value() {
+    :missing | :null => none
+    :bool(truth) => "{truth}"
+    :number(written) | :text(written) => written
+    :list(_) | :object(_) | :raw => fail Unreadable { reason: "{path} isn't a single value" }
+  }
+}
+
+fn find(place: Place, body: json.Node, response: web.Response) -> Text? {
+  found: Text = match place {
+    :body(path) => try scalar(body, path)
+    :header(name) => try response.header(name.lower_ascii())
+  }
+
+  if found.is_empty() { none } else { found }
+}
+
+// Some services give the next page's whole address. Only the cursor is taken from it, so that an
+// answer can never send this program somewhere else.
+fn cursor_in(next: Str, param: Str) -> Text {
+  (_, some(query)) = next.cut('?') else return next
+  url.find_param(query, param) else next
+}

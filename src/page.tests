@@ -1,0 +1,48 @@
+fn read_with(settings: Str, body: Str, headers: [(Str, Str)] = []) -> Page {
+  described = description.parse(`{"fields": {"cost.net": {"type": "number"}}` + settings + "\}")
+  response = web.Response { status: 200, headers: web.Headers.of(headers), body: copy body.bytes }
+  parse(described, "", response)
+}
+
+test "a number may be quoted, null, empty or missing" {
+  body = `[{"id": 1, "cost": {"net": 2.50}}, {"id": "b", "cost": {"net": "3"}},`
+    + `{"id": 3, "cost": null}, {"id": 4, "cost": {"net": ""}}]`
+  expect read_with("", body).records.map(record => record.describe("cost.net")) == [
+    "record 1 (cost.net 2.50)",
+    "record b (cost.net 3)",
+    "record 3 (no cost.net)",
+    "record 4 (no cost.net)",
+  ]
+}
+
+test "the total may be in the body or in a header" {
+  in_body = `, "records": "value", "total": {"body": "@odata.count"}`
+  expect read_with(in_body, `{"value": null, "@odata.count": 0}`) == Page { query: "", total: 0 }
+  expect read_with(`, "total": {"header": "X-Total"}`, "[]", [("x-total", "12")]).total == 12
+}
+
+fn cursor_of(next: Str, body: Str) -> Text? {
+  paging = `"paging": {"size": "n", "max_size": 5, "by": {"style": "cursor", "param": "after"`
+  read_with(`, "records": "data", ` + paging + next + `}}`, body).cursor
+}
+
+test "a cursor is a token, part of an address, or the last id" {
+  next = `, "next": {"body": "next"}`
+  expect cursor_of(next, `{"next": "abc="}`) == "abc="
+  expect cursor_of(next, `{"next": "https://other.example/?n=5&after=abc%3D"}`) == "abc="
+  expect cursor_of(next, each(`{"next": null}`, `{"next": ""}`, `{}`)) is none
+  expect cursor_of("", `{"data": [{"id": 4}, {"id": 9}]}`) == "9"
+}
+
+fn complaint(body: Str) -> Text {
+  _ = read_with("", body) catch Unreadable(e) { return e.reason }
+  "none"
+}
+
+test complaint {
+  "<html>"                               => "it isn't JSON"
+  `{"items": []}`                        => `it has no list at ""`
+  `[{"key": 1}]`                         => "a record has no id"
+  `[{"id": [1]}]`                        => "id isn't a single value"
+  `[{"id": 1, "cost": {"net": "free"}}]` => `record 1's cost.net is "free", and not a number`
+}
