@@ -1,0 +1,131 @@
+// Reads every page of a search.
+import url
+import ./description { Description, PageSize, Paging }
+import ./page { Page }
+import ./search { Record, Search }
+import ./service { Stopped }
+
+// A list is given up after this many pages in a row that have only records from earlier pages.
+const max_stale_pages = 3
+
+pub data Read { search: Search, page_size: PageSize }
+pub data Listing { search: Search, page_size: PageSize, pages: List<Page>, end: End = :complete }
+
+// Only a `complete` listing shows that a record isn't in the list.
+pub type End = complete | stuck | failed(query: Text, Failure)
+pub type Failure = status(u16) | unreadable(Text)
+
+pub Failure is Shown {
+  fn text(self) -> Text {
+    match self {
+      :status(status) => "answers with status {status}"
+      :unreadable(reason) => "has an answer that doesn't fit the description: {reason}"
+    }
+  }
+}
+
+// A record, and the index of the page that it's on.
+pub data Row { record: read Record, page: Size }
+
+// The id of every record in the order that they came, with any repeats.
+pub fn Listing.ids(self) -> List<Text> { @pages.flat_map(ids_on) }
+
+fn ids_on(listed: Page) -> List<Text> { listed.records.map(record => record.id) }
+
+// Each record where it first came.
+pub fn Listing.rows(self) -> List<Row> {
+  var rows = List<Row>(), seen = Set<Text>()
+  for index, listed in @pages {
+    for record in listed.records {
+      if seen.add(record.id) { rows.push(Row { record, page: index }) }
+    }
+  }
+
+  rows
+}
+
+pub fn Listing.total(self) -> Int? { try @pages.first()?.total }
+
+// `max_pages` stops a service that makes up new records or cursors forever.
+pub data Reader { description: Description, max_pages: Int }
+
+pub fn Reader.read(self, wanted: Read) -> Listing {
+  var listing = Listing { search: wanted.search, page_size: wanted.page_size, pages: [] }
+  var seen = Set<Text>(), stale_pages = 0
+  while listing.pages.size < @max_pages {
+    query = listing.next_query(@description.paging)
+    next = @read_page(query, is_first: listing.pages.is_empty()) catch Failure(failure) {
+      listing.end = :failed(query, failure)
+      return listing
+    }
+
+    seen_before = seen.size
+    seen.extend(ids_on(next))
+    is_stale = seen.size == seen_before and not next.records.is_empty()
+    stale_pages = if is_stale { stale_pages + 1 } else { 0 }
+    listing.pages.push(next)
+
+    paging = @description.paging else return listing
+    if listing.has_ended(paging, seen.size) { return listing }
+    if stale_pages == max_stale_pages {
+      listing.give_up(paging, seen.size)
+      return listing
+    }
+  }
+
+  fail Stopped { reason: "a list hasn't ended after {@max_pages} pages, which is --max-pages" }
+}
+
+fn Reader.read_page(self, query: Str, is_first: Bool) -> Page {
+  response = service.get(query)
+  is_numbered = @description.paging?.by is some(:offset(_) | :page(_))
+
+  // These are common ways to say that nothing matched, or that a page is past the end.
+  if response.status is 204 | 404 { return Page { query } }
+  if response.status is 400 | 416 | 422 and is_numbered and not is_first { return Page { query } }
+
+  if not response.ok() { fail Failure.status(response.status) }
+  page.parse(@description, query, response) catch e { fail Failure.unreadable(e.reason) }
+}
+
+fn Listing.next_query(self, paging: Paging?) -> Text {
+  var query = @search.query()
+  Paging { size, by, .. } = paging else return query
+  url.add_param(edit query, size, "{@page_size}")
+  position: Text? = match by {
+    :offset(_) => "{@pages.size * @page_size}"
+    :page(numbers) => "{numbers.first + @pages.size}"
+    :cursor(_) => @pages.last()?.cursor
+  }
+
+  if position is some(written) { url.add_param(edit query, by.param(), written) }
+  query
+}
+
+fn Listing.has_ended(self, paging: Paging, distinct_records: Int) -> Bool {
+  last = @pages.last() else return false
+  if paging.by is :cursor(_) {
+    // A feed may end with an empty page that gives the same cursor again, to poll with.
+    is_waiting = last.records.is_empty() and @pages.count(other => other.cursor == last.cursor) > 1
+    return last.cursor is none or is_waiting
+  }
+
+  // A short page needn't be the last, so it's only trusted if the total agrees.
+  last.records.is_empty() or (last.records.size < @page_size and @total() == distinct_records)
+}
+
+// Some services answer every page past the end with their last page, or their first. That's their
+// way to end a list, and not a repeat.
+fn Listing.give_up(edit self, paging: Paging, distinct_records: Int) {
+  first_stale = @pages.size - max_stale_pages
+  echo = ids_on(@pages[first_stale])
+  is_past_end = paging.by is not :cursor(_)
+    and @pages[first_stale..].all(stale => ids_on(stale) == echo)
+    and not (@total() is some(total) and total > distinct_records)
+  if is_past_end {
+    @pages.truncate(first_stale + 1)
+    @pages[first_stale].records.clear()
+  } else {
+    @end = :stuck
+  }
+}

@@ -1,0 +1,56 @@
+import web
+import ./service { Service }
+import ./shop { Habits, Shop, stock }
+
+type Few = Int where 0 <= it <= 12
+
+fn read_all(habits: Habits, page_size: PageSize) -> Listing {
+  habits.reader().read(Read { search: Search {}, page_size })
+}
+
+fn will_answer(status: u16, body: Str = "") {
+  Service.get.answer_next(:answered(web.Response { status, body: copy body.bytes }))
+}
+
+test "every style of paging gives each record once" (habits: Habits, count: Few, size: Few) {
+  with Service = Shop { products: stock(1, count), habits } {
+    listing = read_all(habits, size + 1)
+    expect listing.end == :complete
+    expect listing.ids() == List.filled_by(count, index => "{index + 1}")
+  }
+}
+
+test "a short page ends the list only if the total agrees" with Service = Shop {} {
+  expect read_all(Habits {}, 12).pages.map(listed => listed.query)
+    == ["limit=12&offset=0", "limit=12&offset=12", "limit=12&offset=24"]
+  expect read_all(Habits { has_total: false }, 12).pages.size == 4
+}
+
+test "paging that never moves on is given up" {
+  for _ in 0..4 {
+    will_answer(200, `{"items": [{"id": 1}], "total": 5, "next": "a"}`)
+  }
+
+  expect read_all(Habits { style: each(shop.Style.offset, :cursor) }, 1).end == :stuck
+}
+
+test "a cursor is followed past an empty page, until it stops changing" {
+  will_answer(200, `{"items": [], "next": "a"}`)
+  will_answer(200, `{"items": [{"id": 1}], "next": "b"}`)
+  will_answer(200, `{"items": [], "next": "b"}`)
+  listing = read_all(Habits { style: :cursor }, 1)
+  expect listing.ids() == ["1"] and listing.end == :complete
+}
+
+test "a list that goes on too long stops the run" with Service = Shop {} {
+  reader = Reader { ..Habits {}.reader(), max_pages: 5 }
+  expect reader.read(Read { search: Search {}, page_size: 1 }) fails Stopped { .. }
+}
+
+test "an error ends the listing, and an outage ends the run" {
+  will_answer(500)
+  expect read_all(Habits {}, 2).end == :failed("limit=2&offset=0", :status(500))
+
+  will_answer(each(u16(301), 401, 429, 503))
+  expect read_all(Habits {}, 2) fails Stopped { .. }
+}

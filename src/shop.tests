@@ -1,0 +1,153 @@
+// A fake shop for the tests to read. It's written as a server would be, and shares no logic with
+// the program.
+import json { Json }
+import random
+import url
+import web
+import ./description
+import ./listing { Reader }
+import ./service { Service }
+
+pub data Product is Json { id: Int, name: Text, status: Text, price: Int? }
+
+pub type Style = offset | page | cursor | unpaged
+pub type PastEnd = empty | not_found | bad_request | last_page
+
+// The ways in which correct services differ.
+pub data Habits {
+  style: Style = :offset,
+  past_end: PastEnd = :empty,
+  has_total: Bool = true,
+  ignores_case: Bool = false,
+  puts_nulls_last: Bool = false,
+}
+
+pub shared data Shop {
+  products: List<Product> = stock(1, 30),
+  habits: Habits = Habits {},
+  requests: Int = 0,
+}
+
+// There are few values, so that many records tie.
+pub fn stock(seed: Int, count: Size) -> List<Product> {
+  names = ["red lamp", "Red Lamp", "blue lamp", "Oak desk", "red chair", "Zinc & tin"]
+  statuses = ["new", "used", "sold"]
+  var rng = random.new(seed)
+  List.filled_by(count, index => Product {
+    id: index + 1,
+    name: names[rng.below(names.size)],
+    status: statuses[rng.below(statuses.size)],
+    price: if rng.below(8) == 0 { none } else { rng.below(6) * 5 },
+  })
+}
+
+pub fn Habits.description(self, ties: Str = `{"order": "any"}`) -> Text {
+  by = match @style {
+    :offset => `{"style": "offset", "param": "offset"}`
+    :page => `{"style": "page", "param": "page"}`
+    :cursor => `{"style": "cursor", "param": "after", "next": {"body": "next"}}`
+    :unpaged => ""
+  }
+
+  var text = `{"records": "items", "ties": ` + ties
+  if @has_total { text += `, "total": {"body": "total"}` }
+  if by != "" {
+    text += `, "paging": {"size": "limit", "max_size": 12, "by": ` + by + `}`
+  }
+
+  text
+    + `, "fields": {"id": {"type": "number"}, `
+    + `"status": {"type": "code", "filters": {"status": "equals", "not_status": "not_equals"}}, `
+    + `"name": {"type": "text", "ascending": "sort=name", "descending": "sort=-name", `
+    + `"filters": {"q": "contains", "name_from": "at_least", "name_below": "below"}}, `
+    + `"price": {"type": "number", "ascending": "sort=price", "descending": "sort=-price", `
+    + `"filters": {"min_price": "at_least", "max_price": "at_most"}}}}`
+}
+
+pub fn Habits.reader(self, ties: Str = `{"order": "any"}`) -> Reader {
+  Reader { description: description.parse(@description(ties)), max_pages: 1000 }
+}
+
+pub Shop is Service {
+  fn get(edit self, query: Str) -> Service.get {
+    (status, body) = @answer(Map.of(url.parse_query(query), param => (param.name, param.value)))
+    :answered(web.Response { status, body: body.into_bytes() })
+  }
+}
+
+pub fn Shop.answer(edit self, query: Map<Text, Text>) -> (u16, Text) {
+  @requests += 1
+  call = Call { query, habits: @habits }
+  call.respond(call.sorted(@products.filter(product => call.selects(product))))
+}
+
+data Call { query: Map<Text, Text>, habits: Habits }
+
+fn Call.number(self, param: Str) -> Int? { (try @query.get(param)).to_int() }
+
+fn Call.collated(self, text: Str) -> Text {
+  if @habits.ignores_case { text.lower_ascii() } else { text }
+}
+
+fn Call.selects(self, product: Product) -> Bool {
+  @query.all((param, wanted) => @passes(product, param, wanted))
+}
+
+fn Call.passes(self, product: Product, param: Str, wanted: Str) -> Bool {
+  name = @collated(product.name)
+  match param {
+    "status" => product.status == wanted
+    "not_status" => product.status != wanted
+    "q" => name.contains(@collated(wanted))
+    "name_from" => name >= @collated(wanted)
+    "name_below" => name < @collated(wanted)
+    "min_price" | "max_price" => {
+      price = product.price else return false
+      bound = wanted.to_int() else panic("a price that the shop never gave")
+      if param == "min_price" { price >= bound } else { price <= bound }
+    }
+    else => true
+  }
+}
+
+// Ties come in an order that depends on the search, and is the same for each of its pages.
+fn Call.sorted(self, take products: List<Product>) -> List<Product> {
+  sort = @query.get("sort") else return products
+  var rng = random.new(products.size * 10 + sort.size)
+  rng.shuffle(edit products)
+
+  if sort.ends_with("name") {
+    products.sort_by(product => @collated(product.name))
+  } else {
+    products.sort_by(product => product.price else -1)
+  }
+
+  if sort.starts_with("-") { products.reverse() }
+  if sort.ends_with("price") and @habits.puts_nulls_last {
+    products.sort_by(product => product.price is none)
+  }
+
+  products
+}
+
+fn Call.respond(self, found: [Product]) -> (u16, Text) {
+  limit = @number("limit") else found.size
+  var start = match @habits.style {
+    :page => ((@number("page") else 1) - 1) * limit
+    :cursor => @number("after") else 0
+    :offset | :unpaged => @number("offset") else 0
+  }
+
+  if start > 0 and start >= found.size {
+    match @habits.past_end {
+      :empty => {}
+      :not_found => return (404, "")
+      :bad_request => return (400, "")
+      :last_page => start = max(found.size - 1, 0) / limit * limit
+    }
+  }
+
+  items = copy found[min(start, found.size)..].first_items(limit)
+  next: Int? = if start + limit < found.size { start + limit } else { none }
+  (200, json.object().put("items", items).int("total", found.size).int("next", next).finish())
+}
