@@ -1,6 +1,9 @@
-// Short ways for tests to write records and searches.
-import ./description { Operator }
-import ./search { Filter, Record, Sort }
+// Short ways for tests to write records, searches and listings.
+import ./contradiction { Contradiction }
+import ./description { Operator, PageSize }
+import ./listing { Listing }
+import ./page { Page }
+import ./search { Filter, Record, Search, Sort }
 import ./value { Value }
 
 pub fn number(n: Int) -> Value { Value.parse(:number, "{n}") else panic("an Int is a number") }
@@ -26,3 +29,18 @@ pub fn name(operator: Operator, wanted: Str) -> Filter {
 
 pub fn up(field: Str) -> Sort { Sort { field, is_descending: false, query: "sort={field}" } }
 pub fn down(field: Str) -> Sort { Sort { field, is_descending: true, query: "sort=-{field}" } }
+
+// Its pages' queries are the search's own, and then #0, #1 and so on.
+pub fn listed(records: [Record], search: Search = Search {}, page_size: PageSize = 100) -> Listing {
+  pages = List.filled_by(max(records.size.ceil_div(page_size), 1), index => Page {
+    query: "{search.query()}#{index}",
+    records: copy records[index * page_size..].first_items(page_size),
+  })
+
+  Listing { search, page_size, pages }
+}
+
+pub fn told(found: Contradiction?) -> Text {
+  evidence = (found else return "agrees").evidence
+  evidence.map(exhibit => "{exhibit.queries.join(" ")} {exhibit.remark}").join("; ")
+}

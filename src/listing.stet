@@ -46,6 +46,38 @@ pub fn Listing.rows(self) -> List<Row> {
 
 pub fn Listing.total(self) -> Int? { try @pages.first()?.total }
 
+// The index of the page that has this position in `ids`.
+pub fn Listing.page_of(self, position: Int) -> Int {
+  var left = position
+  for index, listed in @pages {
+    if left < listed.records.size { return index }
+    left -= listed.records.size
+  }
+
+  panic("the position is past the listing's end")
+}
+
+// The rows of `other` that aren't in this list. A record that `other` was wrong to list is left
+// out, since its absence here is no fault.
+pub fn Listing.lacks_from(self, other: Listing) -> List<Row> {
+  if @end is not :complete { return [] }
+  var rows = other.rows()
+  remove_present(edit rows, @ids())
+  rows.retain(row => not other.search.rules_out(row.record))
+  rows
+}
+
+fn remove_present(edit rows: List<Row>, ids: [Text]) {
+  claim every row in rows { not ids.has(row.record.id) }
+  claim rows.is_empty() == (old rows).all(row => ids.has(row.record.id))
+
+  present = Set.of(ids)
+  rows.retain(row => not present.has(row.record.id))
+}
+
+// Whether the service's own total says that paging lost nothing.
+pub fn Listing.matches_total(self) -> Bool { @total() == @rows().size }
+
 // `max_pages` stops a service that makes up new records or cursors forever.
 pub data Reader { description: Description, max_pages: Int }
 
