@@ -22,7 +22,7 @@ pub fn sort_hides(listing: Listing, other: Listing) -> Contradiction? {
   }
 }
 
-fn compare(a: Record, b: Record, field: Str) -> Comparison? {
+pub fn compare(a: Record, b: Record, field: Str) -> Comparison? {
   (try a.values.get(field)).compare(try b.values.get(field))
 }
 
@@ -46,7 +46,7 @@ fn find_neighbors(rows: [Row], is_wrong: fn(Record, Record) -> Bool) -> (Row, Ro
   none
 }
 
-fn sequence(listing: Listing, first: Row, second: Row, field: Str) -> List<Exhibit> {
+pub fn sequence(listing: Listing, first: Row, second: Row, field: Str) -> List<Exhibit> {
   in_turn(
     listing,
     (first.page, first.record.describe(field)),
