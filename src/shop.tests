@@ -22,9 +22,29 @@ pub data Habits {
   puts_nulls_last: Bool = false,
 }
 
+pub type Bug =
+  | status_ignored
+  | min_price_exclusive
+  | name_below_inclusive
+  | name_from_matches_only_equals
+  | status_lost_beside_max_price
+  | filters_joined_by_or
+  | search_crashes_with_status
+  | prices_sorted_as_text
+  | name_never_descends
+  | price_sort_drops_nulls
+  | sort_lost_beside_filter
+  | ties_reshuffled
+  | pages_skip_one
+  | pages_overlap
+  | one_too_many
+  | total_ignores_filters
+  | total_counts_page
+
 pub shared data Shop {
   products: List<Product> = stock(1, 30),
   habits: Habits = Habits {},
+  bugs: List<Bug> = [],
   requests: Int = 0,
 }
 
@@ -77,11 +97,15 @@ pub Shop is Service {
 
 pub fn Shop.answer(edit self, query: Map<Text, Text>) -> (u16, Text) {
   @requests += 1
-  call = Call { query, habits: @habits }
-  call.respond(call.sorted(@products.filter(product => call.selects(product))))
+  call = Call { query, habits: @habits, bugs: @bugs }
+  if @bugs.has(:search_crashes_with_status) and query.has("q") and query.has("status") {
+    return (500, "")
+  }
+
+  call.respond(call.sorted(@products.filter(product => call.selects(product))), @products.size)
 }
 
-data Call { query: Map<Text, Text>, habits: Habits }
+data Call { query: Map<Text, Text>, habits: Habits, bugs: List<Bug> }
 
 fn Call.number(self, param: Str) -> Int? { (try @query.get(param)).to_int() }
 
@@ -89,13 +113,23 @@ fn Call.collated(self, text: Str) -> Text {
   if @habits.ignores_case { text.lower_ascii() } else { text }
 }
 
+fn Call.filters(self) -> List<Text> {
+  @query.keys().filter(param => param is not "sort" | "limit" | "offset" | "page" | "after")
+}
+
 fn Call.selects(self, product: Product) -> Bool {
-  @query.all((param, wanted) => @passes(product, param, wanted))
+  passed = @filters().map(param => @passes(product, param, @query[param]))
+  not passed.has(false) or (@bugs.has(:filters_joined_by_or) and passed.has(true))
 }
 
 fn Call.passes(self, product: Product, param: Str, wanted: Str) -> Bool {
   name = @collated(product.name)
   match param {
+    "status" if @bugs.has(:status_ignored) => true
+    "status" if @bugs.has(:status_lost_beside_max_price) and @query.has("max_price") => true
+    "name_below" if @bugs.has(:name_below_inclusive) => name <= @collated(wanted)
+    "name_from" if @bugs.has(:name_from_matches_only_equals) => name == @collated(wanted)
+    "min_price" if @bugs.has(:min_price_exclusive) and product.price == wanted.to_int() => false
     "status" => product.status == wanted
     "not_status" => product.status != wanted
     "q" => name.contains(@collated(wanted))
@@ -106,23 +140,33 @@ fn Call.passes(self, product: Product, param: Str, wanted: Str) -> Bool {
       bound = wanted.to_int() else panic("a price that the shop never gave")
       if param == "min_price" { price >= bound } else { price <= bound }
     }
-    else => true
+    else => panic("a parameter that the shop doesn't have")
   }
 }
 
 // Ties come in an order that depends on the search, and is the same for each of its pages.
 fn Call.sorted(self, take products: List<Product>) -> List<Product> {
   sort = @query.get("sort") else return products
+  if @bugs.has(:sort_lost_beside_filter) and not @filters().is_empty() { return products }
+
   var rng = random.new(products.size * 10 + sort.size)
+  if @bugs.has(:ties_reshuffled) { rng = random.new(@start() * 100 + @limit()) }
   rng.shuffle(edit products)
 
   if sort.ends_with("name") {
     products.sort_by(product => @collated(product.name))
+  } else if @bugs.has(:prices_sorted_as_text) {
+    products.sort_by(product => "{product.price else -1}")
   } else {
     products.sort_by(product => product.price else -1)
   }
 
+  if sort == "-name" and @bugs.has(:name_never_descends) { return products }
   if sort.starts_with("-") { products.reverse() }
+  if sort.ends_with("price") and @bugs.has(:price_sort_drops_nulls) {
+    products.retain(product => product.price is not none)
+  }
+
   if sort.ends_with("price") and @habits.puts_nulls_last {
     products.sort_by(product => product.price is none)
   }
@@ -130,14 +174,21 @@ fn Call.sorted(self, take products: List<Product>) -> List<Product> {
   products
 }
 
-fn Call.respond(self, found: [Product]) -> (u16, Text) {
-  limit = @number("limit") else found.size
-  var start = match @habits.style {
-    :page => ((@number("page") else 1) - 1) * limit
+fn Call.limit(self) -> Int { @number("limit") else 1000 }
+
+fn Call.start(self) -> Int {
+  match @habits.style {
+    :page => ((@number("page") else 1) - 1) * @limit()
     :cursor => @number("after") else 0
     :offset | :unpaged => @number("offset") else 0
   }
+}
 
+fn Call.respond(self, found: [Product], in_stock: Int) -> (u16, Text) {
+  limit = @limit()
+  var start = @start()
+  if start > 0 and @bugs.has(:pages_skip_one) { start += 1 }
+  if start > 0 and @bugs.has(:pages_overlap) { start -= 1 }
   if start > 0 and start >= found.size {
     match @habits.past_end {
       :empty => {}
@@ -147,7 +198,11 @@ fn Call.respond(self, found: [Product]) -> (u16, Text) {
     }
   }
 
-  items = copy found[min(start, found.size)..].first_items(limit)
+  count = if @bugs.has(:one_too_many) { limit + 1 } else { limit }
+  items = copy found[min(start, found.size)..].first_items(count)
+  var total = found.size
+  if @bugs.has(:total_ignores_filters) { total = in_stock }
+  if @bugs.has(:total_counts_page) { total = items.size }
   next: Int? = if start + limit < found.size { start + limit } else { none }
-  (200, json.object().put("items", items).int("total", found.size).int("next", next).finish())
+  (200, json.object().put("items", items).int("total", total).int("next", next).finish())
 }

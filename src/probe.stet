@@ -1,0 +1,96 @@
+// A probe is a few related reads, whose answers have to agree.
+import ./checks/agreement
+import ./checks/filters { Divide }
+import ./checks/order
+import ./checks/paging
+import ./contradiction { Contradiction }
+import ./description { Description, PageSize }
+import ./listing { Listing, Read, Reader }
+import ./search { Filter, Search, Sort }
+
+pub data Probe { search: Search, page_size: PageSize, relation: Relation }
+
+// What the probe's search is compared with.
+pub type Relation =
+  | alone
+  | resized(PageSize)
+  | resorted(Sort?)  // the opposite sort, or none
+  | narrowed(Filter)
+  | divided(Divide)
+
+pub fn Probe.reads(self) -> List<Read> {
+  first = Read { search: @search, page_size: @page_size }
+  match @relation {
+    :alone => [first]
+    :resized(page_size) => [first, Read { ..first, page_size }]
+    :resorted(sort) => [first, Read { ..first, search: Search { ..@search, sort } }]
+    :narrowed(filter) => [first, @narrowed_read(filter)]
+    :divided(divide) => [first, @narrowed_read(divide.low), @narrowed_read(divide.high)]
+  }
+}
+
+fn Probe.narrowed_read(self, filter: Filter) -> Read {
+  Read { search: @search.narrowed(filter), page_size: @page_size }
+}
+
+// Makes the reads afresh. The contradictions are in the order of their symptoms, which puts those
+// that may explain others first.
+pub fn Probe.run(self, reader: Reader) -> List<Contradiction> {
+  listings = @reads().map(wanted => reader.read(wanted))
+  results = listings.flat_map(listing => check_one(listing, reader.description))
+    + check_together(@relation, listings, reader.description)
+  results.filter_map(found => found).sorted_by(found => Int(found.symptom))
+}
+
+fn check_one(listing: Listing, description: Description) -> List<Contradiction?> {
+  var results: List<Contradiction?> = [
+    paging.request_fails(listing),
+    paging.repeated(listing),
+    paging.wrong_total(listing),
+    order.out_of_order(listing),
+    order.tiebreak_broken(listing, description.ties),
+  ]
+  if description.paging is not none { results.push(paging.overfull_page(listing)) }
+  for filter in listing.search.filters { results.push(filters.stray(listing, filter)) }
+  results
+}
+
+// `listings` has one for each of the relation's reads.
+fn check_together(
+  relation: Relation,
+  listings: [Listing],
+  description: Description,
+) -> List<Contradiction?> {
+  [first, second, ..] = listings else return []
+  var results: List<Contradiction?> = match relation {
+    :alone => []
+    :resized(_) => [paging.lost(first, second), paging.lost(second, first)]
+    :resorted(_) => [order.sort_hides(first, second), order.sort_hides(second, first)]
+    :narrowed(added) => check_narrowing(first, second, added)
+    :divided(divide) => check_divide(first, second, listings[2], divide)
+  }
+
+  // Other sorts are checked against their values, in each listing by itself.
+  if first.search.sort is some(sort) and not description.fields[sort.field].kind.has_known_order {
+    results.push(agreement.orders_differ(first, second))
+  }
+
+  if description.ties is :stable { results.push(agreement.ties_moved(first, second)) }
+  results
+}
+
+fn check_narrowing(wide: Listing, narrow: Listing, added: Filter) -> List<Contradiction?> {
+  [filters.widened(wide, narrow, added), filters.dropped(wide, narrow, added)]
+}
+
+fn check_divide(
+  whole: Listing,
+  low: Listing,
+  high: Listing,
+  divide: Divide,
+) -> List<Contradiction?> {
+  var results = check_narrowing(whole, low, divide.low) + check_narrowing(whole, high, divide.high)
+  results.push(filters.gap(whole, low, high, divide))
+  results.push(filters.overlap(low, high, divide))
+  results
+}

@@ -1,0 +1,33 @@
+import ./helpers { down, name, price, up }
+import ./service { Service }
+import ./shop { Bug, Habits, Shop }
+
+// Runs the probe on a correct shop, which has to agree, and then on one with the bug.
+fn symptoms(bug: Bug, sort: Sort?, relation: Relation) -> Text {
+  probe = Probe { search: Search { sort }, page_size: 12, relation }
+  with Service = Shop {} { expect probe.run(Habits {}.reader()).is_empty() }
+  with Service = Shop { bugs: [bug] } {
+    var names = probe.run(Habits {}.reader()).map(found => found.symptom.name)
+    names.dedup()
+    names.join(" ")
+  }
+}
+
+const from_10 = Filter { ..price(:at_least, 10), param: "min_price" }
+
+const at_oak = Divide {
+  low: name(:below, "Oak desk"),
+  high: Filter { ..name(:at_least, "Oak desk"), param: "name_from" },
+}
+
+test symptoms {
+  :prices_sorted_as_text, up("price"), :alone               => "out_of_order"
+  :ties_reshuffled, up("price"), :resized(2)                => "repeated lost"
+  :pages_skip_one, none, :resized(5)                        => "lost total_too_high"
+  :name_never_descends, up("name"), :resorted(down("name")) => "orders_differ"
+  :price_sort_drops_nulls, up("price"), :resorted(none)     => "sort_hides"
+  :min_price_exclusive, none, :narrowed(from_10)            => "dropped"
+  :sort_lost_beside_filter, up("name"), :narrowed(from_10)  => "orders_differ"
+  :name_below_inclusive, none, :divided(at_oak)             => "stray overlap"
+  :name_from_matches_only_equals, none, :divided(at_oak)    => "gap"
+}
