@@ -1,0 +1,110 @@
+// Chooses the values for filters, from the service's real records.
+import random { Rng }
+import unicode
+import ./description { Description, Operator }
+import ./search { Filter, Record, Search }
+import ./value { Value }
+
+const values_per_filter = 5
+const tries_per_combination = 12
+const records_to_score = 300
+
+// A filter that the service supports, and that has no value yet.
+pub data Offer { param: Text, field: Text, operator: Operator }
+
+pub fn offers(description: Description) -> List<Offer> {
+  var found = List<Offer>()
+  for field, described in description.fields {
+    for param, operator in described.filters { found.push(Offer { param, field, operator }) }
+  }
+
+  found
+}
+
+// The filter with this record's value, or with its longest word. Services often trim a parameter,
+// and ignore an empty one, so such values aren't used.
+pub fn Offer.filter_from(self, record: Record) -> Filter? {
+  held = try record.values.get(@field)
+  var chosen = held
+  if @operator is :contains | :search {
+    chosen = try Value.parse(:text, try words(held.written).max_by(word => word.size))
+  }
+
+  if chosen.written.is_empty() or unicode.trim(chosen.written) != chosen.written { return none }
+  Filter { param: @param, field: @field, operator: @operator, value: chosen }
+}
+
+// Punctuation is left out, since it often has a meaning of its own in a search.
+fn words(text: Str) -> List<Text> {
+  var spaced = ""
+  for char in text.chars {
+    spaced.push_char(if unicode.is_letter(char) or char.is_digit() { char } else { ' ' })
+  }
+
+  spaced.words().map(word => "{word}")
+}
+
+// The filter with its field's lowest value, its highest and a few others. Those that should find
+// the fewest records come first, as they make the shortest examples.
+pub fn Offer.spread(self, records: [Record], edit rng: Rng) -> List<Filter> {
+  all = records.filter_map(record => @filter_from(record))
+  var lowest = all.first() else return []
+  var highest = lowest
+  for filter in all {
+    if filter.value.compare(lowest.value) == :less { lowest = filter }
+    if filter.value.compare(highest.value) == :greater { highest = filter }
+  }
+
+  var chosen: List<Filter> = [lowest]
+  chosen.push_unique(highest)
+  distinct = Map.of(all, filter => (filter.value.written, filter)).values()
+  for filter in rng.sample(distinct, values_per_filter) { chosen.push_unique(filter) }
+  chosen.truncate(values_per_filter)
+  chosen.sorted_by(filter => expected_count(Search { filters: [filter] }, records))
+}
+
+pub fn expected_count(search: Search, records: [Record]) -> Int {
+  records.count(record => not search.rules_out(record))
+}
+
+// Gives each offer a value, so that if possible some record passes them all, and each makes a
+// difference. Otherwise a service could ignore one and still be right. Some record has to have a
+// value for each offer.
+pub fn combine(wanted: [Offer], records: [Record], edit rng: Rng) -> List<Filter> {
+  scored = rng.sample(records, records_to_score)
+  tries = List.filled_by(tries_per_combination, _ => around_anchor(wanted, records, edit rng))
+  tries.max_by(filters => score(filters, scored)) else panic("there's always a try")
+}
+
+// Keeping one record inside every range means that a range's ends are never the wrong way round,
+// which a correct service may refuse.
+fn around_anchor(wanted: [Offer], records: [Record], edit rng: Rng) -> List<Filter> {
+  start = rng.below(records.size)
+  wanted.map(offer => {
+    (anchor, own) = offer.next_filter(records, start)
+    (_, other) = offer.next_filter(records, rng.below(records.size))
+    if other.verdict(records[anchor]) is :matches { other } else { own }
+  })
+}
+
+// The first record from `start` on that has a value for this offer, and the filter with that value.
+fn Offer.next_filter(self, records: [Record], start: Int) -> (Int, Filter) {
+  for step in 0..records.size {
+    at = (start + step) % records.size
+    if @filter_from(records[at]) is some(filter) { return (at, filter) }
+  }
+
+  panic("no record has a value for the offer")
+}
+
+// Counts the kinds of record that there are: those that pass every filter, and for each filter,
+// those that fail it alone.
+fn score(filters: [Filter], records: [Record]) -> Int {
+  var kinds = Set<List<Bool>>()
+  for record in records {
+    failed = filters.map(filter => filter.verdict(record) is :ruled_out)
+    if failed.count(is_failed => is_failed) <= 1 { kinds.add(failed) }
+  }
+
+  kinds.size
+}

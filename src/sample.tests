@@ -1,0 +1,35 @@
+import ./helpers { blank, named, priced }
+
+const from = Offer { param: "from", field: "price", operator: :at_least }
+const to = Offer { param: "to", field: "price", operator: :at_most }
+
+fn prices() -> List<Record> {
+  List.filled_by(40, id => priced(id, id * 7 % 40)) + [blank(40)]
+}
+
+test "a spread has both ends, and begins with the narrowest" (seed: Int) {
+  var rng = random.new(seed)
+  bounds = from.spread(prices(), edit rng).map(filter => filter.value.written)
+  expect bounds.size == 5 and bounds[0] == "39" and bounds[4] == "0"
+  expect from.spread([blank(1)], edit rng).is_empty()
+}
+
+test "a range's ends are in order, and each leaves something out" (seed: Int) {
+  var rng = random.new(seed)
+  bounds =
+    combine([from, to], prices(), edit rng).filter_map(filter => filter.value.written.to_int())
+  expect 0 < bounds[0] <= bounds[1] < 39
+}
+
+fn sampled(operator: Operator, name: Str) -> Text? {
+  Offer { param: "q", field: "name", operator }.filter_from(named(1, name))
+    .map(filter => "{filter}")
+}
+
+test sampled {
+  :contains, "100% \"crème\"-pot" => "q=crème"
+  :contains, "--"                 => none
+  :equals, "Oak desk"             => "q=Oak desk"
+  :equals, "Oak "                 => none
+  :equals, ""                     => none
+}
