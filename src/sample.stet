@@ -34,6 +34,10 @@ pub fn Offer.filter_from(self, record: Record) -> Filter? {
   Filter { param: @param, field: @field, operator: @operator, value: chosen }
 }
 
+pub fn Offer.has_value_in(self, records: [Record]) -> Bool {
+  records.any(record => @filter_from(record) is not none)
+}
+
 // Punctuation is left out, since it often has a meaning of its own in a search.
 fn words(text: Str) -> List<Text> {
   var spaced = ""
@@ -71,6 +75,8 @@ pub fn expected_count(search: Search, records: [Record]) -> Int {
 // difference. Otherwise a service could ignore one and still be right. Some record has to have a
 // value for each offer.
 pub fn combine(wanted: [Offer], records: [Record], edit rng: Rng) -> List<Filter> {
+  if wanted.is_empty() { return [] }
+
   scored = rng.sample(records, records_to_score)
   tries = List.filled_by(tries_per_combination, _ => around_anchor(wanted, records, edit rng))
   tries.max_by(filters => score(filters, scored)) else panic("there's always a try")

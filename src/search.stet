@@ -1,6 +1,6 @@
 // A search, its query, and which records it should find.
 import url
-import ./description { Operator }
+import ./description { Description, Operator }
 import ./value { Comparison, Value }
 
 // `values` has the described fields in which this record has a value.
@@ -48,6 +48,21 @@ fn contains_verdict(text: Str, word: Str) -> Verdict {
 
 pub Filter is Shown {
   fn text(self) -> Text { "{@param}={@value.written}" }
+}
+
+pub fn sorts(description: Description) -> List<Sort> {
+  var found = List<Sort>()
+  for field, described in description.fields {
+    if described.ascending is some(query) {
+      found.push(Sort { field, is_descending: false, query })
+    }
+
+    if described.descending is some(query) {
+      found.push(Sort { field, is_descending: true, query })
+    }
+  }
+
+  found
 }
 
 pub fn Search.rules_out(self, record: Record) -> Bool {

@@ -1,0 +1,135 @@
+// Builds the probes for a service, from its description and its records.
+import random { Rng }
+import ./checks/filters { Divide }
+import ./description { Description, Operator, PageSize }
+import ./probe { Probe, Relation }
+import ./sample { Offer }
+import ./search { Filter, Record, Search, Sort }
+
+// `offers` has just the filters for which some record has a value.
+pub type Planner { records: [Record], offers: List<Offer>, sorts: List<Sort>, max_size: PageSize }
+
+pub fn Planner.new(description: Description, records: [Record]) -> Planner {
+  sorts = search.sorts(description)
+  offers = sample.offers(description).filter(offer => offer.has_value_in(records))
+  Planner { records, offers, sorts, max_size: description.max_page_size() }
+}
+
+// Simple probes come first, and paging before all, so that a fault is known by the time that it
+// spoils a more complicated one.
+pub fn Planner.probes(self, seed: Int, random_count: Size) -> List<Probe> {
+  var rng = random.new(seed)
+  spreads = @offers.map(offer => offer.spread(@records, edit rng))
+  var probes = @paging_probes(spreads)
+  for sort in @sorts { probes.append(@relate(Search { sort }, @resortings(sort))) }
+  for spread in spreads {
+    for filter in spread { probes.append(@relate(Search {}, @narrowings(filter))) }
+  }
+
+  probes.append(@pair_probes(edit rng))
+  probes.append(@sorted_filter_probes(spreads))
+  for _ in 0..random_count { probes.push(@random_probe(edit rng)) }
+  probes
+}
+
+// The page size that cuts the whole list finely, without making a long one take far more requests.
+pub fn Planner.fine_size(self) -> PageSize { page_size(@records.size, 25, @max_size / 4) }
+
+fn Planner.coarse_size(self, search: Search) -> PageSize {
+  page_size(sample.expected_count(search, @records), 3, @max_size - 1)
+}
+
+fn page_size(records: Int, pages: Int, at_most: Int) -> PageSize {
+  max(min(records.ceil_div(pages), at_most), 1)
+}
+
+fn Planner.resize(self, search: Search, page_size: PageSize) -> Probe {
+  relation: Relation = if page_size == @max_size { :alone } else { :resized(@max_size) }
+  Probe { search, page_size, relation }
+}
+
+fn Planner.relate(self, search: Search, relations: [Relation]) -> List<Probe> {
+  relations.map(relation => Probe { search, page_size: @max_size, relation })
+}
+
+fn Planner.paging_probes(self, spreads: [List<Filter>]) -> List<Probe> {
+  var probes = List<Probe>()
+  for search in [Search {}] + @sorts.map(sort => Search { sort }) {
+    probes.push_unique(@resize(search, @fine_size()))
+    probes.push_unique(@resize(search, @coarse_size(search)))
+  }
+
+  for spread in spreads {
+    widest = Search { filters: copy spread.last_items(1) }
+    probes.push(@resize(widest, @coarse_size(widest)))
+  }
+
+  probes
+}
+
+fn Planner.resortings(self, sort: Sort) -> List<Relation> {
+  opposites = @sorts.filter(other => other.field == sort.field and other.is_descending)
+  [Relation.resorted(none)]
+    + opposites.filter(other => other != sort).map(other => Relation.resorted(other))
+}
+
+table divides(low: Operator, high: Operator) -> Bool {
+  :below or :at_most | :at_least or :above => true
+  :equals            | :not_equals         => true
+  _                  | _                   => false
+}
+
+fn Planner.narrowings(self, filter: Filter) -> List<Relation> {
+  var relations: List<Relation> = [:narrowed(filter)]
+  for offer in @offers {
+    if offer.field == filter.field and divides(filter.operator, offer.operator) {
+      high = Filter { ..filter, param: offer.param, operator: offer.operator }
+      relations.push(:divided(Divide { low: filter, high }))
+    }
+  }
+
+  relations
+}
+
+// Every two filters, each added to the other.
+fn Planner.pair_probes(self, edit rng: Rng) -> List<Probe> {
+  var probes = List<Probe>()
+  for index, first in @offers {
+    for second in @offers[index + 1..] {
+      pair = sample.combine([first, second], @records, edit rng)
+      probes.append(@relate(Search { filters: [pair[0]] }, [:narrowed(pair[1])]))
+      probes.append(@relate(Search { filters: [pair[1]] }, [:narrowed(pair[0])]))
+    }
+  }
+
+  probes
+}
+
+// Every filter under every sort, with the value that comes nearest to keeping half of the list.
+fn Planner.sorted_filter_probes(self, spreads: [List<Filter>]) -> List<Probe> {
+  halvings = spreads.filter_map(spread => {
+    Relation.narrowed(try spread.min_by(filter => {
+      (2 * sample.expected_count(Search { filters: [filter] }, @records) - @records.size).abs()
+    }))
+  })
+
+  @sorts.flat_map(sort => @relate(Search { sort }, halvings))
+}
+
+// Mixes up to four filters with a sort, a page size and a relation.
+fn Planner.random_probe(self, edit rng: Rng) -> Probe {
+  count = rng.between(2, 4)
+  chosen = rng.sample(@offers, count)
+  var search = Search { filters: sample.combine(chosen, @records, edit rng) }
+  if rng.chance(0.6) { search.sort = rng.choice(@sorts) }
+
+  var choices: List<Probe> = [@resize(search, @coarse_size(search))]
+  if search.sort is some(sort) { choices.append(@relate(search, @resortings(sort))) }
+  if search.filters.pop() is some(last) {
+    // A divide adds filters on this field, which mustn't be in the query already.
+    search.filters.retain(filter => filter.field != last.field)
+    choices.append(@relate(search, @narrowings(last)))
+  }
+
+  choices[rng.below(choices.size)]
+}
