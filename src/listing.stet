@@ -86,7 +86,7 @@ pub fn Reader.read(self, wanted: Read) -> Listing {
   var seen = Set<Text>(), stale_pages = 0
   while listing.pages.size < @max_pages {
     query = listing.next_query(@description.paging)
-    next = @read_page(query, is_first: listing.pages.is_empty()) catch Failure(failure) {
+    next = @read_page(query, listing) catch Failure(failure) {
       listing.end = :failed(query, failure)
       return listing
     }
@@ -108,16 +108,20 @@ pub fn Reader.read(self, wanted: Read) -> Listing {
   fail Stopped { reason: "a list hasn't ended after {@max_pages} pages, which is --max-pages" }
 }
 
-fn Reader.read_page(self, query: Str, is_first: Bool) -> Page {
+fn Reader.read_page(self, query: Str, so_far: Listing) -> Page {
   response = service.get(query)
+  is_first = so_far.pages.is_empty()
+  needs_list = is_first and so_far.search.filters.is_empty()
   is_numbered = @description.paging?.by is some(:offset(_) | :page(_))
 
   // These are common ways to say that nothing matched, or that a page is past the end.
-  if response.status is 204 | 404 { return Page { query } }
+  if response.status is 204 | 404 and not needs_list { return Page { query } }
   if response.status is 400 | 416 | 422 and is_numbered and not is_first { return Page { query } }
 
   if not response.ok() { fail Failure.status(response.status) }
-  page.parse(@description, query, response) catch e { fail Failure.unreadable(e.reason) }
+  page.parse(@description, query, response, needs_list) catch e {
+    fail Failure.unreadable(e.reason)
+  }
 }
 
 fn Listing.next_query(self, paging: Paging?) -> Text {

@@ -11,13 +11,21 @@ pub data Page { query: Text, records: List<Record> = [], total: Int? = none, cur
 // The answer doesn't have the shape that the description gives.
 pub data Unreadable { reason: Text }
 
-pub fn parse(description: Description, query: Str, response: web.Response) -> Page {
+// `needs_list` is for an answer that has no reason to be empty, where a missing list means that the
+// description looks in the wrong place.
+pub fn parse(
+  description: Description,
+  query: Str,
+  response: web.Response,
+  needs_list: Bool,
+) -> Page {
   document = json.parse(response.body) catch _ { fail Unreadable { reason: "it isn't JSON" } }
   body = document.root()
   records: List<Record> = match member(body, description.records).value() {
     :list(items) => items.map(item => parse_record(description, item))
     // Many servers write an empty list as null, or leave it out.
-    :null | :missing => []
+    :null => []
+    :missing if not needs_list => []
     else => fail Unreadable { reason: "it has no list at {json.quote(description.records)}" }
   }
 

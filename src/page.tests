@@ -1,7 +1,7 @@
 fn read_with(settings: Str, body: Str, headers: [(Str, Str)] = []) -> Page {
   described = description.parse(`{"fields": {"cost.net": {"type": "number"}}` + settings + "\}")
   response = web.Response { status: 200, headers: web.Headers.of(headers), body: copy body.bytes }
-  parse(described, "", response)
+  parse(described, "", response, needs_list: false)
 }
 
 test "a number may be quoted, null, empty or missing" {

@@ -35,6 +35,7 @@ pub type Bug =
   | price_sort_drops_nulls
   | sort_lost_beside_filter
   | ties_reshuffled
+  | unsorted_reshuffled
   | pages_skip_one
   | pages_overlap
   | one_too_many
@@ -97,7 +98,7 @@ pub Shop is Service {
 
 pub fn Shop.answer(edit self, query: Map<Text, Text>) -> (u16, Text) {
   @requests += 1
-  call = Call { query, habits: @habits, bugs: @bugs }
+  call = Call { query, habits: @habits, bugs: @bugs, serial: @requests }
   if @bugs.has(:search_crashes_with_status) and query.has("q") and query.has("status") {
     return (500, "")
   }
@@ -105,7 +106,18 @@ pub fn Shop.answer(edit self, query: Map<Text, Text>) -> (u16, Text) {
   call.respond(call.sorted(@products.filter(product => call.selects(product))), @products.size)
 }
 
-data Call { query: Map<Text, Text>, habits: Habits, bugs: List<Bug> }
+pub type Change = reorder | reprice | add | remove
+
+pub fn Shop.change(edit self, change: Change) {
+  match change {
+    :reorder => @products.reverse()
+    :reprice => @products[@requests % @products.size].price = 100 + @requests
+    :add => @products.insert(0, Product { ..@products[0], id: 1000 + @requests })
+    :remove => _ = @products.pop()
+  }
+}
+
+data Call { query: Map<Text, Text>, habits: Habits, bugs: List<Bug>, serial: Int }
 
 fn Call.number(self, param: Str) -> Int? { (try @query.get(param)).to_int() }
 
@@ -146,11 +158,15 @@ fn Call.passes(self, product: Product, param: Str, wanted: Str) -> Bool {
 
 // Ties come in an order that depends on the search, and is the same for each of its pages.
 fn Call.sorted(self, take products: List<Product>) -> List<Product> {
-  sort = @query.get("sort") else return products
+  var rng = random.new(@serial)
+  sort = @query.get("sort") else {
+    if @bugs.has(:unsorted_reshuffled) { rng.shuffle(edit products) }
+    return products
+  }
+
   if @bugs.has(:sort_lost_beside_filter) and not @filters().is_empty() { return products }
 
-  var rng = random.new(products.size * 10 + sort.size)
-  if @bugs.has(:ties_reshuffled) { rng = random.new(@start() * 100 + @limit()) }
+  if not @bugs.has(:ties_reshuffled) { rng = random.new(products.size * 10 + sort.size) }
   rng.shuffle(edit products)
 
   if sort.ends_with("name") {
