@@ -60,8 +60,9 @@ fn is_steady(first: Listing, second: Listing) -> Bool {
     and snapshot(first) == snapshot(second)
 }
 
+// Repeats are kept, since a record that's added to a page that was already read shows only as one.
 fn snapshot(listing: Listing) -> Snapshot {
-  listing.rows().map(row => snapshot_line(row.record)).sorted()
+  listing.pages.flat_map(page => page.records.map(snapshot_line)).sorted()
 }
 
 fn snapshot_line(record: Record) -> Text {

@@ -47,6 +47,8 @@ pub shared data Shop {
   habits: Habits = Habits {},
   bugs: List<Bug> = [],
   requests: Int = 0,
+  changes: Map<Int, Change> = Map(),  // by the number of the request that each comes before
+  is_down: Bool = false,
 }
 
 // There are few values, so that many records tie.
@@ -98,6 +100,9 @@ pub Shop is Service {
 
 pub fn Shop.answer(edit self, query: Map<Text, Text>) -> (u16, Text) {
   @requests += 1
+  if @changes.get(@requests) is some(change) { @change(change) }
+  if @is_down { return (500, "") }
+
   call = Call { query, habits: @habits, bugs: @bugs, serial: @requests }
   if @bugs.has(:search_crashes_with_status) and query.has("q") and query.has("status") {
     return (500, "")
@@ -106,7 +111,12 @@ pub fn Shop.answer(edit self, query: Map<Text, Text>) -> (u16, Text) {
   call.respond(call.sorted(@products.filter(product => call.selects(product))), @products.size)
 }
 
-pub type Change = reorder | reprice | add | remove
+pub type Change = reorder | reprice | add | remove | mend | go_down
+
+// `at_request` is 1 for the next request.
+pub fn Shop.schedule(edit self, change: Change, at_request: Int) {
+  @changes[@requests + at_request] = change
+}
 
 pub fn Shop.change(edit self, change: Change) {
   match change {
@@ -114,6 +124,8 @@ pub fn Shop.change(edit self, change: Change) {
     :reprice => @products[@requests % @products.size].price = 100 + @requests
     :add => @products.insert(0, Product { ..@products[0], id: 1000 + @requests })
     :remove => _ = @products.pop()
+    :mend => @bugs.clear()
+    :go_down => @is_down = true
   }
 }
 

@@ -1,0 +1,48 @@
+// Decides whether a contradiction is a fault, or just data that changed between two reads.
+import ./baseline { Baseline }
+import ./contradiction { Contradiction }
+import ./listing { Reader }
+import ./probe { Probe }
+
+// Only `confirm` makes one.
+pub type Fault { pub readonly probe: Probe, pub readonly contradiction: Contradiction }
+
+pub type Outcome = confirmed(Fault) | vanished | baseline_moved
+
+// Runs the probe twice, with a read of the baseline before, between and after.
+pub fn confirm(reader: Reader, baseline: Baseline, probe: Probe, seen: Contradiction) -> Outcome {
+  // The contradiction came back in both runs of the fault's own probe.
+  claim if succeeds and result is :confirmed(fault) {
+    fault.contradiction.shows(seen)
+      and Probe.run.calls.size == 2
+      and every Probe.run(ran, _) returned found {
+        ran == fault.probe and found.any(again => again.shows(seen))
+      }
+  }
+
+  // The baseline was read on both sides of each run, and was always the same.
+  claim before Probe.run(_, _) { Baseline.reread.calls.size == Probe.run.calls.size + 1 }
+  claim if succeeds and result is :confirmed(_) {
+    Baseline.reread.calls.size == 3
+      and every Baseline.reread(_, _) returned one {
+        every Baseline.reread(_, _) returned another { one == another }
+      }
+  }
+
+  before = baseline.reread(reader)
+  first = recurrence(probe.run(reader), seen)
+  if baseline.reread(reader) != before { return :baseline_moved }
+  if first is none { return :vanished }
+
+  second = recurrence(probe.run(reader), seen)
+  if baseline.reread(reader) != before { return :baseline_moved }
+  contradiction = second else return :vanished
+  :confirmed(Fault { probe, contradiction })
+}
+
+pub fn recurrence(found: [Contradiction], seen: Contradiction) -> Contradiction? {
+  claim (result is not none) == found.any(again => again.shows(seen))
+  claim if result is some(again) { again.shows(seen) }
+
+  found.first_where(again => again.shows(seen))
+}
