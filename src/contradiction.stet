@@ -52,6 +52,10 @@ pub fn Contradiction.shows(self, original: Contradiction) -> Bool {
   original.subjects.is_empty() or @subjects.any(id => wanted.has(id))
 }
 
+pub fn Contradiction.request_count(self) -> Int {
+  Set.of(@evidence.flat_map(exhibit => exhibit.queries)).size
+}
+
 pub fn one_page(listing: Listing, index: Int, remark: Str) -> Exhibit {
   Exhibit { queries: [listing.pages[index].query], remark }
 }

@@ -1,0 +1,60 @@
+import ./contradiction { Symptom }
+import ./description { Operator }
+import ./helpers { up }
+import ./probe { Relation }
+import ./service { Service }
+import ./shop { Bug, Habits, Shop, stock }
+import ./value { Value }
+
+fn filter(param: Str, field: Str, operator: Operator, written: Str) -> Filter {
+  kind: value.Type = if field == "price" { :number } else { :code }
+  Filter { param, field, operator, value: Value.parse(kind, written) else panic("a bad test") }
+}
+
+const used = filter("status", "status", :equals, "used")
+const unsold = filter("not_status", "status", :not_equals, "sold")
+const from_5 = filter("min_price", "price", :at_least, "5")
+const to_20 = filter("max_price", "price", :at_most, "20")
+
+// Returns the simplest fault, and that one shortened.
+fn shrunk(bugs: [Bug], symptom: Symptom, filters: [Filter], relation: Relation) -> (Fault, Fault) {
+  with Service = Shop { products: stock(1, 100), bugs: copy bugs } {
+    reader = Habits {}.reader()
+    baseline = Baseline.choose(reader)
+    probe = Probe {
+      search: Search { filters: copy filters, sort: up("price") },
+      page_size: 2,
+      relation,
+    }
+
+    seen = probe.run(reader).filter(found => found.symptom == symptom)[0]
+    :confirmed(fault) = trial.confirm(reader, baseline, probe, seen) else panic("it's a real bug")
+    shrinker = Shrinker { reader, baseline, fine_size: 3 }
+    simplest = shrinker.simplify(fault, seen)
+    (simplest, shrinker.shorten(simplest, seen))
+  }
+}
+
+test "a fault of two filters keeps just those two, in one request" {
+  (fault, _) =
+    shrunk([:status_lost_beside_max_price], :stray, [to_20, unsold, used], :narrowed(from_5))
+  expect fault.probe.search == Search { filters: [to_20, used] } and fault.probe.relation == :alone
+  expect fault.contradiction.request_count() == 1
+}
+
+test "shrinking doesn't slip to a simpler fault that's also there" {
+  bugs: [Bug] = [:status_lost_beside_max_price, :min_price_exclusive, :prices_sorted_as_text]
+  (fault, _) = shrunk(bugs, :stray, [to_20, used], :narrowed(from_5))
+  expect fault.contradiction.culprit == "status" and fault.probe.search.filters == [to_20, used]
+}
+
+test "a fault in paging ties keeps its sort" {
+  (fault, _) = shrunk([:ties_reshuffled], :repeated, [unsold, to_20], :resized(12))
+  expect fault.probe.search == Search { sort: up("price") }
+}
+
+test "a long list is cut down to a few requests" {
+  (simplest, shortest) = shrunk([:pages_skip_one], :lost, [unsold], :resized(12))
+  expect simplest.probe.search == Search {} and simplest.contradiction.request_count() > 9
+  expect shortest.contradiction.request_count() <= 5
+}
