@@ -1,0 +1,71 @@
+// Keeps faults distinct. One bug shows in many probes, and should be reported once.
+import ./contradiction { Contradiction }
+import ./trial { Fault }
+
+// `cause` has just the parameters that the fault needs. `example` may have one more filter, to make
+// its lists short.
+pub data Finding { cause: Contradiction, example: Fault }
+
+pub type Findings { pub readonly all: List<Finding> = [] }
+
+pub fn Findings.new() -> Findings { Findings {} }
+
+pub fn Findings.explain(self, seen: Contradiction) -> Bool {
+  @all.any(known => explains(known.cause, seen))
+}
+
+pub fn Findings.add(edit self, take finding: Finding) {
+  @all.retain(known => not explains(finding.cause, known.cause))
+  @all.push(finding)
+}
+
+// Each group is reported as one fault.
+pub fn Findings.groups(self) -> List<List<Finding>> {
+  var groups = List<List<Finding>>()
+  for finding in @all {
+    match groups.find_where(group => are_alike(group[0].cause, finding.cause)) {
+      some(index) => groups[index].push(finding)
+      none => groups.push([finding])
+    }
+  }
+
+  groups
+}
+
+pub fn needs(found: Contradiction) -> List<Text> {
+  var parts = found.search.filters.map(filter => filter.param).sorted()
+  if found.search.sort is some(sort) { parts.push("sort by {sort.field}") }
+  parts
+}
+
+// Whether `seen` is to be expected, once `known` is.
+fn explains(known: Contradiction, seen: Contradiction) -> Bool {
+  if not Set.of(needs(seen)).has_all(Set.of(needs(known))) { return false }
+  if known.symptom.area == seen.symptom.area {
+    return known.culprit is none or seen.culprit is none or known.culprit == seen.culprit
+  }
+
+  match known.symptom.area {
+    :paging => seen.may_be_paging
+    // When one list has a record and another doesn't, either may be the wrong one.
+    :missing => seen.symptom is :widened
+    :extra => seen.symptom is :sort_hides
+    :order => seen.symptom is :ties_misplaced
+    :errors | :ties | :overcount | :undercount => false
+  }
+}
+
+// A service has code for each filter and each sort, so faults in two of those are two faults. But
+// it usually counts, pages, breaks ties and combines parameters in one place.
+fn are_alike(a: Contradiction, b: Contradiction) -> Bool {
+  is_shared_code = a.symptom.area is :paging | :ties | :overcount | :undercount or part_count(a) > 1
+  is_shared_code
+    and a.symptom.area == b.symptom.area
+    and part_count(a) == part_count(b)
+    and (a.search.sort is none) == (b.search.sort is none)
+}
+
+// The two sides of a divide are never in one request, so they count once.
+fn part_count(found: Contradiction) -> Int {
+  needs(found).size - if found.symptom is :gap | :overlap { 1 } else { 0 }
+}
