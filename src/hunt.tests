@@ -1,0 +1,120 @@
+import ./service { Service }
+import ./shop { Bug, Change, Habits, Shop, stock }
+
+// A line for each fault, with its area and the parameters that it needs.
+fn summary(hunt: Hunt) -> Text {
+  lines = hunt.findings.groups().map(group => {
+    parts = if group.size > 1 { "many" } else { findings.needs(group[0].cause).join(", ") }
+    "{group[0].cause.symptom.area.name}({parts})"
+  })
+
+  lines.sorted().join(" ")
+}
+
+fn faults(bugs: [Bug], habits: Habits = Habits {}, seed: Int = 1) -> Text {
+  with Service = Shop { bugs: copy bugs, habits } { summary(run(habits.reader(), seed, 20)) }
+}
+
+table expected(bug: Bug) -> Str {
+  :status_ignored                => "extra(status)"
+  :min_price_exclusive           => "missing(min_price)"
+  :name_below_inclusive          => "extra(name_below)"
+  :name_from_matches_only_equals => "missing(name_below, name_from)"
+  :status_lost_beside_max_price  => "extra(max_price, status)"
+  :filters_joined_by_or          => "extra(many)"
+  :search_crashes_with_status    => "errors(q, status)"
+  :prices_sorted_as_text         => "order(sort by price)"
+  :name_never_descends           => "order(sort by name)"
+  :price_sort_drops_nulls        => "missing(sort by price)"
+  :sort_lost_beside_filter       => "order(many)"
+  :ties_reshuffled               => "paging(many)"
+  :unsorted_reshuffled           => "paging()"
+  :pages_skip_one                => "paging()"
+  :pages_overlap                 => "paging()"
+  :one_too_many                  => "paging()"
+  :total_ignores_filters         => "overcount(many)"
+  :total_counts_page             => "undercount()"
+}
+
+test "each bug is reported as one fault" {
+  bug = each(Bug.all)
+  expect faults([bug], Habits { style: each(shop.Style.offset, :page, :cursor) }) == expected(bug)
+}
+
+test "each bug is reported as one fault, whatever the seed" (
+  bug: Bug,
+  seed: Int,
+  ignores_case: Bool,
+) {
+  expect faults([bug], Habits { ignores_case }, seed) == expected(bug)
+}
+
+test "broken paging is found, and nothing else is blamed, with no total to go by" {
+  bug = each(Bug.ties_reshuffled, :unsorted_reshuffled, :pages_skip_one, :pages_overlap)
+  expect faults([bug], Habits { has_total: false }) == expected(bug)
+}
+
+test "several bugs at once are told apart" (seed: Int) {
+  bugs: [Bug] = [
+    :min_price_exclusive,
+    :status_lost_beside_max_price,
+    :search_crashes_with_status,
+    :prices_sorted_as_text,
+    :ties_reshuffled,
+    :total_ignores_filters,
+  ]
+  expect faults(bugs, seed: seed) == bugs.map(expected).sorted().join(" ")
+}
+
+type Write = reprice | add | remove
+type Pause = Int where 1 <= it <= 60
+
+test "a correct service isn't accused while others write to it" (
+  writes: List<(Pause, Write)>,
+  habits: Habits,
+) {
+  set_time_limit(120s)
+  with Service = Shop { products: stock(1, 30 + writes.size), habits } {
+    var at_request = 0
+    for (pause, write) in writes {
+      at_request += pause
+      Service.schedule(Change.from_name(write.name) else panic("a write is a change"), at_request)
+    }
+
+    expect summary(run(habits.reader(), 1, 5)) == ""
+  }
+}
+
+test "data that never holds still gives no verdict"
+    with Service = Shop { bugs: [:status_ignored] } {
+  for at_request in 1..20_000 { Service.schedule(:reprice, at_request) }
+  hunt = run(Habits {}.reader(), 1, 0)
+  expect hunt.verdict() == :inconclusive and hunt.baseline_moves > 0
+}
+
+fn with_promise(ties: Str) -> Text {
+  with Service = Shop {} { summary(run(Habits {}.reader(ties), 1, 0)) }
+}
+
+test "shuffled ties are a fault only if the service promised an order" {
+  expect with_promise(`{"order": "any"}`) == ""
+  expect with_promise(`{"order": "stable"}`) == "ties(many)"
+  expect with_promise(`{"order": "ascending", "by": "id"}`) == "ties(many)"
+}
+
+test "a correct service agrees, unless it has too little to check" {
+  products = stock(1, 30)
+  without_prices = products.map(product => shop.Product { ..product, price: none })
+  expect verdict_on(products) == :agrees
+  expect verdict_on(without_prices) == :inconclusive
+  expect verdict_on(products[..each(0, 1)]) == :inconclusive
+}
+
+fn verdict_on(products: [shop.Product]) -> Verdict {
+  with Service = Shop { products: copy products } { run(Habits {}.reader(), 1, 5).verdict() }
+}
+
+test "an outage is never a fault or a pass" (at_request: u8) with Service = Shop {} {
+  Service.schedule(:go_down, Int(at_request) + 1)
+  expect run(Habits {}.reader(), 1, 0).verdict() == :inconclusive
+}
