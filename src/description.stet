@@ -51,7 +51,10 @@ pub data Tiebreak { by: Name }
 pub data Invalid { reason: Text }
 
 pub fn parse(source: [u8]) -> Description {
-  description = json.decode_strict<Description>(source) catch e { fail Invalid { reason: "{e}" } }
+  description = json.decode_strict<Description>(source) catch e {
+    fail Invalid { reason: e.public_message() }
+  }
+
   description.check_params()
   description.check_operators()
   description.check_tiebreak()

@@ -1,8 +1,7 @@
 // Reads every page of a search.
-import url
 import ./description { Description, PageSize, Paging }
 import ./page { Page }
-import ./search { Record, Search }
+import ./search { Record, Search, add_param }
 import ./service { Stopped }
 
 // A list is given up after this many pages in a row that have only records from earlier pages.
@@ -127,14 +126,14 @@ fn Reader.read_page(self, query: Str, so_far: Listing) -> Page {
 fn Listing.next_query(self, paging: Paging?) -> Text {
   var query = @search.query()
   Paging { size, by, .. } = paging else return query
-  url.add_param(edit query, size, "{@page_size}")
+  add_param(edit query, size, "{@page_size}")
   position: Text? = match by {
     :offset(_) => "{@pages.size * @page_size}"
     :page(numbers) => "{numbers.first + @pages.size}"
     :cursor(_) => @pages.last()?.cursor
   }
 
-  if position is some(written) { url.add_param(edit query, by.param(), written) }
+  if position is some(written) { add_param(edit query, by.param(), written) }
   query
 }
 

@@ -75,15 +75,19 @@ pub fn Search.narrowed(self, filter: Filter) -> Search {
 
 pub fn Search.query(self) -> Text {
   var query = ""
-  for filter in @filters {
-    url.add_param(edit query, filter.param, filter.value.written)
-  }
+  for filter in @filters { add_param(edit query, filter.param, filter.value.written) }
 
   if @sort is some(sort) {
-    for param in url.parse_query(sort.query) { url.add_param(edit query, param.name, param.value) }
+    for param in url.parse_query(sort.query) { add_param(edit query, param.name, param.value) }
   }
 
   query
+}
+
+// A space is written as %20, since not every server takes a plus sign for one.
+pub fn add_param(edit query: Text, name: Str, written: Str) {
+  if not query.is_empty() { query.push('&') }
+  query.add("{name.percent_encode()}={written.percent_encode()}")
 }
 
 // Names a record and its value in one field, as in `record 7 (price 12.5)`.

@@ -40,5 +40,5 @@ test "a null equals nothing, and may or may not be in a range" {
 
 test "a value can't add to the query" {
   search = Search { sort: down("price") }.narrowed(name(:equals, "R&D +1"))
-  expect search.query() == "name_equals=R%26D+%2B1&sort=-price"
+  expect search.query() == "name_equals=R%26D%20%2B1&sort=-price"
 }

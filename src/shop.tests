@@ -4,6 +4,7 @@ import json { Json }
 import random
 import url
 import web
+import server/scenarios { FakeResponse, PeerRequest, Peers }
 import ./description
 import ./listing { Reader }
 import ./service { Service }
@@ -98,7 +99,19 @@ pub Shop is Service {
   }
 }
 
-pub fn Shop.answer(edit self, query: Map<Text, Text>) -> (u16, Text) {
+pub Shop is Peers {
+  fn respond(edit self, request: PeerRequest) -> FakeResponse {
+    expect request.route == ["GET", "products"]
+    if request.header("authorization") != "Bearer placeholder" {
+      return FakeResponse { status: 401 }
+    }
+
+    (status, body) = @answer(request.query)
+    FakeResponse { status, body }
+  }
+}
+
+fn Shop.answer(edit self, query: Map<Text, Text>) -> (u16, Text) {
   @requests += 1
   if @changes.get(@requests) is some(change) { @change(change) }
   if @is_down { return (500, "") }

@@ -1,0 +1,96 @@
+// Writes what a hunt found, for a person to read.
+import printf
+import ./contradiction { Exhibit }
+import ./findings { Finding }
+import ./hunt { Hunt }
+
+const max_requests_shown = 4
+
+// `address` is the list's. With `shows_all`, every finding in a group has its requests shown.
+pub data Report { address: Text, shows_all: Bool }
+
+pub fn Report.write(self, hunt: Hunt) -> Text {
+  groups = hunt.findings.groups()
+  var lines = List<Text>()
+  for index, group in groups {
+    lines.push("Fault {index + 1}: {group[0].cause.symptom.title}")
+    lines.append(@group_lines(group))
+    lines.push("")
+  }
+
+  lines.append(caveats(hunt))
+  lines.push(conclusion(hunt, groups.size))
+  if not groups.is_empty() {
+    lines.push("One fault can hide another, so run again after a fix.")
+  }
+
+  // Ids and values come from the service, and could hold a terminal's escapes.
+  lines.map(line => "{printf.replace_control_chars(line)}\n").join("")
+}
+
+fn Report.group_lines(self, group: [Finding]) -> List<Text> {
+  shown = if @shows_all { group.size } else { 1 }
+  var lines = List<Text>()
+  for finding in group[..shown] {
+    lines.push("  Needs: {needs(finding)}")
+    for exhibit in finding.example.contradiction.evidence { lines.append(@exhibit_lines(exhibit)) }
+  }
+
+  if shown < group.size {
+    lines.push("  Also with (see --all): {group[shown..].map(needs).join("; ")}")
+  }
+
+  lines
+}
+
+fn needs(finding: Finding) -> Text {
+  parts = findings.needs(finding.cause)
+  if parts.is_empty() { "no filter or sort" } else { parts.join(" + ") }
+}
+
+fn Report.exhibit_lines(self, exhibit: Exhibit) -> List<Text> {
+  var lines = exhibit.queries.map(query => "  GET {@address_with(query)}")
+  if lines.size > max_requests_shown {
+    lines = [
+      lines[0],
+      lines[1],
+      "  ... {lines.size - 3} more pages, and then",
+      lines[lines.size - 1],
+    ]
+  }
+
+  subject = if exhibit.queries.size > 1 { "over all its pages, " } else { "" }
+  lines + ["      {subject}{exhibit.remark}"]
+}
+
+fn Report.address_with(self, query: Str) -> Text {
+  if query.is_empty() { return @address }
+  if @address.has('?') { "{@address}&{query}" } else { "{@address}?{query}" }
+}
+
+fn caveats(hunt: Hunt) -> List<Text> {
+  var lines = hunt.unchecked.map(gap => "Not checked: {gap}.")
+  if hunt.vanished > 0 {
+    lines.push("Set aside: {contradictions(hunt.vanished)} that didn't repeat.")
+  }
+
+  if hunt.baseline_moves > 0 {
+    lines.push("Set aside: {contradictions(hunt.baseline_moves)} seen while the data was changing.")
+  }
+
+  if hunt.stopped is some(reason) { lines.push("Stopped early: {reason}.") }
+  lines
+}
+
+fn contradictions(count: Int) -> Text { count.with_noun("contradiction", "contradictions") }
+
+fn conclusion(hunt: Hunt, faults: Int) -> Text {
+  share = if hunt.settled < hunt.planned { "{hunt.settled} of " } else { "" }
+  comparisons = hunt.planned.with_noun("comparison", "comparisons")
+  extent = "{share}{comparisons}, on {hunt.records.with_noun("record", "records")}"
+  match hunt.verdict() {
+    :agrees => "The answers agree in {extent}."
+    :faulty => "Found {faults.with_noun("fault", "faults")} in {extent}."
+    :inconclusive => if hunt.planned == 0 { "No verdict." } else { "No verdict after {extent}." }
+  }
+}
