@@ -85,12 +85,18 @@ pub fn wrong_total(listing: Listing) -> Contradiction? {
       symptom: if total > listed { :total_too_high } else { :total_too_low },
       search: listing.search,
       may_be_paging: total > listed,
-      evidence: [
-        one_page(listing, index, "gives a total of {total}"),
-        all_pages(listing, "lists {listed.with_noun("record", "records")}"),
-      ],
+      evidence: total_evidence(listing, index, total, listed),
     }
   }
 
   none
+}
+
+fn total_evidence(listing: Listing, index: Int, total: Int, listed: Int) -> List<Exhibit> {
+  remark = "lists {listed.with_noun("record", "records")}"
+  if index == 0 {
+    return [all_pages(listing, "{remark}, but gives a total of {total}")]
+  }
+
+  [all_pages(listing, remark), one_page(listing, index, "gives a total of {total}")]
 }

@@ -35,8 +35,8 @@ fn with_totals(ids: [Int], first: Int, last: Int) -> Text {
 test with_totals {
   [1, 2, 3], 3, 3 => "agrees"
   [1, 2, 2], 3, 3 => "agrees"
-  [1, 2, 3], 4, 4 => "#0 gives a total of 4; #0 #1 lists 3 records"
-  [1, 2, 3], 3, 1 => "#1 gives a total of 1; #0 #1 lists 3 records"
+  [1, 2, 3], 4, 4 => "#0 #1 lists 3 records, but gives a total of 4"
+  [1, 2, 3], 3, 1 => "#0 #1 lists 3 records; #1 gives a total of 1"
 }
 
 expect told(overfull_page(Listing { ..in_twos([1, 2]), page_size: 1 })) == "#0 lists 2 records"
