@@ -1,6 +1,7 @@
 // What the user says about a service: its fields, the searches that it supports, and where its
 // answers keep things. README.md describes the file.
 import json { Json }
+import url
 import ./value
 
 // A path such as "meta.total" names a member of a JSON object, and "" the whole of it.
@@ -50,12 +51,12 @@ pub data Tiebreak { by: Name }
 
 pub data Invalid { reason: Text }
 
-pub fn parse(source: [u8]) -> Description {
+pub fn parse(source: [u8], fixed_query: Str = "") -> Description {
   description = json.decode_strict<Description>(source) catch e {
     fail Invalid { reason: e.public_message() }
   }
 
-  description.check_params()
+  description.check_params(fixed_query)
   description.check_operators()
   description.check_tiebreak()
   description
@@ -72,22 +73,33 @@ pub fn Style.param(self) -> Str {
 // A service without paging is never sent a size, so any will do for it.
 pub fn Description.max_page_size(self) -> PageSize { @paging?.max_size else 1 }
 
-// If a query had a parameter twice, a correct service could ignore either.
-fn Description.check_params(self) {
-  var params = List<Text>()
+// If a query had a parameter twice, a correct service could ignore either. `fixed_query` is what
+// every request has besides, from the list's address.
+fn Description.check_params(self, fixed_query: Str) {
+  var params = param_names(fixed_query).keys(), sort_params = Set<Text>()
   if @paging is some(paging) { params.append([paging.size, paging.by.param()]) }
-  for _, field in @fields { params.append(field.filters.keys()) }
+  for _, field in @fields {
+    params.append(field.filters.keys())
+    if field.ascending is some(query) { sort_params.add_all(param_names(query)) }
+    if field.descending is some(query) { sort_params.add_all(param_names(query)) }
+  }
 
+  params.append(sort_params.keys())
   for index, param in params {
-    if param.is_empty() {
-      fail Invalid { reason: "a filter's parameter can't be empty" }
-    }
-
+    if param.is_empty() { fail Invalid { reason: "a parameter's name can't be empty" } }
     if params[..index].has(param) {
-      fail Invalid { reason: "the parameter {param} has two uses" }
+      problem = if param_names(fixed_query).has(param) {
+        "is in the URL too"
+      } else {
+        "has two uses"
+      }
+
+      fail Invalid { reason: "the parameter {param} {problem}" }
     }
   }
 }
+
+fn param_names(query: Str) -> Set<Text> { Set.of(url.parse_query(query).map(param => param.name)) }
 
 fn Description.check_operators(self) {
   for name, field in @fields {

@@ -30,3 +30,8 @@ test "paging needs a size, and parameters of its own" {
   expect refusal(start + `"size": "n", "max_size": 0}}`).contains("max_size")
   expect refusal(start + `"size": "p", "max_size": 9}}`) == "the parameter p has two uses"
 }
+
+test "the address may narrow the list, but not by a parameter that's described" {
+  expect parse(demo, "tag=a&tag=b").id == "id"
+  expect parse(demo, each("status=new", "limit=5", "sort=id")) fails Invalid { .. }
+}

@@ -53,7 +53,11 @@ fn main() -> u8 {
   address = settings.parse_url(options.url.setting())
     else return refuse("URL has to be an http or https address")
   source = io.read(options.description.path()) catch e { return refuse("{e}") }
-  described = description.parse(source) catch e { return refuse("in the description, {e.reason}") }
+  (_, fixed_query) = Str(address).cut('?')
+  described = description.parse(source, fixed_query else "") catch e {
+    return refuse("in the description, {e.reason}")
+  }
+
   remote = Remote.new(address, options.timeout, options.rate) catch e {
     return refuse(e.operator_message())
   }

@@ -96,6 +96,8 @@ test "a wrong command line exits with 2" {
     }
 
     expect run_command("http://shop.example bad.json").stderr.contains("fields.a.type")
+    expect run_command("http://shop.example/?status=new shop.json").stderr
+      == "filters-agree: in the description, the parameter status is in the URL too\n"
     expect run_command("shop shop.json").exit_code == 2
     expect test_shop(each("--rate 0", "--timeout 0s", "--max-pages 0")).exit_code == 2
   })
