@@ -31,6 +31,8 @@ table expected(bug: Bug) -> Str {
   :unsorted_reshuffled           => "paging()"
   :pages_skip_one                => "paging()"
   :pages_overlap                 => "paging()"
+  :first_page_skipped            => "paging()"
+  :position_ignored              => "paging()"
   :one_too_many                  => "paging()"
   :total_ignores_filters         => "overcount(many)"
   :total_counts_page             => "undercount()"
@@ -50,7 +52,10 @@ test "each bug is reported as one fault, whatever the seed" (
 }
 
 test "broken paging is found, and nothing else is blamed, with no total to go by" {
-  bug = each(Bug.ties_reshuffled, :unsorted_reshuffled, :pages_skip_one, :pages_overlap)
+  bug = each(
+    Bug.ties_reshuffled, :unsorted_reshuffled, :pages_skip_one, :pages_overlap, :first_page_skipped,
+    :position_ignored,
+  )
   expect faults([bug], Habits { has_total: false }) == expected(bug)
 }
 

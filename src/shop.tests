@@ -39,6 +39,8 @@ pub type Bug =
   | unsorted_reshuffled
   | pages_skip_one
   | pages_overlap
+  | first_page_skipped
+  | position_ignored
   | one_too_many
   | total_ignores_filters
   | total_counts_page
@@ -230,6 +232,8 @@ fn Call.respond(self, found: [Product], in_stock: Int) -> (u16, Text) {
   var start = @start()
   if start > 0 and @bugs.has(:pages_skip_one) { start += 1 }
   if start > 0 and @bugs.has(:pages_overlap) { start -= 1 }
+  if @bugs.has(:first_page_skipped) { start += limit }
+  if @bugs.has(:position_ignored) { start = 0 }
   if start > 0 and start >= found.size {
     match @habits.past_end {
       :empty => {}

@@ -29,6 +29,17 @@ pub fn confirm(reader: Reader, baseline: Baseline, probe: Probe, seen: Contradic
       }
   }
 
+  // A contradiction is only set aside for the reason that's given.
+  claim if succeeds and result is :vanished {
+    any Probe.run(_, _) returned found { not found.any(again => again.shows(seen)) }
+  }
+
+  claim if succeeds and result is :baseline_moved {
+    any Baseline.reread(_, _) returned one {
+      any Baseline.reread(_, _) returned another { one != another }
+    }
+  }
+
   before = baseline.reread(reader)
   first = recurrence(probe.run(reader), seen)
   if baseline.reread(reader) != before { return :baseline_moved }
