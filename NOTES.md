@@ -6,6 +6,8 @@
   needs the same parameters until the first is mended.
 - Should a record with no value in a field fall on one side of a range? The program lets it fall on
   one side or neither, as SQL does, but not on both.
+- If paging loses records at random under every sort, the baseline never holds still, so by SPEC.md
+  no fault can be reported. The run gives no verdict. A URL whose list fits one page gets around it.
 
 ## Rules that must always hold
 1. A service that answers correctly is never accused.
@@ -15,3 +17,26 @@
 5. Every simplified example still shows the contradiction that it started from.
 6. I'm never told that everything agrees when something couldn't be checked.
 7. My client's data is only read, and never changed.
+
+## Other rules
+- The baseline is the whole list's ids and described fields, in any order. It's read unsorted, or
+  under the first sort that pages steadily.
+- A comparison whose contradiction vanishes, or whose baseline moves, is tried three times in all.
+  If it never settles, the run can't pass.
+- Nor can it pass with fewer than two records, or with a field or a filter that has no value to sample.
+- Empty values, and values with spaces at either end, aren't sent.
+- A record with no value may sort anywhere, whatever is promised about ties.
+- Texts that differ only in case, accents, spaces or punctuation may or may not count as equal.
+- A date stands for its first moment, and a time with no offset is in UTC.
+- A total has to be exact on every page, apart from an empty one past the end.
+- A filtered search may say that nothing matched by a 204, a 404 or a missing list. A numbered page
+  past the end may also be a 400, a 416, a 422, or the same page again and again.
+- A request is tried four times if it gets no answer, or a 408, 429, 500, 502, 503 or 504.
+- A redirect, a 401, a service that stays silent or busy, or a failing baseline stops the run, which
+  still prints the faults found so far. Any other error that repeats for a search is a fault.
+- Once paging is known to be broken for a search, a missing record is put down to that, unless the
+  total shows that the list is whole.
+- Like faults in paging, totals, ties or combinations of parameters are printed as one, with the
+  other parameters named. `--all` prints the requests for each.
+- An example may have one filter more than its "Needs" line, to keep its lists short. A list of more
+  than four pages is printed as its first two and its last.
