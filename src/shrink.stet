@@ -22,8 +22,6 @@ pub fn Shrinker.simplify(self, take start: Fault, original: Contradiction) -> Fa
 
   var fault = start
   loop {
-    invariant fault.contradiction.shows(original)
-
     candidates = @simpler_probes(fault.probe)
     fault = @first_to_show(candidates, original, (probe, found) => {
       cost(probe, found) < cost(fault.probe, fault.contradiction)

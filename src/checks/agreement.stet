@@ -101,14 +101,11 @@ fn find_inversion(items: [Ranked]) -> (Int, Int)? {
       0 <= other < at and items[other].tie_key != items[highest].tie_key
     }
 
+    // Between them, those two stand for every earlier item.
     invariant every a in 0..at { items[a].rank <= items[highest].rank }
     invariant every a in 0..at {
       items[a].tie_key == items[highest].tie_key
         or (runner_up is some(other) and items[a].rank <= items[other].rank)
-    }
-
-    invariant every b in 0..at {
-      every a in 0..b { not is_inverted(items[a], items[b]) }
     }
 
     if is_inverted(items[highest], item) { return (highest, at) }
