@@ -102,3 +102,32 @@ test "a wrong command line exits with 2" {
     expect test_shop(each("--rate 0", "--timeout 0s", "--max-pages 0")).exit_code == 2
   })
 }
+
+test "a description with nothing to compare is refused, before any request" {
+  described = each(
+    `{"records": "data", "fields": {}}`,
+    `{"fields": {"id": {"type": "number"}, "price": {"type": "number", "filters": {}}}, `
+      + `"ties": {"order": "stable"}}`,
+  )
+  with_tool(() => {
+    scenarios.write_file("shop.json", described)
+    result = test_shop()
+    expect result.exit_code == 2 and result.stdout == "" and Peers.requests == 0
+    expect result.stderr.contains("nothing to compare")
+  })
+}
+
+test "a total or a sort alone is something to compare" {
+  described = each(
+    `{"total": {"header": "x-total-count"}, "fields": {}}`,
+    `{"fields": {"price": {"type": "number", "descending": "sort=-price"}}}`,
+  )
+  with_tool(() => {
+    scenarios.write_file("d.json", described)
+    expect run_command("http://127.0.0.1:1/items d.json") == CommandResult {
+      exit_code: 3,
+      stdout: "Stopped early: the service didn't answer: not sent, because the connection failed: "
+        + "connection refused.\nNo verdict.\n",
+    }
+  })
+}
