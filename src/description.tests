@@ -35,3 +35,16 @@ test "the address may narrow the list, but not by a parameter that's described" 
   expect parse(demo, "tag=a&tag=b").id == "id"
   expect parse(demo, each("status=new", "limit=5", "sort=id")) fails Invalid { .. }
 }
+
+test "a description is accepted just when it has a filter, a sort, paging or a total" {
+  filter = each("", `, "filters": {"min": "at_least"}`)
+  ascending = each("", `, "ascending": "sort=a"`)
+  descending = each("", `, "descending": "sort=-a"`)
+  paging =
+    each("", `, "paging": {"size": "n", "max_size": 9, "by": {"style": "page", "param": "p"}}`)
+  total = each("", `, "total": {"body": "total"}`)
+  field = `{"type": "number"` + filter + ascending + descending + `}`
+  source = `{"fields": {"id": {"type": "code"}, "a": ` + field + `}` + paging + total + `}`
+  has_any = filter + ascending + descending + paging + total != ""
+  expect (refusal(source) == "accepted") == has_any
+}
