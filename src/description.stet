@@ -59,6 +59,7 @@ pub fn parse(source: [u8], fixed_query: Str = "") -> Description {
   description.check_params(fixed_query)
   description.check_operators()
   description.check_tiebreak()
+  description.check_comparable()
   description
 }
 
@@ -120,6 +121,19 @@ fn Description.check_tiebreak(self) {
       if not field.kind.has_known_order {
         fail Invalid { reason: "ties can't go by a text, so give {tiebreak.by} the type code" }
       }
+    }
+  }
+}
+
+// Any service would pass a description that gives no answer to compare with another.
+fn Description.check_comparable(self) {
+  has_search = @fields.any((_, field) => {
+    not field.filters.is_empty() or field.ascending is not none or field.descending is not none
+  })
+
+  if not has_search and @paging is none and @total is none {
+    fail Invalid {
+      reason: "there's nothing to compare, so give a filter, a sort, paging or a total",
     }
   }
 }

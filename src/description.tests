@@ -14,7 +14,7 @@ fn refusal(source: Str) -> Text {
 }
 
 test "a description that can't be right is refused" {
-  expect refusal(`{"fields": {}}`) == "accepted"
+  expect refusal(`{"fields": {}}`).contains("nothing to compare")
   expect refusal(`{"fields": {}, "pageing": {}}`).contains("pageing")
   expect refusal(`{"fields": {"a": {"type": "number", "filters": {"q": "contains"}}}}`)
     == "q looks for words, so a needs the type text"

@@ -1,5 +1,6 @@
 fn read_with(settings: Str, body: Str, headers: [(Str, Str)] = []) -> Page {
-  described = description.parse(`{"fields": {"cost.net": {"type": "number"}}` + settings + "\}")
+  fields = `"fields": {"cost.net": {"type": "number", "ascending": "sort=cost"}}`
+  described = description.parse("\{{fields}{settings}\}")
   response = web.Response { status: 200, headers: web.Headers.of(headers), body: copy body.bytes }
   parse(described, "", response, needs_list: false)
 }
