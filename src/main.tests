@@ -1,6 +1,6 @@
 // These tests run the real main against a fake shop, on a simulated network.
 import server/scenarios { CommandResult, Peers, peer_address, run_command, set_peer }
-import ./shop { Bug, Habits, Shop }
+import ./shop { Bug, Habits, Shop, stock }
 
 with scenarios
 
@@ -129,5 +129,31 @@ test "a total or a sort alone is something to compare" {
       stdout: "Stopped early: the service didn't answer: not sent, because the connection failed: "
         + "connection refused.\nNo verdict.\n",
     }
+  })
+}
+
+fn test_fields(fields: Str) -> CommandResult {
+  scenarios.write_file("shop.json", shop.describe(fields))
+  test_shop()
+}
+
+test "a total that goes missing beside a filter is a fault" {
+  Peers.products = stock(1, 60)
+  Peers.flaws = [:loses_total("status")]
+  with_tool(() => {
+    result = test_fields(`"status": {"type": "code", "filters": {"status": "equals"}}`)
+    expect result.exit_code == 1 and result.stdout.count("Fault") == 1
+    expect result.stdout.contains("Needs: status\n  GET SHOP?status=")
+    expect result.stdout.contains("lists 10 records, but gives no total\n")
+  })
+}
+
+test "later pages, and a search that finds nothing, may go without a total" {
+  Peers.products = stock(1, 60)
+  Peers.habits.counts_sparingly = true
+  with_tool(() => {
+    expect test_fields(`"name": {"type": "text", "filters": {"name_below": "below"}}`).exit_code
+      == 0
+    expect test_fields(`"status": {"type": "code", "filters": {"status": "equals"}}`).exit_code == 0
   })
 }

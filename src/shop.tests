@@ -19,6 +19,7 @@ pub data Habits {
   style: Style = :offset,
   past_end: PastEnd = :empty,
   has_total: Bool = true,
+  counts_sparingly: Bool = false,  // no total on later pages, or if nothing matches
   ignores_case: Bool = false,
   puts_nulls_last: Bool = false,
 }
@@ -45,10 +46,14 @@ pub type Bug =
   | total_ignores_filters
   | total_counts_page
 
+// A bug that may be in any parameter.
+pub type Flaw = loses_total(param: Text)
+
 pub shared data Shop {
   products: List<Product> = stock(1, 30),
   habits: Habits = Habits {},
   bugs: List<Bug> = [],
+  flaws: List<Flaw> = [],
   requests: Int = 0,
   changes: Map<Int, Change> = Map(),  // by the number of the request that each comes before
   is_down: Bool = false,
@@ -90,6 +95,15 @@ pub fn Habits.description(self, ties: Str = `{"order": "any"}`) -> Text {
     + `"filters": {"min_price": "at_least", "max_price": "at_most"}}}}`
 }
 
+// Describes just these fields, of a shop with the usual habits and 10 records to a page.
+pub fn describe(fields: Str) -> Text {
+  `{"records": "items", "total": {"body": "total"}, `
+    + `"paging": {"size": "limit", "max_size": 10, "by": {"style": "offset", "param": "offset"}}, `
+    + `"fields": {`
+    + fields
+    + `}}`
+}
+
 pub fn Habits.reader(self, ties: Str = `{"order": "any"}`) -> Reader {
   Reader { description: description.parse(@description(ties)), max_pages: 1000 }
 }
@@ -118,7 +132,7 @@ fn Shop.answer(edit self, query: Map<Text, Text>) -> (u16, Text) {
   if @changes.get(@requests) is some(change) { @change(change) }
   if @is_down { return (500, "") }
 
-  call = Call { query, habits: @habits, bugs: @bugs, serial: @requests }
+  call = Call { query, habits: @habits, bugs: @bugs, flaws: @flaws, serial: @requests }
   if @bugs.has(:search_crashes_with_status) and query.has("q") and query.has("status") {
     return (500, "")
   }
@@ -144,7 +158,13 @@ pub fn Shop.change(edit self, change: Change) {
   }
 }
 
-data Call { query: Map<Text, Text>, habits: Habits, bugs: List<Bug>, serial: Int }
+data Call {
+  query: Map<Text, Text>,
+  habits: Habits,
+  bugs: List<Bug>,
+  flaws: List<Flaw>,
+  serial: Int,
+}
 
 fn Call.number(self, param: Str) -> Int? { (try @query.get(param)).to_int() }
 
@@ -245,9 +265,12 @@ fn Call.respond(self, found: [Product], in_stock: Int) -> (u16, Text) {
 
   count = if @bugs.has(:one_too_many) { limit + 1 } else { limit }
   items = copy found[min(start, found.size)..].first_items(count)
-  var total = found.size
+  var total: Int? = found.size
   if @bugs.has(:total_ignores_filters) { total = in_stock }
   if @bugs.has(:total_counts_page) { total = items.size }
+  if @query.any((param, _) => @flaws.has(:loses_total(param))) { total = none }
+  finds_nothing = found.is_empty() and not @filters().is_empty()
+  if @habits.counts_sparingly and (start > 0 or finds_nothing) { total = none }
   next: Int? = if start + limit < found.size { start + limit } else { none }
   (200, json.object().put("items", items).int("total", total).int("next", next).finish())
 }
