@@ -33,3 +33,10 @@ test "a wrong address or description stops the run, and isn't blamed on the serv
   expect complaint(200, `{"products": [], "total": 9}`).ends_with(`it has no list at "items"`)
   expect complaint(200, `{"items": [], "count": 0}`).contains("has no total")
 }
+
+test "a plain list that loses its total stops the run, even partway" {
+  reader = Habits {}.reader()
+  baseline = Baseline.choose(reader)
+  Service.flaws = [:loses_total("limit")]
+  expect baseline.reread(reader) fails Stopped { .. }
+}

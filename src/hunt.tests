@@ -123,3 +123,12 @@ test "an outage is never a fault or a pass" (at_request: u8) with Service = Shop
   Service.schedule(:go_down, Int(at_request) + 1)
   expect run(Habits {}.reader(), 1, 0).verdict() == :inconclusive
 }
+
+test "a total that's lost beside any parameter is one fault, which needs that parameter" {
+  param = each("status", "not_status", "q", "name_from", "name_below", "min_price", "sort")
+  habits = Habits { style: each(shop.Style.all), counts_sparingly: each(false, true) }
+  with Service = Shop { flaws: [:loses_total(param)], habits } {
+    needs = if param == "sort" { "many" } else { param }
+    expect summary(run(habits.reader(), 1, 5)) == "uncounted({needs})"
+  }
+}
