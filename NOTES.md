@@ -28,7 +28,9 @@
 - A record with no value may sort anywhere, whatever is promised about ties.
 - Texts that differ only in case, accents, spaces or punctuation may or may not count as equal.
 - A date stands for its first moment, and a time with no offset is in UTC.
-- A total has to be exact on every page, apart from an empty one past the end.
+- A total has to be exact on every page that has one, apart from an empty one past the end.
+- Where a total is described, a search whose first page lists records without one is a fault. Later
+  pages, and a search that finds nothing, may go without. A plain list with no total stops the run.
 - A filtered search may say that nothing matched by a 204, a 404 or a missing list. A numbered page
   past the end may also be a 400, a 416, a 422, or the same page again and again.
 - A request is tried four times if it gets no answer, or a 408, 429, 500, 502, 503 or 504.

@@ -1,5 +1,6 @@
 // The read of the whole list, which gives the sample, and shows whether the data is changing.
 import json
+import ./description { Description }
 import ./listing { Listing, Read, Reader }
 import ./search { Record, Search }
 import ./service { Stopped }
@@ -16,9 +17,7 @@ pub fn Baseline.choose(reader: Reader) -> Baseline {
   unsorted = Read { search: Search {}, page_size: reader.description.max_page_size() }
   first = reader.read(unsorted)
   require_list(first)
-  if reader.description.total is not none and first.total() is none {
-    fail Stopped { reason: "the plain list has no total where the description says" }
-  }
+  require_total(first, reader.description)
 
   if is_steady(first, reader.read(unsorted)) { return Baseline.of(unsorted, first) }
   for sort in search.sorts(reader.description) {
@@ -42,6 +41,7 @@ fn Baseline.of(whole: Read, listing: Listing) -> Baseline {
 pub fn Baseline.reread(self, reader: Reader) -> Snapshot {
   listing = reader.read(@whole)
   require_list(listing)
+  if @whole.search.sort is none { require_total(listing, reader.description) }
   snapshot(listing)
 }
 
@@ -51,6 +51,12 @@ fn require_list(listing: Listing) {
   :failed(_, failure) = listing.end else return
   if listing.pages.is_empty() or failure is :unreadable(_) {
     fail Stopped { reason: "the plain list {failure}" }
+  }
+}
+
+fn require_total(plain: Listing, description: Description) {
+  if description.total is not none and plain.total() is none {
+    fail Stopped { reason: "the plain list has no total where the description says" }
   }
 }
 

@@ -3,7 +3,16 @@ import ./listing { Listing }
 import ./search { Search }
 
 // The part of a service in which a symptom's cause is likely to be.
-pub type Area = errors | paging | extra | missing | order | ties | overcount | undercount
+pub type Area =
+  | errors
+  | paging
+  | extra
+  | missing
+  | order
+  | ties
+  | overcount
+  | undercount
+  | uncounted
 
 pub table Symptom | area: Area  | title: Str {
   request_fails   | :errors     | "a supported search fails"
@@ -21,6 +30,7 @@ pub table Symptom | area: Area  | title: Str {
   ties_misplaced  | :ties       | "tied records aren't in the promised order"
   total_too_high  | :overcount  | "the total is more than the records listed"
   total_too_low   | :undercount | "the total is less than the records listed"
+  total_missing   | :uncounted  | "a search lists records without a total"
 }
 
 // Some requests, and what to notice in their answers.

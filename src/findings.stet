@@ -51,14 +51,15 @@ fn explains(known: Contradiction, seen: Contradiction) -> Bool {
     :missing => seen.symptom is :widened
     :extra => seen.symptom is :sort_hides
     :order => seen.symptom is :ties_misplaced
-    :errors | :ties | :overcount | :undercount => false
+    :errors | :ties | :overcount | :undercount | :uncounted => false
   }
 }
 
 // A service has code for each filter and each sort, so faults in two of those are two faults. But
 // it usually counts, pages, breaks ties and combines parameters in one place.
 fn are_alike(a: Contradiction, b: Contradiction) -> Bool {
-  is_shared_code = a.symptom.area is :paging | :ties | :overcount | :undercount or part_count(a) > 1
+  is_shared_code =
+    a.symptom.area is :paging | :ties | :overcount | :undercount | :uncounted or part_count(a) > 1
   is_shared_code
     and a.symptom.area == b.symptom.area
     and part_count(a) == part_count(b)

@@ -143,8 +143,12 @@ test "a total that goes missing beside a filter is a fault" {
   with_tool(() => {
     result = test_fields(`"status": {"type": "code", "filters": {"status": "equals"}}`)
     expect result.exit_code == 1 and result.stdout.count("Fault") == 1
-    expect result.stdout.contains("Needs: status\n  GET SHOP?status=")
-    expect result.stdout.contains("lists 10 records, but gives no total\n")
+    expect result.stdout.starts_with("""
+      Fault 1: a search lists records without a total
+        Needs: status
+        GET SHOP?status=used&limit=8&offset=0
+            lists 8 records, but gives no total
+      """)
   })
 }
 

@@ -51,6 +51,7 @@ fn check_one(listing: Listing, description: Description) -> List<Contradiction?>
     order.tiebreak_broken(listing, description.ties),
   ]
   if description.paging is not none { results.push(paging.overfull_page(listing)) }
+  if description.total is not none { results.push(paging.missing_total(listing)) }
   for filter in listing.search.filters { results.push(filters.stray(listing, filter)) }
   results
 }

@@ -68,6 +68,19 @@ pub fn lost(listing: Listing, other: Listing) -> Contradiction? {
   }
 }
 
+// A service may count only once, and needn't say that it found nothing.
+pub fn missing_total(listing: Listing) -> Contradiction? {
+  first = try listing.pages.first()
+  if first.records.is_empty() or first.total is not none { return none }
+
+  remark = "lists {first.records.size.with_noun("record", "records")}, but gives no total"
+  Contradiction {
+    symptom: :total_missing,
+    search: listing.search,
+    evidence: [one_page(listing, 0, remark)],
+  }
+}
+
 pub fn wrong_total(listing: Listing) -> Contradiction? {
   if listing.end is not :complete { return none }
 
