@@ -161,3 +161,46 @@ test "later pages, and a search that finds nothing, may go without a total" {
     expect test_fields(`"status": {"type": "code", "filters": {"status": "equals"}}`).exit_code == 0
   })
 }
+
+const by_search = `"name": {"type": "text", "filters": {"search": "search"}}`
+const by_q = `"name": {"type": "text", "filters": {"q": "contains"}}`
+const by_live = `"live": {"type": "boolean", "filters": {"live": "equals"}}`
+
+// The run has to give no verdict, and to say nothing else but `gaps`.
+fn expect_unchecked(fields: Str, gaps: [Str]) {
+  with_tool(() => {
+    result = test_fields(fields)
+    (said, _) = result.stdout.cut_text("No verdict after")
+    expect said == gaps.map(gap => "Not checked: {gap}.\n").join("")
+    expect result.exit_code == 3
+  })
+}
+
+test "a search that's ignored gives no verdict" {
+  Peers.products = stock(1, 60)
+  Peers.flaws = [:ignores("search")]
+  expect_unchecked(by_search, ["the filter search was never seen to leave a record out"])
+}
+
+test "a search that finds nothing gives no verdict" {
+  Peers.products = stock(1, 60)
+  Peers.flaws = [:finds_nothing("search")]
+  expect_unchecked(by_search, ["the filter search was never seen to list a record"])
+}
+
+test "a filter that every record passes gives no verdict, whether or not it works" {
+  Peers.products = stock(1, 60)
+  if each(false, true) { Peers.flaws = [:ignores("live")] }
+  expect_unchecked(by_live, ["the filter live was never seen to leave a record out"])
+}
+
+test "a filter is sent a word that tells the records apart" {
+  Peers.products = shop.numbered(60)
+  with_tool(() => {
+    expect test_fields(by_q).exit_code == 0
+    Peers.flaws = [:ignores("q")]
+    result = test_fields(by_q)
+    expect result.exit_code == 1 and result.stdout.contains("Needs: q\n")
+    expect result.stdout.count("Fault") == 1 and not result.stdout.contains("Not checked")
+  })
+}

@@ -9,7 +9,7 @@ import ./description
 import ./listing { Reader }
 import ./service { Service }
 
-pub data Product is Json { id: Int, name: Text, status: Text, price: Int? }
+pub data Product is Json { id: Int, name: Text, status: Text, price: Int?, live: Bool = true }
 
 pub type Style = offset | page | cursor | unpaged
 pub type PastEnd = empty | not_found | bad_request | last_page
@@ -47,7 +47,7 @@ pub type Bug =
   | total_counts_page
 
 // A bug that may be in any parameter.
-pub type Flaw = loses_total(param: Text)
+pub type Flaw = ignores(param: Text) | finds_nothing(param: Text) | loses_total(param: Text)
 
 pub shared data Shop {
   products: List<Product> = stock(1, 30),
@@ -70,6 +70,11 @@ pub fn stock(seed: Int, count: Size) -> List<Product> {
     status: statuses[rng.below(statuses.size)],
     price: if rng.below(8) == 0 { none } else { rng.below(6) * 5 },
   })
+}
+
+// The names are "Product 1" and so on.
+pub fn numbered(count: Size) -> List<Product> {
+  stock(1, count).map(product => Product { ..product, name: "Product {product.id}" })
 }
 
 pub fn Habits.description(self, ties: Str = `{"order": "any"}`) -> Text {
@@ -184,6 +189,8 @@ fn Call.selects(self, product: Product) -> Bool {
 fn Call.passes(self, product: Product, param: Str, wanted: Str) -> Bool {
   name = @collated(product.name)
   match param {
+    _ if @flaws.has(:ignores(param)) => true
+    _ if @flaws.has(:finds_nothing(param)) => false
     "status" if @bugs.has(:status_ignored) => true
     "status" if @bugs.has(:status_lost_beside_max_price) and @query.has("max_price") => true
     "name_below" if @bugs.has(:name_below_inclusive) => name <= @collated(wanted)
@@ -191,7 +198,8 @@ fn Call.passes(self, product: Product, param: Str, wanted: Str) -> Bool {
     "min_price" if @bugs.has(:min_price_exclusive) and product.price == wanted.to_int() => false
     "status" => product.status == wanted
     "not_status" => product.status != wanted
-    "q" => name.contains(@collated(wanted))
+    "live" => "{product.live}" == wanted
+    "q" | "search" => name.contains(@collated(wanted))
     "name_from" => name >= @collated(wanted)
     "name_below" => name < @collated(wanted)
     "min_price" | "max_price" => {
