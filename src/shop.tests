@@ -13,6 +13,7 @@ pub data Product is Json { id: Int, name: Text, status: Text, price: Int?, live:
 
 pub type Style = offset | page | cursor | unpaged
 pub type PastEnd = empty | not_found | bad_request | last_page
+pub type Searching = anywhere | at_start | skips_short_words | refuses_short_words
 
 // The ways in which correct services differ.
 pub data Habits {
@@ -22,6 +23,7 @@ pub data Habits {
   counts_sparingly: Bool = false,  // no total on later pages, or if nothing matches
   ignores_case: Bool = false,
   puts_nulls_last: Bool = false,
+  searching: Searching = :anywhere,
 }
 
 pub type Bug =
@@ -47,7 +49,11 @@ pub type Bug =
   | total_counts_page
 
 // A bug that may be in any parameter.
-pub type Flaw = ignores(param: Text) | finds_nothing(param: Text) | loses_total(param: Text)
+pub type Flaw =
+  | ignores(param: Text)
+  | ignores_beside(param: Text, other: Text)
+  | finds_nothing(param: Text)
+  | loses_total(param: Text)
 
 pub shared data Shop {
   products: List<Product> = stock(1, 30),
@@ -142,7 +148,19 @@ fn Shop.answer(edit self, query: Map<Text, Text>) -> (u16, Text) {
     return (500, "")
   }
 
+  if @habits.searching is :refuses_short_words
+      and query.get("search") is some(word)
+      and word.size < 3 {
+    return (400, "")
+  }
+
   call.respond(call.sorted(@products.filter(product => call.selects(product))), @products.size)
+}
+
+// How many products one filter lists, or none if the shop refuses it.
+pub fn Shop.count(edit self, param: Str, wanted: Str) -> Int? fails json.Error {
+  (_, body) = @answer(Map.of_pairs([(param, wanted)]))
+  (json.parse(body) catch _ { return none }).root().at("total").int()
 }
 
 pub type Change = reorder | reprice | add | remove | mend | go_down
@@ -190,6 +208,7 @@ fn Call.passes(self, product: Product, param: Str, wanted: Str) -> Bool {
   name = @collated(product.name)
   match param {
     _ if @flaws.has(:ignores(param)) => true
+    _ if @query.any((other, _) => @flaws.has(:ignores_beside(param, other))) => true
     _ if @flaws.has(:finds_nothing(param)) => false
     "status" if @bugs.has(:status_ignored) => true
     "status" if @bugs.has(:status_lost_beside_max_price) and @query.has("max_price") => true
@@ -199,6 +218,8 @@ fn Call.passes(self, product: Product, param: Str, wanted: Str) -> Bool {
     "status" => product.status == wanted
     "not_status" => product.status != wanted
     "live" => "{product.live}" == wanted
+    "search" if @habits.searching is :at_start => name.starts_with(@collated(wanted))
+    "search" if @habits.searching is :skips_short_words and wanted.size < 3 => true
     "q" | "search" => name.contains(@collated(wanted))
     "name_from" => name >= @collated(wanted)
     "name_below" => name < @collated(wanted)
