@@ -24,6 +24,12 @@
 - A comparison whose contradiction vanishes, or whose baseline moves, is tried three times in all.
   If it never settles, the run can't pass.
 - Nor can it pass with fewer than two records, or with a field or a filter that has no value to sample.
+- If every text has each word that was sampled, the longest word that some text lacks is sent too.
+- A filter that hasn't been seen to work is sent up to 100 of the records' values or words, in the
+  list's order. For `contains`, that includes whole texts with no punctuation.
+- A service may refuse those further words with a 400 or a 422, as too short. That shows nothing.
+- A record only counts as left out if the plain list has it and the filter alone doesn't, twice
+  running.
 - Empty values, and values with spaces at either end, aren't sent.
 - A record with no value may sort anywhere, whatever is promised about ties.
 - Texts that differ only in case, accents, spaces or punctuation may or may not count as equal.

@@ -14,6 +14,9 @@ pub fn Findings.explain(self, seen: Contradiction) -> Bool {
   @all.any(known => explains(known.cause, seen))
 }
 
+// Whether a fault needs `part`, which is written as in `needs`.
+pub fn Findings.blame(self, part: Str) -> Bool { @all.any(known => needs(known.cause).has(part)) }
+
 pub fn Findings.add(edit self, take finding: Finding) {
   @all.retain(known => not explains(finding.cause, known.cause))
   @all.push(finding)

@@ -3,13 +3,14 @@ import ./baseline { Baseline }
 import ./contradiction { Contradiction }
 import ./description { Description }
 import ./findings { Finding, Findings }
-import ./listing { Reader }
+import ./listing { Listing, Reader }
 import ./plan { Planner }
 import ./probe { Probe }
-import ./sample
+import ./sample { Offer }
 import ./search { Record }
 import ./service { Stopped }
 import ./shrink { Shrinker }
+import ./sighting { FilterSighting }
 import ./trial { Fault }
 
 const tries_per_probe = 3
@@ -22,15 +23,23 @@ pub data Hunt {
   vanished: Int = 0,
   baseline_moves: Int = 0,
   findings: Findings = Findings.new(),
-  unchecked: List<Text> = [],
+  gaps: List<Gap> = [],
   stopped: Text? = none,
+}
+
+// Something that couldn't be checked. `part` names its filter or sort, as a fault's needs would.
+pub data Gap { reason: Text, part: Text? = none }
+
+// A filter or a sort that's in a fault has been reported already.
+pub fn Hunt.unchecked(self) -> List<Text> {
+  @gaps.filter(gap => not (gap.part is some(part) and @findings.blame(part))).map(gap => gap.reason)
 }
 
 pub type Verdict = agrees | faulty | inconclusive
 
 pub fn Hunt.verdict(self) -> Verdict {
   if not @findings.all.is_empty() { return :faulty }
-  is_thorough = @settled == @planned and @unchecked.is_empty() and @stopped is none
+  is_thorough = @settled == @planned and @gaps.is_empty() and @stopped is none
   if is_thorough { :agrees } else { :inconclusive }
 }
 
@@ -44,25 +53,54 @@ pub fn run(reader: Reader, seed: Int, random_count: Size) -> Hunt {
 fn Hunt.run_probes(edit self, reader: Reader, seed: Int, random_count: Size) {
   baseline = Baseline.choose(reader)
   planner = Planner.new(reader.description, baseline.records)
-  probes = planner.probes(seed, random_count)
+  stages = planner.stages(seed, random_count)
   @records = baseline.records.size
-  @planned = probes.size
-  @unchecked = unchecked(reader.description, baseline.records)
+  @planned = stages.sum(stage => stage.probes.size)
+  @gaps = gaps_in_sample(reader.description, baseline.records)
 
   shrinker = Shrinker { reader, baseline, fine_size: planner.fine_size() }
-  for probe in probes {
-    for _ in 0..tries_per_probe {
-      if @try_to_settle(probe, shrinker) {
-        @settled += 1
-        break
-      }
+  for stage in stages {
+    match stage.subject {
+      some(:filter(offer)) => @try_filter(offer, stage.probes, planner, shrinker)
+      none => for probe in stage.probes { _ = @settle(probe, shrinker) }
     }
   }
 }
 
-fn Hunt.try_to_settle(edit self, probe: Probe, shrinker: Shrinker) -> Bool {
+fn Hunt.try_filter(edit self, offer: Offer, probes: [Probe], planner: Planner, shrinker: Shrinker) {
+  var sighting = FilterSighting.new(offer.param)
+  for probe in probes {
+    sighting.note(probe, @settle(probe, shrinker), shrinker.reader)
+  }
+
+  if sighting.doubt() is none { return }
+
+  for probe in planner.spare_probes(offer) {
+    if sighting.doubt() is none or @findings.blame(offer.param) { break }
+    @planned += 1
+    sighting.note(probe, @settle(probe, shrinker), shrinker.reader)
+  }
+
+  if sighting.doubt() is some(reason) { @gaps.push(Gap { reason, part: offer.param }) }
+}
+
+// Returns the answers to its last try.
+fn Hunt.settle(edit self, probe: Probe, shrinker: Shrinker) -> List<Listing> {
+  var listings = List<Listing>()
+  for _ in 0..tries_per_probe {
+    listings = probe.read(shrinker.reader)
+    if @try_to_settle(probe, listings, shrinker) {
+      @settled += 1
+      break
+    }
+  }
+
+  listings
+}
+
+fn Hunt.try_to_settle(edit self, probe: Probe, listings: [Listing], shrinker: Shrinker) -> Bool {
   var is_settled = true
-  for seen in probe.run(shrinker.reader) {
+  for seen in probe.check(listings, shrinker.reader.description) {
     if @findings.explain(seen) { continue }
 
     match trial.confirm(shrinker.reader, shrinker.baseline, probe, seen) {
@@ -93,21 +131,23 @@ fn Hunt.add_fault(edit self, fault: Fault, seen: Contradiction, shrinker: Shrink
   @findings.add(Finding { cause: simplest.contradiction, example })
 }
 
-fn unchecked(description: Description, records: [Record]) -> List<Text> {
-  if records.size < 2 { return ["the list has too few records to compare"] }
-
-  var gaps = List<Text>()
-  for field, _ in description.fields {
-    if not records.any(record => record.values.has(field)) {
-      gaps.push("no record has a value in the field {field}")
-      continue
-    }
-
-    for offer in sample.offers(description) {
-      if offer.field == field and not offer.has_value_in(records) {
-        gaps.push("no record has a value that could be sent as {offer.param}")
+fn gaps_in_sample(description: Description, records: [Record]) -> List<Gap> {
+  var gaps = List<Gap>()
+  if records.size < 2 {
+    gaps.push(Gap { reason: "the list has too few records to compare" })
+  } else {
+    for field, _ in description.fields {
+      if not records.any(record => record.values.has(field)) {
+        gaps.push(Gap { reason: "no record has a value in the field {field}" })
       }
     }
+  }
+
+  for offer in sample.offers(description) {
+    if offer.has_value_in(records) { continue }
+    reason = "no record has a value that could be sent as {offer.param}, "
+      + "so it was never seen to list a record, or to leave one out"
+    gaps.push(Gap { reason, part: offer.param })
   }
 
   gaps

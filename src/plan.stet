@@ -15,21 +15,39 @@ pub fn Planner.new(description: Description, records: [Record]) -> Planner {
   Planner { records, offers, sorts, max_size: description.max_page_size() }
 }
 
+// A stage that has a subject tries just that one, which has to be seen to work.
+pub data Stage { probes: List<Probe>, subject: Subject? = none }
+pub type Subject = filter(Offer)
+
 // Simple probes come first, and paging before all, so that a fault is known by the time that it
 // spoils a more complicated one.
-pub fn Planner.probes(self, seed: Int, random_count: Size) -> List<Probe> {
+pub fn Planner.stages(self, seed: Int, random_count: Size) -> List<Stage> {
   var rng = random.new(seed)
   spreads = @offers.map(offer => offer.spread(@records, edit rng))
-  var probes = @paging_probes(spreads)
-  for sort in @sorts { probes.append(@relate(Search { sort }, @resortings(sort))) }
-  for spread in spreads {
-    for filter in spread { probes.append(@relate(Search {}, @narrowings(filter))) }
+  var stages: List<Stage> = [Stage { probes: @paging_probes(spreads) }]
+  for sort in @sorts {
+    stages.push(Stage { probes: @relate(Search { sort }, @resortings(sort)) })
   }
 
-  probes.append(@pair_probes(edit rng))
-  probes.append(@sorted_filter_probes(spreads))
-  for _ in 0..random_count { probes.push(@random_probe(edit rng)) }
-  probes
+  var word_probes = List<Probe>()
+  for index, offer in @offers {
+    var probes = spreads[index].flat_map(filter => @filter_probes(filter))
+    if offer.telling_word(spreads[index], @records) is some(word) {
+      probes.append(@filter_probes(word))
+      word_probes.append(@beside_others(word, spreads))
+    }
+
+    stages.push(Stage { probes, subject: :filter(offer) })
+  }
+
+  var mixed = @pair_probes(edit rng) + @sorted_filter_probes(spreads) + word_probes
+  for _ in 0..random_count { mixed.push(@random_probe(edit rng)) }
+  stages + [Stage { probes: mixed }]
+}
+
+// For a filter that its stage didn't show at work.
+pub fn Planner.spare_probes(self, offer: Offer) -> List<Probe> {
+  @relate(Search {}, offer.spares(@records).map(filter => Relation.narrowed(filter)))
 }
 
 // The page size that cuts the whole list finely, without making a long one take far more requests.
@@ -89,6 +107,17 @@ fn Planner.narrowings(self, filter: Filter) -> List<Relation> {
   }
 
   relations
+}
+
+fn Planner.filter_probes(self, filter: Filter) -> List<Probe> {
+  @relate(Search {}, @narrowings(filter))
+}
+
+// The filter added to the widest value of each other filter, and to each sort.
+fn Planner.beside_others(self, filter: Filter, spreads: [List<Filter>]) -> List<Probe> {
+  others = spreads.filter_map(spread => spread.last()).filter(other => other.param != filter.param)
+  searches = others.map(other => Search { filters: [other] }) + @sorts.map(sort => Search { sort })
+  searches.flat_map(search => @relate(search, [:narrowed(filter)]))
 }
 
 // Every two filters, each added to the other.

@@ -8,7 +8,9 @@ fn plan_for(habits: Habits, seed: Int, random_count: Size) -> List<Probe> {
   reader = habits.reader()
   whole = reader.read(Read { search: Search {}, page_size: 12 })
   records = whole.pages.flat_map(page => page.records)
-  Planner.new(reader.description, records).probes(seed, random_count)
+  Planner.new(reader.description, records)
+    .stages(seed, random_count)
+    .flat_map(stage => stage.probes)
 }
 
 test "a correct service never contradicts itself" (habits: Habits, count: Count, seed: u16) {

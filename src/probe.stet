@@ -33,12 +33,20 @@ fn Probe.narrowed_read(self, filter: Filter) -> Read {
   Read { search: @search.narrowed(filter), page_size: @page_size }
 }
 
-// Makes the reads afresh. The contradictions are in the order of their symptoms, which puts those
-// that may explain others first.
+// Makes the reads afresh, and checks them.
 pub fn Probe.run(self, reader: Reader) -> List<Contradiction> {
-  listings = @reads().map(wanted => reader.read(wanted))
-  results = listings.flat_map(listing => check_one(listing, reader.description))
-    + check_together(@relation, listings, reader.description)
+  @check(@read(reader), reader.description)
+}
+
+pub fn Probe.read(self, reader: Reader) -> List<Listing> {
+  @reads().map(wanted => reader.read(wanted))
+}
+
+// The contradictions are in the order of their symptoms, which puts those that may explain others
+// first.
+pub fn Probe.check(self, listings: [Listing], description: Description) -> List<Contradiction> {
+  results = listings.flat_map(listing => check_one(listing, description))
+    + check_together(@relation, listings, description)
   results.filter_map(found => found).sorted_by(found => Int(found.symptom))
 }
 

@@ -69,7 +69,7 @@ fn Report.address_with(self, query: Str) -> Text {
 }
 
 fn caveats(hunt: Hunt) -> List<Text> {
-  var lines = hunt.unchecked.map(gap => "Not checked: {gap}.")
+  var lines = hunt.unchecked().map(gap => "Not checked: {gap}.")
   if hunt.vanished > 0 {
     lines.push("Set aside: {contradictions(hunt.vanished)} that didn't repeat.")
   }

@@ -6,6 +6,7 @@ import ./search { Filter, Record, Search }
 import ./value { Value }
 
 const values_per_filter = 5
+const spares_per_filter = 100
 const tries_per_combination = 12
 const records_to_score = 300
 
@@ -65,6 +66,52 @@ pub fn Offer.spread(self, records: [Record], edit rng: Rng) -> List<Filter> {
   for filter in rng.sample(distinct, values_per_filter) { chosen.push_unique(filter) }
   chosen.truncate(values_per_filter)
   chosen.sorted_by(filter => expected_count(Search { filters: [filter] }, records))
+}
+
+// If every text has each word of `spread`, as "Product 1" and "Product 2" do, a service could
+// ignore them all and still be right. This finds the longest word that some text lacks.
+pub fn Offer.telling_word(self, spread: [Filter], records: [Record]) -> Filter? {
+  if @operator is not :contains | :search { return none }
+  texts = records.filter_map(record => record.values.get(@field)?.written)
+  folded = texts.map(text => value.fold(text))
+  if spread.any(filter => any_lacks(folded, filter.value.written)) { return none }
+
+  longest_first = Set.of(texts.flat_map(text => words(text))).keys().sorted_by(word => -word.size)
+  @fallback(try longest_first.first_where(word => any_lacks(folded, word)))
+}
+
+fn any_lacks(folded_texts: [Text], word: Str) -> Bool {
+  folded = value.fold(word)
+  folded_texts.any(text => not text.contains(folded))
+}
+
+// More values, for a filter that its spread didn't show at work. Only the service knows how it
+// searches and collates, so any may be the one that tells.
+pub fn Offer.spares(self, records: [Record]) -> List<Filter> {
+  var found = List<Filter>(), seen = Set<Text>()
+  for record in records {
+    for filter in @filters_from(record) {
+      if seen.add(filter.value.written) { found.push(filter) }
+      if found.size == spares_per_filter { return found }
+    }
+  }
+
+  found
+}
+
+fn Offer.filters_from(self, record: Record) -> List<Filter> {
+  usual = @filter_from(record) else return []
+  if @operator is not :contains | :search { return [usual] }
+
+  text = record.values[@field].written
+  var pieces = words(text)
+  if @operator is :contains and pieces.join(" ") == text { pieces.push(text) }
+  [usual] + pieces.filter_map(piece => @fallback(piece))
+}
+
+fn Offer.fallback(self, piece: Str) -> Filter? {
+  chosen = try Value.parse(:text, piece)
+  Filter { param: @param, field: @field, operator: @operator, value: chosen, may_be_refused: true }
 }
 
 pub fn expected_count(search: Search, records: [Record]) -> Int {

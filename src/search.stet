@@ -6,7 +6,16 @@ import ./value { Comparison, Value }
 // `values` has the described fields in which this record has a value.
 pub data Record { id: Text, values: Map<Text, Value> = Map() }
 
-pub data Filter { param: Text, field: Text, operator: Operator, value: Value }
+// A service may have a shortest search, so it `may_be_refused` if its value is a fallback from a
+// record's longest word.
+pub data Filter {
+  param: Text,
+  field: Text,
+  operator: Operator,
+  value: Value,
+  may_be_refused: Bool = false,
+}
+
 pub data Sort { field: Text, is_descending: Bool, query: Text }
 pub data Search { filters: List<Filter> = [], sort: Sort? = none }
 

@@ -1,0 +1,134 @@
+// Whole runs on small shops, whose records may or may not be able to show a search at work.
+import ./description
+import ./hunt
+import ./listing { Reader }
+import ./report { Report }
+import ./service { Service }
+import ./shop { Flaw, Habits, Product, Searching, Shop, stock }
+
+fn report_on(fields: Str, seed: Int = 1) -> Text {
+  reader = Reader { description: description.parse(shop.describe(fields)), max_pages: 1000 }
+  Report { address: "SHOP", shows_all: true }.write(hunt.run(reader, seed, 0))
+}
+
+fn passes(said: Str) -> Bool { said.starts_with("The answers agree") }
+
+table Param  | field: Str | kind: Str | operator: Str {
+  status     | "status"   | "code"    | "equals"
+  not_status | "status"   | "code"    | "not_equals"
+  live       | "live"     | "boolean" | "equals"
+  min_price  | "price"    | "number"  | "at_least"
+  max_price  | "price"    | "number"  | "at_most"
+  name_from  | "name"     | "text"    | "at_least"
+  name_below | "name"     | "text"    | "below"
+  q          | "name"     | "text"    | "contains"
+  search     | "name"     | "text"    | "search"
+}
+
+fn Param.described(self) -> Text {
+  `"` + @field + `": {"type": "` + @kind + `", "filters": {"` + @name + `": "` + @operator + `"}}`
+}
+
+// The names share words, and some differ only in case or in their words' order.
+table Name | written: Str {
+  one      | "Product 1"
+  eleven   | "Product 11"
+  lower    | "product 1"
+  deluxe   | "Product Deluxe"
+  red      | "Red Product"
+  backward | "Product Red"
+}
+
+data Item { name: Name, is_new: Bool, price: Price?, live: Bool }
+type Price = Int where 0 <= it <= 2
+type Items = List<Item> where 2 <= it.size <= 14
+
+fn products(items: [Item]) -> List<Product> {
+  List.filled_by(items.size, at => Product {
+    id: at + 1,
+    name: items[at].name.written,
+    status: if items[at].is_new { "new" } else { "used" },
+    price: items[at].price,
+    live: items[at].live,
+  })
+}
+
+fn real_values(param: Param, product: Product) -> List<Text> {
+  words = product.name.words().map(word => "{word}")
+  match param {
+    :status | :not_status => [product.status]
+    :live => ["{product.live}"]
+    :min_price | :max_price => if product.price is some(price) { ["{price}"] } else { [] }
+    :name_from | :name_below => [product.name]
+    :q => words + [product.name]
+    :search => words
+  }
+}
+
+test "a correct filter passes just when real values can show it at work" (
+  items: Items,
+  ignores_case: Bool,
+  searching: Searching,
+  seed: Int,
+) {
+  param = each(Param.all)
+  stocked = products(items)
+  with Service = Shop { products: stocked, habits: Habits { ignores_case, searching } } {
+    counts = stocked
+      .flat_map(product => real_values(param, product))
+      .filter_map(wanted => Service.count(param.name, wanted))
+    said = report_on(param.described(), seed)
+    expect not said.contains("Fault")
+    expect passes(said) == (counts.any(n => n > 0) and counts.any(n => n < items.size))
+    expect passes(said) or said.contains(" {param.name}")
+  }
+}
+
+test "a filter that does nothing or finds nothing never passes, and is named once" (
+  items: Items,
+  seed: Int,
+) {
+  param = each(Param.all)
+  flaw = each(Flaw.ignores(param.name), Flaw.finds_nothing(param.name))
+  with Service = Shop { products: products(items), flaws: [flaw] } {
+    lines = report_on(param.described(), seed).lines().map(line => "{line}")
+    is_blamed = lines.has("  Needs: {param.name}")
+    gaps = lines.count(line => line.starts_with("Not checked:") and line.contains(" {param.name}"))
+    expect gaps == if is_blamed { 0 } else { 1 }
+    expect not (is_blamed and param is :search)
+  }
+}
+
+test "a record that another writer removes doesn't pass for one that a search left out" {
+  with Service = Shop { flaws: [:ignores("search")] } {
+    Service.schedule(:remove, each(1..150))
+    expect not passes(report_on(Param.search.described()))
+  }
+}
+
+test "a word that tells is also sent beside each other filter and each sort" {
+  fields = `"name": {"type": "text", "filters": {"q": "contains"}, "ascending": "sort=name"}, `
+    + Param.status.described()
+  (param, other) = each(("q", "status"), ("status", "q"), ("q", "sort"))
+  with Service = Shop { products: shop.numbered(60), flaws: [:ignores_beside(param, other)] } {
+    needs = if other == "sort" { "q + sort by name" } else { "q + status" }
+    expect report_on(fields).contains("Needs: {needs}\n")
+  }
+}
+
+test "a run that stops early only doubts a filter that it had finished with" {
+  with Service = Shop { products: stock(1, 12) } {
+    Service.schedule(:go_down, each(1..150))
+    said = report_on("{Param.live.described()}, {Param.name_below.described()}")
+    is_doubted = said.contains("Not checked: the filter live")
+    expect said.count("Not checked") == if is_doubted { 1 } else { 0 }
+    expect was_sent("live=") or not is_doubted
+
+    // This is the first request after those for each filter by itself.
+    expect is_doubted or not was_sent("&name_below=")
+  }
+}
+
+fn was_sent(piece: Str) -> Bool {
+  Service.get.calls.any(call => call.args.query.contains(piece))
+}
