@@ -204,3 +204,41 @@ test "a filter is sent a word that tells the records apart" {
     expect result.stdout.count("Fault") == 1 and not result.stdout.contains("Not checked")
   })
 }
+
+const by_name = `"name": {"type": "text", "ascending": "sort=name", "descending": "sort=-name"}`
+
+test "a sort by a text that's ignored gives no verdict" {
+  Peers.products = stock(1, 60)
+  Peers.flaws = [:ignores_sort("name")]
+  expect_unchecked(`"name": {"type": "text", "ascending": "sort=name"}`, [
+    "the ascending sort by name lists the records just as the unsorted list does",
+  ])
+}
+
+test "a sort by a text that falls back on the id gives no verdict" {
+  Peers.products = stock(1, 60)
+  Peers.flaws = [:sorts_by_id("name")]
+  expect_unchecked(by_name, [
+    "the ascending sort by name lists the records just as the unsorted list does",
+    "the descending sort by name lists the records exactly backwards from the unsorted list",
+  ])
+}
+
+test "a sort by a field with one value gives no verdict" {
+  Peers.products = stock(1, 60).map(product => shop.Product { ..product, price: 5 })
+  Peers.flaws = [:ignores_sort("-price")]
+  expect_unchecked(
+    `"price": {"type": "number", "ascending": "sort=price", "descending": "sort=-price"}`,
+    ["the sort by price had fewer than two different values to put in order"],
+  )
+}
+
+test "a list that's already in order of name passes, if both sorts work" {
+  Peers.products = shop.numbered(60).map(product => shop.Product {
+    ..product,
+    name: "{if product.id % 2 == 0 { "Lamp" } else { "lamp" }} {product.id.zero_pad(2)}",
+  })
+
+  Peers.habits.ignores_case = true
+  with_tool(() => { expect test_fields(by_name).exit_code == 0 })
+}

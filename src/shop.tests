@@ -54,6 +54,8 @@ pub type Flaw =
   | ignores_beside(param: Text, other: Text)
   | finds_nothing(param: Text)
   | loses_total(param: Text)
+  | ignores_sort(sort: Text)
+  | sorts_by_id(field: Text)
 
 pub shared data Shop {
   products: List<Product> = stock(1, 30),
@@ -237,6 +239,12 @@ fn Call.sorted(self, take products: List<Product>) -> List<Product> {
   var rng = random.new(@serial)
   sort = @query.get("sort") else {
     if @bugs.has(:unsorted_reshuffled) { rng.shuffle(edit products) }
+    return products
+  }
+
+  if @flaws.has(:ignores_sort(sort)) { return products }
+  if @flaws.has(:sorts_by_id(sort.trim_prefix("-"))) {
+    products.sort_by(product => if sort.starts_with("-") { -product.id } else { product.id })
     return products
   }
 
