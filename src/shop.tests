@@ -165,7 +165,7 @@ pub fn Shop.count(edit self, param: Str, wanted: Str) -> Int? fails json.Error {
   (json.parse(body) catch _ { return none }).root().at("total").int()
 }
 
-pub type Change = reorder | reprice | add | remove | mend | go_down
+pub type Change = reorder | move | reprice | add | remove | mend | go_down
 
 // `at_request` is 1 for the next request.
 pub fn Shop.schedule(edit self, change: Change, at_request: Int) {
@@ -175,6 +175,7 @@ pub fn Shop.schedule(edit self, change: Change, at_request: Int) {
 pub fn Shop.change(edit self, change: Change) {
   match change {
     :reorder => @products.reverse()
+    :move => @products.push(@products.remove(0))
     :reprice => @products[@requests % @products.size].price = 100 + @requests
     :add => @products.insert(0, Product { ..@products[0], id: 1000 + @requests })
     :remove => _ = @products.pop()

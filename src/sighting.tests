@@ -1,4 +1,5 @@
-// Whole runs on small shops, whose records may or may not be able to show a search at work.
+// Whole runs on small shops, whose records may or may not be able to show a filter or a sort at
+// work.
 import ./description
 import ./hunt
 import ./listing { Reader }
@@ -131,4 +132,78 @@ test "a run that stops early only doubts a filter that it had finished with" {
 
 fn was_sent(piece: Str) -> Bool {
   Service.get.calls.any(call => call.args.query.contains(piece))
+}
+
+table Order  | field: Str | kind: Str | direction: Str | sort: Str {
+  name_up    | "name"     | "text"    | "ascending"    | "name"
+  name_down  | "name"     | "text"    | "descending"   | "-name"
+  price_up   | "price"    | "number"  | "ascending"    | "price"
+  price_down | "price"    | "number"  | "descending"   | "-price"
+}
+
+fn Order.described(self) -> Text {
+  `"` + @field + `": {"type": "` + @kind + `", "` + @direction + `": "sort=` + @sort + `"}`
+}
+
+// A price has one digit, so it sorts as a text does.
+fn Order.keys(self, listed: [Product], ignores_case: Bool) -> List<Text> {
+  if @field == "price" {
+    return listed.filter_map(product => product.price.map(n => "{n}"))
+  }
+
+  listed.map(product => if ignores_case { product.name.lower_ascii() } else { product.name })
+}
+
+fn Order.is_shown_by(self, listed: [Product], ignores_case: Bool) -> Bool {
+  var keys = @keys(listed, ignores_case)
+  if @direction == "descending" { keys.reverse() }
+  keys.is_sorted() and Set.of(keys).size > 1
+}
+
+test "a correct sort passes if it has two values to order" (items: Items, ignores_case: Bool) {
+  order = each(Order.all)
+  stocked = products(items)
+  with Service = Shop { products: stocked, habits: Habits { ignores_case } } {
+    said = report_on(order.described())
+    expect not said.contains("Fault")
+    expect passes(said) or Set.of(order.keys(stocked, ignores_case)).size < 2
+    expect not passes(said) or Set.of(order.keys(stocked, false)).size >= 2
+  }
+}
+
+test "a sort that does nothing only passes if its list is in order anyway" (items: Items) {
+  order = each(Order.all)
+  flaw = each(Flaw.ignores_sort(order.sort), Flaw.sorts_by_id(order.field))
+  stocked = products(items)
+  is_backwards = flaw is :sorts_by_id(_) and order.direction == "descending"
+  listed = if is_backwards { stocked.reversed() } else { stocked }
+  with Service = Shop { products: stocked, flaws: [flaw] } {
+    said = report_on(order.described())
+    expect passes(said) == (order.is_shown_by(listed, false) or order.is_shown_by(listed, true))
+    expect passes(said) or said.count("sort by {order.field}") == 1
+    expect not (said.contains("Fault") and order.kind == "text")
+  }
+}
+
+test "another writer's change doesn't pass for the work of a sort" {
+  with Service = Shop { flaws: [:ignores_sort("name")] } {
+    Service.schedule(each(shop.Change.move, :add, :remove), each(1..100))
+    expect not passes(report_on(Order.name_up.described()))
+  }
+}
+
+test "a run that stops early doesn't doubt a sort that it never sent" {
+  with Service = Shop { products: stock(1, 12).map(product => Product { ..product, price: 5 }) } {
+    Service.schedule(:go_down, each(1..50))
+    said = report_on(Order.price_up.described())
+    expect was_sent("sort=") or not said.contains("Not checked")
+  }
+}
+
+test "a sort that's in a fault isn't doubted too" {
+  unpriced = stock(1, 12).map(product => Product { ..product, price: none })
+  with Service = Shop { products: unpriced, bugs: [:price_sort_drops_nulls] } {
+    said = report_on(Order.price_up.described())
+    expect said.contains("Needs: sort by price") and not said.contains("Not checked")
+  }
 }
