@@ -31,6 +31,9 @@
 - A record only counts as left out if the plain list has it and the filter alone doesn't, twice
   running.
 - Empty values, and values with spaces at either end, aren't sent.
+- Alphabetical order may also ignore case alone, and may go word by word or ignore spaces. Texts that
+  may count as equal are one value to a sort, unless it lists them in an order that tells them apart.
+- A sort by a text in an order of its own has to differ from the unsorted list twice running.
 - A record with no value may sort anywhere, whatever is promised about ties.
 - Texts that differ only in case, accents, spaces or punctuation may or may not count as equal.
 - A date stands for its first moment, and a time with no offset is in UTC.

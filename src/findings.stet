@@ -37,9 +37,11 @@ pub fn Findings.groups(self) -> List<List<Finding>> {
 
 pub fn needs(found: Contradiction) -> List<Text> {
   var parts = found.search.filters.map(filter => filter.param).sorted()
-  if found.search.sort is some(sort) { parts.push("sort by {sort.field}") }
+  if found.search.sort is some(sort) { parts.push(sort_part(sort.field)) }
   parts
 }
+
+pub fn sort_part(field: Str) -> Text { "sort by {field}" }
 
 // Whether `seen` is to be expected, once `known` is.
 fn explains(known: Contradiction, seen: Contradiction) -> Bool {

@@ -7,10 +7,10 @@ import ./listing { Listing, Reader }
 import ./plan { Planner }
 import ./probe { Probe }
 import ./sample { Offer }
-import ./search { Record }
+import ./search { Record, Sort }
 import ./service { Stopped }
 import ./shrink { Shrinker }
-import ./sighting { FilterSighting }
+import ./sighting { FilterSighting, SortSighting }
 import ./trial { Fault }
 
 const tries_per_probe = 3
@@ -62,6 +62,7 @@ fn Hunt.run_probes(edit self, reader: Reader, seed: Int, random_count: Size) {
   for stage in stages {
     match stage.subject {
       some(:filter(offer)) => @try_filter(offer, stage.probes, planner, shrinker)
+      some(:sort(sort)) => @try_sort(sort, stage.probes, shrinker)
       none => for probe in stage.probes { _ = @settle(probe, shrinker) }
     }
   }
@@ -82,6 +83,23 @@ fn Hunt.try_filter(edit self, offer: Offer, probes: [Probe], planner: Planner, s
   }
 
   if sighting.doubt() is some(reason) { @gaps.push(Gap { reason, part: offer.param }) }
+}
+
+// The first of `probes` reads the sorted list and the unsorted one.
+fn Hunt.try_sort(edit self, sort: Sort, probes: [Probe], shrinker: Shrinker) {
+  kind = shrinker.reader.description.fields[sort.field].kind
+  var sighting = SortSighting.of(sort, kind, @settle(probes[0], shrinker))
+  for probe in probes[1..] { _ = @settle(probe, shrinker) }
+
+  // A write between the two reads can rearrange the list too, so it has to happen again.
+  if sighting is :rearranged {
+    @planned += 1
+    sighting = SortSighting.of(sort, kind, @settle(probes[0], shrinker))
+  }
+
+  if sighting.doubt(sort) is some(reason) {
+    @gaps.push_unique(Gap { reason, part: findings.sort_part(sort.field) })
+  }
 }
 
 // Returns the answers to its last try.
@@ -138,7 +156,8 @@ fn gaps_in_sample(description: Description, records: [Record]) -> List<Gap> {
   } else {
     for field, _ in description.fields {
       if not records.any(record => record.values.has(field)) {
-        gaps.push(Gap { reason: "no record has a value in the field {field}" })
+        reason = "no record has a value in the field {field}"
+        gaps.push(Gap { reason, part: findings.sort_part(field) })
       }
     }
   }

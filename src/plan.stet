@@ -17,7 +17,7 @@ pub fn Planner.new(description: Description, records: [Record]) -> Planner {
 
 // A stage that has a subject tries just that one, which has to be seen to work.
 pub data Stage { probes: List<Probe>, subject: Subject? = none }
-pub type Subject = filter(Offer)
+pub type Subject = filter(Offer) | sort(Sort)
 
 // Simple probes come first, and paging before all, so that a fault is known by the time that it
 // spoils a more complicated one.
@@ -26,7 +26,7 @@ pub fn Planner.stages(self, seed: Int, random_count: Size) -> List<Stage> {
   spreads = @offers.map(offer => offer.spread(@records, edit rng))
   var stages: List<Stage> = [Stage { probes: @paging_probes(spreads) }]
   for sort in @sorts {
-    stages.push(Stage { probes: @relate(Search { sort }, @resortings(sort)) })
+    stages.push(Stage { probes: @relate(Search { sort }, @resortings(sort)), subject: :sort(sort) })
   }
 
   var word_probes = List<Probe>()
@@ -85,6 +85,7 @@ fn Planner.paging_probes(self, spreads: [List<Filter>]) -> List<Probe> {
   probes
 }
 
+// The unsorted list comes first.
 fn Planner.resortings(self, sort: Sort) -> List<Relation> {
   opposites = @sorts.filter(other => other.field == sort.field and other.is_descending)
   [Relation.resorted(none)]

@@ -1,6 +1,7 @@
-// Whole runs on small shops, whose records may or may not be able to show a filter or a sort at
-// work.
+// Most of these are whole runs on small shops, whose records may or may not be able to show a
+// filter or a sort at work.
 import ./description
+import ./helpers { blank, down, listed, named, up }
 import ./hunt
 import ./listing { Reader }
 import ./report { Report }
@@ -146,16 +147,16 @@ fn Order.described(self) -> Text {
 }
 
 // A price has one digit, so it sorts as a text does.
-fn Order.keys(self, listed: [Product], ignores_case: Bool) -> List<Text> {
+fn Order.keys(self, rows: [Product], ignores_case: Bool) -> List<Text> {
   if @field == "price" {
-    return listed.filter_map(product => product.price.map(n => "{n}"))
+    return rows.filter_map(product => product.price.map(n => "{n}"))
   }
 
-  listed.map(product => if ignores_case { product.name.lower_ascii() } else { product.name })
+  rows.map(product => if ignores_case { product.name.lower_ascii() } else { product.name })
 }
 
-fn Order.is_shown_by(self, listed: [Product], ignores_case: Bool) -> Bool {
-  var keys = @keys(listed, ignores_case)
+fn Order.is_shown_by(self, rows: [Product], ignores_case: Bool) -> Bool {
+  var keys = @keys(rows, ignores_case)
   if @direction == "descending" { keys.reverse() }
   keys.is_sorted() and Set.of(keys).size > 1
 }
@@ -176,10 +177,10 @@ test "a sort that does nothing only passes if its list is in order anyway" (item
   flaw = each(Flaw.ignores_sort(order.sort), Flaw.sorts_by_id(order.field))
   stocked = products(items)
   is_backwards = flaw is :sorts_by_id(_) and order.direction == "descending"
-  listed = if is_backwards { stocked.reversed() } else { stocked }
+  rows = if is_backwards { stocked.reversed() } else { stocked }
   with Service = Shop { products: stocked, flaws: [flaw] } {
     said = report_on(order.described())
-    expect passes(said) == (order.is_shown_by(listed, false) or order.is_shown_by(listed, true))
+    expect passes(said) == (order.is_shown_by(rows, false) or order.is_shown_by(rows, true))
     expect passes(said) or said.count("sort by {order.field}") == 1
     expect not (said.contains("Fault") and order.kind == "text")
   }
@@ -206,4 +207,41 @@ test "a sort that's in a fault isn't doubted too" {
     said = report_on(Order.price_up.described())
     expect said.contains("Needs: sort by price") and not said.contains("Not checked")
   }
+}
+
+// `names` is the unsorted list, where "-" stands for no value. `order` has the sorted list's
+// positions in it.
+fn sighted(sort: Sort, names: [Str], order: [Int]) -> SortSighting {
+  records = List.filled_by(names.size, id => {
+    if names[id] == "-" { blank(id) } else { named(id, names[id]) }
+  })
+
+  SortSighting.of(sort, :text, [listed(order.map(id => records[id])), listed(records)])
+}
+
+test sighted {
+  up("name"), ["low", "mid", "high"], [0, 1, 2] => :as_unsorted
+  up("name"), ["low", "mid", "high"], [2, 1, 0] => :backwards
+  up("name"), ["mid", "low", "high"], [1, 0, 2] => :rearranged
+  up("name"), ["b", "-", "a"], [1, 0, 2]        => :as_unsorted
+  up("name"), ["b", "a", "c", "d"], [0, 1, 3]   => :as_unsorted
+  up("name"), ["a", "-", "b"], [0, 1, 2]        => :ordered
+  up("name"), ["b", "a"], [1, 0]                => :ordered
+  down("name"), ["a", "b"], [1, 0]              => :ordered
+  down("name"), ["a", "b"], [0, 1]              => :as_unsorted
+  up("name"), ["a", "-", "a"], [2, 1, 0]        => :one_value
+  up("name"), ["a", "A", "a"], [0, 1, 2]        => :one_value
+  up("name"), [], []                            => :one_value
+}
+
+fn is_in_order(names: [Str]) -> Bool { is_alphabetical(names.map(helpers.text), false) }
+
+test is_in_order {
+  ["Zinc", "apple"]               => true
+  ["b&w", "Bag", "cot"]           => true
+  ["Éclair", "egg", "«Fig»", "g"] => true
+  ["éa", "red lamp", "Reda"]      => true
+  ["éa", "Reda", "red lamp"]      => true
+  ["Zinc", "apple", "Bag"]        => false
+  ["Product 9", "Product 10"]     => false
 }

@@ -21,6 +21,10 @@ fn shared_rows(listing: Listing, other: Listing, field: Str) -> List<Shared> {
   shared
 }
 
+pub fn shared_ids(listing: Listing, other: Listing, field: Str) -> List<Text> {
+  shared_rows(listing, other, field).map(row => row.here.record.id)
+}
+
 // The two sorts may have the same direction, or opposite ones.
 pub fn orders_differ(listing: Listing, other: Listing) -> Contradiction? {
   sort = try listing.search.sort
