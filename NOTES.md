@@ -1,21 +1,14 @@
 # Notes
 
-## Open questions
-- SPEC.md doesn't say what makes two faults distinct, and a cause can't be seen from outside. The
-  program goes by what went wrong and which parameters it takes, so one fault can hide another that
-  needs the same parameters until the first is mended.
-- Should a record with no value in a field fall on one side of a range? The program lets it fall on
-  one side or neither, as SQL does, but not on both.
-- If paging loses records at random under every sort, the baseline never holds still, so by SPEC.md
-  no fault can be reported. The run gives no verdict. A URL whose list fits one page gets around it.
-
 ## Rules that must always hold
-1. A service that answers correctly is never accused.
+1. A service that answers correctly is never accused, and passes when its records can show each
+   filter and sort at work.
 2. I'm told of a fault only if it happened again while the baseline held still.
 3. Tied records may come in any order, unless the service promises one.
 4. Paging that repeats a record or loses one is a fault, even among ties.
 5. Every simplified example still shows the contradiction that it started from.
-6. I'm never told that everything agrees when something couldn't be checked.
+6. I'm never told that everything agrees when something couldn't be checked, or unless every
+   filter and sort that I described was seen to work.
 7. My client's data is only read, and never changed.
 
 ## Other rules
@@ -24,6 +17,9 @@
 - A comparison whose contradiction vanishes, or whose baseline moves, is tried three times in all.
   If it never settles, the run can't pass.
 - Nor can it pass with fewer than two records, or with a field or a filter that has no value to sample.
+  That's known from the baseline, so it's said even if the run stops early.
+- If paging loses records at random under every sort, the baseline never holds still, and the run
+  gives no verdict. A URL whose list fits one page gets around it.
 - If every text has each word that was sampled, the longest word that some text lacks is sent too.
 - A filter that hasn't been seen to work is sent up to 100 of the records' values or words, in the
   list's order. For `contains`, that includes whole texts with no punctuation.
@@ -34,6 +30,7 @@
 - Alphabetical order may also ignore case alone, and may go word by word or ignore spaces. Texts that
   may count as equal are one value to a sort, unless it lists them in an order that tells them apart.
 - A sort by a text in an order of its own has to differ from the unsorted list twice running.
+- A record with no value may fall on one side of a range or on neither, as in SQL, but not on both.
 - A record with no value may sort anywhere, whatever is promised about ties.
 - Texts that differ only in case, accents, spaces or punctuation may or may not count as equal.
 - A date stands for its first moment, and a time with no offset is in UTC.
@@ -47,6 +44,8 @@
   still prints the faults found so far. Any other error that repeats for a search is a fault.
 - Once paging is known to be broken for a search, a missing record is put down to that, unless the
   total shows that the list is whole.
+- Faults are told apart by what went wrong and which parameters it takes, so one can hide another
+  that needs the same parameters until the first is mended.
 - Like faults in paging, totals, ties or combinations of parameters are printed as one, with the
   other parameters named. `--all` prints the requests for each.
 - An example may have one filter more than its "Needs" line, to keep its lists short. A list of more
