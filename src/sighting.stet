@@ -13,7 +13,7 @@ pub type FilterSighting { param: Text, has_listed: Bool = false, has_left_out: B
 pub fn FilterSighting.new(param: Str) -> FilterSighting { FilterSighting { param } }
 
 // `probe` adds the filter to the plain list, and `listings` has its answers.
-pub fn FilterSighting.note(edit self, probe: Probe, listings: [Listing], reader: Reader) {
+pub fn FilterSighting.note(edit self, probe: Probe, take listings: List<Listing>, reader: Reader) {
   if probe.relation is not :narrowed(_) { return }
   if not listings[1].rows().is_empty() { @has_listed = true }
   if @has_left_out { return }
@@ -23,7 +23,8 @@ pub fn FilterSighting.note(edit self, probe: Probe, listings: [Listing], reader:
   if not ids.is_empty() { @has_left_out = ids.has_any(left_out(probe.read(reader))) }
 }
 
-fn left_out(listings: [Listing]) -> Set<Text> {
+// This takes the listings, so that long ones are freed before they're read again.
+fn left_out(take listings: List<Listing>) -> Set<Text> {
   Set.of(listings[1].lacks_from(listings[0]).map(row => row.record.id))
 }
 
