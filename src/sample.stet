@@ -100,13 +100,12 @@ pub fn Offer.spares(self, records: [Record]) -> List<Filter> {
 }
 
 fn Offer.filters_from(self, record: Record) -> List<Filter> {
-  usual = @filter_from(record) else return []
-  if @operator is not :contains | :search { return [usual] }
+  if @operator is not :contains | :search { return [@filter_from(record) else return []] }
 
-  text = record.values[@field].written
+  text = record.values.get(@field)?.written else return []
   var pieces = words(text)
   if @operator is :contains and pieces.join(" ") == text { pieces.push(text) }
-  [usual] + pieces.filter_map(piece => @fallback(piece))
+  pieces.filter_map(piece => @fallback(piece))
 }
 
 fn Offer.fallback(self, piece: Str) -> Filter? {

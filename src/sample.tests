@@ -33,3 +33,10 @@ test sampled {
   :equals, "Oak "                 => none
   :equals, ""                     => none
 }
+
+test "spare words come in the list's order, up to 100, and any of them may be refused" {
+  records = List.filled_by(200, id => named(id, "TV {id}"))
+  spares = Offer { param: "q", field: "name", operator: :search }.spares(records)
+  expect spares.size == 100 and spares.all(filter => filter.may_be_refused)
+  expect spares[..3].map(filter => "{filter}") == ["q=TV", "q=0", "q=1"]
+}

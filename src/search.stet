@@ -6,8 +6,8 @@ import ./value { Comparison, Value }
 // `values` has the described fields in which this record has a value.
 pub data Record { id: Text, values: Map<Text, Value> = Map() }
 
-// A service may have a shortest search, so it `may_be_refused` if its value is a fallback from a
-// record's longest word.
+// `may_be_refused` marks a word that's only sent because the usual sample showed too little. It may
+// be too short for a correct service.
 pub data Filter {
   param: Text,
   field: Text,
