@@ -1,5 +1,10 @@
 # Notes
 
+## Open questions
+- How many words should a `search` be sent before it's called not checked? Each costs a read of the
+  list, so the program stops at 100 beyond its sample. A correct search that only a later word would
+  show at work gets no verdict, though rule 1 says that it should pass.
+
 ## Rules that must always hold
 1. A service that answers correctly is never accused, and passes when its records can show each
    filter and sort at work.
@@ -16,8 +21,8 @@
   under the first sort that pages steadily.
 - A comparison whose contradiction vanishes, or whose baseline moves, is tried three times in all.
   If it never settles, the run can't pass.
-- Nor can it pass with fewer than two records, or with a field or a filter that has no value to sample.
-  That's known from the baseline, so it's said even if the run stops early.
+- Nor can it pass with fewer than two records, or with a field or a filter that has no value to
+  sample. That's known from the baseline, so it's said even if the run stops early.
 - If paging loses records at random under every sort, the baseline never holds still, and the run
   gives no verdict. A URL whose list fits one page gets around it.
 - If every text has each word that was sampled, the longest word that some text lacks is sent too.
@@ -27,8 +32,9 @@
 - A record only counts as left out if the plain list has it and the filter alone doesn't, twice
   running.
 - Empty values, and values with spaces at either end, aren't sent.
-- Alphabetical order may also ignore case alone, and may go word by word or ignore spaces. Texts that
-  may count as equal are one value to a sort, unless it lists them in an order that tells them apart.
+- Alphabetical order may also ignore case alone, and may go word by word or ignore spaces. Texts
+  that may count as equal are one value to a sort, unless it lists them in an order that tells them
+  apart.
 - A sort by a text in an order of its own has to differ from the unsorted list twice running.
 - A record with no value may fall on one side of a range or on neither, as in SQL, but not on both.
 - A record with no value may sort anywhere, whatever is promised about ties.
@@ -41,7 +47,8 @@
   past the end may also be a 400, a 416, a 422, or the same page again and again.
 - A request is tried four times if it gets no answer, or a 408, 429, 500, 502, 503 or 504.
 - A redirect, a 401, a service that stays silent or busy, or a failing baseline stops the run, which
-  still prints the faults found so far. Any other error that repeats for a search is a fault.
+  still prints the faults found so far. Any other error that repeats for a search is a fault, apart
+  from a further word's refusal.
 - Once paging is known to be broken for a search, a missing record is put down to that, unless the
   total shows that the list is whole.
 - Faults are told apart by what went wrong and which parameters it takes, so one can hide another
