@@ -65,6 +65,10 @@ pub shared data Shop {
   requests: Int = 0,
   changes: Map<Int, Change> = Map(),  // by the number of the request that each comes before
   is_down: Bool = false,
+  // What a request over HTTP has to have in these two headers, where none means no such header.
+  authorization: Text? = "Bearer placeholder",
+  api_key: Text? = none,
+  delay_ms: Int = 0,  // before each answer over HTTP
 }
 
 // There are few values, so that many records tie.
@@ -131,12 +135,13 @@ pub Shop is Service {
 pub Shop is Peers {
   fn respond(edit self, request: PeerRequest) -> FakeResponse {
     expect request.route == ["GET", "products"]
-    if request.header("authorization") != "Bearer placeholder" {
+    if request.header("authorization") != @authorization
+        or request.header("x-api-key") != @api_key {
       return FakeResponse { status: 401 }
     }
 
     (status, body) = @answer(request.query)
-    FakeResponse { status, body }
+    FakeResponse { status, body, delay_ms: @delay_ms }
   }
 }
 
