@@ -1,3 +1,4 @@
+import ./description
 import ./service { Service }
 import ./shop { Bug, Change, Habits, Shop, stock }
 
@@ -105,6 +106,23 @@ test "shuffled ties are a fault only if the service promised an order" {
   expect with_promise(`{"order": "any"}`) == ""
   expect with_promise(`{"order": "stable"}`) == "ties(many)"
   expect with_promise(`{"order": "ascending", "by": "id"}`) == "ties(many)"
+}
+
+// Nothing else has such a service list the same sort twice.
+test "a promise of stable ties is checked with no filter, and with no choice of page size" {
+  paging = each(
+    "",
+    `"paging": {"size": "limit", "max_size": 1, "by": {"style": "offset", "param": "offset"}}, `,
+  )
+  described = `{"records": "items", "ties": {"order": "stable"}, `
+    + paging
+    + `"fields": {"price": {"type": "number", "ascending": "sort=price"}}}`
+  reader = Reader { description: description.parse(described), max_pages: 1000 }
+  with Service = Shop {} { expect run(reader, 1, 5).verdict() == :agrees }
+  with Service = Shop { bugs: [:ties_reshuffled] } {
+    area = if paging == "" { "ties" } else { "paging" }
+    expect summary(run(reader, 1, 5)) == "{area}(sort by price)"
+  }
 }
 
 test "a correct service agrees, unless it has too little to check" {

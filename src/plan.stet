@@ -7,12 +7,19 @@ import ./sample { Offer }
 import ./search { Filter, Record, Search, Sort }
 
 // `offers` has just the filters for which some record has a value.
-pub type Planner { records: [Record], offers: List<Offer>, sorts: List<Sort>, max_size: PageSize }
+pub type Planner {
+  records: [Record],
+  offers: List<Offer>,
+  sorts: List<Sort>,
+  max_size: PageSize,
+  has_stable_ties: Bool,
+}
 
 pub fn Planner.new(description: Description, records: [Record]) -> Planner {
   sorts = search.sorts(description)
   offers = sample.offers(description).filter(offer => offer.has_value_in(records))
-  Planner { records, offers, sorts, max_size: description.max_page_size() }
+  has_stable_ties = description.ties is :stable
+  Planner { records, offers, sorts, max_size: description.max_page_size(), has_stable_ties }
 }
 
 // A stage that has a subject tries just that one, which has to be seen to work.
@@ -62,7 +69,9 @@ fn page_size(records: Int, pages: Int, at_most: Int) -> PageSize {
 }
 
 fn Planner.resize(self, search: Search, page_size: PageSize) -> Probe {
-  relation: Relation = if page_size == @max_size { :alone } else { :resized(@max_size) }
+  // Only a second read of a sort can show that its ties move, so that's made even at the same size.
+  is_compared = page_size != @max_size or (@has_stable_ties and search.sort is not none)
+  relation: Relation = if is_compared { :resized(@max_size) } else { :alone }
   Probe { search, page_size, relation }
 }
 
