@@ -6,6 +6,7 @@ import ./search { Record, Search }
 import ./service { Stopped }
 
 pub type Baseline { whole: Read, pub readonly records: List<Record> }
+  claim @whole.search.filters.is_empty()
 
 // A line for each record, with its id and its described fields. The lines are sorted, since a
 // service needn't keep to one order.
@@ -33,12 +34,19 @@ pub fn Baseline.choose(reader: Reader) -> Baseline {
 }
 
 fn Baseline.of(whole: Read, listing: Listing) -> Baseline {
+  proved require whole.search.filters.is_empty()
+
   var records = List<Record>()
   for row in listing.rows() { records.push(row.record) }
   Baseline { whole, records }
 }
 
 pub fn Baseline.reread(self, reader: Reader) -> Snapshot {
+  // A snapshot is of a fresh read of the list, which is the same read each time.
+  claim if succeeds {
+    any Reader.read(_, wanted) returned listing { wanted == @whole and result == snapshot(listing) }
+  }
+
   listing = reader.read(@whole)
   require_list(listing)
   if @whole.search.sort is none { require_total(listing, reader.description) }
@@ -68,9 +76,51 @@ fn is_steady(first: Listing, second: Listing) -> Bool {
 
 // Repeats are kept, since a record that's added to a page that was already read shows only as one.
 fn snapshot(listing: Listing) -> Snapshot {
+  claim result.size == listing.all_records().size
+  claim every record in listing.all_records() { result.has(snapshot_line(record)) }
+  claim every line in result {
+    any record in listing.all_records() { line == snapshot_line(record) }
+  }
+
   listing.pages.flat_map(page => page.records.map(snapshot_line)).sorted()
 }
 
 fn snapshot_line(record: Record) -> Text {
   json.encode((record.id, record.values.map((field, held) => (field, held.written))))
+}
+
+spec fn is_unchanged(was: Record, now: Record) -> Bool {
+  opaque
+  was.id == now.id and every field: Text {
+    was.values.get(field)?.written == now.values.get(field)?.written
+  }
+}
+
+// No change to a record's id or fields can leave its line as it was.
+proof fn line_shows_changes(was: Record, now: Record) {
+  claim if snapshot_line(was) == snapshot_line(now) { is_unchanged(was, now) }
+}
+
+// Two reads only have the same snapshot if they list as many records, and each record of one is in
+// the other with the same id and values.
+pub proof fn snapshot_shows_changes(one: Listing, other: Listing) {
+  claim if snapshot(one) == snapshot(other) {
+    one.all_records().size == other.all_records().size and every was in one.all_records() {
+      any now in other.all_records() { is_unchanged(was, now) }
+    }
+  }
+
+  if snapshot(one) == snapshot(other) {
+    prove every was in one.all_records() {
+      any now in other.all_records() { is_unchanged(was, now) }
+    } by {
+      prove snapshot(other).has(snapshot_line(was))
+      prove any now in other.all_records() { snapshot_line(was) == snapshot_line(now) }
+      prove every now in other.all_records() {
+        if snapshot_line(was) == snapshot_line(now) { is_unchanged(was, now) }
+      } by {
+        line_shows_changes(was, now)
+      }
+    }
+  }
 }

@@ -1,6 +1,6 @@
 import web
 import ./service { Service }
-import ./shop { Habits, Shop }
+import ./shop { Habits, Product, Shop }
 
 with Service = Shop {}
 
@@ -12,6 +12,36 @@ test "a baseline notices a changed, added or removed record, but not a new order
   expect baseline.reread(reader) == before
 
   Service.change(each(shop.Change.reprice, :add, :remove))
+  expect baseline.reread(reader) != before
+}
+
+type Edit = id | name_case | status | price | no_price | swap_names | repeat
+
+fn Edit.apply(self, edit products: List<Product>, at: Int) {
+  match self {
+    :id => products[at].id += 100
+    :name_case => products[at].name = products[at].name.upper_ascii()
+    :status => products[at].status += " "
+    :price => products[at].price = (products[at].price else 0) + 1
+    :no_price => products[at].price = if products[at].price is none { 0 } else { none }
+    :swap_names => products.edit_two(at, 1, (one, other) => swap(edit one.name, edit other.name))
+    :repeat => products.push(products[at])
+  }
+}
+
+test "a baseline notices the least change to a record on any page, but not to other fields" {
+  Service.products = shop.numbered(30)
+  Service.habits.style = each(shop.Style.all)
+  reader = Service.habits.reader()
+  baseline = Baseline.choose(reader)
+  before = baseline.reread(reader)
+  at = each(0, 12, 29)
+  Service.products[at].live = false
+  expect baseline.reread(reader) == before
+
+  var products = Service.products
+  each(Edit.all).apply(edit products, at)
+  Service.products = products
   expect baseline.reread(reader) != before
 }
 

@@ -26,6 +26,9 @@ pub Failure is Shown {
 // A record, and the index of the page that it's on.
 pub data Row { record: read Record, page: Size }
 
+// Every record in the order that they came, with any repeats.
+pub spec fn Listing.all_records(self) -> [Record] { @pages.flat_map(listed => listed.records) }
+
 // The id of every record in the order that they came, with any repeats.
 pub fn Listing.ids(self) -> List<Text> { @pages.flat_map(ids_on) }
 

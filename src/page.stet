@@ -45,6 +45,15 @@ pub fn parse(
 }
 
 fn parse_record(description: Description, item: json.Node) -> Record {
+  // The record has the item's id, and each described value just as it's written. Only an empty
+  // value may be left out.
+  claim if succeeds { scalar(item, description.id) == result.id }
+  claim if succeeds {
+    every name, _ in description.fields {
+      scalar(item, name) returns written and is_copied(written, result.values.get(name))
+    }
+  }
+
   id = scalar(item, description.id)
     else fail Unreadable { reason: "a record has no {description.id}" }
 
@@ -61,6 +70,10 @@ fn parse_record(description: Description, item: json.Node) -> Record {
   }
 
   record
+}
+
+spec fn is_copied(written: Text?, held: Value?) -> Bool {
+  written == held?.written or (written == "" and held is none)
 }
 
 // A name may have dots of its own, as "@odata.count" does, so the whole path is tried first.

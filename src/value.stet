@@ -26,6 +26,8 @@ pub type Comparison = less | equal | greater
 
 // Returns none if `written` isn't a value of that type.
 pub fn Value.parse(kind: Type, written: Str) -> Value? {
+  claim if result is some(parsed) { parsed.written == written }
+
   meaning: Meaning = match kind {
     :number => :number(try json.Number.of(written))
     :time => try parse_time(written)
