@@ -29,13 +29,27 @@ pub data Row { record: read Record, page: Size }
 // Every record in the order that they came, with any repeats.
 pub spec fn Listing.all_records(self) -> [Record] { @pages.flat_map(listed => listed.records) }
 
+pub spec fn Listing.has_id(self, id: Text) -> Bool {
+  any record in @all_records() { record.id == id }
+}
+
 // The id of every record in the order that they came, with any repeats.
-pub fn Listing.ids(self) -> List<Text> { @pages.flat_map(ids_on) }
+pub fn Listing.ids(self) -> List<Text> {
+  claim result == @all_records().map(record => record.id)
+
+  @pages.flat_map(ids_on)
+}
 
 fn ids_on(listed: Page) -> List<Text> { listed.records.map(record => record.id) }
 
 // Each record where it first came.
 pub fn Listing.rows(self) -> List<Row> {
+  claim every row in result {
+    any record in @all_records() { identical(record, row.record) }
+  }
+
+  claim every record in @all_records() { result.any(row => row.record.id == record.id) }
+
   var rows = List<Row>(), seen = Set<Text>()
   for index, listed in @pages {
     for record in listed.records {
@@ -59,9 +73,25 @@ pub fn Listing.page_of(self, position: Int) -> Int {
   panic("the position is past the listing's end")
 }
 
+// This list was read to its end, and lacks a record that `other` has and wasn't wrong to list.
+pub spec fn Listing.leaves_out_of(self, other: Listing) -> Bool {
+  opaque
+  @end is :complete and any missing in other.all_records() {
+    not @has_id(missing.id) and every record in other.all_records() {
+      if record.id == missing.id { not other.search.rules_out(record) }
+    }
+  }
+}
+
 // The rows of `other` that aren't in this list. A record that `other` was wrong to list is left
 // out, since its absence here is no fault.
 pub fn Listing.lacks_from(self, other: Listing) -> List<Row> {
+  claim every row in result {
+    @end is :complete and other.has_id(row.record.id) and not @has_id(row.record.id)
+  }
+
+  claim if @leaves_out_of(other) { not result.is_empty() }
+
   if @end is not :complete { return [] }
   var rows = other.rows()
   remove_present(edit rows, @ids())
@@ -84,9 +114,37 @@ pub fn Listing.matches_total(self) -> Bool { @total() == @rows().size }
 pub data Reader { description: Description, max_pages: Int }
 
 pub fn Reader.read(self, wanted: Read) -> Listing {
+  claim if succeeds {
+    result.search == wanted.search and result.page_size == wanted.page_size
+  }
+
+  // The listing has each page that was read, in its place, apart from echoes past the end.
+  claim before Reader.read_page(_, _, so_far) { so_far.pages.size == Reader.read_page.calls.size }
+  claim if succeeds { result.pages.size <= Reader.read_page.calls.size }
+  claim if succeeds {
+    every Reader.read_page(_, _, so_far) returned listed {
+      at = so_far.pages.size
+      (at < result.pages.size and identical(result.pages[at], listed))
+        or (is_echo_of(listed, result.pages) and at >= result.pages.size - 1)
+    }
+  }
+
   var listing = Listing { search: wanted.search, page_size: wanted.page_size, pages: [] }
   var seen = Set<Text>(), stale_pages = 0
   while listing.pages.size < @max_pages {
+    invariant listing.end is :complete and listing.pages.size == Reader.read_page.calls.size
+    invariant every Reader.read_page(_, _, so_far) returned listed {
+      so_far.pages.size < listing.pages.size and identical(listing.pages[so_far.pages.size], listed)
+    }
+
+    spec fresh = listing.pages.size - stale_pages
+
+    invariant 0 <= stale_pages < max_stale_pages and fresh >= 0
+    invariant every id in seen { is_among(id, listing.pages, fresh) }
+    invariant every at in fresh..listing.pages.size {
+      adds_nothing(listing.pages[at], listing.pages, fresh)
+    }
+
     query = listing.next_query(@description.paging)
     next = @read_page(query, listing) catch Failure(failure) {
       listing.end = :failed(query, failure)
@@ -102,12 +160,45 @@ pub fn Reader.read(self, wanted: Read) -> Listing {
     paging = @description.paging else return listing
     if listing.has_ended(paging, seen.size) { return listing }
     if stale_pages == max_stale_pages {
+      spec read_pages = listing.pages
+      spec kept = read_pages.size - max_stale_pages
+      prove every at in kept..read_pages.size { adds_nothing(read_pages[at], read_pages, kept) }
       listing.give_up(paging, seen.size)
+      prove if listing.end is :stuck {
+        identical(listing.pages, read_pages)
+      } else {
+        listing.pages.size == kept + 1
+      }
+
+      prove if listing.end is not :stuck {
+        every at in kept..read_pages.size { is_echo_of(read_pages[at], listing.pages) }
+      }
+
+      prove every at in 0..kept { identical(listing.pages[at], read_pages[at]) }
       return listing
     }
   }
 
   fail Stopped { reason: "a list hasn't ended after {@max_pages} pages, which is --max-pages" }
+}
+
+// A page that has no record of its own, in a list that ends with an empty one.
+spec fn is_echo_of(echo: Page, pages: [Page]) -> Bool {
+  opaque
+  pages.size > 0
+    and pages[pages.size - 1].records.is_empty()
+    and adds_nothing(echo, pages, pages.size - 1)
+}
+
+spec fn adds_nothing(listed: Page, pages: [Page], count: Int) -> Bool {
+  every record in listed.records { is_among(record.id, pages, count) }
+}
+
+// Whether one of the first `count` pages has this id.
+spec fn is_among(id: Text, pages: [Page], count: Int) -> Bool {
+  any at in 0..min(count, pages.size) {
+    any record in pages[at].records { record.id == id }
+  }
 }
 
 fn Reader.read_page(self, query: Str, so_far: Listing) -> Page {
@@ -155,6 +246,15 @@ fn Listing.has_ended(self, paging: Paging, distinct_records: Int) -> Bool {
 // Some services answer every page past the end with their last page, or their first. That's their
 // way to end a list, and not a repeat.
 fn Listing.give_up(edit self, paging: Paging, distinct_records: Int) {
+  // If it drops any records, they're those of the last pages, which all had the same ids.
+  spec kept = old @pages.size - max_stale_pages
+  claim (@end is :stuck and identical(@pages, old @pages))
+    or (paging.by is not :cursor(_)
+      and @pages.size == kept + 1
+      and @pages[kept].records.is_empty()
+      and identical(@pages[..kept], (old @pages)[..kept])
+      and every stale in (old @pages)[kept..] { ids_on(stale) == ids_on((old @pages)[kept]) })
+
   first_stale = @pages.size - max_stale_pages
   echo = ids_on(@pages[first_stale])
   is_past_end = paging.by is not :cursor(_)

@@ -3,7 +3,7 @@ import ./checks/agreement
 import ./checks/filters { Divide }
 import ./checks/order
 import ./checks/paging
-import ./contradiction { Contradiction }
+import ./contradiction { Contradiction, Symptom }
 import ./description { Description, PageSize }
 import ./listing { Listing, Read, Reader }
 import ./search { Filter, Search, Sort }
@@ -39,18 +39,59 @@ pub fn Probe.run(self, reader: Reader) -> List<Contradiction> {
 }
 
 pub fn Probe.read(self, reader: Reader) -> List<Listing> {
+  // Each listing is the answer to its own read.
+  claim if succeeds {
+    wanted = @reads()
+    result.size == wanted.size and every at, listing in result {
+      listing.search == wanted[at].search
+        and any Reader.read(_, asked) returned answer {
+          asked == wanted[at] and identical(answer, listing)
+        }
+    }
+  }
+
   @reads().map(wanted => reader.read(wanted))
 }
 
 // The contradictions are in the order of their symptoms, which puts those that may explain others
 // first.
 pub fn Probe.check(self, listings: [Listing], description: Description) -> List<Contradiction> {
-  results = listings.flat_map(listing => check_one(listing, description))
-    + check_together(@relation, listings, description)
+  // A repeat or a loss is always found, whatever the records' values are, and so even among ties.
+  claim has_symptom(result, :repeated) == any listing in listings { paging.has_repeat(listing) }
+  claim if @relation is :resized(_) and listings is [first, second] {
+    if first.leaves_out_of(second) or second.leaves_out_of(first) { has_symptom(result, :lost) }
+  }
+
+  var results = List<Contradiction?>()
+  for at, listing in listings {
+    invariant some_has_symptom(results, :repeated)
+      == any i in 0..at { paging.has_repeat(listings[i]) }
+
+    results.append(check_one(listing, description))
+  }
+
+  in_order(results + check_together(@relation, listings, description))
+}
+
+fn in_order(results: [Contradiction?]) -> List<Contradiction> {
+  claim every symptom: Symptom {
+    has_symptom(result, symptom) == some_has_symptom(results, symptom)
+  }
+
   results.filter_map(found => found).sorted_by(found => Int(found.symptom))
 }
 
+pub spec fn has_symptom(found: [Contradiction], symptom: Symptom) -> Bool {
+  any seen in found { seen.symptom == symptom }
+}
+
+spec fn some_has_symptom(results: [Contradiction?], symptom: Symptom) -> Bool {
+  any found in results { found is some(seen) and seen.symptom == symptom }
+}
+
 fn check_one(listing: Listing, description: Description) -> List<Contradiction?> {
+  claim some_has_symptom(result, :repeated) == paging.has_repeat(listing)
+
   var results: List<Contradiction?> = [
     paging.request_fails(listing),
     paging.repeated(listing),
@@ -70,6 +111,11 @@ fn check_together(
   listings: [Listing],
   description: Description,
 ) -> List<Contradiction?> {
+  claim not some_has_symptom(result, :repeated)
+  claim if relation is :resized(_) and listings is [one, other] {
+    if one.leaves_out_of(other) or other.leaves_out_of(one) { some_has_symptom(result, :lost) }
+  }
+
   [first, second, ..] = listings else return []
   var results: List<Contradiction?> = match relation {
     :alone => []

@@ -25,7 +25,19 @@ pub fn overfull_page(listing: Listing) -> Contradiction? {
   }
 }
 
+// One id is in two places, on one page or on two.
+pub spec fn has_repeat(listing: Listing) -> Bool {
+  opaque
+  records = listing.all_records()
+  any b in 0..records.size {
+    any a in 0..b { records[a].id == records[b].id }
+  }
+}
+
 pub fn repeated(listing: Listing) -> Contradiction? {
+  claim (result is not none) == has_repeat(listing)
+  claim if result is some(found) { found.symptom is :repeated }
+
   ids = listing.ids()
   (first, second) = try first_repeat(ids)
   Contradiction {
@@ -59,6 +71,13 @@ fn first_repeat(ids: [Text]) -> (Int, Int)? {
 
 // The two listings are of one search, at different page sizes.
 pub fn lost(listing: Listing, other: Listing) -> Contradiction? {
+  claim if listing.leaves_out_of(other) { result is not none }
+  claim if result is some(found) {
+    found.symptom is :lost
+      and listing.end is :complete
+      and any record in other.all_records() { not listing.has_id(record.id) }
+  }
+
   rows = listing.lacks_from(other)
   row = try rows.first()
   Contradiction {
