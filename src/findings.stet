@@ -7,10 +7,28 @@ import ./trial { Fault }
 pub data Finding { cause: Contradiction, example: Fault }
 
 pub type Findings { pub readonly all: List<Finding> = [] }
+  // A fault may be replaced by a simpler one, but it's never forgotten.
+  claim every method { @keeps_faults_of(old self) }
+
+pub spec fn Findings.has_paging_fault(self) -> Bool {
+  any known in @all { known.cause.symptom.area is :paging }
+}
+
+pub spec fn Findings.keeps_faults_of(self, earlier: Findings) -> Bool {
+  (earlier.all.is_empty() or not @all.is_empty())
+    and (not earlier.has_paging_fault() or @has_paging_fault())
+}
+
+// There's a fault to report for `seen`. Broken paging is never put down to another kind of fault.
+pub spec fn Findings.account_for(self, seen: Contradiction) -> Bool {
+  not @all.is_empty() and (seen.symptom.area is not :paging or @has_paging_fault())
+}
 
 pub fn Findings.new() -> Findings { Findings {} }
 
 pub fn Findings.explain(self, seen: Contradiction) -> Bool {
+  claim if result { @account_for(seen) }
+
   @all.any(known => explains(known.cause, seen))
 }
 
@@ -18,12 +36,23 @@ pub fn Findings.explain(self, seen: Contradiction) -> Bool {
 pub fn Findings.blame(self, part: Str) -> Bool { @all.any(known => needs(known.cause).has(part)) }
 
 pub fn Findings.add(edit self, take finding: Finding) {
+  claim @account_for(finding.cause)
+
   @all.retain(known => not explains(finding.cause, known.cause))
   @all.push(finding)
 }
 
 // Each group is reported as one fault.
 pub fn Findings.groups(self) -> List<List<Finding>> {
+  // Each finding is printed under a title from its own area.
+  claim every finding in @all {
+    any group in result {
+      group.size > 0
+        and group[0].cause.symptom.area == finding.cause.symptom.area
+        and any member in group { identical(member, finding) }
+    }
+  }
+
   var groups = List<List<Finding>>()
   for finding in @all {
     match groups.find_where(group => are_alike(group[0].cause, finding.cause)) {

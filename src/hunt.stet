@@ -15,17 +15,23 @@ import ./trial { Fault }
 
 const tries_per_probe = 3
 
-pub data Hunt {
-  records: Int = 0,
-  planned: Int = 0,
+pub type Hunt {
+  pub readonly records: Int = 0,
+  pub readonly planned: Int = 0,
   // Probes that agreed, or whose contradictions are all down to faults that were found.
-  settled: Int = 0,
-  vanished: Int = 0,
-  baseline_moves: Int = 0,
-  findings: Findings = Findings.new(),
+  pub readonly settled: Int = 0,
+  pub readonly vanished: Int = 0,
+  pub readonly baseline_moves: Int = 0,
+  pub readonly findings: Findings = Findings.new(),
   gaps: List<Gap> = [],
-  stopped: Text? = none,
+  pub readonly stopped: Text? = none,
 }
+  // A fault is never forgotten, and the first is found just when a trial confirms it.
+  claim every method { @findings.keeps_faults_of(old @findings) }
+  claim every method except [add_fault] {
+    @findings.all.is_empty()
+      == (old @findings.all.is_empty() and not trial.confirm returned :confirmed(_))
+  }
 
 // Something that couldn't be checked. `part` names its filter or sort, as a fault's needs would.
 pub data Gap { reason: Text, part: Text? = none }
@@ -45,6 +51,9 @@ pub fn Hunt.verdict(self) -> Verdict {
 
 // If the service stops answering, what was found by then is kept.
 pub fn run(reader: Reader, seed: Int, random_count: Size) -> Hunt {
+  // There's a fault to report just when a trial confirmed one, even if the run then stopped.
+  claim (result.verdict() is :faulty) == trial.confirm returned :confirmed(_)
+
   var hunt = Hunt {}
   hunt.run_probes(reader, seed, random_count) catch Stopped(e) { hunt.stopped = e.reason }
   hunt
@@ -117,6 +126,16 @@ fn Hunt.settle(edit self, probe: Probe, shrinker: Shrinker) -> List<Listing> {
 }
 
 fn Hunt.try_to_settle(edit self, probe: Probe, listings: [Listing], shrinker: Shrinker) -> Bool {
+  // A probe only settles once there's a fault for each of its contradictions.
+  claim if succeeds and result {
+    every seen in probe.check(listings, shrinker.reader.description) { @findings.account_for(seen) }
+  }
+
+  // And it does settle, unless a contradiction went away or the data changed.
+  claim if succeeds and not result {
+    trial.confirm returned :vanished or trial.confirm returned :baseline_moved
+  }
+
   var is_settled = true
   for seen in probe.check(listings, shrinker.reader.description) {
     if @findings.explain(seen) { continue }
@@ -139,7 +158,11 @@ fn Hunt.try_to_settle(edit self, probe: Probe, listings: [Listing], shrinker: Sh
 
 fn Hunt.add_fault(edit self, fault: Fault, seen: Contradiction, shrinker: Shrinker) {
   proved require fault.contradiction.shows(seen)
-  claim before Findings.add(_, finding) { finding.example.contradiction.shows(seen) }
+  claim before Findings.add(_, finding) {
+    finding.cause.shows(seen) and finding.example.contradiction.shows(seen)
+  }
+
+  claim @findings.account_for(seen)
 
   // This stands if the run stops while shrinking. Otherwise the simpler finding replaces it.
   @findings.add(Finding { cause: fault.contradiction, example: fault })
