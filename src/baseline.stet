@@ -12,9 +12,16 @@ pub type Baseline { whole: Read, pub readonly records: List<Record> }
 // service needn't keep to one order.
 pub type Snapshot = List<Text>
 
+// Nothing that should stop the run has happened, even if its failure was caught.
+pub spec fn was_never_stopped() -> Bool {
+  service.get never failed and Reader.read never failed and Baseline.reread never failed
+}
+
 // Uses the unsorted list, unless it pages unsteadily and a sorted one doesn't. Otherwise a fault in
 // its paging would pass for changing data, and could never be reported.
 pub fn Baseline.choose(reader: Reader) -> Baseline {
+  claim if succeeds { was_never_stopped() }
+
   unsorted = Read { search: Search {}, page_size: reader.description.max_page_size() }
   first = reader.read(unsorted)
   require_list(first)

@@ -1,5 +1,5 @@
 // Runs every probe, and follows up each contradiction that no known fault explains.
-import ./baseline { Baseline }
+import ./baseline { Baseline, was_never_stopped }
 import ./contradiction { Contradiction }
 import ./description { Description }
 import ./findings { Finding, Findings }
@@ -33,6 +33,10 @@ pub type Hunt {
       == (old @findings.all.is_empty() and not trial.confirm returned :confirmed(_))
   }
 
+  claim every method {
+    if succeeds { was_never_stopped() }
+  }
+
 // Something that couldn't be checked. `part` names its filter or sort, as a fault's needs would.
 pub data Gap { reason: Text, part: Text? = none }
 
@@ -49,8 +53,35 @@ pub fn Hunt.verdict(self) -> Verdict {
   if is_thorough { :agrees } else { :inconclusive }
 }
 
+spec fn were_run(probes: [Probe]) -> Bool {
+  every probe in probes {
+    any Hunt.settle(_, asked, _) returned _ { asked == probe }
+  }
+}
+
+spec fn all_agreed(description: Description) -> Bool {
+  every Hunt.settle(_, probe, _) returned listings {
+    if probe.check(listings, description) returns found { found.is_empty() }
+  }
+}
+
+spec fn Hunt.unsettled(self) -> Int { @planned - @settled }
+
 // If the service stops answering, what was found by then is kept.
 pub fn run(reader: Reader, seed: Int, random_count: Size) -> Hunt {
+  // The answers only agree if nothing stopped the run,
+  claim if result.verdict() is :agrees { Hunt.run_probes never failed and was_never_stopped() }
+
+  // every probe that was planned was run,
+  claim if result.verdict() is :agrees {
+    any Planner.stages(_, _, _) returned stages {
+      every stage in stages { were_run(stage.probes) }
+    }
+  }
+
+  // and the last answers to every probe that was run had no contradiction.
+  claim if result.verdict() is :agrees { all_agreed(reader.description) }
+
   // There's a fault to report just when a trial confirmed one, even if the run then stopped.
   claim (result.verdict() is :faulty) == trial.confirm returned :confirmed(_)
 
@@ -60,6 +91,17 @@ pub fn run(reader: Reader, seed: Int, random_count: Size) -> Hunt {
 }
 
 fn Hunt.run_probes(edit self, reader: Reader, seed: Int, random_count: Size) {
+  proved require @settled == 0
+  claim if succeeds {
+    any Planner.stages(_, _, _) returned stages {
+      every stage in stages { were_run(stage.probes) }
+    }
+  }
+
+  claim if succeeds and @unsettled() == 0 and @findings.all.is_empty() {
+    all_agreed(reader.description)
+  }
+
   baseline = Baseline.choose(reader)
   planner = Planner.new(reader.description, baseline.records)
   stages = planner.stages(seed, random_count)
@@ -68,16 +110,26 @@ fn Hunt.run_probes(edit self, reader: Reader, seed: Int, random_count: Size) {
   @gaps = gaps_in_sample(reader.description, baseline.records)
 
   shrinker = Shrinker { reader, baseline, fine_size: planner.fine_size() }
-  for stage in stages {
+  for at, stage in stages {
+    spec left = stages[at..].sum(later => later.probes.size)
+
+    invariant every done in stages[..at] { were_run(done.probes) }
+    invariant @unsettled() >= left
+    invariant if @unsettled() == left and @findings.all.is_empty() {
+      all_agreed(reader.description)
+    }
+
     match stage.subject {
       some(:filter(offer)) => @try_filter(offer, stage.probes, planner, shrinker)
       some(:sort(sort)) => @try_sort(sort, stage.probes, shrinker)
-      none => for probe in stage.probes { _ = @settle(probe, shrinker) }
+      none => @settle_each(stage.probes, shrinker)
     }
   }
 }
 
 fn Hunt.try_filter(edit self, offer: Offer, probes: [Probe], planner: Planner, shrinker: Shrinker) {
+  claim if succeeds { @has_tried(probes, old self, shrinker.reader.description) }
+
   var sighting = FilterSighting.new(offer.param)
   for probe in probes {
     sighting.note(probe, @settle(probe, shrinker), shrinker.reader)
@@ -96,9 +148,11 @@ fn Hunt.try_filter(edit self, offer: Offer, probes: [Probe], planner: Planner, s
 
 // The first of `probes` reads the sorted list and the unsorted one.
 fn Hunt.try_sort(edit self, sort: Sort, probes: [Probe], shrinker: Shrinker) {
+  claim if succeeds { @has_tried(probes, old self, shrinker.reader.description) }
+
   kind = shrinker.reader.description.fields[sort.field].kind
   var sighting = SortSighting.of(sort, kind, @settle(probes[0], shrinker))
-  for probe in probes[1..] { _ = @settle(probe, shrinker) }
+  @settle_each(probes[1..], shrinker)
 
   // A write between the two reads can rearrange the list too, so it has to happen again.
   if sighting is :rearranged {
@@ -111,8 +165,34 @@ fn Hunt.try_sort(edit self, sort: Sort, probes: [Probe], shrinker: Shrinker) {
   }
 }
 
+// Each of the probes was run. Unless every probe that was run agreed, there's a fault, or else more
+// are left unsettled than there would be.
+spec fn Hunt.has_tried(self, probes: [Probe], earlier: Hunt, description: Description) -> Bool {
+  left = earlier.unsettled() - probes.size
+  were_run(probes)
+    and @unsettled() >= left
+    and (@unsettled() > left or not @findings.all.is_empty() or all_agreed(description))
+}
+
+fn Hunt.settle_each(edit self, probes: [Probe], shrinker: Shrinker) {
+  claim if succeeds { @has_tried(probes, old self, shrinker.reader.description) }
+
+  for probe in probes { _ = @settle(probe, shrinker) }
+}
+
 // Returns the answers to its last try.
 fn Hunt.settle(edit self, probe: Probe, shrinker: Shrinker) -> List<Listing> {
+  claim if succeeds {
+    any Probe.read(asked, _) returned listings { asked == probe and identical(listings, result) }
+  }
+
+  claim @planned == old @planned and old @settled <= @settled <= old @settled + 1
+  claim if succeeds and @settled > old @settled {
+    if probe.check(result, shrinker.reader.description) returns found {
+      every seen in found { @findings.account_for(seen) }
+    }
+  }
+
   var listings = List<Listing>()
   for _ in 0..tries_per_probe {
     listings = probe.read(shrinker.reader)
@@ -128,7 +208,9 @@ fn Hunt.settle(edit self, probe: Probe, shrinker: Shrinker) -> List<Listing> {
 fn Hunt.try_to_settle(edit self, probe: Probe, listings: [Listing], shrinker: Shrinker) -> Bool {
   // A probe only settles once there's a fault for each of its contradictions.
   claim if succeeds and result {
-    every seen in probe.check(listings, shrinker.reader.description) { @findings.account_for(seen) }
+    if probe.check(listings, shrinker.reader.description) returns found {
+      every seen in found { @findings.account_for(seen) }
+    }
   }
 
   // And it does settle, unless a contradiction went away or the data changed.

@@ -49,6 +49,21 @@ fn refuse(message: Str) -> u8 {
 }
 
 fn main() -> u8 {
+  // Apart from a request such as --help, it only exits with 0 if the answers agree.
+  claim if result == 0 {
+    (cli.report returned 0 and not hunt.run called)
+      or any hunt.run(_, _, _) returned found { found.verdict() is :agrees }
+  }
+
+  claim if result == 1 {
+    any hunt.run(_, _, _) returned found { found.verdict() is :faulty }
+  }
+
+  // The hunt is of the whole description that was given.
+  claim before hunt.run(reader, _, _) {
+    last description.parse returned described and identical(reader.description, described)
+  }
+
   options = cli.read<Options>("filters-agree") catch e { return cli.report(e) }
   address = settings.parse_url(options.url.setting())
     else return refuse("URL has to be an http or https address")

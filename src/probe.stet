@@ -1,4 +1,5 @@
 // A probe is a few related reads, whose answers have to agree.
+import ./baseline { was_never_stopped }
 import ./checks/agreement
 import ./checks/filters { Divide }
 import ./checks/order
@@ -35,6 +36,8 @@ fn Probe.narrowed_read(self, filter: Filter) -> Read {
 
 // Makes the reads afresh, and checks them.
 pub fn Probe.run(self, reader: Reader) -> List<Contradiction> {
+  claim if succeeds { was_never_stopped() }
+
   @check(@read(reader), reader.description)
 }
 
@@ -49,6 +52,8 @@ pub fn Probe.read(self, reader: Reader) -> List<Listing> {
         }
     }
   }
+
+  claim if succeeds { was_never_stopped() }
 
   @reads().map(wanted => reader.read(wanted))
 }

@@ -1,5 +1,5 @@
 // Makes a fault's example smaller. Each step has to pass a trial of its own.
-import ./baseline { Baseline }
+import ./baseline { Baseline, was_never_stopped }
 import ./contradiction { Contradiction }
 import ./description { PageSize }
 import ./listing { Reader }
@@ -19,6 +19,7 @@ pub data Shrinker { reader: read Reader, baseline: read Baseline, fine_size: Pag
 pub fn Shrinker.simplify(self, take start: Fault, original: Contradiction) -> Fault {
   proved require start.contradiction.shows(original)
   claim if succeeds { result.contradiction.shows(original) }
+  claim if succeeds { was_never_stopped() }
 
   var fault = start
   loop {
@@ -34,6 +35,7 @@ pub fn Shrinker.simplify(self, take start: Fault, original: Contradiction) -> Fa
 pub fn Shrinker.shorten(self, fault: Fault, original: Contradiction) -> Fault {
   proved require fault.contradiction.shows(original)
   claim if succeeds { result.contradiction.shows(original) }
+  claim if succeeds { was_never_stopped() }
 
   requests = fault.contradiction.request_count()
   if requests <= few_requests { return fault }
@@ -49,6 +51,7 @@ fn Shrinker.first_to_show(
   is_better: fn(Probe, Contradiction) -> Bool,
 ) -> Fault? {
   claim if succeeds and result is some(fault) { fault.contradiction.shows(original) }
+  claim if succeeds { was_never_stopped() }
 
   for probe in candidates {
     // One run is much cheaper than a trial, and rules out most candidates.

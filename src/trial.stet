@@ -1,5 +1,5 @@
 // Decides whether a contradiction is a fault, or just data that changed between two reads.
-import ./baseline { Baseline }
+import ./baseline { Baseline, was_never_stopped }
 import ./contradiction { Contradiction }
 import ./listing { Reader }
 import ./probe { Probe }
@@ -39,6 +39,8 @@ pub fn confirm(reader: Reader, baseline: Baseline, probe: Probe, seen: Contradic
       any Baseline.reread(_, _) returned another { one != another }
     }
   }
+
+  claim if succeeds { was_never_stopped() }
 
   before = baseline.reread(reader)
   first = recurrence(probe.run(reader), seen)
