@@ -65,6 +65,29 @@ spec fn all_agreed(description: Description) -> Bool {
   }
 }
 
+spec fn was_seen_to_list(param: Text) -> Bool {
+  any Hunt.settle(_, _, _) returned listings { sighting.shows_listed(param, listings) }
+}
+
+spec fn was_seen_to_leave_out(param: Text) -> Bool {
+  any Hunt.settle(_, _, _) returned listings { sighting.shows_left_out(param, listings) }
+}
+
+spec fn was_seen_as(seen: FilterSighting) -> Bool {
+  (not seen.has_listed or was_seen_to_list(seen.param))
+    and (not seen.has_left_out or was_seen_to_leave_out(seen.param))
+}
+
+spec fn filter_was_seen(param: Text) -> Bool {
+  was_seen_to_list(param) and was_seen_to_leave_out(param)
+}
+
+spec fn filters_were_seen(description: Description) -> Bool {
+  every _, field in description.fields {
+    every param, _ in field.filters { filter_was_seen(param) }
+  }
+}
+
 spec fn Hunt.unsettled(self) -> Int { @planned - @settled }
 
 // If the service stops answering, what was found by then is kept.
@@ -79,8 +102,11 @@ pub fn run(reader: Reader, seed: Int, random_count: Size) -> Hunt {
     }
   }
 
-  // and the last answers to every probe that was run had no contradiction.
+  // the last answers to every probe that was run had no contradiction,
   claim if result.verdict() is :agrees { all_agreed(reader.description) }
+
+  // and each filter that's described was seen both to list a record and to leave one out.
+  claim if result.verdict() is :agrees { filters_were_seen(reader.description) }
 
   // There's a fault to report just when a trial confirmed one, even if the run then stopped.
   claim (result.verdict() is :faulty) == trial.confirm returned :confirmed(_)
@@ -102,12 +128,15 @@ fn Hunt.run_probes(edit self, reader: Reader, seed: Int, random_count: Size) {
     all_agreed(reader.description)
   }
 
+  claim if succeeds and @gaps.is_empty() { filters_were_seen(reader.description) }
+
   baseline = Baseline.choose(reader)
   planner = Planner.new(reader.description, baseline.records)
   stages = planner.stages(seed, random_count)
   @records = baseline.records.size
   @planned = stages.sum(stage => stage.probes.size)
   @gaps = gaps_in_sample(reader.description, baseline.records)
+  spec sample_gaps = @gaps
 
   shrinker = Shrinker { reader, baseline, fine_size: planner.fine_size() }
   for at, stage in stages {
@@ -115,6 +144,12 @@ fn Hunt.run_probes(edit self, reader: Reader, seed: Int, random_count: Size) {
 
     invariant every done in stages[..at] { were_run(done.probes) }
     invariant @unsettled() >= left
+    invariant if @gaps.is_empty() {
+      sample_gaps.is_empty() and every done in stages[..at] {
+        if done.subject is some(:filter(offer)) { filter_was_seen(offer.param) }
+      }
+    }
+
     invariant if @unsettled() == left and @findings.all.is_empty() {
       all_agreed(reader.description)
     }
@@ -129,15 +164,20 @@ fn Hunt.run_probes(edit self, reader: Reader, seed: Int, random_count: Size) {
 
 fn Hunt.try_filter(edit self, offer: Offer, probes: [Probe], planner: Planner, shrinker: Shrinker) {
   claim if succeeds { @has_tried(probes, old self, shrinker.reader.description) }
+  claim if succeeds and @gaps.is_empty() { filter_was_seen(offer.param) }
 
   var sighting = FilterSighting.new(offer.param)
   for probe in probes {
+    invariant was_seen_as(sighting) and sighting.param == offer.param
+
     sighting.note(probe, @settle(probe, shrinker), shrinker.reader)
   }
 
   if sighting.doubt() is none { return }
 
   for probe in planner.spare_probes(offer) {
+    invariant was_seen_as(sighting) and sighting.param == offer.param
+
     if sighting.doubt() is none or @findings.blame(offer.param) { break }
     @planned += 1
     sighting.note(probe, @settle(probe, shrinker), shrinker.reader)
@@ -182,6 +222,7 @@ fn Hunt.settle_each(edit self, probes: [Probe], shrinker: Shrinker) {
 
 // Returns the answers to its last try.
 fn Hunt.settle(edit self, probe: Probe, shrinker: Shrinker) -> List<Listing> {
+  claim if succeeds { probe.is_answered_by(result) }
   claim if succeeds {
     any Probe.read(asked, _) returned listings { asked == probe and identical(listings, result) }
   }
@@ -255,6 +296,10 @@ fn Hunt.add_fault(edit self, fault: Fault, seen: Contradiction, shrinker: Shrink
 }
 
 fn gaps_in_sample(description: Description, records: [Record]) -> List<Gap> {
+  claim if result.is_empty() {
+    every offer in sample.offers(description) { offer.has_value_in(records) }
+  }
+
   var gaps = List<Gap>()
   if records.size < 2 {
     gaps.push(Gap { reason: "the list has too few records to compare" })

@@ -9,13 +9,17 @@ import ./search { Filter, Record, Search, Sort }
 // `offers` has just the filters for which some record has a value.
 pub type Planner {
   records: [Record],
-  offers: List<Offer>,
-  sorts: List<Sort>,
+  pub readonly offers: List<Offer>,
+  pub readonly sorts: List<Sort>,
   max_size: PageSize,
   has_stable_ties: Bool,
 }
 
 pub fn Planner.new(description: Description, records: [Record]) -> Planner {
+  claim every offer in sample.offers(description) {
+    if offer.has_value_in(records) { result.offers.has(offer) }
+  }
+
   sorts = search.sorts(description)
   offers = sample.offers(description).filter(offer => offer.has_value_in(records))
   has_stable_ties = description.ties is :stable
@@ -29,6 +33,8 @@ pub type Subject = filter(Offer) | sort(Sort)
 // Simple probes come first, and paging before all, so that a fault is known by the time that it
 // spoils a more complicated one.
 pub fn Planner.stages(self, seed: Int, random_count: Size) -> List<Stage> {
+  claim every offer in @offers { result.any(stage => stage.subject == :filter(offer)) }
+
   var rng = random.new(seed)
   spreads = @offers.map(offer => offer.spread(@records, edit rng))
   var stages: List<Stage> = [Stage { probes: @paging_probes(spreads) }]

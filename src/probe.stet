@@ -42,20 +42,37 @@ pub fn Probe.run(self, reader: Reader) -> List<Contradiction> {
 }
 
 pub fn Probe.read(self, reader: Reader) -> List<Listing> {
-  // Each listing is the answer to its own read.
+  // Each listing is a fresh answer to its own read.
+  claim if succeeds { @is_answered_by(result) }
   claim if succeeds {
-    wanted = @reads()
-    result.size == wanted.size and every at, listing in result {
-      listing.search == wanted[at].search
-        and any Reader.read(_, asked) returned answer {
-          asked == wanted[at] and identical(answer, listing)
-        }
+    every at, wanted in @reads() {
+      any Reader.read(_, asked) returned answer {
+        asked == wanted and identical(answer, result[at])
+      }
     }
   }
 
   claim if succeeds { was_never_stopped() }
 
-  @reads().map(wanted => reader.read(wanted))
+  reads = @reads()
+  listings = reads.map(wanted => reader.read(wanted))
+  prove every at, wanted in reads { listings[at].search == wanted.search }
+  prove listings[0].search == reads[0].search
+  prove if reads.size > 1 { listings[1].search == reads[1].search }
+  listings
+}
+
+pub spec fn Probe.is_answered_by(self, listings: [Listing]) -> Bool {
+  listings.size > 0 and listings[0].search == @search and match @relation {
+    :alone => listings.size == 1
+    :resized(_) => listings is [_, second] and second.search == @search
+    :resorted(sort) => listings is [_, second]
+      and second.search.filters == @search.filters
+      and second.search.sort == sort
+    :narrowed(added) =>
+      listings is [_, second] and second.search.filters == @search.filters + [added]
+    :divided(_) => listings.size == 3
+  }
 }
 
 // The contradictions are in the order of their symptoms, which puts those that may explain others

@@ -14,6 +14,10 @@ const records_to_score = 300
 pub data Offer { param: Text, field: Text, operator: Operator }
 
 pub fn offers(description: Description) -> List<Offer> {
+  claim every _, field in description.fields {
+    every param, _ in field.filters { result.any(offer => offer.param == param) }
+  }
+
   var found = List<Offer>()
   for field, described in description.fields {
     for param, operator in described.filters { found.push(Offer { param, field, operator }) }

@@ -1,20 +1,68 @@
 // Decides whether a filter or a sort was seen to work. Its answers may agree just because it did
 // nothing.
 import unicode
+import ./baseline { was_never_stopped }
 import ./checks/agreement
 import ./listing { Listing, Reader }
 import ./probe { Probe }
-import ./search { Sort }
+import ./search { Search, Sort }
 import ./value { Value }
 
 // What one filter has been seen to do by itself, with any of its values.
-pub type FilterSighting { param: Text, has_listed: Bool = false, has_left_out: Bool = false }
+pub type FilterSighting {
+  pub readonly param: Text,
+  pub readonly has_listed: Bool = false,
+  pub readonly has_left_out: Bool = false,
+}
 
 pub fn FilterSighting.new(param: Str) -> FilterSighting { FilterSighting { param } }
 
-// `probe` adds the filter to the plain list, and `listings` has its answers.
+// The probe compares the plain list with one that has just this filter.
+fn tries_alone(probe: Probe, param: Str) -> Bool {
+  probe.search == Search {} and probe.relation is :narrowed(added) and added.param == param
+}
+
+// `listings` has the plain list, and then one with just this filter.
+spec fn is_alone(param: Text, listings: [Listing]) -> Bool {
+  listings is [plain, filtered]
+    and plain.search.filters.is_empty()
+    and filtered.search.filters is [only]
+    and only.param == param
+}
+
+pub spec fn shows_listed(param: Text, listings: [Listing]) -> Bool {
+  opaque
+  is_alone(param, listings) and not listings[1].all_records().is_empty()
+}
+
+pub spec fn shows_left_out(param: Text, listings: [Listing]) -> Bool {
+  opaque
+  is_alone(param, listings)
+    and any record in listings[0].all_records() { is_left_out(record.id, listings) }
+}
+
+spec fn is_left_out(id: Text, listings: [Listing]) -> Bool {
+  listings is [plain, filtered]
+    and plain.has_id(id)
+    and filtered.end is :complete
+    and not filtered.has_id(id)
+}
+
+// `listings` has the answers to `probe`.
 pub fn FilterSighting.note(edit self, probe: Probe, take listings: List<Listing>, reader: Reader) {
-  if probe.relation is not :narrowed(_) { return }
+  proved require probe.is_answered_by(listings)
+  claim @param == old @param
+  claim if @has_listed { old @has_listed or shows_listed(@param, old listings) }
+  claim if @has_left_out { old @has_left_out or shows_left_out(@param, old listings) }
+  claim if @has_left_out and not old @has_left_out {
+    any Probe.read(asked, _) returned again {
+      asked == probe and any id: Text { is_left_out(id, old listings) and is_left_out(id, again) }
+    }
+  }
+
+  claim if succeeds { was_never_stopped() }
+
+  if not tries_alone(probe, @param) { return }
   if not listings[1].rows().is_empty() { @has_listed = true }
   if @has_left_out { return }
 
@@ -25,11 +73,16 @@ pub fn FilterSighting.note(edit self, probe: Probe, take listings: List<Listing>
 
 // This takes the listings, so that long ones are freed before they're read again.
 fn left_out(take listings: List<Listing>) -> Set<Text> {
+  proved require listings.size == 2
+  claim every id in result { is_left_out(id, old listings) }
+
   Set.of(listings[1].lacks_from(listings[0]).map(row => row.record.id))
 }
 
 // Says why the filter doesn't count as checked, unless it does.
 pub fn FilterSighting.doubt(self) -> Text? {
+  claim (result is none) == (@has_listed and @has_left_out)
+
   unseen(@has_listed, @has_left_out).map(deed => "the filter {@param} was never seen to {deed}")
 }
 
