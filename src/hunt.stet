@@ -88,6 +88,19 @@ spec fn filters_were_seen(description: Description) -> Bool {
   }
 }
 
+spec fn sort_was_seen(sort: Sort, description: Description) -> Bool {
+  description.fields.get(sort.field) is some(field)
+    and any Hunt.settle(_, _, _) returned listings {
+      sighting.shows_sorted(sort, field.kind, listings)
+    }
+}
+
+spec fn sorts_were_seen(description: Description) -> Bool {
+  every sort: Sort {
+    if search.is_described(sort, description) { sort_was_seen(sort, description) }
+  }
+}
+
 spec fn Hunt.unsettled(self) -> Int { @planned - @settled }
 
 // If the service stops answering, what was found by then is kept.
@@ -105,8 +118,11 @@ pub fn run(reader: Reader, seed: Int, random_count: Size) -> Hunt {
   // the last answers to every probe that was run had no contradiction,
   claim if result.verdict() is :agrees { all_agreed(reader.description) }
 
-  // and each filter that's described was seen both to list a record and to leave one out.
+  // each filter that's described was seen both to list a record and to leave one out,
   claim if result.verdict() is :agrees { filters_were_seen(reader.description) }
+
+  // and each sort that's described was seen to order two different values.
+  claim if result.verdict() is :agrees { sorts_were_seen(reader.description) }
 
   // There's a fault to report just when a trial confirmed one, even if the run then stopped.
   claim (result.verdict() is :faulty) == trial.confirm returned :confirmed(_)
@@ -129,6 +145,7 @@ fn Hunt.run_probes(edit self, reader: Reader, seed: Int, random_count: Size) {
   }
 
   claim if succeeds and @gaps.is_empty() { filters_were_seen(reader.description) }
+  claim if succeeds and @gaps.is_empty() { sorts_were_seen(reader.description) }
 
   baseline = Baseline.choose(reader)
   planner = Planner.new(reader.description, baseline.records)
@@ -144,6 +161,12 @@ fn Hunt.run_probes(edit self, reader: Reader, seed: Int, random_count: Size) {
 
     invariant every done in stages[..at] { were_run(done.probes) }
     invariant @unsettled() >= left
+    invariant if @gaps.is_empty() {
+      every done in stages[..at] {
+        if done.subject is some(:sort(sort)) { sort_was_seen(sort, reader.description) }
+      }
+    }
+
     invariant if @gaps.is_empty() {
       sample_gaps.is_empty() and every done in stages[..at] {
         if done.subject is some(:filter(offer)) { filter_was_seen(offer.param) }
@@ -186,8 +209,9 @@ fn Hunt.try_filter(edit self, offer: Offer, probes: [Probe], planner: Planner, s
   if sighting.doubt() is some(reason) { @gaps.push(Gap { reason, part: offer.param }) }
 }
 
-// The first of `probes` reads the sorted list and the unsorted one.
 fn Hunt.try_sort(edit self, sort: Sort, probes: [Probe], shrinker: Shrinker) {
+  proved require plan.starts_unsorted(sort, probes)
+  claim if succeeds and @gaps.is_empty() { sort_was_seen(sort, shrinker.reader.description) }
   claim if succeeds { @has_tried(probes, old self, shrinker.reader.description) }
 
   kind = shrinker.reader.description.fields[sort.field].kind

@@ -16,6 +16,10 @@ pub type Planner {
 }
 
 pub fn Planner.new(description: Description, records: [Record]) -> Planner {
+  claim every sort: Sort {
+    if search.is_described(sort, description) { result.sorts.has(sort) }
+  }
+
   claim every offer in sample.offers(description) {
     if offer.has_value_in(records) { result.offers.has(offer) }
   }
@@ -30,20 +34,36 @@ pub fn Planner.new(description: Description, records: [Record]) -> Planner {
 pub data Stage { probes: List<Probe>, subject: Subject? = none }
 pub type Subject = filter(Offer) | sort(Sort)
 
+// The first probe compares the sorted list with the unsorted one.
+pub spec fn starts_unsorted(sort: Sort, probes: [Probe]) -> Bool {
+  opaque
+  probes is [first, ..] and first.search == Search { sort } and first.relation is :resorted(none)
+}
+
+pub spec fn Stage.is_ready(self) -> Bool {
+  if @subject is some(:sort(sort)) { starts_unsorted(sort, @probes) }
+}
+
 // Simple probes come first, and paging before all, so that a fault is known by the time that it
 // spoils a more complicated one.
 pub fn Planner.stages(self, seed: Int, random_count: Size) -> List<Stage> {
   claim every offer in @offers { result.any(stage => stage.subject == :filter(offer)) }
+  claim every sort in @sorts { result.any(stage => stage.subject == :sort(sort)) }
+  claim every stage in result { stage.is_ready() }
 
   var rng = random.new(seed)
   spreads = @offers.map(offer => offer.spread(@records, edit rng))
   var stages: List<Stage> = [Stage { probes: @paging_probes(spreads) }]
   for sort in @sorts {
-    stages.push(Stage { probes: @relate(Search { sort }, @resortings(sort)), subject: :sort(sort) })
+    invariant every stage in stages { stage.is_ready() }
+
+    stages.push(Stage { probes: @sort_probes(sort), subject: :sort(sort) })
   }
 
   var word_probes = List<Probe>()
   for index, offer in @offers {
+    invariant every stage in stages { stage.is_ready() }
+
     var probes = spreads[index].flat_map(filter => @filter_probes(filter))
     if offer.telling_word(spreads[index], @records) is some(word) {
       probes.append(@filter_probes(word))
@@ -98,6 +118,12 @@ fn Planner.paging_probes(self, spreads: [List<Filter>]) -> List<Probe> {
   }
 
   probes
+}
+
+fn Planner.sort_probes(self, sort: Sort) -> List<Probe> {
+  claim starts_unsorted(sort, result)
+
+  @relate(Search { sort }, @resortings(sort))
 }
 
 // The unsorted list comes first.

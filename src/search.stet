@@ -59,9 +59,22 @@ pub Filter is Shown {
   fn text(self) -> Text { "{@param}={@value.written}" }
 }
 
+pub spec fn is_described(sort: Sort, description: Description) -> Bool {
+  description.fields.get(sort.field) is some(field)
+    and sort.query == if sort.is_descending { field.descending } else { field.ascending }
+}
+
 pub fn sorts(description: Description) -> List<Sort> {
+  claim every sort: Sort {
+    if is_described(sort, description) { result.has(sort) }
+  }
+
   var found = List<Sort>()
   for field, described in description.fields {
+    invariant every sort: Sort {
+      if is_described(sort, description) and not _rest.has(sort.field) { found.has(sort) }
+    }
+
     if described.ascending is some(query) {
       found.push(Sort { field, is_descending: false, query })
     }

@@ -96,10 +96,32 @@ table unseen(has_listed: Bool, has_left_out: Bool) -> Str? {
 // What a sorted list shows of its sort. Whether a known order is right is for checks/order to say.
 pub type SortSighting = ordered | rearranged | one_value | as_unsorted | backwards
 
+// `listings` has the whole list under this sort, with two different values, and then unsorted.
+pub spec fn shows_sorted(sort: Sort, kind: value.Type, listings: [Listing]) -> Bool {
+  opaque
+  listings is [sorted, unsorted]
+    and sorted.search == Search { sort }
+    and unsorted.search == Search {}
+    and has_two_values(sorted, sort.field)
+    and if SortSighting.of(sort, kind, listings) returns seen { seen is :ordered | :rearranged }
+}
+
+spec fn has_two_values(listing: Listing, field: Text) -> Bool {
+  any one in listing.all_records() {
+    any other in listing.all_records() {
+      one.values.get(field) is some(a)
+        and other.values.get(field) is some(b)
+        and a.written != b.written
+    }
+  }
+}
+
 // Only the service knows how it orders texts, so any order will do but the one it had anyway.
 pub fn SortSighting.of(sort: Sort, kind: value.Type, listings: [Listing]) -> SortSighting {
+  claim if result is :ordered | :rearranged { has_two_values(listings[0], sort.field) }
+
   [sorted, unsorted] = listings else panic("a sort is compared with the unsorted list")
-  values = sorted.rows().filter_map(row => row.record.values.get(sort.field))
+  values = values_in(sorted, sort.field)
   if not kind.has_known_order and is_alphabetical(values, sort.is_descending) { return :ordered }
   if values.all(held => held.may_equal(values[0])) { return :one_value }
   if kind.has_known_order { return :ordered }
@@ -108,6 +130,16 @@ pub fn SortSighting.of(sort: Sort, kind: value.Type, listings: [Listing]) -> Sor
   unsorted_ids = agreement.shared_ids(unsorted, sorted, sort.field)
   if ids == unsorted_ids { return :as_unsorted }
   if ids == unsorted_ids.reversed() { :backwards } else { :rearranged }
+}
+
+fn values_in(listing: Listing, field: Str) -> List<Value> {
+  claim every held in result {
+    any record in listing.all_records() { record.values.get(field)?.written == held.written }
+  }
+
+  var values = List<Value>()
+  for row in listing.rows() { values.push(row.record.values.get(field) else continue) }
+  values
 }
 
 // The ways to put texts in alphabetical order. The last two ignore case, accents and punctuation.
@@ -133,6 +165,8 @@ fn letters(text: Str) -> Text {
 
 // Texts that are all tied are in order however they come, which shows nothing.
 fn is_alphabetical(values: [Value], is_descending: Bool) -> Bool {
+  claim if result { values[0].written != values[values.size - 1].written }
+
   Alphabet.all.any(alphabet => {
     var keys = values.map(held => alphabet.key(held.written))
     if is_descending { keys.reverse() }
@@ -142,6 +176,8 @@ fn is_alphabetical(values: [Value], is_descending: Bool) -> Bool {
 
 // Says why the sort doesn't count as checked, unless it does.
 pub fn SortSighting.doubt(self, sort: Sort) -> Text? {
+  claim (result is none) == (self is :ordered | :rearranged)
+
   direction = if sort.is_descending { "descending" } else { "ascending" }
   lists = "the {direction} sort by {sort.field} lists the records"
   match self {

@@ -15,6 +15,7 @@ pub table Type | expected: Str                | has_known_order: Bool {
 
 // `written` is the service's own spelling, which is what's sent back to it in a filter.
 pub type Value { pub readonly written: Text, meaning: Meaning }
+  claim if @meaning is :text(folded) { folded == fold(@written) }
 
 type Meaning =
   | number(json.Number)
@@ -78,6 +79,8 @@ fn compare<T: Ordered>(a: T, b: T) -> Comparison {
 
 // Whether a correct service could take the two for the same value.
 pub fn Value.may_equal(self, other: Value) -> Bool {
+  claim if @written == other.written { result }
+
   if @meaning is :text(a) and other.meaning is :text(b) { return a == b }
   @compare(other) is none | some(:equal)
 }
