@@ -1,4 +1,6 @@
 // Runs every probe, and follows up each contradiction that no known fault explains.
+part specs/hunt
+
 import ./baseline { Baseline, was_never_stopped }
 import ./contradiction { Contradiction }
 import ./description { Description }
@@ -52,56 +54,6 @@ pub fn Hunt.verdict(self) -> Verdict {
   is_thorough = @settled == @planned and @gaps.is_empty() and @stopped is none
   if is_thorough { :agrees } else { :inconclusive }
 }
-
-spec fn were_run(probes: [Probe]) -> Bool {
-  every probe in probes {
-    any Hunt.settle(_, asked, _) returned _ { asked == probe }
-  }
-}
-
-spec fn all_agreed(description: Description) -> Bool {
-  every Hunt.settle(_, probe, _) returned listings {
-    if probe.check(listings, description) returns found { found.is_empty() }
-  }
-}
-
-spec fn was_seen_to_list(param: Text) -> Bool {
-  any Hunt.settle(_, _, _) returned listings { sighting.shows_listed(param, listings) }
-}
-
-spec fn was_seen_to_leave_out(param: Text) -> Bool {
-  any Hunt.settle(_, _, _) returned listings { sighting.shows_left_out(param, listings) }
-}
-
-spec fn was_seen_as(seen: FilterSighting) -> Bool {
-  (not seen.has_listed or was_seen_to_list(seen.param))
-    and (not seen.has_left_out or was_seen_to_leave_out(seen.param))
-}
-
-spec fn filter_was_seen(param: Text) -> Bool {
-  was_seen_to_list(param) and was_seen_to_leave_out(param)
-}
-
-spec fn filters_were_seen(description: Description) -> Bool {
-  every _, field in description.fields {
-    every param, _ in field.filters { filter_was_seen(param) }
-  }
-}
-
-spec fn sort_was_seen(sort: Sort, description: Description) -> Bool {
-  description.fields.get(sort.field) is some(field)
-    and any Hunt.settle(_, _, _) returned listings {
-      sighting.shows_sorted(sort, field.kind, listings)
-    }
-}
-
-spec fn sorts_were_seen(description: Description) -> Bool {
-  every sort: Sort {
-    if search.is_described(sort, description) { sort_was_seen(sort, description) }
-  }
-}
-
-spec fn Hunt.unsettled(self) -> Int { @planned - @settled }
 
 // If the service stops answering, what was found by then is kept.
 pub fn run(reader: Reader, seed: Int, random_count: Size) -> Hunt {
@@ -161,20 +113,13 @@ fn Hunt.run_probes(edit self, reader: Reader, seed: Int, random_count: Size) {
 
     invariant every done in stages[..at] { were_run(done.probes) }
     invariant @unsettled() >= left
-    invariant if @gaps.is_empty() {
-      every done in stages[..at] {
-        if done.subject is some(:sort(sort)) { sort_was_seen(sort, reader.description) }
-      }
-    }
-
-    invariant if @gaps.is_empty() {
-      sample_gaps.is_empty() and every done in stages[..at] {
-        if done.subject is some(:filter(offer)) { filter_was_seen(offer.param) }
-      }
-    }
-
     invariant if @unsettled() == left and @findings.all.is_empty() {
       all_agreed(reader.description)
+    }
+
+    invariant if @gaps.is_empty() {
+      sample_gaps.is_empty()
+        and every done in stages[..at] { subject_was_seen(done, reader.description) }
     }
 
     match stage.subject {
@@ -227,15 +172,6 @@ fn Hunt.try_sort(edit self, sort: Sort, probes: [Probe], shrinker: Shrinker) {
   if sighting.doubt(sort) is some(reason) {
     @gaps.push_unique(Gap { reason, part: findings.sort_part(sort.field) })
   }
-}
-
-// Each of the probes was run. Unless every probe that was run agreed, there's a fault, or else more
-// are left unsettled than there would be.
-spec fn Hunt.has_tried(self, probes: [Probe], earlier: Hunt, description: Description) -> Bool {
-  left = earlier.unsettled() - probes.size
-  were_run(probes)
-    and @unsettled() >= left
-    and (@unsettled() > left or not @findings.all.is_empty() or all_agreed(description))
 }
 
 fn Hunt.settle_each(edit self, probes: [Probe], shrinker: Shrinker) {

@@ -1,0 +1,72 @@
+// The terms of the hunt's claims. Most ask about the calls that have been made so far.
+part of hunt
+
+spec fn were_run(probes: [Probe]) -> Bool {
+  every probe in probes {
+    any Hunt.settle(_, asked, _) returned _ { asked == probe }
+  }
+}
+
+// A probe's last answers are those that `settle` returns.
+spec fn all_agreed(description: Description) -> Bool {
+  every Hunt.settle(_, probe, _) returned listings {
+    if probe.check(listings, description) returns found { found.is_empty() }
+  }
+}
+
+spec fn was_seen_to_list(param: Text) -> Bool {
+  any Hunt.settle(_, _, _) returned listings { sighting.shows_listed(param, listings) }
+}
+
+spec fn was_seen_to_leave_out(param: Text) -> Bool {
+  any Hunt.settle(_, _, _) returned listings { sighting.shows_left_out(param, listings) }
+}
+
+// All that the sighting has noted really happened.
+spec fn was_seen_as(seen: FilterSighting) -> Bool {
+  (not seen.has_listed or was_seen_to_list(seen.param))
+    and (not seen.has_left_out or was_seen_to_leave_out(seen.param))
+}
+
+spec fn filter_was_seen(param: Text) -> Bool {
+  was_seen_to_list(param) and was_seen_to_leave_out(param)
+}
+
+spec fn filters_were_seen(description: Description) -> Bool {
+  every _, field in description.fields {
+    every param, _ in field.filters { filter_was_seen(param) }
+  }
+}
+
+spec fn sort_was_seen(sort: Sort, description: Description) -> Bool {
+  description.fields.get(sort.field) is some(field)
+    and any Hunt.settle(_, _, _) returned listings {
+      sighting.shows_sorted(sort, field.kind, listings)
+    }
+}
+
+spec fn sorts_were_seen(description: Description) -> Bool {
+  every sort: Sort {
+    if search.is_described(sort, description) { sort_was_seen(sort, description) }
+  }
+}
+
+// The stage's filter or sort was seen to work, if it has one.
+spec fn subject_was_seen(stage: plan.Stage, description: Description) -> Bool {
+  match stage.subject {
+    some(:filter(offer)) => filter_was_seen(offer.param)
+    some(:sort(sort)) => sort_was_seen(sort, description)
+    none => true
+  }
+}
+
+spec fn Hunt.unsettled(self) -> Int { @planned - @settled }
+
+// Each of the probes was run. Unless every probe that was run agreed, there's a fault, or else more
+// are left unsettled than there would be.
+spec fn Hunt.has_tried(self, probes: [Probe], earlier: Hunt, description: Description) -> Bool {
+  left = earlier.unsettled() - probes.size
+  were_run(probes)
+    and @unsettled() >= left
+    and (@unsettled() > left or not @findings.all.is_empty() or all_agreed(description))
+}
