@@ -9,7 +9,7 @@ import ./listing { Listing, Reader }
 import ./plan { Planner }
 import ./probe { Probe }
 import ./sample { Offer }
-import ./search { Record, Sort }
+import ./search { Record, Search, Sort }
 import ./service { Stopped }
 import ./shrink { Shrinker }
 import ./sighting { FilterSighting, SortSighting }
@@ -67,7 +67,10 @@ pub fn run(reader: Reader, seed: Int, random_count: Size) -> Hunt {
     }
   }
 
-  // the last answers to every probe that was run had no contradiction,
+  // the plain list and each sort were read at two page sizes, if the service has two,
+  claim if result.verdict() is :agrees { paging_was_tried(reader.description) }
+
+  // the last answers to every probe had no contradiction, and so no repeated or lost record,
   claim if result.verdict() is :agrees { all_agreed(reader.description) }
 
   // each filter that's described was seen both to list a record and to leave one out,
@@ -98,6 +101,7 @@ fn Hunt.run_probes(edit self, reader: Reader, seed: Int, random_count: Size) {
 
   claim if succeeds and @gaps.is_empty() { filters_were_seen(reader.description) }
   claim if succeeds and @gaps.is_empty() { sorts_were_seen(reader.description) }
+  claim if succeeds { paging_was_tried(reader.description) }
 
   baseline = Baseline.choose(reader)
   planner = Planner.new(reader.description, baseline.records)
@@ -127,6 +131,11 @@ fn Hunt.run_probes(edit self, reader: Reader, seed: Int, random_count: Size) {
       some(:sort(sort)) => @try_sort(sort, stage.probes, shrinker)
       none => @settle_each(stage.probes, shrinker)
     }
+  }
+
+  prove were_run(stages[0].probes)
+  prove every wanted: Search {
+    if plan.resizes(stages[0].probes, wanted) { was_resized(wanted) }
   }
 }
 
@@ -194,6 +203,10 @@ fn Hunt.settle(edit self, probe: Probe, shrinker: Shrinker) -> List<Listing> {
     }
   }
 
+  claim if succeeds and @settled > old @settled and @findings.all.is_empty() {
+    probe.pages_agree(result)
+  }
+
   var listings = List<Listing>()
   for _ in 0..tries_per_probe {
     listings = probe.read(shrinker.reader)
@@ -213,6 +226,8 @@ fn Hunt.try_to_settle(edit self, probe: Probe, listings: [Listing], shrinker: Sh
       every seen in found { @findings.account_for(seen) }
     }
   }
+
+  claim if succeeds and result and @findings.all.is_empty() { probe.pages_agree(listings) }
 
   // And it does settle, unless a contradiction went away or the data changed.
   claim if succeeds and not result {

@@ -11,11 +11,12 @@ pub type Planner {
   records: [Record],
   pub readonly offers: List<Offer>,
   pub readonly sorts: List<Sort>,
-  max_size: PageSize,
+  pub readonly max_size: PageSize,
   has_stable_ties: Bool,
 }
 
 pub fn Planner.new(description: Description, records: [Record]) -> Planner {
+  claim result.max_size == description.max_page_size()
   claim every sort: Sort {
     if search.is_described(sort, description) { result.sorts.has(sort) }
   }
@@ -40,6 +41,10 @@ pub spec fn starts_unsorted(sort: Sort, probes: [Probe]) -> Bool {
   probes is [first, ..] and first.search == Search { sort } and first.relation is :resorted(none)
 }
 
+pub spec fn resizes(probes: [Probe], search: Search) -> Bool {
+  any probe in probes { probe.resizes(search) }
+}
+
 pub spec fn Stage.is_ready(self) -> Bool {
   if @subject is some(:sort(sort)) { starts_unsorted(sort, @probes) }
 }
@@ -50,6 +55,13 @@ pub fn Planner.stages(self, seed: Int, random_count: Size) -> List<Stage> {
   claim every offer in @offers { result.any(stage => stage.subject == :filter(offer)) }
   claim every sort in @sorts { result.any(stage => stage.subject == :sort(sort)) }
   claim every stage in result { stage.is_ready() }
+
+  // The first stage tries paging on the plain list and under each sort.
+  claim not result.is_empty()
+  claim if @max_size > 1 {
+    resizes(result[0].probes, Search {})
+      and every sort in @sorts { resizes(result[0].probes, Search { sort }) }
+  }
 
   var rng = random.new(seed)
   spreads = @offers.map(offer => offer.spread(@records, edit rng))
@@ -106,13 +118,28 @@ fn Planner.relate(self, search: Search, relations: [Relation]) -> List<Probe> {
 }
 
 fn Planner.paging_probes(self, spreads: [List<Filter>]) -> List<Probe> {
+  claim if @max_size > 1 {
+    resizes(result, Search {}) and every sort in @sorts { resizes(result, Search { sort }) }
+  }
+
   var probes = List<Probe>()
-  for search in [Search {}] + @sorts.map(sort => Search { sort }) {
+  searches = [Search {}] + @sorts.map(sort => Search { sort })
+  for at, search in searches {
+    invariant if @max_size > 1 {
+      every i in 0..at { resizes(probes, searches[i]) }
+    }
+
     probes.push_unique(@resize(search, @fine_size()))
     probes.push_unique(@resize(search, @coarse_size(search)))
   }
 
+  prove searches[0] == Search {}
+  prove every at, sort in @sorts { searches[at + 1] == Search { sort } }
   for spread in spreads {
+    invariant if @max_size > 1 {
+      every search in searches { resizes(probes, search) }
+    }
+
     widest = Search { filters: copy spread.last_items(1) }
     probes.push(@resize(widest, @coarse_size(widest)))
   }

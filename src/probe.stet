@@ -56,23 +56,47 @@ pub fn Probe.read(self, reader: Reader) -> List<Listing> {
 
   reads = @reads()
   listings = reads.map(wanted => reader.read(wanted))
-  prove every at, wanted in reads { listings[at].search == wanted.search }
-  prove listings[0].search == reads[0].search
-  prove if reads.size > 1 { listings[1].search == reads[1].search }
+  prove every at, wanted in reads {
+    listings[at].search == wanted.search and listings[at].page_size == wanted.page_size
+  }
+
+  prove listings[0].search == reads[0].search and listings[0].page_size == reads[0].page_size
+  prove if reads.size > 1 {
+    listings[1].search == reads[1].search and listings[1].page_size == reads[1].page_size
+  }
+
   listings
 }
 
 pub spec fn Probe.is_answered_by(self, listings: [Listing]) -> Bool {
-  listings.size > 0 and listings[0].search == @search and match @relation {
-    :alone => listings.size == 1
-    :resized(_) => listings is [_, second] and second.search == @search
-    :resorted(sort) => listings is [_, second]
-      and second.search.filters == @search.filters
-      and second.search.sort == sort
-    :narrowed(added) =>
-      listings is [_, second] and second.search.filters == @search.filters + [added]
-    :divided(_) => listings.size == 3
-  }
+  listings.size > 0
+    and listings[0].search == @search
+    and listings[0].page_size == @page_size
+    and match @relation {
+      :alone => listings.size == 1
+      :resized(page_size) =>
+        listings is [_, second] and second.search == @search and second.page_size == page_size
+      :resorted(sort) => listings is [_, second]
+        and second.search.filters == @search.filters
+        and second.search.sort == sort
+      :narrowed(added) =>
+        listings is [_, second] and second.search.filters == @search.filters + [added]
+      :divided(_) => listings.size == 3
+    }
+}
+
+// The probe reads this search at two page sizes.
+pub spec fn Probe.resizes(self, search: Search) -> Bool {
+  @search == search and @relation is :resized(other) and other != @page_size
+}
+
+// No listing repeats a record, and none loses one that came at another page size.
+pub spec fn Probe.pages_agree(self, listings: [Listing]) -> Bool {
+  opaque
+  (every listing in listings { not paging.has_repeat(listing) })
+    and if @relation is :resized(_) and listings is [first, second] {
+      not first.leaves_out_of(second) and not second.leaves_out_of(first)
+    }
 }
 
 // The contradictions are in the order of their symptoms, which puts those that may explain others
@@ -83,6 +107,8 @@ pub fn Probe.check(self, listings: [Listing], description: Description) -> List<
   claim if @relation is :resized(_) and listings is [first, second] {
     if first.leaves_out_of(second) or second.leaves_out_of(first) { has_symptom(result, :lost) }
   }
+
+  claim if result.is_empty() { @pages_agree(listings) }
 
   var results = List<Contradiction?>()
   for at, listing in listings {

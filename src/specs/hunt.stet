@@ -10,7 +10,8 @@ spec fn were_run(probes: [Probe]) -> Bool {
 // A probe's last answers are those that `settle` returns.
 spec fn all_agreed(description: Description) -> Bool {
   every Hunt.settle(_, probe, _) returned listings {
-    if probe.check(listings, description) returns found { found.is_empty() }
+    probe.pages_agree(listings)
+      and if probe.check(listings, description) returns found { found.is_empty() }
   }
 }
 
@@ -48,6 +49,18 @@ spec fn sort_was_seen(sort: Sort, description: Description) -> Bool {
 spec fn sorts_were_seen(description: Description) -> Bool {
   every sort: Sort {
     if search.is_described(sort, description) { sort_was_seen(sort, description) }
+  }
+}
+
+spec fn was_resized(wanted: Search) -> Bool {
+  any Hunt.settle(_, probe, _) returned _ { probe.resizes(wanted) }
+}
+
+spec fn paging_was_tried(description: Description) -> Bool {
+  if description.max_page_size() > 1 {
+    was_resized(Search {}) and every sort: Sort {
+      if search.is_described(sort, description) { was_resized(Search { sort }) }
+    }
   }
 }
 
