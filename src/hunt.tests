@@ -60,6 +60,25 @@ test "broken paging is found, and nothing else is blamed, with no total to go by
   expect faults([bug], Habits { has_total: false }) == expected(bug)
 }
 
+type Stocked = Int where 2 <= it <= 26
+
+test "any one record that's repeated or lost among ties is a fault of paging" (
+  habits: Habits,
+  count: Stocked,
+  position: u8,
+) {
+  id = Int(position) % count + 1
+  flaw = each(shop.Flaw.repeats(id), shop.Flaw.skips(id))
+  tied = stock(1, count).map(product => shop.Product { ..product, price: 5 })
+  var reader = habits.reader()
+  reader.description.fields.retain((name, _) => name == "price")
+  with Service = Shop { products: tied, habits, flaws: [flaw] } {
+    is_paged = habits.style is not :unpaged
+    expect summary(run(reader, 1, 0))
+      == if flaw is :repeats(_) or is_paged { "paging(sort by price)" } else { "" }
+  }
+}
+
 test "several bugs at once are told apart" (seed: Int) {
   bugs: [Bug] = [
     :min_price_exclusive,

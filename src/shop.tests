@@ -56,6 +56,8 @@ pub type Flaw =
   | loses_total(param: Text)
   | ignores_sort(sort: Text)
   | sorts_by_id(field: Text)
+  | repeats(id: Int)  // in a sorted list, straight after itself
+  | skips(id: Int)    // in a sorted list, unless it's on a page of the largest size
 
 pub shared data Shop {
   products: List<Product> = stock(1, 30),
@@ -290,8 +292,14 @@ fn Call.start(self) -> Int {
   }
 }
 
-fn Call.respond(self, found: [Product], in_stock: Int) -> (u16, Text) {
+fn Call.has_sorted_flaw(self, flaw: Flaw) -> Bool { @query.has("sort") and @flaws.has(flaw) }
+
+fn Call.respond(self, matching: [Product], in_stock: Int) -> (u16, Text) {
   limit = @limit()
+  found = matching.flat_map(product => {
+    if @has_sorted_flaw(:repeats(product.id)) { [product, product] } else { [product] }
+  })
+
   var start = @start()
   if start > 0 and @bugs.has(:pages_skip_one) { start += 1 }
   if start > 0 and @bugs.has(:pages_overlap) { start -= 1 }
@@ -307,7 +315,11 @@ fn Call.respond(self, found: [Product], in_stock: Int) -> (u16, Text) {
   }
 
   count = if @bugs.has(:one_too_many) { limit + 1 } else { limit }
-  items = copy found[min(start, found.size)..].first_items(count)
+  var items = copy found[min(start, found.size)..].first_items(count)
+  if limit < 12 {
+    items.retain(product => not @has_sorted_flaw(:skips(product.id)))
+  }
+
   var total: Int? = found.size
   if @bugs.has(:total_ignores_filters) { total = in_stock }
   if @bugs.has(:total_counts_page) { total = items.size }
