@@ -110,8 +110,12 @@ pub fn Probe.check(self, listings: [Listing], description: Description) -> List<
 
   claim if result.is_empty() { @pages_agree(listings) }
 
+  // The order of ties is only held against a service that promised one.
+  claim if description.ties is :any { not has_symptom(result, :ties_misplaced) }
+
   var results = List<Contradiction?>()
   for at, listing in listings {
+    invariant if description.ties is :any { not some_has_symptom(results, :ties_misplaced) }
     invariant some_has_symptom(results, :repeated)
       == any i in 0..at { paging.has_repeat(listings[i]) }
 
@@ -139,6 +143,7 @@ spec fn some_has_symptom(results: [Contradiction?], symptom: Symptom) -> Bool {
 
 fn check_one(listing: Listing, description: Description) -> List<Contradiction?> {
   claim some_has_symptom(result, :repeated) == paging.has_repeat(listing)
+  claim if description.ties is :any { not some_has_symptom(result, :ties_misplaced) }
 
   var results: List<Contradiction?> = [
     paging.request_fails(listing),
@@ -160,6 +165,7 @@ fn check_together(
   description: Description,
 ) -> List<Contradiction?> {
   claim not some_has_symptom(result, :repeated)
+  claim if description.ties is :any { not some_has_symptom(result, :ties_misplaced) }
   claim if relation is :resized(_) and listings is [one, other] {
     if one.leaves_out_of(other) or other.leaves_out_of(one) { some_has_symptom(result, :lost) }
   }

@@ -1,4 +1,5 @@
-import ./helpers { down, name, price, up }
+import random
+import ./helpers { blank, down, listed, name, named, price, priced, up }
 import ./service { Service }
 import ./shop { Bug, Habits, Shop }
 
@@ -30,4 +31,34 @@ test symptoms {
   :sort_lost_beside_filter, up("name"), :narrowed(from_10)  => "orders_differ"
   :name_below_inclusive, none, :divided(at_oak)             => "stray overlap"
   :name_from_matches_only_equals, none, :divided(at_oak)    => "gap"
+}
+
+type Rank = Int where 0 <= it <= 2
+
+// Each read shuffles the ties anew, and puts the records with no value anywhere.
+fn sorted_anew(ranks: [Rank?], sort: Sort, edit rng: random.Rng) -> Listing {
+  spellings = [["Ash", "ash", "Àsh"], ["oak", "OAK", "o-a-k"], ["Red fir", "redfir", "red fir "]]
+  var ids = List.filled_by(ranks.size, id => id)
+  rng.shuffle(edit ids)
+  places = ranks.map(rank => rank else rng.below(3))
+  ids.sort_by(id => if sort.is_descending { -places[id] } else { places[id] })
+  records = ids.map(id => {
+    rank = ranks[id] else return blank(id)
+    if sort.field == "price" { priced(id, rank) } else { named(id, spellings[rank][id % 3]) }
+  })
+
+  listed(records, Search { sort }, page_size: 3)
+}
+
+test "no order of tied records is a contradiction, unless one was promised" (
+  ranks: List<Rank?>,
+  seed: Int,
+) {
+  field = each("price", "name")
+  other = each(up(field), down(field))
+  var rng = random.new(seed)
+  listings = [sorted_anew(ranks, up(field), edit rng), sorted_anew(ranks, other, edit rng)]
+  relation: Relation = if other.is_descending { :resorted(other) } else { :resized(3) }
+  probe = Probe { search: Search { sort: up(field) }, page_size: 3, relation }
+  expect probe.check(listings, Habits { has_total: false }.reader().description) == []
 }
