@@ -1,6 +1,7 @@
 import ./contradiction { Symptom }
 import ./description { Operator }
 import ./helpers { up }
+import ./hunt
 import ./probe { Relation }
 import ./service { Service }
 import ./shop { Bug, Habits, Shop, stock }
@@ -57,4 +58,31 @@ test "a long list is cut down to a few requests" {
   (simplest, shortest) = shrunk([:pages_skip_one], :lost, [unsold], :resized(12))
   expect simplest.probe.search == Search {} and simplest.contradiction.request_count() > 9
   expect shortest.contradiction.request_count() <= 5
+}
+
+test "a long list that lacks a record is cut down to one that should still have it" {
+  with Service = Shop { products: stock(1, 100), bugs: [:price_sort_drops_nulls] } {
+    found = hunt.run(Habits {}.reader(), 1, 0).findings.all
+    [finding] = found else panic("there's one bug")
+    (cause, example) = (finding.cause, finding.example.contradiction)
+    expect cause.request_count() > few_requests and example.request_count() <= few_requests
+    expect example.subjects.all(id => cause.subjects.has(id))
+  }
+}
+
+// This asks the shop again, and doesn't go by the contradiction that the example was stored with.
+test "each bug's example shows its fault when it's run again" {
+  with Service = Shop { products: stock(2, 40), bugs: [each(Bug.all)] } {
+    reader = Habits {}.reader()
+    found = hunt.run(reader, 1, 0).findings.all
+    expect not found.is_empty()
+    for finding in found {
+      // A shop that shuffles at random may get a list right now and then.
+      again = List.filled_by(5, _ => finding.example.probe.run(reader)).flat_map(seen => seen)
+      expect again.any(seen => seen.symptom == finding.cause.symptom)
+    }
+
+    Service.change(:mend)
+    for finding in found { expect finding.example.probe.run(reader) == [] }
+  }
 }

@@ -1,0 +1,53 @@
+import ./service { Service }
+import ./shop { Habits, Shop }
+
+fn shown(address: Str, queries: List<Text>) -> Text {
+  Report { address, shows_all: false }.exhibit_lines(Exhibit { queries, remark: "odd" }).join("|")
+}
+
+test "a printed request is the list's address, with its own query kept" {
+  expect shown("/p", ["a=1"]) == "  GET /p?a=1|      odd"
+  expect shown("/p?shop=7", ["a=1"]) == "  GET /p?shop=7&a=1|      odd"
+  expect shown("/p?shop=7", [""]) == "  GET /p?shop=7|      odd"
+}
+
+test "a list of more than four pages is printed as its first two and its last" {
+  expect shown("", ["1", "2", "3", "4"])
+    == "  GET ?1|  GET ?2|  GET ?3|  GET ?4|      over all its pages, odd"
+  expect shown("", ["1", "2", "3", "4", "5"])
+    == "  GET ?1|  GET ?2|  ... 2 more pages, and then|  GET ?5|      over all its pages, odd"
+}
+
+fn report_on_shop() -> Text {
+  Report { address: "SHOP", shows_all: false }.write(hunt.run(Habits {}.reader(), 1, 0))
+}
+
+test "a service's values can't send escapes to the terminal"
+    with Service = Shop { bugs: [:status_ignored] } {
+  Service.products =
+    Service.products.map(product => shop.Product { ..product, status: "\u{1b}[2J{product.status}" })
+
+  said = report_on_shop()
+  expect said.contains("[2J") and not said.contains("\u{1b}")
+}
+
+test "a run on changing data says what it set aside, and how little it settled"
+    with Service = Shop { bugs: [:status_ignored] } {
+  for at_request in 1..20_000 { Service.schedule(:reprice, at_request) }
+  said = report_on_shop()
+  expect said.contains(" contradictions seen while the data was changing.\n")
+  expect said.lines().last() is some(last)
+    and last.starts_with("No verdict after ")
+    and last.contains(" of ")
+  expect not said.contains("Fault")
+}
+
+test "a run that stops early still prints the faults that it had found"
+    with Service = Shop { bugs: [:total_counts_page] } {
+  Service.schedule(:go_down, 150)
+  said = report_on_shop()
+  expect said.starts_with(
+    "Fault 1: the total is less than the records listed\n  Needs: no filter or sort\n"
+  )
+  expect said.contains("Stopped early: the plain list answers with status 500.\nFound 1 fault in ")
+}
