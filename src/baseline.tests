@@ -1,6 +1,7 @@
 import web
+import ./helpers { blank, listed }
 import ./service { Service }
-import ./shop { Habits, Product, Shop }
+import ./shop { Habits, Product, Shop, stock }
 
 with Service = Shop {}
 
@@ -50,6 +51,29 @@ test "a list that pages unsteadily is watched through a sort" {
     baseline = Baseline.choose(Habits {}.reader())
     expect baseline.whole.search.sort?.query == "sort=name" and baseline.records.size == 30
   }
+}
+
+test "a sort that hides records isn't watched in place of the whole list" {
+  with Service = Shop { products: stock(1, 24), bugs: [:price_sort_drops_nulls] } {
+    var reader = Habits {}.reader()
+    reader.description.fields.retain((name, _) => name == "price")
+    Service.schedule(:reprice, 3)
+    expect Baseline.choose(reader).records.size == 24
+  }
+}
+
+test "a list that repeats a record isn't steady, even if it always does" {
+  (once, twice) = (listed([blank(1), blank(2)]), listed([blank(1), blank(1)]))
+  expect is_steady(once, once) and not is_steady(twice, twice)
+}
+
+test "a later page that doesn't fit the description stops the run, and its error doesn't" {
+  listing = listed([blank(1)])
+  expect require_list(Listing { ..listing, end: :failed("q", :unreadable("odd")) }) fails Stopped {
+    ..,
+  }
+
+  expect require_list(Listing { ..listing, end: :failed("q", :status(500)) }) succeeds
 }
 
 fn complaint(status: u16, body: Str) -> Text {

@@ -156,6 +156,46 @@ fn verdict_on(products: [shop.Product]) -> Verdict {
   with Service = Shop { products: copy products } { run(Habits {}.reader(), 1, 5).verdict() }
 }
 
+fn unchecked_in(products: [shop.Product], fields: Str) -> List<Text> {
+  reader = Reader { description: description.parse(shop.describe(fields)), max_pages: 1000 }
+  with Service = Shop { products: copy products } { run(reader, 1, 5).unchecked() }
+}
+
+test "one record, or a field that no record has, is too little even with no filter or sort" {
+  expect unchecked_in(stock(1, 2), "") == []
+  expect unchecked_in(stock(1, 1), "") == ["the list has too few records to compare"]
+  expect unchecked_in(stock(1, 2), `"prize": {"type": "number"}`)
+    == ["no record has a value in the field prize"]
+}
+
+// Settles one probe on a shop that ignores its filter, and changes before each of these requests.
+// The probe reads one page, and so does the baseline.
+fn tried_with(change: Change, at_requests: [Int]) -> Hunt {
+  with Service = Shop { products: stock(1, 5), bugs: [:status_ignored] } {
+    reader = Habits {}.reader()
+    baseline = Baseline.choose(reader)
+    offer = Offer { param: "status", field: "status", operator: :equals }
+    filter = offer.filter_from(baseline.records[0]) else panic("every product has a status")
+    probe = Probe { search: Search { filters: [filter] }, page_size: 12, relation: :alone }
+    for at_request in at_requests { Service.schedule(change, at_request) }
+    var hunt = Hunt { planned: 1 }
+    _ = hunt.settle(probe, Shrinker { reader, baseline, fine_size: 1 })
+    hunt
+  }
+}
+
+test "a comparison whose contradiction vanishes is tried again, and may then agree" {
+  hunt = tried_with(:mend, [2])
+  expect hunt.vanished == 1 and hunt.verdict() == :agrees
+}
+
+// A try that's set aside takes four requests: the probe, the baseline, the probe and the baseline.
+test "a comparison whose baseline moves is tried three times in all" {
+  expect tried_with(:reprice, [3, 7]).verdict() == :faulty
+  hunt = tried_with(:reprice, [3, 7, 11])
+  expect hunt.baseline_moves == 3 and hunt.verdict() == :inconclusive
+}
+
 test "an outage is never a fault or a pass" (at_request: u8) with Service = Shop {} {
   Service.schedule(:go_down, Int(at_request) + 1)
   expect run(Habits {}.reader(), 1, 0).verdict() == :inconclusive

@@ -1,4 +1,5 @@
 import web
+import ./helpers
 import ./service { Service }
 import ./shop { Habits, Shop, stock }
 
@@ -53,4 +54,29 @@ test "an error ends the listing, and an outage ends the run" {
 
   will_answer(each(u16(301), 401, 429, 503))
   expect read_all(Habits {}, 2) fails Stopped { .. }
+}
+
+// Returns how a list ends if its page at `index` is answered with `status`.
+fn ending(style: shop.Style, is_filtered: Bool, index: Int, status: u16) -> Text {
+  for _ in 0..index { will_answer(200, `{"items": [{"id": 1}], "next": "a"}`) }
+  will_answer(status)
+  search = Search { filters: if is_filtered { [helpers.price(:at_least, 1)] } else { [] } }
+  match Habits { style }.reader().read(Read { search, page_size: 1 }).end {
+    :complete => "complete"
+    :stuck => "stuck"
+    :failed(_, _) => "failed"
+  }
+}
+
+test "only some statuses may say that nothing matched, or that a page is past the end" {
+  style = each(shop.Style.offset, :page, :cursor)
+  (is_filtered, index) = (each(false, true), each(0, 1))
+  status = each(u16(204), 404, 400, 416, 422, 403, 500)
+  is_an_end = match status {
+    204 | 404 => is_filtered or index > 0
+    400 | 416 | 422 => index > 0 and style != :cursor
+    else => false
+  }
+
+  expect ending(style, is_filtered, index, status) == if is_an_end { "complete" } else { "failed" }
 }

@@ -64,6 +64,23 @@ test "--all shows the requests for each form of a fault" {
   })
 }
 
+test "--random, --seed and --max-pages each have their effect" {
+  with_tool(() => {
+    more = run_command("{peer_address("shop")}/products shop.json --random 7")
+    expect more.stdout == "The answers agree in 144 comparisons, on 30 records.\n"
+    expect test_shop("--max-pages 2").stdout
+      == "Stopped early: a list hasn't ended after 2 pages, which is --max-pages.\nNo verdict.\n"
+    expect queries_sent("--seed 2") == queries_sent("--seed 2")
+    expect queries_sent("--seed 2") != queries_sent("--seed 1")
+  })
+}
+
+fn queries_sent(options: Str) -> List<Map<Text, Text>> {
+  start = Peers.respond.calls.size
+  _ = test_shop(options)
+  Peers.respond.calls[start..].map(call => call.args.request.query)
+}
+
 test "a service that refuses the token gives no verdict" {
   with_tool(() => {
     _ = peer_address("shop")

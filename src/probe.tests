@@ -33,6 +33,28 @@ test symptoms {
   :name_from_matches_only_equals, none, :divided(at_oak)    => "gap"
 }
 
+// The listings answer the probe's reads in turn, and each has the records with these ids.
+fn symptoms_in(sort: Sort?, relation: Relation, first: [Int], second: [Int]) -> Text {
+  probe = Probe { search: Search { sort }, page_size: 12, relation }
+  reads = probe.reads()
+  listings = [
+    listed(first.map(id => priced(id, 10)), reads[0].search),
+    listed(second.map(id => priced(id, 10)), reads[1].search),
+  ]
+  found = probe.check(listings, Habits { has_total: false }.reader().description)
+  found.map(seen => seen.symptom.name).join(" ")
+}
+
+// Either list of two may be the one that lacks a record.
+test symptoms_in {
+  none, :resized(5), [1, 2], [2]            => "lost"
+  none, :resized(5), [2], [1, 2]            => "lost"
+  up("price"), :resorted(none), [1, 2], [2] => "sort_hides"
+  up("price"), :resorted(none), [2], [1, 2] => "sort_hides"
+  none, :narrowed(from_10), [1, 2], [2]     => "dropped"
+  none, :narrowed(from_10), [2], [1, 2]     => "widened"
+}
+
 type Rank = Int where 0 <= it <= 2
 
 // Each read shuffles the ties anew, and puts the records with no value anywhere.
