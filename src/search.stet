@@ -88,6 +88,8 @@ pub fn sorts(description: Description) -> List<Sort> {
 }
 
 pub fn Search.rules_out(self, record: Record) -> Bool {
+  claim if @filters.is_empty() { not result }
+
   @filters.any(filter => filter.verdict(record) is :ruled_out)
 }
 

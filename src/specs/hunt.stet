@@ -57,7 +57,7 @@ spec fn was_resized(wanted: Search) -> Bool {
 }
 
 spec fn paging_was_tried(description: Description) -> Bool {
-  if description.max_page_size() > 1 {
+  if description.paging is some(paging) and paging.max_size > 1 {
     was_resized(Search {}) and every sort: Sort {
       if search.is_described(sort, description) { was_resized(Search { sort }) }
     }
