@@ -144,7 +144,8 @@ fn Hunt.try_filter(edit self, offer: Offer, probes: [Probe], planner: Planner, s
   claim if succeeds and @gaps.is_empty() { filter_was_seen(offer.param) }
 
   var sighting = FilterSighting.new(offer.param)
-  for probe in probes {
+  for at, probe in probes {
+    invariant @has_tried(probes[..at], old self, shrinker.reader.description)
     invariant was_seen_as(sighting) and sighting.param == offer.param
 
     sighting.note(probe, @settle(probe, shrinker), shrinker.reader)
@@ -153,6 +154,7 @@ fn Hunt.try_filter(edit self, offer: Offer, probes: [Probe], planner: Planner, s
   if sighting.doubt() is none { return }
 
   for probe in planner.spare_probes(offer) {
+    invariant @has_tried(probes, old self, shrinker.reader.description)
     invariant was_seen_as(sighting) and sighting.param == offer.param
 
     if sighting.doubt() is none or @findings.blame(offer.param) { break }
@@ -204,7 +206,7 @@ fn Hunt.settle(edit self, probe: Probe, shrinker: Shrinker) -> List<Listing> {
   }
 
   claim if succeeds and @settled > old @settled and @findings.all.is_empty() {
-    probe.pages_agree(result)
+    answers_agree(probe, result, shrinker.reader.description)
   }
 
   var listings = List<Listing>()

@@ -59,6 +59,13 @@ fn parse_record(description: Description, item: json.Node) -> Record {
 
   var record = Record { id }
   for name, field in description.fields {
+    invariant record.id == id
+    invariant every later, _ in _rest { not record.values.has(later) }
+    invariant every done, _ in description.fields {
+      _rest.has(done)
+        or (scalar(item, done) returns found and is_copied(found, record.values.get(done)))
+    }
+
     written = scalar(item, name) else continue
     if Value.parse(field.kind, written) is some(held) {
       record.values[name] = held

@@ -7,12 +7,15 @@ spec fn were_run(probes: [Probe]) -> Bool {
   }
 }
 
+spec fn answers_agree(probe: Probe, listings: [Listing], description: Description) -> Bool {
+  opaque
+  probe.pages_agree(listings)
+    and if probe.check(listings, description) returns found { found.is_empty() }
+}
+
 // A probe's last answers are those that `settle` returns.
 spec fn all_agreed(description: Description) -> Bool {
-  every Hunt.settle(_, probe, _) returned listings {
-    probe.pages_agree(listings)
-      and if probe.check(listings, description) returns found { found.is_empty() }
-  }
+  every Hunt.settle(_, probe, _) returned listings { answers_agree(probe, listings, description) }
 }
 
 spec fn was_seen_to_list(param: Text) -> Bool {
