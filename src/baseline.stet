@@ -121,8 +121,6 @@ pub proof fn snapshot_shows_changes(one: Listing, other: Listing) {
     prove every was in one.all_records() {
       any now in other.all_records() { is_unchanged(was, now) }
     } by {
-      prove snapshot(other).has(snapshot_line(was))
-      prove any now in other.all_records() { snapshot_line(was) == snapshot_line(now) }
       prove every now in other.all_records() {
         if snapshot_line(was) == snapshot_line(now) { is_unchanged(was, now) }
       } by {

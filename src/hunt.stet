@@ -154,7 +154,6 @@ fn Hunt.try_filter(edit self, offer: Offer, probes: [Probe], planner: Planner, s
   if sighting.doubt() is none { return }
 
   for probe in planner.spare_probes(offer) {
-    invariant @has_tried(probes, old self, shrinker.reader.description)
     invariant was_seen_as(sighting) and sighting.param == offer.param
 
     if sighting.doubt() is none or @findings.blame(offer.param) { break }

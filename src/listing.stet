@@ -132,7 +132,6 @@ pub fn Reader.read(self, wanted: Read) -> Listing {
   var listing = Listing { search: wanted.search, page_size: wanted.page_size, pages: [] }
   var seen = Set<Text>(), stale_pages = 0
   while listing.pages.size < @max_pages {
-    invariant listing.end is :complete and listing.pages.size == Reader.read_page.calls.size
     invariant every Reader.read_page(_, _, so_far) returned listed {
       so_far.pages.size < listing.pages.size and identical(listing.pages[so_far.pages.size], listed)
     }
@@ -162,7 +161,6 @@ pub fn Reader.read(self, wanted: Read) -> Listing {
     if stale_pages == max_stale_pages {
       spec read_pages = listing.pages
       spec kept = read_pages.size - max_stale_pages
-      prove every at in kept..read_pages.size { adds_nothing(read_pages[at], read_pages, kept) }
       listing.give_up(paging, seen.size)
       prove if listing.end is :stuck {
         identical(listing.pages, read_pages)
@@ -174,7 +172,6 @@ pub fn Reader.read(self, wanted: Read) -> Listing {
         every at in kept..read_pages.size { is_echo_of(read_pages[at], listing.pages) }
       }
 
-      prove every at in 0..kept { identical(listing.pages[at], read_pages[at]) }
       return listing
     }
   }

@@ -59,7 +59,6 @@ fn parse_record(description: Description, item: json.Node) -> Record {
 
   var record = Record { id }
   for name, field in description.fields {
-    invariant record.id == id
     invariant every later, _ in _rest { not record.values.has(later) }
     invariant every done, _ in description.fields {
       _rest.has(done)

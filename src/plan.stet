@@ -74,8 +74,6 @@ pub fn Planner.stages(self, seed: Int, random_count: Size) -> List<Stage> {
 
   var word_probes = List<Probe>()
   for index, offer in @offers {
-    invariant every stage in stages { stage.is_ready() }
-
     var probes = spreads[index].flat_map(filter => @filter_probes(filter))
     if offer.telling_word(spreads[index], @records) is some(word) {
       probes.append(@filter_probes(word))
@@ -133,13 +131,7 @@ fn Planner.paging_probes(self, spreads: [List<Filter>]) -> List<Probe> {
     probes.push_unique(@resize(search, @coarse_size(search)))
   }
 
-  prove searches[0] == Search {}
-  prove every at, sort in @sorts { searches[at + 1] == Search { sort } }
   for spread in spreads {
-    invariant if @max_size > 1 {
-      every search in searches { resizes(probes, search) }
-    }
-
     widest = Search { filters: copy spread.last_items(1) }
     probes.push(@resize(widest, @coarse_size(widest)))
   }

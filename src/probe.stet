@@ -60,11 +60,6 @@ pub fn Probe.read(self, reader: Reader) -> List<Listing> {
     listings[at].search == wanted.search and listings[at].page_size == wanted.page_size
   }
 
-  prove listings[0].search == reads[0].search and listings[0].page_size == reads[0].page_size
-  prove if reads.size > 1 {
-    listings[1].search == reads[1].search and listings[1].page_size == reads[1].page_size
-  }
-
   listings
 }
 
