@@ -241,6 +241,18 @@ test "a sort by a text that falls back on the id gives no verdict" {
   ])
 }
 
+test "a sort by a text that comes in a new order each time is a fault" {
+  Peers.flaws = [:shuffles("name")]
+  with_tool(() => {
+    scenarios.write_file(
+      "shop.json",
+      `{"records": "items", "fields": {"name": {"type": "text", "ascending": "sort=name"}}}`,
+    )
+    result = test_shop()
+    expect result.exit_code == 1 and result.stdout.contains("Needs: sort by name\n")
+  })
+}
+
 test "a sort by a field with one value gives no verdict" {
   Peers.products = stock(1, 60).map(product => shop.Product { ..product, price: 5 })
   Peers.flaws = [:ignores_sort("-price")]

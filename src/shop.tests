@@ -56,6 +56,7 @@ pub type Flaw =
   | loses_total(param: Text)
   | ignores_sort(sort: Text)
   | sorts_by_id(field: Text)
+  | shuffles(sort: Text)
   | repeats(id: Int)  // in a sorted list, straight after itself
   | skips(id: Int)    // in a sorted list, unless it's on a page of the largest size
 
@@ -251,6 +252,11 @@ fn Call.sorted(self, take products: List<Product>) -> List<Product> {
   }
 
   if @flaws.has(:ignores_sort(sort)) { return products }
+  if @flaws.has(:shuffles(sort)) {
+    rng.shuffle(edit products)
+    return products
+  }
+
   if @flaws.has(:sorts_by_id(sort.trim_prefix("-"))) {
     products.sort_by(product => if sort.starts_with("-") { -product.id } else { product.id })
     return products
