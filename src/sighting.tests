@@ -186,6 +186,17 @@ test "a sort that does nothing only passes if its list is in order anyway" (item
   }
 }
 
+test "a sort that lists at random is a fault, however little else is described" {
+  order = each(Order.all)
+  style = each(shop.Style.all)
+  var reader = Habits { style }.reader()
+  reader.description.fields = description.parse(shop.describe(order.described())).fields
+  if edit reader.description.paging is some(paging) { paging.max_size = each(1, 12, 100) }
+  with Service = Shop { habits: Habits { style }, flaws: [:shuffles(order.sort)] } {
+    expect hunt.run(reader, 1, 0).findings.blame("sort by {order.field}")
+  }
+}
+
 test "another writer's change doesn't pass for the work of a sort" {
   with Service = Shop { flaws: [:ignores_sort("name")] } {
     Service.schedule(each(shop.Change.move, :add, :remove), each(1..100))
