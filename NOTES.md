@@ -37,7 +37,7 @@
   apart.
 - A sort by a text in an order of its own has to differ from the unsorted list twice running.
 - A record with no value may fall on one side of a range or on neither, as in SQL, but not on both.
-- A promise of stable ties is checked by reading each sort twice, even with no paging or filter.
+- Each sort is read twice and compared with itself, even with no paging or filter.
 - A record with no value may sort anywhere, whatever is promised about ties.
 - Texts that differ only in case, accents, spaces or punctuation may or may not count as equal.
 - A date stands for its first moment, and a time with no offset is in UTC.

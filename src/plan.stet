@@ -12,7 +12,6 @@ pub type Planner {
   pub readonly offers: List<Offer>,
   pub readonly sorts: List<Sort>,
   pub readonly max_size: PageSize,
-  has_stable_ties: Bool,
 }
 
 pub fn Planner.new(description: Description, records: [Record]) -> Planner {
@@ -27,8 +26,7 @@ pub fn Planner.new(description: Description, records: [Record]) -> Planner {
 
   sorts = search.sorts(description)
   offers = sample.offers(description).filter(offer => offer.has_value_in(records))
-  has_stable_ties = description.ties is :stable
-  Planner { records, offers, sorts, max_size: description.max_page_size(), has_stable_ties }
+  Planner { records, offers, sorts, max_size: description.max_page_size() }
 }
 
 // A stage that has a subject tries just that one, which has to be seen to work.
@@ -105,8 +103,8 @@ fn page_size(records: Int, pages: Int, at_most: Int) -> PageSize {
 }
 
 fn Planner.resize(self, search: Search, page_size: PageSize) -> Probe {
-  // Only a second read of a sort can show that its ties move, so that's made even at the same size.
-  is_compared = page_size != @max_size or (@has_stable_ties and search.sort is not none)
+  // Only a second read of a sort shows that its order holds, so that's made even at the same size.
+  is_compared = page_size != @max_size or search.sort is not none
   relation: Relation = if is_compared { :resized(@max_size) } else { :alone }
   Probe { search, page_size, relation }
 }
