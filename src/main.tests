@@ -179,6 +179,15 @@ test "later pages, and a search that finds nothing, may go without a total" {
   })
 }
 
+test "a record with no price is a fault if both ends of a range let it through" {
+  Peers.flaws = [:lets_nulls_through("min_price"), :lets_nulls_through("max_price")]
+  with_tool(() => {
+    result = test_shop()
+    expect result.exit_code == 1 and result.stdout.count("Fault") == 1
+    expect result.stdout.starts_with("Fault 1: a record is on both sides of a divide\n")
+  })
+}
+
 const by_search = `"name": {"type": "text", "filters": {"search": "search"}}`
 const by_q = `"name": {"type": "text", "filters": {"q": "contains"}}`
 const by_live = `"live": {"type": "boolean", "filters": {"live": "equals"}}`

@@ -57,6 +57,7 @@ pub type Flaw =
   | ignores_sort(sort: Text)
   | sorts_by_id(field: Text)
   | shuffles(sort: Text)
+  | lets_nulls_through(param: Text)
   | repeats(id: Int)  // in a sorted list, straight after itself
   | skips(id: Int)    // in a sorted list, unless it's on a page of the largest size
 
@@ -235,7 +236,7 @@ fn Call.passes(self, product: Product, param: Str, wanted: Str) -> Bool {
     "name_from" => name >= @collated(wanted)
     "name_below" => name < @collated(wanted)
     "min_price" | "max_price" => {
-      price = product.price else return false
+      price = product.price else return @flaws.has(:lets_nulls_through(param))
       bound = wanted.to_int() else panic("a price that the shop never gave")
       if param == "min_price" { price >= bound } else { price <= bound }
     }
