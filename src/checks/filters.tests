@@ -48,3 +48,20 @@ test divided_at_20 {
   :below, [], :above, [3]                => "gap at 1"
   :equals, [2], :not_equals, [1]         => "gap at 3"
 }
+
+test "a record with no value is never on both sides of a divide, unless it could be a 0" (
+  drawn: Int,
+) {
+  bound = each(0, drawn)
+  (low, high) = each(
+    (Operator.below, Operator.above),
+    (:below, :at_least),
+    (:at_most, :above),
+    (:at_most, :at_least),
+    (:equals, :not_equals),
+  )
+  divide = Divide { low: price(low, bound), high: price(high, bound) }
+  would_list_zero_twice = bound == 0 and low is :at_most and high is :at_least
+  expect (overlap(showing([4]), showing([4]), divide) is none) == would_list_zero_twice
+  expect overlap(showing([4]), showing([]), divide) is none
+}
