@@ -36,7 +36,8 @@
   that may count as equal are one value to a sort, unless it lists them in an order that tells them
   apart.
 - A sort by a text in an order of its own has to differ from the unsorted list twice running.
-- A record with no value may fall on one side of a range or on neither, as in SQL, but not on both.
+- A record with no value may fall on one side of a range or on neither, as in SQL. It's only on
+  both where two inclusive ends meet at 0 or false, since some services count it as that.
 - Each sort is read twice and compared with itself, even with no paging or filter.
 - A record with no value may sort anywhere, whatever is promised about ties.
 - Texts that differ only in case, accents, spaces or punctuation may or may not count as equal.

@@ -85,6 +85,11 @@ pub fn Value.may_equal(self, other: Value) -> Bool {
   @compare(other) is none | some(:equal)
 }
 
+pub fn Value.is_zero_or_false(self) -> Bool {
+  if @meaning is :number(number) { return number.compare(json.Number.from_int(0)) == 0 }
+  @written == "false"
+}
+
 pub Value is Shown {
   fn text(self) -> Text {
     if @meaning is :text(_) { json.quote(@written) } else { @written }

@@ -29,6 +29,9 @@ test texts_may_equal {
   "東京", "京都"      => false
 }
 
+expect value(:number, "-0.00").is_zero_or_false() and value(:boolean, "false").is_zero_or_false()
+expect not value(:boolean, "true").is_zero_or_false()
+
 expect Value.parse(:number, "12 kg") is none
 expect Value.parse(:time, "2026-02-30") is none
 expect Value.parse(:boolean, "yes") is none

@@ -99,8 +99,8 @@ pub fn overlap(low: Listing, high: Listing, divide: Divide) -> Contradiction? {
   }
 }
 
-// A null may be, since some services count it as a value, such as 0.
+// Some services count a null as 0, or as false.
 fn Divide.may_be_on_boundary(self, record: Record) -> Bool {
-  held = record.values.get(@low.field) else return true
+  held = record.values.get(@low.field) else return @low.value.is_zero_or_false()
   held.may_equal(@low.value)
 }
