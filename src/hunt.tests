@@ -117,6 +117,12 @@ test "data that never holds still gives no verdict"
   expect hunt.verdict() == :inconclusive and hunt.baseline_moves > 0
 }
 
+test "writes behind a page that fails aren't taken for faults"
+    with Service = Shop { flaws: [:fails_from(12)] } {
+  for at_request in 1..20_000 { Service.schedule(:replace_last, at_request) }
+  expect summary(run(Habits {}.reader(), 1, 0)) == "errors()"
+}
+
 fn with_promise(ties: Str) -> Text {
   with Service = Shop {} { summary(run(Habits {}.reader(ties), 1, 0)) }
 }

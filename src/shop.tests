@@ -58,8 +58,9 @@ pub type Flaw =
   | sorts_by_id(field: Text)
   | shuffles(sort: Text)
   | lets_nulls_through(param: Text)
-  | repeats(id: Int)  // in a sorted list, straight after itself
-  | skips(id: Int)    // in a sorted list, unless it's on a page of the largest size
+  | fails_from(position: Int)  // in a list with no filter
+  | repeats(id: Int)           // in a sorted list, straight after itself
+  | skips(id: Int)             // in a sorted list, unless it's on a page of the largest size
 
 pub shared data Shop {
   products: List<Product> = stock(1, 30),
@@ -174,7 +175,7 @@ pub fn Shop.count(edit self, param: Str, wanted: Str) -> Int? fails json.Error {
   (json.parse(body) catch _ { return none }).root().at("total").int()
 }
 
-pub type Change = reorder | move | reprice | add | remove | mend | go_down
+pub type Change = reorder | move | reprice | add | remove | replace_last | mend | go_down
 
 // `at_request` is 1 for the next request.
 pub fn Shop.schedule(edit self, change: Change, at_request: Int) {
@@ -188,6 +189,7 @@ pub fn Shop.change(edit self, change: Change) {
     :reprice => @products[@requests % @products.size].price = 100 + @requests
     :add => @products.insert(0, Product { ..@products[0], id: 1000 + @requests })
     :remove => _ = @products.pop()
+    :replace_last => @products[@products.size - 1].id = 1000 + @requests
     :mend => @bugs.clear()
     :go_down => @is_down = true
   }
@@ -308,6 +310,10 @@ fn Call.respond(self, matching: [Product], in_stock: Int) -> (u16, Text) {
   })
 
   var start = @start()
+  if @filters().is_empty() and @flaws.any(flaw => flaw is :fails_from(at) and start >= at) {
+    return (500, "")
+  }
+
   if start > 0 and @bugs.has(:pages_skip_one) { start += 1 }
   if start > 0 and @bugs.has(:pages_overlap) { start -= 1 }
   if @bugs.has(:first_page_skipped) { start += limit }
