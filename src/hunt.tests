@@ -123,6 +123,21 @@ test "writes behind a page that fails aren't taken for faults"
   expect summary(run(Habits {}.reader(), 1, 0)) == "errors()"
 }
 
+type Depth = Int where 1 <= it <= 24
+type Period = Int where 1 <= it <= 6
+
+test "wherever the plain list fails, that's the only fault of a shop that others write to" (
+  depth: Depth,
+  period: Period,
+  has_total: Bool,
+) {
+  habits = Habits { style: each(shop.Style.offset, :page, :cursor), has_total }
+  with Service = Shop { habits, flaws: [:fails_from(depth)] } {
+    for write in 1..2000 { Service.schedule(:replace_last, write * period) }
+    expect summary(run(habits.reader(), 1, 0)) == "errors()"
+  }
+}
+
 fn with_promise(ties: Str) -> Text {
   with Service = Shop {} { summary(run(Habits {}.reader(ties), 1, 0)) }
 }
