@@ -51,6 +51,8 @@
 - A redirect, a 401, a service that stays silent or busy, or a failing baseline stops the run, which
   still prints the faults found so far. Any other error that repeats for a search is a fault, apart
   from a further word's refusal.
+- If only a later page of the baseline answers with an error, errors are still reported, and the run
+  stops at the first contradiction of any other kind.
 - Once paging is known to be broken for a search, a missing record is put down to that, unless the
   total shows that the list is whole.
 - Faults are told apart by what went wrong and which parameters it takes, so one can hide another

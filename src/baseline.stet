@@ -48,14 +48,26 @@ fn Baseline.of(whole: Read, listing: Listing) -> Baseline {
   Baseline { whole, records }
 }
 
-pub fn Baseline.reread(self, reader: Reader) -> Snapshot {
+// A read that an error cuts short can't see changes in the rest of the list, so it stops the run
+// unless the caller can do with a part.
+pub fn Baseline.reread(self, reader: Reader, may_be_partial: Bool = false) -> Snapshot {
   // A snapshot is of a fresh read of the list, which is the same read each time.
   claim if succeeds {
-    any Reader.read(_, wanted) returned listing { wanted == @whole and result == snapshot(listing) }
+    any Reader.read(_, wanted) returned listing {
+      wanted == @whole
+        and result == snapshot(listing)
+        and (may_be_partial or listing.end is not :failed(_, _))
+    }
   }
 
   listing = reader.read(@whole)
   require_list(listing)
+  if not may_be_partial and listing.end is :failed(_, failure) {
+    fail Stopped {
+      reason: "a later page of the plain list {failure}, so changing data can't be ruled out",
+    }
+  }
+
   if @whole.search.sort is none { require_total(listing, reader.description) }
   snapshot(listing)
 }

@@ -42,6 +42,16 @@ test "a run on changing data says what it set aside, and how little it settled"
   expect not said.contains("Fault")
 }
 
+test "a plain list with a failing page is a fault, and leaves other contradictions unjudged"
+    with Service = Shop { bugs: [:status_ignored], flaws: [:fails_from(12)] } {
+  said = report_on_shop()
+  expect said.starts_with("Fault 1: a supported search fails\n") and said.count("Fault") == 1
+  expect said.contains(
+    "Stopped early: a later page of the plain list answers with status 500, so changing data "
+      + "can't be ruled out.\n"
+  )
+}
+
 test "a run that stops early still prints the faults that it had found"
     with Service = Shop { bugs: [:total_counts_page] } {
   Service.schedule(:go_down, 150)

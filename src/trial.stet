@@ -24,10 +24,13 @@ pub fn confirm(reader: Reader, baseline: Baseline, probe: Probe, seen: Contradic
   claim before Probe.run(_, _) { Baseline.reread.calls.size == Probe.run.calls.size + 1 }
   claim if succeeds and result is :confirmed(_) {
     Baseline.reread.calls.size == 3
-      and every Baseline.reread(_, _) returned one {
-        every Baseline.reread(_, _) returned another { one == another }
+      and every Baseline.reread(_, _, _) returned one {
+        every Baseline.reread(_, _, _) returned another { one == another }
       }
   }
+
+  // Only an error can be confirmed against a baseline that an error cut short.
+  claim before Baseline.reread(_, _, partial) { not partial or seen.symptom is :request_fails }
 
   // A contradiction is only set aside for the reason that's given.
   claim if succeeds and result is :vanished {
@@ -35,20 +38,22 @@ pub fn confirm(reader: Reader, baseline: Baseline, probe: Probe, seen: Contradic
   }
 
   claim if succeeds and result is :baseline_moved {
-    any Baseline.reread(_, _) returned one {
-      any Baseline.reread(_, _) returned another { one != another }
+    any Baseline.reread(_, _, _) returned one {
+      any Baseline.reread(_, _, _) returned another { one != another }
     }
   }
 
   claim if succeeds { was_never_stopped() }
 
-  before = baseline.reread(reader)
+  // The error may be the very one that cuts the baseline short, and it has to be reported.
+  may_be_partial = seen.symptom is :request_fails
+  before = baseline.reread(reader, may_be_partial)
   first = recurrence(probe.run(reader), seen)
-  if baseline.reread(reader) != before { return :baseline_moved }
+  if baseline.reread(reader, may_be_partial) != before { return :baseline_moved }
   if first is none { return :vanished }
 
   second = recurrence(probe.run(reader), seen)
-  if baseline.reread(reader) != before { return :baseline_moved }
+  if baseline.reread(reader, may_be_partial) != before { return :baseline_moved }
   contradiction = second else return :vanished
   :confirmed(Fault { probe, contradiction })
 }
