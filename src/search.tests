@@ -22,8 +22,10 @@ fn text_verdict(held: Str, operator: Operator, wanted: Str) -> Verdict {
 test text_verdict {
   "Lamp", :equals, "Lamp"       => :matches
   "LAMP", :equals, "Lamp"       => :unsure
+  "«Lamp»", :equals, "Lamp"     => :unsure
   "Desk", :equals, "Lamp"       => :ruled_out
   "LAMP", :not_equals, "Lamp"   => :unsure
+  "Lamp…", :not_equals, "Lamp"  => :unsure
   "Desk", :not_equals, "Lamp"   => :matches
   "Desk", :below, "Lamp"        => :unsure
   "Lamp", :below, "Lamp"        => :ruled_out
