@@ -1,3 +1,5 @@
+import unicode
+
 fn value(kind: Type, written: Str) -> Value {
   Value.parse(kind, written) else panic("the test's value doesn't fit its type")
 }
@@ -27,6 +29,25 @@ test texts_may_equal {
   "Straße", "STRASSE" => true
   "apple", "apples"   => false
   "東京", "京都"      => false
+}
+
+fn is_spacing_or_punctuation(char: Char) -> Bool {
+  label = unicode.category(char).label
+  label.starts_with("P") or label.starts_with("Z") or unicode.is_default_ignorable(char)
+}
+
+test "in any script, case, spaces and punctuation may be ignored, and a capital letter may not" {
+  for code in 0..0x2_0000 {
+    char = Char.of(u32(code)) else continue
+    written = "a{char}b"
+    expect texts_may_equal(written, unicode.lower(written))
+    expect texts_may_equal(written, unicode.upper(written))
+    if is_spacing_or_punctuation(char) {
+      expect texts_may_equal(written, "ab")
+    } else if unicode.is_upper(char) {
+      expect not texts_may_equal(written, "ab")
+    }
+  }
 }
 
 expect value(:number, "-0.00").is_zero_or_false() and value(:boolean, "false").is_zero_or_false()
