@@ -2,6 +2,7 @@
 import json
 import text_search
 import time
+import unicode
 
 // A `code` is compared exactly, byte by byte. A `text` is compared by the service's own collation,
 // which may ignore case, accents and punctuation, and may put words in any order.
@@ -54,11 +55,21 @@ fn parse_time(written: Str) -> Meaning? {
 // Removes what a database's collation may ignore: case, accents, spaces and punctuation.
 pub fn fold(text: Str) -> Text {
   var folded = ""
-  for char in text_search.fold(text).chars {
-    if Int(char) > 127 or char is 'a'..='z' | '0'..='9' { folded.push_char(char) }
+  for char in text_search.fold(unicode.fold_full(text)).chars {
+    if not may_be_ignored(char) { folded.push_char(char) }
   }
 
   folded
+}
+
+// Symbols beyond ASCII are kept, since "€" or an emoji may be all that tells two values apart.
+fn may_be_ignored(char: Char) -> Bool {
+  if Int(char) < 128 { return char is not 'a'..='z' | '0'..='9' }
+
+  // The first letter of a category is its class, which is P for punctuation.
+  unicode.category(char).label.starts_with("P")
+    or char.is_space()
+    or unicode.is_default_ignorable(char)
 }
 
 // Returns none if only the service knows the answer.

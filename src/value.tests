@@ -27,6 +27,7 @@ test texts_may_equal {
   "Café", "cafe "     => true
   "O'Neil", "oneil"   => true
   "Straße", "STRASSE" => true
+  "€", "£"            => false
   "apple", "apples"   => false
   "東京", "京都"      => false
 }
