@@ -214,6 +214,14 @@ test "a search that finds nothing gives no verdict" {
   expect_unchecked(by_search, ["the filter search was never seen to list a record"])
 }
 
+test "a search for whole words passes on names in Hindi" {
+  names = ["लाल किताब", "नीली कुर्सी"]
+  Peers.products =
+    stock(1, 12).map(product => shop.Product { ..product, name: names[product.id % 2] })
+  Peers.habits.searching = :whole_words
+  with_tool(() => { expect test_fields(by_search).exit_code == 0 })
+}
+
 test "a filter that every record passes gives no verdict, whether or not it works" {
   Peers.products = stock(1, 60)
   if each(false, true) { Peers.flaws = [:ignores("live")] }

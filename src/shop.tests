@@ -13,7 +13,7 @@ pub data Product is Json { id: Int, name: Text, status: Text, price: Int?, live:
 
 pub type Style = offset | page | cursor | unpaged
 pub type PastEnd = empty | not_found | bad_request | last_page
-pub type Searching = anywhere | at_start | skips_short_words | refuses_short_words
+pub type Searching = anywhere | at_start | whole_words | skips_short_words | refuses_short_words
 
 // The ways in which correct services differ.
 pub data Habits {
@@ -233,6 +233,7 @@ fn Call.passes(self, product: Product, param: Str, wanted: Str) -> Bool {
     "not_status" => product.status != wanted
     "live" => "{product.live}" == wanted
     "search" if @habits.searching is :at_start => name.starts_with(@collated(wanted))
+    "search" if @habits.searching is :whole_words => name.words().has(@collated(wanted))
     "search" if @habits.searching is :skips_short_words and wanted.size < 3 => true
     "q" | "search" => name.contains(@collated(wanted))
     "name_from" => name >= @collated(wanted)
