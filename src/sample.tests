@@ -34,6 +34,28 @@ test sampled {
   :equals, ""                     => none
 }
 
+table Word       | written: Str {
+  english        | "lamp"
+  decomposed     | "cre\u{300}me"
+  hindi          | "कुर्सी"
+  tamil          | "நாற்காலி"
+  thai           | "เก้าอี้"
+  voweled_arabic | "كِتَاب"
+  persian        | "کتاب\u{200c}ها"
+  persian_number | "۱۴۰۲"
+  japanese       | "コーヒー"
+}
+
+test "a text's words are sent whole, in any script, and without what's between them" (
+  drawn: List<Word>,
+) {
+  written = drawn.map(word => "{word.written}")
+  record = named(1, written.join(each(" ", ", ", "\u{a0}", "、", "। ")))
+  offer = Offer { param: "q", field: "name", operator: :search }
+  expect offer.spares([record]).map(filter => filter.value.written) == Set.of(written).keys()
+  expect offer.filter_from(record)?.value.written == written.max_by(word => word.size)
+}
+
 test "spare words come in the list's order, up to 100, and any of them may be refused" {
   records = List.filled_by(200, id => named(id, "TV {id}"))
   spares = Offer { param: "q", field: "name", operator: :search }.spares(records)
