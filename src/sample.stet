@@ -43,11 +43,13 @@ pub fn Offer.has_value_in(self, records: [Record]) -> Bool {
   records.any(record => @filter_from(record) is not none)
 }
 
-// Punctuation is left out, since it often has a meaning of its own in a search.
+// Punctuation is left out, since it often has a meaning of its own in a search. An accent or a
+// vowel sign stays with its letter.
 fn words(text: Str) -> List<Text> {
   var spaced = ""
-  for char in text.chars {
-    spaced.push_char(if unicode.is_letter(char) or char.is_digit() { char } else { ' ' })
+  for grapheme in unicode.graphemes(text) {
+    is_in_word = grapheme.chars.any(char => unicode.is_letter(char) or unicode.is_digit(char))
+    spaced.add(if is_in_word { grapheme } else { " " })
   }
 
   spaced.words().map(word => "{word}")
