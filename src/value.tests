@@ -7,18 +7,24 @@ fn value(kind: Type, written: Str) -> Value {
 fn order(kind: Type, a: Str, b: Str) -> Comparison? { value(kind, a).compare(value(kind, b)) }
 
 test order {
-  :number, "9", "10"                                    => :less
-  :number, "1.50", "15e-1"                              => :equal
-  :number, "-0", "0"                                    => :equal
-  :number, "9007199254740993", "9007199254740992"       => :greater
+  :number, "9", "10"                                     => :less
+  :number, "1.50", "15e-1"                               => :equal
+  :number, "-0", "0"                                     => :equal
+  :number, "9007199254740993", "9007199254740992"        => :greater
   :time, "2026-03-01T10:00:00+02:00", "2026-03-01T09:00:00Z" => :less
-  :time, "2026-03-01", "2026-03-01 00:00:00"            => :equal
-  :time, "2026-03-01T00:00:00.000000001Z", "2026-03-01" => :greater
-  :time, "9999-12-31", "1969-01-01"                     => :greater
-  :boolean, "false", "true"                             => :less
-  :code, "Z", "a"                                       => :less
-  :text, "apple", "apple"                               => :equal
-  :text, "apple", "pear"                                => none
+  :time, "2026-03-01", "2026-03-01 00:00:00"             => :equal
+  :time, "2026-03-01T00:00:00.000000001Z", "2026-03-01"  => :greater
+  :time, "9999-12-31", "1969-01-01"                      => :greater
+  :time, "2026-03-01T10:00", "2026-03-01T10:00:00Z"      => :equal
+  :time, "2026-03-01T10:00Z", "2026-03-01T10:00:01Z"     => :less
+  :time, "2026-03-01T10:00+01:00", "2026-03-01 09:00:00" => :equal
+  :time, "20260301T100000Z", "2026-03-01T10:00:00Z"      => :equal
+  :time, "1969-12-31T23:59:58,001002003", "1969-12-31T23:59:58.001002003Z" => :equal
+  :time, "2026-03-01T10:00+01:00[Europe/Paris]", "2026-03-01T09:00:00Z" => :equal
+  :boolean, "false", "true"                              => :less
+  :code, "Z", "a"                                        => :less
+  :text, "apple", "apple"                                => :equal
+  :text, "apple", "pear"                                 => none
 }
 
 fn texts_may_equal(a: Str, b: Str) -> Bool { value(:text, a).may_equal(value(:text, b)) }
