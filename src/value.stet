@@ -3,6 +3,7 @@ import json
 import text_search
 import time
 import unicode
+import zone
 
 // A `code` is compared exactly, byte by byte. A `text` is compared by the service's own collation,
 // which may ignore case, accents and punctuation, and may put words in any order.
@@ -43,13 +44,17 @@ pub fn Value.parse(kind: Type, written: Str) -> Value? {
 
 // A date stands for its first moment, and a time with no offset is in UTC.
 fn parse_time(written: Str) -> Meaning? {
-  for ending in ["", "Z", "T00:00:00Z"] {
+  // Only RFC 3339's parser takes a fraction with more than nine digits.
+  for ending in ["", "Z"] {
     timestamp = time.Timestamp.parse("{written}{ending}") catch _ { continue }
     (seconds, nanoseconds) = timestamp.to_parts()
     return :time(seconds, nanoseconds)
   }
 
-  none
+  var parsed = try zone.parse_iso8601(written)
+  parsed.offset = parsed.offset else 0
+  ms = (try parsed.moment()).micros().floor_div(1000)
+  :time(ms.floor_div(1000), ms.floor_mod(1000) * 1_000_000 + parsed.extra_nanos)
 }
 
 // Removes what a database's collation may ignore: case, accents, spaces and punctuation.
