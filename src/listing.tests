@@ -43,6 +43,12 @@ test "a cursor is followed past an empty page, until it stops changing" {
   expect listing.ids() == ["1"] and listing.end == :complete
 }
 
+test "a cursor of false ends the list" {
+  will_answer(200, `{"items": [{"id": 1}], "next": false}`)
+  will_answer(400)
+  expect read_all(Habits { style: :cursor }, 1).end == :complete
+}
+
 test "a list that goes on too long stops the run" with Service = Shop {} {
   reader = Reader { ..Habits {}.reader(), max_pages: 5 }
   expect reader.read(Read { search: Search {}, page_size: 1 }) fails Stopped { .. }
