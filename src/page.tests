@@ -35,6 +35,25 @@ test "a cursor is a token, part of an address, or the last id" {
   expect cursor_of("", `{"data": [{"id": 4}, {"id": 9}]}`) == "9"
 }
 
+fn sent_for(next: Str) -> Text {
+  cursor = cursor_of(`, "next": {"body": "next"}`, `{"next": ` + next + `}`) catch Unreadable(_) {
+    return "unreadable"
+  }
+
+  cursor else "the end"
+}
+
+// Of JSON's kinds of value, only a string or a number is ever sent back.
+test sent_for {
+  `"false"`   => "false"
+  "0"         => "0"
+  "null"      => "the end"
+  "false"     => "the end"
+  "true"      => "unreadable"
+  "[1]"       => "unreadable"
+  `{"id": 1}` => "unreadable"
+}
+
 fn complaint(body: Str) -> Text {
   _ = read_with("", body) catch Unreadable(e) { return e.reason }
   "none"
