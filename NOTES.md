@@ -47,6 +47,7 @@
   pages, and a search that finds nothing, may go without. A plain list with no total stops the run.
 - A filtered search may say that nothing matched by a 204, a 404 or a missing list. A numbered page
   past the end may also be a 400, a 416, a 422, or the same page again and again.
+- A `next` that's missing, null, false or empty ends a list. Any number is a cursor, even 0.
 - A request is tried four times if it gets no answer, or a 408, 429, 500, 502, 503 or 504.
 - A redirect, a 401, a service that stays silent or busy, or a failing baseline stops the run, which
   still prints the faults found so far. Any other error that repeats for a search is a fault, apart

@@ -36,7 +36,7 @@ pub fn parse(
 
   if description.paging?.by is some(:cursor(cursors)) {
     page.cursor = match cursors.next {
-      some(place) => find(place, body, response).map(next => cursor_in(next, cursors.param))
+      some(place) => find_next(place, body, response).map(next => cursor_in(next, cursors.param))
       none => page.records.last()?.id
     }
   }
@@ -109,6 +109,19 @@ fn find(place: Place, body: json.Node, response: web.Response) -> Text? {
   }
 
   if found.is_empty() { none } else { found }
+}
+
+// Some services write false where there's no next page.
+fn find_next(place: Place, body: json.Node, response: web.Response) -> Text? {
+  if place is :body(path) and member(body, path).value() is :bool(truth) {
+    if truth {
+      fail Unreadable { reason: "its {path} is true, and not a cursor" }
+    }
+
+    return none
+  }
+
+  find(place, body, response)
 }
 
 // Some services give the next page's whole address. Only the cursor is taken from it, so that an
