@@ -50,7 +50,8 @@ test "a token or a key isn't sent to another machine over plain http" {
   with_tool(() => {
     result = run_command("{name}=made-up http://shop.example/products shop.json")
     expect result.exit_code == 2 and result.stdout == ""
-    expect result.stderr.contains("https") and not result.stderr.contains("made-up")
+    expect result.stderr
+      == "filters-agree: {name}: a secret can only be sent to an https address or to this machine\n"
   })
 }
 
