@@ -74,7 +74,10 @@ fn main() -> u8 {
   }
 
   remote = Remote.new(address, options.timeout, options.rate) catch e {
-    return refuse(e.operator_message())
+    // The library goes on to advise a programmer.
+    message = e.operator_message()
+    (reason, _) = message.cut_text(". For http inside")
+    return refuse(reason)
   }
 
   reader = Reader { description: described, max_pages: options.max_pages }
