@@ -45,8 +45,7 @@ test "a cursor is followed past an empty page, until it stops changing" {
 
 test "a cursor of false ends the list" {
   will_answer(200, `{"items": [{"id": 1}], "next": false}`)
-  will_answer(400)
-  expect read_all(Habits { style: :cursor }, 1).end == :complete
+  expect read_all(Habits { style: :cursor }, 1).end == :complete and Service.get.calls.size == 1
 }
 
 test "a list that goes on too long stops the run" with Service = Shop {} {
