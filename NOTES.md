@@ -1,6 +1,20 @@
 # Notes
 
 ## Open questions
+- Should a change in a field that isn't described count as changing data? It doesn't, so a correct
+  list that's ordered by an undescribed `updated_at` is accused of bad paging while others write to
+  it, against rules 1 and 2. If it did count, a view counter or a signed URL in the records would
+  leave real faults with no verdict.
+- Should a text sort that runs exactly the wrong way, Z to A for ascending, pass? It does, since an
+  enum such as low, high may too. So do text ranges whose `at_least` and `at_most` are swapped.
+  Either could be caught if a description could say that a text is alphabetical.
+- Should a list that's shuffled for every page, with no steady sort, be a fault (rule 4)? It gets no
+  verdict, and is said to be changing, since its baseline never holds still (rule 2).
+- Are these faults? Each is reported as one, though a service could mean it: a 400 for an empty
+  range such as `from=2&before=2`, a 414 for one of its own very long values, an error when sent the
+  `next` of 0 that it ends a list with, and an empty `code` that sorts last as a null would. To
+  excuse the errors would let a service that always gives them pass.
+- Should a promise about ties pass when no two records tie? It does, though it wasn't seen to work.
 - How many words should a `search` be sent before it's called not checked? Each costs a read of the
   list, so the program stops at 100 beyond its sample. A correct search that only a later word would
   show at work gets no verdict, though rule 1 says that it should pass.
@@ -31,6 +45,7 @@
 - A service may refuse those further words with a 400 or a 422, as too short. That shows nothing.
 - A record only counts as left out if the plain list has it and the filter alone doesn't, twice
   running.
+- A word is a run of letters and digits in any script, with their accents and vowel signs.
 - Empty values, and values with spaces at either end, aren't sent.
 - Alphabetical order may also ignore case alone, and may go word by word or ignore spaces. Texts
   that may count as equal are one value to a sort, unless it lists them in an order that tells them
@@ -41,6 +56,7 @@
 - Each sort is read twice and compared with itself, even with no paging or filter.
 - A record with no value may sort anywhere, whatever is promised about ties.
 - Texts that differ only in case, accents, spaces or punctuation may or may not count as equal.
+  That covers ASCII's symbols, but not others such as € or ®.
 - A date stands for its first moment, and a time with no offset is in UTC.
 - A total has to be exact on every page that has one, apart from an empty one past the end.
 - Where a total is described, a search whose first page lists records without one is a fault. Later
