@@ -288,3 +288,17 @@ test "a list that's already in order of name passes, if both sorts work" {
   Peers.habits.ignores_case = true
   with_tool(() => { expect test_fields(by_name).exit_code == 0 })
 }
+
+const by_price = `"price": {"type": "number", "ascending": "sort=price", `
+  + `"descending": "sort=-price", "filters": {"min_price": "at_least", "max_price": "at_most"}}`
+
+test "writes to an undescribed field that orders the list, or its ties, aren't faults" {
+  Peers.products = stock(1, 60)
+  Peers.habits.recency = each(shop.Recency.orders_list, :breaks_ties)
+  Peers.writer = shop.Writer { positions: shop.scattered(0, 60), period: each(5, 20) }
+  with_tool(() => {
+    result = test_fields("{by_price}, {by_name}")
+    expect not result.stdout.contains("Fault")
+    expect result.exit_code == 0 or (result.exit_code == 3 and result.stdout.contains("updated_at"))
+  })
+}

@@ -9,11 +9,19 @@ import ./description
 import ./listing { Reader }
 import ./service { Service }
 
-pub data Product is Json { id: Int, name: Text, status: Text, price: Int?, live: Bool = true }
+pub data Product is Json {
+  id: Int,
+  name: Text,
+  status: Text,
+  price: Int?,
+  live: Bool = true,
+  updated_at: Int = 0,
+}
 
 pub type Style = offset | page | cursor | unpaged
 pub type PastEnd = empty | not_found | bad_request | last_page
 pub type Searching = anywhere | at_start | whole_words | skips_short_words | refuses_short_words
+pub type Recency = unused | orders_list | breaks_ties
 
 // The ways in which correct services differ.
 pub data Habits {
@@ -24,6 +32,7 @@ pub data Habits {
   ignores_case: Bool = false,
   puts_nulls_last: Bool = false,
   searching: Searching = :anywhere,
+  recency: Recency = :unused,  // where the newest `updated_at` comes first
 }
 
 pub type Bug =
@@ -69,6 +78,7 @@ pub shared data Shop {
   flaws: List<Flaw> = [],
   requests: Int = 0,
   changes: Map<Int, Change> = Map(),  // by the number of the request that each comes before
+  writer: Writer? = none,
   is_down: Bool = false,
   // What a request over HTTP has to have in these two headers, where none means no such header.
   authorization: Text? = "Bearer placeholder",
@@ -153,6 +163,7 @@ pub Shop is Peers {
 fn Shop.answer(edit self, query: Map<Text, Text>) -> (u16, Text) {
   @requests += 1
   if @changes.get(@requests) is some(change) { @change(change) }
+  if @writer is some(writer) { writer.write(edit @products, @requests) }
   if @is_down { return (500, "") }
 
   call = Call { query, habits: @habits, bugs: @bugs, flaws: @flaws, serial: @requests }
@@ -193,6 +204,21 @@ pub fn Shop.change(edit self, change: Change) {
     :mend => @bugs.clear()
     :go_down => @is_down = true
   }
+}
+
+// Someone who edits the products at `positions` in turn, one before every `period` requests.
+pub data Writer { positions: List<Int>, period: Int }
+
+fn Writer.write(self, edit products: List<Product>, request: Int) {
+  if request % @period != 0 { return }
+  products[@positions[request / @period % @positions.size]].updated_at = request
+}
+
+// The positions from `start` up to `end`, in no order.
+pub fn scattered(start: Int, end: Int, seed: Int = 1) -> List<Int> {
+  var positions = List.filled_by(end - start, index => start + index), rng = random.new(seed)
+  rng.shuffle(edit positions)
+  positions
 }
 
 data Call {
@@ -251,6 +277,7 @@ fn Call.passes(self, product: Product, param: Str, wanted: Str) -> Bool {
 fn Call.sorted(self, take products: List<Product>) -> List<Product> {
   var rng = random.new(@serial)
   sort = @query.get("sort") else {
+    if @habits.recency is :orders_list { products.sort_by(product => -product.updated_at) }
     if @bugs.has(:unsorted_reshuffled) { rng.shuffle(edit products) }
     return products
   }
@@ -270,6 +297,7 @@ fn Call.sorted(self, take products: List<Product>) -> List<Product> {
 
   if not @bugs.has(:ties_reshuffled) { rng = random.new(products.size * 10 + sort.size) }
   rng.shuffle(edit products)
+  if @habits.recency is :breaks_ties { products.sort_by(product => -product.updated_at) }
 
   if sort.ends_with("name") {
     products.sort_by(product => @collated(product.name))
