@@ -110,6 +110,31 @@ test "a correct service isn't accused while others write to it" (
   }
 }
 
+type Busy = Int where 1 <= it <= 30
+type Pace = Int where 1 <= it <= 12
+
+test "a correct service isn't accused for writes to a field, whether or not it's described" (
+  busy: Busy,
+  period: Pace,
+  style: shop.Style,
+  seed: Int,
+) {
+  set_time_limit(120s)
+  habits = Habits { style, recency: each(shop.Recency.orders_list, :breaks_ties) }
+  var reader = habits.reader()
+  reader.description.fields.retain((name, _) => name == "price")
+  if each(false, true) {
+    reader.description.fields["updated_at"] = description.Field {
+      kind: :number,
+      ascending: none,
+      descending: none,
+    }
+  }
+
+  writer = shop.Writer { positions: copy shop.scattered(0, 30, seed)[..busy], period }
+  with Service = Shop { habits, writer } { expect summary(run(reader, 1, 0)) == "" }
+}
+
 test "data that never holds still gives no verdict"
     with Service = Shop { bugs: [:status_ignored] } {
   for at_request in 1..20_000 { Service.schedule(:reprice, at_request) }
