@@ -1,10 +1,6 @@
 # Notes
 
 ## Open questions
-- Should a change in a field that isn't described count as changing data? It doesn't, so a correct
-  list that's ordered by an undescribed `updated_at` is accused of bad paging while others write to
-  it, against rules 1 and 2. If it did count, a view counter or a signed URL in the records would
-  leave real faults with no verdict.
 - Should a text sort that runs exactly the wrong way, Z to A for ascending, pass? It does, since an
   enum such as low, high may too. So do text ranges whose `at_least` and `at_most` are swapped.
   Either could be caught if a description could say that a text is alphabetical.
@@ -29,10 +25,16 @@
 6. I'm never told that everything agrees when something couldn't be checked, or unless every
    filter and sort that I described was seen to work.
 7. My client's data is only read, and never changed.
+8. I'm never told of a fault that only comes from writes that the records show, whether or not I
+   described the field.
+9. A correct service passes when its records hold signed URLs that differ in every answer.
 
 ## Other rules
-- The baseline is the whole list's ids and described fields, in any order. It's read unsorted, or
-  under the first sort that pages steadily.
+- The baseline is the whole list's records, in any order. It's read unsorted, or under the first
+  sort that pages steadily.
+- An undescribed field that's null is the same as one that's missing, and the order of an object's
+  members is no change.
+- Undescribed fields aren't named for a contradiction during which a described value changed too.
 - A comparison whose contradiction vanishes, or whose baseline moves, is tried three times in all.
   If it never settles, the run can't pass.
 - Nor can it pass with fewer than two records, or with a field or a filter that has no value to

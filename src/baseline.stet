@@ -8,9 +8,9 @@ import ./service { Stopped }
 pub type Baseline { whole: Read, pub readonly records: List<Record> }
   claim @whole.search.filters.is_empty()
 
-// A line for each record, with its id and its described fields. The lines are sorted, since a
-// service needn't keep to one order.
-pub type Snapshot = List<Text>
+// `lines` has one for each record, with its id and its described fields. They're sorted, since a
+// service needn't keep to one order. `records` has each by its id.
+pub type Snapshot { pub readonly lines: List<Text>, records: Map<Text, Record> }
 
 // Nothing that should stop the run has happened, even if its failure was caught.
 pub spec fn was_never_stopped() -> Bool {
@@ -55,12 +55,12 @@ pub fn Baseline.reread(self, reader: Reader, may_be_partial: Bool = false) -> Sn
   claim if succeeds {
     any Reader.read(_, wanted) returned listing {
       wanted == @whole
-        and result == snapshot(listing)
+        and result.lines == snapshot_lines(listing)
         and (may_be_partial or listing.end is not :failed(_, _))
     }
   }
 
-  listing = reader.read(@whole)
+  listing = Reader { ..reader, keeps_undescribed: true }.read(@whole)
   require_list(listing)
   if not may_be_partial and listing.end is :failed(_, failure) {
     fail Stopped {
@@ -69,7 +69,37 @@ pub fn Baseline.reread(self, reader: Reader, may_be_partial: Bool = false) -> Sn
   }
 
   if @whole.search.sort is none { require_total(listing, reader.description) }
-  snapshot(listing)
+  Snapshot {
+    lines: snapshot_lines(listing),
+    records: Map.of(listing.rows(), row => (row.record.id, row.record)),
+  }
+}
+
+// The paths of the undescribed fields that differ in a record which both snapshots have.
+pub fn Snapshot.changed_fields(self, later: Snapshot) -> Set<Text> {
+  var paths = Set<Text>()
+  for id, was in @records {
+    now = later.records.get(id) else continue
+    for path, written in was.undescribed {
+      if now.undescribed.get(path) != written { paths.add(path) }
+    }
+
+    for path, _ in now.undescribed {
+      if not was.undescribed.has(path) { paths.add(path) }
+    }
+  }
+
+  paths
+}
+
+// The undescribed fields that may be why the lines differ. A write to one that orders the list
+// makes its paging repeat or lose records, but can't change a described value.
+pub fn Snapshot.suspects(self, later: Snapshot) -> Set<Text> {
+  is_edited = @records.any((id, was) => {
+    later.records.get(id) is some(now) and snapshot_line(was) != snapshot_line(now)
+  })
+
+  if is_edited { Set() } else { @changed_fields(later) }
 }
 
 // A service that's down would otherwise seem to hold very still. An error on a later page is let
@@ -90,11 +120,11 @@ fn require_total(plain: Listing, description: Description) {
 fn is_steady(first: Listing, second: Listing) -> Bool {
   first.end is :complete
     and first.ids().size == first.rows().size
-    and snapshot(first) == snapshot(second)
+    and snapshot_lines(first) == snapshot_lines(second)
 }
 
 // Repeats are kept, since a record that's added to a page that was already read shows only as one.
-fn snapshot(listing: Listing) -> Snapshot {
+fn snapshot_lines(listing: Listing) -> List<Text> {
   claim result.size == listing.all_records().size
   claim every record in listing.all_records() { result.has(snapshot_line(record)) }
   claim every line in result {
@@ -123,13 +153,13 @@ proof fn line_shows_changes(was: Record, now: Record) {
 // Two reads only have the same snapshot if they list as many records, and each record of one is in
 // the other with the same id and values.
 pub proof fn snapshot_shows_changes(one: Listing, other: Listing) {
-  claim if snapshot(one) == snapshot(other) {
+  claim if snapshot_lines(one) == snapshot_lines(other) {
     one.all_records().size == other.all_records().size and every was in one.all_records() {
       any now in other.all_records() { is_unchanged(was, now) }
     }
   }
 
-  if snapshot(one) == snapshot(other) {
+  if snapshot_lines(one) == snapshot_lines(other) {
     prove every was in one.all_records() {
       any now in other.all_records() { is_unchanged(was, now) }
     } by {

@@ -13,7 +13,7 @@ test "a baseline notices a changed, added or removed record, but not a new order
   expect baseline.reread(reader) == before
 
   Service.change(each(shop.Change.reprice, :add, :remove))
-  expect baseline.reread(reader) != before
+  expect baseline.reread(reader).lines != before.lines
 }
 
 type Edit = id | name_case | status | price | no_price | swap_names | repeat
@@ -30,7 +30,7 @@ fn Edit.apply(self, edit products: List<Product>, at: Int) {
   }
 }
 
-test "a baseline notices the least change to a record on any page, but not to other fields" {
+test "a baseline notices the least change to a record on any page, described or not" {
   Service.products = shop.numbered(30)
   Service.habits.style = each(shop.Style.all)
   reader = Service.habits.reader()
@@ -38,12 +38,13 @@ test "a baseline notices the least change to a record on any page, but not to ot
   before = baseline.reread(reader)
   at = each(0, 12, 29)
   Service.products[at].live = false
-  expect baseline.reread(reader) == before
+  edited = baseline.reread(reader)
+  expect edited.lines == before.lines and before.changed_fields(edited) == Set.of(["live"])
 
   var products = Service.products
   each(Edit.all).apply(edit products, at)
   Service.products = products
-  expect baseline.reread(reader) != before
+  expect baseline.reread(reader).lines != before.lines
 }
 
 test "a list that pages unsteadily is watched through a sort" {

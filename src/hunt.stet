@@ -24,6 +24,8 @@ pub type Hunt {
   pub readonly settled: Int = 0,
   pub readonly vanished: Int = 0,
   pub readonly baseline_moves: Int = 0,
+  // The paths of the undescribed fields that were to blame for those moves.
+  pub readonly moving_fields: Set<Text> = Set(),
   pub readonly findings: Findings = Findings.new(),
   gaps: List<Gap> = [],
   pub readonly stopped: Text? = none,
@@ -232,7 +234,7 @@ fn Hunt.try_to_settle(edit self, probe: Probe, listings: [Listing], shrinker: Sh
 
   // And it does settle, unless a contradiction went away or the data changed.
   claim if succeeds and not result {
-    trial.confirm returned :vanished or trial.confirm returned :baseline_moved
+    trial.confirm returned :vanished or trial.confirm returned :baseline_moved(_)
   }
 
   var is_settled = true
@@ -245,8 +247,9 @@ fn Hunt.try_to_settle(edit self, probe: Probe, listings: [Listing], shrinker: Sh
         @vanished += 1
         is_settled = false
       }
-      :baseline_moved => {
+      :baseline_moved(fields) => {
         @baseline_moves += 1
+        @moving_fields.add_all(fields)
         return false
       }
     }

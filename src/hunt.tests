@@ -52,6 +52,12 @@ test "each bug is reported as one fault, whatever the seed" (
   expect faults([bug], Habits { ignores_case }, seed) == expected(bug)
 }
 
+test "signed URLs only hide a bug that lists the records differently each time" {
+  bug = each(Bug.all)
+  if bug is :ties_reshuffled | :unsorted_reshuffled { return }
+  expect faults([bug], Habits { signs_urls: true }) == expected(bug)
+}
+
 test "broken paging is found, and nothing else is blamed, with no total to go by" {
   bug = each(
     Bug.ties_reshuffled, :unsorted_reshuffled, :pages_skip_one, :pages_overlap, :first_page_skipped,

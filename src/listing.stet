@@ -110,8 +110,9 @@ fn remove_present(edit rows: List<Row>, ids: [Text]) {
 // Whether the service's own total says that paging lost nothing.
 pub fn Listing.matches_total(self) -> Bool { @total() == @rows().size }
 
-// `max_pages` stops a service that makes up new records or cursors forever.
-pub data Reader { description: Description, max_pages: Int }
+// `max_pages` stops a service that makes up new records or cursors forever. Undescribed fields can
+// be most of an answer, so they're only kept where changes are looked for.
+pub data Reader { description: Description, max_pages: Int, keeps_undescribed: Bool = false }
 
 pub fn Reader.read(self, wanted: Read) -> Listing {
   claim if succeeds {
@@ -209,7 +210,7 @@ fn Reader.read_page(self, query: Str, so_far: Listing) -> Page {
   if response.status is 400 | 416 | 422 and is_numbered and not is_first { return Page { query } }
 
   if not response.ok() { fail Failure.status(response.status) }
-  page.parse(@description, query, response, needs_list) catch e {
+  page.parse(@description, query, response, needs_list, @keeps_undescribed) catch e {
     fail Failure.unreadable(e.reason)
   }
 }

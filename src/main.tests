@@ -302,3 +302,17 @@ test "writes to an undescribed field that orders the list, or its ties, aren't f
     expect result.exit_code == 0 or (result.exit_code == 3 and result.stdout.contains("updated_at"))
   })
 }
+
+test "signed URLs neither keep a correct shop from passing nor hide a plain bug" {
+  Peers.products = stock(1, 60)
+  Peers.habits.signs_urls = true
+  with_tool(() => {
+    expect test_fields("{by_price}, {by_name}")
+      == CommandResult { stdout: "The answers agree in 43 comparisons, on 60 records.\n" }
+
+    Peers.bugs = [:min_price_exclusive]
+    result = test_shop()
+    expect result.exit_code == 1 and result.stdout.count("Fault") == 1
+    expect result.stdout.contains("Needs: min_price\n") and not result.stdout.contains("photo")
+  })
+}

@@ -18,11 +18,19 @@ pub fn parse(
   query: Str,
   response: web.Response,
   needs_list: Bool,
+  keeps_undescribed: Bool = false,
 ) -> Page {
   document = json.parse(response.body) catch _ { fail Unreadable { reason: "it isn't JSON" } }
   body = document.root()
   records: List<Record> = match member(body, description.records).value() {
-    :list(items) => items.map(item => parse_record(description, item))
+    :list(items) => items.map(item => {
+      var record = parse_record(description, item)
+      if keeps_undescribed {
+        add_undescribed(edit record.undescribed, description, item, "")
+      }
+
+      record
+    })
     // Many servers write an empty list as null, or leave it out.
     :null => []
     :missing if not needs_list => []
@@ -80,6 +88,25 @@ fn parse_record(description: Description, item: json.Node) -> Record {
 
 spec fn is_copied(written: Text?, held: Value?) -> Bool {
   written == held?.written or (written == "" and held is none)
+}
+
+// An array is one field. A null is no value, as it is in a described field.
+fn add_undescribed(
+  edit found: Map<Text, Text>,
+  description: Description,
+  object: json.Node,
+  prefix: Str,
+) {
+  for entry in object.as_object() else return {
+    path = "{prefix}{entry.name}"
+    if path == description.id or description.fields.has(path) { continue }
+
+    match entry.value.value() {
+      :null => {}
+      :object(_) => add_undescribed(edit found, description, entry.value, "{path}.")
+      else => entry.value.write_sorted_json(edit found.get_or_insert(path, ""))
+    }
+  }
 }
 
 // A name may have dots of its own, as "@odata.count" does, so the whole path is tried first.

@@ -66,3 +66,19 @@ test complaint {
   `[{"id": [1]}]`                        => "id isn't a single value"
   `[{"id": 1, "cost": {"net": "free"}}]` => `record 1's cost.net is "free", and not a number`
 }
+
+fn undescribed_in(members: Str) -> Text {
+  described = description.parse(`{"fields": {"cost.net": {"type": "number", "ascending": "up"}}}`)
+  body = `[{"id": 1, ` + members + `}]`
+  response = web.Response { status: 200, body: body.into_bytes() }
+  [record] = parse(described, "", response, needs_list: true, keeps_undescribed: true).records
+    else panic("there's one record")
+  record.undescribed.map((path, written) => "{path}={written}").join(" ")
+}
+
+test undescribed_in {
+  `"cost": {"net": 2, "tax": 1}, "note": "1"`  => `cost.tax=1 note="1"`
+  `"a": {"b": {"c": true}, "d": null}`         => "a.b.c=true"
+  `"tags": [{"b": 1, "a": 2}, 3], "sizes": []` => `tags=[{"a":2,"b":1},3] sizes=[]`
+  `"a.b": 1, "a": {"b": 2}`                    => "a.b=12"
+}

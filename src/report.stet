@@ -78,6 +78,11 @@ fn caveats(hunt: Hunt) -> List<Text> {
     lines.push("Set aside: {contradictions(hunt.baseline_moves)} seen while the data was changing.")
   }
 
+  if not hunt.moving_fields.is_empty() {
+    paths = hunt.moving_fields.keys().sorted().join(", ")
+    lines.push("Undescribed fields that changed: {paths}.")
+  }
+
   if hunt.stopped is some(reason) { lines.push("Stopped early: {reason}.") }
   lines
 }

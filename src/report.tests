@@ -61,3 +61,15 @@ test "a run that stops early still prints the faults that it had found"
   )
   expect said.contains("Stopped early: the plain list answers with status 500.\nFound 1 fault in ")
 }
+
+test "undescribed fields are named, unless a described one changed too" {
+  with Service = Shop { bugs: [:status_ignored], habits: Habits { signs_urls: true } } {
+    for at_request in 1..20_000 { Service.schedule(:reprice, at_request) }
+    expect not report_on_shop().contains("photo.url")
+
+    Service.changes.clear()
+    Service.bugs = [:ties_reshuffled]
+    Service.writer = shop.Writer { positions: [0], period: 1 }
+    expect report_on_shop().contains("Undescribed fields that changed: photo.url, updated_at.")
+  }
+}

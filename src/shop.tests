@@ -16,7 +16,10 @@ pub data Product is Json {
   price: Int?,
   live: Bool = true,
   updated_at: Int = 0,
+  photo: Photo? = none,
 }
+
+pub data Photo { url: Text }
 
 pub type Style = offset | page | cursor | unpaged
 pub type PastEnd = empty | not_found | bad_request | last_page
@@ -33,6 +36,7 @@ pub data Habits {
   puts_nulls_last: Bool = false,
   searching: Searching = :anywhere,
   recency: Recency = :unused,  // where the newest `updated_at` comes first
+  signs_urls: Bool = false,    // each photo's URL differs in every answer
 }
 
 pub type Bug =
@@ -360,6 +364,12 @@ fn Call.respond(self, matching: [Product], in_stock: Int) -> (u16, Text) {
   var items = copy found[min(start, found.size)..].first_items(count)
   if limit < 12 {
     items.retain(product => not @has_sorted_flaw(:skips(product.id)))
+  }
+
+  if @habits.signs_urls {
+    for edit product in items {
+      product.photo = Photo { url: "/{product.id}.jpg?sig={@serial}" }
+    }
   }
 
   var total: Int? = found.size

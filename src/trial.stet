@@ -1,31 +1,33 @@
 // Decides whether a contradiction is a fault, or just data that changed between two reads.
 import ./baseline { Baseline, was_never_stopped }
 import ./contradiction { Contradiction }
-import ./listing { Reader }
+import ./listing { Listing, Reader }
 import ./probe { Probe }
 
 // Only `confirm` makes one.
 pub type Fault { pub readonly probe: Probe, pub readonly contradiction: Contradiction }
 
-pub type Outcome = confirmed(Fault) | vanished | baseline_moved
+// `baseline_moved` has the paths of any undescribed fields that are to blame.
+pub type Outcome = confirmed(Fault) | vanished | baseline_moved(Set<Text>)
 
 // Runs the probe twice, with a read of the baseline before, between and after.
 pub fn confirm(reader: Reader, baseline: Baseline, probe: Probe, seen: Contradiction) -> Outcome {
   // The contradiction came back in both runs of the fault's own probe.
   claim if succeeds and result is :confirmed(fault) {
     fault.contradiction.shows(seen)
-      and Probe.run.calls.size == 2
-      and every Probe.run(ran, _) returned found {
-        ran == fault.probe and found.any(again => again.shows(seen))
+      and repeat.calls.size == 2
+      and every repeat(_, ran, sought) returned again {
+        ran == fault.probe and sought == seen and again.found is not none
       }
   }
 
-  // The baseline was read on both sides of each run, and was always the same.
-  claim before Probe.run(_, _) { Baseline.reread.calls.size == Probe.run.calls.size + 1 }
+  // The baseline was read on both sides of each run, and always had the same ids and described
+  // values.
+  claim before repeat(_, _, _) { Baseline.reread.calls.size == repeat.calls.size + 1 }
   claim if succeeds and result is :confirmed(_) {
     Baseline.reread.calls.size == 3
       and every Baseline.reread(_, _, _) returned one {
-        every Baseline.reread(_, _, _) returned another { one == another }
+        every Baseline.reread(_, _, _) returned another { one.lines == another.lines }
       }
   }
 
@@ -34,12 +36,14 @@ pub fn confirm(reader: Reader, baseline: Baseline, probe: Probe, seen: Contradic
 
   // A contradiction is only set aside for the reason that's given.
   claim if succeeds and result is :vanished {
-    any Probe.run(_, _) returned found { not found.any(again => again.shows(seen)) }
+    any repeat(_, _, _) returned again { again.found is none }
   }
 
-  claim if succeeds and result is :baseline_moved {
+  claim if succeeds and result is :baseline_moved(_) {
     any Baseline.reread(_, _, _) returned one {
-      any Baseline.reread(_, _, _) returned another { one != another }
+      any Baseline.reread(_, _, _) returned another {
+        one.lines != another.lines or not one.changed_fields(another).is_empty()
+      }
     }
   }
 
@@ -48,15 +52,52 @@ pub fn confirm(reader: Reader, baseline: Baseline, probe: Probe, seen: Contradic
   // The error may be the very one that cuts the baseline short, and it has to be reported.
   may_be_partial = seen.symptom is :request_fails
   before = baseline.reread(reader, may_be_partial)
-  first = recurrence(probe.run(reader), seen)
-  if baseline.reread(reader, may_be_partial) != before { return :baseline_moved }
-  if first is none { return :vanished }
+  first = repeat(reader, probe, seen)
+  between = baseline.reread(reader, may_be_partial)
+  if between.lines != before.lines { return :baseline_moved(before.suspects(between)) }
 
-  second = recurrence(probe.run(reader), seen)
-  if baseline.reread(reader, may_be_partial) != before { return :baseline_moved }
-  contradiction = second else return :vanished
+  // It takes both runs to tell whether a change in an undescribed field counts.
+  var changed = before.changed_fields(between)
+  if first.found is none and changed.is_empty() { return :vanished }
+
+  second = repeat(reader, probe, seen)
+  after = baseline.reread(reader, may_be_partial)
+  if after.lines != before.lines { return :baseline_moved(before.suspects(after)) }
+
+  // Signed URLs and counters change all the time, and don't rearrange a list.
+  changed.add_all(before.changed_fields(after))
+  if not changed.is_empty() and first.ids() != second.ids() { return :baseline_moved(changed) }
+
+  if first.found is none { return :vanished }
+  contradiction = second.found else return :vanished
   :confirmed(Fault { probe, contradiction })
 }
+
+// One more run of a probe. `found` is the contradiction that was sought, if it came back.
+data Repeat { listings: List<Listing>, found: Contradiction? }
+
+fn repeat(reader: Reader, probe: Probe, seen: Contradiction) -> Repeat {
+  claim if succeeds {
+    any Probe.read(asked, _) returned listings {
+      asked == probe and identical(listings, result.listings)
+    }
+  }
+
+  claim if succeeds {
+    if probe.check(result.listings, reader.description) returns found {
+      (result.found is not none) == found.any(again => again.shows(seen))
+    }
+  }
+
+  claim if succeeds and result.found is some(again) { again.shows(seen) }
+  claim if succeeds { was_never_stopped() }
+
+  listings = probe.read(reader)
+  found = recurrence(probe.check(listings, reader.description), seen)
+  Repeat { listings, found }
+}
+
+fn Repeat.ids(self) -> List<List<Text>> { @listings.map(listing => listing.ids()) }
 
 pub fn recurrence(found: [Contradiction], seen: Contradiction) -> Contradiction? {
   claim (result is not none) == found.any(again => again.shows(seen))

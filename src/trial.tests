@@ -33,7 +33,15 @@ test "a contradiction that goes away, even after one repeat, isn't" {
 }
 
 test "nothing is confirmed if a record is added at any point in the trial" {
-  expect outcome_with(:add, each(2..requests_in_trial + 1)) is :baseline_moved
+  expect outcome_with(:add, each(2..requests_in_trial + 1)) is :baseline_moved(_)
+}
+
+test "a change in an undescribed field counts just when the two runs list differently" {
+  Service.writer = shop.Writer { positions: shop.scattered(0, 30), period: 4 }
+  expect outcome_with(none) is :confirmed(_)
+
+  Service.habits.recency = :orders_list
+  expect outcome_with(none) == :baseline_moved(Set.of(["updated_at"]))
 }
 
 test "a service that goes down isn't holding still" {
