@@ -26,14 +26,15 @@
    filter and sort that I described was seen to work.
 7. My client's data is only read, and never changed.
 8. I'm never told of a fault that only comes from writes that the records show, whether or not I
-   described the field.
-9. A correct service passes when its records hold signed URLs that differ in every answer.
+   described the field, unless I told it to ignore that field.
+9. A correct service passes, with no `ignore`, when its records hold signed URLs that differ in
+   every answer.
 
 ## Other rules
 - The baseline is the whole list's records, in any order. It's read unsorted, or under the first
   sort that pages steadily.
 - An undescribed field that's null is the same as one that's missing, and the order of an object's
-  members is no change.
+  members is no change. A path in `ignore` doesn't lead into an array.
 - Undescribed fields aren't named for a contradiction during which a described value changed too.
 - A comparison whose contradiction vanishes, or whose baseline moves, is tried three times in all.
   If it never settles, the run can't pass.

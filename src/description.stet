@@ -12,6 +12,7 @@ pub data Description {
   paging: Paging?,
   fields: Map<Text, Field>,  // by their paths in a record
   ties: Ties = :any,
+  ignore: List<Text> = [],  // paths in a record whose changes never count
 }
 
 pub Description is Json
@@ -59,6 +60,7 @@ pub fn parse(source: [u8], fixed_query: Str = "") -> Description {
   description.check_params(fixed_query)
   description.check_operators()
   description.check_tiebreak()
+  description.check_ignore()
   description.check_comparable()
   description
 }
@@ -73,6 +75,13 @@ pub fn Style.param(self) -> Str {
 
 // A service without paging is never sent a size, so any will do for it.
 pub fn Description.max_page_size(self) -> PageSize { @paging?.max_size else 1 }
+
+pub fn Description.ignores(self, path: Str) -> Bool { @ignore.any(above => covers(above, path)) }
+
+fn covers(above: Str, path: Str) -> Bool {
+  beneath = path.strip_prefix(above) else return false
+  above.is_empty() or beneath.is_empty() or beneath.starts_with(".")
+}
 
 // If a query had a parameter twice, a correct service could ignore either. `fixed_query` is what
 // every request has besides, from the list's address.
@@ -121,6 +130,19 @@ fn Description.check_tiebreak(self) {
       if not field.kind.has_known_order {
         fail Invalid { reason: "ties can't go by a text, so give {tiebreak.by} the type code" }
       }
+    }
+  }
+}
+
+// The checks go by these values, so a change in one can't be ignored.
+fn Description.check_ignore(self) {
+  if @ignores(@id) {
+    fail Invalid { reason: "ignore covers {@id}, which is the id" }
+  }
+
+  for name, _ in @fields {
+    if @ignores(name) {
+      fail Invalid { reason: "ignore covers {name}, which is a described field" }
     }
   }
 }

@@ -48,3 +48,12 @@ test "a description is accepted just when it has a filter, a sort, paging or a t
   has_any = filter + ascending + descending + paging + total != ""
   expect (refusal(source) == "accepted") == has_any
 }
+
+test covers {
+  "photo", "photo"           => true
+  "photo", "photo.size.wide" => true
+  "", "id"                   => true
+  "photo.w", "photo.width"   => false
+  "photo.url", "photo"       => false
+  "url", "photo.url"         => false
+}

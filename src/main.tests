@@ -316,3 +316,59 @@ test "signed URLs neither keep a correct shop from passing nor hide a plain bug"
     expect result.stdout.contains("Needs: min_price\n") and not result.stdout.contains("photo")
   })
 }
+
+test "shuffled ties beside signed URLs get no verdict until the URLs are ignored" {
+  Peers.products = stock(1, 60)
+  Peers.habits.signs_urls = true
+  Peers.bugs = [:ties_reshuffled]
+  with_tool(() => {
+    doubted = test_fields(by_price)
+    expect doubted.exit_code == 3
+    expect doubted.stdout.contains(
+      "\nUndescribed fields that changed: photo.url. Put any that can't affect a search or its "
+        + "order in the description's \"ignore\".\n"
+    )
+
+    scenarios.write_file("shop.json", `{"ignore": ["photo"], ` + shop.describe(by_price)[1..])
+    result = test_shop()
+    expect result.exit_code == 1 and result.stdout.count("Fault") == 1
+    expect result.stdout.starts_with("Fault 1: a list has a record twice\n  Needs: sort by price\n")
+    expect not result.stdout.contains("photo")
+  })
+}
+
+// Returns why the description was refused. Otherwise the run has to get as far as a request.
+fn ignoring(paths: Str, field: Str, id: Str) -> Text {
+  described = `{"id": "`
+    + id
+    + `", "ignore": `
+    + paths
+    + `, "fields": {"`
+    + field
+    + `": {"type": "number", "descending": "sort=down"}}}`
+  var said = ""
+  with_tool(() => {
+    scenarios.write_file("d.json", described)
+    result = run_command("http://127.0.0.1:1/items d.json")
+    if result.stderr.is_empty() {
+      expect result.exit_code == 3 and result.stdout.ends_with("refused.\nNo verdict.\n")
+    } else {
+      expect result.exit_code == 2 and result.stdout == ""
+    }
+
+    said = result.stderr.trim_prefix("filters-agree: in the description, ").trim()
+  })
+
+  said
+}
+
+test ignoring {
+  `["photo.url", "views"]`, "price", "id"         => ""
+  "[]", "price", "id"                             => ""
+  `["photo.url", "photo.w"]`, "photo.width", "id" => ""
+  `["views", "price"]`, "price", "id"             => "ignore covers price, which is a described field"
+  `["photo"]`, "photo.width", "id"                => "ignore covers photo.width, which is a described field"
+  `["key"]`, "price", "key.sku"                   => "ignore covers key.sku, which is the id"
+}
+
+expect ignoring(each(`"views"`, "[1]", "[null]", "null", `{}`), "price", "id").contains("ignore")

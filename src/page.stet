@@ -99,7 +99,9 @@ fn add_undescribed(
 ) {
   for entry in object.as_object() else return {
     path = "{prefix}{entry.name}"
-    if path == description.id or description.fields.has(path) { continue }
+    if path == description.id or description.fields.has(path) or description.ignores(path) {
+      continue
+    }
 
     match entry.value.value() {
       :null => {}

@@ -68,7 +68,9 @@ test complaint {
 }
 
 fn undescribed_in(members: Str) -> Text {
-  described = description.parse(`{"fields": {"cost.net": {"type": "number", "ascending": "up"}}}`)
+  described = description.parse(
+    `{"fields": {"cost.net": {"type": "number", "ascending": "up"}}, "ignore": ["photo.url"]}`
+  )
   body = `[{"id": 1, ` + members + `}]`
   response = web.Response { status: 200, body: body.into_bytes() }
   [record] = parse(described, "", response, needs_list: true, keeps_undescribed: true).records
@@ -81,4 +83,6 @@ test undescribed_in {
   `"a": {"b": {"c": true}, "d": null}`         => "a.b.c=true"
   `"tags": [{"b": 1, "a": 2}, 3], "sizes": []` => `tags=[{"a":2,"b":1},3] sizes=[]`
   `"a.b": 1, "a": {"b": 2}`                    => "a.b=12"
+  `"photo": {"url": {"a": 1}, "urls": 2}`      => "photo.urls=2"
+  `"photo.url.a": 1, "photo": [{"url": 2}]`    => `photo=[{"url":2}]`
 }

@@ -80,7 +80,10 @@ fn caveats(hunt: Hunt) -> List<Text> {
 
   if not hunt.moving_fields.is_empty() {
     paths = hunt.moving_fields.keys().sorted().join(", ")
-    lines.push("Undescribed fields that changed: {paths}.")
+    lines.push(
+      "Undescribed fields that changed: {paths}. Put any that can't affect a search or its order "
+        + `in the description's "ignore".`
+    )
   }
 
   if hunt.stopped is some(reason) { lines.push("Stopped early: {reason}.") }

@@ -4,7 +4,7 @@ import ./description { Description, Operator }
 import ./value { Comparison, Value }
 
 // `values` has the described fields in which this record has a value. `undescribed` has the JSON of
-// the others by their paths, if the reader was asked to keep them.
+// the others that aren't ignored, by their paths, if the reader was asked to keep them.
 pub data Record { id: Text, values: Map<Text, Value> = Map(), undescribed: Map<Text, Text> = Map() }
 
 // `may_be_refused` marks a word that's only sent because the usual sample showed too little. It may
