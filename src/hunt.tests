@@ -141,6 +141,17 @@ test "a correct service isn't accused for writes to a field, whether or not it's
   with Service = Shop { habits, writer } { expect summary(run(reader, 1, 0)) == "" }
 }
 
+// Such a writer soon brings the list back to an order that it had before.
+test "a correct service isn't accused while a few of its records are edited in turn" {
+  habits = Habits { recency: :orders_list }
+  var reader = habits.reader()
+  reader.description.fields.retain((name, _) => name == "price")
+  writer = shop.Writer { positions: shop.scattered(0, each(2..6)), period: each(1..8) }
+  with Service = Shop { products: stock(1, each(20, 40, 60)), habits, writer } {
+    expect summary(run(reader, 1, 0)) == ""
+  }
+}
+
 test "data that never holds still gives no verdict"
     with Service = Shop { bugs: [:status_ignored] } {
   for at_request in 1..20_000 { Service.schedule(:reprice, at_request) }
