@@ -3,6 +3,7 @@ import ./baseline { Baseline, was_never_stopped }
 import ./contradiction { Contradiction }
 import ./listing { Listing, Reader }
 import ./probe { Probe }
+import ./service
 
 // Only `confirm` makes one.
 pub type Fault { pub readonly probe: Probe, pub readonly contradiction: Contradiction }
@@ -12,17 +13,17 @@ pub type Outcome = confirmed(Fault) | vanished | baseline_moved(Set<Text>)
 
 // Runs the probe twice, with a read of the baseline before, between and after.
 pub fn confirm(reader: Reader, baseline: Baseline, probe: Probe, seen: Contradiction) -> Outcome {
-  // The contradiction came back in both runs of the fault's own probe.
+  // The contradiction came back in every run of the fault's own probe.
   claim if succeeds and result is :confirmed(fault) {
     fault.contradiction.shows(seen)
-      and repeat.calls.size == 2
+      and repeat.calls.size >= 2
       and every repeat(_, ran, sought) returned again {
         ran == fault.probe and sought == seen and again.found is not none
       }
   }
 
-  // The baseline was read on both sides of each run, and always had the same ids and described
-  // values.
+  // The baseline was read on both sides of the first two runs, and always had the same ids and
+  // described values.
   claim before repeat(_, _, _) { Baseline.reread.calls.size == repeat.calls.size + 1 }
   claim if succeeds and result is :confirmed(_) {
     Baseline.reread.calls.size == 3
@@ -70,6 +71,16 @@ pub fn confirm(reader: Reader, baseline: Baseline, probe: Probe, seen: Contradic
 
   if first.found is none { return :vanished }
   contradiction = second.found else return :vanished
+
+  // A writer whose cycle keeps step with the trial can rearrange both runs alike. One more request
+  // puts it out of step.
+  if not changed.is_empty() {
+    if first.listings[0].pages.first() is some(page) { _ = service.get(page.query) }
+    third = repeat(reader, probe, seen)
+    if third.ids() != first.ids() { return :baseline_moved(changed) }
+    if third.found is none { return :vanished }
+  }
+
   :confirmed(Fault { probe, contradiction })
 }
 
