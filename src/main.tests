@@ -258,6 +258,31 @@ test "a sort by a text that falls back on the id gives no verdict" {
   ])
 }
 
+test "swapped sorts by a text get no verdict, unless the description swaps them too" {
+  Peers.products =
+    stock(1, 60).map(product => shop.Product { ..product, name: "Lamp {product.id * 7 % 40}" })
+
+  Peers.flaws = [:swaps_directions("name")]
+  advice = "If the service means that, swap the two queries in the description"
+  expect_unchecked(by_name, [
+    "the ascending sort by name runs backwards, from Z to A. {advice}",
+    "the descending sort by name runs backwards, from A to Z. {advice}",
+  ])
+
+  swapped = `"name": {"type": "text", "ascending": "sort=-name", "descending": "sort=name"}`
+  with_tool(() => { expect test_fields(swapped).exit_code == 0 })
+}
+
+test "a text that ascends from low to high passes" {
+  Peers.products = stock(1, 60).map(product => shop.Product {
+    ..product,
+    name: if product.id % 3 == 0 { "low" } else { "high" },
+  })
+
+  Peers.flaws = [:swaps_directions("name")]
+  with_tool(() => { expect test_fields(by_name).exit_code == 0 })
+}
+
 test "a sort by a text that comes in a new order each time is a fault" {
   Peers.flaws = [:shuffles("name")]
   with_tool(() => {

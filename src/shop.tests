@@ -69,6 +69,7 @@ pub type Flaw =
   | loses_total(param: Text)
   | ignores_sort(sort: Text)
   | sorts_by_id(field: Text)
+  | swaps_directions(field: Text)
   | shuffles(sort: Text)
   | lets_nulls_through(param: Text)
   | fails_from(position: Int)  // in a list with no filter
@@ -313,6 +314,7 @@ fn Call.sorted(self, take products: List<Product>) -> List<Product> {
 
   if sort == "-name" and @bugs.has(:name_never_descends) { return products }
   if sort.starts_with("-") { products.reverse() }
+  if @flaws.has(:swaps_directions(sort.trim_prefix("-"))) { products.reverse() }
   if sort.ends_with("price") and @bugs.has(:price_sort_drops_nulls) {
     products.retain(product => product.price is not none)
   }
