@@ -186,6 +186,37 @@ test "a sort that does nothing only passes if its list is in order anyway" (item
   }
 }
 
+table Tree | written: Str {
+  ash      | "ash"
+  beech    | "Beech"
+  cedar    | "cedar"
+  elm      | "Elm"
+  fir      | "fir"
+  oak      | "oak"
+  red_fir  | "red fir"
+}
+
+type Trees = List<Tree> where it.size <= 25
+
+test "a text sort is said to run backwards just when it lists five values the wrong way" (
+  trees: Trees,
+  ignores_case: Bool,
+  is_swapped: Bool,
+) {
+  order = each(Order.name_up, :name_down)
+  drawn = trees.map(tree => "{tree.written}")
+  names = each(drawn, drawn.sorted(), drawn.sorted().reversed())
+  stocked = stock(1, names.size).map(product => Product { ..product, name: names[product.id - 1] })
+  flaws: List<Flaw> = if is_swapped { [:swaps_directions("name")] } else { [] }
+  with Service = Shop { products: stocked, habits: Habits { ignores_case }, flaws } {
+    said = report_on(order.described())
+    is_backwards = is_swapped and Set.of(names).size >= 5
+    expect said.contains("Not checked: the {order.direction} sort by name runs backwards")
+      == is_backwards
+    expect not said.contains("Fault") and not (is_backwards and passes(said))
+  }
+}
+
 test "a sort that lists at random is a fault, however little else is described" {
   order = each(Order.all)
   style = each(shop.Style.all)
