@@ -1,9 +1,6 @@
 # Notes
 
 ## Open questions
-- Should a text sort that runs exactly the wrong way, Z to A for ascending, pass? It does, since an
-  enum such as low, high may too. So do text ranges whose `at_least` and `at_most` are swapped.
-  Either could be caught if a description could say that a text is alphabetical.
 - Should a list that's shuffled for every page, with no steady sort, be a fault (rule 4)? It gets no
   verdict, and is said to be changing, since its baseline never holds still (rule 2).
 - Are these faults? Each is reported as one, though a service could mean it: a 400 for an empty

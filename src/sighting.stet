@@ -8,6 +8,9 @@ import ./probe { Probe }
 import ./search { Search, Sort }
 import ./value { Value }
 
+// Fewer texts may run from Z to A by chance in an order of their own, as "low" and "high" do.
+const fewest_to_run_backwards = 5
+
 // What one filter has been seen to do by itself, with any of its values.
 pub type FilterSighting {
   pub readonly param: Text,
@@ -94,7 +97,13 @@ table unseen(has_listed: Bool, has_left_out: Bool) -> Str? {
 }
 
 // What a sorted list shows of its sort. Whether a known order is right is for checks/order to say.
-pub type SortSighting = ordered | rearranged | one_value | as_unsorted | backwards
+pub type SortSighting =
+  | ordered
+  | rearranged
+  | one_value
+  | runs_backwards
+  | as_unsorted
+  | unsorted_reversed
 
 // `listings` has the whole list under this sort, with two different values, and then unsorted.
 pub spec fn shows_sorted(sort: Sort, kind: value.Type, listings: [Listing]) -> Bool {
@@ -116,7 +125,8 @@ spec fn has_two_values(listing: Listing, field: Text) -> Bool {
   }
 }
 
-// Only the service knows how it orders texts, so any order will do but the one it had anyway.
+// Only the service knows how it orders texts, so any order will do but the one it had anyway, or
+// the alphabet's the wrong way round.
 pub fn SortSighting.of(sort: Sort, kind: value.Type, listings: [Listing]) -> SortSighting {
   claim if result is :ordered | :rearranged { has_two_values(listings[0], sort.field) }
 
@@ -125,11 +135,14 @@ pub fn SortSighting.of(sort: Sort, kind: value.Type, listings: [Listing]) -> Sor
   if not kind.has_known_order and is_alphabetical(values, sort.is_descending) { return :ordered }
   if values.all(held => held.may_equal(values[0])) { return :one_value }
   if kind.has_known_order { return :ordered }
+  if is_alphabetical(values, not sort.is_descending, fewest_to_run_backwards) {
+    return :runs_backwards
+  }
 
   ids = agreement.shared_ids(sorted, unsorted, sort.field)
   unsorted_ids = agreement.shared_ids(unsorted, sorted, sort.field)
   if ids == unsorted_ids { return :as_unsorted }
-  if ids == unsorted_ids.reversed() { :backwards } else { :rearranged }
+  if ids == unsorted_ids.reversed() { :unsorted_reversed } else { :rearranged }
 }
 
 fn values_in(listing: Listing, field: Str) -> List<Value> {
@@ -164,13 +177,13 @@ fn letters(text: Str) -> Text {
 }
 
 // Texts that are all tied are in order however they come, which shows nothing.
-fn is_alphabetical(values: [Value], is_descending: Bool) -> Bool {
+fn is_alphabetical(values: [Value], is_descending: Bool, fewest_different: Int = 2) -> Bool {
   claim if result { values[0].written != values[values.size - 1].written }
 
   Alphabet.all.any(alphabet => {
     var keys = values.map(held => alphabet.key(held.written))
     if is_descending { keys.reverse() }
-    keys.is_sorted() and keys.first() != keys.last()
+    keys.is_sorted() and keys.first() != keys.last() and Set.of(keys).size >= fewest_different
   })
 }
 
@@ -178,12 +191,19 @@ fn is_alphabetical(values: [Value], is_descending: Bool) -> Bool {
 pub fn SortSighting.doubt(self, sort: Sort) -> Text? {
   claim (result is none) == (self is :ordered | :rearranged)
 
-  direction = if sort.is_descending { "descending" } else { "ascending" }
+  (direction, ends) = if sort.is_descending {
+    ("descending", "A to Z")
+  } else {
+    ("ascending", "Z to A")
+  }
+
   lists = "the {direction} sort by {sort.field} lists the records"
   match self {
     :ordered | :rearranged => none
     :one_value => "the sort by {sort.field} had fewer than two different values to put in order"
+    :runs_backwards => "the {direction} sort by {sort.field} runs backwards, from {ends}. "
+      + "If the service means that, swap the two queries in the description"
     :as_unsorted => "{lists} just as the unsorted list does"
-    :backwards => "{lists} exactly backwards from the unsorted list"
+    :unsorted_reversed => "{lists} exactly backwards from the unsorted list"
   }
 }

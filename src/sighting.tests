@@ -262,18 +262,20 @@ fn sighted(sort: Sort, names: [Str], order: [Int]) -> SortSighting {
 }
 
 test sighted {
-  up("name"), ["low", "mid", "high"], [0, 1, 2] => :as_unsorted
-  up("name"), ["low", "mid", "high"], [2, 1, 0] => :backwards
-  up("name"), ["mid", "low", "high"], [1, 0, 2] => :rearranged
-  up("name"), ["b", "-", "a"], [1, 0, 2]        => :as_unsorted
-  up("name"), ["b", "a", "c", "d"], [0, 1, 3]   => :as_unsorted
-  up("name"), ["a", "-", "b"], [0, 1, 2]        => :ordered
-  up("name"), ["b", "a"], [1, 0]                => :ordered
-  down("name"), ["a", "b"], [1, 0]              => :ordered
-  down("name"), ["a", "b"], [0, 1]              => :as_unsorted
-  up("name"), ["a", "-", "a"], [2, 1, 0]        => :one_value
-  up("name"), ["a", "A", "a"], [0, 1, 2]        => :one_value
-  up("name"), [], []                            => :one_value
+  up("name"), ["low", "mid", "high"], [0, 1, 2]          => :as_unsorted
+  up("name"), ["low", "mid", "high"], [2, 1, 0]          => :unsorted_reversed
+  up("name"), ["mid", "low", "high"], [1, 0, 2]          => :rearranged
+  up("name"), ["b", "-", "a"], [1, 0, 2]                 => :as_unsorted
+  up("name"), ["b", "a", "c", "d"], [0, 1, 3]            => :as_unsorted
+  up("name"), ["a", "-", "b"], [0, 1, 2]                 => :ordered
+  up("name"), ["b", "a"], [1, 0]                         => :ordered
+  down("name"), ["a", "b"], [1, 0]                       => :ordered
+  down("name"), ["a", "b"], [0, 1]                       => :as_unsorted
+  up("name"), ["a", "-", "a"], [2, 1, 0]                 => :one_value
+  up("name"), ["a", "A", "a"], [0, 1, 2]                 => :one_value
+  up("name"), ["e", "d", "-", "c", "b", "a"], [0, 1, 2, 3, 4, 5] => :runs_backwards
+  up("name"), ["d", "c", "b", "B", "a"], [0, 1, 3, 2, 4] => :rearranged
+  up("name"), [], []                                     => :one_value
 }
 
 fn is_in_order(names: [Str]) -> Bool { is_alphabetical(names.map(helpers.text), false) }
