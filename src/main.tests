@@ -397,3 +397,22 @@ test ignoring {
 }
 
 expect ignoring(each(`"views"`, "[1]", "[null]", "null", `{}`), "price", "id").contains("ignore")
+
+test "a shop may refuse a range with no room, but not every range" {
+  Peers.products =
+    stock(1, 60).map(product => shop.Product { ..product, price: product.id % 2 * 10 })
+  Peers.habits.empty_range = :bad_request
+  fields = `"price": {"type": "number", "filters": {"min_price": "at_least", "price_lt": "below"}}`
+  with_tool(() => {
+    scenarios.write_file("shop.json", shop.describe("{fields}, {by_name}"))
+    command = "{peer_address("shop")}/products shop.json"
+    expect run_command(command).exit_code == 0
+
+    Peers.flaws = [:refuses_beside("min_price", "price_lt")]
+    result = run_command(command)
+    expect result.exit_code == 1 and result.stdout.count("Fault") == 1
+    expect result.stdout.starts_with(
+      "Fault 1: a supported search fails\n  Needs: min_price + price_lt\n"
+    )
+  })
+}

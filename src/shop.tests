@@ -24,6 +24,7 @@ pub data Photo { url: Text }
 pub type Style = offset | page | cursor | unpaged
 pub type PastEnd = empty | not_found | bad_request | last_page
 pub type Searching = anywhere | at_start | whole_words | skips_short_words | refuses_short_words
+pub type EmptyRange = finds_nothing | bad_request | unprocessable
 pub type Recency = unused | orders_list | breaks_ties
 
 // The ways in which correct services differ.
@@ -35,6 +36,7 @@ pub data Habits {
   ignores_case: Bool = false,
   puts_nulls_last: Bool = false,
   searching: Searching = :anywhere,
+  empty_range: EmptyRange = :finds_nothing,
   recency: Recency = :unused,  // where the newest `updated_at` comes first
   signs_urls: Bool = false,    // each photo's URL differs in every answer
 }
@@ -65,6 +67,7 @@ pub type Bug =
 pub type Flaw =
   | ignores(param: Text)
   | ignores_beside(param: Text, other: Text)
+  | refuses_beside(param: Text, other: Text)
   | finds_nothing(param: Text)
   | loses_total(param: Text)
   | ignores_sort(sort: Text)
@@ -182,6 +185,14 @@ fn Shop.answer(edit self, query: Map<Text, Text>) -> (u16, Text) {
     return (400, "")
   }
 
+  if query.any((param, _) => query.any((other, _) => @flaws.has(:refuses_beside(param, other)))) {
+    return (400, "")
+  }
+
+  if @habits.empty_range is not :finds_nothing and call.has_empty_range() {
+    return (if @habits.empty_range is :bad_request { 400 } else { 422 }, "")
+  }
+
   call.respond(call.sorted(@products.filter(product => call.selects(product))), @products.size)
 }
 
@@ -244,6 +255,22 @@ fn Call.filters(self) -> List<Text> {
   @query.keys().filter(param => param is not "sort" | "limit" | "offset" | "page" | "after")
 }
 
+// A price is padded, so that it compares as a text does.
+fn Call.bound(self, param: Str) -> Text? {
+  wanted = try @query.get(param)
+  if param.contains("price") { wanted.pad_start(9, '0') } else { @collated(wanted) }
+}
+
+fn Call.has_empty_range(self) -> Bool {
+  closed = [("min_price", "max_price"), ("name_from", "name_to")]
+  open = [
+    ("min_price", "price_lt"), ("price_gt", "max_price"), ("price_gt", "price_lt"),
+    ("name_from", "name_below"), ("name_above", "name_to"), ("name_above", "name_below"),
+  ]
+  closed.any(((low, high)) => @bound(low) is some(a) and @bound(high) is some(b) and a > b)
+    or open.any(((low, high)) => @bound(low) is some(a) and @bound(high) is some(b) and a >= b)
+}
+
 fn Call.selects(self, product: Product) -> Bool {
   passed = @filters().map(param => @passes(product, param, @query[param]))
   not passed.has(false) or (@bugs.has(:filters_joined_by_or) and passed.has(true))
@@ -269,10 +296,17 @@ fn Call.passes(self, product: Product, param: Str, wanted: Str) -> Bool {
     "q" | "search" => name.contains(@collated(wanted))
     "name_from" => name >= @collated(wanted)
     "name_below" => name < @collated(wanted)
-    "min_price" | "max_price" => {
+    "name_above" => name > @collated(wanted)
+    "name_to" => name <= @collated(wanted)
+    "min_price" | "max_price" | "price_gt" | "price_lt" => {
       price = product.price else return @flaws.has(:lets_nulls_through(param))
       bound = wanted.to_int() else panic("a price that the shop never gave")
-      if param == "min_price" { price >= bound } else { price <= bound }
+      match param {
+        "min_price" => price >= bound
+        "max_price" => price <= bound
+        "price_gt" => price > bound
+        else => price < bound
+      }
     }
     else => panic("a parameter that the shop doesn't have")
   }
