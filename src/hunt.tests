@@ -272,3 +272,43 @@ test "a total that's lost beside any parameter is one fault, which needs that pa
     expect summary(run(habits.reader(), 1, 5)) == "uncounted({needs})"
   }
 }
+
+table Ends      | field: Str | low: Str     | high: Str    | operators: (Str, Str) {
+  price_from_to | "price"    | "min_price"  | "max_price"  | ("at_least", "at_most")
+  price_from_lt | "price"    | "min_price"  | "price_lt"   | ("at_least", "below")
+  price_gt_to   | "price"    | "price_gt"   | "max_price"  | ("above", "at_most")
+  price_gt_lt   | "price"    | "price_gt"   | "price_lt"   | ("above", "below")
+  name_from_to  | "name"     | "name_from"  | "name_to"    | ("at_least", "at_most")
+  name_from_lt  | "name"     | "name_from"  | "name_below" | ("at_least", "below")
+  name_gt_to    | "name"     | "name_above" | "name_to"    | ("above", "at_most")
+  name_gt_lt    | "name"     | "name_above" | "name_below" | ("above", "below")
+}
+
+fn Ends.reader(self) -> Reader {
+  kind = if @field == "price" { "number" } else { "text" }
+  filters = `"` + @low + `": "` + @operators.0 + `", "` + @high + `": "` + @operators.1 + `"`
+  fields = `"` + @field + `": {"type": "` + kind + `", "filters": {` + filters + `}}`
+  Reader { description: description.parse(shop.describe(fields)), max_pages: 1000 }
+}
+
+test "refusing a range is a fault just when real values can make one that has room" (
+  count: Stocked,
+  seed: Int,
+  empty_range: shop.EmptyRange,
+  ignores_case: Bool,
+) {
+  ends = each(Ends.all)
+  products = stock(seed, count)
+  values = Set.of(products.filter_map(product => {
+    if ends.field == "name" { product.name.lower_ascii() } else { "{try product.price}" }
+  }))
+
+  with Service = Shop { products, habits: Habits { empty_range, ignores_case } } {
+    expect summary(run(ends.reader(), seed, 3)) == ""
+
+    Service.flaws = [:refuses_beside(ends.low, ends.high)]
+    has_room = values.size >= if ends.operators == ("at_least", "at_most") { 1 } else { 2 }
+    needs = [ends.low, ends.high].sorted().join(", ")
+    expect summary(run(ends.reader(), seed, 0)) == if has_room { "errors({needs})" } else { "" }
+  }
+}
