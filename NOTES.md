@@ -3,8 +3,7 @@
 ## Open questions
 - Should a list that's shuffled for every page, with no steady sort, be a fault (rule 4)? It gets no
   verdict, and is said to be changing, since its baseline never holds still (rule 2).
-- Are these faults? Each is reported as one, though a service could mean it: a 400 for an empty
-  range such as `from=2&before=2`, a 414 for one of its own very long values, an error when sent the
+- Are these faults? Each is reported as one, though a service could mean it: a 414 for one of its own very long values, an error when sent the
   `next` of 0 that it ends a list with, and an empty `code` that sorts last as a null would. To
   excuse the errors would let a service that always gives them pass.
 - Should a promise about ties pass when no two records tie? It does, though it wasn't seen to work.
@@ -63,6 +62,10 @@
   pages, and a search that finds nothing, may go without. A plain list with no total stops the run.
 - A filtered search may say that nothing matched by a 204, a 404 or a missing list. A numbered page
   past the end may also be a 400, a 416, a 422, or the same page again and again.
+- A 400 or a 422 counts as finding nothing when the two ends of a range on one field leave room for
+  no value. There's room between any two different numbers or times, even 10 and 11.
+- A service that refuses such a range is also sent one with room, if the records have two values for
+  it. Refusing that is a fault.
 - A `next` that's missing, null, false or empty ends a list. Any number is a cursor, even 0.
 - A request is tried four times if it gets no answer, or a 408, 429, 500, 502, 503 or 504.
 - A redirect, a 401, a service that stays silent or busy, or a failing baseline stops the run, which

@@ -8,6 +8,7 @@ import ./findings { Finding, Findings }
 import ./listing { Listing, Reader }
 import ./plan { Planner }
 import ./probe { Probe }
+import ./ranges
 import ./sample { Offer }
 import ./search { Record, Search, Sort }
 import ./service { Stopped }
@@ -133,6 +134,12 @@ fn Hunt.run_probes(edit self, reader: Reader, seed: Int, random_count: Size) {
       some(:sort(sort)) => @try_sort(sort, stage.probes, shrinker)
       none => @settle_each(stage.probes, shrinker)
     }
+  }
+
+  for range in ranges.among(planner.offers) {
+    probe = range.probe_with_room(baseline.records, reader) else continue
+    @planned += 1
+    _ = @settle(probe, shrinker)
   }
 
   prove were_run(stages[0].probes)

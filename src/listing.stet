@@ -206,10 +206,13 @@ fn Reader.read_page(self, query: Str, so_far: Listing) -> Page {
   is_numbered = @description.paging?.by is some(:offset(_) | :page(_))
 
   // These are common ways to say that nothing matched, or that a page is past the end.
-  if response.status is 204 | 404 and not needs_list { return Page { query } }
-  if response.status is 400 | 416 | 422 and is_numbered and not is_first { return Page { query } }
+  status = response.status
+  is_empty = (status is 204 | 404 and not needs_list)
+    or (status is 400 | 416 | 422 and is_numbered and not is_first)
+    or (status is 400 | 422 and so_far.search.has_empty_range(@description))
+  if is_empty { return Page { query, status } }
 
-  if not response.ok() { fail Failure.status(response.status) }
+  if not response.ok() { fail Failure.status(status) }
   page.parse(@description, query, response, needs_list, @keeps_undescribed) catch e {
     fail Failure.unreadable(e.reason)
   }

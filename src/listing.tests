@@ -85,3 +85,11 @@ test "only some statuses may say that nothing matched, or that a page is past th
 
   expect ending(style, is_filtered, index, status) == if is_an_end { "complete" } else { "failed" }
 }
+
+test "a range with no room may be refused with a 400 or a 422, but not with another error" {
+  (high, status) = (each(10, 15), each(u16(400), 422, 403, 414, 416, 500))
+  will_answer(status)
+  search = Search { filters: [helpers.price(:at_least, 10), helpers.price(:below, high)] }
+  listing = Habits { style: each(shop.Style.all) }.reader().read(Read { search, page_size: 1 })
+  expect (listing.end == :complete) == (high == 10 and status is 400 | 422)
+}

@@ -6,7 +6,14 @@ import ./description { Description, Place }
 import ./search { Record }
 import ./value { Value }
 
-pub data Page { query: Text, records: List<Record> = [], total: Int? = none, cursor: Text? = none }
+// `status` is only given where it stood for an empty page, as a 404 may.
+pub data Page {
+  query: Text,
+  records: List<Record> = [],
+  total: Int? = none,
+  cursor: Text? = none,
+  status: u16? = none,
+}
 
 // The answer doesn't have the shape that the description gives.
 pub data Unreadable { reason: Text }

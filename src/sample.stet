@@ -36,6 +36,10 @@ pub fn Offer.filter_from(self, record: Record) -> Filter? {
   }
 
   if chosen.written.is_empty() or unicode.trim(chosen.written) != chosen.written { return none }
+  @with_value(chosen)
+}
+
+pub fn Offer.with_value(self, chosen: Value) -> Filter {
   Filter { param: @param, field: @field, operator: @operator, value: chosen }
 }
 

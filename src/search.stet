@@ -94,6 +94,29 @@ pub fn Search.rules_out(self, record: Record) -> Bool {
   @filters.any(filter => filter.verdict(record) is :ruled_out)
 }
 
+pub fn are_ends(low: Operator, high: Operator) -> Bool {
+  low is :at_least | :above and high is :at_most | :below
+}
+
+// Whether the two ends of a range on one field leave room for no value.
+pub fn Search.has_empty_range(self, description: Description) -> Bool {
+  @filters.any(low => @filters.any(high => {
+    low.field == high.field
+      and are_ends(low.operator, high.operator)
+      and not has_room(low, high, description.fields[low.field].kind)
+  }))
+}
+
+fn has_room(low: Filter, high: Filter, kind: value.Type) -> Bool {
+  if low.value.may_equal(high.value) {
+    return low.operator is :at_least and high.operator is :at_most
+  }
+
+  // Nothing comes between false and true.
+  if kind is :boolean and low.operator is :above and high.operator is :below { return false }
+  low.value.compare(high.value) != :greater
+}
+
 pub fn Search.narrowed(self, filter: Filter) -> Search {
   Search { ..self, filters: @filters + [filter] }
 }

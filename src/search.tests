@@ -44,3 +44,34 @@ test "a value can't add to the query" {
   search = Search { sort: down("price") }.narrowed(name(:equals, "R&D +1"))
   expect search.query() == "name_equals=R%26D%20%2B1&sort=-price"
 }
+
+fn is_empty(kind: Str, low: (Operator, Str), high: (Operator, Str), high_field: Str) -> Bool {
+  field = `{"type": "` + kind + `", "ascending": "up"}`
+  described = description.parse(`{"fields": {"a": ` + field + `, "b": ` + field + `}}`)
+  filters = [(high_field, high), ("a", low)].map(((on, (operator, written))) => Filter {
+    param: operator.name,
+    field: on,
+    operator,
+    value: Value.parse(described.fields[on].kind, written) else panic("a bad test"),
+  })
+
+  Search { filters }.has_empty_range(described)
+}
+
+test is_empty {
+  "number", (:at_least, "10"), (:below, "10.0"), "a"                       => true
+  "number", (:above, "10"), (:at_most, "10"), "a"                          => true
+  "number", (:at_least, "10"), (:at_most, "9"), "a"                        => true
+  "number", (:at_least, "10"), (:at_most, "10"), "a"                       => false
+  "number", (:above, "10"), (:below, "11"), "a"                            => false
+  "number", (:at_least, "10"), (:below, "10"), "b"                         => false
+  "number", (:at_least, "10"), (:above, "10"), "a"                         => false
+  "number", (:equals, "10"), (:below, "10"), "a"                           => false
+  "time", (:at_least, "2026-01-02"), (:below, "2026-01-02T00:00:00Z"), "a" => true
+  "time", (:above, "2026-01-01"), (:below, "2026-01-02"), "a"              => false
+  "boolean", (:above, "false"), (:below, "true"), "a"                      => true
+  "boolean", (:above, "false"), (:at_most, "true"), "a"                    => false
+  "code", (:above, "false"), (:below, "true"), "a"                         => false
+  "text", (:at_least, "Oak"), (:below, "oak"), "a"                         => true
+  "text", (:at_least, "low"), (:below, "high"), "a"                        => false
+}

@@ -264,8 +264,12 @@ fn Call.bound(self, param: Str) -> Text? {
 fn Call.has_empty_range(self) -> Bool {
   closed = [("min_price", "max_price"), ("name_from", "name_to")]
   open = [
-    ("min_price", "price_lt"), ("price_gt", "max_price"), ("price_gt", "price_lt"),
-    ("name_from", "name_below"), ("name_above", "name_to"), ("name_above", "name_below"),
+    ("min_price", "price_lt"),
+    ("price_gt", "max_price"),
+    ("price_gt", "price_lt"),
+    ("name_from", "name_below"),
+    ("name_above", "name_to"),
+    ("name_above", "name_below"),
   ]
   closed.any(((low, high)) => @bound(low) is some(a) and @bound(high) is some(b) and a > b)
     or open.any(((low, high)) => @bound(low) is some(a) and @bound(high) is some(b) and a >= b)
