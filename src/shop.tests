@@ -76,6 +76,7 @@ pub type Flaw =
   | shuffles(sort: Text)
   | lets_nulls_through(param: Text)
   | fails_from(position: Int)  // in a list with no filter
+  | ends_at(position: Int, status: u16)  // in the plain list, with no records if it's 200
   | repeats(id: Int)           // in a sorted list, straight after itself
   | skips(id: Int)             // in a sorted list, unless it's on a page of the largest size
 
@@ -223,11 +224,21 @@ pub fn Shop.change(edit self, change: Change) {
 }
 
 // Someone who edits the products at `positions` in turn, one before every `period` requests.
-pub data Writer { positions: List<Int>, period: Int }
+pub data Writer { positions: List<Int>, period: Int, does: Edit = :renews }
+pub type Edit = renews | reprices | flips_price
 
 fn Writer.write(self, edit products: List<Product>, request: Int) {
   if request % @period != 0 { return }
-  products[@positions[request / @period % @positions.size]].updated_at = request
+
+  edit product = products[@positions[request / @period % @positions.size]]
+  match @does {
+    :renews => product.updated_at = request
+    :reprices => {
+      var rng = random.new(request)
+      product.price = rng.below(26)
+    }
+    :flips_price => product.price = if product.price == 0 { 25 } else { 0 }
+  }
 }
 
 // The positions from `start` up to `end`, in no order.
@@ -385,6 +396,12 @@ fn Call.respond(self, matching: [Product], in_stock: Int) -> (u16, Text) {
   var start = @start()
   if @filters().is_empty() and @flaws.any(flaw => flaw is :fails_from(at) and start >= at) {
     return (500, "")
+  }
+
+  for flaw in @flaws {
+    if flaw is :ends_at(at, status) and start >= at and @filters().is_empty() and not @query.has("sort") {
+      return (status, `{"items": []}`)
+    }
   }
 
   if start > 0 and @bugs.has(:pages_skip_one) { start += 1 }
