@@ -180,6 +180,46 @@ test "wherever the plain list fails, that's the only fault of a shop that others
   }
 }
 
+// The plain list ends within its first 12 records, and the writer only edits those after them.
+fn faults_behind_end(habits: Habits, status: u16, writer: shop.Writer) -> Text {
+  var reader = habits.reader()
+  reader.description.fields.retain((name, _) => name == "price")
+  with Service = Shop { products: stock(1, 60), habits, flaws: [:ends_at(1, status)], writer } {
+    summary(run(reader, 1, 5))
+  }
+}
+
+test "however the plain list ends early, writes to the rest add no fault" (
+  period: Period,
+  seed: Int,
+) {
+  set_time_limit(120s)
+  habits = Habits { style: each(shop.Style.offset, :page, :cursor), has_total: each(true, false) }
+  status = each(u16(200), 204, 404, 400, 416, 422)
+  writer = shop.Writer { positions: shop.scattered(12, 60, seed), period, does: :reprices }
+
+  // After a cursor these are errors, and don't pass for the end.
+  if habits.style is :cursor and status is 400 | 416 | 422 { return }
+  expect faults_behind_end(habits, status, writer) == "paging()"
+}
+
+type Hidden = Int where 12 <= it < 60
+
+test "behind a refused page, even a price that keeps changing back adds no fault" (
+  position: Hidden,
+  period: Period,
+) {
+  writer = shop.Writer { positions: [position], period, does: :flips_price }
+  expect faults_behind_end(Habits {}, each(u16(204), 404, 400, 416, 422), writer) == "paging()"
+}
+
+test "on still data, a plain list that loses some records doesn't hide a filter's fault" {
+  habits = Habits { past_end: each(shop.PastEnd.all) }
+  expect faults([:pages_skip_one, :status_ignored], habits) == "extra(status) paging()"
+  expect faults([each(Bug.first_page_skipped, :position_ignored), :status_ignored])
+    == "extra(status) paging()"
+}
+
 fn with_promise(ties: Str) -> Text {
   with Service = Shop {} { summary(run(Habits {}.reader(ties), 1, 0)) }
 }
