@@ -73,6 +73,10 @@
   from a further word's refusal.
 - If only a later page of the baseline answers with an error, errors are still reported, and the run
   stops at the first contradiction of any other kind.
+- Where a comparison's repeats list records that the baseline lacks, each list has to be the same in
+  both, as a baseline would be, or its contradiction is set aside. It always is if the baseline ends
+  at a 204, 400, 404, 416 or 422 where its total promises more. Neither applies to an error, or to
+  a comparison of the plain list with itself.
 - Once paging is known to be broken for a search, a missing record is put down to that, unless the
   total shows that the list is whole.
 - Faults are told apart by what went wrong and which parameters it takes, so one can hide another

@@ -10,7 +10,11 @@ pub type Baseline { whole: Read, pub readonly records: List<Record> }
 
 // `lines` has one for each record, with its id and its described fields. They're sorted, since a
 // service needn't keep to one order. `records` has each by its id.
-pub type Snapshot { pub readonly lines: List<Text>, records: Map<Text, Record> }
+pub type Snapshot {
+  pub readonly lines: List<Text>,
+  records: Map<Text, Record>,
+  pub readonly is_refused_early: Bool,
+}
 
 // Nothing that should stop the run has happened, even if its failure was caught.
 pub spec fn was_never_stopped() -> Bool {
@@ -69,11 +73,20 @@ pub fn Baseline.reread(self, reader: Reader, may_be_partial: Bool = false) -> Sn
   }
 
   if @whole.search.sort is none { require_total(listing, reader.description) }
+  Snapshot.of(listing)
+}
+
+pub fn Snapshot.of(listing: Listing) -> Snapshot {
+  claim result.lines == snapshot_lines(listing)
+
   Snapshot {
     lines: snapshot_lines(listing),
     records: Map.of(listing.rows(), row => (row.record.id, row.record)),
+    is_refused_early: listing.is_refused_early(),
   }
 }
+
+pub fn Snapshot.covers(self, listing: Listing) -> Bool { listing.ids().all(id => @records.has(id)) }
 
 // The paths of the undescribed fields that differ in a record which both snapshots have.
 pub fn Snapshot.changed_fields(self, later: Snapshot) -> Set<Text> {

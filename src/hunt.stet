@@ -24,6 +24,7 @@ pub type Hunt {
   // Probes that agreed, or whose contradictions are all down to faults that were found.
   pub readonly settled: Int = 0,
   pub readonly vanished: Int = 0,
+  pub readonly unwatched: Int = 0,
   pub readonly baseline_moves: Int = 0,
   // The paths of the undescribed fields that were to blame for those moves.
   pub readonly moving_fields: Set<Text> = Set(),
@@ -239,9 +240,11 @@ fn Hunt.try_to_settle(edit self, probe: Probe, listings: [Listing], shrinker: Sh
 
   claim if succeeds and result and @findings.all.is_empty() { probe.pages_agree(listings) }
 
-  // And it does settle, unless a contradiction went away or the data changed.
+  // And it does settle, unless a contradiction went away or the data may have changed.
   claim if succeeds and not result {
-    trial.confirm returned :vanished or trial.confirm returned :baseline_moved(_)
+    trial.confirm returned :vanished
+      or trial.confirm returned :baseline_moved(_)
+      or trial.confirm returned :unwatched
   }
 
   var is_settled = true
@@ -252,6 +255,10 @@ fn Hunt.try_to_settle(edit self, probe: Probe, listings: [Listing], shrinker: Sh
       :confirmed(fault) => @add_fault(fault, seen, shrinker)
       :vanished => {
         @vanished += 1
+        is_settled = false
+      }
+      :unwatched => {
+        @unwatched += 1
         is_settled = false
       }
       :baseline_moved(fields) => {

@@ -191,10 +191,11 @@ fn faults_behind_end(habits: Habits, status: u16, writer: shop.Writer) -> Text {
 
 test "however the plain list ends early, writes to the rest add no fault" (
   period: Period,
+  habits: Habits,
   seed: Int,
 ) {
   set_time_limit(120s)
-  habits = Habits { style: each(shop.Style.offset, :page, :cursor), has_total: each(true, false) }
+  if habits.style is :unpaged { return }
   status = each(u16(200), 204, 404, 400, 416, 422)
   writer = shop.Writer { positions: shop.scattered(12, 60, seed), period, does: :reprices }
 

@@ -110,6 +110,13 @@ fn remove_present(edit rows: List<Row>, ids: [Text]) {
 // Whether the service's own total says that paging lost nothing.
 pub fn Listing.matches_total(self) -> Bool { @total() == @rows().size }
 
+// Whether a status such as 400 was taken for the end, at a page that the total says has records.
+pub fn Listing.is_refused_early(self) -> Bool {
+  @pages.last()?.status is not none
+    and @total() is some(total)
+    and total > (@pages.size - 1) * @page_size
+}
+
 // `max_pages` stops a service that makes up new records or cursors forever. Undescribed fields can
 // be most of an answer, so they're only kept where changes are looked for.
 pub data Reader { description: Description, max_pages: Int, keeps_undescribed: Bool = false }

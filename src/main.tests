@@ -425,5 +425,6 @@ test "writes behind a page that answers 400 aren't taken for faults" {
     result = test_fields("{by_price}, {by_name}")
     expect result.exit_code == 1 and result.stdout.count("Fault") == 1
     expect result.stdout.starts_with("Fault 1: paging loses a record\n  Needs: no filter or sort\n")
+    expect result.stdout.contains(" among records that the plain list lacks, which may have been")
   })
 }

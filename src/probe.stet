@@ -30,6 +30,8 @@ pub fn Probe.reads(self) -> List<Read> {
   }
 }
 
+pub fn Probe.is_plain(self) -> Bool { @reads().all(wanted => wanted.search == Search {}) }
+
 fn Probe.narrowed_read(self, filter: Filter) -> Read {
   Read { search: @search.narrowed(filter), page_size: @page_size }
 }

@@ -74,6 +74,13 @@ fn caveats(hunt: Hunt) -> List<Text> {
     lines.push("Set aside: {contradictions(hunt.vanished)} that didn't repeat.")
   }
 
+  if hunt.unwatched > 0 {
+    lines.push(
+      "Set aside: {contradictions(hunt.unwatched)} among records that the plain list lacks, "
+        + "which may have been changing."
+    )
+  }
+
   if hunt.baseline_moves > 0 {
     lines.push("Set aside: {contradictions(hunt.baseline_moves)} seen while the data was changing.")
   }

@@ -77,8 +77,8 @@ pub type Flaw =
   | lets_nulls_through(param: Text)
   | fails_from(position: Int)  // in a list with no filter
   | ends_at(position: Int, status: u16)  // in the plain list, with no records if it's 200
-  | repeats(id: Int)           // in a sorted list, straight after itself
-  | skips(id: Int)             // in a sorted list, unless it's on a page of the largest size
+  | repeats(id: Int)  // in a sorted list, straight after itself
+  | skips(id: Int)  // in a sorted list, unless it's on a page of the largest size
 
 pub shared data Shop {
   products: List<Product> = stock(1, 30),
@@ -399,7 +399,10 @@ fn Call.respond(self, matching: [Product], in_stock: Int) -> (u16, Text) {
   }
 
   for flaw in @flaws {
-    if flaw is :ends_at(at, status) and start >= at and @filters().is_empty() and not @query.has("sort") {
+    if flaw is :ends_at(at, status)
+        and start >= at
+        and @filters().is_empty()
+        and not @query.has("sort") {
       return (status, `{"items": []}`)
     }
   }

@@ -1,5 +1,5 @@
 // Decides whether a contradiction is a fault, or just data that changed between two reads.
-import ./baseline { Baseline, was_never_stopped }
+import ./baseline { Baseline, Snapshot, was_never_stopped }
 import ./contradiction { Contradiction }
 import ./listing { Listing, Reader }
 import ./probe { Probe }
@@ -8,8 +8,9 @@ import ./service
 // Only `confirm` makes one.
 pub type Fault { pub readonly probe: Probe, pub readonly contradiction: Contradiction }
 
-// `baseline_moved` has the paths of any undescribed fields that are to blame.
-pub type Outcome = confirmed(Fault) | vanished | baseline_moved(Set<Text>)
+// `baseline_moved` has the paths of any undescribed fields that are to blame. `unwatched` is for
+// runs that list records which the baseline lacks, and which may have been changing.
+pub type Outcome = confirmed(Fault) | vanished | baseline_moved(Set<Text>) | unwatched
 
 // Runs the probe twice, with a read of the baseline before, between and after.
 pub fn confirm(reader: Reader, baseline: Baseline, probe: Probe, seen: Contradiction) -> Outcome {
@@ -32,6 +33,22 @@ pub fn confirm(reader: Reader, baseline: Baseline, probe: Probe, seen: Contradic
       }
   }
 
+  // If any other field changed in it, every run listed the same records in the same order.
+  claim if succeeds and result is :confirmed(_) {
+    runs_listed_alike()
+      or any Baseline.reread(_, _, _) returned earliest {
+        every Baseline.reread(_, _, _) returned later { earliest.changed_fields(later).is_empty() }
+      }
+  }
+
+  // Behind a refused page, nothing is confirmed but an error or a fault of the plain list.
+  claim if succeeds and result is :confirmed(_) {
+    seen.symptom is :request_fails
+      or probe.is_plain()
+      or runs_were_covered()
+      or any Baseline.reread(_, _, _) returned snapshot { not snapshot.is_refused_early }
+  }
+
   // Only an error can be confirmed against a baseline that an error cut short.
   claim before Baseline.reread(_, _, partial) { not partial or seen.symptom is :request_fails }
 
@@ -40,21 +57,22 @@ pub fn confirm(reader: Reader, baseline: Baseline, probe: Probe, seen: Contradic
     any repeat(_, _, _) returned again { again.found is none }
   }
 
-  claim if succeeds and result is :baseline_moved(_) {
-    any Baseline.reread(_, _, _) returned one {
-      any Baseline.reread(_, _, _) returned another {
-        one.lines != another.lines or not one.changed_fields(another).is_empty()
+  claim if succeeds and result is :baseline_moved(fields) {
+    (not fields.is_empty() and not runs_listed_alike())
+      or any Baseline.reread(_, _, _) returned one {
+        any Baseline.reread(_, _, _) returned another { one.lines != another.lines }
       }
-    }
   }
+
+  claim if succeeds and result is :unwatched { not runs_were_covered() }
 
   claim if succeeds { was_never_stopped() }
 
   // The error may be the very one that cuts the baseline short, and it has to be reported.
-  may_be_partial = seen.symptom is :request_fails
-  before = baseline.reread(reader, may_be_partial)
+  is_error = seen.symptom is :request_fails
+  before = baseline.reread(reader, may_be_partial: is_error)
   first = repeat(reader, probe, seen)
-  between = baseline.reread(reader, may_be_partial)
+  between = baseline.reread(reader, may_be_partial: is_error)
   if between.lines != before.lines { return :baseline_moved(before.suspects(between)) }
 
   // It takes both runs to tell whether a change in an undescribed field counts.
@@ -62,11 +80,20 @@ pub fn confirm(reader: Reader, baseline: Baseline, probe: Probe, seen: Contradic
   if first.found is none and changed.is_empty() { return :vanished }
 
   second = repeat(reader, probe, seen)
-  after = baseline.reread(reader, may_be_partial)
+  after = baseline.reread(reader, may_be_partial: is_error)
   if after.lines != before.lines { return :baseline_moved(before.suspects(after)) }
 
-  // Signed URLs and counters change all the time, and don't rearrange a list.
   changed.add_all(before.changed_fields(after))
+
+  // Only the runs can show that records which the baseline lacks held still. An error, or the plain
+  // list's own paging, may be why it lacks them, and has to be reported.
+  is_watched = first.is_covered_by(before) and second.is_covered_by(before)
+  if not is_watched and not is_error and not probe.is_plain() {
+    if before.is_refused_early { return :unwatched }
+    changed.add_all(first.changed_fields(second) else return :unwatched)
+  }
+
+  // Signed URLs and counters change all the time, and don't rearrange a list.
   if not changed.is_empty() and first.ids() != second.ids() { return :baseline_moved(changed) }
 
   if first.found is none { return :vanished }
@@ -82,6 +109,18 @@ pub fn confirm(reader: Reader, baseline: Baseline, probe: Probe, seen: Contradic
   }
 
   :confirmed(Fault { probe, contradiction })
+}
+
+spec fn runs_listed_alike() -> Bool {
+  every repeat(_, _, _) returned one {
+    every repeat(_, _, _) returned another { one.ids() == another.ids() }
+  }
+}
+
+spec fn runs_were_covered() -> Bool {
+  every Baseline.reread(_, _, _) returned snapshot {
+    every repeat(_, _, _) returned again { again.is_covered_by(snapshot) }
+  }
 }
 
 // One more run of a probe. `found` is the contradiction that was sought, if it came back.
@@ -103,12 +142,28 @@ fn repeat(reader: Reader, probe: Probe, seen: Contradiction) -> Repeat {
   claim if succeeds and result.found is some(again) { again.shows(seen) }
   claim if succeeds { was_never_stopped() }
 
-  listings = probe.read(reader)
+  listings = probe.read(Reader { ..reader, keeps_undescribed: true })
   found = recurrence(probe.check(listings, reader.description), seen)
   Repeat { listings, found }
 }
 
 fn Repeat.ids(self) -> List<List<Text>> { @listings.map(listing => listing.ids()) }
+
+fn Repeat.is_covered_by(self, snapshot: Snapshot) -> Bool {
+  @listings.all(listing => snapshot.covers(listing))
+}
+
+// Returns none if a list's ids or described values differ too.
+fn Repeat.changed_fields(self, later: Repeat) -> Set<Text>? {
+  var paths = Set<Text>()
+  for at, listing in @listings {
+    (was, now) = (Snapshot.of(listing), Snapshot.of(later.listings[at]))
+    if was.lines != now.lines { return none }
+    paths.add_all(was.changed_fields(now))
+  }
+
+  paths
+}
 
 pub fn recurrence(found: [Contradiction], seen: Contradiction) -> Contradiction? {
   claim (result is not none) == found.any(again => again.shows(seen))
