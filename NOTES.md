@@ -7,9 +7,6 @@
   `next` of 0 that it ends a list with, and an empty `code` that sorts last as a null would. To
   excuse the errors would let a service that always gives them pass.
 - Should a promise about ties pass when no two records tie? It does, though it wasn't seen to work.
-- How many words should a `search` be sent before it's called not checked? Each costs a read of the
-  list, so the program stops at 100 beyond its sample. A correct search that only a later word would
-  show at work gets no verdict, though rule 1 says that it should pass.
 
 ## Rules that must always hold
 1. A service that answers correctly is never accused, and passes when its records can show each
@@ -40,7 +37,8 @@
   gives no verdict. A URL whose list fits one page gets around it.
 - If every text has each word that was sampled, the longest word that some text lacks is sent too.
 - A filter that hasn't been seen to work is sent up to 100 of the records' values or words, in the
-  list's order. For `contains`, that includes whole texts with no punctuation.
+  list's order. For `contains`, that includes whole texts with no punctuation. If that limit leaves
+  some unsent, its "Not checked:" line says so, even though the filter may be correct.
 - A service may refuse those further words with a 400 or a 422, as too short. That shows nothing.
 - A record only counts as left out if the plain list has it and the filter alone doesn't, twice
   running.

@@ -171,7 +171,14 @@ fn Hunt.try_filter(edit self, offer: Offer, probes: [Probe], planner: Planner, s
     sighting.note(probe, @settle(probe, shrinker), shrinker.reader)
   }
 
-  if sighting.doubt() is some(reason) { @gaps.push(Gap { reason, part: offer.param }) }
+  var reason = sighting.doubt() else return
+  if not @findings.blame(offer.param) and planner.leaves_unsent(offer, probes) {
+    pieces = if offer.operator is :contains | :search { "words" } else { "values" }
+    reason += ", and the limit of {sample.spares_per_filter} further {pieces} was reached "
+      + "with some still unsent"
+  }
+
+  @gaps.push(Gap { reason, part: offer.param })
 }
 
 fn Hunt.try_sort(edit self, sort: Sort, probes: [Probe], shrinker: Shrinker) {

@@ -91,6 +91,13 @@ pub fn Planner.spare_probes(self, offer: Offer) -> List<Probe> {
   @relate(Search {}, offer.spares(@records).map(filter => Relation.narrowed(filter)))
 }
 
+// Whether the limit on spares leaves something unsent, after them and the stage's own `probes`.
+pub fn Planner.leaves_unsent(self, offer: Offer, probes: [Probe]) -> Bool {
+  sampled =
+    probes.filter_map(probe => if probe.relation is :narrowed(filter) { filter } else { none })
+  offer.has_unsent(@records, sampled + offer.spares(@records))
+}
+
 // The page size that cuts the whole list finely, without making a long one take far more requests.
 pub fn Planner.fine_size(self) -> PageSize { page_size(@records.size, 25, @max_size / 4) }
 

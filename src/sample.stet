@@ -6,7 +6,7 @@ import ./search { Filter, Record, Search }
 import ./value { Value }
 
 const values_per_filter = 5
-const spares_per_filter = 100
+pub const spares_per_filter = 100
 const tries_per_combination = 12
 const records_to_score = 300
 
@@ -107,6 +107,12 @@ pub fn Offer.spares(self, records: [Record]) -> List<Filter> {
   }
 
   found
+}
+
+// Whether the records have a value or a word for this filter that isn't among `sent`.
+pub fn Offer.has_unsent(self, records: [Record], sent: [Filter]) -> Bool {
+  written = Set.of(sent.map(filter => filter.value.written))
+  records.any(record => @filters_from(record).any(filter => not written.has(filter.value.written)))
 }
 
 fn Offer.filters_from(self, record: Record) -> List<Filter> {

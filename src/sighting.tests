@@ -108,6 +108,26 @@ test "a record that another writer removes doesn't pass for one that a search le
   }
 }
 
+test "a filter's line tells of the limit on further words just when some were left unsent" {
+  count = each(100, 101, 120)
+  var reader = Reader {
+    description: description.parse(shop.describe(Param.search.described())),
+    max_pages: 9,
+  }
+
+  reader.description.paging = none
+
+  // With some seeds, the 101st word is in the sample, and so has been sent already.
+  stocked = stock(1, count).map(product => Product { ..product, name: "w{product.id}" })
+  with Service = Shop { products: stocked, flaws: [:ignores("search")] } {
+    unchecked = hunt.run(reader, each(1..20), 0).unchecked()
+    sent = Set.of(Service.get.calls.map(call => "{call.args.query}"))
+    limit = ", and the limit of 100 further words was reached with some still unsent"
+    ending = if stocked.all(product => sent.has("search={product.name}")) { "" } else { limit }
+    expect unchecked == ["the filter search was never seen to leave a record out{ending}"]
+  }
+}
+
 test "a word that tells is also sent beside each other filter and each sort" {
   fields = `"name": {"type": "text", "filters": {"q": "contains"}, "ascending": "sort=name"}, `
     + Param.status.described()
