@@ -1,12 +1,10 @@
 # Notes
 
 ## Open questions
-- Should a list that's shuffled for every page, with no steady sort, be a fault (rule 4)? It gets no
-  verdict, and is said to be changing, since its baseline never holds still (rule 2).
-- Are these faults? Each is reported as one, though a service could mean it: a 414 for one of its own very long values, an error when sent the
-  `next` of 0 that it ends a list with, and an empty `code` that sorts last as a null would. To
-  excuse the errors would let a service that always gives them pass.
-- Should a promise about ties pass when no two records tie? It does, though it wasn't seen to work.
+- How far should rule 8 go for a write that's undone before the baseline is read again? One price or
+  flag that keeps flipping between two values can look the same in all three reads, and is then
+  reported as a fault of a correct service, described or not. More reads would make that rarer, but
+  would slow every trial and set more real faults aside on a busy list.
 
 ## Rules that must always hold
 1. A service that answers correctly is never accused, and passes when its records can show each
@@ -33,8 +31,11 @@
   If it never settles, the run can't pass.
 - Nor can it pass with fewer than two records, or with a field or a filter that has no value to
   sample. That's known from the baseline, so it's said even if the run stops early.
-- If paging loses records at random under every sort, the baseline never holds still, and the run
-  gives no verdict. A URL whose list fits one page gets around it.
+- If paging loses records at random under every sort, as when a list is shuffled for every page, the
+  baseline never holds still, and the run gives no verdict. A URL whose list fits one page gets
+  around it.
+- A run that saw the baseline move, and left a comparison unsettled, says that unsteady paging can
+  look the same as changing data.
 - If every text has each word that was sampled, the longest word that some text lacks is sent too.
 - A filter that hasn't been seen to work is sent up to 100 of the records' values or words, in the
   list's order. For `contains`, that includes whole texts with no punctuation. If that limit leaves
@@ -51,7 +52,9 @@
 - A record with no value may fall on one side of a range or on neither, as in SQL. It's only on
   both where two inclusive ends meet at 0 or false, since some services count it as that.
 - Each sort is read twice and compared with itself, even with no paging or filter.
-- A record with no value may sort anywhere, whatever is promised about ties.
+- A record with no value may sort anywhere, whatever is promised about ties. An empty `code` is a
+  value, so it's a fault if it sorts last.
+- A promise about ties passes when no records tie.
 - Texts that differ only in case, accents, spaces or punctuation may or may not count as equal.
   That covers ASCII's symbols, but not others such as € or ®.
 - A date stands for its first moment, and a time with no offset is in UTC.
@@ -64,11 +67,12 @@
   no value. There's room between any two different numbers or times, even 10 and 11.
 - A service that refuses such a range is also sent one with room, if the records have two values for
   it. Refusing that is a fault.
-- A `next` that's missing, null, false or empty ends a list. Any number is a cursor, even 0.
+- A `next` that's missing, null, false or empty ends a list. Any number is a cursor, even 0, so an
+  error for it is a fault.
 - A request is tried four times if it gets no answer, or a 408, 429, 500, 502, 503 or 504.
 - A redirect, a 401, a service that stays silent or busy, or a failing baseline stops the run, which
-  still prints the faults found so far. Any other error that repeats for a search is a fault, apart
-  from a further word's refusal.
+  still prints the faults found so far. Any other error that repeats for a search is a fault, even a
+  414 for one of the service's own values, apart from the refusals above.
 - If only a later page of the baseline answers with an error, errors are still reported, and the run
   stops at the first contradiction of any other kind.
 - Where a comparison's repeats list records that the baseline lacks, each list has to be the same in

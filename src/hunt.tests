@@ -231,6 +231,13 @@ test "shuffled ties are a fault only if the service promised an order" {
   expect with_promise(`{"order": "ascending", "by": "id"}`) == "ties(many)"
 }
 
+test "a promise about ties passes when no records tie" {
+  var reader = Habits {}.reader(each(`{"order": "stable"}`, `{"order": "ascending", "by": "id"}`))
+  reader.description.fields.retain((name, _) => name is "id" | "price")
+  products = stock(1, 12).map(product => shop.Product { ..product, price: product.id })
+  with Service = Shop { products } { expect run(reader, 1, 0).verdict() == :agrees }
+}
+
 // Nothing else has such a service list the same sort twice.
 test "a promise of stable ties is checked with no filter, and with no choice of page size" {
   paging = each(

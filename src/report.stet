@@ -83,6 +83,11 @@ fn caveats(hunt: Hunt) -> List<Text> {
 
   if hunt.baseline_moves > 0 {
     lines.push("Set aside: {contradictions(hunt.baseline_moves)} seen while the data was changing.")
+    if hunt.settled < hunt.planned {
+      lines.push(
+        "The baseline wouldn't hold still. Unsteady paging can look the same as changing data."
+      )
+    }
   }
 
   if not hunt.moving_fields.is_empty() {

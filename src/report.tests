@@ -42,6 +42,21 @@ test "a run on changing data says what it set aside, and how little it settled"
   expect not said.contains("Fault")
 }
 
+test "a list that's shuffled for every page gets no verdict, and a word about unsteady paging"
+    with Service = Shop { bugs: [:unsorted_reshuffled] } {
+  var reader = Habits {}.reader()
+  reader.description.fields.retain((name, _) => name == "status")
+  said = Report { address: "SHOP", shows_all: false }.write(hunt.run(reader, 1, 0))
+  expect said.contains(" Unsteady paging can look the same as changing data.\nNo verdict after ")
+}
+
+test "a run that settles after a write has no word about unsteady paging"
+    with Service = Shop { bugs: [:total_counts_page] } {
+  Service.schedule(:reprice, 35)
+  said = report_on_shop()
+  expect said.contains("1 contradiction seen while the data") and not said.contains("Unsteady")
+}
+
 test "a plain list with a failing page is a fault, and leaves other contradictions unjudged"
     with Service = Shop { bugs: [:status_ignored], flaws: [:fails_from(12)] } {
   said = report_on_shop()
