@@ -152,6 +152,19 @@ test "a correct service isn't accused while a few of its records are edited in t
   }
 }
 
+test "a correct service isn't accused while a value keeps changing back, described or not" {
+  habits = Habits { recency: each(shop.Recency.orders_list, :breaks_ties) }
+  var reader = habits.reader()
+  reader.description.fields.retain((name, _) => name == "price")
+  writer = shop.Writer {
+    positions: copy shop.scattered(0, 30)[..each(1, 2, 3)],
+    period: each(1..8),
+    does: each(shop.Edit.flips_price, :flips_rank),
+  }
+
+  with Service = Shop { habits, writer } { expect summary(run(reader, 1, 5)) == "" }
+}
+
 test "data that never holds still gives no verdict"
     with Service = Shop { bugs: [:status_ignored] } {
   for at_request in 1..20_000 { Service.schedule(:reprice, at_request) }

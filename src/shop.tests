@@ -225,13 +225,14 @@ pub fn Shop.change(edit self, change: Change) {
 
 // Someone who edits the products at `positions` in turn, one before every `period` requests.
 pub data Writer { positions: List<Int>, period: Int, does: Edit = :renews }
-pub type Edit = renews | reprices | flips_price
+pub type Edit = renews | flips_rank | reprices | flips_price
 
 fn Writer.write(self, edit products: List<Product>, request: Int) {
   if request % @period != 0 { return }
 
   edit product = products[@positions[request / @period % @positions.size]]
   match @does {
+    :flips_rank => product.updated_at = 1 - product.updated_at
     :renews => product.updated_at = request
     :reprices => {
       var rng = random.new(request)
