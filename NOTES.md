@@ -1,10 +1,9 @@
 # Notes
 
 ## Open questions
-- How far should rule 8 go for a write that's undone before the baseline is read again? One price or
-  flag that keeps flipping between two values can look the same in all three reads, and is then
-  reported as a fault of a correct service, described or not. More reads would make that rarer, but
-  would slow every trial and set more real faults aside on a busy list.
+- Should a change in an undescribed field always count, where few records have it? The exception for
+  repeats that list alike clashes with rules 1 and 8 when a writer goes round the same few records,
+  so a third repeat has to agree too. That makes a false fault rare, but can't rule one out.
 
 ## Rules that must always hold
 1. A service that answers correctly is never accused, and passes when its records can show each
@@ -24,6 +23,9 @@
 ## Other rules
 - The baseline is the whole list's records, in any order. It's read unsorted, or under the first
   sort that pages steadily.
+- Before a new fault other than an error is reported, the baseline is read nine more times, at
+  uneven intervals. The contradiction is set aside if it changes and then changes back. If an
+  undescribed field changes, the contradiction is repeated again, with that change counted.
 - An undescribed field that's null is the same as one that's missing, and the order of an object's
   members is no change. A path in `ignore` doesn't lead into an array.
 - Undescribed fields aren't named for a contradiction during which a described value changed too.

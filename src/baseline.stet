@@ -5,7 +5,7 @@ import ./listing { Listing, Read, Reader }
 import ./search { Record, Search }
 import ./service { Stopped }
 
-pub type Baseline { whole: Read, pub readonly records: List<Record> }
+pub type Baseline { whole: Read, first_query: Text, pub readonly records: List<Record> }
   claim @whole.search.filters.is_empty()
 
 // `lines` has one for each record, with its id and its described fields. They're sorted, since a
@@ -49,7 +49,15 @@ fn Baseline.of(whole: Read, listing: Listing) -> Baseline {
 
   var records = List<Record>()
   for row in listing.rows() { records.push(row.record) }
-  Baseline { whole, records }
+  Baseline { whole, first_query: listing.pages[0].query, records }
+}
+
+// Makes requests whose answers don't matter. A writer's cycle can keep step with reads that are
+// evenly spaced, and this puts it out of step.
+pub fn Baseline.idle(self, requests: Int) {
+  claim if succeeds { was_never_stopped() }
+
+  for _ in 0..requests { _ = service.get(@first_query) }
 }
 
 // A read that an error cuts short can't see changes in the rest of the list, so it stops the run

@@ -36,7 +36,7 @@ pub type Hunt {
   claim every method { @findings.keeps_faults_of(old @findings) }
   claim every method except [add_fault] {
     @findings.all.is_empty()
-      == (old @findings.all.is_empty() and not trial.confirm returned :confirmed(_))
+      == (old @findings.all.is_empty() and not trial.confirm_new returned :confirmed(_))
   }
 
   claim every method {
@@ -84,7 +84,7 @@ pub fn run(reader: Reader, seed: Int, random_count: Size) -> Hunt {
   claim if result.verdict() is :agrees { sorts_were_seen(reader.description) }
 
   // There's a fault to report just when a trial confirmed one, even if the run then stopped.
-  claim (result.verdict() is :faulty) == trial.confirm returned :confirmed(_)
+  claim (result.verdict() is :faulty) == trial.confirm_new returned :confirmed(_)
 
   var hunt = Hunt {}
   hunt.run_probes(reader, seed, random_count) catch Stopped(e) { hunt.stopped = e.reason }
@@ -249,16 +249,16 @@ fn Hunt.try_to_settle(edit self, probe: Probe, listings: [Listing], shrinker: Sh
 
   // And it does settle, unless a contradiction went away or the data may have changed.
   claim if succeeds and not result {
-    trial.confirm returned :vanished
-      or trial.confirm returned :baseline_moved(_)
-      or trial.confirm returned :unwatched
+    trial.confirm_new returned :vanished
+      or trial.confirm_new returned :baseline_moved(_)
+      or trial.confirm_new returned :unwatched
   }
 
   var is_settled = true
   for seen in probe.check(listings, shrinker.reader.description) {
     if @findings.explain(seen) { continue }
 
-    match trial.confirm(shrinker.reader, shrinker.baseline, probe, seen) {
+    match trial.confirm_new(shrinker.reader, shrinker.baseline, probe, seen) {
       :confirmed(fault) => @add_fault(fault, seen, shrinker)
       :vanished => {
         @vanished += 1

@@ -420,11 +420,15 @@ test "a shop may refuse a range with no room, but not every range" {
 test "writes behind a page that answers 400 aren't taken for faults" {
   Peers.products = stock(1, 60)
   Peers.flaws = [:ends_at(1, 400)]
-  Peers.writer = shop.Writer { positions: shop.scattered(10, 60), period: 1, does: :reprices }
+  Peers.writer = shop.Writer {
+    positions: shop.scattered(10, 60, each(1..5)),
+    period: 1,
+    does: :reprices,
+  }
+
   with_tool(() => {
     result = test_fields("{by_price}, {by_name}")
     expect result.exit_code == 1 and result.stdout.count("Fault") == 1
     expect result.stdout.starts_with("Fault 1: paging loses a record\n  Needs: no filter or sort\n")
-    expect result.stdout.contains(" among records that the plain list lacks, which may have been")
   })
 }

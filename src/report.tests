@@ -67,6 +67,13 @@ test "a plain list with a failing page is a fault, and leaves other contradictio
   )
 }
 
+test "a plain list with a refused page is a fault, and other contradictions are set aside"
+    with Service = Shop { bugs: [:status_ignored], flaws: [:ends_at(1, 400)] } {
+  said = report_on_shop()
+  expect said.starts_with("Fault 1: paging loses a record\n") and said.count("Fault") == 1
+  expect said.contains(" among records that the plain list lacks, which may have been changing.\n")
+}
+
 test "a run that stops early still prints the faults that it had found"
     with Service = Shop { bugs: [:total_counts_page] } {
   Service.schedule(:go_down, 150)

@@ -3,7 +3,8 @@ import ./baseline { Baseline, Snapshot, was_never_stopped }
 import ./contradiction { Contradiction }
 import ./listing { Listing, Reader }
 import ./probe { Probe }
-import ./service
+
+const reads_to_watch = 8
 
 // Only `confirm` makes one.
 pub type Fault { pub readonly probe: Probe, pub readonly contradiction: Contradiction }
@@ -12,8 +13,49 @@ pub type Fault { pub readonly probe: Probe, pub readonly contradiction: Contradi
 // runs that list records which the baseline lacks, and which may have been changing.
 pub type Outcome = confirmed(Fault) | vanished | baseline_moved(Set<Text>) | unwatched
 
-// Runs the probe twice, with a read of the baseline before, between and after.
-pub fn confirm(reader: Reader, baseline: Baseline, probe: Probe, seen: Contradiction) -> Outcome {
+// For a contradiction that would be a new fault. A value that keeps changing back can look the same
+// in each of a trial's baselines, so the baseline is then watched for a while.
+pub fn confirm_new(
+  reader: Reader,
+  baseline: Baseline,
+  probe: Probe,
+  seen: Contradiction,
+) -> Outcome {
+  // It only confirms what a trial of this probe did.
+  claim if succeeds and result is :confirmed(fault) {
+    fault.contradiction.shows(seen) and any confirm(_, _, tried, sought, _) returned outcome {
+      tried == probe and sought == seen and identical(outcome, result)
+    }
+  }
+
+  claim if succeeds { was_never_stopped() }
+
+  outcome = confirm(reader, baseline, probe, seen)
+  if outcome is not :confirmed(_) or seen.symptom is :request_fails { return outcome }
+
+  start = baseline.reread(reader)
+  var states: List<List<Text>> = [start.lines], changed = Set<Text>()
+  for turn in 0..reads_to_watch {
+    baseline.idle(turn)
+    now = baseline.reread(reader)
+    changed.add_all(start.suspects(now))
+    if states.last() == now.lines { continue }
+    if states.has(now.lines) { return :baseline_moved(changed) }
+    states.push(now.lines)
+  }
+
+  if changed.is_empty() { outcome } else { confirm(reader, baseline, probe, seen, changed) }
+}
+
+// Runs the probe twice, with a read of the baseline before, between and after. `changed` has any
+// undescribed fields that are already known to be changing.
+pub fn confirm(
+  reader: Reader,
+  baseline: Baseline,
+  probe: Probe,
+  seen: Contradiction,
+  take changed: Set<Text> = Set(),
+) -> Outcome {
   // The contradiction came back in every run of the fault's own probe.
   claim if succeeds and result is :confirmed(fault) {
     fault.contradiction.shows(seen)
@@ -76,7 +118,7 @@ pub fn confirm(reader: Reader, baseline: Baseline, probe: Probe, seen: Contradic
   if between.lines != before.lines { return :baseline_moved(before.suspects(between)) }
 
   // It takes both runs to tell whether a change in an undescribed field counts.
-  var changed = before.changed_fields(between)
+  changed.add_all(before.changed_fields(between))
   if first.found is none and changed.is_empty() { return :vanished }
 
   second = repeat(reader, probe, seen)
@@ -99,10 +141,9 @@ pub fn confirm(reader: Reader, baseline: Baseline, probe: Probe, seen: Contradic
   if first.found is none { return :vanished }
   contradiction = second.found else return :vanished
 
-  // A writer whose cycle keeps step with the trial can rearrange both runs alike. One more request
-  // puts it out of step.
+  // A writer who goes round the same few records can rearrange both runs alike.
   if not changed.is_empty() {
-    if first.listings[0].pages.first() is some(page) { _ = service.get(page.query) }
+    baseline.idle(1)
     third = repeat(reader, probe, seen)
     if third.ids() != first.ids() { return :baseline_moved(changed) }
     if third.found is none { return :vanished }
