@@ -94,23 +94,43 @@ pub fn Snapshot.of(listing: Listing) -> Snapshot {
   }
 }
 
-pub fn Snapshot.covers(self, listing: Listing) -> Bool { listing.ids().all(id => @records.has(id)) }
+pub fn Snapshot.covers(self, id_lists: [List<Text>]) -> Bool {
+  id_lists.all(ids => ids.all(id => @records.has(id)))
+}
+
+pub spec fn Snapshot.has_same_undescribed(self, later: Snapshot) -> Bool {
+  every id, was in @records {
+    if later.records.get(id) is some(now) { is_same_undescribed(was, now) }
+  }
+}
+
+spec fn is_same_undescribed(was: Record, now: Record) -> Bool {
+  opaque
+  every path: Text { was.undescribed.get(path) == now.undescribed.get(path) }
+}
 
 // The paths of the undescribed fields that differ in a record which both snapshots have.
 pub fn Snapshot.changed_fields(self, later: Snapshot) -> Set<Text> {
+  claim result.is_empty() == @has_same_undescribed(later)
+
   var paths = Set<Text>()
   for id, was in @records {
-    now = later.records.get(id) else continue
-    for path, written in was.undescribed {
-      if now.undescribed.get(path) != written { paths.add(path) }
+    invariant paths.is_empty() == every done, earlier in @records {
+      _rest.has(done)
+        or if later.records.get(done) is some(now) { is_same_undescribed(earlier, now) }
     }
 
-    for path, _ in now.undescribed {
-      if not was.undescribed.has(path) { paths.add(path) }
-    }
+    paths.extend(changed_paths(was, later.records.get(id) else continue))
   }
 
   paths
+}
+
+fn changed_paths(was: Record, now: Record) -> List<Text> {
+  claim result.is_empty() == is_same_undescribed(was, now)
+
+  paths = was.undescribed.keys() + now.undescribed.keys()
+  paths.filter(path => was.undescribed.get(path) != now.undescribed.get(path))
 }
 
 // The undescribed fields that may be why the lines differ. A write to one that orders the list

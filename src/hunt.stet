@@ -138,6 +138,9 @@ fn Hunt.run_probes(edit self, reader: Reader, seed: Int, random_count: Size) {
   }
 
   for range in ranges.among(planner.offers) {
+    invariant @unsettled() >= 0
+    invariant if @unsettled() == 0 and @findings.all.is_empty() { all_agreed(reader.description) }
+
     probe = range.probe_with_room(baseline.records, reader) else continue
     @planned += 1
     _ = @settle(probe, shrinker)

@@ -21,11 +21,14 @@ pub fn confirm_new(
   probe: Probe,
   seen: Contradiction,
 ) -> Outcome {
-  // It only confirms what a trial of this probe did.
-  claim if succeeds and result is :confirmed(fault) {
-    fault.contradiction.shows(seen) and any confirm(_, _, tried, sought, _) returned outcome {
-      tried == probe and sought == seen and identical(outcome, result)
-    }
+  claim if succeeds and result is :confirmed(fault) { fault.contradiction.shows(seen) }
+
+  // The outcome is that of a trial of this probe, unless the baseline moved.
+  claim if succeeds {
+    (result is :baseline_moved(_) and lines_moved())
+      or any confirm(_, _, tried, sought, _) returned outcome {
+        tried == probe and sought == seen and identical(outcome, result)
+      }
   }
 
   claim if succeeds { was_never_stopped() }
@@ -36,6 +39,8 @@ pub fn confirm_new(
   start = baseline.reread(reader)
   var states: List<List<Text>> = [start.lines], changed = Set<Text>()
   for turn in 0..reads_to_watch {
+    invariant lines_moved() or states.last() == start.lines
+
     baseline.idle(turn)
     now = baseline.reread(reader)
     changed.add_all(start.suspects(now))
@@ -79,7 +84,7 @@ pub fn confirm(
   claim if succeeds and result is :confirmed(_) {
     runs_listed_alike()
       or any Baseline.reread(_, _, _) returned earliest {
-        every Baseline.reread(_, _, _) returned later { earliest.changed_fields(later).is_empty() }
+        every Baseline.reread(_, _, _) returned later { earliest.has_same_undescribed(later) }
       }
   }
 
@@ -87,8 +92,9 @@ pub fn confirm(
   claim if succeeds and result is :confirmed(_) {
     seen.symptom is :request_fails
       or probe.is_plain()
-      or runs_were_covered()
-      or any Baseline.reread(_, _, _) returned snapshot { not snapshot.is_refused_early }
+      or any Baseline.reread(_, _, _) returned snapshot {
+        not snapshot.is_refused_early or runs_were_covered_by(snapshot)
+      }
   }
 
   // Only an error can be confirmed against a baseline that an error cut short.
@@ -100,13 +106,12 @@ pub fn confirm(
   }
 
   claim if succeeds and result is :baseline_moved(fields) {
-    (not fields.is_empty() and not runs_listed_alike())
-      or any Baseline.reread(_, _, _) returned one {
-        any Baseline.reread(_, _, _) returned another { one.lines != another.lines }
-      }
+    lines_moved() or (not fields.is_empty() and not runs_listed_alike())
   }
 
-  claim if succeeds and result is :unwatched { not runs_were_covered() }
+  claim if succeeds and result is :unwatched {
+    any Baseline.reread(_, _, _) returned snapshot { not runs_were_covered_by(snapshot) }
+  }
 
   claim if succeeds { was_never_stopped() }
 
@@ -129,7 +134,7 @@ pub fn confirm(
 
   // Only the runs can show that records which the baseline lacks held still. An error, or the plain
   // list's own paging, may be why it lacks them, and has to be reported.
-  is_watched = first.is_covered_by(before) and second.is_covered_by(before)
+  is_watched = before.covers(first.ids()) and before.covers(second.ids())
   if not is_watched and not is_error and not probe.is_plain() {
     if before.is_refused_early { return :unwatched }
     changed.add_all(first.changed_fields(second) else return :unwatched)
@@ -152,16 +157,20 @@ pub fn confirm(
   :confirmed(Fault { probe, contradiction })
 }
 
+spec fn lines_moved() -> Bool {
+  any Baseline.reread(_, _, _) returned one {
+    any Baseline.reread(_, _, _) returned another { one.lines != another.lines }
+  }
+}
+
 spec fn runs_listed_alike() -> Bool {
   every repeat(_, _, _) returned one {
     every repeat(_, _, _) returned another { one.ids() == another.ids() }
   }
 }
 
-spec fn runs_were_covered() -> Bool {
-  every Baseline.reread(_, _, _) returned snapshot {
-    every repeat(_, _, _) returned again { again.is_covered_by(snapshot) }
-  }
+spec fn runs_were_covered_by(snapshot: Snapshot) -> Bool {
+  every repeat(_, _, _) returned again { snapshot.covers(again.ids()) }
 }
 
 // One more run of a probe. `found` is the contradiction that was sought, if it came back.
@@ -189,10 +198,6 @@ fn repeat(reader: Reader, probe: Probe, seen: Contradiction) -> Repeat {
 }
 
 fn Repeat.ids(self) -> List<List<Text>> { @listings.map(listing => listing.ids()) }
-
-fn Repeat.is_covered_by(self, snapshot: Snapshot) -> Bool {
-  @listings.all(listing => snapshot.covers(listing))
-}
 
 // Returns none if a list's ids or described values differ too.
 fn Repeat.changed_fields(self, later: Repeat) -> Set<Text>? {
