@@ -1,9 +1,12 @@
 # Notes
 
 ## Open questions
-- Should a change in an undescribed field always count, where few records have it? The exception for
-  repeats that list alike clashes with rules 1 and 8 when a writer goes round the same few records,
-  so a third repeat has to agree too. That makes a false fault rare, but can't rule one out.
+- Is it enough that a false fault from writes is rare, where rules 1 and 8 say never? A writer who
+  goes round the same few records can make two repeats list alike, which excuses a change in an
+  undescribed field, so a third has to agree too. And a value that keeps changing back can look the
+  same in each baseline, so that's read more often. No number of reads rules either out.
+- Should other faults be reported behind a later page that answers 400, when nothing seems to be
+  changing? They're set aside if they list records beyond it, since those can't be watched.
 
 ## Rules that must always hold
 1. A service that answers correctly is never accused, and passes when its records can show each
@@ -29,8 +32,8 @@
 - An undescribed field that's null is the same as one that's missing, and the order of an object's
   members is no change. A path in `ignore` doesn't lead into an array.
 - Undescribed fields aren't named for a contradiction during which a described value changed too.
-- A comparison whose contradiction vanishes, or whose baseline moves, is tried three times in all.
-  If it never settles, the run can't pass.
+- A comparison whose contradiction is set aside is tried three times in all. If it never settles,
+  the run can't pass.
 - Nor can it pass with fewer than two records, or with a field or a filter that has no value to
   sample. That's known from the baseline, so it's said even if the run stops early.
 - If paging loses records at random under every sort, as when a list is shuffled for every page, the

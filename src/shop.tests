@@ -232,8 +232,8 @@ fn Writer.write(self, edit products: List<Product>, request: Int) {
 
   edit product = products[@positions[request / @period % @positions.size]]
   match @does {
-    :flips_rank => product.updated_at = 1 - product.updated_at
     :renews => product.updated_at = request
+    :flips_rank => product.updated_at = 1 - product.updated_at
     :reprices => {
       var rng = random.new(request)
       product.price = rng.below(26)

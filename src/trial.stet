@@ -129,7 +129,6 @@ pub fn confirm(
   second = repeat(reader, probe, seen)
   after = baseline.reread(reader, may_be_partial: is_error)
   if after.lines != before.lines { return :baseline_moved(before.suspects(after)) }
-
   changed.add_all(before.changed_fields(after))
 
   // Only the runs can show that records which the baseline lacks held still. An error, or the plain
