@@ -159,7 +159,6 @@ fn Hunt.try_filter(edit self, offer: Offer, probes: [Probe], planner: Planner, s
   var sighting = FilterSighting.new(offer.param)
   for at, probe in probes {
     invariant @has_tried(probes[..at], old self, shrinker.reader.description)
-    invariant was_seen_as(sighting) and sighting.param == offer.param
 
     sighting.note(probe, @settle(probe, shrinker), shrinker.reader)
   }

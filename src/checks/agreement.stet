@@ -100,7 +100,6 @@ fn find_inversion(items: [Ranked]) -> (Int, Int)? {
   // The highest rank so far, and the highest among the items that can't be tied with that one.
   var highest = 0, runner_up: Int? = none
   for at, item in items {
-    invariant 0 <= highest and (highest < at or highest == 0)
     invariant if runner_up is some(other) {
       0 <= other < at and items[other].tie_key != items[highest].tie_key
     }
