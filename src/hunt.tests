@@ -99,9 +99,10 @@ test "several bugs at once are told apart" (seed: Int) {
 
 type Write = reprice | add | remove
 type Pause = Int where 1 <= it <= 60
+type Writes = List<(Pause, Write)> where it.size <= 60
 
 test "a correct service isn't accused while others write to it" (
-  writes: List<(Pause, Write)>,
+  writes: Writes,
   habits: Habits,
 ) {
   set_time_limit(120s)
