@@ -101,10 +101,7 @@ type Write = reprice | add | remove
 type Pause = Int where 1 <= it <= 60
 type Writes = List<(Pause, Write)> where it.size <= 60
 
-test "a correct service isn't accused while others write to it" (
-  writes: Writes,
-  habits: Habits,
-) {
+test "a correct service isn't accused while others write to it" (writes: Writes, habits: Habits) {
   set_time_limit(120s)
   with Service = Shop { products: stock(1, 30 + writes.size), habits } {
     var at_request = 0
