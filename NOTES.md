@@ -1,12 +1,11 @@
 # Notes
 
 ## Open questions
-- Is it enough that a false fault from writes is rare, where rules 1 and 8 say never? A writer who
-  goes round the same few records can make two repeats list alike, which excuses a change in an
-  undescribed field, so a third has to agree too. And a value that keeps changing back can look the
-  same in each baseline, so that's read more often. No number of reads rules either out.
-- Should other faults be reported behind a later page that answers 400, when nothing seems to be
-  changing? They're set aside if they list records beyond it, since those can't be watched.
+- Does "met by the same element" reach `none_of`? It's taken to. Beside a filter on another member,
+  as in `color=red&no_size=M`, a record may be listed if one element meets both, whatever the others
+  hold. On one field, as in `tag=a&no_tag=b`, a record with `b` is always ruled out.
+- Is `variants[].color` empty, or missing, where there are variants and none has a color? It's taken
+  as missing, so `none_of` may list that record or not. An array of nothing but nulls is empty.
 
 ## Rules that must always hold
 1. A service that answers correctly is never accused, and passes when its records can show each
@@ -22,6 +21,11 @@
    described the field, unless I told it to ignore that field.
 9. A correct service passes, with no `ignore`, when its records hold signed URLs that differ in
    every answer.
+10. A filter that takes several values never passes unless it was seen to heed more than one.
+11. A correct service is never accused because of the order of an array's elements, a value that
+    holds the separator, or which elements meet two filters.
+
+The owner accepts that rules 1 and 8 have the limit on changing data that README.md gives.
 
 ## Other rules
 - The baseline is the whole list's records, in any order. It's read unsorted, or under the first
@@ -30,7 +34,7 @@
   uneven intervals. The contradiction is set aside if it changes and then changes back. If an
   undescribed field changes, the contradiction is repeated again, with that change counted.
 - An undescribed field that's null is the same as one that's missing, and the order of an object's
-  members is no change. A path in `ignore` doesn't lead into an array.
+  members is no change. A path in `ignore` only leads into an array that's described.
 - Undescribed fields aren't named for a contradiction during which a described value changed too.
 - A comparison whose contradiction is set aside is tried three times in all. If it never settles,
   the run can't pass.
@@ -92,3 +96,17 @@
   other parameters named. `--all` prints the requests for each.
 - An example may have one filter more than its "Needs" line, to keep its lists short. A list of more
   than four pages is printed as its first two and its last.
+- `[]` has to follow a name, and to end the path or come before a dot. Two in a path are refused in
+  `ignore` too. A filter that's written as an object needn't have a separator.
+- Moving a value from one of an array's objects to another is a change. If only undescribed members
+  moved, the report names the array, as `variants[]`.
+- Two filters on one array, even on one field, only have to list a record if the elements that meet
+  both are enough. Two `all_of` filters with several values each needn't list it even then.
+- A value isn't sent if its end could be read as the start of the separator, as in `a|` before `||`.
+- A comma between values is sent as it is, and any other separator is percent-encoded.
+- Two spellings of one number or time are never sent together. Two texts that may count as equal are.
+- A record with no value may be listed by `none_of` or not, but the lists for one value and for
+  several have to agree about it.
+- Two values only count as heeded if the same records show it twice running. Until they do, up to 100
+  further pairs are sent.
+- A fault that needs fewer of a filter's values replaces one that needs more.
