@@ -176,7 +176,8 @@ fn snapshot_lines(listing: Listing) -> List<Text> {
 }
 
 fn snapshot_line(record: Record) -> Text {
-  json.encode((record.id, record.values.map((field, held) => (field, held.written))))
+  arrays = record.arrays.map((array, elements) => (array, elements.map(search.spellings)))
+  json.encode((record.id, search.spellings(record.values), arrays))
 }
 
 spec fn is_unchanged(was: Record, now: Record) -> Bool {

@@ -58,6 +58,7 @@ pub fn parse(source: [u8], fixed_query: Str = "") -> Description {
   }
 
   description.check_params(fixed_query)
+  description.check_arrays()
   description.check_operators()
   description.check_tiebreak()
   description.check_ignore()
@@ -78,9 +79,18 @@ pub fn Description.max_page_size(self) -> PageSize { @paging?.max_size else 1 }
 
 pub fn Description.ignores(self, path: Str) -> Bool { @ignore.any(above => covers(above, path)) }
 
+// For a path that leads into an array, the array's own path and the path within each element. For
+// "variants[].color" they're "variants" and "color", and for "tags[]", "tags" and "".
+pub fn split_at_array(path: Str) -> (Str, Str)? {
+  (array, some(rest)) = path.cut_text("[]") else return none
+  (array, rest.trim_prefix("."))
+}
+
+pub fn array_of(path: Str) -> Str? { (try split_at_array(path)).0 }
+
 fn covers(above: Str, path: Str) -> Bool {
   beneath = path.strip_prefix(above) else return false
-  above.is_empty() or beneath.is_empty() or beneath.starts_with(".")
+  above.is_empty() or beneath.is_empty() or beneath.starts_with(".") or beneath.starts_with("[]")
 }
 
 // If a query had a parameter twice, a correct service could ignore either. `fixed_query` is what
@@ -111,6 +121,30 @@ fn Description.check_params(self, fixed_query: Str) {
 
 fn param_names(query: Str) -> Set<Text> { Set.of(url.parse_query(query).map(param => param.name)) }
 
+fn Description.check_arrays(self) {
+  for path in @fields.keys() + @ignore {
+    if path.count("[]") > 1 { fail Invalid { reason: "{path} can't have [] twice" } }
+  }
+
+  for name, field in @fields {
+    (array, inner) = split_at_array(name) else continue
+    if array.is_empty()
+        or name != if inner.is_empty() { "{array}[]" } else { "{array}[].{inner}" } {
+      fail Invalid { reason: "{name} has to be written as in tags[] or variants[].color" }
+    }
+
+    if field.ascending is not none or field.descending is not none {
+      fail Invalid { reason: "{name} is an array, so it can't have a sort" }
+    }
+
+    for param, operator in field.filters {
+      if operator is not :equals {
+        fail Invalid { reason: "{name} is an array, so {param} can't be {operator.name}" }
+      }
+    }
+  }
+}
+
 fn Description.check_operators(self) {
   for name, field in @fields {
     for param, operator in field.filters {
@@ -127,6 +161,10 @@ fn Description.check_tiebreak(self) {
     :ascending(tiebreak) | :descending(tiebreak) | :with_sort(tiebreak) => {
       field = @fields.get(tiebreak.by)
         else fail Invalid { reason: "ties go by {tiebreak.by}, which isn't among the fields" }
+      if array_of(tiebreak.by) is not none {
+        fail Invalid { reason: "ties can't go by {tiebreak.by}, which is an array" }
+      }
+
       if not field.kind.has_known_order {
         fail Invalid { reason: "ties can't go by a text, so give {tiebreak.by} the type code" }
       }

@@ -57,3 +57,23 @@ test covers {
   "photo.url", "photo"       => false
   "url", "photo.url"         => false
 }
+
+fn refusal_of(path: Str, rest: Str, settings: Str) -> Text {
+  field = `"` + path + `": {"type": "code"` + rest + `}`
+  refusal(`{"total": {"body": "n"}, "fields": {` + field + `}` + settings + `}`)
+}
+
+test refusal_of {
+  "tags[]", `, "filters": {"tag": "equals"}`, ""   => "accepted"
+  "a.b[].c.d", "", `, "ignore": ["a.b[].c.e"]`     => "accepted"
+  "tags[]", `, "filters": {"t": "not_equals"}`, "" => "tags[] is an array, so t can't be not_equals"
+  "tags[]", `, "ascending": "up"`, ""              => "tags[] is an array, so it can't have a sort"
+  "a[].b", `, "descending": "down"`, ""            => "a[].b is an array, so it can't have a sort"
+  "a[]", "", `, "ties": {"order": "with_sort", "by": "a[]"}` => "ties can't go by a[], which is an array"
+  "a[].b[]", "", ""                                => "a[].b[] can't have [] twice"
+  "a[].b", "", `, "ignore": ["a[].c[].d"]`         => "a[].c[].d can't have [] twice"
+  "a[]b", "", ""                                   => "a[]b has to be written as in tags[] or variants[].color"
+  "[].b", "", ""                                   => "[].b has to be written as in tags[] or variants[].color"
+  "a[].b", "", `, "ignore": ["a"]`                 => "ignore covers a[].b, which is a described field"
+  "a[].b", "", `, "ignore": ["a[]"]`               => "ignore covers a[].b, which is a described field"
+}

@@ -19,6 +19,11 @@ pub fn named(id: Int, name: Str) -> Record {
 
 pub fn blank(id: Int) -> Record { Record { id: "{id}" } }
 
+pub fn tagged(id: Int, tags: [Str]) -> Record {
+  elements: List<search.Element> = tags.map(tag => Map.of_pairs([("tags[]", text(tag))]))
+  Record { id: "{id}", arrays: Map.of_pairs([("tags", elements)]) }
+}
+
 pub fn price(operator: Operator, bound: Int) -> Filter {
   Filter { param: "price_{operator.name}", field: "price", operator, value: number(bound) }
 }

@@ -307,7 +307,7 @@ fn gaps_in_sample(description: Description, records: [Record]) -> List<Gap> {
     gaps.push(Gap { reason: "the list has too few records to compare" })
   } else {
     for field, _ in description.fields {
-      if not records.any(record => record.values.has(field)) {
+      if not records.any(record => record.held(field) is some([_, ..])) {
         reason = "no record has a value in the field {field}"
         gaps.push(Gap { reason, part: findings.sort_part(field) })
       }

@@ -2,8 +2,8 @@
 import json
 import url
 import web
-import ./description { Description, Place }
-import ./search { Record }
+import ./description { Description, Place, array_of, split_at_array }
+import ./search { Element, Record }
 import ./value { Value }
 
 // `status` is only given where it stood for an empty page, as a 404 may.
@@ -65,7 +65,8 @@ fn parse_record(description: Description, item: json.Node) -> Record {
   claim if succeeds { scalar(item, description.id) == result.id }
   claim if succeeds {
     every name, _ in description.fields {
-      scalar(item, name) returns written and is_copied(written, result.values.get(name))
+      array_of(name) is not none
+        or (scalar(item, name) returns written and is_copied(written, result.values.get(name)))
     }
   }
 
@@ -77,20 +78,64 @@ fn parse_record(description: Description, item: json.Node) -> Record {
     invariant every later, _ in _rest { not record.values.has(later) }
     invariant every done, _ in description.fields {
       _rest.has(done)
+        or array_of(done) is not none
         or (scalar(item, done) returns found and is_copied(found, record.values.get(done)))
     }
 
-    written = scalar(item, name) else continue
-    if Value.parse(field.kind, written) is some(held) {
-      record.values[name] = held
-    } else if not written.is_empty() {
-      fail Unreadable {
-        reason: "record {id}'s {name} is {json.quote(written)}, and not {field.kind.expected}",
-      }
+    if array_of(name) is some(array) {
+      if record.arrays.has(array) { continue }
+      record.arrays[array] = parse_array(description, id, item, array) else continue
+    } else {
+      written = scalar(item, name) else continue
+      record.values[name] = parse_value(id, name, field.kind, written) else continue
     }
   }
 
   record
+}
+
+fn parse_value(id: Str, name: Str, kind: value.Type, written: Str) -> Value? {
+  claim if succeeds { is_copied(written, result) }
+
+  held = Value.parse(kind, written)
+  if held is none and not written.is_empty() {
+    fail Unreadable {
+      reason: "record {id}'s {name} is {json.quote(written)}, and not {kind.expected}",
+    }
+  }
+
+  held
+}
+
+// Returns none for a null or a missing member.
+fn parse_array(description: Description, id: Str, item: json.Node, array: Str) -> List<Element>? {
+  found = member(item, array)
+  if not found.has_value() { return none }
+
+  var elements = List<Element>()
+  for node in found.as_list()
+      else fail Unreadable { reason: "record {id}'s {array} isn't an array" } {
+    if node.has_value() { elements.push(parse_element(description, id, node, array)) }
+  }
+
+  elements.sort_by(element => search.spellings(element))
+  elements
+}
+
+fn parse_element(description: Description, id: Str, node: json.Node, array: Str) -> Element {
+  var element = Map<Text, Value>()
+  for name, field in description.fields {
+    (own_array, inner) = split_at_array(name) else continue
+    if own_array != array { continue }
+
+    written = scalar(node, inner) catch _ {
+      fail Unreadable { reason: "{name} isn't a single value" }
+    }
+
+    element[name] = parse_value(id, name, field.kind, written else continue) else continue
+  }
+
+  element
 }
 
 spec fn is_copied(written: Text?, held: Value?) -> Bool {

@@ -86,3 +86,31 @@ test undescribed_in {
   `"photo": {"url": {"a": 1}, "urls": 2}`      => "photo.urls=2"
   `"photo.url.a": 1, "photo": [{"url": 2}]`    => `photo=[{"url":2}]`
 }
+
+fn with_arrays(members: Str) -> Record {
+  described = description.parse(
+    `{"total": {"body": "n"}, "ignore": ["box.parts[].photo"], "fields": {"tags[]": {"type": "number"}, `
+      + `"box.parts[].color": {"type": "code"}, "box.parts[].size.eu": {"type": "code"}}}`
+  )
+  response = web.Response { status: 200, body: (`[{"id": 1, ` + members + `}]`).into_bytes() }
+  parse(described, "", response, needs_list: true, keeps_undescribed: true).records[0]
+}
+
+fn array_in(members: Str, field: Str) -> Text {
+  with_arrays(members).describe(field) catch Unreadable(e) { e.reason }
+}
+
+test array_in {
+  `"tags": [2, null, "1"]`, "tags[]"             => "record 1 (tags[] 1, 2)"
+  `"tags": []`, "tags[]"                         => "record 1 (empty tags[])"
+  `"tags": [null]`, "tags[]"                     => "record 1 (empty tags[])"
+  `"tags": null`, "tags[]"                       => "record 1 (no tags[])"
+  `"box": {}`, "box.parts[].color"               => "record 1 (no box.parts[].color)"
+  `"box": {"parts": [{}]}`, "box.parts[].color"  => "record 1 (no box.parts[].color)"
+  `"box": {"parts": [{"size": {"eu": 9}}, {}]}`, "box.parts[].size.eu" => "record 1 (box.parts[].size.eu 9)"
+  `"tags": 1`, "tags[]"                          => "record 1's tags isn't an array"
+  `"tags": ""`, "tags[]"                         => "record 1's tags isn't an array"
+  `"box": {"parts": {"color": "red"}}`, "tags[]" => "record 1's box.parts isn't an array"
+  `"tags": [[1]]`, "tags[]"                      => "tags[] isn't a single value"
+  `"tags": ["x"]`, "tags[]"                      => `record 1's tags[] is "x", and not a number`
+}

@@ -1,7 +1,7 @@
 // Chooses the values for filters, from the service's real records.
 import random { Rng }
 import unicode
-import ./description { Description, Operator }
+import ./description { Description, Operator, array_of }
 import ./search { Filter, Record, Search }
 import ./value { Value }
 
@@ -26,17 +26,29 @@ pub fn offers(description: Description) -> List<Offer> {
   found
 }
 
-// The filter with this record's value, or with its longest word. Services often trim a parameter,
-// and ignore an empty one, so such values aren't used.
+// The filter with this record's value, with its longest word, or with one of its elements.
 pub fn Offer.filter_from(self, record: Record) -> Filter? {
+  if array_of(@field) is not none { return @with_value(try @values_in(record).first()) }
+
   held = try record.values.get(@field)
   var chosen = held
   if @operator is :contains | :search {
     chosen = try Value.parse(:text, try words(held.written).max_by(word => word.size))
   }
 
-  if chosen.written.is_empty() or unicode.trim(chosen.written) != chosen.written { return none }
-  @with_value(chosen)
+  if @can_send(chosen.written) { @with_value(chosen) } else { none }
+}
+
+// Services often trim a parameter, and ignore an empty one, so such values aren't used.
+fn Offer.can_send(self, written: Str) -> Bool {
+  not written.is_empty() and unicode.trim(written) == written
+}
+
+// Those of the record's values that can be sent.
+pub fn Offer.values_in(self, record: Record) -> List<read Value> {
+  var held = record.held(@field) else return []
+  held.retain(one => @can_send(one.written))
+  held
 }
 
 pub fn Offer.with_value(self, chosen: Value) -> Filter {
@@ -62,7 +74,12 @@ fn words(text: Str) -> List<Text> {
 // The filter with its field's lowest value, its highest and a few others. Those that should find
 // the fewest records come first, as they make the shortest examples.
 pub fn Offer.spread(self, records: [Record], edit rng: Rng) -> List<Filter> {
-  all = records.filter_map(record => @filter_from(record))
+  all = if array_of(@field) is none {
+    records.filter_map(record => @filter_from(record))
+  } else {
+    records.flat_map(record => @filters_from(record))
+  }
+
   var lowest = all.first() else return []
   var highest = lowest
   for filter in all {
@@ -116,7 +133,9 @@ pub fn Offer.has_unsent(self, records: [Record], sent: [Filter]) -> Bool {
 }
 
 fn Offer.filters_from(self, record: Record) -> List<Filter> {
-  if @operator is not :contains | :search { return [@filter_from(record) else return []] }
+  if @operator is not :contains | :search {
+    return @values_in(record).map(held => @with_value(held))
+  }
 
   text = record.values.get(@field)?.written else return []
   var pieces = words(text)

@@ -1,11 +1,38 @@
 // A search, its query, and which records it should find.
 import url
-import ./description { Description, Operator }
+import ./description { Description, Operator, array_of }
 import ./value { Comparison, Value }
 
-// `values` has the described fields in which this record has a value. `undescribed` has the JSON of
-// the others that aren't ignored, by their paths, if the reader was asked to keep them.
-pub data Record { id: Text, values: Map<Text, Value> = Map(), undescribed: Map<Text, Text> = Map() }
+pub data Record {
+  id: Text,
+  // The described fields outside arrays in which it has a value.
+  values: Map<Text, Value> = Map(),
+  // The described arrays that it has, by paths such as "variants". Their elements are sorted, since
+  // a service needn't keep to one order.
+  arrays: Map<Text, List<Element>> = Map(),
+  // The JSON of the other fields that aren't ignored, if the reader was asked to keep them.
+  undescribed: Map<Text, Text> = Map(),
+}
+
+// The described fields in which an element has a value, by paths such as "variants[].color".
+pub type Element = Map<Text, Value>
+
+// The values as the service wrote them.
+pub fn spellings(values: Map<Text, Value>) -> List<(Text, Text)> {
+  values.map((field, held) => (field, held.written))
+}
+
+// Returns none if the field is null or missing, and nothing for an empty array.
+pub fn Record.held(self, field: Str) -> List<read Value>? {
+  array = array_of(field) else return [try @values.get(field)]
+  held_by(try @arrays.get(array), field)
+}
+
+fn held_by(elements: [Element], field: Str) -> List<read Value>? {
+  var found = List<read Value>()
+  for element in elements { found.push(element.get(field) else continue) }
+  if found.is_empty() and not elements.is_empty() { none } else { found }
+}
 
 // `may_be_refused` marks a word that's only sent because the usual sample showed too little. It may
 // be too short for a correct service.
@@ -33,6 +60,9 @@ table allows(operator: Operator, comparison: Comparison) -> Bool {
 
 pub fn Filter.verdict(self, record: Record) -> Verdict {
   if @operator is :search { return :unsure }
+  if array_of(@field) is not none {
+    return finds(record.held(@field) else return :ruled_out, @value)
+  }
 
   // Services differ on whether a null is in a range, and on whether it differs from a value.
   held = record.values.get(@field) else {
@@ -49,6 +79,12 @@ pub fn Filter.verdict(self, record: Record) -> Verdict {
     :not_equals if not held.may_equal(@value) => :matches
     else => :unsure
   }
+}
+
+// Whether any of `held` equals `wanted`.
+fn finds(held: [read Value], wanted: Value) -> Verdict {
+  if held.any(one => one.compare(wanted) == :equal) { return :matches }
+  if held.any(one => one.may_equal(wanted)) { :unsure } else { :ruled_out }
 }
 
 fn contains_verdict(text: Str, word: Str) -> Verdict {
@@ -138,8 +174,9 @@ pub fn add_param(edit query: Text, name: Str, written: Str) {
   query.add("{name.percent_encode()}={written.percent_encode()}")
 }
 
-// Names a record and its value in one field, as in `record 7 (price 12.5)`.
+// Names a record and its values in one field, as in `record 7 (price 12.5)`.
 pub fn Record.describe(self, field: Str) -> Text {
-  held = @values.get(field) else return "record {@id} (no {field})"
-  "record {@id} ({field} {held})"
+  held = @held(field) else return "record {@id} (no {field})"
+  if held.is_empty() { return "record {@id} (empty {field})" }
+  "record {@id} ({field} {held.map(one => "{one}").join(", ")})"
 }

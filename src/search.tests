@@ -1,4 +1,4 @@
-import ./helpers { blank, down, name, named, price, priced }
+import ./helpers { blank, down, name, named, price, priced, tagged }
 
 test "a number's verdict is that of plain arithmetic" {
   held = each(-1, 0, 1)
@@ -74,4 +74,11 @@ test is_empty {
   "code", (:above, "false"), (:below, "true"), "a"                         => false
   "text", (:at_least, "Oak"), (:below, "oak"), "a"                         => true
   "text", (:at_least, "low"), (:below, "high"), "a"                        => false
+}
+
+test "an array equals a value if some element does" {
+  sale = Filter { ..name(:equals, "sale"), field: "tags[]" }
+  expect sale.verdict(tagged(1, ["Sale", "new", "sale"])) == :matches
+  expect sale.verdict(tagged(1, ["Sale", "new"])) == :unsure
+  expect sale.verdict(each(tagged(1, ["new"]), tagged(1, []), blank(1))) == :ruled_out
 }

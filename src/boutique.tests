@@ -1,0 +1,146 @@
+// A fake service whose filters are tick boxes. Like the fake shop, it shares no logic with the
+// program. It has 10 records to a page by offset, a total, and a sort by price.
+import json { Json }
+import random
+import url
+import web
+import ./service { Service }
+
+pub data Garment is Json {
+  id: Int,
+  status: Text,
+  price: Int,
+  tags: List<Text>?,
+  variants: List<Variant>,
+}
+
+pub data Variant { color: Text, size: Text }
+
+// The ways in which correct services differ.
+pub data Habits { ignores_case: Bool = false, shuffles_arrays: Bool = false }
+
+pub type Flaw = ignores(param: Text) | reads_one_element(param: Text)
+
+pub shared data Boutique {
+  garments: List<Garment> = stock(1, 60),
+  habits: Habits = Habits {},
+  flaws: List<Flaw> = [],
+  requests: Int = 0,
+}
+
+const statuses: List<Text> = ["new", "used", "sold"]
+const tags: List<Text> = ["sale", "Sale", "a, b", "eco", "gift", "R&D"]
+const colors: List<Text> = ["red", "blue", "green", "black"]
+const sizes: List<Text> = ["S", "M", "L"]
+
+pub fn stock(seed: Int, count: Size, most_tags: Size = 3) -> List<Garment> {
+  var rng = random.new(seed)
+  List.filled_by(count, index => {
+    (tag_count, variant_count) = (rng.between(0, most_tags), rng.below(3))
+    Garment {
+      id: index + 1,
+      status: statuses[rng.below(statuses.size)],
+      price: rng.below(12) * 5,
+      tags: if rng.below(12) == 0 { none } else { rng.sample(tags, tag_count) },
+      variants: List.filled_by(variant_count, _ => Variant {
+        color: colors[rng.below(colors.size)],
+        size: sizes[rng.below(sizes.size)],
+      }),
+    }
+  })
+}
+
+pub table Param | field: Str         | kind: Str | operator: Str {
+  min_price     | "price"            | "number"  | "at_least"
+  tag           | "tags[]"           | "text"    | "equals"
+  shade         | "variants[].color" | "code"    | "equals"
+}
+
+// Describes the sort, the variants' sizes and these filters.
+pub fn Habits.description(self, params: [Param]) -> Text {
+  var kinds = Map.of_pairs([("price", "number"), ("variants[].size", "code")])
+  for param in params { kinds[param.field] = param.kind }
+  fields = kinds.map((field, kind) => {
+    filters = params.filter(param => param.field == field).map(param => @filter(param)).join(", ")
+    sort = if field == "price" { `, "ascending": "sort=price"` } else { "" }
+    `"` + field + `": {"type": "` + kind + `", "filters": {` + filters + `}` + sort + `}`
+  })
+
+  `{"records": "items", "total": {"body": "total"}, `
+    + `"paging": {"size": "limit", "max_size": 10, "by": {"style": "offset", "param": "offset"}}, `
+    + `"fields": {`
+    + fields.join(", ")
+    + `}}`
+}
+
+fn Habits.filter(self, param: Param) -> Text { `"` + param.name + `": "` + param.operator + `"` }
+
+pub Boutique is Service {
+  fn get(edit self, query: Str) -> Service.get {
+    @requests += 1
+    var call = Call { habits: @habits, flaws: @flaws }
+    for pair in url.parse_query(query) { call.receive(pair.name, pair.value) }
+    :answered(web.Response { status: 200, body: call.respond(@garments, @requests).into_bytes() })
+  }
+}
+
+data Call {
+  habits: Habits,
+  flaws: List<Flaw>,
+  filters: Map<Param, List<Text>> = Map(),
+  others: Map<Text, Text> = Map(),
+}
+
+fn Call.receive(edit self, name: Str, written: Str) {
+  param = Param.from_name(name) else {
+    @others[name] = written
+    return
+  }
+
+  @filters.get_or_insert(param, []).push(written)
+}
+
+fn Call.number(self, name: Str) -> Int { @others[name].to_int() else panic("it's a number") }
+
+fn Call.is_same(self, one: Str, other: Str) -> Bool {
+  if @habits.ignores_case { one.equals_no_case_ascii(other) } else { one == other }
+}
+
+fn Garment.values(self, param: Param) -> List<Text>? {
+  match param.field {
+    "tags[]" => @tags
+    else => @variants.map(variant => variant.color)
+  }
+}
+
+fn Call.passes(self, garment: Garment, param: Param) -> Bool {
+  wanted = @filters[param]
+  if @flaws.has(:ignores(param.name)) { return true }
+  if param is :min_price {
+    return garment.price >= (wanted[0].to_int() else panic("a price that was never given"))
+  }
+
+  var held = garment.values(param) else return false
+  if @flaws.has(:reads_one_element(param.name)) { held.truncate(1) }
+  held.any(one => @is_same(one, wanted[0]))
+}
+
+fn Call.selects(self, garment: Garment) -> Bool {
+  @filters.all((param, _) => @passes(garment, param))
+}
+
+fn Call.respond(self, garments: [Garment], serial: Int) -> Text {
+  var found = garments.filter(garment => @selects(garment))
+  if @others.has("sort") { found.sort_by(garment => garment.price) }
+
+  var items = copy found[min(@number("offset"), found.size)..].first_items(@number("limit"))
+  var rng = random.new(serial)
+  for edit garment in items {
+    if @habits.shuffles_arrays {
+      rng.shuffle(edit garment.variants)
+      if edit garment.tags is some(held) { rng.shuffle(edit held) }
+    }
+  }
+
+  json.object().put("items", items).int("total", found.size).finish()
+}
