@@ -14,12 +14,16 @@ pub data Garment is Json {
   variants: List<Variant>,
 }
 
-pub data Variant { color: Text, size: Text }
+pub data Variant { color: Text, size: Text, photo: Text? = none }
 
 // The ways in which correct services differ.
-pub data Habits { ignores_case: Bool = false, shuffles_arrays: Bool = false }
+pub data Habits {
+  ignores_case: Bool = false,
+  shuffles_arrays: Bool = false,
+  signs_urls: Bool = false,  // each variant's photo differs in every answer
+}
 
-pub type Flaw = ignores(param: Text) | reads_one_element(param: Text)
+pub type Flaw = ignores(param: Text) | reads_one_element(param: Text) | reshuffles_ties
 
 pub shared data Boutique {
   garments: List<Garment> = stock(1, 60),
@@ -131,11 +135,18 @@ fn Call.selects(self, garment: Garment) -> Bool {
 
 fn Call.respond(self, garments: [Garment], serial: Int) -> Text {
   var found = garments.filter(garment => @selects(garment))
-  if @others.has("sort") { found.sort_by(garment => garment.price) }
+  var rng = random.new(serial)
+  if @others.has("sort") {
+    if @flaws.has(:reshuffles_ties) { rng.shuffle(edit found) }
+    found.sort_by(garment => garment.price)
+  }
 
   var items = copy found[min(@number("offset"), found.size)..].first_items(@number("limit"))
-  var rng = random.new(serial)
   for edit garment in items {
+    if @habits.signs_urls {
+      for edit variant in garment.variants { variant.photo = "/p.jpg?sig={rng.next()}" }
+    }
+
     if @habits.shuffles_arrays {
       rng.shuffle(edit garment.variants)
       if edit garment.tags is some(held) { rng.shuffle(edit held) }

@@ -34,6 +34,9 @@ pub fn parse(
       var record = parse_record(description, item)
       if keeps_undescribed {
         add_undescribed(edit record.undescribed, description, item, "")
+        for array, _ in record.arrays {
+          add_members(edit record.undescribed, description, record.id, item, array)
+        }
       }
 
       record
@@ -142,7 +145,7 @@ spec fn is_copied(written: Text?, held: Value?) -> Bool {
   written == held?.written or (written == "" and held is none)
 }
 
-// An array is one field. A null is no value, as it is in a described field.
+// An undescribed array is one field. A null is no value, as it is in a described field.
 fn add_undescribed(
   edit found: Map<Text, Text>,
   description: Description,
@@ -157,10 +160,36 @@ fn add_undescribed(
 
     match entry.value.value() {
       :null => {}
+      :list(_) if description.fields.any((name, _) => array_of(name) == path) => {}
       :object(_) => add_undescribed(edit found, description, entry.value, "{path}.")
       else => entry.value.write_sorted_json(edit found.get_or_insert(path, ""))
     }
   }
+}
+
+// Each undescribed member of a described array's objects is a field, which has its values in no
+// order. Those don't show a value that moves between objects, so "variants[]" has the objects
+// whole.
+fn add_members(
+  edit found: Map<Text, Text>,
+  description: Description,
+  id: Str,
+  item: json.Node,
+  array: Str,
+) {
+  var columns = Map<Text, List<Text>>()
+  for node in member(item, array).as_list() else return {
+    var members = Map<Text, Text>()
+    add_undescribed(edit members, description, node, "{array}[].")
+    if members.is_empty() { continue }
+
+    for path, written in members { columns.get_or_insert(path, []).push(written) }
+    described = search.spellings(parse_element(description, id, node, array))
+    whole = described + members.map((path, written) => (path, written))
+    columns.get_or_insert("{array}[]", []).push(json.encode(whole.sorted()))
+  }
+
+  for path, column in columns { found[path] = column.sorted().join(",") }
 }
 
 // A name may have dots of its own, as "@odata.count" does, so the whole path is tried first.

@@ -114,3 +114,20 @@ test array_in {
   `"tags": [[1]]`, "tags[]"                      => "tags[] isn't a single value"
   `"tags": ["x"]`, "tags[]"                      => `record 1's tags[] is "x", and not a number`
 }
+
+// The undescribed fields in which two arrays of parts differ.
+fn changes(before: Str, after: Str) -> Text {
+  was = with_arrays(`"box": {"parts": ` + before + `}`).undescribed
+  now = with_arrays(`"box": {"parts": ` + after + `}`).undescribed
+  paths = Set.of(was.keys() + now.keys()).keys().filter(path => was.get(path) != now.get(path))
+  paths.map(path => "{path.trim_prefix("box.")}").sorted().join(" ")
+}
+
+test changes {
+  `[{"a": 1, "b": 2}, {"a": 3}]`, `[{"a": 3, "b": null}, null, {"b": 2, "a": 1}]` => ""
+  `[{"photo": 1, "a": 1}]`, `[{"photo": {"url": 2}, "a": 1}]` => ""
+  `[{"a": {"b": 1}, "c": 1}]`, `[{"a": {"b": 2}, "c": 1}]`    => "parts[] parts[].a.b"
+  `[{"a": [1, 2]}]`, `[{"a": [2, 1]}]`                        => "parts[] parts[].a"
+  `[{"color": "red", "a": 1}, {"a": 2}]`, `[{"color": "red", "a": 2}, {"a": 1}]` => "parts[]"
+  `[{"a": 1, "b": 1}, {"a": 2, "b": 2}]`, `[{"a": 1, "b": 2}, {"a": 2, "b": 1}]` => "parts[]"
+}

@@ -91,7 +91,7 @@ fn caveats(hunt: Hunt) -> List<Text> {
   }
 
   if not hunt.moving_fields.is_empty() {
-    paths = hunt.moving_fields.keys().sorted().join(", ")
+    paths = innermost(hunt.moving_fields.keys()).sorted().join(", ")
     lines.push(
       "Undescribed fields that changed: {paths}. Put any that can't affect a search or its order "
         + `in the description's "ignore".`
@@ -100,6 +100,13 @@ fn caveats(hunt: Hunt) -> List<Text> {
 
   if hunt.stopped is some(reason) { lines.push("Stopped early: {reason}.") }
   lines
+}
+
+// An array's objects change whenever one of their members does, and it's the member that's wanted.
+fn innermost(paths: [Text]) -> List<Text> {
+  paths.filter(
+    path => not (path.ends_with("[]") and paths.any(other => other.starts_with("{path}.")))
+  )
 }
 
 fn contradictions(count: Int) -> Text { count.with_noun("contradiction", "contradictions") }

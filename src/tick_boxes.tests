@@ -32,7 +32,7 @@ test "a correct filter on an array passes, in whatever order its elements come" 
 
 test "a wrong filter on an array is one fault, in whatever order its elements come" {
   param = each(Param.tag, :shade)
-  Service.habits.shuffles_arrays = each(false, true)
+  Service.habits = each(Habits {}, Habits { shuffles_arrays: true, signs_urls: true })
   Service.flaws = [each(Flaw.ignores(param.name), Flaw.reads_one_element(param.name))]
   expect outcome([:min_price, :tag, :shade]) == "Needs: {param.name}"
 }
@@ -64,4 +64,16 @@ test "a baseline notices any change to an array's described values, but not a ne
   }
 
   expect baseline.reread(whole).lines != before.lines
+}
+
+test "a member of an array's objects is named when it hides a fault, and can be ignored" {
+  Service.habits = Habits { shuffles_arrays: true, signs_urls: true }
+  Service.flaws = [:reshuffles_ties]
+  var described = reader([:tag, :shade])
+  expect report_on(hunt.run(described, 1, 0))
+    .contains("\nUndescribed fields that changed: variants[].photo. Put ")
+
+  described.description.ignore = ["variants[].photo"]
+  expect report_on(hunt.run(described, 1, 0))
+    .starts_with("Fault 1: a list has a record twice\n  Needs: sort by price\n")
 }
