@@ -34,15 +34,45 @@ pub data Cursors { param: Name, next: Place? }
 
 pub data Field {
   kind: value.Type,
-  filters: Map<Text, Operator> = Map(),  // by their query parameters
-  ascending: Name?,                      // a piece of a query, such as "sort=price&order=asc"
+  filters: Map<Text, Usage> = Map(),  // by their query parameters
+  ascending: Name?,                   // a piece of a query, such as "sort=price&order=asc"
   descending: Name?,
 }
 
 pub Field is Json { kind as "type" }
 
 // `search` is a full-text search, which is given a word of the field and may match as it likes.
-pub type Operator = equals | not_equals | below | at_most | at_least | above | contains | search
+pub type Operator =
+  | equals
+  | not_equals
+  | below
+  | at_most
+  | at_least
+  | above
+  | contains
+  | search
+  | any_of
+  | all_of
+  | none_of
+
+pub fn Operator.takes_several(self) -> Bool { self is :any_of | :all_of | :none_of }
+
+pub type Usage = short(Operator) | long(LongUsage)
+pub Usage is Json { tag = :untagged }
+
+// Without a separator, the parameter is repeated for each value.
+pub data LongUsage { operator: Operator, separator: Text? }
+
+pub fn Usage.operator(self) -> Operator {
+  match self {
+    :short(operator) => operator
+    :long(usage) => usage.operator
+  }
+}
+
+pub fn Usage.separator(self) -> Text? {
+  if self is :long(usage) { usage.separator } else { none }
+}
 
 // What the service promises about records that its sort doesn't tell apart.
 pub type Ties = any | stable | ascending(Tiebreak) | descending(Tiebreak) | with_sort(Tiebreak)
@@ -136,20 +166,33 @@ fn Description.check_arrays(self) {
     if field.ascending is not none or field.descending is not none {
       fail Invalid { reason: "{name} is an array, so it can't have a sort" }
     }
-
-    for param, operator in field.filters {
-      if operator is not :equals {
-        fail Invalid { reason: "{name} is an array, so {param} can't be {operator.name}" }
-      }
-    }
   }
 }
 
 fn Description.check_operators(self) {
   for name, field in @fields {
-    for param, operator in field.filters {
+    is_array = array_of(name) is not none
+    for param, usage in field.filters {
+      operator = usage.operator()
+      if is_array and operator is not :equals and not operator.takes_several() {
+        fail Invalid { reason: "{name} is an array, so {param} can't be {operator.name}" }
+      }
+
+      if not is_array and operator is :all_of {
+        fail Invalid { reason: "{name} isn't an array, so {param} can't be all_of" }
+      }
+
       if operator is :contains | :search and field.kind is not :text {
         fail Invalid { reason: "{param} looks for words, so {name} needs the type text" }
+      }
+
+      separator = usage.separator() else continue
+      if not operator.takes_several() {
+        fail Invalid { reason: "{param} takes one value of {name}, so it can't have a separator" }
+      }
+
+      if separator.is_empty() {
+        fail Invalid { reason: "{param} can't have an empty separator between values of {name}" }
       }
     }
   }

@@ -4,7 +4,7 @@ test "the demo's description is read" {
   description = parse(demo)
   expect description.total == :body("meta.total")
   expect description.max_page_size() == 25
-  expect description.fields["price"].filters["min_price"] == :at_least
+  expect description.fields["price"].filters["min_price"].operator() == :at_least
   expect description.ties == :any
 }
 
@@ -64,6 +64,8 @@ fn refusal_of(path: Str, rest: Str, settings: Str) -> Text {
 }
 
 test refusal_of {
+  "a", `, "filters": {"in": "any_of", "is": {"operator": "equals"}}`, "" => "accepted"
+  "a", `, "filters": {"all": "all_of"}`, ""        => "a isn't an array, so all can't be all_of"
   "tags[]", `, "filters": {"tag": "equals"}`, ""   => "accepted"
   "a.b[].c.d", "", `, "ignore": ["a.b[].c.e"]`     => "accepted"
   "tags[]", `, "filters": {"t": "not_equals"}`, "" => "tags[] is an array, so t can't be not_equals"
@@ -76,4 +78,13 @@ test refusal_of {
   "[].b", "", ""                                   => "[].b has to be written as in tags[] or variants[].color"
   "a[].b", "", `, "ignore": ["a"]`                 => "ignore covers a[].b, which is a described field"
   "a[].b", "", `, "ignore": ["a[]"]`               => "ignore covers a[].b, which is a described field"
+}
+
+test "a separator has to be something, and is only for an operator that takes several values" {
+  start = `, "filters": {"in": {"operator": `
+  expect refusal_of("a[]", start + `"all_of", "separator": "|"}}`, "") == "accepted"
+  expect refusal_of("a", start + `"none_of", "separator": ""}}`, "")
+    == "in can't have an empty separator between values of a"
+  expect refusal_of("a", start + `"equals", "separator": ","}}`, "")
+    == "in takes one value of a, so it can't have a separator"
 }

@@ -25,11 +25,15 @@ pub fn tagged(id: Int, tags: [Str]) -> Record {
 }
 
 pub fn price(operator: Operator, bound: Int) -> Filter {
-  Filter { param: "price_{operator.name}", field: "price", operator, value: number(bound) }
+  Filter { param: "price_{operator.name}", field: "price", operator, values: [number(bound)] }
 }
 
 pub fn name(operator: Operator, wanted: Str) -> Filter {
-  Filter { param: "name_{operator.name}", field: "name", operator, value: text(wanted) }
+  Filter { param: "name_{operator.name}", field: "name", operator, values: [text(wanted)] }
+}
+
+pub fn ticked(field: Str, operator: Operator, wanted: [Str]) -> Filter {
+  Filter { param: operator.name, field, operator, values: wanted.map(text) }
 }
 
 pub fn up(field: Str) -> Sort { Sort { field, is_descending: false, query: "sort={field}" } }

@@ -432,3 +432,44 @@ test "writes behind a page that answers 400 aren't taken for faults" {
     expect result.stdout.starts_with("Fault 1: paging loses a record\n  Needs: no filter or sort\n")
   })
 }
+
+fn run_unreachable(described: Str) -> CommandResult {
+  var result = CommandResult {}
+  with_tool(() => {
+    scenarios.write_file("d.json", described)
+    result = run_command("http://127.0.0.1:1/items d.json")
+  })
+
+  result
+}
+
+test "filters with several values, and arrays, can be described" {
+  described = each(
+    `{"fields": {"condition": {"type": "code", "filters": {"in[]": "any_of", `
+      + `"out": {"operator": "none_of", "separator": ","}}}}}`,
+    `{"fields": {"tags[]": {"type": "text", "filters": {"tag": "equals", `
+      + `"every": {"operator": "all_of", "separator": "|"}}}, "variants[].color": `
+      + `{"type": "code", "filters": {"color": "any_of"}}}, "ignore": ["variants[].photo"]}`,
+  )
+  expect run_unreachable(described) == CommandResult {
+    exit_code: 3,
+    stdout: "Stopped early: the service didn't answer: not sent, because the connection failed: "
+      + "connection refused.\nNo verdict.\n",
+  }
+}
+
+test "a wrong use of several values or of an array exits with 2, and names the field" {
+  (field, rest) = each(
+    ("condition", `{"type": "code", "filters": {"every": "all_of"}}}`),
+    ("tags[]", `{"type": "code", "ascending": "sort=t"}}`),
+    ("variants[].price", `{"type": "number", "filters": {"from": "at_least"}}}`),
+    ("variants[].sizes[]", `{"type": "number", "filters": {"fits": "equals"}}}`),
+    ("condition", `{"type": "code", "filters": {"in": {"operator": "any_of", "separator": ""}}}}`),
+    (
+      "variants[].color",
+      `{"type": "code", "filters": {"color": "equals"}}}, "ignore": ["variants"]`,
+    ),
+  )
+  result = run_unreachable(`{"fields": {"` + field + `": ` + rest + `}`)
+  expect result.exit_code == 2 and result.stdout == "" and result.stderr.contains(field)
+}

@@ -168,7 +168,7 @@ fn Planner.narrowings(self, filter: Filter) -> List<Relation> {
   for offer in @offers {
     if offer.field == filter.field and divides(filter.operator, offer.operator) {
       high = Filter { ..filter, param: offer.param, operator: offer.operator }
-      relations.push(:divided(Divide { low: filter, high }))
+      relations.push(:divided(Divide { low: copy filter, high }))
     }
   }
 

@@ -21,7 +21,7 @@ pub fn among(offers: [Offer]) -> List<Range> {
 pub fn Range.probe_with_room(self, records: [Record], reader: Reader) -> Probe? {
   claim if succeeds { was_never_stopped() }
 
-  values = records.filter_map(record => @low.filter_from(record)?.value)
+  values = records.filter_map(record => copy (try @low.filter_from(record)).value())
   one = try values.first()
   other = try values.first_where(held => not held.may_equal(one))
   empty = Search { filters: [@low.with_value(one), @high.with_value(one)] }

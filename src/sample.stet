@@ -11,7 +11,7 @@ const tries_per_combination = 12
 const records_to_score = 300
 
 // A filter that the service supports, and that has no value yet.
-pub data Offer { param: Text, field: Text, operator: Operator }
+pub data Offer { param: Text, field: Text, operator: Operator, separator: Text? = none }
 
 pub fn offers(description: Description) -> List<Offer> {
   claim every _, field in description.fields {
@@ -20,7 +20,9 @@ pub fn offers(description: Description) -> List<Offer> {
 
   var found = List<Offer>()
   for field, described in description.fields {
-    for param, operator in described.filters { found.push(Offer { param, field, operator }) }
+    for param, usage in described.filters {
+      found.push(Offer { param, field, operator: usage.operator(), separator: usage.separator() })
+    }
   }
 
   found
@@ -41,7 +43,10 @@ pub fn Offer.filter_from(self, record: Record) -> Filter? {
 
 // Services often trim a parameter, and ignore an empty one, so such values aren't used.
 fn Offer.can_send(self, written: Str) -> Bool {
-  not written.is_empty() and unicode.trim(written) == written
+  // This also finds a value that ends as the separator starts, as "a|" does before "||".
+  is_split =
+    @separator is some(separator) and "{written}{separator}".find_bytes(separator) != written.size
+  not is_split and not written.is_empty() and unicode.trim(written) == written
 }
 
 // Those of the record's values that can be sent.
@@ -51,8 +56,10 @@ pub fn Offer.values_in(self, record: Record) -> List<read Value> {
   held
 }
 
-pub fn Offer.with_value(self, chosen: Value) -> Filter {
-  Filter { param: @param, field: @field, operator: @operator, value: chosen }
+pub fn Offer.with_value(self, chosen: Value) -> Filter { @with_values([chosen]) }
+
+pub fn Offer.with_values(self, take values: search.Values) -> Filter {
+  Filter { param: @param, field: @field, operator: @operator, values, separator: @separator }
 }
 
 pub fn Offer.has_value_in(self, records: [Record]) -> Bool {
@@ -83,13 +90,13 @@ pub fn Offer.spread(self, records: [Record], edit rng: Rng) -> List<Filter> {
   var lowest = all.first() else return []
   var highest = lowest
   for filter in all {
-    if filter.value.compare(lowest.value) == :less { lowest = filter }
-    if filter.value.compare(highest.value) == :greater { highest = filter }
+    if filter.value().compare(lowest.value()) == :less { lowest = filter }
+    if filter.value().compare(highest.value()) == :greater { highest = filter }
   }
 
   var chosen: List<Filter> = [lowest]
   chosen.push_unique(highest)
-  distinct = Map.of(all, filter => (filter.value.written, filter)).values()
+  distinct = Map.of(all, filter => (filter.value().written, filter)).values()
   for filter in rng.sample(distinct, values_per_filter) { chosen.push_unique(filter) }
   chosen.truncate(values_per_filter)
   chosen.sorted_by(filter => expected_count(Search { filters: [filter] }, records))
@@ -101,7 +108,7 @@ pub fn Offer.telling_word(self, spread: [Filter], records: [Record]) -> Filter? 
   if @operator is not :contains | :search { return none }
   texts = records.filter_map(record => record.values.get(@field)?.written)
   folded = texts.map(text => value.fold(text))
-  if spread.any(filter => any_lacks(folded, filter.value.written)) { return none }
+  if spread.any(filter => any_lacks(folded, filter.value().written)) { return none }
 
   longest_first = Set.of(texts.flat_map(text => words(text))).keys().sorted_by(word => -word.size)
   @fallback(try longest_first.first_where(word => any_lacks(folded, word)))
@@ -118,7 +125,7 @@ pub fn Offer.spares(self, records: [Record]) -> List<Filter> {
   var found = List<Filter>(), seen = Set<Text>()
   for record in records {
     for filter in @filters_from(record) {
-      if seen.add(filter.value.written) { found.push(filter) }
+      if seen.add(filter.value().written) { found.push(filter) }
       if found.size == spares_per_filter { return found }
     }
   }
@@ -128,8 +135,10 @@ pub fn Offer.spares(self, records: [Record]) -> List<Filter> {
 
 // Whether the records have a value or a word for this filter that isn't among `sent`.
 pub fn Offer.has_unsent(self, records: [Record], sent: [Filter]) -> Bool {
-  written = Set.of(sent.map(filter => filter.value.written))
-  records.any(record => @filters_from(record).any(filter => not written.has(filter.value.written)))
+  written = Set.of(sent.map(filter => filter.value().written))
+  records.any(
+    record => @filters_from(record).any(filter => not written.has(filter.value().written))
+  )
 }
 
 fn Offer.filters_from(self, record: Record) -> List<Filter> {
@@ -145,7 +154,7 @@ fn Offer.filters_from(self, record: Record) -> List<Filter> {
 
 fn Offer.fallback(self, piece: Str) -> Filter? {
   chosen = try Value.parse(:text, piece)
-  Filter { param: @param, field: @field, operator: @operator, value: chosen, may_be_refused: true }
+  Filter { ..@with_value(chosen), may_be_refused: true }
 }
 
 pub fn expected_count(search: Search, records: [Record]) -> Int {

@@ -9,7 +9,7 @@ fn prices() -> List<Record> {
 
 test "a spread has both ends, and begins with the narrowest" (seed: Int) {
   var rng = random.new(seed)
-  bounds = from.spread(prices(), edit rng).map(filter => filter.value.written)
+  bounds = from.spread(prices(), edit rng).map(filter => filter.value().written)
   expect bounds.size == 5 and bounds[0] == "39" and bounds[4] == "0"
   expect from.spread([blank(1)], edit rng).is_empty()
 }
@@ -17,7 +17,7 @@ test "a spread has both ends, and begins with the narrowest" (seed: Int) {
 test "a range's ends are in order, and each leaves something out" (seed: Int) {
   var rng = random.new(seed)
   bounds =
-    combine([from, to], prices(), edit rng).filter_map(filter => filter.value.written.to_int())
+    combine([from, to], prices(), edit rng).filter_map(filter => filter.value().written.to_int())
   expect 0 < bounds[0] <= bounds[1] < 39
 }
 
@@ -52,8 +52,8 @@ test "a text's words are sent whole, in any script, and without what's between t
   written = drawn.map(word => "{word.written}")
   record = named(1, written.join(each(" ", ", ", "\u{a0}", "、", "। ")))
   offer = Offer { param: "q", field: "name", operator: :search }
-  expect offer.spares([record]).map(filter => filter.value.written) == Set.of(written).keys()
-  expect offer.filter_from(record)?.value.written == written.max_by(word => word.size)
+  expect offer.spares([record]).map(filter => filter.value().written) == Set.of(written).keys()
+  expect offer.filter_from(record)?.value().written == written.max_by(word => word.size)
 }
 
 test "spare words come in the list's order, up to 100, and any of them may be refused" {
@@ -61,4 +61,16 @@ test "spare words come in the list's order, up to 100, and any of them may be re
   spares = Offer { param: "q", field: "name", operator: :search }.spares(records)
   expect spares.size == 100 and spares.all(filter => filter.may_be_refused)
   expect spares[..3].map(filter => "{filter}") == ["q=TV", "q=0", "q=1"]
+}
+
+fn can_send(written: Str, separator: Text?) -> Bool {
+  Offer { param: "in", field: "name", operator: :any_of, separator }.can_send(written)
+}
+
+test can_send {
+  "a, b", none => true
+  "a, b", ","  => false
+  "a, b", "|"  => true
+  "a|b", "||"  => true
+  "a|", "||"   => false
 }

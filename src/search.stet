@@ -40,9 +40,15 @@ pub data Filter {
   param: Text,
   field: Text,
   operator: Operator,
-  value: Value,
+  values: Values,
+  separator: Text? = none,
   may_be_refused: Bool = false,
 }
+
+pub type Values = List<Value> where it.size > 0
+
+// For a filter that has just one.
+pub fn Filter.value(self) -> read Value { @values[0] }
 
 pub data Sort { field: Text, is_descending: Bool, query: Text }
 pub data Search { filters: List<Filter> = [], sort: Sort? = none }
@@ -60,8 +66,8 @@ table allows(operator: Operator, comparison: Comparison) -> Bool {
 
 pub fn Filter.verdict(self, record: Record) -> Verdict {
   if @operator is :search { return :unsure }
-  if array_of(@field) is not none {
-    return finds(record.held(@field) else return :ruled_out, @value)
+  if @operator.takes_several() or array_of(@field) is not none {
+    return @verdict_on(record.held(@field))
   }
 
   // Services differ on whether a null is in a range, and on whether it differs from a value.
@@ -69,16 +75,28 @@ pub fn Filter.verdict(self, record: Record) -> Verdict {
     return if @operator is :equals | :contains { :ruled_out } else { :unsure }
   }
 
-  if @operator is :contains { return contains_verdict(held.written, @value.written) }
-  if held.compare(@value) is some(comparison) {
+  if @operator is :contains { return contains_verdict(held.written, @value().written) }
+  if held.compare(@value()) is some(comparison) {
     return if allows(@operator, comparison) { :matches } else { :ruled_out }
   }
 
   match @operator {
-    :equals if not held.may_equal(@value) => :ruled_out
-    :not_equals if not held.may_equal(@value) => :matches
+    :equals if not held.may_equal(@value()) => :ruled_out
+    :not_equals if not held.may_equal(@value()) => :matches
     else => :unsure
   }
+}
+
+fn Filter.verdict_on(self, values: List<read Value>?) -> Verdict {
+  held = values else return if @operator is :none_of { :unsure } else { :ruled_out }
+  found = @values.map(wanted => finds(held, wanted))
+  if @operator is :all_of and found.has(:ruled_out) { return :ruled_out }
+  if @operator is not :all_of and found.has(:matches) {
+    return if @operator is :none_of { :ruled_out } else { :matches }
+  }
+
+  if found.has(:unsure) { return :unsure }
+  if @operator is :all_of | :none_of { :matches } else { :ruled_out }
 }
 
 // Whether any of `held` equals `wanted`.
@@ -93,7 +111,9 @@ fn contains_verdict(text: Str, word: Str) -> Verdict {
 }
 
 pub Filter is Shown {
-  fn text(self) -> Text { "{@param}={@value.written}" }
+  fn text(self) -> Text {
+    "{@param}={@values.map(one => one.written).join(@separator else "&{@param}=")}"
+  }
 }
 
 pub spec fn is_described(sort: Sort, description: Description) -> Bool {
@@ -144,13 +164,13 @@ pub fn Search.has_empty_range(self, description: Description) -> Bool {
 }
 
 fn has_room(low: Filter, high: Filter, kind: value.Type) -> Bool {
-  if low.value.may_equal(high.value) {
+  if low.value().may_equal(high.value()) {
     return low.operator is :at_least and high.operator is :at_most
   }
 
   // Nothing comes between false and true.
   if kind is :boolean and low.operator is :above and high.operator is :below { return false }
-  low.value.compare(high.value) != :greater
+  low.value().compare(high.value()) != :greater
 }
 
 pub fn Search.narrowed(self, filter: Filter) -> Search {
@@ -159,13 +179,25 @@ pub fn Search.narrowed(self, filter: Filter) -> Search {
 
 pub fn Search.query(self) -> Text {
   var query = ""
-  for filter in @filters { add_param(edit query, filter.param, filter.value.written) }
+  for filter in @filters { filter.add_to(edit query) }
 
   if @sort is some(sort) {
     for param in url.parse_query(sort.query) { add_param(edit query, param.name, param.value) }
   }
 
   query
+}
+
+fn Filter.add_to(self, edit query: Text) {
+  add_param(edit query, @param, @values[0].written)
+  for next in @values[1..] {
+    match @separator {
+      none => add_param(edit query, @param, next.written)
+      // Some servers split at commas before they decode.
+      some(",") => query.add(",{next.written.percent_encode()}")
+      some(separator) => query.add("{separator}{next.written}".percent_encode())
+    }
+  }
 }
 
 // A space is written as %20, since not every server takes a plus sign for one.

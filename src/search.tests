@@ -1,4 +1,4 @@
-import ./helpers { blank, down, name, named, price, priced, tagged }
+import ./helpers { blank, down, name, named, price, priced, tagged, ticked }
 
 test "a number's verdict is that of plain arithmetic" {
   held = each(-1, 0, 1)
@@ -52,7 +52,7 @@ fn is_empty(kind: Str, low: (Operator, Str), high: (Operator, Str), high_field: 
     param: operator.name,
     field: on,
     operator,
-    value: Value.parse(described.fields[on].kind, written) else panic("a bad test"),
+    values: [Value.parse(described.fields[on].kind, written) else panic("a bad test")],
   })
 
   Search { filters }.has_empty_range(described)
@@ -81,4 +81,41 @@ test "an array equals a value if some element does" {
   expect sale.verdict(tagged(1, ["Sale", "new", "sale"])) == :matches
   expect sale.verdict(tagged(1, ["Sale", "new"])) == :unsure
   expect sale.verdict(each(tagged(1, ["new"]), tagged(1, []), blank(1))) == :ruled_out
+}
+
+// The verdicts of any_of, all_of and none_of on a record with these tags, when sent a and b.
+fn verdicts(tags: Str?) -> Text {
+  record = tags.map(held => tagged(1, held.words().list())) else blank(1)
+  [Operator.any_of, :all_of, :none_of]
+    .map(operator => ticked("tags[]", operator, ["a", "b"]).verdict(record).name)
+    .join(" ")
+}
+
+test verdicts {
+  "b c a" => "matches matches ruled_out"
+  "b"     => "matches ruled_out ruled_out"
+  "A b"   => "matches unsure ruled_out"
+  "A B"   => "unsure unsure unsure"
+  "A"     => "unsure ruled_out unsure"
+  "c"     => "ruled_out ruled_out matches"
+  ""      => "ruled_out ruled_out matches"
+  none    => "ruled_out ruled_out unsure"
+}
+
+test "a field that's no array is judged by its one value, if it has one" {
+  (any_of, none_of) = (ticked("name", :any_of, ["a", "b"]), ticked("name", :none_of, ["a", "b"]))
+  records = [named(1, "b"), named(1, "B"), named(1, "c"), blank(1)]
+  expect records.map(record => any_of.verdict(record))
+    == [:matches, :unsure, :ruled_out, :ruled_out]
+  expect records.map(record => none_of.verdict(record)) == [:ruled_out, :unsure, :matches, :unsure]
+}
+
+fn sent_with(separator: Text?) -> Text {
+  Search { filters: [Filter { ..ticked("name", :any_of, ["a b", "R&D"]), separator }] }.query()
+}
+
+test sent_with {
+  none => "any_of=a%20b&any_of=R%26D"
+  ","  => "any_of=a%20b,R%26D"
+  "+"  => "any_of=a%20b%2BR%26D"
 }

@@ -9,7 +9,7 @@ import ./value { Value }
 
 fn filter(param: Str, field: Str, operator: Operator, written: Str) -> Filter {
   kind: value.Type = if field == "price" { :number } else { :code }
-  Filter { param, field, operator, value: Value.parse(kind, written) else panic("a bad test") }
+  Filter { param, field, operator, values: [Value.parse(kind, written) else panic("a bad test")] }
 }
 
 const used = filter("status", "status", :equals, "used")

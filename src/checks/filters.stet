@@ -101,6 +101,6 @@ pub fn overlap(low: Listing, high: Listing, divide: Divide) -> Contradiction? {
 
 // Some services count a null as 0, or as false.
 fn Divide.may_be_on_boundary(self, record: Record) -> Bool {
-  held = record.values.get(@low.field) else return @low.value.is_zero_or_false()
-  held.may_equal(@low.value)
+  held = record.values.get(@low.field) else return @low.value().is_zero_or_false()
+  held.may_equal(@low.value())
 }
