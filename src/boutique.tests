@@ -20,10 +20,21 @@ pub data Variant { color: Text, size: Text, photo: Text? = none }
 pub data Habits {
   ignores_case: Bool = false,
   shuffles_arrays: Bool = false,
-  signs_urls: Bool = false,  // each variant's photo differs in every answer
+  signs_urls: Bool = false,       // each variant's photo differs in every answer
+  joins_values: Bool = false,     // with commas
+  lists_null_tags: Bool = false,  // for no_tags
+  meeting: Meeting = :any_variants,
 }
 
-pub type Flaw = ignores(param: Text) | reads_one_element(param: Text) | reshuffles_ties
+// Which variants have to meet the filters on their members.
+pub type Meeting = any_variants | one_variant | one_variant_even_for_none_of
+
+pub type Flaw =
+  | ignores(param: Text)
+  | reads_one_element(param: Text)
+  | reshuffles_ties
+  | drops_empty_tags
+  | finds_nothing_beside(param: Text, other: Text)
 
 pub shared data Boutique {
   garments: List<Garment> = stock(1, 60),
@@ -58,6 +69,14 @@ pub table Param | field: Str         | kind: Str | operator: Str {
   min_price     | "price"            | "number"  | "at_least"
   tag           | "tags[]"           | "text"    | "equals"
   shade         | "variants[].color" | "code"    | "equals"
+  status        | "status"           | "code"    | "any_of"
+  not_status    | "status"           | "code"    | "none_of"
+  tags          | "tags[]"           | "text"    | "any_of"
+  all_tags      | "tags[]"           | "text"    | "all_of"
+  no_tags       | "tags[]"           | "text"    | "none_of"
+  color         | "variants[].color" | "code"    | "any_of"
+  size          | "variants[].size"  | "code"    | "any_of"
+  no_size       | "variants[].size"  | "code"    | "none_of"
 }
 
 // Describes the sort, the variants' sizes and these filters.
@@ -77,7 +96,13 @@ pub fn Habits.description(self, params: [Param]) -> Text {
     + `}}`
 }
 
-fn Habits.filter(self, param: Param) -> Text { `"` + param.name + `": "` + param.operator + `"` }
+fn Habits.filter(self, param: Param) -> Text {
+  operator = json.quote(param.operator)
+  usage = if @joins(param) { `{"operator": ` + operator + `, "separator": ","}` } else { operator }
+  "{json.quote(param.name)}: {usage}"
+}
+
+fn Habits.joins(self, param: Param) -> Bool { @joins_values and param.operator.ends_with("_of") }
 
 pub Boutique is Service {
   fn get(edit self, query: Str) -> Service.get {
@@ -101,7 +126,11 @@ fn Call.receive(edit self, name: Str, written: Str) {
     return
   }
 
-  @filters.get_or_insert(param, []).push(written)
+  if @habits.joins(param) {
+    @filters[param] = written.split(',').map(one => "{one}")
+  } else {
+    @filters.get_or_insert(param, []).push(written)
+  }
 }
 
 fn Call.number(self, name: Str) -> Int { @others[name].to_int() else panic("it's a number") }
@@ -112,7 +141,9 @@ fn Call.is_same(self, one: Str, other: Str) -> Bool {
 
 fn Garment.values(self, param: Param) -> List<Text>? {
   match param.field {
+    "status" => [@status]
     "tags[]" => @tags
+    "variants[].size" => @variants.map(variant => variant.size)
     else => @variants.map(variant => variant.color)
   }
 }
@@ -120,17 +151,40 @@ fn Garment.values(self, param: Param) -> List<Text>? {
 fn Call.passes(self, garment: Garment, param: Param) -> Bool {
   wanted = @filters[param]
   if @flaws.has(:ignores(param.name)) { return true }
+  if @filters.any((other, _) => @flaws.has(:finds_nothing_beside(param.name, other.name))) {
+    return false
+  }
+
   if param is :min_price {
     return garment.price >= (wanted[0].to_int() else panic("a price that was never given"))
   }
 
-  var held = garment.values(param) else return false
+  var held = garment.values(param) else return param is :no_tags and @habits.lists_null_tags
+  if param is :no_tags and held.is_empty() and @flaws.has(:drops_empty_tags) { return false }
   if @flaws.has(:reads_one_element(param.name)) { held.truncate(1) }
-  held.any(one => @is_same(one, wanted[0]))
+  hits = wanted.count(sent => held.any(one => @is_same(one, sent)))
+  match param.operator {
+    "all_of" => hits == wanted.size
+    "none_of" => hits == 0
+    else => hits > 0
+  }
 }
 
 fn Call.selects(self, garment: Garment) -> Bool {
-  @filters.all((param, _) => @passes(garment, param))
+  var together = @filters.keys().filter(param => match @habits.meeting {
+    :any_variants => false
+    :one_variant => param is :color | :shade | :size
+    :one_variant_even_for_none_of => param is :color | :shade | :size | :no_size
+  })
+
+  if Set.of(together.map(param => "{param.field}")).size < 2 {
+    together.retain(param => param is not :no_size)
+  }
+
+  @filters.all((param, _) => together.has(param) or @passes(garment, param))
+    and (together.is_empty() or garment.variants.any(variant => {
+      together.all(param => @passes(Garment { ..garment, variants: [variant] }, param))
+    }))
 }
 
 fn Call.respond(self, garments: [Garment], serial: Int) -> Text {

@@ -168,7 +168,7 @@ fn Planner.narrowings(self, filter: Filter) -> List<Relation> {
   for offer in @offers {
     if offer.field == filter.field and divides(filter.operator, offer.operator) {
       high = Filter { ..filter, param: offer.param, operator: offer.operator }
-      relations.push(:divided(Divide { low: copy filter, high }))
+      relations.push(:divided(Divide { low: filter, high }))
     }
   }
 
@@ -183,7 +183,7 @@ fn Planner.filter_probes(self, filter: Filter) -> List<Probe> {
 fn Planner.beside_others(self, filter: Filter, spreads: [List<Filter>]) -> List<Probe> {
   others = spreads.filter_map(spread => spread.last()).filter(other => other.param != filter.param)
   searches = others.map(other => Search { filters: [other] }) + @sorts.map(sort => Search { sort })
-  searches.flat_map(search => @relate(search, [:narrowed(filter)]))
+  searches.flat_map(search => @relate(search, [:narrowed(copy filter)]))
 }
 
 // Every two filters, each added to the other.
@@ -192,12 +192,19 @@ fn Planner.pair_probes(self, edit rng: Rng) -> List<Probe> {
   for index, first in @offers {
     for second in @offers[index + 1..] {
       pair = sample.combine([first, second], @records, edit rng)
-      probes.append(@relate(Search { filters: [pair[0]] }, [:narrowed(pair[1])]))
-      probes.append(@relate(Search { filters: [pair[1]] }, [:narrowed(pair[0])]))
+      probes.append(@each_beside_other(pair[0], pair[1]))
+      if sample.in_one_element(first, second, @records, edit rng) is some([one, other]) {
+        probes.append(@each_beside_other(one, other))
+      }
     }
   }
 
   probes
+}
+
+fn Planner.each_beside_other(self, one: Filter, other: Filter) -> List<Probe> {
+  @relate(Search { filters: [one] }, [:narrowed(other)])
+    + @relate(Search { filters: [other] }, [:narrowed(one)])
 }
 
 // Every filter under every sort, with the value that comes nearest to keeping half of the list.

@@ -2,6 +2,7 @@
 import random { Rng }
 import unicode
 import ./description { Description, Operator, array_of }
+import ./elements
 import ./search { Filter, Record, Search }
 import ./value { Value }
 
@@ -170,6 +171,21 @@ pub fn combine(wanted: [Offer], records: [Record], edit rng: Rng) -> List<Filter
   scored = rng.sample(records, records_to_score)
   tries = List.filled_by(tries_per_combination, _ => around_anchor(wanted, records, edit rng))
   tries.max_by(filters => score(filters, scored)) else panic("there's always a try")
+}
+
+// Values for two filters on one array, which some element meets together. With others, a service
+// could list nothing and still be right.
+pub fn in_one_element(one: Offer, other: Offer, records: [Record], edit rng: Rng) -> List<Filter>? {
+  if (try array_of(one.field)) != array_of(other.field) { return none }
+
+  for _ in 0..tries_per_combination {
+    both = Search { filters: around_anchor([one, other], records, edit rng) }
+    if records.any(record => elements.surely_passes(both, both.filters[0], record)) {
+      return both.filters
+    }
+  }
+
+  none
 }
 
 // Keeping one record inside every range means that a range's ends are never the wrong way round,

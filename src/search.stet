@@ -87,6 +87,11 @@ pub fn Filter.verdict(self, record: Record) -> Verdict {
   }
 }
 
+// The verdict on a record whose array has just these elements.
+pub fn Filter.verdict_among(self, elements: [Element]) -> Verdict {
+  @verdict_on(held_by(elements, @field))
+}
+
 fn Filter.verdict_on(self, values: List<read Value>?) -> Verdict {
   held = values else return if @operator is :none_of { :unsure } else { :ruled_out }
   found = @values.map(wanted => finds(held, wanted))

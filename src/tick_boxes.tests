@@ -9,6 +9,8 @@ import ./service { Service }
 
 with Service = Boutique {}
 
+const tick_boxes: [Param] = [:min_price, :status, :tags, :all_tags, :no_tags, :color, :size]
+
 fn reader(params: [Param]) -> Reader {
   Reader { description: description.parse(Service.habits.description(params)), max_pages: 1000 }
 }
@@ -76,4 +78,25 @@ test "a member of an array's objects is named when it hides a fault, and can be 
   described.description.ignore = ["variants[].photo"]
   expect report_on(hunt.run(described, 1, 0))
     .starts_with("Fault 1: a list has a record twice\n  Needs: sort by price\n")
+}
+
+test "a correct service is never accused, whichever variants have to meet two filters" (seed: Int) {
+  Service.garments = stock(seed, 20)
+  Service.habits.meeting = each(boutique.Meeting.all)
+  expect not outcome([:shade, :color, :size, :no_size], seed).contains("Needs")
+}
+
+test "two filters on one array still have to list a record with an element that meets both" {
+  Service.habits.meeting = each(boutique.Meeting.all)
+  (param, other) =
+    each((Param.color, Param.size), (:color, :no_size), (:all_tags, :tags), (:no_tags, :tags))
+  Service.flaws = [:finds_nothing_beside(param.name, other.name)]
+  expect outcome([param, other], each(1..4)) == "Needs: {param.name} + {other.name}"
+}
+
+test "none_of has to list an empty array, and may leave out a null" {
+  Service.habits = Habits { joins_values: each(false, true), lists_null_tags: each(false, true) }
+  expect outcome(tick_boxes) == "agrees"
+  Service.flaws = [:drops_empty_tags]
+  expect outcome(tick_boxes) == "Needs: no_tags"
 }

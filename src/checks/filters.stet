@@ -1,5 +1,6 @@
 // Checks that filters narrow a list as they should, and that ranges divide it exactly.
 import /src/contradiction { Contradiction, all_pages, one_page }
+import /src/elements
 import /src/listing { Listing, Row }
 import /src/search { Filter, Record }
 
@@ -12,6 +13,7 @@ fn ids_of(rows: [Row]) -> List<Text> { rows.map(row => row.record.id) }
 pub fn stray(listing: Listing, filter: Filter) -> Contradiction? {
   var rows = listing.rows()
   rows.retain(row => filter.verdict(row.record) is :ruled_out)
+  rows.retain(row => not elements.may_overlook(listing.search, filter, row.record))
   first = try rows.first()
   remark = "lists {first.record.describe(filter.field)}, which {filter} rules out"
   Contradiction {
@@ -25,7 +27,11 @@ pub fn stray(listing: Listing, filter: Filter) -> Contradiction? {
 
 // Here and in `dropped`, `narrow` has the search of `wide`, and the filter `added`.
 pub fn widened(wide: Listing, narrow: Listing, added: Filter) -> Contradiction? {
-  rows = wide.lacks_from(narrow)
+  var rows = wide.lacks_from(narrow)
+  for filter in wide.search.filters {
+    rows.retain(row => not elements.may_overlook(narrow.search, filter, row.record))
+  }
+
   first = try rows.first()
   Contradiction {
     symptom: :widened,
@@ -41,7 +47,7 @@ pub fn widened(wide: Listing, narrow: Listing, added: Filter) -> Contradiction? 
 
 pub fn dropped(wide: Listing, narrow: Listing, added: Filter) -> Contradiction? {
   var rows = narrow.lacks_from(wide)
-  rows.retain(row => added.verdict(row.record) is :matches)
+  rows.retain(row => elements.surely_passes(narrow.search, added, row.record))
   first = try rows.first()
   Contradiction {
     symptom: :dropped,
