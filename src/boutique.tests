@@ -34,6 +34,9 @@ pub type Flaw =
   | reads_one_element(param: Text)
   | reshuffles_ties
   | drops_empty_tags
+  | heeds_first(param: Text, count: Int)
+  | heeds_last(param: Text)
+  | minds_case_of_several  // though it ignores the case of one value
   | finds_nothing_beside(param: Text, other: Text)
 
 pub shared data Boutique {
@@ -148,8 +151,17 @@ fn Garment.values(self, param: Param) -> List<Text>? {
   }
 }
 
+fn Call.heeded(self, param: Param) -> [Text] {
+  sent = @filters[param][..]
+  for flaw in @flaws {
+    if flaw is :heeds_first(name, count) and name == param.name { return sent.first_items(count) }
+  }
+
+  if @flaws.has(:heeds_last(param.name)) { sent.last_items(1) } else { sent }
+}
+
 fn Call.passes(self, garment: Garment, param: Param) -> Bool {
-  wanted = @filters[param]
+  wanted = @heeded(param)
   if @flaws.has(:ignores(param.name)) { return true }
   if @filters.any((other, _) => @flaws.has(:finds_nothing_beside(param.name, other.name))) {
     return false
@@ -162,7 +174,9 @@ fn Call.passes(self, garment: Garment, param: Param) -> Bool {
   var held = garment.values(param) else return param is :no_tags and @habits.lists_null_tags
   if param is :no_tags and held.is_empty() and @flaws.has(:drops_empty_tags) { return false }
   if @flaws.has(:reads_one_element(param.name)) { held.truncate(1) }
-  hits = wanted.count(sent => held.any(one => @is_same(one, sent)))
+  is_exact = wanted.size > 1 and @flaws.has(:minds_case_of_several)
+  hits =
+    wanted.count(sent => held.any(one => if is_exact { one == sent } else { @is_same(one, sent) }))
   match param.operator {
     "all_of" => hits == wanted.size
     "none_of" => hits == 0

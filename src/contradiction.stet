@@ -8,6 +8,7 @@ pub type Area =
   | paging
   | extra
   | missing
+  | values
   | order
   | ties
   | overcount
@@ -24,6 +25,7 @@ pub table Symptom | area: Area  | title: Str {
   overlap         | :extra      | "a record is on both sides of a divide"
   dropped         | :missing    | "a filter leaves out a record that matches it"
   gap             | :missing    | "a record is on neither side of a divide"
+  values_disagree | :values     | "several values disagree with what each lists alone"
   sort_hides      | :missing    | "sorting changes which records are listed"
   out_of_order    | :order      | "a sorted list is out of order"
   orders_differ   | :order      | "related lists disagree about the order"

@@ -72,9 +72,18 @@ pub fn needs(found: Contradiction) -> List<Text> {
 
 pub fn sort_part(field: Str) -> Text { "sort by {field}" }
 
+// How many values the filter that's named by `part` was sent, or 0 if it names none.
+pub fn value_count(found: Contradiction, part: Str) -> Int {
+  found.search.filters.first_where(filter => filter.param == part)?.values.size else 0
+}
+
 // Whether `seen` is to be expected, once `known` is.
 fn explains(known: Contradiction, seen: Contradiction) -> Bool {
   if not Set.of(needs(seen)).has_all(Set.of(needs(known))) { return false }
+  if known.search.filters.any(filter => value_count(seen, filter.param) < filter.values.size) {
+    return false
+  }
+
   if known.symptom.area == seen.symptom.area {
     return known.culprit is none or seen.culprit is none or known.culprit == seen.culprit
   }
@@ -82,8 +91,9 @@ fn explains(known: Contradiction, seen: Contradiction) -> Bool {
   match known.symptom.area {
     :paging => seen.may_be_paging
     // When one list has a record and another doesn't, either may be the wrong one.
-    :missing => seen.symptom is :widened
-    :extra => seen.symptom is :sort_hides
+    :missing => seen.symptom is :widened | :values_disagree
+    :extra => seen.symptom is :sort_hides | :values_disagree
+    :values => seen.symptom.area is :missing | :extra
     :order => seen.symptom is :ties_misplaced
     :errors | :ties | :overcount | :undercount | :uncounted => false
   }

@@ -1,5 +1,5 @@
 import ./contradiction { Symptom }
-import ./helpers { price, up }
+import ./helpers { number, price, up }
 import ./search { Filter, Search }
 
 // `parts` has the filters' parameters, and "sort" if there's a sort.
@@ -40,4 +40,21 @@ test "two broken filters are two faults, and a total that ignores both is one" {
   expect are_alike(seen(:total_too_high, "min"), seen(:total_too_high, "status"))
   expect are_alike(seen(:stray, "min q"), seen(:widened, "max status"))
   expect not are_alike(seen(:stray, "min q"), seen(:stray, "min sort"))
+}
+
+fn with_values(symptom: Symptom, count: Size) -> Contradiction {
+  var found = seen(symptom, "in")
+  found.search.filters[0].values = List.filled_by(count, number)
+  found
+}
+
+test "a fault explains the same with more values, but not with fewer" {
+  expect explains(with_values(:dropped, 2), with_values(:dropped, each(2, 3)))
+  expect not explains(with_values(:dropped, 2), with_values(:dropped, 1))
+}
+
+test "lists that disagree, and a record that's wrongly there or missing, are one fault" {
+  (lists, record) =
+    (with_values(:values_disagree, 2), with_values(each(Symptom.stray, :dropped), 2))
+  expect explains(lists, record) and explains(record, lists)
 }

@@ -4,6 +4,7 @@ import ./checks/agreement
 import ./checks/filters { Divide }
 import ./checks/order
 import ./checks/paging
+import ./checks/several
 import ./contradiction { Contradiction, Symptom }
 import ./description { Description, PageSize }
 import ./listing { Listing, Read, Reader }
@@ -18,6 +19,7 @@ pub type Relation =
   | resorted(Sort?)  // the opposite sort, or none
   | narrowed(Filter)
   | divided(Divide)
+  | combined(Filter)  // its values together, and each alone
 
 pub fn Probe.reads(self) -> List<Read> {
   first = Read { search: @search, page_size: @page_size }
@@ -27,6 +29,8 @@ pub fn Probe.reads(self) -> List<Read> {
     :resorted(sort) => [first, Read { ..first, search: Search { ..@search, sort } }]
     :narrowed(filter) => [first, @narrowed_read(filter)]
     :divided(divide) => [first, @narrowed_read(divide.low), @narrowed_read(divide.high)]
+    :combined(filter) =>
+      [first, @narrowed_read(filter)] + filter.singles().map(single => @narrowed_read(single))
   }
 }
 
@@ -79,6 +83,7 @@ pub spec fn Probe.is_answered_by(self, listings: [Listing]) -> Bool {
       :narrowed(added) =>
         listings is [_, second] and second.search.filters == @search.filters + [added]
       :divided(_) => listings.size == 3
+      :combined(added) => listings.size == added.values.size + 2
     }
 }
 
@@ -174,6 +179,7 @@ fn check_together(
     :resorted(_) => [order.sort_hides(first, second), order.sort_hides(second, first)]
     :narrowed(added) => check_narrowing(first, second, added)
     :divided(divide) => check_divide(first, second, listings[2], divide)
+    :combined(added) => check_combination(first, listings[1..], added)
   }
 
   // Other sorts are checked against their values, in each listing by itself.
@@ -198,5 +204,16 @@ fn check_divide(
   var results = check_narrowing(whole, low, divide.low) + check_narrowing(whole, high, divide.high)
   results.push(filters.gap(whole, low, high, divide))
   results.push(filters.overlap(low, high, divide))
+  results
+}
+
+// `lists` has the list for all of the filter's values together, and then the list for each.
+fn check_combination(whole: Listing, lists: [Listing], added: Filter) -> List<Contradiction?> {
+  var results = check_narrowing(whole, lists[0], added)
+  for at, single in added.singles() {
+    results.append(check_narrowing(whole, lists[at + 1], single))
+  }
+
+  results.push(several.disagreement(added, lists))
   results
 }

@@ -44,7 +44,11 @@ fn Report.group_lines(self, group: [Finding]) -> List<Text> {
 }
 
 fn needs(finding: Finding) -> Text {
-  parts = findings.needs(finding.cause)
+  parts = findings.needs(finding.cause).map(part => {
+    count = findings.value_count(finding.cause, part)
+    if count > 1 { "{part} ({count} values)" } else { part }
+  })
+
   if parts.is_empty() { "no filter or sort" } else { parts.join(" + ") }
 }
 

@@ -50,6 +50,9 @@ pub type Values = List<Value> where it.size > 0
 // For a filter that has just one.
 pub fn Filter.value(self) -> read Value { @values[0] }
 
+// The filter with each of its values alone.
+pub fn Filter.singles(self) -> List<Filter> { @values.map(one => Filter { ..self, values: [one] }) }
+
 pub data Sort { field: Text, is_descending: Bool, query: Text }
 pub data Search { filters: List<Filter> = [], sort: Sort? = none }
 

@@ -1,7 +1,7 @@
 // Makes a fault's example smaller. Each step has to pass a trial of its own.
 import ./baseline { Baseline, was_never_stopped }
 import ./contradiction { Contradiction }
-import ./description { PageSize }
+import ./description { PageSize, array_of }
 import ./listing { Reader }
 import ./probe { Probe }
 import ./sample
@@ -15,7 +15,7 @@ const filters_to_try = 6
 // `fine_size` is the smallest page size at which the whole list may be read.
 pub data Shrinker { reader: read Reader, baseline: read Baseline, fine_size: PageSize }
 
-// Takes away every read, filter and sort that the contradiction doesn't need.
+// Takes away every read, filter, value and sort that the contradiction doesn't need.
 pub fn Shrinker.simplify(self, take start: Fault, original: Contradiction) -> Fault {
   proved require start.contradiction.shows(original)
   claim if succeeds { result.contradiction.shows(original) }
@@ -68,7 +68,14 @@ fn Shrinker.first_to_show(
 // Every step of `simplify` lowers this, so it ends.
 fn cost(probe: Probe, found: Contradiction) -> (Int, Int) {
   sorts = if probe.search.sort is none { 0 } else { 1 }
-  (probe.reads().size + probe.search.filters.size + sorts, found.request_count())
+  added = if probe.relation is :narrowed(filter) | :combined(filter) {
+    filter.values.size - 1
+  } else {
+    0
+  }
+
+  values = probe.search.filters.sum(filter => filter.values.size) + added
+  (probe.reads().size + values + sorts, found.request_count())
 }
 
 fn Shrinker.simpler_probes(self, probe: Probe) -> List<Probe> {
@@ -84,6 +91,12 @@ fn Shrinker.simpler_probes(self, probe: Probe) -> List<Probe> {
     probes.push(Probe { ..probe, relation: :narrowed(divide.high) })
   }
 
+  if probe.relation is :combined(together) {
+    for filter in together.singles() + [together] {
+      probes.push(Probe { ..probe, relation: :narrowed(filter) })
+    }
+  }
+
   if probe.search.sort is not none {
     probes.push(Probe { ..probe, search: Search { ..probe.search, sort: none } })
   }
@@ -97,6 +110,8 @@ fn Shrinker.simpler_probes(self, probe: Probe) -> List<Probe> {
     probes.push(Probe { ..probe, search, page_size: max(probe.page_size, @fine_size) })
   }
 
+  probes.append(with_a_value_dropped(probe))
+
   // Larger pages take fewer requests.
   max_size = @reader.description.max_page_size()
   if probe.page_size < max_size {
@@ -104,6 +119,32 @@ fn Shrinker.simpler_probes(self, probe: Probe) -> List<Probe> {
   }
 
   probes
+}
+
+fn with_a_value_dropped(probe: Probe) -> List<Probe> {
+  var probes: List<Probe> = match probe.relation {
+    :narrowed(filter) => fewer(filter).map(less => Probe { ..probe, relation: :narrowed(less) })
+    :combined(filter) if filter.values.size > 2 =>
+      fewer(filter).map(less => Probe { ..probe, relation: :combined(less) })
+    else => []
+  }
+
+  for at, filter in probe.search.filters {
+    for less in take fewer(filter) {
+      var simpler = copy probe
+      simpler.search.filters[at] = less
+      probes.push(simpler)
+    }
+  }
+
+  probes
+}
+
+// The filter without each of its values in turn, if it has several.
+fn fewer(filter: Filter) -> List<Filter> {
+  values = filter.values
+  if values.size == 1 { return [] }
+  List.filled_by(values.size, at => Filter { ..filter, values: values[..at] + values[at + 1..] })
 }
 
 fn Shrinker.narrower_probes(self, fault: Fault) -> List<Probe> {
@@ -115,10 +156,12 @@ fn Shrinker.narrower_probes(self, fault: Fault) -> List<Probe> {
     if subjects.is_empty() or subjects.has(record.id) { anchors.push(record) }
   }
 
-  in_use = probe.reads().flat_map(one => one.search.filters.map(filter => filter.field))
+  // Another filter on the same array could change which elements meet the probe's own.
+  in_use =
+    probe.reads().flat_map(one => one.search.filters.map(filter => "{whole_field(filter.field)}"))
   var filters = List<Filter>()
   for offer in sample.offers(@reader.description) {
-    if in_use.has(offer.field) { continue }
+    if in_use.has(whole_field(offer.field)) { continue }
     for anchor in anchors { filters.push_unique(offer.filter_from(anchor) else continue) }
   }
 
@@ -132,3 +175,5 @@ fn Shrinker.narrower_probes(self, fault: Fault) -> List<Probe> {
     .first_items(filters_to_try)
     .map(((_, narrower)) => narrower)
 }
+
+fn whole_field(path: Str) -> Str { array_of(path) else path }

@@ -1,6 +1,7 @@
+import ./boutique { Boutique }
 import ./contradiction { Symptom }
 import ./description { Operator }
-import ./helpers { up }
+import ./helpers { ticked, up }
 import ./hunt
 import ./probe { Relation }
 import ./service { Service }
@@ -85,4 +86,28 @@ test "each bug's example shows its fault when it's run again" {
     Service.change(:mend)
     for finding in found { expect finding.example.probe.run(reader) == [] }
   }
+}
+
+// The symptom and the number of values that are left, of a probe of three tags under a sort.
+fn left_of(flaw: boutique.Flaw) -> Text {
+  habits = boutique.Habits { ignores_case: true }
+  with Service = Boutique { habits, flaws: [flaw] } {
+    reader = Reader { description: description.parse(habits.description([:tags])), max_pages: 99 }
+    baseline = Baseline.choose(reader)
+    tags = Filter { ..ticked("tags[]", :any_of, ["eco", "gift", "sale"]), param: "tags" }
+    probe = Probe { search: Search { sort: up("price") }, page_size: 10, relation: :combined(tags) }
+    seen = probe.run(reader)[0]
+    :confirmed(fault) = trial.confirm(reader, baseline, probe, seen) else panic("it's a real bug")
+    found = Shrinker { reader, baseline, fine_size: 3 }.simplify(fault, seen).contradiction
+    expect found.search.sort is none
+    "{found.symptom.name} {found.search.filters[0].values.size}"
+  }
+}
+
+test left_of {
+  :ignores("tags")           => "stray 1"
+  :reads_one_element("tags") => "dropped 1"
+  :heeds_last("tags")        => "dropped 2"
+  :heeds_first("tags", 2)    => "dropped 3"
+  :minds_case_of_several     => "values_disagree 2"
 }
