@@ -36,6 +36,9 @@ pub type Flaw =
   | drops_empty_tags
   | heeds_first(param: Text, count: Int)
   | heeds_last(param: Text)
+  | swaps_any_and_all(param: Text)
+  | repeats_for_each_tag
+  | counts_for_each_tag
   | minds_case_of_several  // though it ignores the case of one value
   | finds_nothing_beside(param: Text, other: Text)
 
@@ -178,6 +181,8 @@ fn Call.passes(self, garment: Garment, param: Param) -> Bool {
   hits =
     wanted.count(sent => held.any(one => if is_exact { one == sent } else { @is_same(one, sent) }))
   match param.operator {
+    "any_of" if @flaws.has(:swaps_any_and_all(param.name)) => hits == wanted.size
+    "all_of" if @flaws.has(:swaps_any_and_all(param.name)) => hits > 0
     "all_of" => hits == wanted.size
     "none_of" => hits == 0
     else => hits > 0
@@ -201,8 +206,20 @@ fn Call.selects(self, garment: Garment) -> Bool {
     }))
 }
 
+// How many rows a join with the tags that were sent would have for this garment.
+fn Call.rows(self, garment: Garment) -> Size {
+  wanted = @filters.get(:tags) else return 1
+  wanted.count(sent => (garment.tags else []).any(one => @is_same(one, sent)))
+}
+
 fn Call.respond(self, garments: [Garment], serial: Int) -> Text {
   var found = garments.filter(garment => @selects(garment))
+  is_miscounted = @flaws.has(:counts_for_each_tag) or @flaws.has(:repeats_for_each_tag)
+  total = if is_miscounted { found.sum(garment => @rows(garment)) } else { found.size }
+  if @flaws.has(:repeats_for_each_tag) {
+    found = found.flat_map(garment => List.filled(@rows(garment), garment))
+  }
+
   var rng = random.new(serial)
   if @others.has("sort") {
     if @flaws.has(:reshuffles_ties) { rng.shuffle(edit found) }
@@ -221,5 +238,5 @@ fn Call.respond(self, garments: [Garment], serial: Int) -> Text {
     }
   }
 
-  json.object().put("items", items).int("total", found.size).finish()
+  json.object().put("items", items).int("total", total).finish()
 }

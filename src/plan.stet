@@ -2,6 +2,7 @@
 import random { Rng }
 import ./checks/filters { Divide }
 import ./description { Description, Operator, PageSize }
+import ./groups
 import ./probe { Probe, Relation }
 import ./sample { Offer }
 import ./search { Filter, Record, Search, Sort }
@@ -63,6 +64,7 @@ pub fn Planner.stages(self, seed: Int, random_count: Size) -> List<Stage> {
 
   var rng = random.new(seed)
   spreads = @offers.map(offer => offer.spread(@records, edit rng))
+  grouped = @offers.map(offer => groups.choose(offer, @records, edit rng))
   var stages: List<Stage> = [Stage { probes: @paging_probes(spreads) }]
   for sort in @sorts {
     invariant every stage in stages { stage.is_ready() }
@@ -78,6 +80,7 @@ pub fn Planner.stages(self, seed: Int, random_count: Size) -> List<Stage> {
       word_probes.append(@beside_others(word, spreads))
     }
 
+    probes.append(@group_probes(grouped[index]))
     stages.push(Stage { probes, subject: :filter(offer) })
   }
 
@@ -177,6 +180,14 @@ fn Planner.narrowings(self, filter: Filter) -> List<Relation> {
 
 fn Planner.filter_probes(self, filter: Filter) -> List<Probe> {
   @relate(Search {}, @narrowings(filter))
+}
+
+// Paging with each group of values, and then each group in several orders.
+fn Planner.group_probes(self, filters: [Filter]) -> List<Probe> {
+  searches = filters.map(filter => Search { filters: [filter] })
+  orders = filters.flat_map(groups.rotations)
+  searches.map(search => @resize(search, @coarse_size(search)))
+    + @relate(Search {}, orders.map(filter => Relation.combined(filter)))
 }
 
 // The filter added to the widest value of each other filter, and to each sort.

@@ -100,3 +100,73 @@ test "none_of has to list an empty array, and may leave out a null" {
   Service.flaws = [:drops_empty_tags]
   expect outcome(tick_boxes) == "Needs: no_tags"
 }
+
+test "a correct service passes, and is never sent a value that holds the separator" {
+  Service.habits = Habits {
+    ignores_case: true,
+    shuffles_arrays: true,
+    signs_urls: true,
+    joins_values: each(false, true),
+    meeting: each(boutique.Meeting.any_variants, :one_variant),
+  }
+
+  expect outcome(tick_boxes, random_count: 100) == "agrees"
+  expect Service.get.calls.any(call => call.args.query.contains("a%2C%20b"))
+    != Service.habits.joins_values
+}
+
+// Each has a flaw, the title of its one fault if it can only have one, and what that fault needs.
+table Case     | flaw: Flaw                     | title: Str                  | needs: Str {
+  first_status | :heeds_first("status", 1)      | ""                          | "status (2 values)"
+  last_status  | :heeds_last("status")          | ""                          | "status (2 values)"
+  two_tags     | :heeds_first("tags", 2)        | ""                          | "tags (3 values)"
+  two_of_all   | :heeds_first("all_tags", 2)    | ""                          | "all_tags (3 values)"
+  two_of_none  | :heeds_first("no_tags", 2)     | ""                          | "no_tags (3 values)"
+  last_color   | :heeds_last("color")           | ""                          | "color (2 values)"
+  repeats      | :repeats_for_each_tag          | "a list has a record twice" | "tags (2 values)"
+  miscounts    | :counts_for_each_tag           | "the total is more than"    | "tags (2 values)"
+  wants_all    | :swaps_any_and_all("tags")     | ""                          | "tags (2 values)"
+  takes_any    | :swaps_any_and_all("all_tags") | ""                          | "all_tags (2 values)"
+  ignored      | :ignores("no_tags")            | ""                          | "no_tags"
+}
+
+fn expect_one_fault(case: Case, seed: Int) {
+  Service.flaws = [case.flaw]
+  said = report_on(hunt.run(reader(tick_boxes), seed, 10))
+  expect said.starts_with("Fault 1: {case.title}") and said.lines()[1] == "  Needs: {case.needs}"
+  expect said.count("Fault") == 1 and not said.contains("Also") and not said.contains("Not checked")
+}
+
+test "each bug is one fault, which needs no more values than show it" {
+  Service.habits.joins_values = each(false, true)
+  expect_one_fault(each(Case.all), 1)
+}
+
+test "each bug is one fault, whatever the records, the habits and the seed" (
+  case: Case,
+  habits: Habits,
+  seed: Int,
+) {
+  set_time_limit(120s)
+  Service.garments = stock(seed, 60)
+  Service.habits = habits
+  expect_one_fault(case, seed)
+}
+
+test "the lists have to agree even for texts that may count as equal" {
+  Service.habits.ignores_case = true
+  Service.flaws = [:minds_case_of_several]
+  param = each(Param.tags, :all_tags, :no_tags)
+  expect outcome([param], each(1..6)) == "Needs: {param.name} (2 values)"
+}
+
+test "a fault's requests are printed as they were sent" {
+  Service.habits.joins_values = each(false, true)
+  Service.flaws = [:heeds_first("tags", 2)]
+  said = report_on(hunt.run(reader([:tags]), 1, 0))
+  printed = said.lines().filter_map(line => line.strip_prefix("  GET SHOP?"))
+  expect printed.all(query => Service.get.calls.any(call => call.args.query == query))
+  expect printed.any(
+    query => query.count(if Service.habits.joins_values { "," } else { "&tags=" }) == 2
+  )
+}

@@ -1,0 +1,114 @@
+// Chooses the values that are sent together to a filter that takes several.
+import random { Rng }
+import ./sample { Offer }
+import ./search { Filter, Record }
+import ./value { Value }
+
+// A group's size, and how many of its values one record has. Between them, these show a service
+// that overlooks any one value, or that counts a record once for each.
+const shapes: [(Int, Int)] = [(2, 2), (2, 1), (3, 3), (3, 2), (3, 1)]
+
+// The filter with groups of two values, and then of three.
+pub fn choose(offer: Offer, records: [Record], edit rng: Rng) -> List<Filter> {
+  if not offer.operator.takes_several() { return [] }
+
+  var holdings = records.map(record => offer.values_in(record))
+  rng.shuffle(edit holdings)
+  var pool = distinct(holdings)
+  rng.shuffle(edit pool)
+
+  var groups = respelled(offer, holdings, pool)
+  for (size, held) in shapes {
+    for own in holdings {
+      groups.push_unique(around(own, pool, size, held) else continue)
+      break
+    }
+  }
+
+  // Texts that may count as equal fit no shape, and may be all that there are.
+  any_three = filled_up([], pool, 3, _ => true)
+  if any_three.size == 3 and not groups.any(group => group.size == 3) { groups.push(any_three) }
+
+  groups.sorted_by(group => group.size).map(group => offer.with_values(group))
+}
+
+// The filter with each of its values first in turn.
+pub fn rotations(filter: Filter) -> List<Filter> {
+  values = filter.values
+  List.filled_by(values.size, at => Filter { ..filter, values: values[at..] + values[..at] })
+}
+
+// The values of one record that can be sent.
+type Holding = List<read Value>
+
+fn distinct(holdings: [Holding]) -> List<read Value> {
+  var found = List<read Value>(), seen = Set<Text>()
+  for own in holdings {
+    for one in own {
+      if seen.add(one.written) { found.push(one) }
+    }
+  }
+
+  found
+}
+
+// Two spellings of one number are one value, so they're never in a group together.
+fn filled_up(
+  take group: List<Value>,
+  candidates: [read Value],
+  size: Int,
+  is_wanted: fn(Value) -> Bool,
+) -> List<Value> {
+  for next in candidates {
+    if group.size >= size { break }
+    if is_wanted(next) and group.all(one => one.compare(next) != :equal) { group.push(next) }
+  }
+
+  group
+}
+
+// A group with `held` of a record's own values, and otherwise with values that it surely lacks.
+fn around(own: Holding, pool: [read Value], size: Int, held: Int) -> List<Value>? {
+  start = filled_up([], own, held, _ => true)
+  if start.size < held { return none }
+
+  written = Set.of(own.map(one => one.written))
+  group = filled_up(start, pool, size, next => {
+    not written.has(next.written) and not own.any(one => one.may_equal(next))
+  })
+
+  if group.size == size { group } else { none }
+}
+
+// Two texts that may count as equal, and a pair that lists some record or not by whether they do.
+fn respelled(offer: Offer, holdings: [Holding], pool: [read Value]) -> List<List<Value>> {
+  twins = twins_in(pool)
+  var groups = List<List<Value>>()
+  for own in holdings {
+    for at, one in own {
+      twin = twins.get(one.written) else continue
+      if groups.is_empty() { groups.push([one, twin]) }
+      if own.has(twin) { continue }
+
+      held = if offer.operator is :all_of { 2 } else { 1 }
+      pair = around(own[at..] + own[..at], pool, 2, held) else continue
+      if not pair[1].may_equal(twin) { return groups + [[twin, pair[1]]] }
+    }
+  }
+
+  groups
+}
+
+// For each text that has one, another that may count as equal to it.
+fn twins_in(pool: [read Value]) -> Map<Text, Value> {
+  var firsts = Map<Text, Value>(), twins = Map<Text, Value>()
+  for one in pool {
+    first = firsts.get_or_insert(value.fold(one.written), one)
+    if one.compare(first) is none and one.may_equal(first) {
+      twins[one.written] = first
+      twins[first.written] = one
+    }
+  }
+
+  twins
+}
