@@ -110,6 +110,12 @@ fn Habits.filter(self, param: Param) -> Text {
 
 fn Habits.joins(self, param: Param) -> Bool { @joins_values and param.operator.ends_with("_of") }
 
+// The ids of the garments that one filter lists.
+pub fn Boutique.ids(self, param: Param, wanted: List<Text>) -> List<Int> {
+  call = Call { habits: @habits, flaws: @flaws, filters: Map.of_pairs([(param, wanted)]) }
+  @garments.filter(garment => call.selects(garment)).map(garment => garment.id)
+}
+
 pub Boutique is Service {
   fn get(edit self, query: Str) -> Service.get {
     @requests += 1

@@ -38,6 +38,44 @@ pub fn rotations(filter: Filter) -> List<Filter> {
   List.filled_by(values.size, at => Filter { ..filter, values: values[at..] + values[..at] })
 }
 
+// Up to `limit` pairs that may list other records than either of their values does alone. Those
+// that should if values are compared exactly come first.
+pub fn telling_pairs(offer: Offer, records: [Record], limit: Size) -> List<Filter> {
+  holdings = records.map(record => distinct([offer.values_in(record)]))
+  pool = distinct(holdings)
+  var holders = Map<Text, List<Int>>()
+  for at, own in holdings {
+    for one in own { holders.get_or_insert(one.written, []).push(at) }
+  }
+
+  is_all = offer.operator is :all_of
+  var likely = List<Filter>(), unlikely = List<Filter>()
+  for one in pool {
+    if likely.size >= limit { break }
+
+    companions = holders[one.written].map(at => holdings[at])
+    var shared = Map<Text, Int>()
+    for own in companions {
+      for other in own { shared.increment(other.written) }
+    }
+
+    held_with_it = distinct(companions)
+    for other in if is_all { held_with_it[..] } else { pool[..] } {
+      if other.written <= one.written or other.compare(one) == :equal { continue }
+
+      both = shared.get(other.written) else 0
+      if both < min(companions.size, holders[other.written].size) {
+        likely.push(offer.with_values([one, other]))
+      } else if is_all and unlikely.size < limit {
+        // Other spellings may have the records with just one of them.
+        unlikely.push(offer.with_values([one, other]))
+      }
+    }
+  }
+
+  copy (likely + unlikely).first_items(limit)
+}
+
 // The values of one record that can be sent.
 type Holding = List<read Value>
 

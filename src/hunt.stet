@@ -77,7 +77,8 @@ pub fn run(reader: Reader, seed: Int, random_count: Size) -> Hunt {
   // the last answers to every probe had no contradiction, and so no repeated or lost record,
   claim if result.verdict() is :agrees { all_agreed(reader.description) }
 
-  // each filter that's described was seen both to list a record and to leave one out,
+  // each filter that's described was seen both to list a record and to leave one out, and to heed
+  // two values if it takes several,
   claim if result.verdict() is :agrees { filters_were_seen(reader.description) }
 
   // and each sort that's described was seen to order two different values.
@@ -154,33 +155,56 @@ fn Hunt.run_probes(edit self, reader: Reader, seed: Int, random_count: Size) {
 
 fn Hunt.try_filter(edit self, offer: Offer, probes: [Probe], planner: Planner, shrinker: Shrinker) {
   claim if succeeds { @has_tried(probes, old self, shrinker.reader.description) }
-  claim if succeeds and @gaps.is_empty() { filter_was_seen(offer.param) }
+  claim if succeeds and @gaps.is_empty() { filter_was_seen(offer.param, offer.operator) }
 
   var sighting = FilterSighting.new(offer.param)
   for at, probe in probes {
     invariant @has_tried(probes[..at], old self, shrinker.reader.description)
-
-    sighting.note(probe, @settle(probe, shrinker), shrinker.reader)
-  }
-
-  if sighting.doubt() is none { return }
-
-  for probe in planner.spare_probes(offer) {
     invariant was_seen_as(sighting) and sighting.param == offer.param
 
-    if sighting.doubt() is none or @findings.blame(offer.param) { break }
-    @planned += 1
     sighting.note(probe, @settle(probe, shrinker), shrinker.reader)
   }
 
-  var reason = sighting.doubt() else return
-  if not @findings.blame(offer.param) and planner.leaves_unsent(offer, probes) {
+  if sighting.doubt() is not none {
+    for probe in planner.spare_probes(offer) {
+      invariant was_seen_as(sighting) and sighting.param == offer.param
+
+      if sighting.doubt() is none or @findings.blame(offer.param) { break }
+      @planned += 1
+      sighting.note(probe, @settle(probe, shrinker), shrinker.reader)
+    }
+  }
+
+  if sighting.doubt() is some(reason) {
+    is_limited = not @findings.blame(offer.param) and planner.leaves_unsent(offer, probes)
     pieces = if offer.operator is :contains | :search { "words" } else { "values" }
+    return @gaps.push(filter_gap(offer, reason, pieces, is_limited))
+  }
+
+  if sighting.has_heeded_two or not offer.operator.takes_several() { return }
+
+  (spares, is_limited) = planner.spare_pair_probes(offer)
+  for probe in spares {
+    invariant was_seen_as(sighting) and sighting.param == offer.param
+
+    if @findings.blame(offer.param) { break }
+    @planned += 1
+    sighting.note(probe, @settle(probe, shrinker), shrinker.reader)
+    if sighting.has_heeded_two { return }
+  }
+
+  reason = "the filter {offer.param} was never seen to heed more than one value"
+  @gaps.push(filter_gap(offer, reason, "pairs", is_limited))
+}
+
+// `is_limited` is whether the limit on spares left some of the `pieces` unsent.
+fn filter_gap(offer: Offer, take reason: Text, pieces: Str, is_limited: Bool) -> Gap {
+  if is_limited {
     reason += ", and the limit of {sample.spares_per_filter} further {pieces} was reached "
       + "with some still unsent"
   }
 
-  @gaps.push(Gap { reason, part: offer.param })
+  Gap { reason, part: offer.param }
 }
 
 fn Hunt.try_sort(edit self, sort: Sort, probes: [Probe], shrinker: Shrinker) {

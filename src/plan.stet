@@ -94,6 +94,14 @@ pub fn Planner.spare_probes(self, offer: Offer) -> List<Probe> {
   @relate(Search {}, offer.spares(@records).map(filter => Relation.narrowed(filter)))
 }
 
+// For a filter that its stage didn't show heeding several values. The Bool is whether the limit on
+// spares left any out.
+pub fn Planner.spare_pair_probes(self, offer: Offer) -> (List<Probe>, Bool) {
+  pairs = groups.telling_pairs(offer, @records, sample.spares_per_filter + 1)
+  sent = pairs.first_items(sample.spares_per_filter)
+  (@relate(Search {}, sent.map(pair => Relation.combined(pair))), sent.size < pairs.size)
+}
+
 // Whether the limit on spares leaves something unsent, after them and the stage's own `probes`.
 pub fn Planner.leaves_unsent(self, offer: Offer, probes: [Probe]) -> Bool {
   sampled =

@@ -83,7 +83,7 @@ pub spec fn Probe.is_answered_by(self, listings: [Listing]) -> Bool {
       :narrowed(added) =>
         listings is [_, second] and second.search.filters == @search.filters + [added]
       :divided(_) => listings.size == 3
-      :combined(added) => listings.size == added.values.size + 2
+      :combined(_) => listings.map(listing => listing.search) == @reads().map(one => one.search)
     }
 }
 

@@ -16,7 +16,9 @@ pub data Offer { param: Text, field: Text, operator: Operator, separator: Text? 
 
 pub fn offers(description: Description) -> List<Offer> {
   claim every _, field in description.fields {
-    every param, _ in field.filters { result.any(offer => offer.param == param) }
+    every param, usage in field.filters {
+      result.any(offer => offer.param == param and offer.operator == usage.operator())
+    }
   }
 
   var found = List<Offer>()

@@ -3,6 +3,7 @@
 import unicode
 import ./baseline { was_never_stopped }
 import ./checks/agreement
+import ./description { Operator }
 import ./listing { Listing, Reader }
 import ./probe { Probe }
 import ./search { Search, Sort }
@@ -16,6 +17,7 @@ pub type FilterSighting {
   pub readonly param: Text,
   pub readonly has_listed: Bool = false,
   pub readonly has_left_out: Bool = false,
+  pub readonly has_heeded_two: Bool = false,
 }
 
 pub fn FilterSighting.new(param: Str) -> FilterSighting { FilterSighting { param } }
@@ -55,6 +57,7 @@ spec fn is_left_out(id: Text, listings: [Listing]) -> Bool {
 pub fn FilterSighting.note(edit self, probe: Probe, take listings: List<Listing>, reader: Reader) {
   proved require probe.is_answered_by(listings)
   claim @param == old @param
+  claim if @has_heeded_two { old @has_heeded_two or shows_heeded(@param, old listings) }
   claim if @has_listed { old @has_listed or shows_listed(@param, old listings) }
   claim if @has_left_out { old @has_left_out or shows_left_out(@param, old listings) }
   claim if @has_left_out and not old @has_left_out {
@@ -65,7 +68,7 @@ pub fn FilterSighting.note(edit self, probe: Probe, take listings: List<Listing>
 
   claim if succeeds { was_never_stopped() }
 
-  if not tries_alone(probe, @param) { return }
+  if not tries_alone(probe, @param) { return @note_pair(probe, listings, reader) }
   if not listings[1].rows().is_empty() { @has_listed = true }
   if @has_left_out { return }
 
@@ -79,7 +82,82 @@ fn left_out(take listings: List<Listing>) -> Set<Text> {
   proved require listings.size == 2
   claim every id in result { is_left_out(id, old listings) }
 
-  Set.of(listings[1].lacks_from(listings[0]).map(row => row.record.id))
+  only_in(listings[0], listings[1])
+}
+
+// `listings` has the plain list, one with just this filter and two values, and one for each of
+// them.
+pub spec fn shows_heeded(param: Text, listings: [Listing]) -> Bool {
+  opaque
+  listings is [_, both, first, second]
+    and both.search.filters is [pair]
+    and pair.param == param
+    and pair.values is [one, other]
+    and has_only(first, param, one)
+    and has_only(second, param, other)
+    and lists_other_records(both, first)
+    and lists_other_records(both, second)
+    and (pair.operator is not :all_of or not both.all_records().is_empty())
+}
+
+spec fn has_only(listing: Listing, param: Text, wanted: Value) -> Bool {
+  listing.search.filters is [only]
+    and only.param == param
+    and only.values is [sent]
+    and sent.written == wanted.written
+}
+
+spec fn lists_other_records(one: Listing, other: Listing) -> Bool {
+  any id: Text { is_only_in(id, one, other) or is_only_in(id, other, one) }
+}
+
+spec fn is_only_in(id: Text, wide: Listing, narrow: Listing) -> Bool {
+  wide.has_id(id) and narrow.end is :complete and not narrow.has_id(id)
+}
+
+fn FilterSighting.note_pair(edit self, probe: Probe, listings: [Listing], reader: Reader) {
+  proved require probe.is_answered_by(listings)
+  claim @param == old @param
+    and @has_listed == old @has_listed
+    and @has_left_out == old @has_left_out
+  claim if @has_heeded_two { old @has_heeded_two or shows_heeded(@param, listings) }
+  claim if succeeds { was_never_stopped() }
+
+  :combined(pair) = probe.relation else return
+  if @has_heeded_two or probe.search != Search {} { return }
+  if pair.param != @param or pair.values.size != 2 { return }
+
+  // A write can make two lists differ too, so the same records have to show it again.
+  (from_first, from_second) = differences(pair.operator, listings) else return
+  (first_again, second_again) = differences(pair.operator, probe.read(reader)) else return
+  @has_heeded_two = from_first.has_any(first_again) and from_second.has_any(second_again)
+}
+
+// The ids by which a pair's list differs from that of each of its values, if it differs from both.
+fn differences(operator: Operator, listings: [Listing]) -> (Set<Text>, Set<Text>)? {
+  claim if result is not none {
+    listings is [_, both, first, second]
+      and lists_other_records(both, first)
+      and lists_other_records(both, second)
+      and (operator is not :all_of or not both.all_records().is_empty())
+  }
+
+  [_, both, first, second] = listings else panic("a pair is compared with each of its values")
+  if operator is :all_of and both.rows().is_empty() { return none }
+
+  (from_first, from_second) = if operator is :any_of {
+    (only_in(both, first), only_in(both, second))
+  } else {
+    (only_in(first, both), only_in(second, both))
+  }
+
+  if from_first.is_empty() or from_second.is_empty() { none } else { (from_first, from_second) }
+}
+
+fn only_in(wide: Listing, narrow: Listing) -> Set<Text> {
+  claim every id in result { is_only_in(id, wide, narrow) }
+
+  Set.of(narrow.lacks_from(wide).map(row => row.record.id))
 }
 
 // Says why the filter doesn't count as checked, unless it does.

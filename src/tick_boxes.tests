@@ -1,6 +1,6 @@
 // Whole runs against the fake boutique.
 import ./baseline { Baseline }
-import ./boutique { Boutique, Flaw, Habits, Param, Variant, stock }
+import ./boutique { Boutique, Flaw, Garment, Habits, Param, Variant, stock }
 import ./description
 import ./hunt { Hunt }
 import ./listing { Reader }
@@ -169,4 +169,78 @@ test "a fault's requests are printed as they were sent" {
   expect printed.any(
     query => query.count(if Service.habits.joins_values { "," } else { "&tags=" }) == 2
   )
+}
+
+test "all_of can't be checked if no record has two tags" {
+  Service.garments = stock(1, 60, most_tags: 1)
+  Service.habits = Habits { joins_values: each(false, true), ignores_case: each(false, true) }
+  expect outcome(tick_boxes)
+    == "Not checked: the filter all_tags was never seen to heed more than one value."
+}
+
+type Tag = sale | big_sale | eco | big_eco | gift
+type Tags = List<Tag> where it.size <= 4
+type Tagging = List<Tags> where 2 <= it.size <= 8
+
+// Stocks a garment for each list of tags, and returns every tag that was used.
+fn stock_up(tagging: Tagging) -> List<Text> {
+  written = tagging.map(tags => tags.map(tag => {
+    if tag.name.strip_prefix("big_") is some(word) { word.upper_ascii() } else { "{tag.name}" }
+  }))
+
+  Service.garments =
+    stock(1, tagging.size).map(garment => Garment { ..garment, tags: written[garment.id - 1] })
+  Set.of(written.flat_map(tags => tags)).keys()
+}
+
+test "a correct filter passes just when two real values can show it at work" (
+  tagging: Tagging,
+  ignores_case: Bool,
+  seed: Int,
+) {
+  param = each(Param.tags, :all_tags, :no_tags)
+  Service.habits.ignores_case = ignores_case
+  tags = stock_up(tagging)
+  can_show = tags.any(one => tags.any(other => {
+    both = Service.ids(param, [one, other])
+    both != Service.ids(param, [one])
+      and both != Service.ids(param, [other])
+      and not (param is :all_tags and both.is_empty())
+  }))
+
+  found = hunt.run(reader([param]), seed, 0)
+  expect found.findings.all.is_empty() and found.settled == found.planned
+  expect found.unchecked().any(gap => gap.contains(" {param.name}")) != can_show
+}
+
+test "a filter that heeds one value never passes" (tagging: Tagging, habits: Habits, seed: Int) {
+  param = each(Param.tags, :all_tags, :no_tags)
+  _ = stock_up(tagging)
+  Service.habits = habits
+  Service.flaws = [each(Flaw.heeds_first(param.name, 1), Flaw.heeds_last(param.name))]
+  expect outcome([param], seed, 0).contains(" {param.name}")
+}
+
+test "the one pair that can show a filter at work is found among many" {
+  Service.garments = stock(1, 300).map(garment => Garment {
+    ..garment,
+    tags: if garment.id > 2 {
+      ["all", "own {garment.id}"]
+    } else {
+      ["all", "own {garment.id}", "rare"]
+    },
+  })
+
+  Service.garments[2].tags = ["all", "own 2"]
+  expect outcome([:all_tags], each(1..3), 0) == "agrees"
+}
+
+test "a filter's line says when the limit on further pairs left some unsent" {
+  count = each(14, 15)
+  Service.garments = stock(1, 4)
+  for edit garment in Service.garments { garment.tags = [] }
+  Service.garments[0].tags = List.filled_by(count, at => "tag {at}")
+  limit = ", and the limit of 100 further pairs was reached with some still unsent"
+  expect outcome([:all_tags])
+    == "Not checked: the filter all_tags was never seen to heed more than one value{if count == 15 { limit } else { "" }}."
 }

@@ -26,19 +26,26 @@ spec fn was_seen_to_leave_out(param: Text) -> Bool {
   any Hunt.settle(_, _, _) returned listings { sighting.shows_left_out(param, listings) }
 }
 
+spec fn was_seen_to_heed_two(param: Text) -> Bool {
+  any Hunt.settle(_, _, _) returned listings { sighting.shows_heeded(param, listings) }
+}
+
 // All that the sighting has noted really happened.
 spec fn was_seen_as(seen: FilterSighting) -> Bool {
   (not seen.has_listed or was_seen_to_list(seen.param))
     and (not seen.has_left_out or was_seen_to_leave_out(seen.param))
+    and (not seen.has_heeded_two or was_seen_to_heed_two(seen.param))
 }
 
-spec fn filter_was_seen(param: Text) -> Bool {
-  was_seen_to_list(param) and was_seen_to_leave_out(param)
+spec fn filter_was_seen(param: Text, operator: description.Operator) -> Bool {
+  was_seen_to_list(param)
+    and was_seen_to_leave_out(param)
+    and (operator is not :any_of | :all_of | :none_of or was_seen_to_heed_two(param))
 }
 
 spec fn filters_were_seen(description: Description) -> Bool {
   every _, field in description.fields {
-    every param, _ in field.filters { filter_was_seen(param) }
+    every param, usage in field.filters { filter_was_seen(param, usage.operator()) }
   }
 }
 
@@ -70,7 +77,7 @@ spec fn paging_was_tried(description: Description) -> Bool {
 // The stage's filter or sort was seen to work, if it has one.
 spec fn subject_was_seen(stage: plan.Stage, description: Description) -> Bool {
   match stage.subject {
-    some(:filter(offer)) => filter_was_seen(offer.param)
+    some(:filter(offer)) => filter_was_seen(offer.param, offer.operator)
     some(:sort(sort)) => sort_was_seen(sort, description)
     none => true
   }
