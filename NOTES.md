@@ -101,7 +101,8 @@ The owner accepts that rules 1 and 8 have the limit on changing data that README
 - Moving a value from one of an array's objects to another is a change. If only undescribed members
   moved, the report names the array, as `variants[]`.
 - Two filters on one array, even on one field, only have to list a record if the elements that meet
-  both are enough. Two `all_of` filters with several values each needn't list it even then.
+  both are enough. An `all_of` with several values is never tied to a filter on its own field, as no
+  one element can meet it. Two of those on different members needn't list a record at all.
 - A value isn't sent if its end could be read as the start of the separator, as in `a|` before `||`.
 - A comma between values is sent as it is, and any other separator is percent-encoded.
 - Two spellings of one number or time are never sent together. Two texts that may count as equal are.

@@ -39,7 +39,10 @@ pub type Flaw =
   | swaps_any_and_all(param: Text)
   | repeats_for_each_tag
   | counts_for_each_tag
-  | minds_case_of_several  // though it ignores the case of one value
+  | prices_only_first_status
+  | empty_beside_several(param: Text, several: Text)
+  | lost_beside_several(param: Text, several: Text)  // a filter, the sort or the offset
+  | minds_case_of_several                            // though it ignores the case of one value
   | finds_nothing_beside(param: Text, other: Text)
 
 pub shared data Boutique {
@@ -160,6 +163,15 @@ fn Garment.values(self, param: Param) -> List<Text>? {
   }
 }
 
+// Whether a filter has several values, and there's this flaw beside it.
+fn Call.has_several(self, flaw: fn(Str) -> Flaw) -> Bool {
+  @filters.any((other, sent) => sent.size > 1 and @flaws.has(flaw(other.name)))
+}
+
+fn Call.is_lost(self, name: Str) -> Bool {
+  @has_several(other => :lost_beside_several(name, other))
+}
+
 fn Call.heeded(self, param: Param) -> [Text] {
   sent = @filters[param][..]
   for flaw in @flaws {
@@ -176,7 +188,15 @@ fn Call.passes(self, garment: Garment, param: Param) -> Bool {
     return false
   }
 
+  if @is_lost(param.name) { return true }
+  if @has_several(other => :empty_beside_several(param.name, other)) { return false }
   if param is :min_price {
+    if @flaws.has(:prices_only_first_status)
+        and @filters.get(:status) is some([first, _, ..])
+        and garment.status != first {
+      return true
+    }
+
     return garment.price >= (wanted[0].to_int() else panic("a price that was never given"))
   }
 
@@ -227,12 +247,13 @@ fn Call.respond(self, garments: [Garment], serial: Int) -> Text {
   }
 
   var rng = random.new(serial)
-  if @others.has("sort") {
+  if @others.has("sort") and not @is_lost("sort") {
     if @flaws.has(:reshuffles_ties) { rng.shuffle(edit found) }
     found.sort_by(garment => garment.price)
   }
 
-  var items = copy found[min(@number("offset"), found.size)..].first_items(@number("limit"))
+  start = if @is_lost("offset") { 0 } else { min(@number("offset"), found.size) }
+  var items = copy found[start..].first_items(@number("limit"))
   for edit garment in items {
     if @habits.signs_urls {
       for edit variant in garment.variants { variant.photo = "/p.jpg?sig={rng.next()}" }

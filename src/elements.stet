@@ -8,11 +8,16 @@ import ./search { Element, Filter, Record, Search, Verdict }
 pub fn surely_passes(search: Search, filter: Filter, record: Record) -> Bool {
   if filter.verdict(record) is not :matches { return false }
   array = array_of(filter.field) else return true
-  related = on_array(search, array)
+  var related = on_array(search, array)
+  if related.all(one => one.field == filter.field) {
+    if needs_several_elements(filter) { return true }
+    related.retain(one => not needs_several_elements(one))
+  }
+
   if related.size < 2 { return true }
 
   // The same elements might have to hold every pairing of their values.
-  if related.count(one => one.operator is :all_of and one.values.size > 1) > 1 { return false }
+  if related.count(needs_several_elements) > 1 { return false }
 
   elements = record.arrays[array]
   common = elements.filter(element => related.all(one => meets(element, one) is :matches))
@@ -20,6 +25,10 @@ pub fn surely_passes(search: Search, filter: Filter, record: Record) -> Bool {
     and related.all(
       one => one.verdict(record) is :matches and one.verdict_among(common) is :matches
     )
+}
+
+pub fn surely_lists(search: Search, record: Record) -> Bool {
+  search.filters.all(filter => surely_passes(search, filter, record))
 }
 
 // Whether a service may overlook what `none_of` rules out in one of the array's objects, since
@@ -31,6 +40,10 @@ pub fn may_overlook(search: Search, filter: Filter, record: Record) -> Bool {
   related = on_array(search, array)
   related.any(one => one.field != filter.field)
     and elements.any(element => related.all(one => meets(element, one) is not :ruled_out))
+}
+
+fn needs_several_elements(filter: Filter) -> Bool {
+  filter.operator is :all_of and filter.values.size > 1
 }
 
 fn on_array(search: Search, array: Str) -> List<Filter> {

@@ -30,18 +30,19 @@ fn duty(variants: Str, first: Str, second: Str) -> Text {
 }
 
 test duty {
-  "red/M blue/S", "color any_of red", "size any_of M"        => "list"
-  "red/S blue/M", "color any_of red", "size any_of M"        => "either"
-  "red/S", "color any_of red", "size any_of M"               => "leave out"
-  "Red/M red/S", "color any_of red", "size any_of M"         => "either"
-  "red/S blue/M", "color equals red", "color any_of blue"    => "either"
-  "red/M blue/M", "size any_of M", "color all_of red blue"   => "list"
-  "red/S blue/M", "size any_of M", "color all_of red blue"   => "either"
-  "red/S blue/M", "size all_of S M", "color all_of red blue" => "either"
-  "red/S", "color any_of red", "size none_of M"              => "list"
-  "red blue/S", "color any_of red", "size none_of M"         => "either"
-  "red/S blue/M", "color any_of red", "size none_of M"       => "either"
-  "red/M blue/S", "color any_of red", "size none_of M"       => "leave out"
-  "red/S blue/M", "color any_of red", "color none_of blue"   => "leave out"
-  "", "color none_of red", "size none_of M"                  => "list"
+  "red/S blue/M", "color any_of red", "color all_of red blue" => "list"
+  "red/M blue/S", "color any_of red", "size any_of M"         => "list"
+  "red/S blue/M", "color any_of red", "size any_of M"         => "either"
+  "red/S", "color any_of red", "size any_of M"                => "leave out"
+  "Red/M red/S", "color any_of red", "size any_of M"          => "either"
+  "red/S blue/M", "color equals red", "color any_of blue"     => "either"
+  "red/M blue/M", "size any_of M", "color all_of red blue"    => "list"
+  "red/S blue/M", "size any_of M", "color all_of red blue"    => "either"
+  "red/S blue/M", "size all_of S M", "color all_of red blue"  => "either"
+  "red/S", "color any_of red", "size none_of M"               => "list"
+  "red blue/S", "color any_of red", "size none_of M"          => "either"
+  "red/S blue/M", "color any_of red", "size none_of M"        => "either"
+  "red/M blue/S", "color any_of red", "size none_of M"        => "leave out"
+  "red/S blue/M", "color any_of red", "color none_of blue"    => "leave out"
+  "", "color none_of red", "size none_of M"                   => "list"
 }

@@ -1,7 +1,8 @@
 // Chooses the values that are sent together to a filter that takes several.
 import random { Rng }
+import ./elements
 import ./sample { Offer }
-import ./search { Filter, Record }
+import ./search { Filter, Record, Search, Verdict }
 import ./value { Value }
 
 // A group's size, and how many of its values one record has. Between them, these show a service
@@ -74,6 +75,29 @@ pub fn telling_pairs(offer: Offer, records: [Record], limit: Size) -> List<Filte
   }
 
   copy (likely + unlikely).first_items(limit)
+}
+
+// The search that tells the most kinds of record apart, by which of its values each one has. If a
+// correct service could list nothing for that one, there's also the best for which it couldn't.
+pub fn most_telling(searches: [Search], records: [Record]) -> List<Search> {
+  ranked = searches
+    .map(search => {
+      singles = search.filters.flat_map(filter => filter.singles())
+      kinds: Set<List<Verdict>> =
+        Set.of(records.map(record => singles.map(single => single.verdict(record))))
+      (-sample.score(search.filters, records), -kinds.size, search)
+    })
+    .sorted_by(entry => (entry.0, entry.1))
+
+  var chosen: List<Search> = [(ranked.first() else return []).2]
+  for (_, _, search) in ranked {
+    if records.any(record => elements.surely_lists(search, record)) {
+      chosen.push_unique(search)
+      break
+    }
+  }
+
+  chosen
 }
 
 // The values of one record that can be sent.

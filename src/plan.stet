@@ -72,12 +72,13 @@ pub fn Planner.stages(self, seed: Int, random_count: Size) -> List<Stage> {
     stages.push(Stage { probes: @sort_probes(sort), subject: :sort(sort) })
   }
 
-  var word_probes = List<Probe>()
+  var word_probes = List<Probe>(), words = List<Filter>()
   for index, offer in @offers {
     var probes = spreads[index].flat_map(filter => @filter_probes(filter))
     if offer.telling_word(spreads[index], @records) is some(word) {
       probes.append(@filter_probes(word))
       word_probes.append(@beside_others(word, spreads))
+      words.push(word)
     }
 
     probes.append(@group_probes(grouped[index]))
@@ -85,7 +86,10 @@ pub fn Planner.stages(self, seed: Int, random_count: Size) -> List<Stage> {
   }
 
   var mixed = @pair_probes(edit rng) + @sorted_filter_probes(spreads) + word_probes
-  for _ in 0..random_count { mixed.push(@random_probe(edit rng)) }
+  groups_sent = grouped.flat_map(filters => filters)
+  singles_sent = spreads.flat_map(filters => filters) + words
+  mixed.append(@beside_groups(groups_sent, singles_sent, edit rng))
+  for _ in 0..random_count { mixed.push(@random_probe(groups_sent, edit rng)) }
   stages + [Stage { probes: mixed }]
 }
 
@@ -226,6 +230,55 @@ fn Planner.each_beside_other(self, one: Filter, other: Filter) -> List<Probe> {
     + @relate(Search { filters: [other] }, [:narrowed(one)])
 }
 
+// Two and three values of each filter that takes several, under each sort and beside each other
+// filter. That one has one value, and then several if it takes them.
+fn Planner.beside_groups(self, grouped: [Filter], singles: [Filter], edit rng: Rng) -> List<Probe> {
+  if grouped.is_empty() { return [] }
+
+  scored = rng.sample(@records, sample.records_to_score)
+  var probes = List<Probe>()
+  for index, offer in @offers {
+    own = sent_to(offer, grouped)
+    for alike in own.chunks_by(filter => filter.values.size) {
+      probes.append(@under_sorts(alike, scored))
+      for other in @offers {
+        if other != offer {
+          probes.append(@best_pair_probes(alike, sent_to(other, singles), scored))
+        }
+      }
+    }
+
+    for other in @offers[index + 1..] {
+      probes.append(@best_pair_probes(own, sent_to(other, grouped), scored))
+    }
+  }
+
+  probes
+}
+
+fn sent_to(offer: Offer, filters: [Filter]) -> List<Filter> {
+  filters.filter(filter => filter.param == offer.param)
+}
+
+fn Planner.under_sorts(self, choices: [Filter], scored: [Record]) -> List<Probe> {
+  searches = choices.map(filter => Search { filters: [filter] })
+  groups.most_telling(searches, scored).flat_map(best => @sorts.flat_map(sort => {
+    [@resize(Search { filters: copy best.filters, sort }, @coarse_size(best))]
+      + @relate(Search { sort }, [:narrowed(best.filters[0])])
+  }))
+}
+
+fn Planner.best_pair_probes(
+  self,
+  ones: [Filter],
+  others: [Filter],
+  scored: [Record],
+) -> List<Probe> {
+  searches = ones.flat_map(one => others.map(other => Search { filters: [one, other] }))
+  groups.most_telling(searches, scored)
+    .flat_map(best => @each_beside_other(best.filters[0], best.filters[1]))
+}
+
 // Every filter under every sort, with the value that comes nearest to keeping half of the list.
 fn Planner.sorted_filter_probes(self, spreads: [List<Filter>]) -> List<Probe> {
   halvings = spreads.filter_map(spread => {
@@ -238,10 +291,15 @@ fn Planner.sorted_filter_probes(self, spreads: [List<Filter>]) -> List<Probe> {
 }
 
 // Mixes up to four filters with a sort, a page size and a relation.
-fn Planner.random_probe(self, edit rng: Rng) -> Probe {
+fn Planner.random_probe(self, grouped: [Filter], edit rng: Rng) -> Probe {
   count = rng.between(2, 4)
   chosen = rng.sample(@offers, count)
   var search = Search { filters: sample.combine(chosen, @records, edit rng) }
+  for at, offer in chosen {
+    own = sent_to(offer, grouped)
+    if not own.is_empty() and rng.chance(0.5) { search.filters[at] = own[rng.below(own.size)] }
+  }
+
   if rng.chance(0.6) { search.sort = rng.choice(@sorts) }
 
   var choices: List<Probe> = [@resize(search, @coarse_size(search))]

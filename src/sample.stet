@@ -9,7 +9,7 @@ import ./value { Value }
 const values_per_filter = 5
 pub const spares_per_filter = 100
 const tries_per_combination = 12
-const records_to_score = 300
+pub const records_to_score = 300
 
 // A filter that the service supports, and that has no value yet.
 pub data Offer { param: Text, field: Text, operator: Operator, separator: Text? = none }
@@ -182,9 +182,7 @@ pub fn in_one_element(one: Offer, other: Offer, records: [Record], edit rng: Rng
 
   for _ in 0..tries_per_combination {
     both = Search { filters: around_anchor([one, other], records, edit rng) }
-    if records.any(record => elements.surely_passes(both, both.filters[0], record)) {
-      return both.filters
-    }
+    if records.any(record => elements.surely_lists(both, record)) { return both.filters }
   }
 
   none
@@ -213,7 +211,7 @@ fn Offer.next_filter(self, records: [Record], start: Int) -> (Int, Filter) {
 
 // Counts the kinds of record that there are: those that pass every filter, and for each filter,
 // those that fail it alone.
-fn score(filters: [Filter], records: [Record]) -> Int {
+pub fn score(filters: [Filter], records: [Record]) -> Int {
   var kinds = Set<List<Bool>>()
   for record in records {
     failed = filters.map(filter => filter.verdict(record) is :ruled_out)

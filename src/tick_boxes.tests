@@ -116,23 +116,26 @@ test "a correct service passes, and is never sent a value that holds the separat
 }
 
 // Each has a flaw, the title of its one fault if it can only have one, and what that fault needs.
-table Case     | flaw: Flaw                     | title: Str                  | needs: Str {
-  first_status | :heeds_first("status", 1)      | ""                          | "status (2 values)"
-  last_status  | :heeds_last("status")          | ""                          | "status (2 values)"
-  two_tags     | :heeds_first("tags", 2)        | ""                          | "tags (3 values)"
-  two_of_all   | :heeds_first("all_tags", 2)    | ""                          | "all_tags (3 values)"
-  two_of_none  | :heeds_first("no_tags", 2)     | ""                          | "no_tags (3 values)"
-  last_color   | :heeds_last("color")           | ""                          | "color (2 values)"
-  repeats      | :repeats_for_each_tag          | "a list has a record twice" | "tags (2 values)"
-  miscounts    | :counts_for_each_tag           | "the total is more than"    | "tags (2 values)"
-  wants_all    | :swaps_any_and_all("tags")     | ""                          | "tags (2 values)"
-  takes_any    | :swaps_any_and_all("all_tags") | ""                          | "all_tags (2 values)"
-  ignored      | :ignores("no_tags")            | ""                          | "no_tags"
+table Case     | flaw: Flaw                               | title: Str                  | needs: Str {
+  first_status | :heeds_first("status", 1)                | ""                          | "status (2 values)"
+  last_status  | :heeds_last("status")                    | ""                          | "status (2 values)"
+  two_tags     | :heeds_first("tags", 2)                  | ""                          | "tags (3 values)"
+  two_of_all   | :heeds_first("all_tags", 2)              | ""                          | "all_tags (3 values)"
+  two_of_none  | :heeds_first("no_tags", 2)               | ""                          | "no_tags (3 values)"
+  last_color   | :heeds_last("color")                     | ""                          | "color (2 values)"
+  repeats      | :repeats_for_each_tag                    | "a list has a record twice" | "tags (2 values)"
+  miscounts    | :counts_for_each_tag                     | "the total is more than"    | "tags (2 values)"
+  wants_all    | :swaps_any_and_all("tags")               | ""                          | "tags (2 values)"
+  takes_any    | :swaps_any_and_all("all_tags")           | ""                          | "all_tags (2 values)"
+  ignored      | :ignores("no_tags")                      | ""                          | "no_tags"
+  first_priced | :prices_only_first_status                | ""                          | "min_price + status (2 values)"
+  loses_sort   | :lost_beside_several("sort", "color")    | ""                          | "color (2 values) + sort by price"
+  loses_offset | :lost_beside_several("offset", "status") | ""                          | "status (2 values)"
 }
 
 fn expect_one_fault(case: Case, seed: Int) {
   Service.flaws = [case.flaw]
-  said = report_on(hunt.run(reader(tick_boxes), seed, 10))
+  said = report_on(hunt.run(reader(tick_boxes), seed, each(0, 30)))
   expect said.starts_with("Fault 1: {case.title}") and said.lines()[1] == "  Needs: {case.needs}"
   expect said.count("Fault") == 1 and not said.contains("Also") and not said.contains("Not checked")
 }
@@ -243,4 +246,18 @@ test "a filter's line says when the limit on further pairs left some unsent" {
   limit = ", and the limit of 100 further pairs was reached with some still unsent"
   expect outcome([:all_tags])
     == "Not checked: the filter all_tags was never seen to heed more than one value{if count == 15 { limit } else { "" }}."
+}
+
+test "each filter is checked beside several values of each other" {
+  (param, several) = (each(tick_boxes), each(tick_boxes[1..]))
+  if param == several { return }
+
+  Service.flaws = [
+    each(
+      Flaw.lost_beside_several(param.name, several.name),
+      Flaw.empty_beside_several(param.name, several.name),
+    ),
+  ]
+  parts = ["{param.name}", "{several.name} (2 values)"].sorted()
+  expect outcome([param, several], each(1..4), 0) == "Needs: {parts.join(" + ")}"
 }
