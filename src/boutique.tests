@@ -50,6 +50,26 @@ pub shared data Boutique {
   habits: Habits = Habits {},
   flaws: List<Flaw> = [],
   requests: Int = 0,
+  writer: Writer? = none,
+}
+
+// Someone who edits one of the first `busy` garments, before every `period` requests.
+pub data Writer { period: Int, busy: Int = 60, does: Edit = :retags }
+pub type Edit = retags | flips_one_tag | swaps_sizes
+
+fn Writer.write(self, edit garments: List<Garment>, request: Int) {
+  if request % @period != 0 { return }
+
+  var rng = random.new(request)
+  edit garment = garments[rng.below(@busy)]
+  if @does is :swaps_sizes {
+    if garment.variants.size < 2 { return }
+    return garment.variants.edit_two(0, 1, (one, other) => swap(edit one.size, edit other.size))
+  }
+
+  tag = if @does is :retags { tags[rng.below(tags.size)] } else { "eco" }
+  held = garment.tags else []
+  garment.tags = if held.has(tag) { held.filter(one => one != tag) } else { held + [tag] }
 }
 
 const statuses: List<Text> = ["new", "used", "sold"]
@@ -122,6 +142,7 @@ pub fn Boutique.ids(self, param: Param, wanted: List<Text>) -> List<Int> {
 pub Boutique is Service {
   fn get(edit self, query: Str) -> Service.get {
     @requests += 1
+    if @writer is some(writer) { writer.write(edit @garments, @requests) }
     var call = Call { habits: @habits, flaws: @flaws }
     for pair in url.parse_query(query) { call.receive(pair.name, pair.value) }
     :answered(web.Response { status: 200, body: call.respond(@garments, @requests).into_bytes() })

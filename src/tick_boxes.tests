@@ -2,10 +2,14 @@
 import ./baseline { Baseline }
 import ./boutique { Boutique, Flaw, Garment, Habits, Param, Variant, stock }
 import ./description
+import ./helpers { ticked }
 import ./hunt { Hunt }
 import ./listing { Reader }
+import ./probe { Probe }
 import ./report { Report }
+import ./search { Filter, Search }
 import ./service { Service }
+import ./sighting { FilterSighting }
 
 with Service = Boutique {}
 
@@ -260,4 +264,37 @@ test "each filter is checked beside several values of each other" {
   ]
   parts = ["{param.name}", "{several.name} (2 values)"].sorted()
   expect outcome([param, several], each(1..4), 0) == "Needs: {parts.join(" + ")}"
+}
+
+test "no fault is printed while someone adds or takes away a tag at every 5th request" {
+  set_time_limit(120s)
+  Service.habits.joins_values = each(false, true)
+  Service.writer = boutique.Writer { period: 5 }
+  expect not outcome(tick_boxes).contains("Needs")
+}
+
+test "a correct service isn't accused while a value in an array keeps changing back" {
+  set_time_limit(120s)
+  Service.garments = stock(1, 25)
+  Service.garments[0].variants = [
+    Variant { color: "red", size: "S" },
+    Variant { color: "blue", size: "M" },
+  ]
+  Service.habits = Habits { shuffles_arrays: true, meeting: :one_variant }
+  does = each(boutique.Edit.flips_one_tag, :swaps_sizes)
+  Service.writer = boutique.Writer { period: each(1..8), busy: 1, does }
+  params: [Param] = if does is :swaps_sizes { [:color, :size] } else { [:tags, :no_tags] }
+  expect not outcome(params).contains("Needs")
+}
+
+test "two values only count as heeded if the lists show it again" {
+  pair = Filter { ..ticked("tags[]", :any_of, ["eco", "gift"]), param: "tags" }
+  probe = Probe { search: Search {}, page_size: 10, relation: :combined(pair) }
+  listings = probe.read(reader([:tags]))
+  is_lasting = each(false, true)
+  if not is_lasting { Service.flaws = [:heeds_last("tags")] }
+
+  var sighting = FilterSighting.new("tags")
+  sighting.note(probe, listings, reader([:tags]))
+  expect sighting.has_heeded_two == is_lasting
 }
