@@ -11,7 +11,15 @@
       "ascending": "sort=name",
       "descending": "sort=-name"
     },
-    "status": {"type": "code", "filters": {"status": "equals", "not_status": "not_equals"}},
+    "status": {
+      "type": "code",
+      "filters": {
+        "status": "equals",
+        "not_status": "not_equals",
+        "statuses": {"operator": "any_of", "separator": ","}
+      }
+    },
+    "tags[]": {"type": "code", "filters": {"tags": "any_of", "all_tags": "all_of"}},
     "price": {
       "type": "number",
       "filters": {"min_price": "at_least", "price_below": "below"},

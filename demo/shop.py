@@ -5,26 +5,31 @@ import json
 import random
 import sqlite3
 from http.server import BaseHTTPRequestHandler, HTTPServer
-from urllib.parse import parse_qsl, urlsplit
+from urllib.parse import parse_qs, urlsplit
 
+# A filter that takes several values is given them as a JSON array.
 FILTERS = {
     "q": "name LIKE '%' || ? || '%'",
     "status": "status = ?",
     "not_status": "status <> ?",
+    "statuses": "status IN (SELECT value FROM json_each(?))",
+    "tags": "EXISTS (SELECT value FROM json_each(tags) INTERSECT SELECT value FROM json_each(?))",
+    "all_tags": "NOT EXISTS (SELECT value FROM json_each(?) EXCEPT SELECT value FROM json_each(tags))",
     "min_price": "price >= ?",
     "price_below": "price < ?",
     "since": "added >= ?",
     "until": "added <= ?",
 }
 SORTS = {None: "id", "name": "name", "-name": "name DESC", "price": "price", "-price": "price DESC"}
+TAGS = ["sale", "eco", "gift", "handmade", "two, matching"]
 
 
 def stock(count):
     db = sqlite3.connect(":memory:", check_same_thread=False)
     db.row_factory = sqlite3.Row
     db.execute(
-        "CREATE TABLE products"
-        " (id INTEGER PRIMARY KEY, name TEXT COLLATE NOCASE, status TEXT, price REAL, added TEXT)"
+        "CREATE TABLE products (id INTEGER PRIMARY KEY, name TEXT COLLATE NOCASE,"
+        " status TEXT, price REAL, added TEXT, tags TEXT)"
     )
     rng = random.Random(1)
     for _ in range(count):
@@ -33,9 +38,20 @@ def stock(count):
         status = rng.choice(["new", "used", "sold"])
         price = None if rng.random() < 0.1 else rng.randrange(1, 20) * 2.5
         added = datetime.date(2026, 1, 1) + datetime.timedelta(rng.randrange(365))
-        row = (f"{look} {thing}", status, price, added.isoformat())
-        db.execute("INSERT INTO products VALUES (NULL, ?, ?, ?, ?)", row)
+        tags = rng.sample(TAGS, rng.randrange(4))
+        row = (f"{look} {thing}", status, price, added.isoformat(), json.dumps(tags))
+        db.execute("INSERT INTO products VALUES (NULL, ?, ?, ?, ?, ?)", row)
     return db
+
+
+def read_query(text):
+    query = {}
+    for name, values in parse_qs(text).items():
+        if name == "statuses":
+            query[name] = json.dumps(values[0].split(","))
+        else:
+            query[name] = json.dumps(values) if name in ("tags", "all_tags") else values[0]
+    return query
 
 
 def list_products(db, query, is_buggy):
@@ -56,8 +72,9 @@ def list_products(db, query, is_buggy):
 
     counted = [name for name in filters if not (is_buggy and name == "q")]  # 4. It forgets q.
     order = f"ORDER BY {SORTS[query.get('sort')]}, {tiebreak} LIMIT {limit} OFFSET {offset}"
+    rows = select("*", filters, order)
     return {
-        "products": [dict(row) for row in select("*", filters, order)],
+        "products": [{**row, "tags": json.loads(row["tags"])} for row in rows],
         "meta": {"total": select("count(*)", counted).fetchone()[0]},
     }
 
@@ -67,7 +84,7 @@ def make_server(port, count, is_buggy):
 
     class Handler(BaseHTTPRequestHandler):
         def do_GET(self):
-            query = dict(parse_qsl(urlsplit(self.path).query))
+            query = read_query(urlsplit(self.path).query)
             body = json.dumps(list_products(db, query, is_buggy)).encode()
             self.send_response(200)
             self.send_header("Content-Type", "application/json")

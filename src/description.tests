@@ -5,6 +5,7 @@ test "the demo's description is read" {
   expect description.total == :body("meta.total")
   expect description.max_page_size() == 25
   expect description.fields["price"].filters["min_price"].operator() == :at_least
+  expect description.fields["status"].filters["statuses"].separator() == ","
   expect description.ties == :any
 }
 
