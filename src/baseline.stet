@@ -2,8 +2,9 @@
 import json
 import ./description { Description }
 import ./listing { Listing, Read, Reader }
-import ./search { Record, Search }
+import ./search { Element, Record, Search }
 import ./service { Stopped }
+import ./value { Value }
 
 pub type Baseline { whole: Read, first_query: Text, pub readonly records: List<Record> }
   claim @whole.search.filters.is_empty()
@@ -175,21 +176,64 @@ fn snapshot_lines(listing: Listing) -> List<Text> {
   listing.pages.flat_map(page => page.records.map(snapshot_line)).sorted()
 }
 
-fn snapshot_line(record: Record) -> Text {
-  arrays = record.arrays.map((array, elements) => (array, elements.map(search.spellings)))
-  json.encode((record.id, search.spellings(record.values), arrays))
+fn snapshot_line(record: Record) -> Text { json.encode(spelled(record)) }
+
+// A record's id, its values and its arrays, as the service wrote them.
+type Spelled = (Text, Spellings, List<(Text, List<Spellings>)>)
+type Spellings = List<(Text, Text)>
+
+fn spelled(record: Record) -> Spelled {
+  (record.id, search.spellings(record.values), array_spellings(record))
+}
+
+fn array_spellings(record: Record) -> List<(Text, List<Spellings>)> {
+  claim result.size == record.arrays.size
+  claim every array, elements in record.arrays {
+    any entry in result { entry.0 == array and spells_each(entry.1, elements) }
+  }
+
+  claim every entry in result {
+    record.arrays.get(entry.0) is some(elements) and spells_each(entry.1, elements)
+  }
+
+  record.arrays.map((array, elements) => (array, elements.map(search.spellings)))
+}
+
+spec fn spells_each(lists: [Spellings], elements: [Element]) -> Bool {
+  lists.size == elements.size
+    and every at, element in elements { search.spells(lists[at], element) }
 }
 
 spec fn is_unchanged(was: Record, now: Record) -> Bool {
   opaque
-  was.id == now.id and every field: Text {
-    was.values.get(field)?.written == now.values.get(field)?.written
-  }
+  was.id == now.id
+    and has_same_values(was.values, now.values)
+    and was.arrays.size == now.arrays.size
+    and every array, before in was.arrays {
+      now.arrays.get(array) is some(after)
+        and before.size == after.size
+        and every at, element in before { has_same_values(element, after[at]) }
+    }
+}
+
+spec fn has_same_values(was: Map<Text, Value>, now: Map<Text, Value>) -> Bool {
+  every field: Text { was.get(field)?.written == now.get(field)?.written }
 }
 
 // No change to a record's id or fields can leave its line as it was.
 proof fn line_shows_changes(was: Record, now: Record) {
   claim if snapshot_line(was) == snapshot_line(now) { is_unchanged(was, now) }
+
+  encoding_differs(spelled(was), spelled(now))
+  spelling_differs(was, now)
+}
+
+proof fn encoding_differs(one: Spelled, other: Spelled) {
+  claim if json.encode(one) == json.encode(other) { one == other }
+}
+
+proof fn spelling_differs(was: Record, now: Record) {
+  claim if spelled(was) == spelled(now) { is_unchanged(was, now) }
 }
 
 // Two reads only have the same snapshot if they list as many records, and each record of one is in

@@ -209,6 +209,8 @@ fn check_divide(
 
 // `lists` has the list for all of the filter's values together, and then the list for each.
 fn check_combination(whole: Listing, lists: [Listing], added: Filter) -> List<Contradiction?> {
+  claim not some_has_symptom(result, :repeated) and not some_has_symptom(result, :ties_misplaced)
+
   var results = check_narrowing(whole, lists[0], added)
   for at, single in added.singles() {
     results.append(check_narrowing(whole, lists[at + 1], single))

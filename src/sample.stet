@@ -46,6 +46,10 @@ pub fn Offer.filter_from(self, record: Record) -> Filter? {
 
 // Services often trim a parameter, and ignore an empty one, so such values aren't used.
 fn Offer.can_send(self, written: Str) -> Bool {
+  claim if result and @separator is some(separator) and not separator.is_empty() {
+    not written.contains(separator)
+  }
+
   // This also finds a value that ends as the separator starts, as "a|" does before "||".
   is_split =
     @separator is some(separator) and "{written}{separator}".find_bytes(separator) != written.size

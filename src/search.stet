@@ -19,7 +19,15 @@ pub type Element = Map<Text, Value>
 
 // The values as the service wrote them.
 pub fn spellings(values: Map<Text, Value>) -> List<(Text, Text)> {
+  claim spells(result, values)
+
   values.map((field, held) => (field, held.written))
+}
+
+pub spec fn spells(spelled: [(Text, Text)], values: Map<Text, Value>) -> Bool {
+  (every pair in spelled { values.get(pair.0)?.written == pair.1 }) and every field, _ in values {
+    any pair in spelled { pair.0 == field }
+  }
 }
 
 // Returns none if the field is null or missing, and nothing for an empty array.
@@ -96,6 +104,23 @@ pub fn Filter.verdict_among(self, elements: [Element]) -> Verdict {
 }
 
 fn Filter.verdict_on(self, values: List<read Value>?) -> Verdict {
+  // Which of the elements has a value, and which of the values it is, never matter.
+  claim if values is some(held) {
+    surely = match @operator {
+      :all_of => every wanted in @values { is_held(wanted, held) }
+      :none_of => every wanted in @values { not may_be_held(wanted, held) }
+      else => any wanted in @values { is_held(wanted, held) }
+    }
+
+    possibly = match @operator {
+      :all_of => every wanted in @values { may_be_held(wanted, held) }
+      :none_of => every wanted in @values { not is_held(wanted, held) }
+      else => any wanted in @values { may_be_held(wanted, held) }
+    }
+
+    (result is :matches) == surely and (result is :ruled_out) == not possibly
+  }
+
   held = values else return if @operator is :none_of { :unsure } else { :ruled_out }
   found = @values.map(wanted => finds(held, wanted))
   if @operator is :all_of and found.has(:ruled_out) { return :ruled_out }
@@ -105,6 +130,14 @@ fn Filter.verdict_on(self, values: List<read Value>?) -> Verdict {
 
   if found.has(:unsure) { return :unsure }
   if @operator is :all_of | :none_of { :matches } else { :ruled_out }
+}
+
+spec fn is_held(wanted: Value, held: [read Value]) -> Bool {
+  any one in held { one.compare(wanted) == :equal }
+}
+
+spec fn may_be_held(wanted: Value, held: [read Value]) -> Bool {
+  is_held(wanted, held) or any one in held { one.may_equal(wanted) }
 }
 
 // Whether any of `held` equals `wanted`.
