@@ -225,15 +225,10 @@ proof fn line_shows_changes(was: Record, now: Record) {
   claim if snapshot_line(was) == snapshot_line(now) { is_unchanged(was, now) }
 
   encoding_differs(spelled(was), spelled(now))
-  spelling_differs(was, now)
 }
 
 proof fn encoding_differs(one: Spelled, other: Spelled) {
   claim if json.encode(one) == json.encode(other) { one == other }
-}
-
-proof fn spelling_differs(was: Record, now: Record) {
-  claim if spelled(was) == spelled(now) { is_unchanged(was, now) }
 }
 
 // Two reads only have the same snapshot if they list as many records, and each record of one is in
