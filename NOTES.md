@@ -1,11 +1,7 @@
 # Notes
 
 ## Open questions
-- Does "met by the same element" reach `none_of`? It's taken to. Beside a filter on another member,
-  as in `color=red&no_size=M`, a record may be listed if one element meets both, whatever the others
-  hold. On one field, as in `tag=a&no_tag=b`, a record with `b` is always ruled out.
-- Is `variants[].color` empty, or missing, where there are variants and none has a color? It's taken
-  as missing, so `none_of` may list that record or not. An array of nothing but nulls is empty.
+None.
 
 ## Rules that must always hold
 1. A service that answers correctly is never accused, and passes when its records can show each
@@ -24,6 +20,9 @@
 10. A filter that takes several values never passes unless it was seen to heed more than one.
 11. A correct service is never accused because of the order of an array's elements, a value that
     holds the separator, or which elements meet two filters.
+12. An answer is never used for any request but its own.
+13. For a service whose answer goes only by the URL, the report is the same with and without
+    `--fresh`.
 
 The owner accepts that rules 1 and 8 have the limit on changing data that README.md gives.
 
@@ -111,3 +110,11 @@ The owner accepts that rules 1 and 8 have the limit on changing data that README
 - Two values only count as heeded if the same records show it twice running. Until they do, up to 100
   further pairs are sent.
 - A fault that needs fewer of a filter's values replaces one that needs more.
+- A list is reused whole or not at all, so its pages are of one age, and no old cursor is sent.
+- The baseline, a contradiction's repeats, a comparison's second and third tries, shrinking, the look
+  for a range with room, and the lists that show a filter or a sort at work are always asked afresh.
+- If a comparison with reused lists has a contradiction that no known fault explains, those lists are
+  asked for again first. That isn't a try, and what goes away then isn't counted as set aside.
+- A sorted list is only reused once it has come the same twice. If it ever differs, it's asked for
+  every time, since its ties may be reshuffled only now and then.
+- When the room for reuse is full, the list that was used longest ago goes first.
