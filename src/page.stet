@@ -1,4 +1,5 @@
 // Finds the records, the total and the next cursor in one of the service's answers.
+import bytes { Bytes }
 import json
 import url
 import web
@@ -7,7 +8,7 @@ import ./search { Element, Record }
 import ./value { Value }
 
 // `status` is only given where it stood for an empty page, as a 404 may.
-pub data Page {
+pub data Page is Bytes {
   query: Text,
   records: List<Record> = [],
   total: Int? = none,

@@ -1,4 +1,5 @@
 // The values in a record's fields, and how much can be known about how a service compares them.
+import bytes { Bytes }
 import json
 import text_search
 import time
@@ -18,6 +19,8 @@ pub table Type | expected: Str                | has_known_order: Bool {
 // `written` is the service's own spelling, which is what's sent back to it in a filter.
 pub type Value { pub readonly written: Text, meaning: Meaning }
   claim if @meaning is :text(folded) { folded == fold(@written) }
+
+pub Value is Bytes
 
 type Meaning =
   | number(json.Number)

@@ -1,0 +1,80 @@
+// Keeps the lists that a run has read, so that it needn't ask for them again. A list is kept whole,
+// so that its pages are of one age, and no old cursor is ever sent.
+import bytes
+import lru { Lru }
+import ./listing { End, Listing, Read }
+import ./page { Page }
+
+// Reuse may add 100 MB to a run's memory. The rest of that is for the list that's being packed, and
+// for the gaps that evicted lists leave.
+pub const max_bytes = 32_000_000
+
+// What an Lru takes for each entry, apart from its key and its value.
+const entry_bytes = 160
+
+// One cache serves one reader, for which a read always starts with the same request.
+pub type Cache { lists: Lru<Text, Kept> }
+
+// The pages are packed, since parsed records take several times the memory.
+data Kept { wanted: Read, pages: List<List<u8>>, end: End, trust: Trust }
+
+// A service may reshuffle a sort's ties only now and then, and one read would hide that for good.
+type Trust = reusable | seen_once | unsteady
+
+table sorted_trust(earlier: Trust, is_same: Bool) -> Trust {
+  :reusable or :seen_once | true => :reusable
+  _                       | _    => :unsteady
+}
+
+// With no room, nothing is ever kept.
+pub fn Cache.new(room: Size) -> Cache {
+  Cache { lists: Lru.new(max_entries: Int.max_value(), max_weight: room) }
+}
+
+fn key_of(wanted: Read) -> Text { "{wanted.page_size} {wanted.search.query()}" }
+
+pub fn Cache.find(edit self, wanted: Read) -> Listing? {
+  kept = try @lists.lookup(key_of(wanted))
+  if kept.wanted != wanted or kept.trust is not :reusable { return none }
+
+  pages = kept.pages.map(unpack)
+  Listing { search: wanted.search, page_size: wanted.page_size, pages, end: kept.end }
+}
+
+// `listing` has to have come from the service just now.
+pub fn Cache.keep(edit self, listing: Listing) {
+  wanted = Read { search: listing.search, page_size: listing.page_size }
+  key = key_of(wanted)
+  pages = pack(listing.pages, @lists.max_weight / 2) else return @lists.remove(key)
+
+  var trust: Trust = if wanted.search.sort is none { :reusable } else { :seen_once }
+  if trust is :seen_once and @lists.lookup(key) is some(earlier) {
+    trust = sorted_trust(earlier.trust, earlier.pages == pages and earlier.end == listing.end)
+  }
+
+  kept = Kept { wanted, pages, end: listing.end, trust }
+  weight = entry_bytes + 2 * key.size + memory_size(kept)
+  _ = @lists.put(key, kept, weight)
+}
+
+// Returns none if they may not fit in `room`. A page is measured first, as one may be of any size.
+fn pack(pages: [Page], room: Int) -> List<List<u8>>? {
+  var packed = List<List<u8>>(), used = 0
+  for listed in pages {
+    if memory_size(listed) > room - used { return none }
+    var encoded = bytes.encode(listed)
+    encoded.shrink_to_fit()
+    used += memory_size(encoded)
+    packed.push(encoded)
+  }
+
+  packed
+}
+
+fn unpack(packed: List<u8>) -> Page {
+  bytes.try_decode<Page>(packed) else panic("a page reads back as it was packed")
+}
+
+fn memory_size<T: Owned>(held: T) -> Int {
+  bytes.memory_size(held) else panic("a list holds nothing but plain data")
+}
