@@ -9,6 +9,7 @@ import ./listing { Listing, Reader }
 import ./plan { Planner }
 import ./probe { Probe }
 import ./ranges
+import ./reuse { Cache }
 import ./sample { Offer }
 import ./search { Record, Search, Sort }
 import ./service { Stopped }
@@ -31,6 +32,7 @@ pub type Hunt {
   pub readonly findings: Findings = Findings.new(),
   gaps: List<Gap> = [],
   pub readonly stopped: Text? = none,
+  cache: Cache = Cache.new(reuse.max_bytes),
 }
   // A fault is never forgotten, and the first is found just when a trial confirms it.
   claim every method { @findings.keeps_faults_of(old @findings) }
@@ -59,8 +61,9 @@ pub fn Hunt.verdict(self) -> Verdict {
   if is_thorough { :agrees } else { :inconclusive }
 }
 
-// If the service stops answering, what was found by then is kept.
-pub fn run(reader: Reader, seed: Int, random_count: Size) -> Hunt {
+// If the service stops answering, what was found by then is kept. With `is_fresh`, no answer is
+// reused.
+pub fn run(reader: Reader, seed: Int, random_count: Size, is_fresh: Bool = false) -> Hunt {
   // The answers only agree if nothing stopped the run,
   claim if result.verdict() is :agrees { Hunt.run_probes never failed and was_never_stopped() }
 
@@ -87,7 +90,7 @@ pub fn run(reader: Reader, seed: Int, random_count: Size) -> Hunt {
   // There's a fault to report just when a trial confirmed one, even if the run then stopped.
   claim (result.verdict() is :faulty) == trial.confirm_new returned :confirmed(_)
 
-  var hunt = Hunt {}
+  var hunt = Hunt { cache: Cache.new(if is_fresh { 0 } else { reuse.max_bytes }) }
   hunt.run_probes(reader, seed, random_count) catch Stopped(e) { hunt.stopped = e.reason }
   hunt
 }
@@ -162,7 +165,8 @@ fn Hunt.try_filter(edit self, offer: Offer, probes: [Probe], planner: Planner, s
     invariant @has_tried(probes[..at], old self, shrinker.reader.description)
     invariant was_seen_as(sighting) and sighting.param == offer.param
 
-    sighting.note(probe, @settle(probe, shrinker), shrinker.reader)
+    listings = @settle(probe, shrinker, is_fresh: sighting.awaits(probe))
+    sighting.note(probe, listings, shrinker.reader)
   }
 
   if sighting.doubt() is not none {
@@ -171,7 +175,8 @@ fn Hunt.try_filter(edit self, offer: Offer, probes: [Probe], planner: Planner, s
 
       if sighting.doubt() is none or @findings.blame(offer.param) { break }
       @planned += 1
-      sighting.note(probe, @settle(probe, shrinker), shrinker.reader)
+      listings = @settle(probe, shrinker, is_fresh: sighting.awaits(probe))
+      sighting.note(probe, listings, shrinker.reader)
     }
   }
 
@@ -189,7 +194,8 @@ fn Hunt.try_filter(edit self, offer: Offer, probes: [Probe], planner: Planner, s
 
     if @findings.blame(offer.param) { break }
     @planned += 1
-    sighting.note(probe, @settle(probe, shrinker), shrinker.reader)
+    listings = @settle(probe, shrinker, is_fresh: sighting.awaits(probe))
+    sighting.note(probe, listings, shrinker.reader)
     if sighting.has_heeded_two { return }
   }
 
@@ -213,13 +219,13 @@ fn Hunt.try_sort(edit self, sort: Sort, probes: [Probe], shrinker: Shrinker) {
   claim if succeeds { @has_tried(probes, old self, shrinker.reader.description) }
 
   kind = shrinker.reader.description.fields[sort.field].kind
-  var sighting = SortSighting.of(sort, kind, @settle(probes[0], shrinker))
+  var sighting = SortSighting.of(sort, kind, @settle(probes[0], shrinker, is_fresh: true))
   @settle_each(probes[1..], shrinker)
 
   // A write between the two reads can rearrange the list too, so it has to happen again.
   if sighting is :rearranged {
     @planned += 1
-    sighting = SortSighting.of(sort, kind, @settle(probes[0], shrinker))
+    sighting = SortSighting.of(sort, kind, @settle(probes[0], shrinker, is_fresh: true))
   }
 
   if sighting.doubt(sort) is some(reason) {
@@ -233,10 +239,15 @@ fn Hunt.settle_each(edit self, probes: [Probe], shrinker: Shrinker) {
   for probe in probes { _ = @settle(probe, shrinker) }
 }
 
-// Returns the answers to its last try.
-fn Hunt.settle(edit self, probe: Probe, shrinker: Shrinker) -> List<Listing> {
+// Returns the answers to its last try. Only the first may reuse any, and not if `is_fresh`.
+fn Hunt.settle(
+  edit self,
+  probe: Probe,
+  shrinker: Shrinker,
+  is_fresh: Bool = false,
+) -> List<Listing> {
   claim if succeeds { probe.is_answered_by(result) }
-  claim if succeeds {
+  claim if succeeds and is_fresh {
     any Probe.read(asked, _) returned listings { asked == probe and identical(listings, result) }
   }
 
@@ -252,12 +263,46 @@ fn Hunt.settle(edit self, probe: Probe, shrinker: Shrinker) -> List<Listing> {
   }
 
   var listings = List<Listing>()
-  for _ in 0..tries_per_probe {
-    listings = probe.read(shrinker.reader)
+  for turn in 0..tries_per_probe {
+    if is_fresh or turn > 0 {
+      listings = probe.read(shrinker.reader)
+      for listing in listings { @cache.keep(listing) }
+    } else {
+      listings = @read_reusing(probe, shrinker.reader)
+    }
+
     if @try_to_settle(probe, listings, shrinker) {
       @settled += 1
       break
     }
+  }
+
+  listings
+}
+
+// The data may have changed since a list was kept. So if the lists have a contradiction that would
+// go to trial, those that were reused are asked for again.
+fn Hunt.read_reusing(edit self, probe: Probe, reader: Reader) -> List<Listing> {
+  reads = probe.reads()
+  var listings = List<Listing>(), reused = List<Int>()
+  for at, wanted in reads {
+    listings.push(match @cache.find(wanted) {
+      some(kept) => {
+        reused.push(at)
+        kept
+      }
+      none => @cache.refresh(wanted, reader)
+    })
+  }
+
+  if reused.is_empty() { return listings }
+  if probe.check(listings, reader.description).all(seen => @findings.explain(seen)) {
+    return listings
+  }
+
+  for at in reused {
+    listings[at].pages.clear()  // A long list is freed before it's read again.
+    listings[at] = @cache.refresh(reads[at], reader)
   }
 
   listings

@@ -1,4 +1,6 @@
 import ./description
+import ./helpers
+import ./report { Report }
 import ./service { Service }
 import ./shop { Bug, Change, Habits, Shop, stock }
 
@@ -103,6 +105,7 @@ type Writes = List<(Pause, Write)> where it.size <= 60
 
 test "a correct service isn't accused while others write to it" (writes: Writes, habits: Habits) {
   set_time_limit(120s)
+  is_fresh = each(false, true)
   with Service = Shop { products: stock(1, 30 + writes.size), habits } {
     var at_request = 0
     for (pause, write) in writes {
@@ -110,7 +113,7 @@ test "a correct service isn't accused while others write to it" (writes: Writes,
       Service.schedule(Change.from_name(write.name) else panic("a write is a change"), at_request)
     }
 
-    expect summary(run(habits.reader(), 1, 5)) == ""
+    expect summary(run(habits.reader(), 1, 5, is_fresh)) == ""
   }
 }
 
@@ -160,7 +163,8 @@ test "a correct service isn't accused while a value keeps changing back, describ
     does: each(shop.Edit.flips_price, :flips_rank),
   }
 
-  with Service = Shop { habits, writer } { expect summary(run(reader, 1, 5)) == "" }
+  is_fresh = each(false, true)
+  with Service = Shop { habits, writer } { expect summary(run(reader, 1, 5, is_fresh)) == "" }
 }
 
 test "data that never holds still gives no verdict"
@@ -320,7 +324,7 @@ test "a comparison whose baseline moves is tried three times in all" {
 
 test "an outage is never a fault or a pass" (at_request: u8) with Service = Shop {} {
   Service.schedule(:go_down, Int(at_request) + 1)
-  expect run(Habits {}.reader(), 1, 0).verdict() == :inconclusive
+  expect run(Habits {}.reader(), 1, 0, is_fresh: each(false, true)).verdict() == :inconclusive
 }
 
 test "a total that's lost beside any parameter is one fault, which needs that parameter" {
@@ -370,4 +374,112 @@ test "refusing a range is a fault just when real values can make one that has ro
     needs = [ends.low, ends.high].sorted().join(", ")
     expect summary(run(ends.reader(), seed, 0)) == if has_room { "errors({needs})" } else { "" }
   }
+}
+
+data Run { report: Text, queries: List<Text> }
+
+fn run_on(take served: Shop, seed: Int, is_fresh: Bool) -> Run {
+  reader = served.habits.reader()
+  with Service = take served {
+    start = Service.get.calls.size
+    report = Report { address: "SHOP", shows_all: true }.write(run(reader, seed, 10, is_fresh))
+    Run { report, queries: Service.get.calls[start..].map(call => "{call.args.query}") }
+  }
+}
+
+type Bugs = List<Bug> where it.size <= 2
+
+test "where answers go only by the URL, reuse changes nothing but how often each is asked for" (
+  bugs: Bugs,
+  habits: Habits,
+  count: Stocked,
+  seed: Int,
+) {
+  set_time_limit(120s)
+  fixed = bugs.filter(bug => bug is not :ties_reshuffled | :unsorted_reshuffled)
+  [reusing, fresh] = [false, true].map(is_fresh => {
+    served = Shop {
+      products: stock(seed, count),
+      habits: Habits { ..habits, signs_urls: false },
+      bugs: fixed,
+    }
+
+    run_on(served, seed, is_fresh)
+  }) else panic("there are two runs")
+
+  expect reusing.report == fresh.report and Set.of(reusing.queries) == Set.of(fresh.queries)
+  expect reusing.queries.size <= fresh.queries.size
+}
+
+// Settles a probe of the plain list and `min_price=10` twice, and calls `between` in between.
+fn tried_again(between: fn()) -> Hunt {
+  reader = Habits {}.reader()
+  shrinker = Shrinker { reader, baseline: Baseline.choose(reader), fine_size: 1 }
+  from_10 = search.Filter { ..helpers.price(:at_least, 10), param: "min_price" }
+  var hunt = Hunt { planned: 2 }
+  _ = hunt.settle(Probe { search: Search {}, page_size: 12, relation: :alone }, shrinker)
+  between()
+  _ = hunt.settle(
+    Probe { search: Search {}, page_size: 12, relation: :narrowed(from_10) },
+    shrinker,
+  )
+  hunt
+}
+
+test "a list that has gone out of date is asked for again, and nothing is set aside"
+    with Service = Shop { products: stock(1, 5) } {
+  var start = 0
+  hunt = tried_again(() => {
+    Service.products[0].price = 10
+    Service.change(:add)
+    start = Service.get.calls.size
+  })
+
+  expect hunt.verdict() == :agrees and hunt.vanished == 0 and hunt.baseline_moves == 0
+  expect Service.get.calls[start..].map(call => "{call.args.query}")
+    == ["min_price=10&limit=12&offset=0", "limit=12&offset=0"]
+}
+
+test "a wrong answer beside a reused list is still set aside if it doesn't repeat"
+    with Service = Shop { products: stock(1, 5) } {
+  hunt = tried_again(() => {
+    Service.bugs = [:total_ignores_filters]
+    Service.schedule(:mend, 2)
+  })
+
+  expect hunt.verdict() == :agrees and hunt.vanished == 1
+}
+
+type Instant = Int where 1 <= it <= 600
+
+test "a correct service passes after one write, whenever it comes" (
+  at_request: Instant,
+  write: Write,
+) with Service = Shop {} {
+  Service.schedule(Change.from_name(write.name) else panic("a write is a change"), at_request)
+  hunt = run(Habits {}.reader(), 1, 5)
+  expect hunt.verdict() == :agrees and hunt.vanished + hunt.baseline_moves <= 3
+}
+
+// Just two records tie, and only pages of the largest size part them. `start` decides how they're
+// shuffled.
+fn finds_one_tie(start: Int, is_fresh: Bool) -> Bool {
+  products = stock(1, 30).map(product => shop.Product {
+    ..product,
+    price: if product.id == 12 { 11 } else { product.id },
+  })
+
+  fields = `"price": {"type": "number", "ascending": "sort=price"}`
+  var reader = Reader { description: description.parse(shop.describe(fields)), max_pages: 1000 }
+  if edit reader.description.paging is some(paging) { paging.max_size = 11 }
+  with Service = Shop { products, bugs: [:ties_reshuffled], requests: start * 10_000 } {
+    run(reader, 1, 20, is_fresh).verdict() is :faulty
+  }
+}
+
+// Each read is right half of the time, so a run that reused its first would miss half of them.
+test "one pair of ties that's reshuffled is nearly always found, even with reuse" {
+  starts = List.filled_by(50, start => start)
+  expect starts.all(start => finds_one_tie(start, is_fresh: true))
+  expect starts.count(start => finds_one_tie(start, is_fresh: false)) >= 45
 }

@@ -26,6 +26,7 @@ data Options {
   url: cli.Setting,
   description: cli.File,
   all: Bool,                      // show requests for each combination that has a fault
+  fresh: Bool,                    // send every request, and reuse no answer
   random: Size = 100,             // add N random comparisons to the systematic ones
   seed: Int = 1,                  // sample other values
   rate: remote.Rate?,             // send at most N requests a second
@@ -52,15 +53,15 @@ fn main() -> u8 {
   // Apart from a request such as --help, it only exits with 0 if the answers agree.
   claim if result == 0 {
     (cli.report returned 0 and not hunt.run called)
-      or any hunt.run(_, _, _) returned found { found.verdict() is :agrees }
+      or any hunt.run(_, _, _, _) returned found { found.verdict() is :agrees }
   }
 
   claim if result == 1 {
-    any hunt.run(_, _, _) returned found { found.verdict() is :faulty }
+    any hunt.run(_, _, _, _) returned found { found.verdict() is :faulty }
   }
 
   // The hunt is of the whole description that was given.
-  claim before hunt.run(reader, _, _) {
+  claim before hunt.run(reader, _, _, _) {
     last description.parse returned described and identical(reader.description, described)
   }
 
@@ -82,7 +83,9 @@ fn main() -> u8 {
 
   reader = Reader { description: described, max_pages: options.max_pages }
   found = with Http = client.new_pool(quiet: true) {
-    with Service = remote { hunt.run(reader, options.seed, options.random) }
+    with Service = remote {
+      hunt.run(reader, options.seed, options.random, options.fresh)
+    }
   }
 
   text = Report { address: Str(address), shows_all: options.all }.write(found)

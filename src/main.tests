@@ -473,3 +473,63 @@ test "a wrong use of several values or of an array exits with 2, and names the f
   result = run_unreachable(`{"fields": {"` + field + `": ` + rest + `}`)
   expect result.exit_code == 2 and result.stdout == "" and result.stderr.contains(field)
 }
+
+test "--fresh is an option that takes no value, and --help lists it" {
+  with_tool(() => {
+    scenarios.write_file(
+      "d.json",
+      `{"fields": {"price": {"type": "number", "filters": {"min_price": "at_least"}, `
+        + `"ascending": "sort=price"}}}`,
+    )
+    scenarios.write_file("empty.json", `{"fields": {}}`)
+    address = "http://127.0.0.1:1/items"
+    for line in [
+      "{address} d.json --fresh",
+      "--fresh {address} d.json",
+      "{address} d.json --fresh --all --rate 50 --seed 7",
+    ] {
+      expect run_command(line) == CommandResult {
+        exit_code: 3,
+        stdout: "Stopped early: the service didn't answer: not sent, because the connection "
+          + "failed: connection refused.\nNo verdict.\n",
+      }
+    }
+
+    for (rest, word) in [("d.json --fresh=yes", "value"), ("empty.json --fresh", "compare")] {
+      result = run_command("{address} {rest}")
+      expect result.exit_code == 2 and result.stdout == "" and result.stderr.contains(word)
+    }
+
+    expect run_command("--help").stdout.contains("--fresh")
+  })
+}
+
+test "reuse works with a total and a cursor in headers, and keeps nothing for the next run" {
+  Peers.products = stock(1, 60)
+  Peers.habits.style = :cursor
+  Peers.uses_headers = true
+  with_tool(() => {
+    scenarios.write_file(
+      "shop.json",
+      `{"records": "items", "total": {"header": "x-total"}, "paging": {"size": "limit", `
+        + `"max_size": 10, "by": {"style": "cursor", "param": "after", "next": {"header": "x-next"}}}, `
+        + `"fields": {`
+        + by_price
+        + `}}`,
+    )
+    result = test_shop()
+    expect result.exit_code == 0 and result == test_shop("--fresh")
+    sent = queries_sent("")
+    expect sent.size < queries_sent("--fresh").size and sent == queries_sent("")
+  })
+}
+
+test "a fault is printed the same with and without --fresh" {
+  Peers.products = stock(1, 60)
+  Peers.flaws = [:ignores_beside("status", "min_price")]
+  with_tool(() => {
+    result = test_shop()
+    expect result.exit_code == 1 and result.stdout.count("Fault") == 1
+    expect result.stdout.contains("Needs: min_price + status\n") and result == test_shop("--fresh")
+  })
+}

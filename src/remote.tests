@@ -83,6 +83,19 @@ test "--rate is the most requests in any second, and the run goes at nearly that
   })
 }
 
+test "a reused answer doesn't wait for --rate, and still counts for --max-pages" {
+  with_tool(() => {
+    start = Clock.now()
+    expect test_shop(options: "--rate 1").exit_code == 0
+    sent = Peers.requests
+    expect Clock.now() - start < 1.1s * sent
+    expect test_shop(options: "--fresh").exit_code == 0 and Peers.requests - sent > sent
+
+    limit = "--max-pages {each(2, 3, 14, 15, 16)}"
+    expect test_shop(options: limit) == test_shop(options: "{limit} --fresh")
+  })
+}
+
 test "without --rate, no request waits" {
   with_tool(() => {
     expect test_shop().exit_code == 0

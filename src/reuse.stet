@@ -2,7 +2,7 @@
 // so that its pages are of one age, and no old cursor is ever sent.
 import bytes
 import lru { Lru }
-import ./listing { End, Listing, Read }
+import ./listing { End, Listing, Read, Reader }
 import ./page { Page }
 
 // Reuse may add 100 MB to a run's memory. The rest of that is for the list that's being packed, and
@@ -39,6 +39,13 @@ pub fn Cache.find(edit self, wanted: Read) -> Listing? {
 
   pages = kept.pages.map(unpack)
   Listing { search: wanted.search, page_size: wanted.page_size, pages, end: kept.end }
+}
+
+// Asks the service, whatever is kept.
+pub fn Cache.refresh(edit self, wanted: Read, reader: Reader) -> Listing {
+  listing = reader.read(wanted)
+  @keep(listing)
+  listing
 }
 
 // `listing` has to have come from the service just now.

@@ -93,6 +93,8 @@ pub shared data Shop {
   authorization: Text? = "Bearer placeholder",
   api_key: Text? = none,
   delay_ms: Int = 0,  // before each answer over HTTP
+  // over HTTP, the total and the next cursor are x-total and x-next too
+  uses_headers: Bool = false,
 }
 
 // There are few values, so that many records tie.
@@ -165,8 +167,17 @@ pub Shop is Peers {
     }
 
     (status, body) = @answer(request.query)
-    FakeResponse { status, body, delay_ms: @delay_ms }
+    headers = if @uses_headers { headers_for(body) } else { [] }
+    FakeResponse { status, body, headers, delay_ms: @delay_ms }
   }
+}
+
+fn headers_for(body: Str) -> List<(Text, Text)> {
+  document = json.parse(body) catch _ { return [] }
+  ["total", "next"].filter_map(name => {
+    :number(written) = document.root().at(name).value() else return none
+    ("x-{name}", "{written}")
+  })
 }
 
 fn Shop.answer(edit self, query: Map<Text, Text>) -> (u16, Text) {

@@ -27,6 +27,21 @@ fn tries_alone(probe: Probe, param: Str) -> Bool {
   probe.search == Search {} and probe.relation is :narrowed(added) and added.param == param
 }
 
+// The probe compares two values of just this filter with each alone.
+fn tries_pair(probe: Probe, param: Str) -> Bool {
+  probe.search == Search {}
+    and probe.relation is :combined(pair)
+    and pair.param == param
+    and pair.values.size == 2
+}
+
+// Whether the probe may show something that has to be seen twice running, and hasn't been yet. An
+// old list can't stand for the first of those times.
+pub fn FilterSighting.awaits(self, probe: Probe) -> Bool {
+  (not @has_left_out and tries_alone(probe, @param))
+    or (not @has_heeded_two and tries_pair(probe, @param))
+}
+
 // `listings` has the plain list, and then one with just this filter.
 spec fn is_alone(param: Text, listings: [Listing]) -> Bool {
   listings is [plain, filtered]
@@ -124,8 +139,7 @@ fn FilterSighting.note_pair(edit self, probe: Probe, listings: [Listing], reader
   claim if succeeds { was_never_stopped() }
 
   :combined(pair) = probe.relation else return
-  if @has_heeded_two or probe.search != Search {} { return }
-  if pair.param != @param or pair.values.size != 2 { return }
+  if @has_heeded_two or not tries_pair(probe, @param) { return }
 
   // A write can make two lists differ too, so the same records have to show it again.
   (from_first, from_second) = differences(pair.operator, listings) else return

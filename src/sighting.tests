@@ -108,6 +108,18 @@ test "a record that another writer removes doesn't pass for one that a search le
   }
 }
 
+test "both times that a record is seen to be left out, the plain list is asked for afresh" {
+  with Service = Shop { products: stock(1, 5) } {
+    expect passes(report_on(Param.status.described()))
+    sent = Service.get.calls.map(call => "{call.args.query}")
+    plain = "limit=10&offset=0"
+    expect ["new", "used", "sold"].any(status => {
+      once = "\n{plain}\nstatus={status}&{plain}"
+      sent.join("\n").contains(once.repeat(2))
+    })
+  }
+}
+
 test "a filter's line tells of the limit on further words just when some were left unsent" {
   count = each(100, 101, 120)
   var reader = Reader {

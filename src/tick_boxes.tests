@@ -287,6 +287,15 @@ test "a correct service isn't accused while a value in an array keeps changing b
   expect not outcome(params).contains("Needs")
 }
 
+test "both times that two values are seen to be heeded, each list is asked for afresh" {
+  Service.garments = stock(1, 8)
+  expect outcome([:status], random_count: 0) == "agrees"
+  sent = Service.get.calls.map(call => "{call.args.query}")
+  expect List.filled_by(sent.size, at => sent[at..].first_items(8)).any(run => {
+    run.size == 8 and run[..4] == run[4..] and run[1].count("status=") == 2
+  })
+}
+
 test "two values only count as heeded if the lists show it again" {
   pair = Filter { ..ticked("tags[]", :any_of, ["eco", "gift"]), param: "tags" }
   probe = Probe { search: Search {}, page_size: 10, relation: :combined(pair) }

@@ -3,7 +3,7 @@ part of hunt
 
 spec fn were_run(probes: [Probe]) -> Bool {
   every probe in probes {
-    any Hunt.settle(_, asked, _) returned _ { asked == probe }
+    any Hunt.settle(_, asked, _, _) returned _ { asked == probe }
   }
 }
 
@@ -15,19 +15,21 @@ spec fn answers_agree(probe: Probe, listings: [Listing], description: Descriptio
 
 // A probe's last answers are those that `settle` returns.
 spec fn all_agreed(description: Description) -> Bool {
-  every Hunt.settle(_, probe, _) returned listings { answers_agree(probe, listings, description) }
+  every Hunt.settle(_, probe, _, _) returned listings {
+    answers_agree(probe, listings, description)
+  }
 }
 
 spec fn was_seen_to_list(param: Text) -> Bool {
-  any Hunt.settle(_, _, _) returned listings { sighting.shows_listed(param, listings) }
+  any Hunt.settle(_, _, _, _) returned listings { sighting.shows_listed(param, listings) }
 }
 
 spec fn was_seen_to_leave_out(param: Text) -> Bool {
-  any Hunt.settle(_, _, _) returned listings { sighting.shows_left_out(param, listings) }
+  any Hunt.settle(_, _, _, _) returned listings { sighting.shows_left_out(param, listings) }
 }
 
 spec fn was_seen_to_heed_two(param: Text) -> Bool {
-  any Hunt.settle(_, _, _) returned listings { sighting.shows_heeded(param, listings) }
+  any Hunt.settle(_, _, _, _) returned listings { sighting.shows_heeded(param, listings) }
 }
 
 // All that the sighting has noted really happened.
@@ -51,7 +53,7 @@ spec fn filters_were_seen(description: Description) -> Bool {
 
 spec fn sort_was_seen(sort: Sort, description: Description) -> Bool {
   description.fields.get(sort.field) is some(field)
-    and any Hunt.settle(_, _, _) returned listings {
+    and any Hunt.settle(_, _, _, _) returned listings {
       sighting.shows_sorted(sort, field.kind, listings)
     }
 }
@@ -63,7 +65,7 @@ spec fn sorts_were_seen(description: Description) -> Bool {
 }
 
 spec fn was_resized(wanted: Search) -> Bool {
-  any Hunt.settle(_, probe, _) returned _ { probe.resizes(wanted) }
+  any Hunt.settle(_, probe, _, _) returned _ { probe.resizes(wanted) }
 }
 
 spec fn paging_was_tried(description: Description) -> Bool {
