@@ -68,8 +68,13 @@ pub fn Cache.keep(edit self, listing: Listing) {
 fn pack(pages: [Page], room: Int) -> List<List<u8>>? {
   var packed = List<List<u8>>(), used = 0
   for listed in pages {
-    if memory_size(listed) > room - used { return none }
-    var encoded = bytes.encode(listed)
+    at_most = memory_size(listed)
+    if at_most > room - used { return none }
+
+    // A buffer that grew by doubling would leave its old copies behind.
+    var encoded = List<u8>()
+    encoded.reserve_exact(at_most)
+    bytes.encode_to(listed, edit encoded)
     encoded.shrink_to_fit()
     used += memory_size(encoded)
     packed.push(encoded)
