@@ -5,11 +5,11 @@ import ./baseline { Baseline, was_never_stopped }
 import ./contradiction { Contradiction }
 import ./description { Description }
 import ./findings { Finding, Findings }
-import ./listing { Listing, Reader }
+import ./listing { Listing, Read, Reader }
 import ./plan { Planner }
 import ./probe { Probe }
 import ./ranges
-import ./reuse { Cache }
+import ./reuse { Cache, was_found, was_read }
 import ./sample { Offer }
 import ./search { Record, Search, Sort }
 import ./service { Stopped }
@@ -247,6 +247,12 @@ fn Hunt.settle(
   is_fresh: Bool = false,
 ) -> List<Listing> {
   claim if succeeds { probe.is_answered_by(result) }
+  claim if succeeds {
+    every at, wanted in probe.reads() {
+      was_read(wanted, result[at]) or was_found(wanted, result[at])
+    }
+  }
+
   claim if succeeds and is_fresh {
     any Probe.read(asked, _) returned listings { asked == probe and identical(listings, result) }
   }
@@ -283,26 +289,46 @@ fn Hunt.settle(
 // The data may have changed since a list was kept. So if the lists have a contradiction that would
 // go to trial, those that were reused are asked for again.
 fn Hunt.read_reusing(edit self, probe: Probe, reader: Reader) -> List<Listing> {
-  reads = probe.reads()
-  var listings = List<Listing>(), reused = List<Int>()
-  for at, wanted in reads {
-    listings.push(match @cache.find(wanted) {
-      some(kept) => {
-        reused.push(at)
-        kept
-      }
-      none => @cache.refresh(wanted, reader)
-    })
+  claim if succeeds { probe.is_answered_by(result) }
+  claim @planned == old @planned and @settled == old @settled
+
+  // Each list answers its own read, and only a fresh one can lead to a trial.
+  claim if succeeds {
+    every at, wanted in probe.reads() {
+      was_read(wanted, result[at])
+        or (was_found(wanted, result[at]) and @explains_all(probe, result, reader.description))
+    }
   }
 
-  if reused.is_empty() { return listings }
+  reads = probe.reads()
+  var listings = List<Listing>(), is_reused = List<Bool>()
+  for at, wanted in reads {
+    invariant listings.size == at and is_reused.size == at and was_never_stopped()
+    invariant every i in 0..at { answers(listings[i], reads[i]) }
+    invariant every i in 0..at {
+      if is_reused[i] { was_found(reads[i], listings[i]) } else { was_read(reads[i], listings[i]) }
+    }
+
+    kept = @cache.find(wanted)
+    is_reused.push(kept is not none)
+    listings.push(kept else @cache.refresh(wanted, reader))
+  }
+
+  if not is_reused.has(true) { return listings }
   if probe.check(listings, reader.description).all(seen => @findings.explain(seen)) {
     return listings
   }
 
-  for at in reused {
+  for at, wanted in reads {
+    invariant listings.size == reads.size and was_never_stopped()
+    invariant every i in 0..reads.size { answers(listings[i], reads[i]) }
+    invariant every i in 0..reads.size {
+      if i < at or not is_reused[i] { was_read(reads[i], listings[i]) }
+    }
+
+    if not is_reused[at] { continue }
     listings[at].pages.clear()  // A long list is freed before it's read again.
-    listings[at] = @cache.refresh(reads[at], reader)
+    listings[at] = @cache.refresh(wanted, reader)
   }
 
   listings

@@ -2,6 +2,7 @@
 // so that its pages are of one age, and no old cursor is ever sent.
 import bytes
 import lru { Lru }
+import ./baseline { was_never_stopped }
 import ./listing { End, Listing, Read, Reader }
 import ./page { Page }
 
@@ -31,9 +32,32 @@ pub fn Cache.new(room: Size) -> Cache {
   Cache { lists: Lru.new(max_entries: Int.max_value(), max_weight: room) }
 }
 
+pub spec fn was_read(wanted: Read, listing: Listing) -> Bool {
+  any Reader.read(_, asked) returned answer { asked == wanted and identical(answer, listing) }
+}
+
+pub spec fn was_found(wanted: Read, listing: Listing) -> Bool {
+  any Cache.find(_, asked) returned found {
+    asked == wanted and found is some(kept) and identical(kept, listing)
+  }
+}
+
 fn key_of(wanted: Read) -> Text { "{wanted.page_size} {wanted.search.query()}" }
 
 pub fn Cache.find(edit self, wanted: Read) -> Listing? {
+  // A list is only ever found for the read that it was kept for.
+  claim if result is some(found) {
+    found.search == wanted.search
+      and found.page_size == wanted.page_size
+      and any entry in old @lists.entries {
+        entry.value.wanted == wanted
+          and entry.value.end == found.end
+          and identical(entry.value.pages.map(unpack), found.pages)
+      }
+  }
+
+  claim every entry in @lists.entries { lru.is_among(entry.key, entry.value, old @lists.entries) }
+
   kept = try @lists.lookup(key_of(wanted))
   if kept.wanted != wanted or kept.trust is not :reusable { return none }
 
@@ -43,6 +67,12 @@ pub fn Cache.find(edit self, wanted: Read) -> Listing? {
 
 // Asks the service, whatever is kept.
 pub fn Cache.refresh(edit self, wanted: Read, reader: Reader) -> Listing {
+  claim if succeeds {
+    result.search == wanted.search and result.page_size == wanted.page_size
+  }
+
+  claim if succeeds { was_read(wanted, result) and was_never_stopped() }
+
   listing = reader.read(wanted)
   @keep(listing)
   listing
@@ -50,6 +80,15 @@ pub fn Cache.refresh(edit self, wanted: Read, reader: Reader) -> Listing {
 
 // `listing` has to have come from the service just now.
 pub fn Cache.keep(edit self, listing: Listing) {
+  // It's kept for its own read, and the lists of other reads are left as they were, or dropped.
+  claim every entry in @lists.entries {
+    lru.is_among(entry.key, entry.value, old @lists.entries)
+      or (entry.value.wanted.search == listing.search
+        and entry.value.wanted.page_size == listing.page_size
+        and entry.value.end == listing.end
+        and are_packed(listing.pages, entry.value.pages))
+  }
+
   wanted = Read { search: listing.search, page_size: listing.page_size }
   key = key_of(wanted)
   pages = pack(listing.pages, @lists.max_weight / 2) else return @lists.remove(key)
@@ -66,6 +105,8 @@ pub fn Cache.keep(edit self, listing: Listing) {
 
 // Returns none if they may not fit in `room`. A page is measured first, as one may be of any size.
 fn pack(pages: [Page], room: Int) -> List<List<u8>>? {
+  claim if result is some(all_packed) { are_packed(pages, all_packed) }
+
   var packed = List<List<u8>>(), used = 0
   for listed in pages {
     at_most = memory_size(listed)
@@ -81,6 +122,10 @@ fn pack(pages: [Page], room: Int) -> List<List<u8>>? {
   }
 
   packed
+}
+
+spec fn are_packed(pages: [Page], packed: [List<u8>]) -> Bool {
+  packed.size == pages.size and every at, listed in pages { packed[at] == bytes.encode(listed) }
 }
 
 fn unpack(packed: List<u8>) -> Page {
