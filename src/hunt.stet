@@ -123,6 +123,8 @@ fn Hunt.run_probes(edit self, reader: Reader, seed: Int, random_count: Size) {
   for at, stage in stages {
     spec left = stages[at..].sum(later => later.probes.size)
 
+    // This is why every planned probe is run. Without it, the proof needs the longer search.
+    invariant every done in stages[..at] { were_run(done.probes) }
     invariant @unsettled() >= left
     invariant if @unsettled() == left and @findings.all.is_empty() {
       all_agreed(reader.description)
