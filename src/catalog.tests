@@ -1,0 +1,171 @@
+// A fake service with whichever filters a test gives it. Like the fake shop, it shares no logic
+// with the program.
+import codec
+import json { Json }
+import url
+import web
+import server/scenarios { FakeResponse, PeerRequest, Peers }
+import ./service { Service }
+
+pub data Item is Json {
+  id: Int,
+  sku: Text,
+  price: Int?,
+  status: Text?,
+  name: Text?,
+}
+
+pub fn stock(count: Size = 60) -> List<Item> {
+  statuses = ["new", "used", "sold"]
+  names = ["lamp", "desk", "rug", "chair", "shelf"]
+  List.filled_by(count, index => {
+    id = index + 1
+    Item { id, sku: "S{id}", price: 7 * id % 20, status: statuses[id % 3], name: names[id % 5] }
+  })
+}
+
+pub table Param | field: Str | kind: Str | operator: Str {
+  status        | "status"   | "code"    | "equals"
+  min_price     | "price"    | "number"  | "at_least"
+}
+
+// What a link's cursor holds. `last_keys` is the last record's id, with its price under the sort.
+pub type Cursor = position | whole_search | last_keys
+
+// A link is `start`, a query and `end`. With no `size`, it keeps the one that was asked for.
+pub data Links {
+  cursor: Cursor = :position,
+  start: Text = "/items",
+  end: Text = "",
+  size: Int? = 7,
+}
+
+// A flaw names a filter, or else "sort".
+pub type Flaw = link_forgets(Text)
+
+pub shared data Catalog {
+  items: List<Item> = stock(),
+  params: List<Param> = [],
+  has_sort: Bool = false,  // by price
+  links: Links? = none,    // Without them, paging is by offset.
+  flaws: List<Flaw> = [],
+  given: Set<Text> = Set(),  // the query of each link so far
+}
+
+pub fn Catalog.description(self) -> Text {
+  var kinds = Map.of(@params, param => ("{param.field}", "{param.kind}"))
+  if @has_sort { kinds["price"] = "number" }
+  fields = kinds.map((field, kind) => {
+    filters = @params
+      .filter(param => param.field == field)
+      .map(param => "{json.quote(param.name)}: {json.quote(param.operator)}")
+    sort = if @has_sort and field == "price" { `, "ascending": "sort=price"` } else { "" }
+    `"` + field + `": {"type": "` + kind + `", "filters": {` + filters.join(", ") + `}` + sort + `}`
+  })
+
+  by = if @links is none {
+    `{"style": "offset", "param": "offset"}`
+  } else {
+    `{"style": "cursor", "param": "after", "next": {"body": "next"}}`
+  }
+
+  `{"records": "items", "total": {"body": "total"}, `
+    + `"paging": {"size": "limit", "max_size": 25, "by": `
+    + by
+    + `}, "fields": {`
+    + fields.join(", ")
+    + `}}`
+}
+
+type Query = Map<Text, Text>
+
+fn parse_query(written: Str) -> Query {
+  Map.of(url.parse_query(written), pair => (pair.name, pair.value))
+}
+
+fn write_query(query: Query) -> Text {
+  query.map((name, written) => "{name}={written.percent_encode(space_is_plus: true)}").join("&")
+}
+
+fn number(query: Query, name: Str) -> Int? { (try query.get(name)).to_int() }
+
+pub Catalog is Service {
+  fn get(edit self, query: Str) -> Service.get {
+    (status, body) = @answer(parse_query(query))
+    :answered(web.Response { status, body: body.into_bytes() })
+  }
+}
+
+pub Catalog is Peers {
+  fn respond(edit self, request: PeerRequest) -> FakeResponse {
+    (status, body) = @answer(request.query)
+    FakeResponse { status, body }
+  }
+}
+
+fn Catalog.answer(edit self, sent: Query) -> (u16, Text) {
+  query = @unpacked(sent) else return (400, "")
+  var found = @items.filter(item => @selects(item, query))
+  if query.has("sort") { found.sort_by(item => item.price else -1) }
+
+  start = min(@start(found, query), found.size)
+  items = found[start..].first_items(number(query, "limit") else 10)
+  var body = json.object().put("items", copy items).int("total", found.size)
+  end = start + items.size
+  if end < found.size and @links is some(links) {
+    next = write_query(@link_query(links, query, found[..end]))
+    @given.add(next)
+    body = body.put("next", "{links.start}?{next}{links.end}")
+  }
+
+  (200, body.finish())
+}
+
+// The query with whatever its cursor holds, or none if it's refused.
+fn Catalog.unpacked(self, sent: Query) -> Query? {
+  after = sent.get("after") else return sent
+  match (@links else return sent).cursor {
+    :position => sent
+    :last_keys => if sent.has("sort") == sent.has("after_price") { sent } else { none }
+    :whole_search => {
+      if sent.any((name, _) => name is not "limit" | "after") { return none }
+      parse_query(try (try codec.from_base64(after)).utf8())
+    }
+  }
+}
+
+fn Catalog.start(self, found: [Item], query: Query) -> Int {
+  links = @links else return number(query, "offset") else 0
+  after = number(query, "after") else return 0
+  if links.cursor is not :last_keys { return after }
+
+  price = number(query, "after_price") else return found.count(item => item.id <= after)
+  found.count(item => (item.price else -1, item.id) <= (price, after))
+}
+
+// `sent` has the records up to the end of this page.
+fn Catalog.link_query(self, links: Links, query: Query, sent: [Item]) -> Query {
+  var next = copy query
+  next.retain((name, _) => not @flaws.has(:link_forgets(name)))
+  if links.size is some(size) { next["limit"] = "{size}" }
+
+  last = sent[sent.size - 1]
+  next["after"] = "{if links.cursor is :last_keys { last.id } else { sent.size }}"
+  if links.cursor is :last_keys and next.has("sort") {
+    next["after_price"] = "{last.price else -1}"
+  }
+
+  if links.cursor is not :whole_search { return next }
+  Map.of_pairs([("limit", next["limit"]), ("after", codec.base64(write_query(next)))])
+}
+
+fn Catalog.selects(self, item: Item, query: Query) -> Bool {
+  @params.all(param => passes(item, param, query.get(param.name) else return true))
+}
+
+fn passes(item: Item, param: Param, wanted: Str) -> Bool {
+  match param {
+    :status => item.status == wanted
+    :min_price => (item.price else return false) >= (wanted.to_int() else panic("it's a price"))
+  }
+}
