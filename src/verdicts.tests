@@ -36,3 +36,44 @@ test "links that forget the filters and the sort are a fault" {
 
   expect run_each_way().verdict() == if is_broken { :faulty } else { :agrees }
 }
+
+table Start | written: Str {
+  whole     | "https://elsewhere.example:8443/v2/items"
+  no_scheme | "//elsewhere.example/items"
+  from_root | "/items"
+  beside    | "items"
+  above     | "../v2/items"
+  nothing   | ""
+}
+
+type LinkSize = Int where 1 <= it <= 40
+
+test "each later page is asked for by its link's own query, and correct links pass" (
+  cursor: Cursor,
+  start: Start,
+  size: LinkSize?,
+  has_fragment: Bool,
+  seed: Int,
+) {
+  give_links(Links {
+    cursor,
+    start: start.written,
+    size,
+    end: if has_fragment { "#top" } else { "" },
+  })
+
+  expect run(seed, 10).verdict() == :agrees
+
+  sent = Service.get.calls.map(call => "{call.args.query}")
+  expect Set.of(sent.filter(query => query.contains("after="))) == Service.given
+}
+
+test "links that forget any one parameter are a fault, whatever their cursor holds" (
+  cursor: Cursor,
+  size: LinkSize?,
+  seed: Int,
+) {
+  give_links(Links { cursor, size })
+  Service.flaws = [:link_forgets(each("status", "min_price", "sort"))]
+  expect run(seed).verdict() == :faulty
+}
