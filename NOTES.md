@@ -1,7 +1,9 @@
 # Notes
 
 ## Open questions
-None.
+- A link such as `/items/page/2?limit=10` may give every list exactly, but its query alone leads back
+  to the first page. Rules 14 and 15 then leave no way to check it, so the run stops with no verdict.
+  Should a path beneath the one that you gave be followed?
 
 ## Rules that must always hold
 1. A service that answers correctly is never accused, and passes when its records can show each
@@ -23,6 +25,8 @@ None.
 12. An answer is never used for any request but its own.
 13. For a service whose answer goes only by the URL, the report is the same with and without
     `--fresh`.
+14. No answer can send a request, my token or my key to any address but the one that I gave.
+15. A service whose links give every list exactly is never accused for them.
 
 The owner accepts that rules 1 and 8 have the limit on changing data that README.md gives.
 
@@ -77,6 +81,13 @@ The owner accepts that rules 1 and 8 have the limit on changing data that README
   it. Refusing that is a fault.
 - A `next` that's missing, null, false or empty ends a list. Any number is a cursor, even 0, so an
   error for it is a fault.
+- A `next` is a link if it's an http or https URL, if it starts with the list's own path, or if it has
+  a query and starts with `/`, `./` or `../`. So is any other whose query has the cursor's parameter,
+  or has some `name=value` and leads to the list's path. The last record's id is never one.
+- A link's fragment is dropped. What a URL can't hold, such as a space or a quote, is percent-encoded,
+  there and in the query that I gave.
+- A link stops the run if it names another path, and its query has nothing but a page size that the
+  first page's lacked.
 - A request is tried four times if it gets no answer, or a 408, 429, 500, 502, 503 or 504.
 - A redirect, a 401, a service that stays silent or busy, or a failing baseline stops the run, which
   still prints the faults found so far. Any other error that repeats for a search is a fault, even a

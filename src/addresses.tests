@@ -36,6 +36,13 @@ test "no link sends a request to another address" {
   })
 }
 
+test "the URL's own query may have characters that need encoding" {
+  with_tool(() => {
+    expect test_catalog(`'?where=a<"b"'`).exit_code == 0
+    expect Peers.respond.calls[0].args.request.query["where"] == `a<"b"`
+  })
+}
+
 test "the URL's own query isn't added to a link, and each request is printed as it was sent" {
   Peers.flaws = [:link_forgets("shop"), :link_forgets("status")]
   with_tool(() => {

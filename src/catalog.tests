@@ -7,13 +7,7 @@ import web
 import server/scenarios { FakeResponse, PeerRequest, Peers }
 import ./service { Service }
 
-pub data Item is Json {
-  id: Int,
-  sku: Text,
-  price: Int?,
-  status: Text?,
-  name: Text?,
-}
+pub data Item is Json { id: Int, sku: Text, price: Int?, status: Text?, name: Text? }
 
 pub fn stock(count: Size = 60) -> List<Item> {
   statuses = ["new", "used", "sold"]

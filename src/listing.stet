@@ -1,5 +1,6 @@
 // Reads every page of a search.
 import ./description { Description, PageSize, Paging }
+import ./link { Link }
 import ./page { Page }
 import ./search { Record, Search, add_param }
 import ./service { Stopped }
@@ -110,16 +111,29 @@ fn remove_present(edit rows: List<Row>, ids: [Text]) {
 // Whether the service's own total says that paging lost nothing.
 pub fn Listing.matches_total(self) -> Bool { @total() == @rows().size }
 
+// Whether the page at `index` was asked for by a link, which needn't keep the page size.
+pub fn Listing.is_linked(self, index: Int) -> Bool {
+  @pages.get(index - 1)?.linked_query is not none
+}
+
 // Whether a status such as 400 was taken for the end, at a page that the total says has records.
 pub fn Listing.is_refused_early(self) -> Bool {
+  last = @pages.size - 1
   @pages.last()?.status is not none
     and @total() is some(total)
-    and total > (@pages.size - 1) * @page_size
+    and total > if @is_linked(last) { @ids().size } else { last * @page_size }
 }
 
 // `max_pages` stops a service that makes up new records or cursors forever. Undescribed fields can
-// be most of an answer, so they're only kept where changes are looked for.
-pub data Reader { description: Description, max_pages: Int, keeps_undescribed: Bool = false }
+// be most of an answer, so they're only kept where changes are looked for. `path` and `fixed_query`
+// are from the list's address.
+pub data Reader {
+  description: Description,
+  max_pages: Int,
+  keeps_undescribed: Bool = false,
+  path: Text = "/",
+  fixed_query: Text = "",
+}
 
 pub fn Reader.read(self, wanted: Read) -> Listing {
   claim if succeeds {
@@ -152,7 +166,7 @@ pub fn Reader.read(self, wanted: Read) -> Listing {
       adds_nothing(listing.pages[at], listing.pages, fresh)
     }
 
-    query = listing.next_query(@description.paging)
+    query = @next_query(listing)
     next = @read_page(query, listing) catch Failure(failure) {
       listing.end = :failed(query, failure)
       return listing
@@ -220,12 +234,38 @@ fn Reader.read_page(self, query: Str, so_far: Listing) -> Page {
   if is_empty { return Page { query, status } }
 
   if not response.ok() { fail Failure.status(status) }
-  page.parse(@description, query, response, needs_list, @keeps_undescribed) catch e {
+  var listed = page.parse(@description, query, response, needs_list, @keeps_undescribed) catch e {
     fail Failure.unreadable(e.reason)
   }
+
+  listed.linked_query = @linked_query(listed, so_far.pages.first()?.query else query)
+  listed
 }
 
-fn Listing.next_query(self, paging: Paging?) -> Text {
+fn Reader.linked_query(self, listed: Page, first_query: Str) -> Text? {
+  (paging, next) = (try @description.paging, try listed.cursor)
+
+  // An id may look like a URL.
+  if next == listed.records.last()?.id { return none }
+
+  link = try Link.parse(next, paging.by.param(), @path)
+  if link.is_paged_by_path(@path, first_query, paging.size) {
+    fail Stopped {
+      reason: "a link names the next page in its path, and only its query can be sent",
+    }
+  }
+
+  link.query
+}
+
+fn Reader.next_query(self, so_far: Listing) -> Text {
+  if so_far.pages.last()?.linked_query is some(query) { return query }
+
+  parts: List<Text> = [@fixed_query, so_far.next_params(@description.paging)]
+  parts.filter(part => not part.is_empty()).join("&")
+}
+
+fn Listing.next_params(self, paging: Paging?) -> Text {
   var query = @search.query()
   Paging { size, by, .. } = paging else return query
   add_param(edit query, size, "{@page_size}")

@@ -1,3 +1,4 @@
+import json
 import web
 import ./helpers
 import ./service { Service }
@@ -41,6 +42,42 @@ test "a cursor is followed past an empty page, until it stops changing" {
   will_answer(200, `{"items": [], "next": "b"}`)
   listing = read_all(Habits { style: :cursor }, 1)
   expect listing.ids() == ["1"] and listing.end == :complete
+}
+
+// The queries for a list whose first page has the record `id`, and then `next`.
+fn queries_after(id: Str, next: Str) -> Text {
+  will_answer(
+    200,
+    json.object().put("items", [Map.of_pairs([("id", id)])]).put("next", next).finish(),
+  )
+  will_answer(404)
+  var reader = Reader {
+    ..Habits { style: :cursor }.reader(),
+    path: "/items",
+    fixed_query: "shop=7",
+  }
+
+  reader.description.fields.clear()
+  listing = reader.read(Read { search: Search {}, page_size: 1 })
+  listing.pages.map(listed => listed.query).join(" ")
+}
+
+test queries_after {
+  "1", "/items?after=1&n=7" => "shop=7&limit=1 after=1&n=7"
+  "1", "/w"                 => "shop=7&limit=1 shop=7&limit=1&after=%2Fw"
+  "/items/1", "/items/1"    => "shop=7&limit=1 shop=7&limit=1&after=%2Fitems%2F1"
+}
+
+test "a link that pages by its path stops the run" {
+  will_answer(200, `{"items": [{"id": 1}], "next": "https://shop.example/page/2?limit=1"}`)
+  expect read_all(Habits { style: :cursor }, 1) fails Stopped { .. }
+}
+
+test "a link's page is refused early if the total is more than the records so far" {
+  total = each(2, 3)
+  will_answer(200, `{"items": [{"id": 1}, {"id": 2}], "next": "?after=2", "total": ` + "{total}\}")
+  will_answer(404)
+  expect read_all(Habits { style: :cursor }, each(1, 5)).is_refused_early() == (total == 3)
 }
 
 test "a cursor of false ends the list" {

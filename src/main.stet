@@ -9,6 +9,7 @@ import system
 import web { Http }
 import ./description
 import ./hunt { Verdict }
+import ./link
 import ./listing { Reader }
 import ./remote { Remote }
 import ./report { Report }
@@ -17,6 +18,11 @@ import ./service { Service }
 // The client's data is only read.
 claim before web.Client.send(_, _, call) { call.method == "GET" and call.body is :empty }
 claim never uses Http.send except [web.Client.send]
+
+// A call only adds a query to the client's address, and follows no redirect.
+claim before web.Client.send(_, path, call) {
+  (path == "/" or path.starts_with("?")) and call.max_redirects == 0
+}
 
 // Tests a listing service by comparing its answers to related searches. URL is the list's address,
 // and DESCRIPTION is a JSON file of its fields and searches. FILTERS_TOKEN may hold a bearer token,
@@ -66,11 +72,13 @@ fn main() -> u8 {
   }
 
   options = cli.read<Options>("filters-agree") catch e { return cli.report(e) }
-  address = settings.parse_url(options.url.setting())
-    else return refuse("URL has to be an http or https address")
+  given = options.url.setting()
+  whole = settings.parse_url(given) else return refuse("URL has to be an http or https address")
+  address = settings.parse_url(given.split_settings("?")[0]) else panic("a URL needs no query")
+  parts = Url.raw_parts(whole) else panic("a URL has parts")
+  fixed_query = link.sendable(parts.query else "")
   source = io.read(options.description.path()) catch e { return refuse("{e}") }
-  (_, fixed_query) = Str(address).cut('?')
-  described = description.parse(source, fixed_query else "") catch e {
+  described = description.parse(source, fixed_query) catch e {
     return refuse("in the description, {e.reason}")
   }
 
@@ -81,7 +89,13 @@ fn main() -> u8 {
     return refuse(reason)
   }
 
-  reader = Reader { description: described, max_pages: options.max_pages }
+  reader = Reader {
+    description: described,
+    max_pages: options.max_pages,
+    path: parts.path,
+    fixed_query,
+  }
+
   found = with Http = client.new_pool(quiet: true) {
     with Service = remote {
       hunt.run(reader, options.seed, options.random, options.fresh)

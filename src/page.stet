@@ -1,18 +1,19 @@
 // Finds the records, the total and the next cursor in one of the service's answers.
 import bytes { Bytes }
 import json
-import url
 import web
 import ./description { Description, Place, array_of, split_at_array }
 import ./search { Element, Record }
 import ./value { Value }
 
-// `status` is only given where it stood for an empty page, as a 404 may.
+// `query` is all that was sent. If `cursor` is a link, `linked_query` is the next page's. `status`
+// is only given where it stood for an empty page, as a 404 may.
 pub data Page is Bytes {
   query: Text,
   records: List<Record> = [],
   total: Int? = none,
   cursor: Text? = none,
+  linked_query: Text? = none,
   status: u16? = none,
 }
 
@@ -55,7 +56,7 @@ pub fn parse(
 
   if description.paging?.by is some(:cursor(cursors)) {
     page.cursor = match cursors.next {
-      some(place) => find_next(place, body, response).map(next => cursor_in(next, cursors.param))
+      some(place) => find_next(place, body, response)
       none => page.records.last()?.id
     }
   }
@@ -233,11 +234,4 @@ fn find_next(place: Place, body: json.Node, response: web.Response) -> Text? {
   }
 
   find(place, body, response)
-}
-
-// Some services give the next page's whole address. Only the cursor is taken from it, so that an
-// answer can never send this program somewhere else.
-fn cursor_in(next: Str, param: Str) -> Text {
-  (_, some(query)) = next.cut('?') else return next
-  url.find_param(query, param) else next
 }

@@ -27,10 +27,9 @@ fn cursor_of(next: Str, body: Str) -> Text? {
   read_with(`, "records": "data", ` + paging + next + `}}`, body).cursor
 }
 
-test "a cursor is a token, part of an address, or the last id" {
+test "a cursor is a token or the last id" {
   next = `, "next": {"body": "next"}`
   expect cursor_of(next, `{"next": "abc="}`) == "abc="
-  expect cursor_of(next, `{"next": "https://other.example/?n=5&after=abc%3D"}`) == "abc="
   expect cursor_of(next, each(`{"next": null}`, `{"next": ""}`, `{}`)) is none
   expect cursor_of("", `{"data": [{"id": 4}, {"id": 9}]}`) == "9"
 }

@@ -9,7 +9,8 @@ import ./service { Service }
 pub type Rate = Int where 1 <= it <= 0x7fff_ffff
 pub type Remote { api: web.Client }
 
-// `rate` is the most requests to send in a second.
+// `address` has no query, since it would be added to a link's. `rate` is the most requests to send
+// in a second.
 pub fn Remote.new(address: Url, timeout: Duration, rate: Rate?) -> Remote {
   Remote {
     api: web.Client {

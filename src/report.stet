@@ -6,7 +6,8 @@ import ./hunt { Hunt }
 
 const max_requests_shown = 4
 
-// `address` is the list's. With `shows_all`, every finding in a group has its requests shown.
+// `address` is the list's, without a query. With `shows_all`, every finding in a group has its
+// requests shown.
 pub data Report { address: Text, shows_all: Bool }
 
 pub fn Report.write(self, hunt: Hunt) -> Text {
@@ -68,8 +69,7 @@ fn Report.exhibit_lines(self, exhibit: Exhibit) -> List<Text> {
 }
 
 fn Report.address_with(self, query: Str) -> Text {
-  if query.is_empty() { return @address }
-  if @address.has('?') { "{@address}&{query}" } else { "{@address}?{query}" }
+  if query.is_empty() { @address } else { "{@address}?{query}" }
 }
 
 fn caveats(hunt: Hunt) -> List<Text> {

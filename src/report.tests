@@ -5,10 +5,9 @@ fn shown(address: Str, queries: List<Text>) -> Text {
   Report { address, shows_all: false }.exhibit_lines(Exhibit { queries, remark: "odd" }).join("|")
 }
 
-test "a printed request is the list's address, with its own query kept" {
+test "a printed request is the list's address, with the query that was sent" {
   expect shown("/p", ["a=1"]) == "  GET /p?a=1|      odd"
-  expect shown("/p?shop=7", ["a=1"]) == "  GET /p?shop=7&a=1|      odd"
-  expect shown("/p?shop=7", [""]) == "  GET /p?shop=7|      odd"
+  expect shown("/p", [""]) == "  GET /p|      odd"
 }
 
 test "a list of more than four pages is printed as its first two and its last" {

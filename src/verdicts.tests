@@ -3,7 +3,6 @@ import ./catalog { Catalog, Cursor, Flaw, Links, Param }
 import ./description
 import ./hunt
 import ./listing { Reader }
-import ./report { Report }
 import ./service { Service }
 
 with Service = Catalog {}

@@ -17,12 +17,17 @@ pub fn request_fails(listing: Listing) -> Contradiction? {
 }
 
 pub fn overfull_page(listing: Listing) -> Contradiction? {
-  index = try listing.pages.find_where(page => page.records.size > listing.page_size)
-  Contradiction {
-    symptom: :overfull_page,
-    search: listing.search,
-    evidence: [one_page(listing, index, "lists {listing.pages[index].records.size} records")],
+  for index, page in listing.pages {
+    if page.records.size <= listing.page_size or listing.is_linked(index) { continue }
+
+    return Contradiction {
+      symptom: :overfull_page,
+      search: listing.search,
+      evidence: [one_page(listing, index, "lists {page.records.size} records")],
+    }
   }
+
+  none
 }
 
 // One id is in two places, on one page or on two.
