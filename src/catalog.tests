@@ -2,6 +2,7 @@
 // with the program.
 import codec
 import json { Json }
+import random
 import url
 import web
 import server/scenarios { FakeResponse, PeerRequest, Peers }
@@ -21,6 +22,7 @@ pub fn stock(count: Size = 60) -> List<Item> {
 pub table Param | field: Str | kind: Str | operator: Str {
   status        | "status"   | "code"    | "equals"
   min_price     | "price"    | "number"  | "at_least"
+  q             | "name"     | "text"    | "search"
 }
 
 // What a link's cursor holds. `last_keys` is the last record's id, with its price under the sort.
@@ -34,8 +36,8 @@ pub data Links {
   size: Int? = 7,
 }
 
-// A flaw names a filter, or else "sort".
-pub type Flaw = link_forgets(Text)
+// A flaw names a filter, "sort" or "offset".
+pub type Flaw = link_forgets(Text) | ignores_beside(Text, other: Text) | shuffles_beside(Text)
 
 pub shared data Catalog {
   items: List<Item> = stock(),
@@ -43,6 +45,7 @@ pub shared data Catalog {
   has_sort: Bool = false,  // by price
   links: Links? = none,    // Without them, paging is by offset.
   flaws: List<Flaw> = [],
+  requests: Int = 0,
   given: Set<Text> = Set(),  // the query of each link so far
 }
 
@@ -98,8 +101,10 @@ pub Catalog is Peers {
 }
 
 fn Catalog.answer(edit self, sent: Query) -> (u16, Text) {
-  query = @unpacked(sent) else return (400, "")
-  var found = @items.filter(item => @selects(item, query))
+  @requests += 1
+  query = @heeded(@unpacked(sent) else return (400, ""))
+  var found = @items.filter(item => @selects(item, query)), rng = random.new(@requests)
+  if query.any((name, _) => @flaws.has(:shuffles_beside(name))) { rng.shuffle(edit found) }
   if query.has("sort") { found.sort_by(item => item.price else -1) }
 
   start = min(@start(found, query), found.size)
@@ -126,6 +131,17 @@ fn Catalog.unpacked(self, sent: Query) -> Query? {
       parse_query(try (try codec.from_base64(after)).utf8())
     }
   }
+}
+
+fn Catalog.heeded(self, sent: Query) -> Query {
+  var query = copy sent
+  for flaw in @flaws {
+    if flaw is :ignores_beside(ignored, other) and sent.has(other) {
+      query.retain((name, _) => name != ignored)
+    }
+  }
+
+  query
 }
 
 fn Catalog.start(self, found: [Item], query: Query) -> Int {
@@ -161,5 +177,6 @@ fn passes(item: Item, param: Param, wanted: Str) -> Bool {
   match param {
     :status => item.status == wanted
     :min_price => (item.price else return false) >= (wanted.to_int() else panic("it's a price"))
+    :q => (item.name else return false).contains(wanted)
   }
 }

@@ -1,6 +1,7 @@
 // Whole runs against the fake catalog.
 import ./catalog { Catalog, Cursor, Flaw, Links, Param }
 import ./description
+import ./findings
 import ./hunt
 import ./listing { Reader }
 import ./service { Service }
@@ -14,6 +15,22 @@ fn run(seed: Int, random_count: Size = 0) -> hunt.Hunt {
 
 // With each of 20 seeds, and with random comparisons or without.
 fn run_each_way() -> hunt.Hunt { run(each(1..=20), each(0, 100)) }
+
+// Each fault's area and what it needs, or else the verdict.
+fn outcome(found: hunt.Hunt) -> Text {
+  faults = found.findings.all.map(finding => {
+    "{finding.cause.symptom.area.name}: {findings.needs(finding.cause).join(" + ")}"
+  })
+
+  if faults.is_empty() { found.verdict().name } else { faults.join("; ") }
+}
+
+// The service has to pass without the flaw.
+fn expect_fault(flaw: Flaw, fault: Str) {
+  is_broken = each(false, true)
+  if is_broken { Service.flaws = [flaw] }
+  expect outcome(run_each_way()) == if is_broken { fault } else { "agrees" }
+}
 
 fn give_links(links: Links) {
   Service.params = [:status, :min_price]
@@ -75,4 +92,9 @@ test "links that forget any one parameter are a fault, whatever their cursor hol
   give_links(Links { cursor, size })
   Service.flaws = [:link_forgets(each("status", "min_price", "sort"))]
   expect run(seed).verdict() == :faulty
+}
+
+test "a search whose offset is ignored, or whose pages are shuffled, is a fault of paging" {
+  Service.params = [:q]
+  expect_fault(each(Flaw.ignores_beside("offset", "q"), Flaw.shuffles_beside("q")), "paging: q")
 }
