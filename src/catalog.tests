@@ -8,7 +8,7 @@ import web
 import server/scenarios { FakeResponse, PeerRequest, Peers }
 import ./service { Service }
 
-pub data Item is Json { id: Int, sku: Text, price: Int?, status: Text?, name: Text? }
+pub data Item is Json { id: Int, sku: Text, price: Int?, status: Text?, name: Text?, tags: List<Text>? = none }
 
 pub fn stock(count: Size = 60) -> List<Item> {
   statuses = ["new", "used", "sold"]
@@ -19,11 +19,54 @@ pub fn stock(count: Size = 60) -> List<Item> {
   })
 }
 
-pub table Param | field: Str | kind: Str | operator: Str {
-  status        | "status"   | "code"    | "equals"
-  min_price     | "price"    | "number"  | "at_least"
-  q             | "name"     | "text"    | "search"
+type Count = Int where 2 <= it <= 30
+type Variety = Int where 1 <= it <= 30
+
+// A stock to draw. Each field has up to `variety` values, and with `is_skewed` most records share
+// one of them.
+pub data Mix { count: Count, variety: Variety, is_skewed: Bool, has_nulls: Bool, seed: Int }
+
+pub fn Mix.stock(self) -> List<Item> {
+  var rng = random.new(@seed)
+  List.filled_by(@count, index => Item {
+    id: index + 1,
+    sku: "S{index + 1}",
+    price: @draw(edit rng),
+    status: @draw(edit rng).map(n => "s{n}"),
+    name: @draw(edit rng).map(n => "{["oak", "red", "tin"][n % 3]} Handmade lamp{n}x"),
+    tags: @draw(edit rng).map(n => Set.of(["t{n}", "t{n / 2}"]).keys()),
+  })
 }
+
+fn Mix.draw(self, edit rng: random.Rng) -> Int? {
+  if @is_skewed and rng.chance(0.85) { return @variety / 2 }
+  if @has_nulls and rng.chance(0.3) { none } else { rng.below(@variety) }
+}
+
+pub table Param | field: Str | kind: Str | operator: Str {
+  sku           | "sku"      | "code"    | "equals"
+  status        | "status"   | "code"    | "equals"
+  not_status    | "status"   | "code"    | "not_equals"
+  min_price     | "price"    | "number"  | "at_least"
+  price_gt      | "price"    | "number"  | "above"
+  max_price     | "price"    | "number"  | "at_most"
+  price_lt      | "price"    | "number"  | "below"
+  q             | "name"     | "text"    | "search"
+  part          | "name"     | "text"    | "contains"
+  from          | "name"     | "text"    | "at_least"
+  beyond        | "name"     | "text"    | "above"
+  to            | "name"     | "text"    | "at_most"
+  before        | "name"     | "text"    | "below"
+  tag           | "tags[]"   | "code"    | "equals"
+}
+
+// The ways in which correct services differ.
+pub data Habits {
+  searching: Searching = :anywhere,
+  has_own_order: Bool = false,  // Names go by their last letters first.
+}
+
+pub type Searching = anywhere | at_start | whole_words
 
 // What a link's cursor holds. `last_keys` is the last record's id, with its price under the sort.
 pub type Cursor = position | whole_search | last_keys
@@ -44,6 +87,7 @@ pub shared data Catalog {
   params: List<Param> = [],
   has_sort: Bool = false,  // by price
   links: Links? = none,    // Without them, paging is by offset.
+  habits: Habits = Habits {},
   flaws: List<Flaw> = [],
   requests: Int = 0,
   given: Set<Text> = Set(),  // the query of each link so far
@@ -170,13 +214,48 @@ fn Catalog.link_query(self, links: Links, query: Query, sent: [Item]) -> Query {
 }
 
 fn Catalog.selects(self, item: Item, query: Query) -> Bool {
-  @params.all(param => passes(item, param, query.get(param.name) else return true))
+  @params.all(param => @passes(item, param, query.get(param.name) else return true))
 }
 
-fn passes(item: Item, param: Param, wanted: Str) -> Bool {
-  match param {
-    :status => item.status == wanted
-    :min_price => (item.price else return false) >= (wanted.to_int() else panic("it's a price"))
-    :q => (item.name else return false).contains(wanted)
+fn Item.held(self, field: Str) -> List<Text> {
+  match field {
+    "sku" => [@sku]
+    "status" => [@status else return []]
+    "price" => ["{@price else return []}"]
+    "name" => [@name else return []]
+    else => @tags else []
   }
+}
+
+// Values are in the order of their keys.
+fn Catalog.key(self, param: Param, written: Str) -> Text {
+  if param.kind == "number" { return written.pad_start(9, '0') }
+  if not @habits.has_own_order { return written }
+  written.char_list().reversed().map(char => "{char}").join("")
+}
+
+fn Catalog.passes(self, item: Item, param: Param, wanted: Str) -> Bool {
+  item.held(param.field).any(held => match param.operator {
+    "equals" => held == wanted
+    "not_equals" => held != wanted
+    "at_least" => @key(param, held) >= @key(param, wanted)
+    "above" => @key(param, held) > @key(param, wanted)
+    "at_most" => @key(param, held) <= @key(param, wanted)
+    "below" => @key(param, held) < @key(param, wanted)
+    "search" if @habits.searching is :at_start => held.starts_with(wanted)
+    "search" if @habits.searching is :whole_words => held.words().has(wanted)
+    else => held.contains(wanted)
+  })
+}
+
+// The ids that a correct filter lists, for each of the records' values or words.
+pub fn Catalog.lists(self, param: Param) -> Map<Text, Set<Int>> {
+  var values = @items.flat_map(item => item.held(param.field))
+  if param.operator is "search" | "contains" {
+    values = values.flat_map(name => name.words().map(word => "{word}"))
+  }
+
+  Map.of(Set.of(values).keys(), wanted => {
+    (wanted, Set.of(@items.filter(item => @passes(item, param, wanted)).map(item => item.id)))
+  })
 }

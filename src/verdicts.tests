@@ -1,5 +1,5 @@
 // Whole runs against the fake catalog.
-import ./catalog { Catalog, Cursor, Flaw, Links, Param }
+import ./catalog { Catalog, Cursor, Flaw, Habits, Links, Mix, Param }
 import ./description
 import ./findings
 import ./hunt
@@ -16,20 +16,21 @@ fn run(seed: Int, random_count: Size = 0) -> hunt.Hunt {
 // With each of 20 seeds, and with random comparisons or without.
 fn run_each_way() -> hunt.Hunt { run(each(1..=20), each(0, 100)) }
 
-// Each fault's area and what it needs, or else the verdict.
-fn outcome(found: hunt.Hunt) -> Text {
-  faults = found.findings.all.map(finding => {
+// Each fault's area, and what it needs.
+fn faults(found: hunt.Hunt) -> Text {
+  lines = found.findings.all.map(finding => {
     "{finding.cause.symptom.area.name}: {findings.needs(finding.cause).join(" + ")}"
   })
 
-  if faults.is_empty() { found.verdict().name } else { faults.join("; ") }
+  lines.join("; ")
 }
 
 // The service has to pass without the flaw.
 fn expect_fault(flaw: Flaw, fault: Str) {
   is_broken = each(false, true)
   if is_broken { Service.flaws = [flaw] }
-  expect outcome(run_each_way()) == if is_broken { fault } else { "agrees" }
+  found = run_each_way()
+  if is_broken { expect faults(found) == fault } else { expect found.verdict() == :agrees }
 }
 
 fn give_links(links: Links) {
@@ -97,4 +98,27 @@ test "links that forget any one parameter are a fault, whatever their cursor hol
 test "a search whose offset is ignored, or whose pages are shuffled, is a fault of paging" {
   Service.params = [:q]
   expect_fault(each(Flaw.ignores_beside("offset", "q"), Flaw.shuffles_beside("q")), "paging: q")
+}
+
+test "paging is checked under any filter that can list two records" (
+  mix: Mix,
+  habits: Habits,
+  seed: Int,
+) {
+  param = each(Param.all)
+  Service.items = mix.stock()
+  Service.habits = habits
+  Service.params = [param]
+  Service.flaws = [:ignores_beside("offset", param.name)]
+  can_show = Service.lists(param).any((_, ids) => ids.size >= 2)
+  expect faults(run(seed)) == if can_show { "paging: {param.name}" } else { "" }
+}
+
+test "links that forget any filter are a fault, even in a list that fits one page" (seed: Int) {
+  param = each(Param.all.filter(one => one is not :sku | :tag))
+  Service.items = catalog.stock(24)
+  Service.params = [param]
+  Service.links = Links { cursor: each(Cursor.all) }
+  Service.flaws = [:link_forgets(param.name)]
+  expect run(seed).verdict() == :faulty
 }
