@@ -55,6 +55,8 @@ The owner accepts that rules 1 and 8 have the limit on changing data that README
 - A service may refuse those further words with a 400 or a 422, as too short. That shows nothing.
 - A record only counts as left out if the plain list has it and the filter alone doesn't, twice
   running.
+- Each filter is read at two page sizes with its longest list, and with the one that's nearest to half
+  of the records. To find them, up to 100 of the commonest values or words are sent.
 - A word is a run of letters and digits in any script, with their accents and vowel signs.
 - Empty values, and values with spaces at either end, aren't sent.
 - Alphabetical order may also ignore case alone, and may go word by word or ignore spaces. Texts

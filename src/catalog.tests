@@ -8,7 +8,14 @@ import web
 import server/scenarios { FakeResponse, PeerRequest, Peers }
 import ./service { Service }
 
-pub data Item is Json { id: Int, sku: Text, price: Int?, status: Text?, name: Text?, tags: List<Text>? = none }
+pub data Item is Json {
+  id: Int,
+  sku: Text,
+  price: Int?,
+  status: Text?,
+  name: Text?,
+  tags: List<Text>? = none,
+}
 
 pub fn stock(count: Size = 60) -> List<Item> {
   statuses = ["new", "used", "sold"]

@@ -5,6 +5,7 @@ import ./baseline { Baseline, was_never_stopped }
 import ./contradiction { Contradiction }
 import ./description { Description }
 import ./findings { Finding, Findings }
+import ./follow_up
 import ./listing { Listing, Read, Reader }
 import ./plan { Planner }
 import ./probe { Probe }
@@ -15,6 +16,7 @@ import ./search { Record, Search, Sort }
 import ./service { Stopped }
 import ./shrink { Shrinker }
 import ./sighting { FilterSighting, SortSighting }
+import ./survey { Survey }
 import ./trial { Fault }
 
 const tries_per_probe = 3
@@ -120,6 +122,7 @@ fn Hunt.run_probes(edit self, reader: Reader, seed: Int, random_count: Size) {
   spec sample_gaps = @gaps
 
   shrinker = Shrinker { reader, baseline, fine_size: planner.fine_size() }
+  var survey = Survey.new(baseline.records, reader)
   for at, stage in stages {
     spec left = stages[at..].sum(later => later.probes.size)
 
@@ -136,11 +139,16 @@ fn Hunt.run_probes(edit self, reader: Reader, seed: Int, random_count: Size) {
     }
 
     match stage.subject {
-      some(:filter(offer)) => @try_filter(offer, stage.probes, planner, shrinker)
+      some(:filter(offer)) => @try_filter(offer, stage.probes, planner, shrinker, edit survey)
       some(:sort(sort)) => @try_sort(sort, stage.probes, shrinker)
       none => @settle_each(stage.probes, shrinker)
     }
   }
+
+  further = follow_up.probes(edit survey, planner)
+    .filter(probe => not stages.any(stage => stage.probes.has(probe)))
+  @planned += further.size
+  @settle_each(further, shrinker)
 
   for range in ranges.among(planner.offers) {
     invariant @unsettled() >= 0
@@ -157,7 +165,14 @@ fn Hunt.run_probes(edit self, reader: Reader, seed: Int, random_count: Size) {
   }
 }
 
-fn Hunt.try_filter(edit self, offer: Offer, probes: [Probe], planner: Planner, shrinker: Shrinker) {
+fn Hunt.try_filter(
+  edit self,
+  offer: Offer,
+  probes: [Probe],
+  planner: Planner,
+  shrinker: Shrinker,
+  edit survey: Survey,
+) {
   claim if succeeds { @has_tried(probes, old self, shrinker.reader.description) }
   claim if succeeds and @gaps.is_empty() { filter_was_seen(offer.param, offer.operator) }
 
@@ -167,6 +182,7 @@ fn Hunt.try_filter(edit self, offer: Offer, probes: [Probe], planner: Planner, s
     invariant was_seen_as(sighting) and sighting.param == offer.param
 
     listings = @settle(probe, shrinker, is_fresh: sighting.awaits(probe))
+    survey.note(listings)
     sighting.note(probe, listings, shrinker.reader)
   }
 
@@ -177,6 +193,7 @@ fn Hunt.try_filter(edit self, offer: Offer, probes: [Probe], planner: Planner, s
       if sighting.doubt() is none or @findings.blame(offer.param) { break }
       @planned += 1
       listings = @settle(probe, shrinker, is_fresh: sighting.awaits(probe))
+      survey.note(listings)
       sighting.note(probe, listings, shrinker.reader)
     }
   }

@@ -117,7 +117,14 @@ pub fn Planner.leaves_unsent(self, offer: Offer, probes: [Probe]) -> Bool {
 pub fn Planner.fine_size(self) -> PageSize { page_size(@records.size, 25, @max_size / 4) }
 
 fn Planner.coarse_size(self, search: Search) -> PageSize {
-  page_size(sample.expected_count(search, @records), 3, @max_size - 1)
+  @size_for(sample.expected_count(search, @records))
+}
+
+fn Planner.size_for(self, count: Int) -> PageSize { page_size(count, 3, @max_size - 1) }
+
+// For a filter that's known to list `count` records.
+pub fn Planner.page(self, filter: Filter, count: Int) -> Probe {
+  @resize(Search { filters: [filter] }, @size_for(count))
 }
 
 fn page_size(records: Int, pages: Int, at_most: Int) -> PageSize {

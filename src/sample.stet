@@ -140,6 +140,20 @@ pub fn Offer.spares(self, records: [Record]) -> List<Filter> {
   found
 }
 
+// The values or words that several records have, each with how many, and the commonest first.
+pub fn Offer.commonest(self, records: [Record]) -> List<(Filter, Int)> {
+  var holders = Map<Text, Int>(), shared = List<Filter>()
+  for record in records {
+    for written, filter in Map.of(@filters_from(record), one => (one.value().written, one)) {
+      holders.increment(written)
+      if holders[written] == 2 { shared.push(filter) }
+    }
+  }
+
+  shared.sort_by(filter => -holders[filter.value().written])
+  shared.first_items(spares_per_filter).map(filter => (filter, holders[filter.value().written]))
+}
+
 // Whether the records have a value or a word for this filter that isn't among `sent`.
 pub fn Offer.has_unsent(self, records: [Record], sent: [Filter]) -> Bool {
   written = Set.of(sent.map(filter => filter.value().written))
