@@ -87,7 +87,12 @@ pub data Links {
 }
 
 // A flaw names a filter, "sort" or "offset".
-pub type Flaw = link_forgets(Text) | ignores_beside(Text, other: Text) | shuffles_beside(Text)
+pub type Flaw =
+  | link_forgets(Text)
+  | ignores_beside(Text, other: Text)
+  | shuffles_beside(Text)
+  | swaps(Text, other: Text)
+  | finds_nothing_with(Text, other: Text)
 
 pub shared data Catalog {
   items: List<Item> = stock(),
@@ -156,6 +161,10 @@ fn Catalog.answer(edit self, sent: Query) -> (u16, Text) {
   query = @heeded(@unpacked(sent) else return (400, ""))
   var found = @items.filter(item => @selects(item, query)), rng = random.new(@requests)
   if query.any((name, _) => @flaws.has(:shuffles_beside(name))) { rng.shuffle(edit found) }
+  if @flaws.any(flaw => flaw is :finds_nothing_with(one, other) and query.has(one) and query.has(other)) {
+    found.clear()
+  }
+
   if query.has("sort") { found.sort_by(item => item.price else -1) }
 
   start = min(@start(found, query), found.size)
@@ -189,6 +198,11 @@ fn Catalog.heeded(self, sent: Query) -> Query {
   for flaw in @flaws {
     if flaw is :ignores_beside(ignored, other) and sent.has(other) {
       query.retain((name, _) => name != ignored)
+    }
+
+    if flaw is :swaps(one, other) and sent.has(one) and sent.has(other) {
+      query[one] = sent[other]
+      query[other] = sent[one]
     }
   }
 

@@ -122,3 +122,19 @@ test "links that forget any filter are a fault, even in a list that fits one pag
   Service.flaws = [:link_forgets(param.name)]
   expect run(seed).verdict() == :faulty
 }
+
+test "a range of prices whose ends are swapped is a fault" {
+  Service.items = catalog.stock(50).map(item => catalog.Item { ..item, price: item.id })
+  Service.params = [:min_price, :max_price]
+  expect_fault(:swaps("min_price", "max_price"), "missing: max_price + min_price")
+}
+
+test "a range of names whose ends are swapped, or that lists nothing, is a fault" {
+  if each(false, true) {
+    Service.params = [:from, :to]
+    expect_fault(:swaps("from", "to"), "missing: from + to")
+  } else {
+    Service.params = [:from, :before]
+    expect_fault(:finds_nothing_with("from", "before"), "missing: before + from")
+  }
+}
