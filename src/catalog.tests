@@ -71,9 +71,13 @@ pub table Param | field: Str | kind: Str | operator: Str {
 pub data Habits {
   searching: Searching = :anywhere,
   has_own_order: Bool = false,  // Names go by their last letters first.
+  no_room: NoRoom = :finds_nothing,
 }
 
 pub type Searching = anywhere | at_start | whole_words
+
+// What's done with a range whose ends leave no room.
+pub type NoRoom = finds_nothing | refused | turned_round
 
 // What a link's cursor holds. `last_keys` is the last record's id, with its price under the sort.
 pub type Cursor = position | whole_search | last_keys
@@ -158,7 +162,8 @@ pub Catalog is Peers {
 
 fn Catalog.answer(edit self, sent: Query) -> (u16, Text) {
   @requests += 1
-  query = @heeded(@unpacked(sent) else return (400, ""))
+  whole = @unpacked(sent) else return (400, "")
+  query = @heeded(@with_room(whole) else return (400, ""))
   var found = @items.filter(item => @selects(item, query)), rng = random.new(@requests)
   if query.any((name, _) => @flaws.has(:shuffles_beside(name))) { rng.shuffle(edit found) }
   if @flaws.any(flaw => flaw is :finds_nothing_with(one, other) and query.has(one) and query.has(other)) {
@@ -191,6 +196,35 @@ fn Catalog.unpacked(self, sent: Query) -> Query? {
       parse_query(try (try codec.from_base64(after)).utf8())
     }
   }
+}
+
+// Each low end with each high end on its field.
+pub fn ranges(params: [Param]) -> List<(Param, Param)> {
+  params.filter(low => low.operator is "at_least" | "above").flat_map(low => {
+    highs = params.filter(high => high.field == low.field and high.operator is "at_most" | "below")
+    highs.map(high => (low, high))
+  })
+}
+
+// Returns none if a range is refused.
+fn Catalog.with_room(self, take query: Query) -> Query? {
+  for (low, high) in ranges(@params) {
+    from: Text = query.get(low.name) else continue
+    to: Text = query.get(high.name) else continue
+    is_closed = low.operator == "at_least" and high.operator == "at_most"
+    if @key(low, from) < @key(high, to) or (from == to and is_closed) { continue }
+
+    match @habits.no_room {
+      :finds_nothing => {}
+      :refused => return none
+      :turned_round => {
+        query[low.name] = to
+        query[high.name] = from
+      }
+    }
+  }
+
+  query
 }
 
 fn Catalog.heeded(self, sent: Query) -> Query {

@@ -138,3 +138,25 @@ test "a range of names whose ends are swapped, or that lists nothing, is a fault
     expect_fault(:finds_nothing_with("from", "before"), "missing: before + from")
   }
 }
+
+test "swapped ends are found wherever two different values have a record between them" (
+  mix: Mix,
+  habits: Habits,
+  seed: Int,
+) {
+  (low, high) = each(catalog.ranges(Param.all))
+  Service.items = mix.stock()
+  Service.habits = habits
+  Service.params = [low, high]
+  expect faults(run(seed)) == ""
+
+  Service.flaws = [:swaps(low.name, high.name)]
+  highs = Service.lists(high)
+  can_show = Service.lists(low).any((from, later) => {
+    highs.any((to, earlier) => from != to and later.has_any(earlier))
+  })
+
+  expect faults(run(seed)) == if can_show { "missing: {needs(low, high)}" } else { "" }
+}
+
+fn needs(one: Param, other: Param) -> Text { [one.name, other.name].sorted().join(" + ") }
