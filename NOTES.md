@@ -79,8 +79,11 @@ The owner accepts that rules 1 and 8 have the limit on changing data that README
   past the end may also be a 400, a 416, a 422, or the same page again and again.
 - A 400 or a 422 counts as finding nothing when the two ends of a range on one field leave room for
   no value. There's room between any two different numbers or times, even 10 and 11.
-- A service that refuses such a range is also sent one with room, if the records have two values for
-  it. Refusing that is a fault.
+- Each range is also sent two different values with room between them, if the records have two, and
+  with a record between them if there can be. Refusing that is a fault. So is leaving out a record
+  that each end lists alone.
+- A range on a text only gets different values once each end's own list has shown their order, so a
+  range is never sent the wrong way round.
 - A `next` that's missing, null, false or empty ends a list. Any number is a cursor, even 0, so an
   error for it is a fault.
 - A `next` is a link if it's an http or https URL, if it starts with the list's own path, or if it has

@@ -166,7 +166,9 @@ fn Catalog.answer(edit self, sent: Query) -> (u16, Text) {
   query = @heeded(@with_room(whole) else return (400, ""))
   var found = @items.filter(item => @selects(item, query)), rng = random.new(@requests)
   if query.any((name, _) => @flaws.has(:shuffles_beside(name))) { rng.shuffle(edit found) }
-  if @flaws.any(flaw => flaw is :finds_nothing_with(one, other) and query.has(one) and query.has(other)) {
+  if @flaws.any(
+    flaw => flaw is :finds_nothing_with(one, other) and query.has(one) and query.has(other)
+  ) {
     found.clear()
   }
 

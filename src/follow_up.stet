@@ -1,16 +1,26 @@
 // Builds the probes whose values are chosen by what the filters really listed, so that they don't
 // depend on a lucky sample.
 import ./baseline { was_never_stopped }
+import ./description { Description }
 import ./plan { Planner }
 import ./probe { Probe }
 import ./sample { Offer }
-import ./survey { Survey }
+import ./search { Filter, Search }
+import ./survey { Reach, Survey }
 
-pub fn probes(edit survey: Survey, planner: Planner) -> List<Probe> {
+pub fn probes(edit survey: Survey, planner: Planner, description: Description) -> List<Probe> {
   claim if succeeds { was_never_stopped() }
 
   var found = List<Probe>()
   for offer in planner.offers { found.append(paging_probes(edit survey, offer, planner)) }
+  for low in planner.offers {
+    for high in planner.offers {
+      if low.field != high.field or not search.are_ends(low.operator, high.operator) { continue }
+      (from, to) = choose_range(edit survey, low, high, description) else continue
+      found.append(planner.cross(from.filter, to.filter))
+    }
+  }
+
   found
 }
 
@@ -39,6 +49,36 @@ fn learn_longer_lists(edit survey: Survey, offer: Offer) {
   for (filter, holders) in offer.commonest(survey.records) {
     is_matched = survey.known(offer)
       .any(reach => reach.count >= holders and (reach.count < all or holders == all))
-    if not is_matched { survey.learn(filter) }
+    if not is_matched { _ = survey.learn(filter) }
   }
+}
+
+// Two different values with records between them. Failing that, any two with room between them,
+// since a service that's only sent ranges with none could refuse every range and pass.
+fn choose_range(
+  edit survey: Survey,
+  low: Offer,
+  high: Offer,
+  description: Description,
+) -> (Reach, Reach)? {
+  claim if succeeds { was_never_stopped() }
+
+  for fewest in [1, 0] {
+    return survey.choose(low, high, (from, to) => {
+      is_wide =
+        has_room(from, to, description) and not from.filter.value().may_equal(to.filter.value())
+      between = from.shared_with(to)
+      if is_wide and between >= fewest { between } else { none }
+    }) else continue
+  }
+
+  none
+}
+
+// Only the service knows which of two texts is the lower. One broken end could mislead, so both
+// have to say so.
+fn has_room(low: Reach, high: Reach, description: Description) -> Bool {
+  is_known = low.filter.value().compare(high.filter.value()) is not none
+  not Search { filters: [low.filter, high.filter] }.has_empty_range(description)
+    and (is_known or (low.lists_value_of(high) and high.lists_value_of(low)))
 }

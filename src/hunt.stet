@@ -9,7 +9,6 @@ import ./follow_up
 import ./listing { Listing, Read, Reader }
 import ./plan { Planner }
 import ./probe { Probe }
-import ./ranges
 import ./reuse { Cache, was_found, was_read }
 import ./sample { Offer }
 import ./search { Record, Search, Sort }
@@ -145,19 +144,10 @@ fn Hunt.run_probes(edit self, reader: Reader, seed: Int, random_count: Size) {
     }
   }
 
-  further = follow_up.probes(edit survey, planner)
+  further = follow_up.probes(edit survey, planner, reader.description)
     .filter(probe => not stages.any(stage => stage.probes.has(probe)))
   @planned += further.size
   @settle_each(further, shrinker)
-
-  for range in ranges.among(planner.offers) {
-    invariant @unsettled() >= 0
-    invariant if @unsettled() == 0 and @findings.all.is_empty() { all_agreed(reader.description) }
-
-    probe = range.probe_with_room(baseline.records, reader) else continue
-    @planned += 1
-    _ = @settle(probe, shrinker)
-  }
 
   prove were_run(stages[0].probes)
   prove every wanted: Search {

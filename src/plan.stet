@@ -127,6 +127,12 @@ pub fn Planner.page(self, filter: Filter, count: Int) -> Probe {
   @resize(Search { filters: [filter] }, @size_for(count))
 }
 
+// The two filters together, in both orders, and each alone.
+pub fn Planner.cross(self, one: Filter, other: Filter) -> List<Probe> {
+  @relate(Search { filters: [one] }, [:crossed(other)])
+    + @relate(Search { filters: [other] }, [:crossed(one)])
+}
+
 fn page_size(records: Int, pages: Int, at_most: Int) -> PageSize {
   max(min(records.ceil_div(pages), at_most), 1)
 }

@@ -18,6 +18,7 @@ pub type Relation =
   | resized(PageSize)
   | resorted(Sort?)  // the opposite sort, or none
   | narrowed(Filter)
+  | crossed(Filter)  // added to the search, and by itself
   | divided(Divide)
   | combined(Filter)  // its values together, and each alone
 
@@ -28,6 +29,11 @@ pub fn Probe.reads(self) -> List<Read> {
     :resized(page_size) => [first, Read { ..first, page_size }]
     :resorted(sort) => [first, Read { ..first, search: Search { ..@search, sort } }]
     :narrowed(filter) => [first, @narrowed_read(filter)]
+    :crossed(filter) => [
+      first,
+      @narrowed_read(filter),
+      Read { ..first, search: Search { filters: [filter] } },
+    ]
     :divided(divide) => [first, @narrowed_read(divide.low), @narrowed_read(divide.high)]
     :combined(filter) =>
       [first, @narrowed_read(filter)] + filter.singles().map(single => @narrowed_read(single))
@@ -82,7 +88,7 @@ pub spec fn Probe.is_answered_by(self, listings: [Listing]) -> Bool {
         and second.search.sort == sort
       :narrowed(added) =>
         listings is [_, second] and second.search.filters == @search.filters + [added]
-      :divided(_) => listings.size == 3
+      :crossed(_) | :divided(_) => listings.size == 3
       :combined(_) => listings.map(listing => listing.search) == @reads().map(one => one.search)
     }
 }
@@ -178,6 +184,7 @@ fn check_together(
     :resized(_) => [paging.lost(first, second), paging.lost(second, first)]
     :resorted(_) => [order.sort_hides(first, second), order.sort_hides(second, first)]
     :narrowed(added) => check_narrowing(first, second, added)
+    :crossed(added) => check_crossing(first, second, listings[2], added)
     :divided(divide) => check_divide(first, second, listings[2], divide)
     :combined(added) => check_combination(first, listings[1..], added)
   }
@@ -193,6 +200,15 @@ fn check_together(
 
 fn check_narrowing(wide: Listing, narrow: Listing, added: Filter) -> List<Contradiction?> {
   [filters.widened(wide, narrow, added), filters.dropped(wide, narrow, added)]
+}
+
+fn check_crossing(
+  wide: Listing,
+  both: Listing,
+  alone: Listing,
+  added: Filter,
+) -> List<Contradiction?> {
+  check_narrowing(wide, both, added) + [filters.dropped_from_both(wide, both, alone, added)]
 }
 
 fn check_divide(

@@ -86,6 +86,10 @@ fn Shrinker.simpler_probes(self, probe: Probe) -> List<Probe> {
     }
   }
 
+  if probe.relation is :crossed(filter) {
+    probes.push(Probe { ..probe, relation: :narrowed(filter) })
+  }
+
   if probe.relation is :divided(divide) {
     probes.push(Probe { ..probe, relation: :narrowed(divide.low) })
     probes.push(Probe { ..probe, relation: :narrowed(divide.high) })

@@ -5,8 +5,21 @@ import ./listing { Listing, Read, Reader }
 import ./sample { Offer }
 import ./search { Filter, Record, Search }
 
-// What a filter listed by itself, with one value. `has` goes by the baseline's positions.
-pub data Reach { filter: Filter, has: List<Bool>, count: Int }
+// What a filter listed by itself, with one value. `has` goes by the baseline's positions, and
+// `holder` is that of a record with this very value.
+pub data Reach { filter: Filter, has: List<Bool>, count: Int, holder: Int? }
+
+// How many records are in both lists.
+pub fn Reach.shared_with(self, other: Reach) -> Int {
+  var shared = 0
+  for at, is_listed in @has {
+    if is_listed and other.has[at] { shared += 1 }
+  }
+
+  shared
+}
+
+pub fn Reach.lists_value_of(self, other: Reach) -> Bool { other.holder is some(at) and @has[at] }
 
 pub type Survey {
   pub readonly records: [Record],
@@ -36,19 +49,30 @@ fn Survey.reach_of(self, filter: Filter, listing: Listing) -> Reach? {
   if listing.end is not :complete { return none }
 
   var has = List.filled(@records.size, false)
-  for row in listing.rows() { has[@positions.get(row.record.id) else continue] = true }
-  Reach { filter, has, count: has.count(is_listed => is_listed) }
+  for row in listing.rows() {
+    at = @positions.get(row.record.id) else continue
+
+    // A record that was edited since the baseline says nothing about its old value.
+    has[at] = written(row.record, filter) == written(@records[at], filter)
+  }
+
+  holder = @records.find_where(record => written(record, filter) == filter.value().written)
+  Reach { filter, has, count: has.count(is_listed => is_listed), holder }
 }
 
-// Asks what the filter lists, unless that's known.
-pub fn Survey.learn(edit self, filter: Filter) {
+fn written(record: Record, filter: Filter) -> Str? { (try record.values.get(filter.field)).written }
+
+// Asks what the filter lists. Returns false if it was sent before, or its list didn't come whole.
+pub fn Survey.learn(edit self, filter: Filter) -> Bool {
   claim if succeeds { was_never_stopped() }
 
-  if @reaches.has(key_of(filter)) { return }
+  if @reaches.has(key_of(filter)) { return false }
   page_size = @reader.description.max_page_size()
   @note([@reader.read(Read { search: Search { filters: [filter] }, page_size })])
+  @reaches[key_of(filter)] is not none
 }
 
+// In the order that they were first sent.
 pub fn Survey.known(self, offer: Offer) -> List<read Reach> {
   var found = List<read Reach>()
   for (param, _), noted in @reaches {
@@ -62,4 +86,44 @@ pub fn Survey.known(self, offer: Offer) -> List<read Reach> {
 pub fn Survey.is_at_work(self, offer: Offer) -> Bool {
   known = @known(offer)
   known.any(reach => reach.count > 0) and known.any(reach => reach.count < @records.size)
+}
+
+// A list of each filter, in the pair that scores highest. A pair that won't do has no score, and
+// further values are sent until there's one that will.
+pub fn Survey.choose(
+  edit self,
+  one: Offer,
+  other: Offer,
+  score: fn(Reach, Reach) -> Int?,
+) -> (Reach, Reach)? {
+  claim if succeeds { was_never_stopped() }
+
+  if best(@known(one), @known(other), score) is some(pair) { return pair }
+  if not (@is_at_work(one) and @is_at_work(other)) { return none }
+
+  for filter in other.spares(@records) {
+    if not @learn(filter) { continue }
+    return best(@known(one), @known(other).last_items(1), score) else continue
+  }
+
+  for filter in one.spares(@records) {
+    if not @learn(filter) { continue }
+    return best(@known(one).last_items(1), @known(other), score) else continue
+  }
+
+  none
+}
+
+fn best(
+  ones: [read Reach],
+  others: [read Reach],
+  score: fn(Reach, Reach) -> Int?,
+) -> (Reach, Reach)? {
+  var scored = List<(Int, Int, Int)>()
+  for i, one in ones {
+    for j, other in others { scored.push((score(one, other) else continue, i, j)) }
+  }
+
+  (_, i, j) = try scored.max_by(entry => entry.0)
+  (copy ones[i], copy others[j])
 }

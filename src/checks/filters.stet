@@ -61,6 +61,31 @@ pub fn dropped(wide: Listing, narrow: Listing, added: Filter) -> Contradiction? 
   }
 }
 
+// As `dropped`, for a filter such as a range on a text, where it takes the filter's own list,
+// `alone`, to tell that a record matches.
+pub fn dropped_from_both(
+  wide: Listing,
+  narrow: Listing,
+  alone: Listing,
+  added: Filter,
+) -> Contradiction? {
+  alone_pages = Map.of(alone.rows(), row => (row.record.id, row.page))
+  var rows = narrow.lacks_from(wide)
+  rows.retain(row => alone_pages.has(row.record.id) and added.verdict(row.record) is :unsure)
+  first = try rows.first()
+  Contradiction {
+    symptom: :dropped,
+    search: narrow.search,
+    subjects: ids_of(rows),
+    may_be_paging: not narrow.matches_total(),
+    evidence: [
+      one_page(wide, first.page, "lists {first.record.describe(added.field)}"),
+      one_page(alone, alone_pages[first.record.id], "lists it too"),
+      all_pages(narrow, "doesn't list it"),
+    ],
+  }
+}
+
 pub fn gap(whole: Listing, low: Listing, high: Listing, divide: Divide) -> Contradiction? {
   skips_boundary = divide.low.operator is :below and divide.high.operator is :above
   not_high = Set.of(ids_of(high.lacks_from(whole)))

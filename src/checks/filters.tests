@@ -1,5 +1,5 @@
 import /src/description { Operator }
-import /src/helpers { blank, listed, price, priced, told }
+import /src/helpers { blank, listed, name, named, price, priced, told }
 import /src/search { Search }
 
 // Records 1 to 3 cost 10, 20 and 30, and record 4 has no price.
@@ -27,6 +27,17 @@ test "a filter isn't blamed for leaving out another filter's stray" {
   below_30 = price(:below, 30)
   wide = showing([1, 2, 3], [from_20])
   expect dropped(wide, showing([2], [from_20, below_30]), below_30) is none
+}
+
+test "a record that two filters each list has to be listed by both together" {
+  (from_a, to_z) = (name(:above, "a"), name(:below, "z"))
+  (ash, oak) = (named(1, "ash"), named(2, "oak"))
+  wide = listed([ash, oak], Search { filters: [from_a] })
+  both = listed([], Search { filters: [from_a, to_z] })
+  expect dropped_from_both(wide, both, listed([], Search { filters: [to_z] }), to_z) is none
+  expect told(dropped_from_both(wide, both, listed([oak], Search { filters: [to_z] }), to_z))
+    == `name_above=a#0 lists record 2 (name "oak"); name_below=z#0 lists it too; `
+      + "name_above=a&name_below=z#0 doesn't list it"
 }
 
 fn divided_at_20(low: Operator, low_ids: [Int], high: Operator, high_ids: [Int]) -> Text {
