@@ -160,3 +160,13 @@ test "swapped ends are found wherever two different values have a record between
 }
 
 fn needs(one: Param, other: Param) -> Text { [one.name, other.name].sorted().join(" + ") }
+
+test "a search that's ignored beside a filter or a sort is a fault" {
+  Service.items = catalog.stock()
+    .map(item => catalog.Item { ..item, name: item.name.map(name => "Handmade {name}") })
+  Service.params = [:q, :status]
+  Service.has_sort = true
+  (other, part) = each(("status", "status"), ("sort", "sort by price"))
+  area = if other == "sort" { "missing" } else { "extra" }
+  expect_fault(:ignores_beside("q", other), "{area}: q + {part}")
+}
