@@ -208,6 +208,10 @@ pub fn ranges(params: [Param]) -> List<(Param, Param)> {
   })
 }
 
+pub fn Catalog.refuses(self, sent: [(Str, Str)]) -> Bool {
+  @with_room(Map.of(sent, ((name, written)) => ("{name}", "{written}"))) is none
+}
+
 // Returns none if a range is refused.
 fn Catalog.with_room(self, take query: Query) -> Query? {
   for (low, high) in ranges(@params) {

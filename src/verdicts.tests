@@ -170,3 +170,45 @@ test "a search that's ignored beside a filter or a sort is a fault" {
   area = if other == "sort" { "missing" } else { "extra" }
   expect_fault(:ignores_beside("q", other), "{area}: q + {part}")
 }
+
+// Ignoring `ignored` beside `other` has to be a fault just when it changes some list. A filter that
+// can't be seen at work keeps the run from passing anyway.
+fn expect_found_beside(ignored: Param, other: Param, seed: Int) {
+  Service.params = [ignored, other]
+  Service.flaws = [:ignores_beside(ignored.name, other.name)]
+  found = run(seed)
+  if not found.unchecked().is_empty() { return }
+
+  others = Service.lists(other)
+  can_show = Service.lists(ignored).any((one, listed) => others.any((two, beside) => {
+    not listed.has_all(beside) and not Service.refuses([(ignored.name, one), (other.name, two)])
+  }))
+
+  expect faults(found) == if can_show { "extra: {needs(ignored, other)}" } else { "" }
+}
+
+test "a search that's ignored beside any filter is found, however it matches" (
+  mix: Mix,
+  habits: Habits,
+  seed: Int,
+) {
+  Service.items = mix.stock()
+  Service.habits = habits
+  expect_found_beside(:q, each(Param.all.filter(param => param is not :q)), seed)
+}
+
+test "any filter that's ignored beside a sort is found, if it can leave a record out" (
+  mix: Mix,
+  habits: Habits,
+  seed: Int,
+) {
+  param = each(Param.all)
+  Service.items = mix.stock()
+  Service.habits = habits
+  Service.params = [param]
+  Service.has_sort = true
+  Service.flaws = [:ignores_beside(param.name, "sort")]
+  can_show = Service.lists(param).any((_, ids) => ids.size < Service.items.size)
+  expect run(seed).findings.all.map(finding => findings.needs(finding.cause).join(" + "))
+    == if can_show { ["{param.name} + sort by price"] } else { [] }
+}
