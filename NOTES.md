@@ -57,6 +57,9 @@ The owner accepts that rules 1 and 8 have the limit on changing data that README
   running.
 - Each filter is read at two page sizes with its longest list, and with the one that's nearest to half
   of the records. To find them, up to 100 of the commonest values or words are sent.
+- Each filter's shortest list that leaves a record out is read under each sort, and has to have the
+  same records. An empty list is only used if there's no other.
+- A `search` is sent beside each other filter with a word that leaves out something the other lists.
 - A word is a run of letters and digits in any script, with their accents and vowel signs.
 - Empty values, and values with spaces at either end, aren't sent.
 - Alphabetical order may also ignore case alone, and may go word by word or ignore spaces. Texts

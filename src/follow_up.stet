@@ -13,11 +13,20 @@ pub fn probes(edit survey: Survey, planner: Planner, description: Description) -
 
   var found = List<Probe>()
   for offer in planner.offers { found.append(paging_probes(edit survey, offer, planner)) }
+  for offer in planner.offers { found.append(sort_probes(survey, offer, planner)) }
   for low in planner.offers {
     for high in planner.offers {
       if low.field != high.field or not search.are_ends(low.operator, high.operator) { continue }
       (from, to) = choose_range(edit survey, low, high, description) else continue
       found.append(planner.cross(from.filter, to.filter))
+    }
+  }
+
+  for one in planner.offers {
+    for other in planner.offers {
+      if one == other or one.operator is not :search { continue }
+      (ignored, beside) = choose_telling(edit survey, one, other) else continue
+      found.append(planner.cross(ignored.filter, beside.filter))
     }
   }
 
@@ -51,6 +60,25 @@ fn learn_longer_lists(edit survey: Survey, offer: Offer) {
       .any(reach => reach.count >= holders and (reach.count < all or holders == all))
     if not is_matched { _ = survey.learn(filter) }
   }
+}
+
+// The filter's shortest list that leaves a record out, under each sort. An empty one shows less.
+fn sort_probes(survey: Survey, offer: Offer, planner: Planner) -> List<Probe> {
+  var partial = survey.known(offer)
+  partial.retain(reach => reach.count < survey.records.size)
+  shortest = partial.min_by(reach => (reach.count == 0, reach.count)) else return []
+  planner.resort_filter(shortest.filter)
+}
+
+// Values for which `one` leaves out a record that `other` lists, so that it can't be ignored
+// unseen. Those that leave something to list come first, and then those with short lists.
+fn choose_telling(edit survey: Survey, one: Offer, other: Offer) -> (Reach, Reach)? {
+  claim if succeeds { was_never_stopped() }
+
+  survey.choose(one, other, (ignored, beside) => {
+    shared = ignored.shared_with(beside)
+    if shared < beside.count { (shared > 0, -ignored.count - beside.count) } else { none }
+  })
 }
 
 // Two different values with records between them. Failing that, any two with room between them,

@@ -127,6 +127,11 @@ pub fn Planner.page(self, filter: Filter, count: Int) -> Probe {
   @resize(Search { filters: [filter] }, @size_for(count))
 }
 
+// The filter's list under each sort, and under none.
+pub fn Planner.resort_filter(self, filter: Filter) -> List<Probe> {
+  @sorts.flat_map(sort => @relate(Search { filters: [copy filter], sort }, [:resorted(none)]))
+}
+
 // The two filters together, in both orders, and each alone.
 pub fn Planner.cross(self, one: Filter, other: Filter) -> List<Probe> {
   @relate(Search { filters: [one] }, [:crossed(other)])

@@ -208,7 +208,10 @@ fn check_crossing(
   alone: Listing,
   added: Filter,
 ) -> List<Contradiction?> {
-  check_narrowing(wide, both, added) + [filters.dropped_from_both(wide, both, alone, added)]
+  var results = check_narrowing(wide, both, added)
+  if wide.search.filters.first() is some(own) { results.push(filters.widened(alone, both, own)) }
+  results.push(filters.dropped_from_both(wide, both, alone, added))
+  results
 }
 
 fn check_divide(

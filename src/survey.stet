@@ -90,23 +90,23 @@ pub fn Survey.is_at_work(self, offer: Offer) -> Bool {
 
 // A list of each filter, in the pair that scores highest. A pair that won't do has no score, and
 // further values are sent until there's one that will.
-pub fn Survey.choose(
+pub fn Survey.choose<S: Ordered + Copy>(
   edit self,
   one: Offer,
   other: Offer,
-  score: fn(Reach, Reach) -> Int?,
+  score: fn(Reach, Reach) -> S?,
 ) -> (Reach, Reach)? {
   claim if succeeds { was_never_stopped() }
 
   if best(@known(one), @known(other), score) is some(pair) { return pair }
   if not (@is_at_work(one) and @is_at_work(other)) { return none }
 
-  for filter in other.spares(@records) {
+  for filter in @spares(other, @known(one), false) {
     if not @learn(filter) { continue }
     return best(@known(one), @known(other).last_items(1), score) else continue
   }
 
-  for filter in one.spares(@records) {
+  for filter in @spares(one, @known(other), true) {
     if not @learn(filter) { continue }
     return best(@known(one).last_items(1), @known(other), score) else continue
   }
@@ -114,12 +114,20 @@ pub fn Survey.choose(
   none
 }
 
-fn best(
+// The offer's values, first from the records that one of `reaches` lists, or else leaves out.
+fn Survey.spares(self, offer: Offer, reaches: [read Reach], is_listed: Bool) -> List<Filter> {
+  positions = List
+    .filled_by(@records.size, at => at)
+    .sorted_by(at => not reaches.any(reach => reach.has[at] == is_listed))
+  offer.spares(positions.map(at => copy @records[at]))
+}
+
+fn best<S: Ordered + Copy>(
   ones: [read Reach],
   others: [read Reach],
-  score: fn(Reach, Reach) -> Int?,
+  score: fn(Reach, Reach) -> S?,
 ) -> (Reach, Reach)? {
-  var scored = List<(Int, Int, Int)>()
+  var scored = List<(S, Int, Int)>()
   for i, one in ones {
     for j, other in others { scored.push((score(one, other) else continue, i, j)) }
   }

@@ -1,5 +1,6 @@
 // Checks that filters narrow a list as they should, and that ranges divide it exactly.
 import /src/contradiction { Contradiction, all_pages, one_page }
+import /src/description { array_of }
 import /src/elements
 import /src/listing { Listing, Row }
 import /src/search { Filter, Record }
@@ -69,6 +70,9 @@ pub fn dropped_from_both(
   alone: Listing,
   added: Filter,
 ) -> Contradiction? {
+  // Two searches may be matched as one, and two filters on an array by one element.
+  if added.operator is :search or array_of(added.field) is not none { return none }
+
   alone_pages = Map.of(alone.rows(), row => (row.record.id, row.page))
   var rows = narrow.lacks_from(wide)
   rows.retain(row => alone_pages.has(row.record.id) and added.verdict(row.record) is :unsure)
