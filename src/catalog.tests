@@ -14,15 +14,27 @@ pub data Item is Json {
   price: Int?,
   status: Text?,
   name: Text?,
+  city: Text? = none,
+  country: Text? = none,
   tags: List<Text>? = none,
 }
 
 pub fn stock(count: Size = 60) -> List<Item> {
   statuses = ["new", "used", "sold"]
   names = ["lamp", "desk", "rug", "chair", "shelf"]
+  cities = ["Paris", "Lyon", "Rome", "Milan", "Oslo", "Bergen"]
+  countries = ["FR", "IT", "NO"]
   List.filled_by(count, index => {
     id = index + 1
-    Item { id, sku: "S{id}", price: 7 * id % 20, status: statuses[id % 3], name: names[id % 5] }
+    Item {
+      id,
+      sku: "S{id}",
+      price: 7 * id % 20,
+      status: statuses[id % 3],
+      name: names[id % 5],
+      city: cities[id % 6],
+      country: countries[id % 6 / 2],
+    }
   })
 }
 
@@ -41,6 +53,8 @@ pub fn Mix.stock(self) -> List<Item> {
     price: @draw(edit rng),
     status: @draw(edit rng).map(n => "s{n}"),
     name: @draw(edit rng).map(n => "{["oak", "red", "tin"][n % 3]} Handmade lamp{n}x"),
+    city: @draw(edit rng).map(n => "c{n}"),
+    country: "c{index % 2}",
     tags: @draw(edit rng).map(n => Set.of(["t{n}", "t{n / 2}"]).keys()),
   })
 }
@@ -54,6 +68,8 @@ pub table Param | field: Str | kind: Str | operator: Str {
   sku           | "sku"      | "code"    | "equals"
   status        | "status"   | "code"    | "equals"
   not_status    | "status"   | "code"    | "not_equals"
+  city          | "city"     | "code"    | "equals"
+  country       | "country"  | "code"    | "equals"
   min_price     | "price"    | "number"  | "at_least"
   price_gt      | "price"    | "number"  | "above"
   max_price     | "price"    | "number"  | "at_most"
@@ -282,6 +298,8 @@ fn Item.held(self, field: Str) -> List<Text> {
   match field {
     "sku" => [@sku]
     "status" => [@status else return []]
+    "city" => [@city else return []]
+    "country" => [@country else return []]
     "price" => ["{@price else return []}"]
     "name" => [@name else return []]
     else => @tags else []

@@ -212,3 +212,9 @@ test "any filter that's ignored beside a sort is found, if it can leave a record
   expect run(seed).findings.all.map(finding => findings.needs(finding.cause).join(" + "))
     == if can_show { ["{param.name} + sort by price"] } else { [] }
 }
+
+test "a filter that another replaces is a fault" {
+  (replaced, other) = each((Param.status, Param.sku), (:country, :city))
+  Service.params = [other, replaced]
+  expect_fault(:ignores_beside(replaced.name, other.name), "extra: {other.name} + {replaced.name}")
+}
