@@ -88,9 +88,12 @@ pub data Habits {
   searching: Searching = :anywhere,
   has_own_order: Bool = false,  // Names go by their last letters first.
   no_room: NoRoom = :finds_nothing,
+  no_match: NoMatch = :empty_list,
 }
 
 pub type Searching = anywhere | at_start | whole_words
+
+pub type NoMatch = empty_list | no_list | no_content | not_found
 
 // What's done with a range whose ends leave no room.
 pub type NoRoom = finds_nothing | refused | turned_round
@@ -110,9 +113,12 @@ pub data Links {
 pub type Flaw =
   | link_forgets(Text)
   | ignores_beside(Text, other: Text)
+  | ignores_before(Text, other: Text)  // in the query
+  | ignores_after(Text, other: Text)
   | shuffles_beside(Text)
   | swaps(Text, other: Text)
   | finds_nothing_with(Text, other: Text)
+  | refuses_no_match(u16)
 
 pub shared data Catalog {
   items: List<Item> = stock(),
@@ -188,6 +194,7 @@ fn Catalog.answer(edit self, sent: Query) -> (u16, Text) {
     found.clear()
   }
 
+  if found.is_empty() and @no_match() is some(answer) { return answer }
   if query.has("sort") { found.sort_by(item => item.price else -1) }
 
   start = min(@start(found, query), found.size)
@@ -201,6 +208,16 @@ fn Catalog.answer(edit self, sent: Query) -> (u16, Text) {
   }
 
   (200, body.finish())
+}
+
+fn Catalog.no_match(self) -> (u16, Text)? {
+  for flaw in @flaws { if flaw is :refuses_no_match(status) { return (status, "") } }
+  match @habits.no_match {
+    :empty_list => none
+    :no_list => (200, `{}`)
+    :no_content => (204, "")
+    :not_found => (404, "")
+  }
 }
 
 // The query with whatever its cursor holds, or none if it's refused.
@@ -251,11 +268,15 @@ fn Catalog.with_room(self, take query: Query) -> Query? {
 
 fn Catalog.heeded(self, sent: Query) -> Query {
   var query = copy sent
-  for flaw in @flaws {
-    if flaw is :ignores_beside(ignored, other) and sent.has(other) {
-      query.retain((name, _) => name != ignored)
-    }
+  names = sent.keys()
+  query.retain((name, _) => {
+    at = names.find(name) else panic("it was sent")
+    not (names.any(other => @flaws.has(:ignores_beside(name, other)))
+      or names[at..].any(other => @flaws.has(:ignores_before(name, other)))
+      or names[..at].any(other => @flaws.has(:ignores_after(name, other))))
+  })
 
+  for flaw in @flaws {
     if flaw is :swaps(one, other) and sent.has(one) and sent.has(other) {
       query[one] = sent[other]
       query[other] = sent[one]

@@ -173,9 +173,9 @@ test "a search that's ignored beside a filter or a sort is a fault" {
 
 // Ignoring `ignored` beside `other` has to be a fault just when it changes some list. A filter that
 // can't be seen at work keeps the run from passing anyway.
-fn expect_found_beside(ignored: Param, other: Param, seed: Int) {
+fn expect_found_beside(ignored: Param, other: Param, seed: Int, flaw: fn(Str, Str) -> Flaw) {
   Service.params = [ignored, other]
-  Service.flaws = [:ignores_beside(ignored.name, other.name)]
+  Service.flaws = [flaw(ignored.name, other.name)]
   found = run(seed)
   if not found.unchecked().is_empty() { return }
 
@@ -194,7 +194,12 @@ test "a search that's ignored beside any filter is found, however it matches" (
 ) {
   Service.items = mix.stock()
   Service.habits = habits
-  expect_found_beside(:q, each(Param.all.filter(param => param is not :q)), seed)
+  expect_found_beside(
+    :q,
+    each(Param.all.filter(param => param is not :q)),
+    seed,
+    (a, b) => :ignores_beside(a, b),
+  )
 }
 
 test "any filter that's ignored beside a sort is found, if it can leave a record out" (
@@ -217,4 +222,64 @@ test "a filter that another replaces is a fault" {
   (replaced, other) = each((Param.status, Param.sku), (:country, :city))
   Service.params = [other, replaced]
   expect_fault(:ignores_beside(replaced.name, other.name), "extra: {other.name} + {replaced.name}")
+}
+
+type Order = either | before | after
+
+test "any filter that's ignored beside another is found, in either order" (
+  other: Param,
+  order: Order,
+  mix: Mix,
+  habits: Habits,
+  seed: Int,
+) {
+  Service.items = mix.stock()
+  Service.habits = habits
+  expect_found_beside(each(Param.all.filter(param => param != other)), other, seed, (a, b) => {
+    match order {
+      :either => :ignores_beside(a, b)
+      :before => :ignores_before(a, b)
+      :after => :ignores_after(a, b)
+    }
+  })
+}
+
+test "the one record that can show a filter being ignored is found among many" {
+  param = each(Param.min_price, :q, :from)
+  Service.items = catalog.stock(300).map(item => {
+    if item.id == 250 {
+      catalog.Item { ..item, price: none, name: none }
+    } else {
+      catalog.Item { ..item, price: 5, name: "lamp" }
+    }
+  })
+
+  Service.params = [:sku, param]
+  Service.flaws = [:ignores_beside(param.name, "sku")]
+  expect faults(run(each(1..=3))) == "extra: {needs(param, :sku)}"
+}
+
+test "a correct service is never accused, whatever its filters leave to list" (
+  mix: Mix,
+  habits: Habits,
+  seed: Int,
+) {
+  Service.items = mix.stock()
+  Service.habits = habits
+  Service.params = copy Param.all[..]
+  Service.has_sort = true
+  found = run(seed, 10)
+  expect faults(found) == "" and found.settled == found.planned and found.stopped is none
+}
+
+test "two filters that leave nothing to list may be refused, but mustn't crash the service" {
+  status = each(u16(400), 422, 500)
+  Service.params = [:sku, :status]
+  Service.flaws = [:refuses_no_match(status)]
+  found = run(each(1..=3))
+  if status == 500 {
+    expect faults(found) == "errors: sku + status"
+  } else {
+    expect found.verdict() == :agrees
+  }
 }
