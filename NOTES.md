@@ -27,6 +27,7 @@
     `--fresh`.
 14. No answer can send a request, my token or my key to any address but the one that I gave.
 15. A service whose links give every list exactly is never accused for them.
+16. A correct service still passes, even where two of its filters leave nothing to list.
 
 The owner accepts that rules 1 and 8 have the limit on changing data that README.md gives.
 
@@ -59,7 +60,12 @@ The owner accepts that rules 1 and 8 have the limit on changing data that README
   of the records. To find them, up to 100 of the commonest values or words are sent.
 - Each filter's shortest list that leaves a record out is read under each sort, and has to have the
   same records. An empty list is only used if there's no other.
-- A `search` is sent beside each other filter with a word that leaves out something the other lists.
+- Each filter is sent beside each other one, in both orders, with a value that leaves out a record
+  which the other lists. Values that leave something to list are preferred.
+- If the values so far can't do that, or make a range, each of the two filters is sent up to 100 more,
+  from the likeliest records first. That's skipped if either wasn't seen to work.
+- A record that two filters each list alone has to be listed for both together, unless they're two
+  searches or are on arrays.
 - A word is a run of letters and digits in any script, with their accents and vowel signs.
 - Empty values, and values with spaces at either end, aren't sent.
 - Alphabetical order may also ignore case alone, and may go word by word or ignore spaces. Texts
@@ -87,6 +93,8 @@ The owner accepts that rules 1 and 8 have the limit on changing data that README
   that each end lists alone.
 - A range on a text only gets different values once each end's own list has shown their order, so a
   range is never sent the wrong way round.
+- Two other filters that were chosen to leave nothing to list, such as a city and another country, may
+  be refused with a 400 or a 422. That shows nothing.
 - A `next` that's missing, null, false or empty ends a list. Any number is a cursor, even 0, so an
   error for it is a fault.
 - A `next` is a link if it's an http or https URL, if it starts with the list's own path, or if it has
@@ -130,8 +138,9 @@ The owner accepts that rules 1 and 8 have the limit on changing data that README
   further pairs are sent.
 - A fault that needs fewer of a filter's values replaces one that needs more.
 - A list is reused whole or not at all, so its pages are of one age, and no old cursor is sent.
-- The baseline, a contradiction's repeats, a comparison's second and third tries, shrinking, the look
-  for a range with room, and the lists that show a filter or a sort at work are always asked afresh.
+- The baseline, a contradiction's repeats, a comparison's second and third tries, shrinking, further
+  values for paging or for a pair of filters, and the lists that show a filter or a sort at work are
+  always asked afresh.
 - If a comparison with reused lists has a contradiction that no known fault explains, those lists are
   asked for again first. That isn't a try, and what goes away then isn't counted as set aside.
 - A sorted list is only reused once it has come the same twice. If it ever differs, it's asked for

@@ -211,7 +211,10 @@ fn Catalog.answer(edit self, sent: Query) -> (u16, Text) {
 }
 
 fn Catalog.no_match(self) -> (u16, Text)? {
-  for flaw in @flaws { if flaw is :refuses_no_match(status) { return (status, "") } }
+  for flaw in @flaws {
+    if flaw is :refuses_no_match(status) { return (status, "") }
+  }
+
   match @habits.no_match {
     :empty_list => none
     :no_list => (200, `{}`)

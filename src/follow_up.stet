@@ -14,19 +14,12 @@ pub fn probes(edit survey: Survey, planner: Planner, description: Description) -
   var found = List<Probe>()
   for offer in planner.offers { found.append(paging_probes(edit survey, offer, planner)) }
   for offer in planner.offers { found.append(sort_probes(survey, offer, planner)) }
-  for low in planner.offers {
-    for high in planner.offers {
-      if low.field != high.field or not search.are_ends(low.operator, high.operator) { continue }
-      (from, to) = choose_range(edit survey, low, high, description) else continue
-      found.append(planner.cross(from.filter, to.filter))
-    }
-  }
-
   for one in planner.offers {
     for other in planner.offers {
-      if one == other or one.operator is not :search { continue }
-      (ignored, beside) = choose_telling(edit survey, one, other) else continue
-      found.append(planner.cross(ignored.filter, beside.filter))
+      if one == other { continue }
+      for probe in pair_probes(edit survey, one, other, planner, description) {
+        found.push_unique(probe)
+      }
     }
   }
 
@@ -70,15 +63,61 @@ fn sort_probes(survey: Survey, offer: Offer, planner: Planner) -> List<Probe> {
   planner.resort_filter(shortest.filter)
 }
 
-// Values for which `one` leaves out a record that `other` lists, so that it can't be ignored
-// unseen. Those that leave something to list come first, and then those with short lists.
-fn choose_telling(edit survey: Survey, one: Offer, other: Offer) -> (Reach, Reach)? {
+fn pair_probes(
+  edit survey: Survey,
+  one: Offer,
+  other: Offer,
+  planner: Planner,
+  description: Description,
+) -> List<Probe> {
   claim if succeeds { was_never_stopped() }
 
-  survey.choose(one, other, (ignored, beside) => {
-    shared = ignored.shared_with(beside)
-    if shared < beside.count { (shared > 0, -ignored.count - beside.count) } else { none }
+  var found = List<Probe>()
+  if are_ends(one, other)
+      and choose_range(edit survey, one, other, description) is some((low, high)) {
+    found = planner.cross(low.filter, high.filter)
+  }
+
+  (ignored, beside) = choose_telling(edit survey, one, other, description) else return found
+
+  // A service may refuse a city that isn't in the country. A range has its own rule.
+  var filter = copy ignored.filter
+  if ignored.shared_with(beside) == 0 and not is_range(one, other) { filter.may_be_refused = true }
+  found + planner.cross(filter, beside.filter)
+}
+
+fn are_ends(low: Offer, high: Offer) -> Bool {
+  low.field == high.field and search.are_ends(low.operator, high.operator)
+}
+
+fn is_range(one: Offer, other: Offer) -> Bool { are_ends(one, other) or are_ends(other, one) }
+
+// Values for which `one` leaves out a record that `other` lists, so that it can't be ignored
+// unseen.
+fn choose_telling(
+  edit survey: Survey,
+  one: Offer,
+  other: Offer,
+  description: Description,
+) -> (Reach, Reach)? {
+  claim if succeeds { was_never_stopped() }
+
+  if not is_range(one, other) { return survey.choose(one, other, telling) }
+
+  with_room = survey.choose(one, other, (ignored, beside) => {
+    if has_room(ignored, beside, description) { telling(ignored, beside) } else { none }
   })
+
+  // Equal ends show whatever backward ones would, and a service can't turn them round.
+  with_room else survey.choose(one, other, (ignored, beside) => {
+    if ignored.filter.values == beside.filter.values { telling(ignored, beside) } else { none }
+  })
+}
+
+// Pairs that leave something to list score highest, and then those with short lists.
+fn telling(ignored: Reach, beside: Reach) -> (Bool, Int)? {
+  shared = ignored.shared_with(beside)
+  if shared < beside.count { (shared > 0, -ignored.count - beside.count) } else { none }
 }
 
 // Two different values with records between them. Failing that, any two with room between them,
@@ -103,10 +142,10 @@ fn choose_range(
   none
 }
 
-// Only the service knows which of two texts is the lower. One broken end could mislead, so both
-// have to say so.
-fn has_room(low: Reach, high: Reach, description: Description) -> Bool {
-  is_known = low.filter.value().compare(high.filter.value()) is not none
-  not Search { filters: [low.filter, high.filter] }.has_empty_range(description)
-    and (is_known or (low.lists_value_of(high) and high.lists_value_of(low)))
+// The ends may come in either order. Only the service knows which of two texts is the lower. One
+// broken end could mislead, so both have to say so.
+fn has_room(one: Reach, other: Reach, description: Description) -> Bool {
+  is_known = one.filter.value().compare(other.filter.value()) is not none
+  not Search { filters: [one.filter, other.filter] }.has_empty_range(description)
+    and (is_known or (one.lists_value_of(other) and other.lists_value_of(one)))
 }

@@ -27,7 +27,7 @@ fn test_shop(options: Str = "") -> CommandResult {
 test "a correct shop passes" {
   with_tool(() => {
     expect test_shop()
-      == CommandResult { stdout: "The answers agree in 177 comparisons, on 30 records.\n" }
+      == CommandResult { stdout: "The answers agree in 227 comparisons, on 30 records.\n" }
   })
 }
 
@@ -47,7 +47,7 @@ test "each fault is printed with its requests" {
         GET SHOP?status=used&max_price=15&limit=12&offset=0
             lists record 4 (status sold), which status=used rules out
 
-      Found 2 faults in 178 comparisons, on 30 records.
+      Found 2 faults in 228 comparisons, on 30 records.
       One fault can hide another, so run again after a fix.
 
       """
@@ -67,7 +67,7 @@ test "--all shows the requests for each form of a fault" {
 test "--random, --seed and --max-pages each have their effect" {
   with_tool(() => {
     more = run_command("{peer_address("shop")}/products shop.json --random 7")
-    expect more.stdout == "The answers agree in 184 comparisons, on 30 records.\n"
+    expect more.stdout == "The answers agree in 234 comparisons, on 30 records.\n"
     expect test_shop("--max-pages 2").stdout
       == "Stopped early: a list hasn't ended after 2 pages, which is --max-pages.\nNo verdict.\n"
     expect queries_sent("--seed 2") == queries_sent("--seed 2")
@@ -333,7 +333,7 @@ test "signed URLs neither keep a correct shop from passing nor hide a plain bug"
   Peers.habits.signs_urls = true
   with_tool(() => {
     expect test_fields("{by_price}, {by_name}")
-      == CommandResult { stdout: "The answers agree in 55 comparisons, on 60 records.\n" }
+      == CommandResult { stdout: "The answers agree in 59 comparisons, on 60 records.\n" }
 
     Peers.bugs = [:min_price_exclusive]
     result = test_shop()

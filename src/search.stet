@@ -42,8 +42,8 @@ fn held_by(elements: [Element], field: Str) -> List<read Value>? {
   if found.is_empty() and not elements.is_empty() { none } else { found }
 }
 
-// `may_be_refused` marks a word that's only sent because the usual sample showed too little. It may
-// be too short for a correct service.
+// `may_be_refused` marks a value that's only sent because the usual sample showed too little. A
+// word may be too short for a correct service, or a value at odds with another filter's.
 pub data Filter {
   param: Text,
   field: Text,

@@ -76,8 +76,8 @@ def check_requests():
 
     report, heard, _ = run(answer, DEMO / "shop.json")
     fresh_report, fresh_heard, _ = run(answer, DEMO / "shop.json", "--fresh")
-    assert report == fresh_report == "The answers agree in 569 comparisons, on 1,000 records.\n"
-    assert len(heard) <= 12_000 and len(fresh_heard) == 23_105, (len(heard), len(fresh_heard))
+    assert report == fresh_report == "The answers agree in 693 comparisons, on 1,000 records.\n"
+    assert len(heard) <= 15_000 and len(fresh_heard) == 26_583, (len(heard), len(fresh_heard))
     assert set(heard) == set(fresh_heard)
 
 
