@@ -433,11 +433,11 @@ test "writes behind a page that answers 400 aren't taken for faults" {
   })
 }
 
-fn run_unreachable(described: Str) -> CommandResult {
+fn run_unreachable(described: Str, options: Str = "") -> CommandResult {
   var result = CommandResult {}
   with_tool(() => {
     scenarios.write_file("d.json", described)
-    result = run_command("http://127.0.0.1:1/items d.json")
+    result = run_command("http://127.0.0.1:1/items d.json {options}")
   })
 
   result
@@ -532,4 +532,31 @@ test "a fault is printed the same with and without --fresh" {
     expect result.exit_code == 1 and result.stdout.count("Fault") == 1
     expect result.stdout.contains("Needs: min_price + status\n") and result == test_shop("--fresh")
   })
+}
+
+test "links, unique fields, searches and ranges can be described, but a cursor needs its parameter" {
+  status = `"status": {"type": "code", "filters": {"status": "equals"}}`
+  paging = `{"records": "data", "paging": {"size": "limit", "max_size": 25, "by": {"style": `
+  linked = `"next": {"body": "next"}}}, "fields": {` + status + `}}`
+  (described, options) = each(
+    (paging + `"cursor", "param": "after", ` + linked, ""),
+    (
+      `{"fields": {"sku": {"type": "code", "filters": {"sku": "equals"}}, ` + status + `}}`,
+      "--random 0",
+    ),
+    (
+      paging
+        + `"offset", "param": "offset"}}, "fields": {"name": {"type": "text", `
+        + `"filters": {"q": "search", "from": "at_least", "to": "below"}}}}`,
+      "--seed 20",
+    ),
+  )
+  expect run_unreachable(described, options) == CommandResult {
+    exit_code: 3,
+    stdout: "Stopped early: the service didn't answer: not sent, because the connection failed: "
+      + "connection refused.\nNo verdict.\n",
+  }
+
+  refused = run_unreachable(paging + `"cursor", ` + linked)
+  expect refused.exit_code == 2 and refused.stdout == "" and refused.stderr.contains("param")
 }
