@@ -29,7 +29,7 @@
 15. A service whose links give every list exactly is never accused for them.
 16. A correct service still passes, even where two of its filters leave nothing to list.
 
-The owner accepts that rules 1 and 8 have the limit on changing data that README.md gives.
+The owner accepts that rules 1 and 8 have the limits that README.md gives.
 
 ## Other rules
 - The baseline is the whole list's records, in any order. It's read unsorted, or under the first
