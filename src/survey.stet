@@ -82,7 +82,7 @@ pub fn Survey.known(self, offer: Offer) -> List<read Reach> {
   found
 }
 
-// A filter that isn't has a fault or has been sent its spares, so it's not worth more values.
+// If a filter was never seen at work, it has a fault or was sent its spares, and isn't worth more.
 pub fn Survey.is_at_work(self, offer: Offer) -> Bool {
   known = @known(offer)
   known.any(reach => reach.count > 0) and known.any(reach => reach.count < @records.size)
