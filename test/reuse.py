@@ -70,9 +70,16 @@ def check_memory(kind):
 def check_requests():
     db = shop.stock(1000)
 
+    # Running the SQL again for each page would take most of the script's time.
     @functools.cache
-    def answer(query):
-        return json.dumps(shop.list_products(db, shop.read_query(query), is_buggy=False)).encode()
+    def whole_list(search):
+        return shop.list_products(db, {**dict(search), "limit": 1000}, is_buggy=False)
+
+    def answer(text):
+        query = shop.read_query(text)
+        size, start = int(query.pop("limit")), int(query.pop("offset"))
+        whole = whole_list(tuple(query.items()))
+        return json.dumps({**whole, "products": whole["products"][start : start + size]}).encode()
 
     report, heard, _ = run(answer, DEMO / "shop.json")
     fresh_report, fresh_heard, _ = run(answer, DEMO / "shop.json", "--fresh")
