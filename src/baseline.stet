@@ -1,7 +1,8 @@
 // The read of the whole list, which gives the sample, and shows whether the data is changing.
 import json
 import ./description { Description }
-import ./listing { Listing, Read, Reader }
+import ./listing { Listing, Read }
+import ./reader { Reader }
 import ./search { Element, Record, Search }
 import ./service { Stopped }
 import ./value { Value }

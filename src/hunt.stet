@@ -6,9 +6,10 @@ import ./contradiction { Contradiction }
 import ./description { Description }
 import ./findings { Finding, Findings }
 import ./follow_up
-import ./listing { Listing, Read, Reader }
+import ./listing { Listing, Read }
 import ./plan { Planner }
 import ./probe { Probe }
+import ./reader { Reader }
 import ./reuse { Cache, was_found, was_read }
 import ./sample { Offer }
 import ./search { Record, Search, Sort }

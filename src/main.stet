@@ -10,7 +10,7 @@ import web { Http }
 import ./description
 import ./hunt { Verdict }
 import ./link
-import ./listing { Reader }
+import ./reader { Reader }
 import ./remote { Remote }
 import ./report { Report }
 import ./service { Service }

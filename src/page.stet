@@ -17,6 +17,8 @@ pub data Page is Bytes {
   status: u16? = none,
 }
 
+pub fn Page.ids(self) -> List<Text> { @records.map(record => record.id) }
+
 // The answer doesn't have the shape that the description gives.
 pub data Unreadable { reason: Text }
 

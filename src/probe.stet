@@ -7,7 +7,8 @@ import ./checks/paging
 import ./checks/several
 import ./contradiction { Contradiction, Symptom }
 import ./description { Description, PageSize }
-import ./listing { Listing, Read, Reader }
+import ./listing { Listing, Read }
+import ./reader { Reader }
 import ./search { Filter, Search, Sort }
 
 pub data Probe { search: Search, page_size: PageSize, relation: Relation }

@@ -3,8 +3,9 @@
 import bytes
 import lru { Lru }
 import ./baseline { was_never_stopped }
-import ./listing { End, Listing, Read, Reader }
+import ./listing { End, Listing, Read }
 import ./page { Page }
+import ./reader { Reader }
 
 // Reuse may add 100 MB to a run's memory. The rest of that is for the list that's being packed, and
 // for the gaps that evicted lists leave.

@@ -6,7 +6,7 @@ import url
 import web
 import server/scenarios { FakeResponse, PeerRequest, Peers }
 import ./description
-import ./listing { Reader }
+import ./reader { Reader }
 import ./service { Service }
 
 pub data Product is Json {

@@ -2,8 +2,8 @@
 import ./baseline { Baseline, was_never_stopped }
 import ./contradiction { Contradiction }
 import ./description { PageSize, array_of }
-import ./listing { Reader }
 import ./probe { Probe }
+import ./reader { Reader }
 import ./sample
 import ./search { Filter, Record, Search }
 import ./trial { Fault }

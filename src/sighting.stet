@@ -4,8 +4,9 @@ import unicode
 import ./baseline { was_never_stopped }
 import ./checks/agreement
 import ./description { Operator }
-import ./listing { Listing, Reader }
+import ./listing { Listing }
 import ./probe { Probe }
+import ./reader { Reader }
 import ./search { Search, Sort }
 import ./value { Value }
 

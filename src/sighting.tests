@@ -3,7 +3,7 @@
 import ./description
 import ./helpers { blank, down, listed, named, up }
 import ./hunt
-import ./listing { Reader }
+import ./reader { Reader }
 import ./report { Report }
 import ./service { Service }
 import ./shop { Flaw, Habits, Product, Searching, Shop, stock }

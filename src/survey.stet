@@ -1,7 +1,8 @@
 // Notes which records each filter really lists. That can't be told from the records for a search, a
 // range on a text or a null, so values that were only sampled may show nothing.
 import ./baseline { was_never_stopped }
-import ./listing { Listing, Read, Reader }
+import ./listing { Listing, Read }
+import ./reader { Reader }
 import ./sample { Offer }
 import ./search { Filter, Record, Search }
 

@@ -4,8 +4,8 @@ import ./boutique { Boutique, Flaw, Garment, Habits, Param, Variant, stock }
 import ./description
 import ./helpers { ticked }
 import ./hunt { Hunt }
-import ./listing { Reader }
 import ./probe { Probe }
+import ./reader { Reader }
 import ./report { Report }
 import ./search { Filter, Search }
 import ./service { Service }

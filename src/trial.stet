@@ -1,8 +1,9 @@
 // Decides whether a contradiction is a fault, or just data that changed between two reads.
 import ./baseline { Baseline, Snapshot, was_never_stopped }
 import ./contradiction { Contradiction }
-import ./listing { Listing, Reader }
+import ./listing { Listing }
 import ./probe { Probe }
+import ./reader { Reader }
 
 const reads_to_watch = 8
 

@@ -3,7 +3,7 @@ import ./catalog { Catalog, Cursor, Flaw, Habits, Links, Mix, Param }
 import ./description
 import ./findings
 import ./hunt
-import ./listing { Reader }
+import ./reader { Reader }
 import ./service { Service }
 
 with Service = Catalog {}

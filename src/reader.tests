@@ -1,6 +1,8 @@
 import json
 import web
+import ./description { PageSize }
 import ./helpers
+import ./search { Search }
 import ./service { Service }
 import ./shop { Habits, Shop, stock }
 

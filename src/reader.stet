@@ -1,0 +1,206 @@
+// Fetches a list, by asking the service for each of its pages in turn.
+import ./description { Description, Paging }
+import ./link { Link }
+import ./listing { Failure, Listing, Read }
+import ./page { Page }
+import ./search { add_param }
+import ./service { Stopped }
+
+// A list is given up after this many pages in a row that have only records from earlier pages.
+const max_stale_pages = 3
+
+// `max_pages` stops a service that makes up new records or cursors forever. Undescribed fields can
+// be most of an answer, so they're only kept where changes are looked for. `path` and `fixed_query`
+// are from the list's address.
+pub data Reader {
+  description: Description,
+  max_pages: Int,
+  keeps_undescribed: Bool = false,
+  path: Text = "/",
+  fixed_query: Text = "",
+}
+
+pub fn Reader.read(self, wanted: Read) -> Listing {
+  claim if succeeds {
+    result.search == wanted.search and result.page_size == wanted.page_size
+  }
+
+  // The listing has each page that was read, in its place, apart from echoes past the end.
+  claim before Reader.read_page(_, _, so_far) { so_far.pages.size == Reader.read_page.calls.size }
+  claim if succeeds { result.pages.size <= Reader.read_page.calls.size }
+  claim if succeeds {
+    every Reader.read_page(_, _, so_far) returned listed {
+      at = so_far.pages.size
+      (at < result.pages.size and identical(result.pages[at], listed))
+        or (is_echo_of(listed, result.pages) and at >= result.pages.size - 1)
+    }
+  }
+
+  var listing = Listing { search: wanted.search, page_size: wanted.page_size, pages: [] }
+  var seen = Set<Text>(), stale_pages = 0
+  while listing.pages.size < @max_pages {
+    invariant every Reader.read_page(_, _, so_far) returned listed {
+      so_far.pages.size < listing.pages.size and identical(listing.pages[so_far.pages.size], listed)
+    }
+
+    spec fresh = listing.pages.size - stale_pages
+
+    invariant 0 <= stale_pages < max_stale_pages and fresh >= 0
+    invariant every id in seen { is_among(id, listing.pages, fresh) }
+    invariant every at in fresh..listing.pages.size {
+      adds_nothing(listing.pages[at], listing.pages, fresh)
+    }
+
+    query = @next_query(listing)
+    next = @read_page(query, listing) catch Failure(failure) {
+      listing.end = :failed(query, failure)
+      return listing
+    }
+
+    seen_before = seen.size
+    seen.extend(next.ids())
+    is_stale = seen.size == seen_before and not next.records.is_empty()
+    stale_pages = if is_stale { stale_pages + 1 } else { 0 }
+    listing.pages.push(next)
+
+    paging = @description.paging else return listing
+    if has_ended(listing, paging, seen.size) { return listing }
+    if stale_pages == max_stale_pages {
+      spec read_pages = listing.pages
+      spec kept = read_pages.size - max_stale_pages
+      give_up(edit listing, paging, seen.size)
+      prove if listing.end is :stuck {
+        identical(listing.pages, read_pages)
+      } else {
+        listing.pages.size == kept + 1
+      }
+
+      prove if listing.end is not :stuck {
+        every at in kept..read_pages.size { is_echo_of(read_pages[at], listing.pages) }
+      }
+
+      return listing
+    }
+  }
+
+  fail Stopped { reason: "a list hasn't ended after {@max_pages} pages, which is --max-pages" }
+}
+
+// A page that has no record of its own, in a list that ends with an empty one.
+spec fn is_echo_of(echo: Page, pages: [Page]) -> Bool {
+  opaque
+  pages.size > 0
+    and pages[pages.size - 1].records.is_empty()
+    and adds_nothing(echo, pages, pages.size - 1)
+}
+
+spec fn adds_nothing(listed: Page, pages: [Page], count: Int) -> Bool {
+  every record in listed.records { is_among(record.id, pages, count) }
+}
+
+// Whether one of the first `count` pages has this id.
+spec fn is_among(id: Text, pages: [Page], count: Int) -> Bool {
+  any at in 0..min(count, pages.size) {
+    any record in pages[at].records { record.id == id }
+  }
+}
+
+fn Reader.read_page(self, query: Str, so_far: Listing) -> Page {
+  response = service.get(query)
+  is_first = so_far.pages.is_empty()
+  needs_list = is_first and so_far.search.filters.is_empty()
+  is_numbered = @description.paging?.by is some(:offset(_) | :page(_))
+
+  // These are common ways to say that nothing matched, or that a page is past the end.
+  status = response.status
+  is_empty = (status is 204 | 404 and not needs_list)
+    or (status is 400 | 416 | 422 and is_numbered and not is_first)
+    or (status is 400 | 422 and so_far.search.has_empty_range(@description))
+  if is_empty { return Page { query, status } }
+
+  if not response.ok() { fail Failure.status(status) }
+  var listed = page.parse(@description, query, response, needs_list, @keeps_undescribed) catch e {
+    fail Failure.unreadable(e.reason)
+  }
+
+  listed.linked_query = @linked_query(listed, so_far.pages.first()?.query else query)
+  listed
+}
+
+fn Reader.linked_query(self, listed: Page, first_query: Str) -> Text? {
+  (paging, next) = (try @description.paging, try listed.cursor)
+
+  // An id may look like a URL.
+  if next == listed.records.last()?.id { return none }
+
+  link = try Link.parse(next, paging.by.param(), @path)
+  if link.is_paged_by_path(@path, first_query, paging.size) {
+    fail Stopped {
+      reason: "a link names the next page in its path, and only its query can be sent",
+    }
+  }
+
+  link.query
+}
+
+fn Reader.next_query(self, so_far: Listing) -> Text {
+  if so_far.pages.last()?.linked_query is some(query) { return query }
+
+  parts: List<Text> = [@fixed_query, next_params(so_far, @description.paging)]
+  parts.filter(part => not part.is_empty()).join("&")
+}
+
+fn next_params(listing: Listing, paging: Paging?) -> Text {
+  var query = listing.search.query()
+  Paging { size, by, .. } = paging else return query
+  add_param(edit query, size, "{listing.page_size}")
+  position: Text? = match by {
+    :offset(_) => "{listing.pages.size * listing.page_size}"
+    :page(numbers) => "{numbers.first + listing.pages.size}"
+    :cursor(_) => listing.pages.last()?.cursor
+  }
+
+  if position is some(written) { add_param(edit query, by.param(), written) }
+  query
+}
+
+fn has_ended(listing: Listing, paging: Paging, distinct_records: Int) -> Bool {
+  last = listing.pages.last() else return false
+  if paging.by is :cursor(_) {
+    // A feed may end with an empty page that gives the same cursor again, to poll with.
+    is_waiting =
+      last.records.is_empty() and listing.pages.count(other => other.cursor == last.cursor) > 1
+    return last.cursor is none or is_waiting
+  }
+
+  // A short page needn't be the last, so it's only trusted if the total agrees.
+  last.records.is_empty()
+    or (last.records.size < listing.page_size and listing.total() == distinct_records)
+}
+
+// Some services answer every page past the end with their last page, or their first. That's their
+// way to end a list, and not a repeat.
+fn give_up(edit listing: Listing, paging: Paging, distinct_records: Int) {
+  // If it drops any records, they're those of the last pages, which all had the same ids.
+  spec kept = old listing.pages.size - max_stale_pages
+  claim (listing.end is :stuck and identical(listing.pages, old listing.pages))
+    or (paging.by is not :cursor(_)
+      and listing.pages.size == kept + 1
+      and listing.pages[kept].records.is_empty()
+      and identical(listing.pages[..kept], (old listing.pages)[..kept])
+      and every stale in (old listing.pages)[kept..] {
+        stale.ids() == (old listing.pages)[kept].ids()
+      })
+
+  first_stale = listing.pages.size - max_stale_pages
+  echo = listing.pages[first_stale].ids()
+  is_past_end = paging.by is not :cursor(_)
+    and listing.pages[first_stale..].all(stale => stale.ids() == echo)
+    and not (listing.total() is some(total) and total > distinct_records)
+  if is_past_end {
+    listing.pages.truncate(first_stale + 1)
+    listing.pages[first_stale].records.clear()
+  } else {
+    listing.end = :stuck
+  }
+}
