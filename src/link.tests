@@ -1,5 +1,5 @@
 fn followed(next: Str) -> Text {
-  Link.parse(next, "after", "/v1/items")?.query else "a cursor"
+  Link.parse(next, "after", "/v1/items")?.query() else "a cursor"
 }
 
 test followed {
@@ -22,7 +22,7 @@ test followed {
 
 test "any link's query can be sent" (query: Text) {
   link = Link.parse("/items?{query}", "after", "/items") else panic("it's a link")
-  expect link.query.is_empty() or Url.of_query("?{link.query}") is not none
+  expect link.query().is_empty() or Url.of_query("?{link.query()}") is not none
 }
 
 fn pages_by_path(next: Str) -> Bool {

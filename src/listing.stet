@@ -105,9 +105,7 @@ fn remove_present(edit rows: List<Row>, ids: [Text]) {
 pub fn Listing.matches_total(self) -> Bool { @total() == @rows().size }
 
 // Whether the page at `index` was asked for by a link, which needn't keep the page size.
-pub fn Listing.is_linked(self, index: Int) -> Bool {
-  @pages.get(index - 1)?.linked_query is not none
-}
+pub fn Listing.is_linked(self, index: Int) -> Bool { @pages.get(index - 1)?.next is some(:link(_)) }
 
 // Whether a status such as 400 was taken for the end, at a page that the total says has records.
 pub fn Listing.is_refused_early(self) -> Bool {

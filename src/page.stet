@@ -1,20 +1,30 @@
-// Finds the records, the total and the next cursor in one of the service's answers.
+// Finds the records, the total and the way to the next page in one of the service's answers.
 import bytes { Bytes }
 import json
 import web
 import ./description { Description, Place, array_of, split_at_array }
+import ./link { Link }
 import ./search { Element, Record }
 import ./value { Value }
 
-// `query` is all that was sent. If `cursor` is a link, `linked_query` is the next page's. `status`
-// is only given where it stood for an empty page, as a 404 may.
+// `query` is all that was sent. `status` is only given where it stood for an empty page, as a 404
+// may.
 pub data Page is Bytes {
   query: Text,
   records: List<Record> = [],
   total: Int? = none,
-  cursor: Text? = none,
-  linked_query: Text? = none,
+  next: Next? = none,
   status: u16? = none,
+}
+
+// The way to the next page. A cursor is added to the search, and a link has a query of its own.
+pub type Next = cursor(Text) | link(Link)
+
+pub fn Next.written(self) -> Str {
+  match self {
+    :cursor(cursor) => cursor
+    :link(link) => link.written
+  }
 }
 
 pub fn Page.ids(self) -> List<Text> { @records.map(record => record.id) }
@@ -30,6 +40,7 @@ pub fn parse(
   response: web.Response,
   needs_list: Bool,
   keeps_undescribed: Bool = false,
+  list_path: Str = "/",
 ) -> Page {
   document = json.parse(response.body) catch _ { fail Unreadable { reason: "it isn't JSON" } }
   body = document.root()
@@ -57,13 +68,21 @@ pub fn parse(
   }
 
   if description.paging?.by is some(:cursor(cursors)) {
-    page.cursor = match cursors.next {
+    last_id = page.records.last()?.id
+    page.next = match cursors.next {
+      none => last_id.map(id => Next.cursor(id))
       some(place) => find_next(place, body, response)
-      none => page.records.last()?.id
+        .map(written => parse_next(written, last_id, cursors.param, list_path))
     }
   }
 
   page
+}
+
+fn parse_next(written: Str, last_id: Text?, param: Str, list_path: Str) -> Next {
+  // A service may give the last id as its cursor, and an id may look like a URL.
+  if written == last_id { return :cursor(written) }
+  if Link.parse(written, param, list_path) is some(link) { :link(link) } else { :cursor(written) }
 }
 
 fn parse_record(description: Description, item: json.Node) -> Record {

@@ -22,24 +22,30 @@ test "the total may be in the body or in a header" {
   expect read_with(`, "total": {"header": "X-Total"}`, "[]", [("x-total", "12")]).total == 12
 }
 
-fn cursor_of(next: Str, body: Str) -> Text? {
+fn next_of(next: Str, body: Str) -> Next? {
   paging = `"paging": {"size": "n", "max_size": 5, "by": {"style": "cursor", "param": "after"`
-  read_with(`, "records": "data", ` + paging + next + `}}`, body).cursor
+  read_with(`, "records": "data", ` + paging + next + `}}`, body).next
 }
 
-test "a cursor is a token or the last id" {
+test "the way to the next page is a token, a link or the last id" {
   next = `, "next": {"body": "next"}`
-  expect cursor_of(next, `{"next": "abc="}`) == "abc="
-  expect cursor_of(next, each(`{"next": null}`, `{"next": ""}`, `{}`)) is none
-  expect cursor_of("", `{"data": [{"id": 4}, {"id": 9}]}`) == "9"
+  expect next_of(next, `{"next": "abc="}`) == :cursor("abc=")
+  expect next_of(next, `{"next": "?after=4"}`) == :link(Link { written: "?after=4" })
+  expect next_of(next, each(`{"next": null}`, `{"next": ""}`, `{}`)) is none
+  expect next_of("", `{"data": [{"id": 4}, {"id": 9}]}`) == :cursor("9")
+}
+
+test "the last id is a cursor even if it looks like a link, whether or not `next` gives it" {
+  body = `{"data": [{"id": "/items?id=4"}], "next": "/items?id=4"}`
+  expect next_of(each("", `, "next": {"body": "next"}`), body) == :cursor("/items?id=4")
 }
 
 fn sent_for(next: Str) -> Text {
-  cursor = cursor_of(`, "next": {"body": "next"}`, `{"next": ` + next + `}`) catch Unreadable(_) {
+  next_page = next_of(`, "next": {"body": "next"}`, `{"next": ` + next + `}`) catch Unreadable(_) {
     return "unreadable"
   }
 
-  cursor else "the end"
+  next_page?.written() else "the end"
 }
 
 // Of JSON's kinds of value, only a string or a number is ever sent back.

@@ -119,58 +119,62 @@ fn Reader.read_page(self, query: Str, so_far: Listing) -> Page {
   if is_empty { return Page { query, status } }
 
   if not response.ok() { fail Failure.status(status) }
-  var listed = page.parse(@description, query, response, needs_list, @keeps_undescribed) catch e {
+  listed = page.parse(
+    @description, query, response, needs_list, @keeps_undescribed, @path,
+  ) catch e {
     fail Failure.unreadable(e.reason)
   }
 
-  listed.linked_query = @linked_query(listed, so_far.pages.first()?.query else query)
+  if listed.next is some(:link(link)) {
+    @require_followable(link, so_far.pages.first()?.query else query)
+  }
+
   listed
 }
 
-fn Reader.linked_query(self, listed: Page, first_query: Str) -> Text? {
-  (paging, next) = (try @description.paging, try listed.cursor)
-
-  // An id may look like a URL.
-  if next == listed.records.last()?.id { return none }
-
-  link = try Link.parse(next, paging.by.param(), @path)
-  if link.is_paged_by_path(@path, first_query, paging.size) {
+fn Reader.require_followable(self, link: Link, first_query: Str) {
+  if @description.paging is some(paging)
+      and link.is_paged_by_path(@path, first_query, paging.size) {
     fail Stopped {
       reason: "a link names the next page in its path, and only its query can be sent",
     }
   }
-
-  link.query
 }
 
 fn Reader.next_query(self, so_far: Listing) -> Text {
-  if so_far.pages.last()?.linked_query is some(query) { return query }
-
-  parts: List<Text> = [@fixed_query, next_params(so_far, @description.paging)]
-  parts.filter(part => not part.is_empty()).join("&")
+  match so_far.pages.last()?.next {
+    some(:link(link)) => link.query()
+    some(:cursor(cursor)) => @own_query(so_far, cursor)
+    none => @own_query(so_far, cursor: none)
+  }
 }
 
-fn next_params(listing: Listing, paging: Paging?) -> Text {
-  var query = listing.search.query()
-  Paging { size, by, .. } = paging else return query
-  add_param(edit query, size, "{listing.page_size}")
-  position: Text? = match by {
-    :offset(_) => "{listing.pages.size * listing.page_size}"
-    :page(numbers) => "{numbers.first + listing.pages.size}"
-    :cursor(_) => listing.pages.last()?.cursor
+// The query for the page after `so_far`, where no link gives one.
+fn Reader.own_query(self, so_far: Listing, cursor: Text?) -> Text {
+  var query = so_far.search.query()
+  if @description.paging is some(paging) {
+    add_param(edit query, paging.size, "{so_far.page_size}")
+    position: Text? = match paging.by {
+      :offset(_) => "{so_far.pages.size * so_far.page_size}"
+      :page(numbers) => "{numbers.first + so_far.pages.size}"
+      :cursor(_) => cursor
+    }
+
+    if position is some(written) { add_param(edit query, paging.by.param(), written) }
   }
 
-  if position is some(written) { add_param(edit query, by.param(), written) }
-  query
+  parts: List<Text> = [@fixed_query, query]
+  parts.filter(part => not part.is_empty()).join("&")
 }
 
 fn has_ended(listing: Listing, paging: Paging, distinct_records: Int) -> Bool {
   last = listing.pages.last() else return false
   if paging.by is :cursor(_) {
+    next = last.next else return true
+
     // A feed may end with an empty page that gives the same cursor again, to poll with.
-    is_waiting =
-      last.records.is_empty() and listing.pages.count(other => other.cursor == last.cursor) > 1
-    return last.cursor is none or is_waiting
+    return last.records.is_empty()
+      and listing.pages.count(other => other.next?.written() == next.written()) > 1
   }
 
   // A short page needn't be the last, so it's only trusted if the total agrees.
