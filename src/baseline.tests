@@ -1,5 +1,4 @@
-import web
-import ./helpers { blank, listed }
+import ./helpers { blank, listed, will_answer }
 import ./service { Service }
 import ./shop { Habits, Product, Shop, stock }
 
@@ -78,7 +77,7 @@ test "a later page that doesn't fit the description stops the run, and its error
 }
 
 fn complaint(status: u16, body: Str) -> Text {
-  Service.get.answer_next(:answered(web.Response { status, body: copy body.bytes }))
+  will_answer(status, body)
   _ = Baseline.choose(Habits {}.reader()) catch Stopped(e) { return e.reason }
   "none"
 }

@@ -80,9 +80,12 @@ fn pair_probes(
 
   (ignored, beside) = choose_telling(edit survey, one, other, description) else return found
 
-  // A service may refuse a city that isn't in the country. A range has its own rule.
+  // A range's ends have no such excuse, since they're only refused for leaving no room.
   var filter = copy ignored.filter
-  if ignored.shared_with(beside) == 0 and not is_range(one, other) { filter.may_be_refused = true }
+  if ignored.shared_with(beside) == 0 and not is_range(one, other) {
+    filter.excuse = filter.excuse else :leaves_nothing
+  }
+
   found + planner.cross(filter, beside.filter)
 }
 

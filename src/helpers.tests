@@ -1,9 +1,11 @@
-// Short ways for tests to write records, searches and listings.
+// Short ways for tests to write records, searches, listings and answers.
+import web
 import ./contradiction { Contradiction }
 import ./description { Operator, PageSize }
 import ./listing { Listing }
 import ./page { Page }
 import ./search { Filter, Record, Search, Sort }
+import ./service { Service }
 import ./value { Value }
 
 pub fn number(n: Int) -> Value { Value.parse(:number, "{n}") else panic("an Int is a number") }
@@ -52,4 +54,9 @@ pub fn listed(records: [Record], search: Search = Search {}, page_size: PageSize
 pub fn told(found: Contradiction?) -> Text {
   evidence = (found else return "agrees").evidence
   evidence.map(exhibit => "{exhibit.queries.join(" ")} {exhibit.remark}").join("; ")
+}
+
+// Sets the service's next answer.
+pub fn will_answer(status: u16, body: Str = "") {
+  Service.get.answer_next(:answered(web.Response { status, body: copy body.bytes }))
 }

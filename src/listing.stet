@@ -6,8 +6,10 @@ import ./search { Record, Search }
 pub data Read { search: Search, page_size: PageSize }
 pub data Listing { search: Search, page_size: PageSize, pages: List<Page>, end: End = :complete }
 
-// Only a `complete` listing shows that a record isn't in the list.
-pub type End = complete | stuck | failed(query: Text, Failure)
+// Only a `complete` listing shows that a record isn't in the list. An `excused` one was refused,
+// as refusal.stet allows.
+pub type End = complete | stuck | excused(status: u16) | failed(query: Text, Failure)
+
 pub type Failure = status(u16) | unreadable(Text)
 
 pub Failure is Shown {

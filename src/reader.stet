@@ -1,8 +1,9 @@
 // Fetches a list, by asking the service for each of its pages in turn.
 import ./description { Description, Paging }
 import ./link { Link }
-import ./listing { Failure, Listing, Read }
+import ./listing { End, Listing, Read }
 import ./page { Page }
+import ./refusal
 import ./search { add_param }
 import ./service { Stopped }
 
@@ -52,16 +53,16 @@ pub fn Reader.read(self, wanted: Read) -> Listing {
     }
 
     query = @next_query(listing)
-    next = @read_page(query, listing) catch Failure(failure) {
-      listing.end = :failed(query, failure)
+    latest = @read_page(query, listing) catch End(early) {
+      listing.end = early
       return listing
     }
 
     seen_before = seen.size
-    seen.extend(next.ids())
-    is_stale = seen.size == seen_before and not next.records.is_empty()
+    seen.extend(latest.ids())
+    is_stale = seen.size == seen_before and not latest.records.is_empty()
     stale_pages = if is_stale { stale_pages + 1 } else { 0 }
-    listing.pages.push(next)
+    listing.pages.push(latest)
 
     paging = @description.paging else return listing
     if has_ended(listing, paging, seen.size) { return listing }
@@ -105,24 +106,23 @@ spec fn is_among(id: Text, pages: [Page], count: Int) -> Bool {
   }
 }
 
+// Fails with the listing's end, if the answer isn't a page.
 fn Reader.read_page(self, query: Str, so_far: Listing) -> Page {
   response = service.get(query)
-  is_first = so_far.pages.is_empty()
-  needs_list = is_first and so_far.search.filters.is_empty()
-  is_numbered = @description.paging?.by is some(:offset(_) | :page(_))
-
-  // These are common ways to say that nothing matched, or that a page is past the end.
   status = response.status
-  is_empty = (status is 204 | 404 and not needs_list)
-    or (status is 400 | 416 | 422 and is_numbered and not is_first)
-    or (status is 400 | 422 and so_far.search.has_empty_range(@description))
-  if is_empty { return Page { query, status } }
+  match refusal.meaning(status, so_far, @description) {
+    some(:empty_page) => return Page { query, status }
+    some(:shows_nothing) => fail End.excused(status)
+    none => {}
+  }
 
-  if not response.ok() { fail Failure.status(status) }
+  if not response.ok() { fail End.failed(query, :status(status)) }
+
+  needs_list = not refusal.may_have_no_list(so_far)
   listed = page.parse(
     @description, query, response, needs_list, @keeps_undescribed, @path,
   ) catch e {
-    fail Failure.unreadable(e.reason)
+    fail End.failed(query, :unreadable(e.reason))
   }
 
   if listed.next is some(:link(link)) {

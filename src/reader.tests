@@ -1,7 +1,6 @@
 import json
-import web
 import ./description { PageSize }
-import ./helpers
+import ./helpers { will_answer }
 import ./search { Search }
 import ./service { Service }
 import ./shop { Habits, Shop, stock }
@@ -10,10 +9,6 @@ type Few = Int where 0 <= it <= 12
 
 fn read_all(habits: Habits, page_size: PageSize) -> Listing {
   habits.reader().read(Read { search: Search {}, page_size })
-}
-
-fn will_answer(status: u16, body: Str = "") {
-  Service.get.answer_next(:answered(web.Response { status, body: copy body.bytes }))
 }
 
 test "every style of paging gives each record once" (habits: Habits, count: Few, size: Few) {
@@ -98,37 +93,4 @@ test "an error ends the listing, and an outage ends the run" {
 
   will_answer(each(u16(301), 401, 429, 503))
   expect read_all(Habits {}, 2) fails Stopped { .. }
-}
-
-// Returns how a list ends if its page at `index` is answered with `status`.
-fn ending(style: shop.Style, is_filtered: Bool, index: Int, status: u16) -> Text {
-  for _ in 0..index { will_answer(200, `{"items": [{"id": 1}], "next": "a"}`) }
-  will_answer(status)
-  search = Search { filters: if is_filtered { [helpers.price(:at_least, 1)] } else { [] } }
-  match Habits { style }.reader().read(Read { search, page_size: 1 }).end {
-    :complete => "complete"
-    :stuck => "stuck"
-    :failed(_, _) => "failed"
-  }
-}
-
-test "only some statuses may say that nothing matched, or that a page is past the end" {
-  style = each(shop.Style.offset, :page, :cursor)
-  (is_filtered, index) = (each(false, true), each(0, 1))
-  status = each(u16(204), 404, 400, 416, 422, 403, 500)
-  is_an_end = match status {
-    204 | 404 => is_filtered or index > 0
-    400 | 416 | 422 => index > 0 and style != :cursor
-    else => false
-  }
-
-  expect ending(style, is_filtered, index, status) == if is_an_end { "complete" } else { "failed" }
-}
-
-test "a range with no room may be refused with a 400 or a 422, but not with another error" {
-  (high, status) = (each(10, 15), each(u16(400), 422, 403, 414, 416, 500))
-  will_answer(status)
-  search = Search { filters: [helpers.price(:at_least, 10), helpers.price(:below, high)] }
-  listing = Habits { style: each(shop.Style.all) }.reader().read(Read { search, page_size: 1 })
-  expect (listing.end == :complete) == (high == 10 and status is 400 | 422)
 }

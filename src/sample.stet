@@ -175,7 +175,7 @@ fn Offer.filters_from(self, record: Record) -> List<Filter> {
 
 fn Offer.fallback(self, piece: Str) -> Filter? {
   chosen = try Value.parse(:text, piece)
-  Filter { ..@with_value(chosen), may_be_refused: true }
+  Filter { ..@with_value(chosen), excuse: :spare_word }
 }
 
 pub fn expected_count(search: Search, records: [Record]) -> Int {

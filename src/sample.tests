@@ -59,7 +59,7 @@ test "a text's words are sent whole, in any script, and without what's between t
 test "spare words come in the list's order, up to 100, and any of them may be refused" {
   records = List.filled_by(200, id => named(id, "TV {id}"))
   spares = Offer { param: "q", field: "name", operator: :search }.spares(records)
-  expect spares.size == 100 and spares.all(filter => filter.may_be_refused)
+  expect spares.size == 100 and spares.all(filter => filter.excuse == :spare_word)
   expect spares[..3].map(filter => "{filter}") == ["q=TV", "q=0", "q=1"]
 }
 

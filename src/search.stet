@@ -1,6 +1,7 @@
 // A search, its query, and which records it should find.
 import url
 import ./description { Description, Operator, array_of }
+import ./refusal { Excuse }
 import ./value { Comparison, Value }
 
 pub data Record {
@@ -42,15 +43,13 @@ fn held_by(elements: [Element], field: Str) -> List<read Value>? {
   if found.is_empty() and not elements.is_empty() { none } else { found }
 }
 
-// `may_be_refused` marks a value that's only sent because the usual sample showed too little. A
-// word may be too short for a correct service, or a value at odds with another filter's.
 pub data Filter {
   param: Text,
   field: Text,
   operator: Operator,
   values: Values,
   separator: Text? = none,
-  may_be_refused: Bool = false,
+  excuse: Excuse? = none,
 }
 
 pub type Values = List<Value> where it.size > 0

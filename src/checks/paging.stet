@@ -4,9 +4,6 @@ import /src/listing { Listing }
 
 pub fn request_fails(listing: Listing) -> Contradiction? {
   :failed(query, failure) = listing.end else return none
-  is_refusal = listing.pages.is_empty() and failure is :status(400 | 422)
-  if is_refusal and listing.search.filters.any(filter => filter.may_be_refused) { return none }
-
   Contradiction {
     symptom: :request_fails,
     search: listing.search,

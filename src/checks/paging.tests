@@ -1,6 +1,5 @@
-import /src/helpers { blank, listed, name, told }
+import /src/helpers { blank, listed, told }
 import /src/page { Page }
-import /src/search { Filter, Search }
 
 type Id = Int where 1 <= it <= 6
 
@@ -56,23 +55,14 @@ expect told(overfull_page(in_twos([1, 2]))) == "agrees"
 expect told(request_fails(Listing { ..in_twos([]), end: :failed("q", :status(500)) }))
   == "q answers with status 500"
 
-fn failing(may_be_refused: Bool, pages: Size, status: u16) -> Contradiction? {
-  search = Search { filters: [Filter { ..name(:search, "a"), may_be_refused }] }
-  var listing = listed([blank(1), blank(2)], search, page_size: 1)
+fn failing(pages: Size, status: u16) -> Contradiction {
+  var listing = listed([blank(1), blank(2)], page_size: 1)
   listing.pages.truncate(pages)
   listing.end = :failed("q", :status(status))
-  request_fails(listing)
-}
-
-test "only a spare word may be refused, on its first page and with a 400 or a 422" {
-  (is_spare, pages, status) = (each(false, true), each(0, 1), each(u16(400), 422, 403, 500))
-  is_excused = is_spare and pages == 0 and status is 400 | 422
-  expect (failing(is_spare, pages, status) is none) == is_excused
+  request_fails(listing) else panic("it's an error")
 }
 
 test "an error has only happened again if it's the same one, on the same page" {
   (pages, status) = (each(1, 2), each(u16(500), 403))
-  first = failing(false, 1, 500) else panic("it's an error")
-  again = failing(false, pages, status) else panic("it's an error")
-  expect again.shows(first) == (pages == 1 and status == 500)
+  expect failing(pages, status).shows(failing(1, 500)) == (pages == 1 and status == 500)
 }
