@@ -4,6 +4,7 @@ part specs/hunt
 import ./baseline { Baseline, was_never_stopped }
 import ./contradiction { Contradiction }
 import ./description { Description }
+import ./filter_sighting { FilterSighting }
 import ./findings { Finding, Findings }
 import ./follow_up
 import ./listing { Listing, Read }
@@ -15,7 +16,7 @@ import ./sample { Offer }
 import ./search { Record, Search, Sort }
 import ./service { Stopped }
 import ./shrink { Shrinker }
-import ./sighting { FilterSighting, SortSighting }
+import ./sort_sighting { SortSighting }
 import ./survey { Survey }
 import ./trial { Fault }
 

@@ -2,6 +2,7 @@
 import ./baseline { Baseline }
 import ./boutique { Boutique, Flaw, Garment, Habits, Param, Variant, stock }
 import ./description
+import ./filter_sighting { FilterSighting }
 import ./helpers { ticked }
 import ./hunt { Hunt }
 import ./probe { Probe }
@@ -9,7 +10,6 @@ import ./reader { Reader }
 import ./report { Report }
 import ./search { Filter, Search }
 import ./service { Service }
-import ./sighting { FilterSighting }
 
 with Service = Boutique {}
 

@@ -34,15 +34,15 @@ spec fn Hunt.explains_all(
 }
 
 spec fn was_seen_to_list(param: Text) -> Bool {
-  any Hunt.settle(_, _, _, _) returned listings { sighting.shows_listed(param, listings) }
+  any Hunt.settle(_, _, _, _) returned listings { filter_sighting.shows_listed(param, listings) }
 }
 
 spec fn was_seen_to_leave_out(param: Text) -> Bool {
-  any Hunt.settle(_, _, _, _) returned listings { sighting.shows_left_out(param, listings) }
+  any Hunt.settle(_, _, _, _) returned listings { filter_sighting.shows_left_out(param, listings) }
 }
 
 spec fn was_seen_to_heed_two(param: Text) -> Bool {
-  any Hunt.settle(_, _, _, _) returned listings { sighting.shows_heeded(param, listings) }
+  any Hunt.settle(_, _, _, _) returned listings { filter_sighting.shows_heeded(param, listings) }
 }
 
 // All that the sighting has noted really happened.
@@ -67,7 +67,7 @@ spec fn filters_were_seen(description: Description) -> Bool {
 spec fn sort_was_seen(sort: Sort, description: Description) -> Bool {
   description.fields.get(sort.field) is some(field)
     and any Hunt.settle(_, _, _, _) returned listings {
-      sighting.shows_sorted(sort, field.kind, listings)
+      sort_sighting.shows_sorted(sort, field.kind, listings)
     }
 }
 

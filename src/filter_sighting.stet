@@ -1,17 +1,11 @@
-// Decides whether a filter or a sort was seen to work. Its answers may agree just because it did
-// nothing.
-import unicode
+// Decides whether a filter was seen to work. Its answers may agree just because it did nothing.
 import ./baseline { was_never_stopped }
-import ./checks/agreement
 import ./description { Operator }
 import ./listing { Listing }
 import ./probe { Probe }
 import ./reader { Reader }
-import ./search { Search, Sort }
+import ./search { Search }
 import ./value { Value }
-
-// Fewer texts may run from Z to A by chance in an order of their own, as "low" and "high" do.
-const fewest_to_run_backwards = 5
 
 // What one filter has been seen to do by itself, with any of its values.
 pub type FilterSighting {
@@ -43,6 +37,11 @@ pub fn FilterSighting.awaits(self, probe: Probe) -> Bool {
     or (not @has_heeded_two and tries_pair(probe, @param))
 }
 
+// The record is in `wide`, and `narrow` was read to its end without it.
+spec fn is_only_in(id: Text, wide: Listing, narrow: Listing) -> Bool {
+  wide.has_id(id) and narrow.end is :complete and not narrow.has_id(id)
+}
+
 // `listings` has the plain list, and then one with just this filter.
 spec fn is_alone(param: Text, listings: [Listing]) -> Bool {
   listings is [plain, filtered]
@@ -59,14 +58,7 @@ pub spec fn shows_listed(param: Text, listings: [Listing]) -> Bool {
 pub spec fn shows_left_out(param: Text, listings: [Listing]) -> Bool {
   opaque
   is_alone(param, listings)
-    and any record in listings[0].all_records() { is_left_out(record.id, listings) }
-}
-
-spec fn is_left_out(id: Text, listings: [Listing]) -> Bool {
-  listings is [plain, filtered]
-    and plain.has_id(id)
-    and filtered.end is :complete
-    and not filtered.has_id(id)
+    and any record in listings[0].all_records() { is_only_in(record.id, listings[0], listings[1]) }
 }
 
 // `listings` has the answers to `probe`.
@@ -78,7 +70,12 @@ pub fn FilterSighting.note(edit self, probe: Probe, take listings: List<Listing>
   claim if @has_left_out { old @has_left_out or shows_left_out(@param, old listings) }
   claim if @has_left_out and not old @has_left_out {
     any Probe.read(asked, _) returned again {
-      asked == probe and any id: Text { is_left_out(id, old listings) and is_left_out(id, again) }
+      asked == probe
+        and (old listings) is [plain, filtered]
+        and again is [plain_again, filtered_again]
+        and any id: Text {
+          is_only_in(id, plain, filtered) and is_only_in(id, plain_again, filtered_again)
+        }
     }
   }
 
@@ -96,7 +93,7 @@ pub fn FilterSighting.note(edit self, probe: Probe, take listings: List<Listing>
 // This takes the listings, so that long ones are freed before they're read again.
 fn left_out(take listings: List<Listing>) -> Set<Text> {
   proved require listings.size == 2
-  claim every id in result { is_left_out(id, old listings) }
+  claim every id in result { is_only_in(id, (old listings)[0], (old listings)[1]) }
 
   only_in(listings[0], listings[1])
 }
@@ -125,10 +122,6 @@ spec fn has_only(listing: Listing, param: Text, wanted: Value) -> Bool {
 
 spec fn lists_other_records(one: Listing, other: Listing) -> Bool {
   any id: Text { is_only_in(id, one, other) or is_only_in(id, other, one) }
-}
-
-spec fn is_only_in(id: Text, wide: Listing, narrow: Listing) -> Bool {
-  wide.has_id(id) and narrow.end is :complete and not narrow.has_id(id)
 }
 
 fn FilterSighting.note_pair(edit self, probe: Probe, listings: [Listing], reader: Reader) {
@@ -187,116 +180,4 @@ table unseen(has_listed: Bool, has_left_out: Bool) -> Str? {
   true  | false => "leave a record out"
   false | true  => "list a record"
   false | false => "list a record, or to leave one out"
-}
-
-// What a sorted list shows of its sort. Whether a known order is right is for checks/order to say.
-pub type SortSighting =
-  | ordered
-  | rearranged
-  | one_value
-  | runs_backwards
-  | as_unsorted
-  | unsorted_reversed
-
-// `listings` has the whole list under this sort, with two different values, and then unsorted.
-pub spec fn shows_sorted(sort: Sort, kind: value.Type, listings: [Listing]) -> Bool {
-  opaque
-  listings is [sorted, unsorted]
-    and sorted.search == Search { sort }
-    and unsorted.search == Search {}
-    and has_two_values(sorted, sort.field)
-    and if SortSighting.of(sort, kind, listings) returns seen { seen is :ordered | :rearranged }
-}
-
-spec fn has_two_values(listing: Listing, field: Text) -> Bool {
-  any one in listing.all_records() {
-    any other in listing.all_records() {
-      one.values.get(field) is some(a)
-        and other.values.get(field) is some(b)
-        and a.written != b.written
-    }
-  }
-}
-
-// Only the service knows how it orders texts, so any order will do but the one it had anyway, or
-// the alphabet's the wrong way round.
-pub fn SortSighting.of(sort: Sort, kind: value.Type, listings: [Listing]) -> SortSighting {
-  claim if result is :ordered | :rearranged { has_two_values(listings[0], sort.field) }
-
-  [sorted, unsorted] = listings else panic("a sort is compared with the unsorted list")
-  values = values_in(sorted, sort.field)
-  if not kind.has_known_order and is_alphabetical(values, sort.is_descending) { return :ordered }
-  if values.all(held => held.may_equal(values[0])) { return :one_value }
-  if kind.has_known_order { return :ordered }
-  if is_alphabetical(values, not sort.is_descending, fewest_to_run_backwards) {
-    return :runs_backwards
-  }
-
-  ids = agreement.shared_ids(sorted, unsorted, sort.field)
-  unsorted_ids = agreement.shared_ids(unsorted, sorted, sort.field)
-  if ids == unsorted_ids { return :as_unsorted }
-  if ids == unsorted_ids.reversed() { :unsorted_reversed } else { :rearranged }
-}
-
-fn values_in(listing: Listing, field: Str) -> List<Value> {
-  claim every held in result {
-    any record in listing.all_records() { record.values.get(field)?.written == held.written }
-  }
-
-  var values = List<Value>()
-  for row in listing.rows() { values.push(row.record.values.get(field) else continue) }
-  values
-}
-
-// The ways to put texts in alphabetical order. The last two ignore case, accents and punctuation.
-type Alphabet = bytes | no_case | word_by_word | letter_by_letter
-
-fn Alphabet.key(self, text: Str) -> Text {
-  match self {
-    :bytes => text
-    :no_case => unicode.lower(text)
-    :word_by_word => text.words().map(letters).filter(word => not word.is_empty()).join(" ")
-    :letter_by_letter => letters(text)
-  }
-}
-
-fn letters(text: Str) -> Text {
-  var kept = ""
-  for char in value.fold(text).chars {
-    if not unicode.is_punctuation_or_symbol(char) { kept.push_char(char) }
-  }
-
-  kept
-}
-
-// Texts that are all tied are in order however they come, which shows nothing.
-fn is_alphabetical(values: [Value], is_descending: Bool, fewest_different: Int = 2) -> Bool {
-  claim if result { values[0].written != values[values.size - 1].written }
-
-  Alphabet.all.any(alphabet => {
-    var keys = values.map(held => alphabet.key(held.written))
-    if is_descending { keys.reverse() }
-    keys.is_sorted() and keys.first() != keys.last() and Set.of(keys).size >= fewest_different
-  })
-}
-
-// Says why the sort doesn't count as checked, unless it does.
-pub fn SortSighting.doubt(self, sort: Sort) -> Text? {
-  claim (result is none) == (self is :ordered | :rearranged)
-
-  (direction, ends) = if sort.is_descending {
-    ("descending", "A to Z")
-  } else {
-    ("ascending", "Z to A")
-  }
-
-  lists = "the {direction} sort by {sort.field} lists the records"
-  match self {
-    :ordered | :rearranged => none
-    :one_value => "the sort by {sort.field} had fewer than two different values to put in order"
-    :runs_backwards => "the {direction} sort by {sort.field} runs backwards, from {ends}. "
-      + "If the service means that, swap the two queries in the description"
-    :as_unsorted => "{lists} just as the unsorted list does"
-    :unsorted_reversed => "{lists} exactly backwards from the unsorted list"
-  }
 }
