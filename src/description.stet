@@ -56,6 +56,8 @@ pub type Operator =
   | none_of
 
 pub fn Operator.takes_several(self) -> Bool { self is :any_of | :all_of | :none_of }
+pub fn Operator.is_low_end(self) -> Bool { self is :at_least | :above }
+pub fn Operator.is_high_end(self) -> Bool { self is :at_most | :below }
 
 pub type Usage = short(Operator) | long(LongUsage)
 pub Usage is Json { tag = :untagged }

@@ -23,18 +23,18 @@ fn tries_alone(probe: Probe, param: Str) -> Bool {
 }
 
 // The probe compares two values of just this filter with each alone.
-fn tries_pair(probe: Probe, param: Str) -> Bool {
+fn tries_two_values(probe: Probe, param: Str) -> Bool {
   probe.search == Search {}
-    and probe.relation is :combined(pair)
-    and pair.param == param
-    and pair.values.size == 2
+    and probe.relation is :combined(group)
+    and group.param == param
+    and group.values.size == 2
 }
 
 // Whether the probe may show something that has to be seen twice running, and hasn't been yet. An
 // old list can't stand for the first of those times.
 pub fn FilterSighting.awaits(self, probe: Probe) -> Bool {
   (not @has_left_out and tries_alone(probe, @param))
-    or (not @has_heeded_two and tries_pair(probe, @param))
+    or (not @has_heeded_two and tries_two_values(probe, @param))
 }
 
 // The record is in `wide`, and `narrow` was read to its end without it.
@@ -81,7 +81,7 @@ pub fn FilterSighting.note(edit self, probe: Probe, take listings: List<Listing>
 
   claim if succeeds { was_never_stopped() }
 
-  if not tries_alone(probe, @param) { return @note_pair(probe, listings, reader) }
+  if not tries_alone(probe, @param) { return @note_two_values(probe, listings, reader) }
   if not listings[1].rows().is_empty() { @has_listed = true }
   if @has_left_out { return }
 
@@ -103,14 +103,14 @@ fn left_out(take listings: List<Listing>) -> Set<Text> {
 pub spec fn shows_heeded(param: Text, listings: [Listing]) -> Bool {
   opaque
   listings is [_, both, first, second]
-    and both.search.filters is [pair]
-    and pair.param == param
-    and pair.values is [one, other]
+    and both.search.filters is [group]
+    and group.param == param
+    and group.values is [one, other]
     and has_only(first, param, one)
     and has_only(second, param, other)
     and lists_other_records(both, first)
     and lists_other_records(both, second)
-    and (pair.operator is not :all_of or not both.all_records().is_empty())
+    and (group.operator is not :all_of or not both.all_records().is_empty())
 }
 
 spec fn has_only(listing: Listing, param: Text, wanted: Value) -> Bool {
@@ -124,7 +124,7 @@ spec fn lists_other_records(one: Listing, other: Listing) -> Bool {
   any id: Text { is_only_in(id, one, other) or is_only_in(id, other, one) }
 }
 
-fn FilterSighting.note_pair(edit self, probe: Probe, listings: [Listing], reader: Reader) {
+fn FilterSighting.note_two_values(edit self, probe: Probe, listings: [Listing], reader: Reader) {
   proved require probe.is_answered_by(listings)
   claim @param == old @param
     and @has_listed == old @has_listed
@@ -132,16 +132,16 @@ fn FilterSighting.note_pair(edit self, probe: Probe, listings: [Listing], reader
   claim if @has_heeded_two { old @has_heeded_two or shows_heeded(@param, listings) }
   claim if succeeds { was_never_stopped() }
 
-  :combined(pair) = probe.relation else return
-  if @has_heeded_two or not tries_pair(probe, @param) { return }
+  :combined(group) = probe.relation else return
+  if @has_heeded_two or not tries_two_values(probe, @param) { return }
 
   // A write can make two lists differ too, so the same records have to show it again.
-  (from_first, from_second) = differences(pair.operator, listings) else return
-  (first_again, second_again) = differences(pair.operator, probe.read(reader)) else return
+  (from_first, from_second) = differences(group.operator, listings) else return
+  (first_again, second_again) = differences(group.operator, probe.read(reader)) else return
   @has_heeded_two = from_first.has_any(first_again) and from_second.has_any(second_again)
 }
 
-// The ids by which a pair's list differs from that of each of its values, if it differs from both.
+// The ids by which the list for two values differs from that for each, if it differs from both.
 fn differences(operator: Operator, listings: [Listing]) -> (Set<Text>, Set<Text>)? {
   claim if result is not none {
     listings is [_, both, first, second]
@@ -150,7 +150,7 @@ fn differences(operator: Operator, listings: [Listing]) -> (Set<Text>, Set<Text>
       and (operator is not :all_of or not both.all_records().is_empty())
   }
 
-  [_, both, first, second] = listings else panic("a pair is compared with each of its values")
+  [_, both, first, second] = listings else panic("a group is compared with each of its values")
   if operator is :all_of and both.rows().is_empty() { return none }
 
   (from_first, from_second) = if operator is :any_of {

@@ -12,12 +12,12 @@ pub fn probes(edit survey: Survey, planner: Planner, description: Description) -
   claim if succeeds { was_never_stopped() }
 
   var found = List<Probe>()
-  for offer in planner.offers { found.append(paging_probes(edit survey, offer, planner)) }
-  for offer in planner.offers { found.append(sort_probes(survey, offer, planner)) }
+  for offer in planner.offers { found.append(long_list_probes(edit survey, offer, planner)) }
+  for offer in planner.offers { found.append(short_list_probes(survey, offer, planner)) }
   for one in planner.offers {
     for other in planner.offers {
       if one == other { continue }
-      for probe in pair_probes(edit survey, one, other, planner, description) {
+      for probe in crossing_probes(edit survey, one, other, planner, description) {
         found.push_unique(probe)
       }
     }
@@ -28,7 +28,7 @@ pub fn probes(edit survey: Survey, planner: Planner, description: Description) -
 
 // Pages the filter's longest list, and the one that's nearest to half of the records. Only a list
 // that leaves some out can show that its later pages lose the filter.
-fn paging_probes(edit survey: Survey, offer: Offer, planner: Planner) -> List<Probe> {
+fn long_list_probes(edit survey: Survey, offer: Offer, planner: Planner) -> List<Probe> {
   claim if succeeds { was_never_stopped() }
 
   if planner.max_size == 1 { return [] }
@@ -56,14 +56,15 @@ fn learn_longer_lists(edit survey: Survey, offer: Offer) {
 }
 
 // The filter's shortest list that leaves a record out, under each sort. An empty one shows less.
-fn sort_probes(survey: Survey, offer: Offer, planner: Planner) -> List<Probe> {
+fn short_list_probes(survey: Survey, offer: Offer, planner: Planner) -> List<Probe> {
   var partial = survey.known(offer)
   partial.retain(reach => reach.count < survey.records.size)
   shortest = partial.min_by(reach => (reach.count == 0, reach.count)) else return []
   planner.resort_filter(shortest.filter)
 }
 
-fn pair_probes(
+// The two filters together: as a range, if they're its ends, and so that `one` can't be ignored.
+fn crossing_probes(
   edit survey: Survey,
   one: Offer,
   other: Offer,
@@ -78,7 +79,7 @@ fn pair_probes(
     found = planner.cross(low.filter, high.filter)
   }
 
-  (ignored, beside) = choose_telling(edit survey, one, other, description) else return found
+  (ignored, beside) = choose_exclusion(edit survey, one, other, description) else return found
 
   // A range's ends have no such excuse, since they're only refused for leaving no room.
   var filter = copy ignored.filter
@@ -90,14 +91,14 @@ fn pair_probes(
 }
 
 fn are_ends(low: Offer, high: Offer) -> Bool {
-  low.field == high.field and search.are_ends(low.operator, high.operator)
+  low.field == high.field and low.operator.is_low_end() and high.operator.is_high_end()
 }
 
 fn is_range(one: Offer, other: Offer) -> Bool { are_ends(one, other) or are_ends(other, one) }
 
 // Values for which `one` leaves out a record that `other` lists, so that it can't be ignored
 // unseen.
-fn choose_telling(
+fn choose_exclusion(
   edit survey: Survey,
   one: Offer,
   other: Offer,
@@ -105,20 +106,29 @@ fn choose_telling(
 ) -> (Reach, Reach)? {
   claim if succeeds { was_never_stopped() }
 
-  if not is_range(one, other) { return survey.choose(one, other, telling) }
+  if not is_range(one, other) { return survey.choose_pair(one, other, exclusion_score) }
 
-  with_room = survey.choose(one, other, (ignored, beside) => {
-    if has_room(ignored, beside, description) { telling(ignored, beside) } else { none }
+  with_room = survey.choose_pair(one, other, (ignored, beside) => {
+    if is_safe_range(ignored, beside, description) {
+      exclusion_score(ignored, beside)
+    } else {
+      none
+    }
   })
 
   // Equal ends show whatever backward ones would, and a service can't turn them round.
-  with_room else survey.choose(one, other, (ignored, beside) => {
-    if ignored.filter.values == beside.filter.values { telling(ignored, beside) } else { none }
+  with_room else survey.choose_pair(one, other, (ignored, beside) => {
+    if ignored.filter.values == beside.filter.values {
+      exclusion_score(ignored, beside)
+    } else {
+      none
+    }
   })
 }
 
-// Pairs that leave something to list score highest, and then those with short lists.
-fn telling(ignored: Reach, beside: Reach) -> (Bool, Int)? {
+// There's no score unless `ignored` leaves out a record of `beside`. Pairs that leave something to
+// list score highest, and then those with short lists.
+fn exclusion_score(ignored: Reach, beside: Reach) -> (Bool, Int)? {
   shared = ignored.shared_with(beside)
   if shared < beside.count { (shared > 0, -ignored.count - beside.count) } else { none }
 }
@@ -134,9 +144,9 @@ fn choose_range(
   claim if succeeds { was_never_stopped() }
 
   for fewest in [1, 0] {
-    return survey.choose(low, high, (from, to) => {
-      is_wide =
-        has_room(from, to, description) and not from.filter.value().may_equal(to.filter.value())
+    return survey.choose_pair(low, high, (from, to) => {
+      is_wide = is_safe_range(from, to, description)
+        and not from.filter.value().may_equal(to.filter.value())
       between = from.shared_with(to)
       if is_wide and between >= fewest { between } else { none }
     }) else continue
@@ -145,9 +155,9 @@ fn choose_range(
   none
 }
 
-// The ends may come in either order. Only the service knows which of two texts is the lower. One
-// broken end could mislead, so both have to say so.
-fn has_room(one: Reach, other: Reach, description: Description) -> Bool {
+// Whether a correct service has to accept these ends, which may come in either order. Only it knows
+// which of two texts is the lower. One broken end could mislead, so both lists have to say so.
+fn is_safe_range(one: Reach, other: Reach, description: Description) -> Bool {
   is_known = one.filter.value().compare(other.filter.value()) is not none
   not Search { filters: [one.filter, other.filter] }.has_empty_range(description)
     and (is_known or (one.lists_value_of(other) and other.lists_value_of(one)))

@@ -1,4 +1,5 @@
-// Chooses the values that are sent together to a filter that takes several.
+// Chooses the values that are sent together to a filter that takes several. Those are a
+// group, whereas a pair is two filters.
 import random { Rng }
 import ./elements
 import ./sample { Offer }
@@ -39,9 +40,9 @@ pub fn rotations(filter: Filter) -> List<Filter> {
   List.filled_by(values.size, at => Filter { ..filter, values: values[at..] + values[..at] })
 }
 
-// Up to `limit` pairs that may list other records than either of their values does alone. Those
-// that should if values are compared exactly come first.
-pub fn telling_pairs(offer: Offer, records: [Record], limit: Size) -> List<Filter> {
+// Up to `limit` groups of two that may list other records than either of their values does alone.
+// Those that should if values are compared exactly come first.
+pub fn spares(offer: Offer, records: [Record], limit: Size) -> List<Filter> {
   holdings = records.map(record => distinct([offer.values_in(record)]))
   pool = distinct(holdings)
   var holders = Map<Text, List<Int>>()
@@ -79,7 +80,7 @@ pub fn telling_pairs(offer: Offer, records: [Record], limit: Size) -> List<Filte
 
 // The search that tells the most kinds of record apart, by which of its values each one has. If a
 // correct service could list nothing for that one, there's also the best for which it couldn't.
-pub fn most_telling(searches: [Search], records: [Record]) -> List<Search> {
+pub fn best_searches(searches: [Search], records: [Record]) -> List<Search> {
   ranked = searches
     .map(search => {
       singles = search.filters.flat_map(filter => filter.singles())
@@ -142,7 +143,8 @@ fn around(own: Holding, pool: [read Value], size: Int, held: Int) -> List<Value>
   if group.size == size { group } else { none }
 }
 
-// Two texts that may count as equal, and a pair that lists some record or not by whether they do.
+// Two texts that may count as equal, and a group of two that lists some record or not by whether
+// they do.
 fn respelled(offer: Offer, holdings: [Holding], pool: [read Value]) -> List<List<Value>> {
   twins = twins_in(pool)
   var groups = List<List<Value>>()
@@ -153,8 +155,8 @@ fn respelled(offer: Offer, holdings: [Holding], pool: [read Value]) -> List<List
       if own.has(twin) { continue }
 
       held = if offer.operator is :all_of { 2 } else { 1 }
-      pair = around(own[at..] + own[..at], pool, 2, held) else continue
-      if not pair[1].may_equal(twin) { return groups + [[twin, pair[1]]] }
+      group = around(own[at..] + own[..at], pool, 2, held) else continue
+      if not group[1].may_equal(twin) { return groups + [[twin, group[1]]] }
     }
   }
 

@@ -45,6 +45,6 @@ test "two spellings of one number aren't sent together" {
 
   var rng = random.new(each(1..10))
   [only] = choose(Offer { param: "in", field: "n", operator: :any_of }, records, edit rng)
-    else panic("there's one pair")
+    else panic("there's one group")
   expect only.values.size == 2 and only.values.any(one => one.written == "2")
 }

@@ -179,7 +179,7 @@ fn Hunt.try_filter(
   }
 
   if sighting.doubt() is not none {
-    for probe in planner.spare_probes(offer) {
+    for probe in planner.spare_value_probes(offer) {
       invariant was_seen_as(sighting) and sighting.param == offer.param
 
       if sighting.doubt() is none or @findings.blame(offer.param) { break }
@@ -198,7 +198,7 @@ fn Hunt.try_filter(
 
   if sighting.has_heeded_two or not offer.operator.takes_several() { return }
 
-  (spares, is_limited) = planner.spare_pair_probes(offer)
+  (spares, is_limited) = planner.spare_group_probes(offer)
   for probe in spares {
     invariant was_seen_as(sighting) and sighting.param == offer.param
 

@@ -75,7 +75,7 @@ pub fn Planner.stages(self, seed: Int, random_count: Size) -> List<Stage> {
   var word_probes = List<Probe>(), words = List<Filter>()
   for index, offer in @offers {
     var probes = spreads[index].flat_map(filter => @filter_probes(filter))
-    if offer.telling_word(spreads[index], @records) is some(word) {
+    if offer.unshared_word(spreads[index], @records) is some(word) {
       probes.append(@filter_probes(word))
       word_probes.append(@beside_others(word, spreads))
       words.push(word)
@@ -94,16 +94,16 @@ pub fn Planner.stages(self, seed: Int, random_count: Size) -> List<Stage> {
 }
 
 // For a filter that its stage didn't show at work.
-pub fn Planner.spare_probes(self, offer: Offer) -> List<Probe> {
+pub fn Planner.spare_value_probes(self, offer: Offer) -> List<Probe> {
   @relate(Search {}, offer.spares(@records).map(filter => Relation.narrowed(filter)))
 }
 
 // For a filter that its stage didn't show heeding several values. The Bool is whether the limit on
 // spares left any out.
-pub fn Planner.spare_pair_probes(self, offer: Offer) -> (List<Probe>, Bool) {
-  pairs = groups.telling_pairs(offer, @records, sample.spares_per_filter + 1)
-  sent = pairs.first_items(sample.spares_per_filter)
-  (@relate(Search {}, sent.map(pair => Relation.combined(pair))), sent.size < pairs.size)
+pub fn Planner.spare_group_probes(self, offer: Offer) -> (List<Probe>, Bool) {
+  spares = groups.spares(offer, @records, sample.spares_per_filter + 1)
+  sent = spares.first_items(sample.spares_per_filter)
+  (@relate(Search {}, sent.map(group => Relation.combined(group))), sent.size < spares.size)
 }
 
 // Whether the limit on spares leaves something unsent, after them and the stage's own `probes`.
@@ -280,7 +280,7 @@ fn sent_to(offer: Offer, filters: [Filter]) -> List<Filter> {
 
 fn Planner.under_sorts(self, choices: [Filter], scored: [Record]) -> List<Probe> {
   searches = choices.map(filter => Search { filters: [filter] })
-  groups.most_telling(searches, scored).flat_map(best => @sorts.flat_map(sort => {
+  groups.best_searches(searches, scored).flat_map(best => @sorts.flat_map(sort => {
     [@resize(Search { filters: copy best.filters, sort }, @coarse_size(best))]
       + @relate(Search { sort }, [:narrowed(best.filters[0])])
   }))
@@ -293,7 +293,7 @@ fn Planner.best_pair_probes(
   scored: [Record],
 ) -> List<Probe> {
   searches = ones.flat_map(one => others.map(other => Search { filters: [one, other] }))
-  groups.most_telling(searches, scored)
+  groups.best_searches(searches, scored)
     .flat_map(best => @each_beside_other(best.filters[0], best.filters[1]))
 }
 

@@ -111,14 +111,14 @@ pub fn Offer.spread(self, records: [Record], edit rng: Rng) -> List<Filter> {
 
 // If every text has each word of `spread`, as "Product 1" and "Product 2" do, a service could
 // ignore them all and still be right. This finds the longest word that some text lacks.
-pub fn Offer.telling_word(self, spread: [Filter], records: [Record]) -> Filter? {
+pub fn Offer.unshared_word(self, spread: [Filter], records: [Record]) -> Filter? {
   if @operator is not :contains | :search { return none }
   texts = records.filter_map(record => record.values.get(@field)?.written)
   folded = texts.map(text => value.fold(text))
   if spread.any(filter => any_lacks(folded, filter.value().written)) { return none }
 
   longest_first = Set.of(texts.flat_map(text => words(text))).keys().sorted_by(word => -word.size)
-  @fallback(try longest_first.first_where(word => any_lacks(folded, word)))
+  @with_spare_word(try longest_first.first_where(word => any_lacks(folded, word)))
 }
 
 fn any_lacks(folded_texts: [Text], word: Str) -> Bool {
@@ -127,7 +127,7 @@ fn any_lacks(folded_texts: [Text], word: Str) -> Bool {
 }
 
 // More values, for a filter that its spread didn't show at work. Only the service knows how it
-// searches and collates, so any may be the one that tells.
+// searches and collates, so any may be the one that does.
 pub fn Offer.spares(self, records: [Record]) -> List<Filter> {
   var found = List<Filter>(), seen = Set<Text>()
   for record in records {
@@ -170,10 +170,11 @@ fn Offer.filters_from(self, record: Record) -> List<Filter> {
   text = record.values.get(@field)?.written else return []
   var pieces = words(text)
   if @operator is :contains and pieces.join(" ") == text { pieces.push(text) }
-  pieces.filter_map(piece => @fallback(piece))
+  pieces.filter_map(piece => @with_spare_word(piece))
 }
 
-fn Offer.fallback(self, piece: Str) -> Filter? {
+// The filter with a word, or a whole text, that a correct service may refuse.
+fn Offer.with_spare_word(self, piece: Str) -> Filter? {
   chosen = try Value.parse(:text, piece)
   Filter { ..@with_value(chosen), excuse: :spare_word }
 }

@@ -190,15 +190,12 @@ pub fn Search.rules_out(self, record: Record) -> Bool {
   @filters.any(filter => filter.verdict(record) is :ruled_out)
 }
 
-pub fn are_ends(low: Operator, high: Operator) -> Bool {
-  low is :at_least | :above and high is :at_most | :below
-}
-
 // Whether the two ends of a range on one field leave room for no value.
 pub fn Search.has_empty_range(self, description: Description) -> Bool {
   @filters.any(low => @filters.any(high => {
     low.field == high.field
-      and are_ends(low.operator, high.operator)
+      and low.operator.is_low_end()
+      and high.operator.is_high_end()
       and not has_room(low, high, description.fields[low.field].kind)
   }))
 }

@@ -91,7 +91,7 @@ pub fn Survey.is_at_work(self, offer: Offer) -> Bool {
 
 // A list of each filter, in the pair that scores highest. A pair that won't do has no score, and
 // further values are sent until there's one that will.
-pub fn Survey.choose<S: Ordered + Copy>(
+pub fn Survey.choose_pair<S: Ordered + Copy>(
   edit self,
   one: Offer,
   other: Offer,
@@ -102,12 +102,12 @@ pub fn Survey.choose<S: Ordered + Copy>(
   if best(@known(one), @known(other), score) is some(pair) { return pair }
   if not (@is_at_work(one) and @is_at_work(other)) { return none }
 
-  for filter in @spares(other, @known(one), false) {
+  for filter in @likeliest_spares(other, @known(one), first: :left_out) {
     if not @learn(filter) { continue }
     return best(@known(one), @known(other).last_items(1), score) else continue
   }
 
-  for filter in @spares(one, @known(other), true) {
+  for filter in @likeliest_spares(one, @known(other), first: :listed) {
     if not @learn(filter) { continue }
     return best(@known(one).last_items(1), @known(other), score) else continue
   }
@@ -115,8 +115,12 @@ pub fn Survey.choose<S: Ordered + Copy>(
   none
 }
 
-// The offer's values, first from the records that one of `reaches` lists, or else leaves out.
-fn Survey.spares(self, offer: Offer, reaches: [read Reach], is_listed: Bool) -> List<Filter> {
+type Side = listed | left_out
+
+// The offer's spare values, beginning with those of the records that are on the `first` side of one
+// of `reaches`.
+fn Survey.likeliest_spares(self, offer: Offer, reaches: [read Reach], first: Side) -> List<Filter> {
+  is_listed = first is :listed
   positions = List
     .filled_by(@records.size, at => at)
     .sorted_by(at => not reaches.any(reach => reach.has[at] == is_listed))
