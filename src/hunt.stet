@@ -6,18 +6,17 @@ import ./contradiction { Contradiction }
 import ./description { Description }
 import ./filter_sighting { FilterSighting }
 import ./findings { Finding, Findings }
-import ./follow_up
 import ./listing { Listing, Read }
 import ./plan { Planner }
+import ./plan/sample { Offer }
+import ./plan/survey { Survey }
 import ./probe { Probe }
 import ./reader { Reader }
 import ./reuse { Cache, was_found, was_read }
-import ./sample { Offer }
 import ./search { Record, Search, Sort }
 import ./service { Stopped }
 import ./shrink { Shrinker }
 import ./sort_sighting { SortSighting }
-import ./survey { Survey }
 import ./trial { Fault }
 
 const tries_per_probe = 3
@@ -72,7 +71,7 @@ pub fn run(reader: Reader, seed: Int, random_count: Size, is_fresh: Bool = false
 
   // every probe that was planned was run,
   claim if result.verdict() is :agrees {
-    any Planner.stages(_, _, _) returned stages {
+    any Planner.first_round(_, _, _) returned stages {
       every stage in stages { were_run(stage.probes) }
     }
   }
@@ -101,7 +100,7 @@ pub fn run(reader: Reader, seed: Int, random_count: Size, is_fresh: Bool = false
 fn Hunt.run_probes(edit self, reader: Reader, seed: Int, random_count: Size) {
   proved require @settled == 0
   claim if succeeds {
-    any Planner.stages(_, _, _) returned stages {
+    any Planner.first_round(_, _, _) returned stages {
       every stage in stages { were_run(stage.probes) }
     }
   }
@@ -116,7 +115,7 @@ fn Hunt.run_probes(edit self, reader: Reader, seed: Int, random_count: Size) {
 
   baseline = Baseline.choose(reader)
   planner = Planner.new(reader.description, baseline.records)
-  stages = planner.stages(seed, random_count)
+  stages = planner.first_round(seed, random_count)
   @records = baseline.records.size
   @planned = stages.sum(stage => stage.probes.size)
   @gaps = gaps_in_sample(reader.description, baseline.records)
@@ -146,8 +145,7 @@ fn Hunt.run_probes(edit self, reader: Reader, seed: Int, random_count: Size) {
     }
   }
 
-  further = follow_up.probes(edit survey, planner, reader.description)
-    .filter(probe => not stages.any(stage => stage.probes.has(probe)))
+  further = planner.second_round(stages, edit survey)
   @planned += further.size
   @settle_each(further, shrinker)
 

@@ -9,7 +9,7 @@ fn plan_for(habits: Habits, seed: Int, random_count: Size) -> List<Probe> {
   whole = reader.read(Read { search: Search {}, page_size: 12 })
   records = whole.pages.flat_map(page => page.records)
   Planner.new(reader.description, records)
-    .stages(seed, random_count)
+    .first_round(seed, random_count)
     .flat_map(stage => stage.probes)
 }
 

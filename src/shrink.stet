@@ -2,9 +2,9 @@
 import ./baseline { Baseline, was_never_stopped }
 import ./contradiction { Contradiction }
 import ./description { PageSize, array_of }
+import ./plan/sample
 import ./probe { Probe }
 import ./reader { Reader }
-import ./sample
 import ./search { Filter, Record, Search }
 import ./trial { Fault }
 

@@ -1,4 +1,4 @@
-import ./helpers { blank, named, priced }
+import /src/helpers { blank, named, priced }
 
 const from = Offer { param: "from", field: "price", operator: :at_least }
 const to = Offer { param: "to", field: "price", operator: :at_most }

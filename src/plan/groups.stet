@@ -1,10 +1,10 @@
-// Chooses the values that are sent together to a filter that takes several. Those are a
-// group, whereas a pair is two filters.
+// Chooses the values that are sent together to a filter that takes several. Those are a group,
+// whereas a pair is two filters.
 import random { Rng }
-import ./elements
+import /src/elements
+import /src/search { Filter, Record, Search, Verdict }
+import /src/value { Value }
 import ./sample { Offer }
-import ./search { Filter, Record, Search, Verdict }
-import ./value { Value }
 
 // A group's size, and how many of its values one record has. Between them, these show a service
 // that overlooks any one value, or that counts a record once for each.

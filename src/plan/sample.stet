@@ -1,10 +1,10 @@
 // Chooses the values for filters, from the service's real records.
 import random { Rng }
 import unicode
-import ./description { Description, Operator, array_of }
-import ./elements
-import ./search { Filter, Record, Search }
-import ./value { Value }
+import /src/description { Description, Operator, array_of }
+import /src/elements
+import /src/search { Filter, Record, Search }
+import /src/value { Value }
 
 const values_per_filter = 5
 pub const spares_per_filter = 100

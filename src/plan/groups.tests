@@ -1,5 +1,5 @@
-import ./helpers { tagged }
-import ./description { Operator }
+import /src/description { Operator }
+import /src/helpers { tagged }
 
 table Tag   | written: Str {
   sale      | "sale"

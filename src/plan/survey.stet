@@ -1,10 +1,10 @@
 // Notes which records each filter really lists. That can't be told from the records for a search, a
 // range on a text or a null, so values that were only sampled may show nothing.
-import ./baseline { was_never_stopped }
-import ./listing { Listing, Read }
-import ./reader { Reader }
+import /src/baseline { was_never_stopped }
+import /src/listing { Listing, Read }
+import /src/reader { Reader }
+import /src/search { Filter, Record, Search }
 import ./sample { Offer }
-import ./search { Filter, Record, Search }
 
 // What a filter listed by itself, with one value. `has` goes by the baseline's positions, and
 // `holder` is that of a record with this very value.
