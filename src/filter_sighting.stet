@@ -17,6 +17,8 @@ pub type FilterSighting {
 
 pub fn FilterSighting.new(param: Str) -> FilterSighting { FilterSighting { param } }
 
+pub fn FilterSighting.is_at_work(self) -> Bool { @has_listed and @has_left_out }
+
 // The probe compares the plain list with one that has just this filter.
 fn tries_alone(probe: Probe, param: Str) -> Bool {
   probe.search == Search {} and probe.relation is :narrowed(added) and added.param == param
@@ -166,18 +168,4 @@ fn only_in(wide: Listing, narrow: Listing) -> Set<Text> {
   claim every id in result { is_only_in(id, wide, narrow) }
 
   Set.of(narrow.lacks_from(wide).map(row => row.record.id))
-}
-
-// Says why the filter doesn't count as checked, unless it does.
-pub fn FilterSighting.doubt(self) -> Text? {
-  claim (result is none) == (@has_listed and @has_left_out)
-
-  unseen(@has_listed, @has_left_out).map(deed => "the filter {@param} was never seen to {deed}")
-}
-
-table unseen(has_listed: Bool, has_left_out: Bool) -> Str? {
-  true  | true  => none
-  true  | false => "leave a record out"
-  false | true  => "list a record"
-  false | false => "list a record, or to leave one out"
 }

@@ -6,6 +6,7 @@ import ./contradiction { Contradiction }
 import ./description { Description }
 import ./filter_sighting { FilterSighting }
 import ./findings { Finding, Findings }
+import ./gap { Gap }
 import ./listing { Listing, Read }
 import ./plan { Planner }
 import ./plan/sample { Offer }
@@ -13,7 +14,7 @@ import ./plan/survey { Survey }
 import ./probe { Probe }
 import ./reader { Reader }
 import ./reuse { Cache, was_found, was_read }
-import ./search { Record, Search, Sort }
+import ./search { Search, Sort }
 import ./service { Stopped }
 import ./shrink { Shrinker }
 import ./sort_sighting { SortSighting }
@@ -47,12 +48,9 @@ pub type Hunt {
     if succeeds { was_never_stopped() }
   }
 
-// Something that couldn't be checked. `part` names its filter or sort, as a fault's needs would.
-pub data Gap { reason: Text, part: Text? = none }
-
 // A filter or a sort that's in a fault has been reported already.
 pub fn Hunt.unchecked(self) -> List<Text> {
-  @gaps.filter(gap => not (gap.part is some(part) and @findings.blame(part))).map(gap => gap.reason)
+  @gaps.filter(one => not (one.part is some(part) and @findings.blame(part))).map(one => one.reason)
 }
 
 pub type Verdict = agrees | faulty | inconclusive
@@ -118,7 +116,7 @@ fn Hunt.run_probes(edit self, reader: Reader, seed: Int, random_count: Size) {
   stages = planner.first_round(seed, random_count)
   @records = baseline.records.size
   @planned = stages.sum(stage => stage.probes.size)
-  @gaps = gaps_in_sample(reader.description, baseline.records)
+  @gaps = gap.in_sample(reader.description, baseline.records)
   spec sample_gaps = @gaps
 
   shrinker = Shrinker { reader, baseline, fine_size: planner.fine_size() }
@@ -176,11 +174,11 @@ fn Hunt.try_filter(
     sighting.note(probe, listings, shrinker.reader)
   }
 
-  if sighting.doubt() is not none {
+  if not sighting.is_at_work() {
     for probe in planner.spare_value_probes(offer) {
       invariant was_seen_as(sighting) and sighting.param == offer.param
 
-      if sighting.doubt() is none or @findings.blame(offer.param) { break }
+      if sighting.is_at_work() or @findings.blame(offer.param) { break }
       @planned += 1
       listings = @settle(probe, shrinker, is_fresh: sighting.awaits(probe))
       survey.note(listings)
@@ -188,10 +186,9 @@ fn Hunt.try_filter(
     }
   }
 
-  if sighting.doubt() is some(reason) {
+  if gap.in_filter(sighting) is some(unseen) {
     is_limited = not @findings.blame(offer.param) and planner.leaves_unsent(offer, probes)
-    pieces = if offer.operator is :contains | :search { "words" } else { "values" }
-    return @gaps.push(filter_gap(offer, reason, pieces, is_limited))
+    return @gaps.push(if is_limited { unseen.with_unsent_values(offer) } else { unseen })
   }
 
   if sighting.has_heeded_two or not offer.operator.takes_several() { return }
@@ -207,18 +204,8 @@ fn Hunt.try_filter(
     if sighting.has_heeded_two { return }
   }
 
-  reason = "the filter {offer.param} was never seen to heed more than one value"
-  @gaps.push(filter_gap(offer, reason, "pairs", is_limited))
-}
-
-// `is_limited` is whether the limit on spares left some of the `pieces` unsent.
-fn filter_gap(offer: Offer, take reason: Text, pieces: Str, is_limited: Bool) -> Gap {
-  if is_limited {
-    reason += ", and the limit of {sample.spares_per_filter} further {pieces} was reached "
-      + "with some still unsent"
-  }
-
-  Gap { reason, part: offer.param }
+  unheeded = gap.in_heeding(offer.param)
+  @gaps.push(if is_limited { unheeded.with_unsent_groups() } else { unheeded })
 }
 
 fn Hunt.try_sort(edit self, sort: Sort, probes: [Probe], shrinker: Shrinker) {
@@ -236,9 +223,7 @@ fn Hunt.try_sort(edit self, sort: Sort, probes: [Probe], shrinker: Shrinker) {
     sighting = SortSighting.of(sort, kind, @settle(probes[0], shrinker, is_fresh: true))
   }
 
-  if sighting.doubt(sort) is some(reason) {
-    @gaps.push_unique(Gap { reason, part: findings.sort_part(sort.field) })
-  }
+  if gap.in_sort(sort, sighting) is some(unseen) { @gaps.push_unique(unseen) }
 }
 
 fn Hunt.settle_each(edit self, probes: [Probe], shrinker: Shrinker) {
@@ -398,31 +383,4 @@ fn Hunt.add_fault(edit self, fault: Fault, seen: Contradiction, shrinker: Shrink
   simplest = shrinker.simplify(fault, seen)
   example = shrinker.shorten(simplest, seen)
   @findings.add(Finding { cause: simplest.contradiction, example })
-}
-
-fn gaps_in_sample(description: Description, records: [Record]) -> List<Gap> {
-  claim if result.is_empty() {
-    every offer in sample.offers(description) { offer.has_value_in(records) }
-  }
-
-  var gaps = List<Gap>()
-  if records.size < 2 {
-    gaps.push(Gap { reason: "the list has too few records to compare" })
-  } else {
-    for field, _ in description.fields {
-      if not records.any(record => record.held(field) is some([_, ..])) {
-        reason = "no record has a value in the field {field}"
-        gaps.push(Gap { reason, part: findings.sort_part(field) })
-      }
-    }
-  }
-
-  for offer in sample.offers(description) {
-    if offer.has_value_in(records) { continue }
-    reason = "no record has a value that could be sent as {offer.param}, "
-      + "so it was never seen to list a record, or to leave one out"
-    gaps.push(Gap { reason, part: offer.param })
-  }
-
-  gaps
 }

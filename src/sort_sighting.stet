@@ -98,24 +98,3 @@ fn is_alphabetical(values: [Value], is_descending: Bool, fewest_different: Int =
     keys.is_sorted() and keys.first() != keys.last() and Set.of(keys).size >= fewest_different
   })
 }
-
-// Says why the sort doesn't count as checked, unless it does.
-pub fn SortSighting.doubt(self, sort: Sort) -> Text? {
-  claim (result is none) == (self is :ordered | :rearranged)
-
-  (direction, ends) = if sort.is_descending {
-    ("descending", "A to Z")
-  } else {
-    ("ascending", "Z to A")
-  }
-
-  lists = "the {direction} sort by {sort.field} lists the records"
-  match self {
-    :ordered | :rearranged => none
-    :one_value => "the sort by {sort.field} had fewer than two different values to put in order"
-    :runs_backwards => "the {direction} sort by {sort.field} runs backwards, from {ends}. "
-      + "If the service means that, swap the two queries in the description"
-    :as_unsorted => "{lists} just as the unsorted list does"
-    :unsorted_reversed => "{lists} exactly backwards from the unsorted list"
-  }
-}
