@@ -6,7 +6,7 @@ import ./contradiction { Contradiction }
 import ./description { Description }
 import ./filter_sighting { FilterSighting }
 import ./findings { Finding, Findings }
-import ./gap { Gap }
+import ./gap
 import ./listing { Listing, Read }
 import ./plan { Planner }
 import ./plan/sample { Offer }
@@ -18,54 +18,35 @@ import ./search { Search, Sort }
 import ./service { Stopped }
 import ./shrink { Shrinker }
 import ./sort_sighting { SortSighting }
+import ./tally { Tally }
 import ./trial { Fault }
 
 const tries_per_probe = 3
 
-pub type Hunt {
-  pub readonly records: Int = 0,
-  pub readonly planned: Int = 0,
-  // Probes that agreed, or whose contradictions are all down to faults that were found.
-  pub readonly settled: Int = 0,
-  pub readonly vanished: Int = 0,
-  pub readonly unwatched: Int = 0,
-  pub readonly baseline_moves: Int = 0,
-  // The paths of the undescribed fields that were to blame for those moves.
-  pub readonly moving_fields: Set<Text> = Set(),
-  pub readonly findings: Findings = Findings.new(),
-  gaps: List<Gap> = [],
-  pub readonly stopped: Text? = none,
-  cache: Cache = Cache.new(reuse.max_bytes),
+type Hunt {
+  reader: read Reader,
+  baseline: read Baseline,
+  planner: Planner,
+  survey: Survey,
+  cache: Cache,
+  tally: Tally,
 }
   // A fault is never forgotten, and the first is found just when a trial confirms it.
-  claim every method { @findings.keeps_faults_of(old @findings) }
+  claim every method { @tally.findings.keeps_faults_of(old @tally.findings) }
   claim every method except [add_fault] {
-    @findings.all.is_empty()
-      == (old @findings.all.is_empty() and not trial.confirm_new returned :confirmed(_))
+    @tally.findings.all.is_empty()
+      == (old @tally.findings.all.is_empty() and not trial.confirm_new returned :confirmed(_))
   }
 
   claim every method {
     if succeeds { was_never_stopped() }
   }
 
-// A filter or a sort that's in a fault has been reported already.
-pub fn Hunt.unchecked(self) -> List<Text> {
-  @gaps.filter(one => not (one.part is some(part) and @findings.blame(part))).map(one => one.reason)
-}
-
-pub type Verdict = agrees | faulty | inconclusive
-
-pub fn Hunt.verdict(self) -> Verdict {
-  if not @findings.all.is_empty() { return :faulty }
-  is_thorough = @settled == @planned and @gaps.is_empty() and @stopped is none
-  if is_thorough { :agrees } else { :inconclusive }
-}
-
 // If the service stops answering, what was found by then is kept. With `is_fresh`, no answer is
 // reused.
-pub fn run(reader: Reader, seed: Int, random_count: Size, is_fresh: Bool = false) -> Hunt {
+pub fn run(reader: Reader, seed: Int, random_count: Size, is_fresh: Bool = false) -> Tally {
   // The answers only agree if nothing stopped the run,
-  claim if result.verdict() is :agrees { Hunt.run_probes never failed and was_never_stopped() }
+  claim if result.verdict() is :agrees { Hunt.run_rounds never failed and was_never_stopped() }
 
   // every probe that was planned was run,
   claim if result.verdict() is :agrees {
@@ -90,62 +71,69 @@ pub fn run(reader: Reader, seed: Int, random_count: Size, is_fresh: Bool = false
   // There's a fault to report just when a trial confirmed one, even if the run then stopped.
   claim (result.verdict() is :faulty) == trial.confirm_new returned :confirmed(_)
 
-  var hunt = Hunt { cache: Cache.new(if is_fresh { 0 } else { reuse.max_bytes }) }
-  hunt.run_probes(reader, seed, random_count) catch Stopped(e) { hunt.stopped = e.reason }
-  hunt
+  baseline = Baseline.choose(reader) catch Stopped(e) { return Tally { stopped: e.reason } }
+  var hunt = Hunt.new(reader, baseline, is_fresh)
+  hunt.run_rounds(seed, random_count) catch Stopped(e) { hunt.tally.stopped = e.reason }
+  hunt.tally
 }
 
-fn Hunt.run_probes(edit self, reader: Reader, seed: Int, random_count: Size) {
-  proved require @settled == 0
+fn Hunt.new(reader: Reader, baseline: Baseline, is_fresh: Bool) -> Hunt {
+  Hunt {
+    reader,
+    baseline,
+    planner: Planner.new(reader.description, baseline.records),
+    survey: Survey.new(baseline.records, reader),
+    cache: Cache.new(if is_fresh { 0 } else { reuse.max_bytes }),
+    tally: Tally { records: baseline.records.size },
+  }
+}
+
+fn Hunt.run_rounds(edit self, seed: Int, random_count: Size) {
+  proved require @tally.settled == 0
   claim if succeeds {
     any Planner.first_round(_, _, _) returned stages {
       every stage in stages { were_run(stage.probes) }
     }
   }
 
-  claim if succeeds and @unsettled() == 0 and @findings.all.is_empty() {
-    all_agreed(reader.description)
+  claim if succeeds and @unsettled() == 0 and @tally.findings.all.is_empty() {
+    all_agreed(@reader.description)
   }
 
-  claim if succeeds and @gaps.is_empty() { filters_were_seen(reader.description) }
-  claim if succeeds and @gaps.is_empty() { sorts_were_seen(reader.description) }
-  claim if succeeds { paging_was_tried(reader.description) }
+  claim if succeeds and @tally.gaps.is_empty() { filters_were_seen(@reader.description) }
+  claim if succeeds and @tally.gaps.is_empty() { sorts_were_seen(@reader.description) }
+  claim if succeeds { paging_was_tried(@reader.description) }
 
-  baseline = Baseline.choose(reader)
-  planner = Planner.new(reader.description, baseline.records)
-  stages = planner.first_round(seed, random_count)
-  @records = baseline.records.size
-  @planned = stages.sum(stage => stage.probes.size)
-  @gaps = gap.in_sample(reader.description, baseline.records)
-  spec sample_gaps = @gaps
+  stages = @planner.first_round(seed, random_count)
+  @tally.planned = stages.sum(stage => stage.probes.size)
+  @tally.gaps = gap.in_sample(@reader.description, @baseline.records)
+  spec sample_gaps = @tally.gaps
 
-  shrinker = Shrinker { reader, baseline, fine_size: planner.fine_size() }
-  var survey = Survey.new(baseline.records, reader)
   for at, stage in stages {
     spec left = stages[at..].sum(later => later.probes.size)
 
     // This is why every planned probe is run. Without it, the proof needs the longer search.
     invariant every done in stages[..at] { were_run(done.probes) }
     invariant @unsettled() >= left
-    invariant if @unsettled() == left and @findings.all.is_empty() {
-      all_agreed(reader.description)
+    invariant if @unsettled() == left and @tally.findings.all.is_empty() {
+      all_agreed(@reader.description)
     }
 
-    invariant if @gaps.is_empty() {
+    invariant if @tally.gaps.is_empty() {
       sample_gaps.is_empty()
-        and every done in stages[..at] { subject_was_seen(done, reader.description) }
+        and every done in stages[..at] { subject_was_seen(done, @reader.description) }
     }
 
     match stage.subject {
-      some(:filter(offer)) => @try_filter(offer, stage.probes, planner, shrinker, edit survey)
-      some(:sort(sort)) => @try_sort(sort, stage.probes, shrinker)
-      none => @settle_each(stage.probes, shrinker)
+      some(:filter(offer)) => @try_filter(offer, stage.probes)
+      some(:sort(sort)) => @try_sort(sort, stage.probes)
+      none => @settle_each(stage.probes)
     }
   }
 
-  further = planner.second_round(stages, edit survey)
-  @planned += further.size
-  @settle_each(further, shrinker)
+  second_round = @planner.second_round(stages, edit @survey)
+  @tally.planned += second_round.size
+  @settle_each(second_round)
 
   prove were_run(stages[0].probes)
   prove every wanted: Search {
@@ -153,92 +141,80 @@ fn Hunt.run_probes(edit self, reader: Reader, seed: Int, random_count: Size) {
   }
 }
 
-fn Hunt.try_filter(
-  edit self,
-  offer: Offer,
-  probes: [Probe],
-  planner: Planner,
-  shrinker: Shrinker,
-  edit survey: Survey,
-) {
-  claim if succeeds { @has_tried(probes, old self, shrinker.reader.description) }
-  claim if succeeds and @gaps.is_empty() { filter_was_seen(offer.param, offer.operator) }
+fn Hunt.try_filter(edit self, offer: Offer, probes: [Probe]) {
+  claim if succeeds { @has_tried(probes, old self) }
+  claim if succeeds and @tally.gaps.is_empty() { filter_was_seen(offer.param, offer.operator) }
 
   var sighting = FilterSighting.new(offer.param)
   for at, probe in probes {
-    invariant @has_tried(probes[..at], old self, shrinker.reader.description)
+    invariant @has_tried(probes[..at], old self)
     invariant was_seen_as(sighting) and sighting.param == offer.param
 
-    listings = @settle(probe, shrinker, is_fresh: sighting.awaits(probe))
-    survey.note(listings)
-    sighting.note(probe, listings, shrinker.reader)
+    listings = @settle(probe, is_fresh: sighting.awaits(probe))
+    @survey.note(listings)
+    sighting.note(probe, listings, @reader)
   }
 
   if not sighting.is_at_work() {
-    for probe in planner.spare_value_probes(offer) {
+    for probe in @planner.spare_value_probes(offer) {
       invariant was_seen_as(sighting) and sighting.param == offer.param
 
-      if sighting.is_at_work() or @findings.blame(offer.param) { break }
-      @planned += 1
-      listings = @settle(probe, shrinker, is_fresh: sighting.awaits(probe))
-      survey.note(listings)
-      sighting.note(probe, listings, shrinker.reader)
+      if sighting.is_at_work() or @tally.findings.blame(offer.param) { break }
+      @tally.planned += 1
+      listings = @settle(probe, is_fresh: sighting.awaits(probe))
+      @survey.note(listings)
+      sighting.note(probe, listings, @reader)
     }
   }
 
   if gap.in_filter(sighting) is some(unseen) {
-    is_limited = not @findings.blame(offer.param) and planner.leaves_unsent(offer, probes)
-    return @gaps.push(if is_limited { unseen.with_unsent_values(offer) } else { unseen })
+    is_limited = not @tally.findings.blame(offer.param) and @planner.leaves_unsent(offer, probes)
+    return @tally.gaps.push(if is_limited { unseen.with_unsent_values(offer) } else { unseen })
   }
 
   if sighting.has_heeded_two or not offer.operator.takes_several() { return }
 
-  (spares, is_limited) = planner.spare_group_probes(offer)
+  (spares, is_limited) = @planner.spare_group_probes(offer)
   for probe in spares {
     invariant was_seen_as(sighting) and sighting.param == offer.param
 
-    if @findings.blame(offer.param) { break }
-    @planned += 1
-    listings = @settle(probe, shrinker, is_fresh: sighting.awaits(probe))
-    sighting.note(probe, listings, shrinker.reader)
+    if @tally.findings.blame(offer.param) { break }
+    @tally.planned += 1
+    listings = @settle(probe, is_fresh: sighting.awaits(probe))
+    sighting.note(probe, listings, @reader)
     if sighting.has_heeded_two { return }
   }
 
   unheeded = gap.in_heeding(offer.param)
-  @gaps.push(if is_limited { unheeded.with_unsent_groups() } else { unheeded })
+  @tally.gaps.push(if is_limited { unheeded.with_unsent_groups() } else { unheeded })
 }
 
-fn Hunt.try_sort(edit self, sort: Sort, probes: [Probe], shrinker: Shrinker) {
+fn Hunt.try_sort(edit self, sort: Sort, probes: [Probe]) {
   proved require plan.starts_unsorted(sort, probes)
-  claim if succeeds and @gaps.is_empty() { sort_was_seen(sort, shrinker.reader.description) }
-  claim if succeeds { @has_tried(probes, old self, shrinker.reader.description) }
+  claim if succeeds and @tally.gaps.is_empty() { sort_was_seen(sort, @reader.description) }
+  claim if succeeds { @has_tried(probes, old self) }
 
-  kind = shrinker.reader.description.fields[sort.field].kind
-  var sighting = SortSighting.of(sort, kind, @settle(probes[0], shrinker, is_fresh: true))
-  @settle_each(probes[1..], shrinker)
+  kind = @reader.description.fields[sort.field].kind
+  var sighting = SortSighting.of(sort, kind, @settle(probes[0], is_fresh: true))
+  @settle_each(probes[1..])
 
   // A write between the two reads can rearrange the list too, so it has to happen again.
   if sighting is :rearranged {
-    @planned += 1
-    sighting = SortSighting.of(sort, kind, @settle(probes[0], shrinker, is_fresh: true))
+    @tally.planned += 1
+    sighting = SortSighting.of(sort, kind, @settle(probes[0], is_fresh: true))
   }
 
-  if gap.in_sort(sort, sighting) is some(unseen) { @gaps.push_unique(unseen) }
+  if gap.in_sort(sort, sighting) is some(unseen) { @tally.gaps.push_unique(unseen) }
 }
 
-fn Hunt.settle_each(edit self, probes: [Probe], shrinker: Shrinker) {
-  claim if succeeds { @has_tried(probes, old self, shrinker.reader.description) }
+fn Hunt.settle_each(edit self, probes: [Probe]) {
+  claim if succeeds { @has_tried(probes, old self) }
 
-  for probe in probes { _ = @settle(probe, shrinker) }
+  for probe in probes { _ = @settle(probe) }
 }
 
 // Returns the answers to its last try. Only the first may reuse any, and not if `is_fresh`.
-fn Hunt.settle(
-  edit self,
-  probe: Probe,
-  shrinker: Shrinker,
-  is_fresh: Bool = false,
-) -> List<Listing> {
+fn Hunt.settle(edit self, probe: Probe, is_fresh: Bool = false) -> List<Listing> {
   claim if succeeds { probe.is_answered_by(result) }
   claim if succeeds {
     every at, wanted in probe.reads() {
@@ -250,28 +226,29 @@ fn Hunt.settle(
     any Probe.read(asked, _) returned listings { asked == probe and identical(listings, result) }
   }
 
-  claim @planned == old @planned and old @settled <= @settled <= old @settled + 1
-  claim if succeeds and @settled > old @settled {
-    if probe.check(result, shrinker.reader.description) returns found {
-      every seen in found { @findings.account_for(seen) }
+  claim @tally.planned == old @tally.planned
+    and old @tally.settled <= @tally.settled <= old @tally.settled + 1
+  claim if succeeds and @tally.settled > old @tally.settled {
+    if probe.check(result, @reader.description) returns found {
+      every seen in found { @tally.findings.account_for(seen) }
     }
   }
 
-  claim if succeeds and @settled > old @settled and @findings.all.is_empty() {
-    answers_agree(probe, result, shrinker.reader.description)
+  claim if succeeds and @tally.settled > old @tally.settled and @tally.findings.all.is_empty() {
+    answers_agree(probe, result, @reader.description)
   }
 
   var listings = List<Listing>()
   for turn in 0..tries_per_probe {
     if is_fresh or turn > 0 {
-      listings = probe.read(shrinker.reader)
+      listings = probe.read(@reader)
       for listing in listings { @cache.keep(listing) }
     } else {
-      listings = @read_reusing(probe, shrinker.reader)
+      listings = @read_reusing(probe, @reader)
     }
 
-    if @try_to_settle(probe, listings, shrinker) {
-      @settled += 1
+    if @try_to_settle(probe, listings) {
+      @tally.settled += 1
       break
     }
   }
@@ -283,7 +260,7 @@ fn Hunt.settle(
 // go to trial, those that were reused are asked for again.
 fn Hunt.read_reusing(edit self, probe: Probe, reader: Reader) -> List<Listing> {
   claim if succeeds { probe.is_answered_by(result) }
-  claim @planned == old @planned and @settled == old @settled
+  claim @tally.planned == old @tally.planned and @tally.settled == old @tally.settled
 
   // Each list answers its own read, and only a fresh one can lead to a trial.
   claim if succeeds {
@@ -308,7 +285,7 @@ fn Hunt.read_reusing(edit self, probe: Probe, reader: Reader) -> List<Listing> {
   }
 
   if not is_reused.has(true) { return listings }
-  if probe.check(listings, reader.description).all(seen => @findings.explain(seen)) {
+  if probe.check(listings, reader.description).all(seen => @tally.findings.explain(seen)) {
     return listings
   }
 
@@ -327,15 +304,15 @@ fn Hunt.read_reusing(edit self, probe: Probe, reader: Reader) -> List<Listing> {
   listings
 }
 
-fn Hunt.try_to_settle(edit self, probe: Probe, listings: [Listing], shrinker: Shrinker) -> Bool {
+fn Hunt.try_to_settle(edit self, probe: Probe, listings: [Listing]) -> Bool {
   // A probe only settles once there's a fault for each of its contradictions.
   claim if succeeds and result {
-    if probe.check(listings, shrinker.reader.description) returns found {
-      every seen in found { @findings.account_for(seen) }
+    if probe.check(listings, @reader.description) returns found {
+      every seen in found { @tally.findings.account_for(seen) }
     }
   }
 
-  claim if succeeds and result and @findings.all.is_empty() { probe.pages_agree(listings) }
+  claim if succeeds and result and @tally.findings.all.is_empty() { probe.pages_agree(listings) }
 
   // And it does settle, unless a contradiction went away or the data may have changed.
   claim if succeeds and not result {
@@ -345,22 +322,22 @@ fn Hunt.try_to_settle(edit self, probe: Probe, listings: [Listing], shrinker: Sh
   }
 
   var is_settled = true
-  for seen in probe.check(listings, shrinker.reader.description) {
-    if @findings.explain(seen) { continue }
+  for seen in probe.check(listings, @reader.description) {
+    if @tally.findings.explain(seen) { continue }
 
-    match trial.confirm_new(shrinker.reader, shrinker.baseline, probe, seen) {
-      :confirmed(fault) => @add_fault(fault, seen, shrinker)
+    match trial.confirm_new(@reader, @baseline, probe, seen) {
+      :confirmed(fault) => @add_fault(fault, seen)
       :vanished => {
-        @vanished += 1
+        @tally.vanished += 1
         is_settled = false
       }
       :unwatched => {
-        @unwatched += 1
+        @tally.unwatched += 1
         is_settled = false
       }
       :baseline_moved(fields) => {
-        @baseline_moves += 1
-        @moving_fields.add_all(fields)
+        @tally.baseline_moves += 1
+        @tally.moving_fields.add_all(fields)
         return false
       }
     }
@@ -369,18 +346,19 @@ fn Hunt.try_to_settle(edit self, probe: Probe, listings: [Listing], shrinker: Sh
   is_settled
 }
 
-fn Hunt.add_fault(edit self, fault: Fault, seen: Contradiction, shrinker: Shrinker) {
+fn Hunt.add_fault(edit self, fault: Fault, seen: Contradiction) {
   proved require fault.contradiction.shows(seen)
   claim before Findings.add(_, finding) {
     finding.cause.shows(seen) and finding.example.contradiction.shows(seen)
   }
 
-  claim @findings.account_for(seen)
+  claim @tally.findings.account_for(seen)
 
   // This stands if the run stops while shrinking. Otherwise the simpler finding replaces it.
-  @findings.add(Finding { cause: fault.contradiction, example: fault })
+  @tally.findings.add(Finding { cause: fault.contradiction, example: fault })
 
+  shrinker = Shrinker { reader: @reader, baseline: @baseline, fine_size: @planner.fine_size() }
   simplest = shrinker.simplify(fault, seen)
   example = shrinker.shorten(simplest, seen)
-  @findings.add(Finding { cause: simplest.contradiction, example })
+  @tally.findings.add(Finding { cause: simplest.contradiction, example })
 }

@@ -3,9 +3,10 @@ import ./helpers
 import ./report { Report }
 import ./service { Service }
 import ./shop { Bug, Change, Habits, Shop, stock }
+import ./tally { Verdict }
 
 // A line for each fault, with its area and the parameters that it needs.
-fn summary(hunt: Hunt) -> Text {
+fn summary(hunt: Tally) -> Text {
   lines = hunt.findings.groups().map(group => {
     parts = if group.size > 1 { "many" } else { findings.needs(group[0].cause).join(", ") }
     "{group[0].cause.symptom.area.name}({parts})"
@@ -296,7 +297,7 @@ test "one record, or a field that no record has, is too little even with no filt
 
 // Settles one probe on a shop that ignores its filter, and changes before each of these requests.
 // The probe reads one page, and so does the baseline.
-fn tried_with(change: Change, at_requests: [Int]) -> Hunt {
+fn tried_with(change: Change, at_requests: [Int]) -> Tally {
   with Service = Shop { products: stock(1, 5), bugs: [:status_ignored] } {
     reader = Habits {}.reader()
     baseline = Baseline.choose(reader)
@@ -304,9 +305,10 @@ fn tried_with(change: Change, at_requests: [Int]) -> Hunt {
     filter = offer.filter_from(baseline.records[0]) else panic("every product has a status")
     probe = Probe { search: Search { filters: [filter] }, page_size: 12, relation: :alone }
     for at_request in at_requests { Service.schedule(change, at_request) }
-    var hunt = Hunt { planned: 1 }
-    _ = hunt.settle(probe, Shrinker { reader, baseline, fine_size: 1 })
-    hunt
+    var hunt = Hunt.new(reader, baseline, is_fresh: false)
+    hunt.tally.planned = 1
+    _ = hunt.settle(probe)
+    hunt.tally
   }
 }
 
@@ -412,18 +414,16 @@ test "where answers go only by the URL, reuse changes nothing but how often each
 }
 
 // Settles a probe of the plain list and `min_price=10` twice, and calls `between` in between.
-fn tried_again(between: fn()) -> Hunt {
+fn tried_again(between: fn()) -> Tally {
   reader = Habits {}.reader()
-  shrinker = Shrinker { reader, baseline: Baseline.choose(reader), fine_size: 1 }
+  baseline = Baseline.choose(reader)
   from_10 = search.Filter { ..helpers.price(:at_least, 10), param: "min_price" }
-  var hunt = Hunt { planned: 2 }
-  _ = hunt.settle(Probe { search: Search {}, page_size: 12, relation: :alone }, shrinker)
+  var hunt = Hunt.new(reader, baseline, is_fresh: false)
+  hunt.tally.planned = 2
+  _ = hunt.settle(Probe { search: Search {}, page_size: 12, relation: :alone })
   between()
-  _ = hunt.settle(
-    Probe { search: Search {}, page_size: 12, relation: :narrowed(from_10) },
-    shrinker,
-  )
-  hunt
+  _ = hunt.settle(Probe { search: Search {}, page_size: 12, relation: :narrowed(from_10) })
+  hunt.tally
 }
 
 test "a list that has gone out of date is asked for again, and nothing is set aside"

@@ -8,12 +8,13 @@ import settings
 import system
 import web { Http }
 import ./description
-import ./hunt { Verdict }
+import ./hunt
 import ./link
 import ./reader { Reader }
 import ./remote { Remote }
 import ./report { Report }
 import ./service { Service }
+import ./tally { Verdict }
 
 // The client's data is only read.
 claim before web.Client.send(_, _, call) { call.method == "GET" and call.body is :empty }

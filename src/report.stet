@@ -2,7 +2,7 @@
 import printf
 import ./contradiction { Exhibit }
 import ./findings { Finding }
-import ./hunt { Hunt }
+import ./tally { Tally }
 
 const max_requests_shown = 4
 
@@ -10,8 +10,8 @@ const max_requests_shown = 4
 // requests shown.
 pub data Report { address: Text, shows_all: Bool }
 
-pub fn Report.write(self, hunt: Hunt) -> Text {
-  groups = hunt.findings.groups()
+pub fn Report.write(self, tally: Tally) -> Text {
+  groups = tally.findings.groups()
   var lines = List<Text>()
   for index, group in groups {
     lines.push("Fault {index + 1}: {group[0].cause.symptom.title}")
@@ -19,8 +19,8 @@ pub fn Report.write(self, hunt: Hunt) -> Text {
     lines.push("")
   }
 
-  lines.append(caveats(hunt))
-  lines.push(conclusion(hunt, groups.size))
+  lines.append(caveats(tally))
+  lines.push(conclusion(tally, groups.size))
   if not groups.is_empty() {
     lines.push("One fault can hide another, so run again after a fix.")
   }
@@ -72,37 +72,39 @@ fn Report.address_with(self, query: Str) -> Text {
   if query.is_empty() { @address } else { "{@address}?{query}" }
 }
 
-fn caveats(hunt: Hunt) -> List<Text> {
-  var lines = hunt.unchecked().map(gap => "Not checked: {gap}.")
-  if hunt.vanished > 0 {
-    lines.push("Set aside: {contradictions(hunt.vanished)} that didn't repeat.")
+fn caveats(tally: Tally) -> List<Text> {
+  var lines = tally.unchecked().map(gap => "Not checked: {gap}.")
+  if tally.vanished > 0 {
+    lines.push("Set aside: {contradictions(tally.vanished)} that didn't repeat.")
   }
 
-  if hunt.unwatched > 0 {
+  if tally.unwatched > 0 {
     lines.push(
-      "Set aside: {contradictions(hunt.unwatched)} among records that the plain list lacks, "
+      "Set aside: {contradictions(tally.unwatched)} among records that the plain list lacks, "
         + "which may have been changing."
     )
   }
 
-  if hunt.baseline_moves > 0 {
-    lines.push("Set aside: {contradictions(hunt.baseline_moves)} seen while the data was changing.")
-    if hunt.settled < hunt.planned {
+  if tally.baseline_moves > 0 {
+    lines.push(
+      "Set aside: {contradictions(tally.baseline_moves)} seen while the data was changing."
+    )
+    if tally.settled < tally.planned {
       lines.push(
         "The baseline wouldn't hold still. Unsteady paging can look the same as changing data."
       )
     }
   }
 
-  if not hunt.moving_fields.is_empty() {
-    paths = innermost(hunt.moving_fields.keys()).sorted().join(", ")
+  if not tally.moving_fields.is_empty() {
+    paths = innermost(tally.moving_fields.keys()).sorted().join(", ")
     lines.push(
       "Undescribed fields that changed: {paths}. Put any that can't affect a search or its order "
         + `in the description's "ignore".`
     )
   }
 
-  if hunt.stopped is some(reason) { lines.push("Stopped early: {reason}.") }
+  if tally.stopped is some(reason) { lines.push("Stopped early: {reason}.") }
   lines
 }
 
@@ -115,13 +117,13 @@ fn innermost(paths: [Text]) -> List<Text> {
 
 fn contradictions(count: Int) -> Text { count.with_noun("contradiction", "contradictions") }
 
-fn conclusion(hunt: Hunt, faults: Int) -> Text {
-  share = if hunt.settled < hunt.planned { "{hunt.settled} of " } else { "" }
-  comparisons = hunt.planned.with_noun("comparison", "comparisons")
-  extent = "{share}{comparisons}, on {hunt.records.with_noun("record", "records")}"
-  match hunt.verdict() {
+fn conclusion(tally: Tally, faults: Int) -> Text {
+  share = if tally.settled < tally.planned { "{tally.settled} of " } else { "" }
+  comparisons = tally.planned.with_noun("comparison", "comparisons")
+  extent = "{share}{comparisons}, on {tally.records.with_noun("record", "records")}"
+  match tally.verdict() {
     :agrees => "The answers agree in {extent}."
     :faulty => "Found {faults.with_noun("fault", "faults")} in {extent}."
-    :inconclusive => if hunt.planned == 0 { "No verdict." } else { "No verdict after {extent}." }
+    :inconclusive => if tally.planned == 0 { "No verdict." } else { "No verdict after {extent}." }
   }
 }

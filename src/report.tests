@@ -1,3 +1,4 @@
+import ./hunt
 import ./service { Service }
 import ./shop { Habits, Shop }
 

@@ -4,12 +4,13 @@ import ./boutique { Boutique, Flaw, Garment, Habits, Param, Variant, stock }
 import ./description
 import ./filter_sighting { FilterSighting }
 import ./helpers { ticked }
-import ./hunt { Hunt }
+import ./hunt
 import ./probe { Probe }
 import ./reader { Reader }
 import ./report { Report }
 import ./search { Filter, Search }
 import ./service { Service }
+import ./tally { Tally }
 
 with Service = Boutique {}
 
@@ -19,7 +20,7 @@ fn reader(params: [Param]) -> Reader {
   Reader { description: description.parse(Service.habits.description(params)), max_pages: 1000 }
 }
 
-fn report_on(found: Hunt) -> Text { Report { address: "SHOP", shows_all: false }.write(found) }
+fn report_on(found: Tally) -> Text { Report { address: "SHOP", shows_all: false }.write(found) }
 
 // What a run says of each fault and each gap, or else its verdict.
 fn outcome(params: [Param], seed: Int = 1, random_count: Size = 10) -> Text {

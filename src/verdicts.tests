@@ -5,19 +5,20 @@ import ./findings
 import ./hunt
 import ./reader { Reader }
 import ./service { Service }
+import ./tally { Tally }
 
 with Service = Catalog {}
 
-fn run(seed: Int, random_count: Size = 0) -> hunt.Hunt {
+fn run(seed: Int, random_count: Size = 0) -> Tally {
   reader = Reader { description: description.parse(Service.description()), max_pages: 1000 }
   hunt.run(reader, seed, random_count)
 }
 
 // With each of 20 seeds, and with random comparisons or without.
-fn run_each_way() -> hunt.Hunt { run(each(1..=20), each(0, 100)) }
+fn run_each_way() -> Tally { run(each(1..=20), each(0, 100)) }
 
 // Each fault's area, and what it needs.
-fn faults(found: hunt.Hunt) -> Text {
+fn faults(found: Tally) -> Text {
   lines = found.findings.all.map(finding => {
     "{finding.cause.symptom.area.name}: {findings.needs(finding.cause).join(" + ")}"
   })

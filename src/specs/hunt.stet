@@ -3,7 +3,7 @@ part of hunt
 
 spec fn were_run(probes: [Probe]) -> Bool {
   every probe in probes {
-    any Hunt.settle(_, asked, _, _) returned _ { asked == probe }
+    any Hunt.settle(_, asked, _) returned _ { asked == probe }
   }
 }
 
@@ -15,9 +15,7 @@ spec fn answers_agree(probe: Probe, listings: [Listing], description: Descriptio
 
 // A probe's last answers are those that `settle` returns.
 spec fn all_agreed(description: Description) -> Bool {
-  every Hunt.settle(_, probe, _, _) returned listings {
-    answers_agree(probe, listings, description)
-  }
+  every Hunt.settle(_, probe, _) returned listings { answers_agree(probe, listings, description) }
 }
 
 spec fn answers(listing: Listing, wanted: Read) -> Bool {
@@ -30,19 +28,21 @@ spec fn Hunt.explains_all(
   listings: [Listing],
   description: Description,
 ) -> Bool {
-  if probe.check(listings, description) returns found { found.all(seen => @findings.explain(seen)) }
+  if probe.check(listings, description) returns found {
+    found.all(seen => @tally.findings.explain(seen))
+  }
 }
 
 spec fn was_seen_to_list(param: Text) -> Bool {
-  any Hunt.settle(_, _, _, _) returned listings { filter_sighting.shows_listed(param, listings) }
+  any Hunt.settle(_, _, _) returned listings { filter_sighting.shows_listed(param, listings) }
 }
 
 spec fn was_seen_to_leave_out(param: Text) -> Bool {
-  any Hunt.settle(_, _, _, _) returned listings { filter_sighting.shows_left_out(param, listings) }
+  any Hunt.settle(_, _, _) returned listings { filter_sighting.shows_left_out(param, listings) }
 }
 
 spec fn was_seen_to_heed_two(param: Text) -> Bool {
-  any Hunt.settle(_, _, _, _) returned listings { filter_sighting.shows_heeded(param, listings) }
+  any Hunt.settle(_, _, _) returned listings { filter_sighting.shows_heeded(param, listings) }
 }
 
 // All that the sighting has noted really happened.
@@ -66,7 +66,7 @@ spec fn filters_were_seen(description: Description) -> Bool {
 
 spec fn sort_was_seen(sort: Sort, description: Description) -> Bool {
   description.fields.get(sort.field) is some(field)
-    and any Hunt.settle(_, _, _, _) returned listings {
+    and any Hunt.settle(_, _, _) returned listings {
       sort_sighting.shows_sorted(sort, field.kind, listings)
     }
 }
@@ -78,7 +78,7 @@ spec fn sorts_were_seen(description: Description) -> Bool {
 }
 
 spec fn was_resized(wanted: Search) -> Bool {
-  any Hunt.settle(_, probe, _, _) returned _ { probe.resizes(wanted) }
+  any Hunt.settle(_, probe, _) returned _ { probe.resizes(wanted) }
 }
 
 spec fn paging_was_tried(description: Description) -> Bool {
@@ -98,13 +98,15 @@ spec fn subject_was_seen(stage: plan.Stage, description: Description) -> Bool {
   }
 }
 
-spec fn Hunt.unsettled(self) -> Int { @planned - @settled }
+spec fn Hunt.unsettled(self) -> Int { @tally.planned - @tally.settled }
 
 // Each of the probes was run. Unless every probe that was run agreed, there's a fault, or else more
 // are left unsettled than there would be.
-spec fn Hunt.has_tried(self, probes: [Probe], earlier: Hunt, description: Description) -> Bool {
+spec fn Hunt.has_tried(self, probes: [Probe], earlier: Hunt) -> Bool {
   left = earlier.unsettled() - probes.size
   were_run(probes)
     and @unsettled() >= left
-    and (@unsettled() > left or not @findings.all.is_empty() or all_agreed(description))
+    and (@unsettled() > left
+      or not @tally.findings.all.is_empty()
+      or all_agreed(@reader.description))
 }
