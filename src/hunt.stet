@@ -7,7 +7,7 @@ import ./description { Description }
 import ./filter_sighting { FilterSighting }
 import ./findings { Finding, Findings }
 import ./gap
-import ./listing { Listing, Read }
+import ./listing { Listing }
 import ./plan { Planner }
 import ./plan/sample { Offer }
 import ./plan/survey { Survey }
@@ -244,61 +244,13 @@ fn Hunt.settle(edit self, probe: Probe, is_fresh: Bool = false) -> List<Listing>
       listings = probe.read(@reader)
       for listing in listings { @cache.keep(listing) }
     } else {
-      listings = @read_reusing(probe, @reader)
+      listings = @cache.answer(probe, @reader, @tally.findings)
     }
 
     if @try_to_settle(probe, listings) {
       @tally.settled += 1
       break
     }
-  }
-
-  listings
-}
-
-// The data may have changed since a list was kept. So if the lists have a contradiction that would
-// go to trial, those that were reused are asked for again.
-fn Hunt.read_reusing(edit self, probe: Probe, reader: Reader) -> List<Listing> {
-  claim if succeeds { probe.is_answered_by(result) }
-  claim @tally.planned == old @tally.planned and @tally.settled == old @tally.settled
-
-  // Each list answers its own read, and only a fresh one can lead to a trial.
-  claim if succeeds {
-    every at, wanted in probe.reads() {
-      was_read(wanted, result[at])
-        or (was_found(wanted, result[at]) and @explains_all(probe, result, reader.description))
-    }
-  }
-
-  reads = probe.reads()
-  var listings = List<Listing>(), is_reused = List<Bool>()
-  for at, wanted in reads {
-    invariant listings.size == at and is_reused.size == at and was_never_stopped()
-    invariant every i in 0..at { answers(listings[i], reads[i]) }
-    invariant every i in 0..at {
-      if is_reused[i] { was_found(reads[i], listings[i]) } else { was_read(reads[i], listings[i]) }
-    }
-
-    kept = @cache.find(wanted)
-    is_reused.push(kept is not none)
-    listings.push(kept else @cache.refresh(wanted, reader))
-  }
-
-  if not is_reused.has(true) { return listings }
-  if probe.check(listings, reader.description).all(seen => @tally.findings.explain(seen)) {
-    return listings
-  }
-
-  for at, wanted in reads {
-    invariant listings.size == reads.size and was_never_stopped()
-    invariant every i in 0..reads.size { answers(listings[i], reads[i]) }
-    invariant every i in 0..reads.size {
-      if i < at or not is_reused[i] { was_read(reads[i], listings[i]) }
-    }
-
-    if not is_reused[at] { continue }
-    listings[at].pages.clear()  // A long list is freed before it's read again.
-    listings[at] = @cache.refresh(wanted, reader)
   }
 
   listings

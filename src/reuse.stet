@@ -3,8 +3,11 @@
 import bytes
 import lru { Lru }
 import ./baseline { was_never_stopped }
+import ./description { Description }
+import ./findings { Findings }
 import ./listing { End, Listing, Read }
 import ./page { Page }
+import ./probe { Probe }
 import ./reader { Reader }
 
 // Reuse may add 100 MB to a run's memory. The rest of that is for the list that's being packed, and
@@ -45,6 +48,67 @@ pub spec fn was_found(wanted: Read, listing: Listing) -> Bool {
 
 fn key_of(wanted: Read) -> Text { "{wanted.page_size} {wanted.search.query()}" }
 
+// Answers each of the probe's reads, from memory where it can. The data may have changed since a
+// list was kept, so if the lists have a contradiction that no `known` fault explains, those that
+// were reused are asked for again.
+pub fn Cache.answer(edit self, probe: Probe, reader: Reader, known: Findings) -> List<Listing> {
+  claim if succeeds { probe.is_answered_by(result) }
+  claim if succeeds { was_never_stopped() }
+
+  // Each list answers its own read, and only a fresh one can lead to a trial.
+  claim if succeeds {
+    every at, wanted in probe.reads() {
+      was_read(wanted, result[at])
+        or (was_found(wanted, result[at])
+          and explains_all(known, probe, result, reader.description))
+    }
+  }
+
+  reads = probe.reads()
+  var listings = List<Listing>(), is_reused = List<Bool>()
+  for at, wanted in reads {
+    invariant listings.size == at and is_reused.size == at and was_never_stopped()
+    invariant every i in 0..at { answers(listings[i], reads[i]) }
+    invariant every i in 0..at {
+      if is_reused[i] { was_found(reads[i], listings[i]) } else { was_read(reads[i], listings[i]) }
+    }
+
+    kept = @find(wanted)
+    is_reused.push(kept is not none)
+    listings.push(kept else @refresh(wanted, reader))
+  }
+
+  if not is_reused.has(true) { return listings }
+  if probe.check(listings, reader.description).all(seen => known.explain(seen)) { return listings }
+
+  for at, wanted in reads {
+    invariant listings.size == reads.size and was_never_stopped()
+    invariant every i in 0..reads.size { answers(listings[i], reads[i]) }
+    invariant every i in 0..reads.size {
+      if i < at or not is_reused[i] { was_read(reads[i], listings[i]) }
+    }
+
+    if not is_reused[at] { continue }
+    listings[at].pages.clear()  // A long list is freed before it's read again.
+    listings[at] = @refresh(wanted, reader)
+  }
+
+  listings
+}
+
+spec fn answers(listing: Listing, wanted: Read) -> Bool {
+  listing.search == wanted.search and listing.page_size == wanted.page_size
+}
+
+spec fn explains_all(
+  known: Findings,
+  probe: Probe,
+  listings: [Listing],
+  description: Description,
+) -> Bool {
+  if probe.check(listings, description) returns found { found.all(seen => known.explain(seen)) }
+}
+
 pub fn Cache.find(edit self, wanted: Read) -> Listing? {
   // A list is only ever found for the read that it was kept for.
   claim if result is some(found) {
@@ -67,7 +131,7 @@ pub fn Cache.find(edit self, wanted: Read) -> Listing? {
 }
 
 // Asks the service, whatever is kept.
-pub fn Cache.refresh(edit self, wanted: Read, reader: Reader) -> Listing {
+fn Cache.refresh(edit self, wanted: Read, reader: Reader) -> Listing {
   claim if succeeds {
     result.search == wanted.search and result.page_size == wanted.page_size
   }

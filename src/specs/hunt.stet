@@ -18,21 +18,6 @@ spec fn all_agreed(description: Description) -> Bool {
   every Hunt.settle(_, probe, _) returned listings { answers_agree(probe, listings, description) }
 }
 
-spec fn answers(listing: Listing, wanted: Read) -> Bool {
-  listing.search == wanted.search and listing.page_size == wanted.page_size
-}
-
-spec fn Hunt.explains_all(
-  self,
-  probe: Probe,
-  listings: [Listing],
-  description: Description,
-) -> Bool {
-  if probe.check(listings, description) returns found {
-    found.all(seen => @tally.findings.explain(seen))
-  }
-}
-
 spec fn was_seen_to_list(param: Text) -> Bool {
   any Hunt.settle(_, _, _) returned listings { filter_sighting.shows_listed(param, listings) }
 }
