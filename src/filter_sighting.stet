@@ -17,7 +17,15 @@ pub type FilterSighting {
 
 pub fn FilterSighting.new(param: Str) -> FilterSighting { FilterSighting { param } }
 
-pub fn FilterSighting.is_at_work(self) -> Bool { @has_listed and @has_left_out }
+// Every filter has to be seen at work, and one that takes several values to heed two.
+pub type Goal = at_work | heeds_two
+
+pub fn FilterSighting.has_met(self, goal: Goal) -> Bool {
+  match goal {
+    :at_work => @has_listed and @has_left_out
+    :heeds_two => @has_heeded_two
+  }
+}
 
 // The probe compares the plain list with one that has just this filter.
 fn tries_alone(probe: Probe, param: Str) -> Bool {

@@ -4,7 +4,7 @@ part specs/hunt
 import ./baseline { Baseline, was_never_stopped }
 import ./contradiction { Contradiction }
 import ./description { Description }
-import ./filter_sighting { FilterSighting }
+import ./filter_sighting { FilterSighting, Goal }
 import ./findings { Finding, Findings }
 import ./gap
 import ./listing { Listing }
@@ -26,7 +26,6 @@ const tries_per_probe = 3
 type Hunt {
   reader: read Reader,
   baseline: read Baseline,
-  planner: Planner,
   survey: Survey,
   cache: Cache,
   tally: Tally,
@@ -81,7 +80,6 @@ fn Hunt.new(reader: Reader, baseline: Baseline, is_fresh: Bool) -> Hunt {
   Hunt {
     reader,
     baseline,
-    planner: Planner.new(reader.description, baseline.records),
     survey: Survey.new(baseline.records, reader),
     cache: Cache.new(if is_fresh { 0 } else { reuse.max_bytes }),
     tally: Tally { records: baseline.records.size },
@@ -104,7 +102,8 @@ fn Hunt.run_rounds(edit self, seed: Int, random_count: Size) {
   claim if succeeds and @tally.gaps.is_empty() { sorts_were_seen(@reader.description) }
   claim if succeeds { paging_was_tried(@reader.description) }
 
-  stages = @planner.first_round(seed, random_count)
+  planner = Planner.new(@reader.description, @baseline.records)
+  stages = planner.first_round(seed, random_count)
   @tally.planned = stages.sum(stage => stage.probes.size)
   @tally.gaps = gap.in_sample(@reader.description, @baseline.records)
   spec sample_gaps = @tally.gaps
@@ -125,13 +124,13 @@ fn Hunt.run_rounds(edit self, seed: Int, random_count: Size) {
     }
 
     match stage.subject {
-      some(:filter(offer)) => @try_filter(offer, stage.probes)
+      some(:filter(offer)) => @try_filter(offer, stage.probes, planner)
       some(:sort(sort)) => @try_sort(sort, stage.probes)
       none => @settle_each(stage.probes)
     }
   }
 
-  second_round = @planner.second_round(stages, edit @survey)
+  second_round = planner.second_round(stages, edit @survey)
   @tally.planned += second_round.size
   @settle_each(second_round)
 
@@ -141,52 +140,59 @@ fn Hunt.run_rounds(edit self, seed: Int, random_count: Size) {
   }
 }
 
-fn Hunt.try_filter(edit self, offer: Offer, probes: [Probe]) {
+fn Hunt.try_filter(edit self, offer: Offer, probes: [Probe], planner: Planner) {
   claim if succeeds { @has_tried(probes, old self) }
   claim if succeeds and @tally.gaps.is_empty() { filter_was_seen(offer.param, offer.operator) }
 
   var sighting = FilterSighting.new(offer.param)
   for at, probe in probes {
     invariant @has_tried(probes[..at], old self)
-    invariant was_seen_as(sighting) and sighting.param == offer.param
+    invariant was_seen_since(sighting, FilterSighting.new(offer.param))
 
-    listings = @settle(probe, is_fresh: sighting.awaits(probe))
-    @survey.note(listings)
-    sighting.note(probe, listings, @reader)
+    @watch(probe, edit sighting)
   }
 
-  if not sighting.is_at_work() {
-    for probe in @planner.spare_value_probes(offer) {
-      invariant was_seen_as(sighting) and sighting.param == offer.param
-
-      if sighting.is_at_work() or @tally.findings.blame(offer.param) { break }
-      @tally.planned += 1
-      listings = @settle(probe, is_fresh: sighting.awaits(probe))
-      @survey.note(listings)
-      sighting.note(probe, listings, @reader)
-    }
+  if not sighting.has_met(:at_work) {
+    @send_spares(planner.spare_value_probes(offer), :at_work, edit sighting)
   }
 
   if gap.in_filter(sighting) is some(unseen) {
-    is_limited = not @tally.findings.blame(offer.param) and @planner.leaves_unsent(offer, probes)
+    is_limited = not @tally.findings.blame(offer.param) and planner.leaves_unsent(offer, probes)
     return @tally.gaps.push(if is_limited { unseen.with_unsent_values(offer) } else { unseen })
   }
 
-  if sighting.has_heeded_two or not offer.operator.takes_several() { return }
+  if sighting.has_met(:heeds_two) or not offer.operator.takes_several() { return }
 
-  (spares, is_limited) = @planner.spare_group_probes(offer)
-  for probe in spares {
-    invariant was_seen_as(sighting) and sighting.param == offer.param
-
-    if @tally.findings.blame(offer.param) { break }
-    @tally.planned += 1
-    listings = @settle(probe, is_fresh: sighting.awaits(probe))
-    sighting.note(probe, listings, @reader)
-    if sighting.has_heeded_two { return }
-  }
+  (spares, is_limited) = planner.spare_group_probes(offer)
+  @send_spares(spares, :heeds_two, edit sighting)
+  if sighting.has_met(:heeds_two) { return }
 
   unheeded = gap.in_heeding(offer.param)
   @tally.gaps.push(if is_limited { unheeded.with_unsent_groups() } else { unheeded })
+}
+
+// Adds spares to the plan one at a time, until the filter has met `goal` or is in a fault.
+fn Hunt.send_spares(edit self, spares: [Probe], goal: Goal, edit sighting: FilterSighting) {
+  claim if succeeds { was_seen_since(sighting, old sighting) }
+
+  for probe in spares {
+    invariant was_seen_since(sighting, old sighting)
+
+    if sighting.has_met(goal) or @tally.findings.blame(sighting.param) { return }
+
+    @tally.planned += 1
+
+    // By the time that a filter is sent spare groups, the survey has lists that show it at work.
+    // Noting the groups' single values too would only change which ones the second round chooses.
+    @watch(probe, edit sighting, is_surveyed: goal is :at_work)
+  }
+}
+
+// Runs one of a filter's own probes, and notes what its lists show.
+fn Hunt.watch(edit self, probe: Probe, edit sighting: FilterSighting, is_surveyed: Bool = true) {
+  listings = @settle(probe, is_fresh: sighting.awaits(probe))
+  if is_surveyed { @survey.note(listings) }
+  sighting.note(probe, listings, @reader)
 }
 
 fn Hunt.try_sort(edit self, sort: Sort, probes: [Probe]) {
@@ -309,7 +315,8 @@ fn Hunt.add_fault(edit self, fault: Fault, seen: Contradiction) {
   // This stands if the run stops while shrinking. Otherwise the simpler finding replaces it.
   @tally.findings.add(Finding { cause: fault.contradiction, example: fault })
 
-  shrinker = Shrinker { reader: @reader, baseline: @baseline, fine_size: @planner.fine_size() }
+  fine_size = plan.fine_size(@baseline.records.size, @reader.description.max_page_size())
+  shrinker = Shrinker { reader: @reader, baseline: @baseline, fine_size }
   simplest = shrinker.simplify(fault, seen)
   example = shrinker.shorten(simplest, seen)
   @tally.findings.add(Finding { cause: simplest.contradiction, example })

@@ -46,7 +46,9 @@ pub fn Planner.new(description: Description, records: [Record]) -> Planner {
 }
 
 // The page size that cuts the whole list finely, without making a long one take far more requests.
-pub fn Planner.fine_size(self) -> PageSize { page_size(@records.size, 25, @max_size / 4) }
+pub fn fine_size(records: Int, max_size: PageSize) -> PageSize {
+  page_size(records, 25, max_size / 4)
+}
 
 // The page size that cuts a list of `count` records into a few pages.
 fn Planner.size_for(self, count: Int) -> PageSize { page_size(count, 3, @max_size - 1) }

@@ -102,7 +102,7 @@ fn Planner.paging_probes(self, spreads: [List<Filter>]) -> List<Probe> {
       every i in 0..at { resizes(probes, searches[i]) }
     }
 
-    probes.push_unique(@resize(search, @fine_size()))
+    probes.push_unique(@resize(search, fine_size(@records.size, @max_size)))
     probes.push_unique(@resize(search, @coarse_size(search)))
   }
 

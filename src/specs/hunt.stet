@@ -30,11 +30,12 @@ spec fn was_seen_to_heed_two(param: Text) -> Bool {
   any Hunt.settle(_, _, _) returned listings { filter_sighting.shows_heeded(param, listings) }
 }
 
-// All that the sighting has noted really happened.
-spec fn was_seen_as(seen: FilterSighting) -> Bool {
-  (not seen.has_listed or was_seen_to_list(seen.param))
-    and (not seen.has_left_out or was_seen_to_leave_out(seen.param))
-    and (not seen.has_heeded_two or was_seen_to_heed_two(seen.param))
+// All that the sighting has noted since it was `earlier` really happened.
+spec fn was_seen_since(seen: FilterSighting, earlier: FilterSighting) -> Bool {
+  seen.param == earlier.param
+    and (not seen.has_listed or earlier.has_listed or was_seen_to_list(seen.param))
+    and (not seen.has_left_out or earlier.has_left_out or was_seen_to_leave_out(seen.param))
+    and (not seen.has_heeded_two or earlier.has_heeded_two or was_seen_to_heed_two(seen.param))
 }
 
 spec fn filter_was_seen(param: Text, operator: description.Operator) -> Bool {
