@@ -1,7 +1,7 @@
 // These tests run the real main against the fake catalog's links.
 import server/scenarios { CommandResult, Peers, peer_address, run_command }
-import ./catalog { Catalog, Links }
 import ./main
+import ./testing/catalog { Catalog, Links }
 
 with scenarios
 

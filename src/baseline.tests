@@ -1,6 +1,6 @@
-import ./helpers { blank, listed, will_answer }
 import ./service { Service }
-import ./shop { Habits, Product, Shop, stock }
+import ./testing/helpers { blank, listed, will_answer }
+import ./testing/shop { Habits, Product, Shop, stock }
 
 with Service = Shop {}
 

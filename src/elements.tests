@@ -1,5 +1,5 @@
 import ./description { Operator }
-import ./helpers { text, ticked }
+import ./testing/helpers { text, ticked }
 import ./value
 
 // Each variant is a color and a size, as in "red/S", or just a color.

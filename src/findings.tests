@@ -1,6 +1,6 @@
 import ./contradiction { Symptom }
-import ./helpers { number, price, up }
 import ./search { Filter, Search }
+import ./testing/helpers { number, price, up }
 
 // `parts` has the filters' parameters, and "sort" if there's a sort.
 fn seen(symptom: Symptom, parts: Str) -> Contradiction {

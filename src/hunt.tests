@@ -1,9 +1,9 @@
 import ./description
-import ./helpers
 import ./report { Report }
 import ./service { Service }
-import ./shop { Bug, Change, Habits, Shop, stock }
 import ./tally { Verdict }
+import ./testing/helpers
+import ./testing/shop { Bug, Change, Habits, Shop, stock }
 
 // A line for each fault, with its area and the parameters that it needs.
 fn summary(hunt: Tally) -> Text {

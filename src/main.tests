@@ -1,6 +1,6 @@
 // These tests run the real main against a fake shop, on a simulated network.
 import server/scenarios { CommandResult, Peers, peer_address, run_command, set_peer }
-import ./shop { Bug, Habits, Shop, stock }
+import ./testing/shop { Bug, Habits, Shop, stock }
 
 with scenarios
 

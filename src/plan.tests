@@ -1,6 +1,6 @@
 import ./listing { Read }
 import ./service { Service }
-import ./shop { Habits, Shop, stock }
+import ./testing/shop { Habits, Shop, stock }
 
 type Count = Int where 0 <= it <= 26
 

@@ -1,7 +1,7 @@
 import random
-import ./helpers { blank, down, listed, name, named, price, priced, up }
 import ./service { Service }
-import ./shop { Bug, Habits, Shop }
+import ./testing/helpers { blank, down, listed, name, named, price, priced, up }
+import ./testing/shop { Bug, Habits, Shop }
 
 // Runs the probe on a correct shop, which has to agree, and then on one with the bug.
 fn symptoms(bug: Bug, sort: Sort?, relation: Relation) -> Text {

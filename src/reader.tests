@@ -1,9 +1,9 @@
 import json
 import ./description { PageSize }
-import ./helpers { will_answer }
 import ./search { Search }
 import ./service { Service }
-import ./shop { Habits, Shop, stock }
+import ./testing/helpers { will_answer }
+import ./testing/shop { Habits, Shop, stock }
 
 type Few = Int where 0 <= it <= 12
 

@@ -1,9 +1,9 @@
 // These go through a reader, to show what becomes of each refusal.
 import ./checks/paging
-import ./helpers { name, price, will_answer }
 import ./listing { Read }
 import ./search { Filter, Search }
-import ./shop { Habits, Style }
+import ./testing/helpers { name, price, will_answer }
+import ./testing/shop { Habits, Style }
 
 // The list for these filters, if its page at `index` is answered with `status`.
 fn refused_at(index: Int, status: u16, style: Style, filters: List<Filter>) -> Listing {

@@ -1,7 +1,7 @@
 // These tests run the real main, and look at the requests that reach the service.
 import server/scenarios { CommandResult, FakeResponse, Peers, peer_address, run_command }
 import ./main
-import ./shop { Shop }
+import ./testing/shop { Shop }
 
 with scenarios
 

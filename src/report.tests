@@ -1,6 +1,6 @@
 import ./hunt
 import ./service { Service }
-import ./shop { Habits, Shop }
+import ./testing/shop { Habits, Shop }
 
 fn shown(address: Str, queries: List<Text>) -> Text {
   Report { address, shows_all: false }.exhibit_lines(Exhibit { queries, remark: "odd" }).join("|")

@@ -1,10 +1,10 @@
 import json
 import web
 import ./description
-import ./helpers { down, listed, price, priced, ticked, up }
 import ./search { Search }
 import ./service { Service }
-import ./shop { Habits, Shop }
+import ./testing/helpers { down, listed, price, priced, ticked, up }
+import ./testing/shop { Habits, Shop }
 
 fn read_of(listing: Listing) -> Read {
   Read { search: listing.search, page_size: listing.page_size }

@@ -1,4 +1,4 @@
-import ./helpers { blank, down, name, named, price, priced, tagged, ticked }
+import ./testing/helpers { blank, down, name, named, price, priced, tagged, ticked }
 
 test "a number's verdict is that of plain arithmetic" {
   held = each(-1, 0, 1)

@@ -5,7 +5,7 @@ import ./hunt
 import ./reader { Reader }
 import ./report { Report }
 import ./service { Service }
-import ./shop { Flaw, Habits, Product, Searching, Shop, stock }
+import ./testing/shop { Flaw, Habits, Product, Searching, Shop, stock }
 
 fn report_on(fields: Str, seed: Int = 1) -> Text {
   reader = Reader { description: description.parse(shop.describe(fields)), max_pages: 1000 }

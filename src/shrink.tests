@@ -1,11 +1,11 @@
-import ./boutique { Boutique }
 import ./contradiction { Symptom }
 import ./description { Operator }
-import ./helpers { ticked, up }
 import ./hunt
 import ./probe { Relation }
 import ./service { Service }
-import ./shop { Bug, Habits, Shop, stock }
+import ./testing/boutique { Boutique }
+import ./testing/helpers { ticked, up }
+import ./testing/shop { Bug, Habits, Shop, stock }
 import ./value { Value }
 
 fn filter(param: Str, field: Str, operator: Operator, written: Str) -> Filter {

@@ -1,4 +1,4 @@
-import ./helpers { blank, down, listed, named, up }
+import ./testing/helpers { blank, down, listed, named, up }
 
 // `names` is the unsorted list, where "-" stands for no value. `order` has the sorted list's
 // positions in it.

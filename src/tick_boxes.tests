@@ -1,9 +1,7 @@
 // Whole runs against the fake boutique.
 import ./baseline { Baseline }
-import ./boutique { Boutique, Flaw, Garment, Habits, Param, Variant, stock }
 import ./description
 import ./filter_sighting { FilterSighting }
-import ./helpers { ticked }
 import ./hunt
 import ./probe { Probe }
 import ./reader { Reader }
@@ -11,6 +9,8 @@ import ./report { Report }
 import ./search { Filter, Search }
 import ./service { Service }
 import ./tally { Tally }
+import ./testing/boutique { Boutique, Flaw, Garment, Habits, Param, Variant, stock }
+import ./testing/helpers { ticked }
 
 with Service = Boutique {}
 

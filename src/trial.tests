@@ -1,7 +1,7 @@
-import ./helpers { price }
 import ./search { Filter, Search }
 import ./service { Service, Stopped }
-import ./shop { Habits, Shop }
+import ./testing/helpers { price }
+import ./testing/shop { Habits, Shop }
 
 with Service = Shop { bugs: [:min_price_exclusive] }
 

@@ -1,11 +1,11 @@
 // Whole runs against the fake catalog.
-import ./catalog { Catalog, Cursor, Flaw, Habits, Links, Mix, Param }
 import ./description
 import ./findings
 import ./hunt
 import ./reader { Reader }
 import ./service { Service }
 import ./tally { Tally }
+import ./testing/catalog { Catalog, Cursor, Flaw, Habits, Links, Mix, Param }
 
 with Service = Catalog {}
 

@@ -1,5 +1,5 @@
-import /src/helpers { down, listed, named, told, up }
 import /src/search { Search, Sort }
+import /src/testing/helpers { down, listed, named, told, up }
 
 const names: List<Text> = ["Oak", "Pine", "oak", "Pine"]
 

@@ -1,6 +1,6 @@
 import /src/description { Operator }
-import /src/helpers { blank, listed, name, named, price, priced, told }
 import /src/search { Search }
+import /src/testing/helpers { blank, listed, name, named, price, priced, told }
 
 // Records 1 to 3 cost 10, 20 and 30, and record 4 has no price.
 fn showing(ids: [Int], filters: [Filter] = []) -> Listing {

@@ -1,6 +1,6 @@
 import /src/description { Tiebreak }
-import /src/helpers { blank, down, listed, priced, told, up }
 import /src/search { Search, Sort }
+import /src/testing/helpers { blank, down, listed, priced, told, up }
 
 fn sorted(sort: Sort, records: [Record]) -> Listing { listed(records, Search { sort }) }
 

@@ -1,5 +1,5 @@
-import /src/helpers { blank, listed, told }
 import /src/page { Page }
+import /src/testing/helpers { blank, listed, told }
 
 type Id = Int where 1 <= it <= 6
 

@@ -1,5 +1,5 @@
 import /src/description { Operator }
-import /src/helpers { listed, tagged, ticked, told }
+import /src/testing/helpers { listed, tagged, ticked, told }
 
 // Every record's tags may or may not count as equal to each value, so only the lists can tell.
 fn judged(operator: Operator, together: [Int], first: [Int], second: [Int]) -> Text {

@@ -1,5 +1,5 @@
 import /src/description { Operator }
-import /src/helpers { tagged }
+import /src/testing/helpers { tagged }
 
 table Tag   | written: Str {
   sale      | "sale"

@@ -1,4 +1,4 @@
-import /src/helpers { blank, named, priced }
+import /src/testing/helpers { blank, named, priced }
 
 const from = Offer { param: "from", field: "price", operator: :at_least }
 const to = Offer { param: "to", field: "price", operator: :at_most }

@@ -4,7 +4,7 @@ import json { Json }
 import random
 import url
 import web
-import ./service { Service }
+import /src/service { Service }
 
 pub data Garment is Json {
   id: Int,

@@ -6,7 +6,7 @@ import random
 import url
 import web
 import server/scenarios { FakeResponse, PeerRequest, Peers }
-import ./service { Service }
+import /src/service { Service }
 
 pub data Item is Json {
   id: Int,

@@ -5,9 +5,9 @@ import random
 import url
 import web
 import server/scenarios { FakeResponse, PeerRequest, Peers }
-import ./description
-import ./reader { Reader }
-import ./service { Service }
+import /src/description
+import /src/reader { Reader }
+import /src/service { Service }
 
 pub data Product is Json {
   id: Int,

@@ -1,12 +1,12 @@
 // Short ways for tests to write records, searches, listings and answers.
 import web
-import ./contradiction { Contradiction }
-import ./description { Operator, PageSize }
-import ./listing { Listing }
-import ./page { Page }
-import ./search { Filter, Record, Search, Sort }
-import ./service { Service }
-import ./value { Value }
+import /src/contradiction { Contradiction }
+import /src/description { Operator, PageSize }
+import /src/listing { Listing }
+import /src/page { Page }
+import /src/search { Filter, Record, Search, Sort }
+import /src/service { Service }
+import /src/value { Value }
 
 pub fn number(n: Int) -> Value { Value.parse(:number, "{n}") else panic("an Int is a number") }
 pub fn text(s: Str) -> Value { Value.parse(:text, s) else panic("any string is a text") }
