@@ -12,7 +12,7 @@ fn with_tool(scene: fn()) {
     main.main,
     autostart: false,
     settings: ["FILTERS_TOKEN=made-up-token", "FILTERS_API_KEY=made-up-key"],
-    files: [("d.json", Peers.description())],
+    files: [("d.json", Peers.outline().json())],
     scene,
   )
 }

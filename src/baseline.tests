@@ -1,5 +1,6 @@
 import ./service { Service }
 import ./testing/helpers { blank, listed, will_answer }
+import ./testing/outline { Style }
 import ./testing/shop { Habits, Product, Shop, stock }
 
 with Service = Shop {}
@@ -31,7 +32,7 @@ fn Edit.apply(self, edit products: List<Product>, at: Int) {
 
 test "a baseline notices the least change to a record on any page, described or not" {
   Service.products = shop.numbered(30)
-  Service.habits.style = each(shop.Style.all)
+  Service.habits.style = each(Style.all)
   reader = Service.habits.reader()
   baseline = Baseline.choose(reader)
   before = baseline.reread(reader)
@@ -55,8 +56,7 @@ test "a list that pages unsteadily is watched through a sort" {
 
 test "a sort that hides records isn't watched in place of the whole list" {
   with Service = Shop { products: stock(1, 24), bugs: [:price_sort_drops_nulls] } {
-    var reader = Habits {}.reader()
-    reader.description.fields.retain((name, _) => name == "price")
+    reader = Habits {}.outline().only(["price"]).reader()
     Service.schedule(:reprice, 3)
     expect Baseline.choose(reader).records.size == 24
   }

@@ -1,9 +1,9 @@
-import ./description
 import ./report { Report }
 import ./service { Service }
 import ./tally { Verdict }
 import ./testing/helpers
-import ./testing/shop { Bug, Change, Habits, Shop, stock }
+import ./testing/outline { Outline, Style, Ties }
+import ./testing/shop { Bug, Change, Habits, Param, Shop, stock }
 
 // A line for each fault, with its area and the parameters that it needs.
 fn summary(hunt: Tally) -> Text {
@@ -44,7 +44,7 @@ table expected(bug: Bug) -> Str {
 
 test "each bug is reported as one fault" {
   bug = each(Bug.all)
-  expect faults([bug], Habits { style: each(shop.Style.offset, :page, :cursor) }) == expected(bug)
+  expect faults([bug], Habits { style: each(Style.offset, :page, :cursor) }) == expected(bug)
 }
 
 test "each bug is reported as one fault, whatever the seed" (
@@ -79,8 +79,7 @@ test "any one record that's repeated or lost among ties is a fault of paging" (
   id = Int(position) % count + 1
   flaw = each(shop.Flaw.repeats(id), shop.Flaw.skips(id))
   tied = stock(1, count).map(product => shop.Product { ..product, price: 5 })
-  var reader = habits.reader()
-  reader.description.fields.retain((name, _) => name == "price")
+  reader = habits.outline().only(["price"]).reader()
   with Service = Shop { products: tied, habits, flaws: [flaw] } {
     is_paged = habits.style is not :unpaged
     expect summary(run(reader, 1, 0))
@@ -124,30 +123,22 @@ type Pace = Int where 1 <= it <= 12
 test "a correct service isn't accused for writes to a field, whether or not it's described" (
   busy: Busy,
   period: Pace,
-  style: shop.Style,
+  style: Style,
   seed: Int,
 ) {
   set_time_limit(120s)
   habits = Habits { style, recency: each(shop.Recency.orders_list, :breaks_ties) }
-  var reader = habits.reader()
-  reader.description.fields.retain((name, _) => name == "price")
-  if each(false, true) {
-    reader.description.fields["updated_at"] = description.Field {
-      kind: :number,
-      ascending: none,
-      descending: none,
-    }
-  }
+  var described = habits.outline().only(["price"])
+  if each(false, true) { described.add_field("updated_at", "number") }
 
   writer = shop.Writer { positions: copy shop.scattered(0, 30, seed)[..busy], period }
-  with Service = Shop { habits, writer } { expect summary(run(reader, 1, 0)) == "" }
+  with Service = Shop { habits, writer } { expect summary(run(described.reader(), 1, 0)) == "" }
 }
 
 // Such a writer soon brings the list back to an order that it had before.
 test "a correct service isn't accused while a few of its records are edited in turn" {
   habits = Habits { recency: :orders_list }
-  var reader = habits.reader()
-  reader.description.fields.retain((name, _) => name == "price")
+  reader = habits.outline().only(["price"]).reader()
   writer = shop.Writer { positions: shop.scattered(0, each(2..6)), period: each(1..8) }
   with Service = Shop { products: stock(1, each(20, 40, 60)), habits, writer } {
     expect summary(run(reader, 1, 0)) == ""
@@ -156,8 +147,7 @@ test "a correct service isn't accused while a few of its records are edited in t
 
 test "a correct service isn't accused while a value keeps changing back, described or not" {
   habits = Habits { recency: each(shop.Recency.orders_list, :breaks_ties) }
-  var reader = habits.reader()
-  reader.description.fields.retain((name, _) => name == "price")
+  reader = habits.outline().only(["price"]).reader()
   writer = shop.Writer {
     positions: copy shop.scattered(0, 30)[..each(1, 2, 3)],
     period: each(1..8),
@@ -189,7 +179,7 @@ test "wherever the plain list fails, that's the only fault of a shop that others
   period: Period,
   has_total: Bool,
 ) {
-  habits = Habits { style: each(shop.Style.offset, :page, :cursor), has_total }
+  habits = Habits { style: each(Style.offset, :page, :cursor), has_total }
   with Service = Shop { habits, flaws: [:fails_from(depth)] } {
     for write in 1..2000 { Service.schedule(:replace_last, write * period) }
     expect summary(run(habits.reader(), 1, 0)) == "errors()"
@@ -198,8 +188,7 @@ test "wherever the plain list fails, that's the only fault of a shop that others
 
 // The plain list ends within its first 12 records, and the writer only edits those after them.
 fn faults_behind_end(habits: Habits, status: u16, writer: shop.Writer) -> Text {
-  var reader = habits.reader()
-  reader.description.fields.retain((name, _) => name == "price")
+  reader = habits.outline().only(["price"]).reader()
   with Service = Shop { products: stock(1, 60), habits, flaws: [:ends_at(1, status)], writer } {
     summary(run(reader, 1, 5))
   }
@@ -237,36 +226,32 @@ test "on still data, a plain list that loses some records doesn't hide a filter'
     == "extra(status) paging()"
 }
 
-fn with_promise(ties: Str) -> Text {
-  with Service = Shop {} { summary(run(Habits {}.reader(ties), 1, 0)) }
+fn with_promise(ties: Ties) -> Text {
+  reader = Outline { ..Habits {}.outline(), ties }.reader()
+  with Service = Shop {} { summary(run(reader, 1, 0)) }
 }
 
 test "shuffled ties are a fault only if the service promised an order" {
-  expect with_promise(`{"order": "any"}`) == ""
-  expect with_promise(`{"order": "stable"}`) == "ties(many)"
-  expect with_promise(`{"order": "ascending", "by": "id"}`) == "ties(many)"
+  expect with_promise(Ties { order: "any" }) == ""
+  expect with_promise(Ties { order: "stable" }) == "ties(many)"
+  expect with_promise(Ties { order: "ascending", by: "id" }) == "ties(many)"
 }
 
 test "a promise about ties passes when no records tie" {
-  var reader = Habits {}.reader(each(`{"order": "stable"}`, `{"order": "ascending", "by": "id"}`))
-  reader.description.fields.retain((name, _) => name is "id" | "price")
+  ties = each(Ties { order: "stable" }, Ties { order: "ascending", by: "id" })
+  reader = Outline { ..Habits {}.outline().only(["id", "price"]), ties }.reader()
   products = stock(1, 12).map(product => shop.Product { ..product, price: product.id })
   with Service = Shop { products } { expect run(reader, 1, 0).verdict() == :agrees }
 }
 
 // Nothing else has such a service list the same sort twice.
 test "a promise of stable ties is checked with no filter, and with no choice of page size" {
-  paging = each(
-    "",
-    `"paging": {"size": "limit", "max_size": 1, "by": {"style": "offset", "param": "offset"}}, `,
-  )
-  described = `{"records": "items", "ties": {"order": "stable"}, `
-    + paging
-    + `"fields": {"price": {"type": "number", "ascending": "sort=price"}}}`
-  reader = Reader { description: description.parse(described), max_pages: 1000 }
+  style = each(Style.unpaged, :offset)
+  described = shop.describe([], [:price_up], Outline.new(style, 1))
+  reader = Outline { ..described, total: none, ties: Ties { order: "stable" } }.reader()
   with Service = Shop {} { expect run(reader, 1, 5).verdict() == :agrees }
   with Service = Shop { bugs: [:ties_reshuffled] } {
-    area = if paging == "" { "ties" } else { "paging" }
+    area = if style is :unpaged { "ties" } else { "paging" }
     expect summary(run(reader, 1, 5)) == "{area}(sort by price)"
   }
 }
@@ -283,16 +268,16 @@ fn verdict_on(products: [shop.Product]) -> Verdict {
   with Service = Shop { products: copy products } { run(Habits {}.reader(), 1, 5).verdict() }
 }
 
-fn unchecked_in(products: [shop.Product], fields: Str) -> List<Text> {
-  reader = Reader { description: description.parse(shop.describe(fields)), max_pages: 1000 }
-  with Service = Shop { products: copy products } { run(reader, 1, 5).unchecked() }
+fn unchecked_in(products: [shop.Product], fields: [Str]) -> List<Text> {
+  var described = shop.describe([])
+  for field in fields { described.add_field(field, "number") }
+  with Service = Shop { products: copy products } { run(described.reader(), 1, 5).unchecked() }
 }
 
 test "one record, or a field that no record has, is too little even with no filter or sort" {
-  expect unchecked_in(stock(1, 2), "") == []
-  expect unchecked_in(stock(1, 1), "") == ["the list has too few records to compare"]
-  expect unchecked_in(stock(1, 2), `"prize": {"type": "number"}`)
-    == ["no record has a value in the field prize"]
+  expect unchecked_in(stock(1, 2), []) == []
+  expect unchecked_in(stock(1, 1), []) == ["the list has too few records to compare"]
+  expect unchecked_in(stock(1, 2), ["prize"]) == ["no record has a value in the field prize"]
 }
 
 // Settles one probe on a shop that ignores its filter, and changes before each of these requests.
@@ -331,29 +316,11 @@ test "an outage is never a fault or a pass" (at_request: u8) with Service = Shop
 
 test "a total that's lost beside any parameter is one fault, which needs that parameter" {
   param = each("status", "not_status", "q", "name_from", "name_below", "min_price", "sort")
-  habits = Habits { style: each(shop.Style.all), counts_sparingly: each(false, true) }
+  habits = Habits { style: each(Style.all), counts_sparingly: each(false, true) }
   with Service = Shop { flaws: [:loses_total(param)], habits } {
     needs = if param == "sort" { "many" } else { param }
     expect summary(run(habits.reader(), 1, 5)) == "uncounted({needs})"
   }
-}
-
-table Ends      | field: Str | low: Str     | high: Str    | operators: (Str, Str) {
-  price_from_to | "price"    | "min_price"  | "max_price"  | ("at_least", "at_most")
-  price_from_lt | "price"    | "min_price"  | "price_lt"   | ("at_least", "below")
-  price_gt_to   | "price"    | "price_gt"   | "max_price"  | ("above", "at_most")
-  price_gt_lt   | "price"    | "price_gt"   | "price_lt"   | ("above", "below")
-  name_from_to  | "name"     | "name_from"  | "name_to"    | ("at_least", "at_most")
-  name_from_lt  | "name"     | "name_from"  | "name_below" | ("at_least", "below")
-  name_gt_to    | "name"     | "name_above" | "name_to"    | ("above", "at_most")
-  name_gt_lt    | "name"     | "name_above" | "name_below" | ("above", "below")
-}
-
-fn Ends.reader(self) -> Reader {
-  kind = if @field == "price" { "number" } else { "text" }
-  filters = `"` + @low + `": "` + @operators.0 + `", "` + @high + `": "` + @operators.1 + `"`
-  fields = `"` + @field + `": {"type": "` + kind + `", "filters": {` + filters + `}}`
-  Reader { description: description.parse(shop.describe(fields)), max_pages: 1000 }
 }
 
 test "refusing a range is a fault just when real values can make one that has room" (
@@ -362,19 +329,23 @@ test "refusing a range is a fault just when real values can make one that has ro
   empty_range: shop.EmptyRange,
   ignores_case: Bool,
 ) {
-  ends = each(Ends.all)
+  low = each(Param.all.filter(one => one.operator is "at_least" | "above"))
+  high =
+    each(Param.all.filter(one => one.field == low.field and one.operator is "at_most" | "below"))
+  reader = shop.describe([low, high]).reader()
   products = stock(seed, count)
   values = Set.of(products.filter_map(product => {
-    if ends.field == "name" { product.name.lower_ascii() } else { "{try product.price}" }
+    if low.field == "name" { product.name.lower_ascii() } else { "{try product.price}" }
   }))
 
   with Service = Shop { products, habits: Habits { empty_range, ignores_case } } {
-    expect summary(run(ends.reader(), seed, 3)) == ""
+    expect summary(run(reader, seed, 3)) == ""
 
-    Service.flaws = [:refuses_beside(ends.low, ends.high)]
-    has_room = values.size >= if ends.operators == ("at_least", "at_most") { 1 } else { 2 }
-    needs = [ends.low, ends.high].sorted().join(", ")
-    expect summary(run(ends.reader(), seed, 0)) == if has_room { "errors({needs})" } else { "" }
+    Service.flaws = [:refuses_beside(low.name, high.name)]
+    has_room = values.size
+      >= if (low.operator, high.operator) == ("at_least", "at_most") { 1 } else { 2 }
+    needs = [low.name, high.name].sorted().join(", ")
+    expect summary(run(reader, seed, 0)) == if has_room { "errors({needs})" } else { "" }
   }
 }
 
@@ -469,9 +440,7 @@ fn finds_one_tie(start: Int, is_fresh: Bool) -> Bool {
     price: if product.id == 12 { 11 } else { product.id },
   })
 
-  fields = `"price": {"type": "number", "ascending": "sort=price"}`
-  var reader = Reader { description: description.parse(shop.describe(fields)), max_pages: 1000 }
-  if edit reader.description.paging is some(paging) { paging.max_size = 11 }
+  reader = shop.describe([], [:price_up], Outline.new(:offset, 11)).reader()
   with Service = Shop { products, bugs: [:ties_reshuffled], requests: start * 10_000 } {
     run(reader, 1, 20, is_fresh).verdict() is :faulty
   }

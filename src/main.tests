@@ -1,13 +1,14 @@
 // These tests run the real main against a fake shop, on a simulated network.
 import server/scenarios { CommandResult, Peers, peer_address, run_command, set_peer }
-import ./testing/shop { Bug, Habits, Shop, stock }
+import ./testing/outline { Outline, Paging, Position }
+import ./testing/shop { Habits, Order, Shop, describe, stock }
 
 with scenarios
 
 with Peers = Shop {}
 
 fn with_tool(scene: fn()) {
-  shop_json = Habits {}.description()
+  shop_json = Habits {}.outline().json()
   scenarios.run(
     main,
     autostart: false,
@@ -149,8 +150,8 @@ test "a total or a sort alone is something to compare" {
   })
 }
 
-fn test_fields(fields: Str) -> CommandResult {
-  scenarios.write_file("shop.json", shop.describe(fields))
+fn test_described(described: Outline) -> CommandResult {
+  scenarios.write_file("shop.json", described.json())
   test_shop()
 }
 
@@ -158,7 +159,7 @@ test "a total that goes missing beside a filter is a fault" {
   Peers.products = stock(1, 60)
   Peers.flaws = [:loses_total("status")]
   with_tool(() => {
-    result = test_fields(`"status": {"type": "code", "filters": {"status": "equals"}}`)
+    result = test_described(describe([:status]))
     expect result.exit_code == 1 and result.stdout.count("Fault") == 1
     expect result.stdout.starts_with("""
       Fault 1: a search lists records without a total
@@ -173,9 +174,8 @@ test "later pages, and a search that finds nothing, may go without a total" {
   Peers.products = stock(1, 60)
   Peers.habits.counts_sparingly = true
   with_tool(() => {
-    expect test_fields(`"name": {"type": "text", "filters": {"name_below": "below"}}`).exit_code
-      == 0
-    expect test_fields(`"status": {"type": "code", "filters": {"status": "equals"}}`).exit_code == 0
+    expect test_described(describe([:name_below])).exit_code == 0
+    expect test_described(describe([:status])).exit_code == 0
   })
 }
 
@@ -188,14 +188,10 @@ test "a record with no price is a fault if both ends of a range let it through" 
   })
 }
 
-const by_search = `"name": {"type": "text", "filters": {"search": "search"}}`
-const by_q = `"name": {"type": "text", "filters": {"q": "contains"}}`
-const by_live = `"live": {"type": "boolean", "filters": {"live": "equals"}}`
-
 // The run has to give no verdict, and to say nothing else but `gaps`.
-fn expect_unchecked(fields: Str, gaps: [Str]) {
+fn expect_unchecked(described: Outline, gaps: [Str]) {
   with_tool(() => {
-    result = test_fields(fields)
+    result = test_described(described)
     (said, _) = result.stdout.cut_text("No verdict after")
     expect said == gaps.map(gap => "Not checked: {gap}.\n").join("")
     expect result.exit_code == 3
@@ -205,13 +201,13 @@ fn expect_unchecked(fields: Str, gaps: [Str]) {
 test "a search that's ignored gives no verdict" {
   Peers.products = stock(1, 60)
   Peers.flaws = [:ignores("search")]
-  expect_unchecked(by_search, ["the filter search was never seen to leave a record out"])
+  expect_unchecked(describe([:search]), ["the filter search was never seen to leave a record out"])
 }
 
 test "a search that finds nothing gives no verdict" {
   Peers.products = stock(1, 60)
   Peers.flaws = [:finds_nothing("search")]
-  expect_unchecked(by_search, ["the filter search was never seen to list a record"])
+  expect_unchecked(describe([:search]), ["the filter search was never seen to list a record"])
 }
 
 test "a search for whole words passes on names in Hindi" {
@@ -219,32 +215,32 @@ test "a search for whole words passes on names in Hindi" {
   Peers.products =
     stock(1, 12).map(product => shop.Product { ..product, name: names[product.id % 2] })
   Peers.habits.searching = :whole_words
-  with_tool(() => { expect test_fields(by_search).exit_code == 0 })
+  with_tool(() => { expect test_described(describe([:search])).exit_code == 0 })
 }
 
 test "a filter that every record passes gives no verdict, whether or not it works" {
   Peers.products = stock(1, 60)
   if each(false, true) { Peers.flaws = [:ignores("live")] }
-  expect_unchecked(by_live, ["the filter live was never seen to leave a record out"])
+  expect_unchecked(describe([:live]), ["the filter live was never seen to leave a record out"])
 }
 
 test "a filter is sent a word that tells the records apart" {
   Peers.products = shop.numbered(60)
   with_tool(() => {
-    expect test_fields(by_q).exit_code == 0
+    expect test_described(describe([:q])).exit_code == 0
     Peers.flaws = [:ignores("q")]
-    result = test_fields(by_q)
+    result = test_described(describe([:q]))
     expect result.exit_code == 1 and result.stdout.contains("Needs: q\n")
     expect result.stdout.count("Fault") == 1 and not result.stdout.contains("Not checked")
   })
 }
 
-const by_name = `"name": {"type": "text", "ascending": "sort=name", "descending": "sort=-name"}`
+const by_name = describe([], [:name_up, :name_down])
 
 test "a sort by a text that's ignored gives no verdict" {
   Peers.products = stock(1, 60)
   Peers.flaws = [:ignores_sort("name")]
-  expect_unchecked(`"name": {"type": "text", "ascending": "sort=name"}`, [
+  expect_unchecked(describe([], [:name_up]), [
     "the ascending sort by name lists the records just as the unsorted list does",
   ])
 }
@@ -269,8 +265,10 @@ test "swapped sorts by a text get no verdict, unless the description swaps them 
     "the descending sort by name runs backwards, from A to Z. {advice}",
   ])
 
-  swapped = `"name": {"type": "text", "ascending": "sort=-name", "descending": "sort=name"}`
-  with_tool(() => { expect test_fields(swapped).exit_code == 0 })
+  var swapped = copy by_name
+  swapped.fields["name"].ascending = "sort=-name"
+  swapped.fields["name"].descending = "sort=name"
+  with_tool(() => { expect test_described(swapped).exit_code == 0 })
 }
 
 test "a text that ascends from low to high passes" {
@@ -280,17 +278,13 @@ test "a text that ascends from low to high passes" {
   })
 
   Peers.flaws = [:swaps_directions("name")]
-  with_tool(() => { expect test_fields(by_name).exit_code == 0 })
+  with_tool(() => { expect test_described(by_name).exit_code == 0 })
 }
 
 test "a sort by a text that comes in a new order each time is a fault" {
   Peers.flaws = [:shuffles("name")]
   with_tool(() => {
-    scenarios.write_file(
-      "shop.json",
-      `{"records": "items", "fields": {"name": {"type": "text", "ascending": "sort=name"}}}`,
-    )
-    result = test_shop()
+    result = test_described(Outline { ..describe([], [:name_up]), total: none, paging: none })
     expect result.exit_code == 1 and result.stdout.contains("Needs: sort by name\n")
   })
 }
@@ -298,10 +292,9 @@ test "a sort by a text that comes in a new order each time is a fault" {
 test "a sort by a field with one value gives no verdict" {
   Peers.products = stock(1, 60).map(product => shop.Product { ..product, price: 5 })
   Peers.flaws = [:ignores_sort("-price")]
-  expect_unchecked(
-    `"price": {"type": "number", "ascending": "sort=price", "descending": "sort=-price"}`,
-    ["the sort by price had fewer than two different values to put in order"],
-  )
+  expect_unchecked(describe([], [:price_up, :price_down]), [
+    "the sort by price had fewer than two different values to put in order",
+  ])
 }
 
 test "a list that's already in order of name passes, if both sorts work" {
@@ -311,18 +304,18 @@ test "a list that's already in order of name passes, if both sorts work" {
   })
 
   Peers.habits.ignores_case = true
-  with_tool(() => { expect test_fields(by_name).exit_code == 0 })
+  with_tool(() => { expect test_described(by_name).exit_code == 0 })
 }
 
-const by_price = `"price": {"type": "number", "ascending": "sort=price", `
-  + `"descending": "sort=-price", "filters": {"min_price": "at_least", "max_price": "at_most"}}`
+const by_price = describe([:min_price, :max_price], [:price_up, :price_down])
+const by_price_and_name = describe([:min_price, :max_price], Order.all)
 
 test "writes to an undescribed field that orders the list, or its ties, aren't faults" {
   Peers.products = stock(1, 60)
   Peers.habits.recency = each(shop.Recency.orders_list, :breaks_ties)
   Peers.writer = shop.Writer { positions: shop.scattered(0, 60), period: each(5, 20) }
   with_tool(() => {
-    result = test_fields("{by_price}, {by_name}")
+    result = test_described(by_price_and_name)
     expect not result.stdout.contains("Fault")
     expect result.exit_code == 0 or (result.exit_code == 3 and result.stdout.contains("updated_at"))
   })
@@ -332,7 +325,7 @@ test "signed URLs neither keep a correct shop from passing nor hide a plain bug"
   Peers.products = stock(1, 60)
   Peers.habits.signs_urls = true
   with_tool(() => {
-    expect test_fields("{by_price}, {by_name}")
+    expect test_described(by_price_and_name)
       == CommandResult { stdout: "The answers agree in 59 comparisons, on 60 records.\n" }
 
     Peers.bugs = [:min_price_exclusive]
@@ -347,15 +340,14 @@ test "shuffled ties beside signed URLs get no verdict until the URLs are ignored
   Peers.habits.signs_urls = true
   Peers.bugs = [:ties_reshuffled]
   with_tool(() => {
-    doubted = test_fields(by_price)
+    doubted = test_described(by_price)
     expect doubted.exit_code == 3
     expect doubted.stdout.contains(
       "\nUndescribed fields that changed: photo.url. Put any that can't affect a search or its "
         + "order in the description's \"ignore\".\n"
     )
 
-    scenarios.write_file("shop.json", `{"ignore": ["photo"], ` + shop.describe(by_price)[1..])
-    result = test_shop()
+    result = test_described(Outline { ..by_price, ignore: ["photo"] })
     expect result.exit_code == 1 and result.stdout.count("Fault") == 1
     expect result.stdout.starts_with("Fault 1: a list has a record twice\n  Needs: sort by price\n")
     expect not result.stdout.contains("photo")
@@ -402,9 +394,11 @@ test "a shop may refuse a range with no room, but not every range" {
   Peers.products =
     stock(1, 60).map(product => shop.Product { ..product, price: product.id % 2 * 10 })
   Peers.habits.empty_range = :bad_request
-  fields = `"price": {"type": "number", "filters": {"min_price": "at_least", "price_lt": "below"}}`
   with_tool(() => {
-    scenarios.write_file("shop.json", shop.describe("{fields}, {by_name}"))
+    scenarios.write_file(
+      "shop.json",
+      describe([:min_price, :price_lt], [:name_up, :name_down]).json(),
+    )
     command = "{peer_address("shop")}/products shop.json"
     expect run_command(command).exit_code == 0
 
@@ -427,7 +421,7 @@ test "writes behind a page that answers 400 aren't taken for faults" {
   }
 
   with_tool(() => {
-    result = test_fields("{by_price}, {by_name}")
+    result = test_described(by_price_and_name)
     expect result.exit_code == 1 and result.stdout.count("Fault") == 1
     expect result.stdout.starts_with("Fault 1: paging loses a record\n  Needs: no filter or sort\n")
   })
@@ -508,16 +502,11 @@ test "reuse works with a total and a cursor in headers, and keeps nothing for th
   Peers.products = stock(1, 60)
   Peers.habits.style = :cursor
   Peers.uses_headers = true
+  by = Position { style: "cursor", param: "after", next: :header("x-next") }
+  paging = Paging { size: "limit", max_size: 10, by }
+  described = Outline { ..by_price, total: :header("x-total"), paging }
   with_tool(() => {
-    scenarios.write_file(
-      "shop.json",
-      `{"records": "items", "total": {"header": "x-total"}, "paging": {"size": "limit", `
-        + `"max_size": 10, "by": {"style": "cursor", "param": "after", "next": {"header": "x-next"}}}, `
-        + `"fields": {`
-        + by_price
-        + `}}`,
-    )
-    result = test_shop()
+    result = test_described(described)
     expect result.exit_code == 0 and result == test_shop("--fresh")
     sent = queries_sent("")
     expect sent.size < queries_sent("--fresh").size and sent == queries_sent("")

@@ -3,6 +3,7 @@ import ./description { PageSize }
 import ./search { Search }
 import ./service { Service }
 import ./testing/helpers { will_answer }
+import ./testing/outline { Style }
 import ./testing/shop { Habits, Shop, stock }
 
 type Few = Int where 0 <= it <= 12
@@ -30,7 +31,7 @@ test "paging that never moves on is given up" {
     will_answer(200, `{"items": [{"id": 1}], "total": 5, "next": "a"}`)
   }
 
-  expect read_all(Habits { style: each(shop.Style.offset, :cursor) }, 1).end == :stuck
+  expect read_all(Habits { style: each(Style.offset, :cursor) }, 1).end == :stuck
 }
 
 test "a cursor is followed past an empty page, until it stops changing" {

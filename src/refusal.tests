@@ -3,7 +3,8 @@ import ./checks/paging
 import ./listing { Read }
 import ./search { Filter, Search }
 import ./testing/helpers { name, price, will_answer }
-import ./testing/shop { Habits, Style }
+import ./testing/outline { Style }
+import ./testing/shop { Habits }
 
 // The list for these filters, if its page at `index` is answered with `status`.
 fn refused_at(index: Int, status: u16, style: Style, filters: List<Filter>) -> Listing {

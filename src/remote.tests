@@ -8,7 +8,7 @@ with scenarios
 with Peers = Shop { authorization: none }
 
 fn with_tool(scene: fn()) {
-  described = shop.describe(`"status": {"type": "code", "filters": {"status": "equals"}}`)
+  described = shop.describe([:status]).json()
   scenarios.run(main.main, autostart: false, files: [("shop.json", described)], scene)
 }
 

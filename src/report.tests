@@ -44,8 +44,7 @@ test "a run on changing data says what it set aside, and how little it settled"
 
 test "a list that's shuffled for every page gets no verdict, and a word about unsteady paging"
     with Service = Shop { bugs: [:unsorted_reshuffled] } {
-  var reader = Habits {}.reader()
-  reader.description.fields.retain((name, _) => name == "status")
+  reader = Habits {}.outline().only(["status"]).reader()
   said = Report { address: "SHOP", shows_all: false }.write(hunt.run(reader, 1, 0))
   expect said.contains(" Unsteady paging can look the same as changing data.\nNo verdict after ")
 }

@@ -1,34 +1,16 @@
 // Whole runs on small shops, whose records may or may not be able to show a filter or a sort at
 // work.
-import ./description
 import ./hunt
-import ./reader { Reader }
 import ./report { Report }
 import ./service { Service }
-import ./testing/shop { Flaw, Habits, Product, Searching, Shop, stock }
+import ./testing/outline { Outline, Style }
+import ./testing/shop { Flaw, Habits, Order, Param, Product, Searching, Shop, describe, stock }
 
-fn report_on(fields: Str, seed: Int = 1) -> Text {
-  reader = Reader { description: description.parse(shop.describe(fields)), max_pages: 1000 }
-  Report { address: "SHOP", shows_all: true }.write(hunt.run(reader, seed, 0))
+fn report_on(described: Outline, seed: Int = 1) -> Text {
+  Report { address: "SHOP", shows_all: true }.write(hunt.run(described.reader(), seed, 0))
 }
 
 fn passes(said: Str) -> Bool { said.starts_with("The answers agree") }
-
-table Param  | field: Str | kind: Str | operator: Str {
-  status     | "status"   | "code"    | "equals"
-  not_status | "status"   | "code"    | "not_equals"
-  live       | "live"     | "boolean" | "equals"
-  min_price  | "price"    | "number"  | "at_least"
-  max_price  | "price"    | "number"  | "at_most"
-  name_from  | "name"     | "text"    | "at_least"
-  name_below | "name"     | "text"    | "below"
-  q          | "name"     | "text"    | "contains"
-  search     | "name"     | "text"    | "search"
-}
-
-fn Param.described(self) -> Text {
-  `"` + @field + `": {"type": "` + @kind + `", "filters": {"` + @name + `": "` + @operator + `"}}`
-}
 
 // The names share words, and some differ only in case or in their words' order.
 table Name | written: Str {
@@ -59,8 +41,12 @@ fn real_values(param: Param, product: Product) -> List<Text> {
   match param {
     :status | :not_status => [product.status]
     :live => ["{product.live}"]
-    :min_price | :max_price => if product.price is some(price) { ["{price}"] } else { [] }
-    :name_from | :name_below => [product.name]
+    :min_price | :price_gt | :max_price | :price_lt => if product.price is some(price) {
+      ["{price}"]
+    } else {
+      []
+    }
+    :name_from | :name_above | :name_to | :name_below => [product.name]
     :q => words + [product.name]
     :search => words
   }
@@ -78,7 +64,7 @@ test "a correct filter passes just when real values can show it at work" (
     counts = stocked
       .flat_map(product => real_values(param, product))
       .filter_map(wanted => Service.count(param.name, wanted))
-    said = report_on(param.described(), seed)
+    said = report_on(describe([param]), seed)
     expect not said.contains("Fault")
     expect passes(said) == (counts.any(n => n > 0) and counts.any(n => n < items.size))
     expect passes(said) or said.contains(" {param.name}")
@@ -92,7 +78,7 @@ test "a filter that does nothing or finds nothing never passes, and is named onc
   param = each(Param.all)
   flaw = each(Flaw.ignores(param.name), Flaw.finds_nothing(param.name))
   with Service = Shop { products: products(items), flaws: [flaw] } {
-    lines = report_on(param.described(), seed).lines().map(line => "{line}")
+    lines = report_on(describe([param]), seed).lines().map(line => "{line}")
     is_blamed = lines.has("  Needs: {param.name}")
     gaps = lines.count(line => line.starts_with("Not checked:") and line.contains(" {param.name}"))
     expect gaps == if is_blamed { 0 } else { 1 }
@@ -103,13 +89,13 @@ test "a filter that does nothing or finds nothing never passes, and is named onc
 test "a record that another writer removes doesn't pass for one that a search left out" {
   with Service = Shop { flaws: [:ignores("search")] } {
     Service.schedule(:remove, each(1..150))
-    expect not passes(report_on(Param.search.described()))
+    expect not passes(report_on(describe([:search])))
   }
 }
 
 test "both times that a record is seen to be left out, the plain list is asked for afresh" {
   with Service = Shop { products: stock(1, 5) } {
-    expect passes(report_on(Param.status.described()))
+    expect passes(report_on(describe([:status])))
     sent = Service.get.calls.map(call => "{call.args.query}")
     plain = "limit=10&offset=0"
     expect ["new", "used", "sold"].any(status => {
@@ -121,12 +107,7 @@ test "both times that a record is seen to be left out, the plain list is asked f
 
 test "a filter's line tells of the limit on further words just when some were left unsent" {
   count = each(100, 101, 120)
-  var reader = Reader {
-    description: description.parse(shop.describe(Param.search.described())),
-    max_pages: 9,
-  }
-
-  reader.description.paging = none
+  reader = describe([:search], start: Outline.new(:unpaged, 1)).reader()
 
   // With some seeds, the 101st word is in the sample, and so has been sent already.
   stocked = stock(1, count).map(product => Product { ..product, name: "w{product.id}" })
@@ -140,19 +121,17 @@ test "a filter's line tells of the limit on further words just when some were le
 }
 
 test "a word that tells is also sent beside each other filter and each sort" {
-  fields = `"name": {"type": "text", "filters": {"q": "contains"}, "ascending": "sort=name"}, `
-    + Param.status.described()
   (param, other) = each(("q", "status"), ("status", "q"), ("q", "sort"))
   with Service = Shop { products: shop.numbered(60), flaws: [:ignores_beside(param, other)] } {
     needs = if other == "sort" { "q + sort by name" } else { "q + status" }
-    expect report_on(fields).contains("Needs: {needs}\n")
+    expect report_on(describe([:q, :status], [:name_up])).contains("Needs: {needs}\n")
   }
 }
 
 test "a run that stops early only doubts a filter that it had finished with" {
   with Service = Shop { products: stock(1, 12) } {
     Service.schedule(:go_down, each(1..150))
-    said = report_on("{Param.live.described()}, {Param.name_below.described()}")
+    said = report_on(describe([:live, :name_below]))
     is_doubted = said.contains("Not checked: the filter live")
     expect said.count("Not checked") == if is_doubted { 1 } else { 0 }
     expect was_sent("live=") or not is_doubted
@@ -164,17 +143,6 @@ test "a run that stops early only doubts a filter that it had finished with" {
 
 fn was_sent(piece: Str) -> Bool {
   Service.get.calls.any(call => call.args.query.contains(piece))
-}
-
-table Order  | field: Str | kind: Str | direction: Str | sort: Str {
-  name_up    | "name"     | "text"    | "ascending"    | "name"
-  name_down  | "name"     | "text"    | "descending"   | "-name"
-  price_up   | "price"    | "number"  | "ascending"    | "price"
-  price_down | "price"    | "number"  | "descending"   | "-price"
-}
-
-fn Order.described(self) -> Text {
-  `"` + @field + `": {"type": "` + @kind + `", "` + @direction + `": "sort=` + @sort + `"}`
 }
 
 // A price has one digit, so it sorts as a text does.
@@ -196,7 +164,7 @@ test "a correct sort passes if it has two values to order" (items: Items, ignore
   order = each(Order.all)
   stocked = products(items)
   with Service = Shop { products: stocked, habits: Habits { ignores_case } } {
-    said = report_on(order.described())
+    said = report_on(describe([], [order]))
     expect not said.contains("Fault")
     expect passes(said) or Set.of(order.keys(stocked, ignores_case)).size < 2
     expect not passes(said) or Set.of(order.keys(stocked, false)).size >= 2
@@ -210,7 +178,7 @@ test "a sort that does nothing only passes if its list is in order anyway" (item
   is_backwards = flaw is :sorts_by_id(_) and order.direction == "descending"
   rows = if is_backwards { stocked.reversed() } else { stocked }
   with Service = Shop { products: stocked, flaws: [flaw] } {
-    said = report_on(order.described())
+    said = report_on(describe([], [order]))
     expect passes(said) == (order.is_shown_by(rows, false) or order.is_shown_by(rows, true))
     expect passes(said) or said.count("sort by {order.field}") == 1
     expect not (said.contains("Fault") and order.kind == "text")
@@ -240,7 +208,7 @@ test "a text sort is said to run backwards just when it lists five values the wr
   stocked = stock(1, names.size).map(product => Product { ..product, name: names[product.id - 1] })
   flaws: List<Flaw> = if is_swapped { [:swaps_directions("name")] } else { [] }
   with Service = Shop { products: stocked, habits: Habits { ignores_case }, flaws } {
-    said = report_on(order.described())
+    said = report_on(describe([], [order]))
     is_backwards = is_swapped and Set.of(names).size >= 5
     expect said.contains("Not checked: the {order.direction} sort by name runs backwards")
       == is_backwards
@@ -250,10 +218,8 @@ test "a text sort is said to run backwards just when it lists five values the wr
 
 test "a sort that lists at random is a fault, however little else is described" {
   order = each(Order.all)
-  style = each(shop.Style.all)
-  var reader = Habits { style }.reader()
-  reader.description.fields = description.parse(shop.describe(order.described())).fields
-  if edit reader.description.paging is some(paging) { paging.max_size = each(1, 12, 100) }
+  style = each(Style.all)
+  reader = describe([], [order], Outline.new(style, each(1, 12, 100))).reader()
   with Service = Shop { habits: Habits { style }, flaws: [:shuffles(order.sort)] } {
     expect hunt.run(reader, 1, 0).findings.blame("sort by {order.field}")
   }
@@ -262,14 +228,14 @@ test "a sort that lists at random is a fault, however little else is described" 
 test "another writer's change doesn't pass for the work of a sort" {
   with Service = Shop { flaws: [:ignores_sort("name")] } {
     Service.schedule(each(shop.Change.move, :add, :remove), each(1..100))
-    expect not passes(report_on(Order.name_up.described()))
+    expect not passes(report_on(describe([], [:name_up])))
   }
 }
 
 test "a run that stops early doesn't doubt a sort that it never sent" {
   with Service = Shop { products: stock(1, 12).map(product => Product { ..product, price: 5 }) } {
     Service.schedule(:go_down, each(1..50))
-    said = report_on(Order.price_up.described())
+    said = report_on(describe([], [:price_up]))
     expect was_sent("sort=") or not said.contains("Not checked")
   }
 }
@@ -277,7 +243,7 @@ test "a run that stops early doesn't doubt a sort that it never sent" {
 test "a sort that's in a fault isn't doubted too" {
   unpriced = stock(1, 12).map(product => Product { ..product, price: none })
   with Service = Shop { products: unpriced, bugs: [:price_sort_drops_nulls] } {
-    said = report_on(Order.price_up.described())
+    said = report_on(describe([], [:price_up]))
     expect said.contains("Needs: sort by price") and not said.contains("Not checked")
   }
 }

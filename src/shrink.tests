@@ -92,7 +92,7 @@ test "each bug's example shows its fault when it's run again" {
 fn left_of(flaw: boutique.Flaw) -> Text {
   habits = boutique.Habits { ignores_case: true }
   with Service = Boutique { habits, flaws: [flaw] } {
-    reader = Reader { description: description.parse(habits.description([:tags])), max_pages: 99 }
+    reader = habits.outline([:tags]).reader()
     baseline = Baseline.choose(reader)
     tags = Filter { ..ticked("tags[]", :any_of, ["eco", "gift", "sale"]), param: "tags" }
     probe = Probe { search: Search { sort: up("price") }, page_size: 10, relation: :combined(tags) }

@@ -1,6 +1,5 @@
 // Whole runs against the fake boutique.
 import ./baseline { Baseline }
-import ./description
 import ./filter_sighting { FilterSighting }
 import ./hunt
 import ./probe { Probe }
@@ -16,9 +15,7 @@ with Service = Boutique {}
 
 const tick_boxes: [Param] = [:min_price, :status, :tags, :all_tags, :no_tags, :color, :size]
 
-fn reader(params: [Param]) -> Reader {
-  Reader { description: description.parse(Service.habits.description(params)), max_pages: 1000 }
-}
+fn reader(params: [Param]) -> Reader { Service.habits.outline(params).reader() }
 
 fn report_on(found: Tally) -> Text { Report { address: "SHOP", shows_all: false }.write(found) }
 

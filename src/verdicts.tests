@@ -1,8 +1,6 @@
 // Whole runs against the fake catalog.
-import ./description
 import ./findings
 import ./hunt
-import ./reader { Reader }
 import ./service { Service }
 import ./tally { Tally }
 import ./testing/catalog { Catalog, Cursor, Flaw, Habits, Links, Mix, Param }
@@ -10,8 +8,7 @@ import ./testing/catalog { Catalog, Cursor, Flaw, Habits, Links, Mix, Param }
 with Service = Catalog {}
 
 fn run(seed: Int, random_count: Size = 0) -> Tally {
-  reader = Reader { description: description.parse(Service.description()), max_pages: 1000 }
-  hunt.run(reader, seed, random_count)
+  hunt.run(Service.outline().reader(), seed, random_count)
 }
 
 // With each of 20 seeds, and with random comparisons or without.

@@ -5,6 +5,7 @@ import random
 import url
 import web
 import /src/service { Service }
+import ./outline { Outline }
 
 pub data Garment is Json {
   id: Int,
@@ -109,26 +110,16 @@ pub table Param | field: Str         | kind: Str | operator: Str {
 }
 
 // Describes the sort, the variants' sizes and these filters.
-pub fn Habits.description(self, params: [Param]) -> Text {
-  var kinds = Map.of_pairs([("price", "number"), ("variants[].size", "code")])
-  for param in params { kinds[param.field] = param.kind }
-  fields = kinds.map((field, kind) => {
-    filters = params.filter(param => param.field == field).map(param => @filter(param)).join(", ")
-    sort = if field == "price" { `, "ascending": "sort=price"` } else { "" }
-    `"` + field + `": {"type": "` + kind + `", "filters": {` + filters + `}` + sort + `}`
-  })
+pub fn Habits.outline(self, params: [Param]) -> Outline {
+  var described = Outline.new(:offset, 10)
+  described.add_sort("price", "number", "price")
+  described.add_field("variants[].size", "code")
+  for param in params {
+    separator: Text? = if @joins(param) { "," } else { none }
+    described.add_filter(param.field, param.kind, param.name, param.operator, separator)
+  }
 
-  `{"records": "items", "total": {"body": "total"}, `
-    + `"paging": {"size": "limit", "max_size": 10, "by": {"style": "offset", "param": "offset"}}, `
-    + `"fields": {`
-    + fields.join(", ")
-    + `}}`
-}
-
-fn Habits.filter(self, param: Param) -> Text {
-  operator = json.quote(param.operator)
-  usage = if @joins(param) { `{"operator": ` + operator + `, "separator": ","}` } else { operator }
-  "{json.quote(param.name)}: {usage}"
+  described
 }
 
 fn Habits.joins(self, param: Param) -> Bool { @joins_values and param.operator.ends_with("_of") }

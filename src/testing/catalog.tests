@@ -7,6 +7,7 @@ import url
 import web
 import server/scenarios { FakeResponse, PeerRequest, Peers }
 import /src/service { Service }
+import ./outline { Outline }
 
 pub data Item is Json {
   id: Int,
@@ -131,29 +132,14 @@ pub shared data Catalog {
   given: Set<Text> = Set(),  // the query of each link so far
 }
 
-pub fn Catalog.description(self) -> Text {
-  var kinds = Map.of(@params, param => ("{param.field}", "{param.kind}"))
-  if @has_sort { kinds["price"] = "number" }
-  fields = kinds.map((field, kind) => {
-    filters = @params
-      .filter(param => param.field == field)
-      .map(param => "{json.quote(param.name)}: {json.quote(param.operator)}")
-    sort = if @has_sort and field == "price" { `, "ascending": "sort=price"` } else { "" }
-    `"` + field + `": {"type": "` + kind + `", "filters": {` + filters.join(", ") + `}` + sort + `}`
-  })
-
-  by = if @links is none {
-    `{"style": "offset", "param": "offset"}`
-  } else {
-    `{"style": "cursor", "param": "after", "next": {"body": "next"}}`
+pub fn Catalog.outline(self) -> Outline {
+  var described = Outline.new(if @links is none { :offset } else { :cursor }, 25)
+  for param in @params {
+    described.add_filter(param.field, param.kind, param.name, param.operator)
   }
 
-  `{"records": "items", "total": {"body": "total"}, `
-    + `"paging": {"size": "limit", "max_size": 25, "by": `
-    + by
-    + `}, "fields": {`
-    + fields.join(", ")
-    + `}}`
+  if @has_sort { described.add_sort("price", "number", "price") }
+  described
 }
 
 type Query = Map<Text, Text>

@@ -5,9 +5,9 @@ import random
 import url
 import web
 import server/scenarios { FakeResponse, PeerRequest, Peers }
-import /src/description
 import /src/reader { Reader }
 import /src/service { Service }
+import ./outline { Outline, Style }
 
 pub data Product is Json {
   id: Int,
@@ -21,7 +21,6 @@ pub data Product is Json {
 
 pub data Photo { url: Text }
 
-pub type Style = offset | page | cursor | unpaged
 pub type PastEnd = empty | not_found | bad_request | last_page
 pub type Searching = anywhere | at_start | whole_words | skips_short_words | refuses_short_words
 pub type EmptyRange = finds_nothing | bad_request | unprocessable
@@ -115,41 +114,53 @@ pub fn numbered(count: Size) -> List<Product> {
   stock(1, count).map(product => Product { ..product, name: "Product {product.id}" })
 }
 
-pub fn Habits.description(self, ties: Str = `{"order": "any"}`) -> Text {
-  by = match @style {
-    :offset => `{"style": "offset", "param": "offset"}`
-    :page => `{"style": "page", "param": "page"}`
-    :cursor => `{"style": "cursor", "param": "after", "next": {"body": "next"}}`
-    :unpaged => ""
+pub table Param | field: Str | kind: Str | operator: Str {
+  status        | "status"   | "code"    | "equals"
+  not_status    | "status"   | "code"    | "not_equals"
+  live          | "live"     | "boolean" | "equals"
+  q             | "name"     | "text"    | "contains"
+  search        | "name"     | "text"    | "search"
+  name_from     | "name"     | "text"    | "at_least"
+  name_above    | "name"     | "text"    | "above"
+  name_to       | "name"     | "text"    | "at_most"
+  name_below    | "name"     | "text"    | "below"
+  min_price     | "price"    | "number"  | "at_least"
+  price_gt      | "price"    | "number"  | "above"
+  max_price     | "price"    | "number"  | "at_most"
+  price_lt      | "price"    | "number"  | "below"
+}
+
+pub table Order | field: Str | kind: Str | direction: Str | sort: Str {
+  name_up       | "name"     | "text"    | "ascending"    | "name"
+  name_down     | "name"     | "text"    | "descending"   | "-name"
+  price_up      | "price"    | "number"  | "ascending"    | "price"
+  price_down    | "price"    | "number"  | "descending"   | "-price"
+}
+
+// Describes just these filters and sorts.
+pub fn describe(
+  params: [Param],
+  orders: [Order] = [],
+  take start: Outline = Outline.new(:offset, 10),
+) -> Outline {
+  for param in params {
+    start.add_filter(param.field, param.kind, param.name, param.operator)
   }
 
-  var text = `{"records": "items", "ties": ` + ties
-  if @has_total { text += `, "total": {"body": "total"}` }
-  if by != "" {
-    text += `, "paging": {"size": "limit", "max_size": 12, "by": ` + by + `}`
-  }
-
-  text
-    + `, "fields": {"id": {"type": "number"}, `
-    + `"status": {"type": "code", "filters": {"status": "equals", "not_status": "not_equals"}}, `
-    + `"name": {"type": "text", "ascending": "sort=name", "descending": "sort=-name", `
-    + `"filters": {"q": "contains", "name_from": "at_least", "name_below": "below"}}, `
-    + `"price": {"type": "number", "ascending": "sort=price", "descending": "sort=-price", `
-    + `"filters": {"min_price": "at_least", "max_price": "at_most"}}}}`
+  for order in orders { start.add_sort(order.field, order.kind, order.sort) }
+  start
 }
 
-// Describes just these fields, of a shop with the usual habits and 10 records to a page.
-pub fn describe(fields: Str) -> Text {
-  `{"records": "items", "total": {"body": "total"}, `
-    + `"paging": {"size": "limit", "max_size": 10, "by": {"style": "offset", "param": "offset"}}, `
-    + `"fields": {`
-    + fields
-    + `}}`
+// Describes the id, seven filters and every sort, with 12 records to a page.
+pub fn Habits.outline(self) -> Outline {
+  var start = Outline.new(@style, 12)
+  if not @has_total { start.total = none }
+  start.add_field("id", "number")
+  params: [Param] = [:status, :not_status, :q, :name_from, :name_below, :min_price, :max_price]
+  describe(params, Order.all, start)
 }
 
-pub fn Habits.reader(self, ties: Str = `{"order": "any"}`) -> Reader {
-  Reader { description: description.parse(@description(ties)), max_pages: 1000 }
-}
+pub fn Habits.reader(self) -> Reader { @outline().reader() }
 
 pub Shop is Service {
   fn get(edit self, query: Str) -> Service.get {
