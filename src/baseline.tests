@@ -48,14 +48,14 @@ test "a baseline notices the least change to a record on any page, described or 
 }
 
 test "a list that pages unsteadily is watched through a sort" {
-  with Service = Shop { bugs: [:unsorted_reshuffled] } {
+  with Service = Shop { flaws: [:unsorted_reshuffled] } {
     baseline = Baseline.choose(Habits {}.reader())
     expect baseline.whole.search.sort?.query == "sort=name" and baseline.records.size == 30
   }
 }
 
 test "a sort that hides records isn't watched in place of the whole list" {
-  with Service = Shop { products: stock(1, 24), bugs: [:price_sort_drops_nulls] } {
+  with Service = Shop { products: stock(1, 24), flaws: [:price_sort_drops_nulls] } {
     reader = Habits {}.outline().only(["price"]).reader()
     Service.schedule(:reprice, 3)
     expect Baseline.choose(reader).records.size == 24

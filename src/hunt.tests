@@ -3,7 +3,8 @@ import ./service { Service }
 import ./tally { Verdict }
 import ./testing/helpers
 import ./testing/outline { Outline, Style, Ties }
-import ./testing/shop { Bug, Change, Habits, Param, Shop, stock }
+import ./testing/planted { Planted }
+import ./testing/shop { Change, Flaw, Habits, Param, Shop, stock }
 
 // A line for each fault, with its area and the parameters that it needs.
 fn summary(hunt: Tally) -> Text {
@@ -15,58 +16,32 @@ fn summary(hunt: Tally) -> Text {
   lines.sorted().join(" ")
 }
 
-fn faults(bugs: [Bug], habits: Habits = Habits {}, seed: Int = 1) -> Text {
-  with Service = Shop { bugs: copy bugs, habits } { summary(run(habits.reader(), seed, 20)) }
-}
-
-table expected(bug: Bug) -> Str {
-  :status_ignored                => "extra(status)"
-  :min_price_exclusive           => "missing(min_price)"
-  :name_below_inclusive          => "extra(name_below)"
-  :name_from_matches_only_equals => "missing(name_below, name_from)"
-  :status_lost_beside_max_price  => "extra(max_price, status)"
-  :filters_joined_by_or          => "extra(many)"
-  :search_crashes_with_status    => "errors(q, status)"
-  :prices_sorted_as_text         => "order(sort by price)"
-  :name_never_descends           => "order(sort by name)"
-  :price_sort_drops_nulls        => "missing(sort by price)"
-  :sort_lost_beside_filter       => "order(many)"
-  :ties_reshuffled               => "paging(many)"
-  :unsorted_reshuffled           => "paging()"
-  :pages_skip_one                => "paging()"
-  :pages_overlap                 => "paging()"
-  :first_page_skipped            => "paging()"
-  :position_ignored              => "paging()"
-  :one_too_many                  => "paging()"
-  :total_ignores_filters         => "overcount(many)"
-  :total_counts_page             => "undercount()"
+fn faults(flaws: [Flaw], habits: Habits = Habits {}, seed: Int = 1) -> Text {
+  with Service = Shop { flaws: copy flaws, habits } { summary(run(habits.reader(), seed, 20)) }
 }
 
 test "each bug is reported as one fault" {
-  bug = each(Bug.all)
-  expect faults([bug], Habits { style: each(Style.offset, :page, :cursor) }) == expected(bug)
+  bug = each(Planted.all)
+  expect faults([bug.flaw], Habits { style: each(Style.offset, :page, :cursor) }) == bug.fault
 }
 
 test "each bug is reported as one fault, whatever the seed" (
-  bug: Bug,
+  bug: Planted,
   seed: Int,
   ignores_case: Bool,
 ) {
-  expect faults([bug], Habits { ignores_case }, seed) == expected(bug)
+  expect faults([bug.flaw], Habits { ignores_case }, seed) == bug.fault
 }
 
 test "signed URLs only hide a bug that lists the records differently each time" {
-  bug = each(Bug.all)
-  if bug is :ties_reshuffled | :unsorted_reshuffled { return }
-  expect faults([bug], Habits { signs_urls: true }) == expected(bug)
+  bug = each(Planted.all)
+  if bug.flaw is :ties_reshuffled | :unsorted_reshuffled { return }
+  expect faults([bug.flaw], Habits { signs_urls: true }) == bug.fault
 }
 
 test "broken paging is found, and nothing else is blamed, with no total to go by" {
-  bug = each(
-    Bug.ties_reshuffled, :unsorted_reshuffled, :pages_skip_one, :pages_overlap, :first_page_skipped,
-    :position_ignored,
-  )
-  expect faults([bug], Habits { has_total: false }) == expected(bug)
+  bug = each(Planted.ties, :unsorted, :skipping, :overlapping, :first_page, :position)
+  expect faults([bug.flaw], Habits { has_total: false }) == bug.fault
 }
 
 type Stocked = Int where 2 <= it <= 26
@@ -77,7 +52,7 @@ test "any one record that's repeated or lost among ties is a fault of paging" (
   position: u8,
 ) {
   id = Int(position) % count + 1
-  flaw = each(shop.Flaw.repeats(id), shop.Flaw.skips(id))
+  flaw = each(Flaw.repeats(id), Flaw.skips(id))
   tied = stock(1, count).map(product => shop.Product { ..product, price: 5 })
   reader = habits.outline().only(["price"]).reader()
   with Service = Shop { products: tied, habits, flaws: [flaw] } {
@@ -88,15 +63,9 @@ test "any one record that's repeated or lost among ties is a fault of paging" (
 }
 
 test "several bugs at once are told apart" (seed: Int) {
-  bugs: [Bug] = [
-    :min_price_exclusive,
-    :status_lost_beside_max_price,
-    :search_crashes_with_status,
-    :prices_sorted_as_text,
-    :ties_reshuffled,
-    :total_ignores_filters,
-  ]
-  expect faults(bugs, seed: seed) == bugs.map(expected).sorted().join(" ")
+  bugs: [Planted] = [:min_price, :status_lost, :crash, :price_order, :ties, :high_total]
+  expect faults(bugs.map(bug => bug.flaw), seed: seed)
+    == bugs.map(bug => bug.fault).sorted().join(" ")
 }
 
 type Write = reprice | add | remove
@@ -159,7 +128,7 @@ test "a correct service isn't accused while a value keeps changing back, describ
 }
 
 test "data that never holds still gives no verdict"
-    with Service = Shop { bugs: [:status_ignored] } {
+    with Service = Shop { flaws: [:ignores("status")] } {
   for at_request in 1..20_000 { Service.schedule(:reprice, at_request) }
   hunt = run(Habits {}.reader(), 1, 0)
   expect hunt.verdict() == :inconclusive and hunt.baseline_moves > 0
@@ -221,8 +190,8 @@ test "behind a refused page, even a price that keeps changing back adds no fault
 
 test "on still data, a plain list that loses some records doesn't hide a filter's fault" {
   habits = Habits { past_end: each(shop.PastEnd.all) }
-  expect faults([:pages_skip_one, :status_ignored], habits) == "extra(status) paging()"
-  expect faults([each(Bug.first_page_skipped, :position_ignored), :status_ignored])
+  expect faults([:pages_skip_one, :ignores("status")], habits) == "extra(status) paging()"
+  expect faults([each(Flaw.first_page_skipped, :position_ignored), :ignores("status")])
     == "extra(status) paging()"
 }
 
@@ -250,7 +219,7 @@ test "a promise of stable ties is checked with no filter, and with no choice of 
   described = shop.describe([], [:price_up], Outline.new(style, 1))
   reader = Outline { ..described, total: none, ties: Ties { order: "stable" } }.reader()
   with Service = Shop {} { expect run(reader, 1, 5).verdict() == :agrees }
-  with Service = Shop { bugs: [:ties_reshuffled] } {
+  with Service = Shop { flaws: [:ties_reshuffled] } {
     area = if style is :unpaged { "ties" } else { "paging" }
     expect summary(run(reader, 1, 5)) == "{area}(sort by price)"
   }
@@ -283,7 +252,7 @@ test "one record, or a field that no record has, is too little even with no filt
 // Settles one probe on a shop that ignores its filter, and changes before each of these requests.
 // The probe reads one page, and so does the baseline.
 fn tried_with(change: Change, at_requests: [Int]) -> Tally {
-  with Service = Shop { products: stock(1, 5), bugs: [:status_ignored] } {
+  with Service = Shop { products: stock(1, 5), flaws: [:ignores("status")] } {
     reader = Habits {}.reader()
     baseline = Baseline.choose(reader)
     offer = Offer { param: "status", field: "status", operator: :equals }
@@ -360,7 +329,7 @@ fn run_on(take served: Shop, seed: Int, is_fresh: Bool) -> Run {
   }
 }
 
-type Bugs = List<Bug> where it.size <= 2
+type Bugs = List<Planted> where it.size <= 2
 
 test "where answers go only by the URL, reuse changes nothing but how often each is asked for" (
   bugs: Bugs,
@@ -369,12 +338,13 @@ test "where answers go only by the URL, reuse changes nothing but how often each
   seed: Int,
 ) {
   set_time_limit(120s)
-  fixed = bugs.filter(bug => bug is not :ties_reshuffled | :unsorted_reshuffled)
+  fixed =
+    bugs.map(bug => bug.flaw).filter(flaw => flaw is not :ties_reshuffled | :unsorted_reshuffled)
   [reusing, fresh] = [false, true].map(is_fresh => {
     served = Shop {
       products: stock(seed, count),
       habits: Habits { ..habits, signs_urls: false },
-      bugs: fixed,
+      flaws: fixed,
     }
 
     run_on(served, seed, is_fresh)
@@ -414,7 +384,7 @@ test "a list that has gone out of date is asked for again, and nothing is set as
 test "a wrong answer beside a reused list is still set aside if it doesn't repeat"
     with Service = Shop { products: stock(1, 5) } {
   hunt = tried_again(() => {
-    Service.bugs = [:total_ignores_filters]
+    Service.flaws = [:total_ignores_filters]
     Service.schedule(:mend, 2)
   })
 
@@ -441,7 +411,7 @@ fn finds_one_tie(start: Int, is_fresh: Bool) -> Bool {
   })
 
   reader = shop.describe([], [:price_up], Outline.new(:offset, 11)).reader()
-  with Service = Shop { products, bugs: [:ties_reshuffled], requests: start * 10_000 } {
+  with Service = Shop { products, flaws: [:ties_reshuffled], requests: start * 10_000 } {
     run(reader, 1, 20, is_fresh).verdict() is :faulty
   }
 }

@@ -33,7 +33,7 @@ test "a correct shop passes" {
 }
 
 test "each fault is printed with its requests" {
-  Peers.bugs = [:min_price_exclusive, :status_lost_beside_max_price]
+  Peers.flaws = [:min_price_exclusive, :ignores_beside("status", "max_price")]
   with_tool(() => {
     report = """
       Fault 1: a filter leaves out a record that matches it
@@ -57,7 +57,7 @@ test "each fault is printed with its requests" {
 }
 
 test "--all shows the requests for each form of a fault" {
-  Peers.bugs = [:total_ignores_filters]
+  Peers.flaws = [:total_ignores_filters]
   with_tool(() => {
     brief = test_shop().stdout
     expect brief.count("Needs:") == 1 and brief.contains("Also with (see --all): not_status; q;")
@@ -328,7 +328,7 @@ test "signed URLs neither keep a correct shop from passing nor hide a plain bug"
     expect test_described(by_price_and_name)
       == CommandResult { stdout: "The answers agree in 59 comparisons, on 60 records.\n" }
 
-    Peers.bugs = [:min_price_exclusive]
+    Peers.flaws = [:min_price_exclusive]
     result = test_shop()
     expect result.exit_code == 1 and result.stdout.count("Fault") == 1
     expect result.stdout.contains("Needs: min_price\n") and not result.stdout.contains("photo")
@@ -338,7 +338,7 @@ test "signed URLs neither keep a correct shop from passing nor hide a plain bug"
 test "shuffled ties beside signed URLs get no verdict until the URLs are ignored" {
   Peers.products = stock(1, 60)
   Peers.habits.signs_urls = true
-  Peers.bugs = [:ties_reshuffled]
+  Peers.flaws = [:ties_reshuffled]
   with_tool(() => {
     doubted = test_described(by_price)
     expect doubted.exit_code == 3

@@ -1,13 +1,13 @@
 import random
 import ./service { Service }
 import ./testing/helpers { blank, down, listed, name, named, price, priced, up }
-import ./testing/shop { Bug, Habits, Shop }
+import ./testing/shop { Flaw, Habits, Shop }
 
-// Runs the probe on a correct shop, which has to agree, and then on one with the bug.
-fn symptoms(bug: Bug, sort: Sort?, relation: Relation) -> Text {
+// Runs the probe on a correct shop, which has to agree, and then on one with the flaw.
+fn symptoms(flaw: Flaw, sort: Sort?, relation: Relation) -> Text {
   probe = Probe { search: Search { sort }, page_size: 12, relation }
   with Service = Shop {} { expect probe.run(Habits {}.reader()).is_empty() }
-  with Service = Shop { bugs: [bug] } {
+  with Service = Shop { flaws: [flaw] } {
     var names = probe.run(Habits {}.reader()).map(found => found.symptom.name)
     names.dedup()
     names.join(" ")

@@ -23,7 +23,7 @@ fn report_on_shop() -> Text {
 }
 
 test "a service's values can't send escapes to the terminal"
-    with Service = Shop { bugs: [:status_ignored] } {
+    with Service = Shop { flaws: [:ignores("status")] } {
   Service.products =
     Service.products.map(product => shop.Product { ..product, status: "\u{1b}[2J{product.status}" })
 
@@ -32,7 +32,7 @@ test "a service's values can't send escapes to the terminal"
 }
 
 test "a run on changing data says what it set aside, and how little it settled"
-    with Service = Shop { bugs: [:status_ignored] } {
+    with Service = Shop { flaws: [:ignores("status")] } {
   for at_request in 1..20_000 { Service.schedule(:reprice, at_request) }
   said = report_on_shop()
   expect said.contains(" contradictions seen while the data was changing.\n")
@@ -43,21 +43,21 @@ test "a run on changing data says what it set aside, and how little it settled"
 }
 
 test "a list that's shuffled for every page gets no verdict, and a word about unsteady paging"
-    with Service = Shop { bugs: [:unsorted_reshuffled] } {
+    with Service = Shop { flaws: [:unsorted_reshuffled] } {
   reader = Habits {}.outline().only(["status"]).reader()
   said = Report { address: "SHOP", shows_all: false }.write(hunt.run(reader, 1, 0))
   expect said.contains(" Unsteady paging can look the same as changing data.\nNo verdict after ")
 }
 
 test "a run that settles after a write has no word about unsteady paging"
-    with Service = Shop { bugs: [:total_counts_page] } {
+    with Service = Shop { flaws: [:total_counts_page] } {
   Service.schedule(:reprice, 35)
   said = report_on_shop()
   expect said.contains("1 contradiction seen while the data") and not said.contains("Unsteady")
 }
 
 test "a plain list with a failing page is a fault, and leaves other contradictions unjudged"
-    with Service = Shop { bugs: [:status_ignored], flaws: [:fails_from(12)] } {
+    with Service = Shop { flaws: [:ignores("status"), :fails_from(12)] } {
   said = report_on_shop()
   expect said.starts_with("Fault 1: a supported search fails\n") and said.count("Fault") == 1
   expect said.contains(
@@ -67,14 +67,14 @@ test "a plain list with a failing page is a fault, and leaves other contradictio
 }
 
 test "a plain list with a refused page is a fault, and other contradictions are set aside"
-    with Service = Shop { bugs: [:status_ignored], flaws: [:ends_at(1, 400)] } {
+    with Service = Shop { flaws: [:ignores("status"), :ends_at(1, 400)] } {
   said = report_on_shop()
   expect said.starts_with("Fault 1: paging loses a record\n") and said.count("Fault") == 1
   expect said.contains(" among records that the plain list lacks, which may have been changing.\n")
 }
 
 test "a run that stops early still prints the faults that it had found"
-    with Service = Shop { bugs: [:total_counts_page] } {
+    with Service = Shop { flaws: [:total_counts_page] } {
   Service.schedule(:go_down, 150)
   said = report_on_shop()
   expect said.starts_with(
@@ -84,12 +84,12 @@ test "a run that stops early still prints the faults that it had found"
 }
 
 test "undescribed fields are named, unless a described one changed too" {
-  with Service = Shop { bugs: [:status_ignored], habits: Habits { signs_urls: true } } {
+  with Service = Shop { flaws: [:ignores("status")], habits: Habits { signs_urls: true } } {
     for at_request in 1..20_000 { Service.schedule(:reprice, at_request) }
     expect not report_on_shop().contains("photo.url")
 
     Service.changes.clear()
-    Service.bugs = [:ties_reshuffled]
+    Service.flaws = [:ties_reshuffled]
     Service.writer = shop.Writer { positions: [0], period: 1 }
     expect report_on_shop().contains("Undescribed fields that changed: photo.url, updated_at.")
   }

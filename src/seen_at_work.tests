@@ -242,7 +242,7 @@ test "a run that stops early doesn't doubt a sort that it never sent" {
 
 test "a sort that's in a fault isn't doubted too" {
   unpriced = stock(1, 12).map(product => Product { ..product, price: none })
-  with Service = Shop { products: unpriced, bugs: [:price_sort_drops_nulls] } {
+  with Service = Shop { products: unpriced, flaws: [:price_sort_drops_nulls] } {
     said = report_on(describe([], [:price_up]))
     expect said.contains("Needs: sort by price") and not said.contains("Not checked")
   }

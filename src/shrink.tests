@@ -5,7 +5,8 @@ import ./probe { Relation }
 import ./service { Service }
 import ./testing/boutique { Boutique }
 import ./testing/helpers { ticked, up }
-import ./testing/shop { Bug, Habits, Shop, stock }
+import ./testing/planted { Planted }
+import ./testing/shop { Flaw, Habits, Shop, stock }
 import ./value { Value }
 
 fn filter(param: Str, field: Str, operator: Operator, written: Str) -> Filter {
@@ -19,8 +20,13 @@ const from_5 = filter("min_price", "price", :at_least, "5")
 const to_20 = filter("max_price", "price", :at_most, "20")
 
 // Returns the simplest fault, and that one shortened.
-fn shrunk(bugs: [Bug], symptom: Symptom, filters: [Filter], relation: Relation) -> (Fault, Fault) {
-  with Service = Shop { products: stock(1, 100), bugs: copy bugs } {
+fn shrunk(
+  flaws: [Flaw],
+  symptom: Symptom,
+  filters: [Filter],
+  relation: Relation,
+) -> (Fault, Fault) {
+  with Service = Shop { products: stock(1, 100), flaws: copy flaws } {
     reader = Habits {}.reader()
     baseline = Baseline.choose(reader)
     probe = Probe {
@@ -38,15 +44,23 @@ fn shrunk(bugs: [Bug], symptom: Symptom, filters: [Filter], relation: Relation) 
 }
 
 test "a fault of two filters keeps just those two, in one request" {
-  (fault, _) =
-    shrunk([:status_lost_beside_max_price], :stray, [to_20, unsold, used], :narrowed(from_5))
+  (fault, _) = shrunk(
+    [:ignores_beside("status", "max_price")],
+    :stray,
+    [to_20, unsold, used],
+    :narrowed(from_5),
+  )
   expect fault.probe.search == Search { filters: [to_20, used] } and fault.probe.relation == :alone
   expect fault.contradiction.request_count() == 1
 }
 
 test "shrinking doesn't slip to a simpler fault that's also there" {
-  bugs: [Bug] = [:status_lost_beside_max_price, :min_price_exclusive, :prices_sorted_as_text]
-  (fault, _) = shrunk(bugs, :stray, [to_20, used], :narrowed(from_5))
+  flaws: [Flaw] = [
+    :ignores_beside("status", "max_price"),
+    :min_price_exclusive,
+    :prices_sorted_as_text,
+  ]
+  (fault, _) = shrunk(flaws, :stray, [to_20, used], :narrowed(from_5))
   expect fault.contradiction.culprit == "status" and fault.probe.search.filters == [to_20, used]
 }
 
@@ -62,7 +76,7 @@ test "a long list is cut down to a few requests" {
 }
 
 test "a long list that lacks a record is cut down to one that should still have it" {
-  with Service = Shop { products: stock(1, 100), bugs: [:price_sort_drops_nulls] } {
+  with Service = Shop { products: stock(1, 100), flaws: [:price_sort_drops_nulls] } {
     found = hunt.run(Habits {}.reader(), 1, 0).findings.all
     [finding] = found else panic("there's one bug")
     (cause, example) = (finding.cause, finding.example.contradiction)
@@ -73,7 +87,7 @@ test "a long list that lacks a record is cut down to one that should still have 
 
 // This asks the shop again, and doesn't go by the contradiction that the example was stored with.
 test "each bug's example shows its fault when it's run again" {
-  with Service = Shop { products: stock(2, 40), bugs: [each(Bug.all)] } {
+  with Service = Shop { products: stock(2, 40), flaws: [each(Planted.all).flaw] } {
     reader = Habits {}.reader()
     found = hunt.run(reader, 1, 0).findings.all
     expect not found.is_empty()

@@ -3,7 +3,7 @@ import ./service { Service, Stopped }
 import ./testing/helpers { price }
 import ./testing/shop { Habits, Shop }
 
-with Service = Shop { bugs: [:min_price_exclusive] }
+with Service = Shop { flaws: [:min_price_exclusive] }
 
 const from_10 = Probe {
   search: Search {},

@@ -40,12 +40,10 @@ pub data Habits {
   signs_urls: Bool = false,    // each photo's URL differs in every answer
 }
 
-pub type Bug =
-  | status_ignored
+pub type Flaw =
   | min_price_exclusive
   | name_below_inclusive
   | name_from_matches_only_equals
-  | status_lost_beside_max_price
   | filters_joined_by_or
   | search_crashes_with_status
   | prices_sorted_as_text
@@ -61,9 +59,6 @@ pub type Bug =
   | one_too_many
   | total_ignores_filters
   | total_counts_page
-
-// A bug that may be in any parameter.
-pub type Flaw =
   | ignores(param: Text)
   | ignores_beside(param: Text, other: Text)
   | refuses_beside(param: Text, other: Text)
@@ -82,7 +77,6 @@ pub type Flaw =
 pub shared data Shop {
   products: List<Product> = stock(1, 30),
   habits: Habits = Habits {},
-  bugs: List<Bug> = [],
   flaws: List<Flaw> = [],
   requests: Int = 0,
   changes: Map<Int, Change> = Map(),  // by the number of the request that each comes before
@@ -197,8 +191,8 @@ fn Shop.answer(edit self, query: Map<Text, Text>) -> (u16, Text) {
   if @writer is some(writer) { writer.write(edit @products, @requests) }
   if @is_down { return (500, "") }
 
-  call = Call { query, habits: @habits, bugs: @bugs, flaws: @flaws, serial: @requests }
-  if @bugs.has(:search_crashes_with_status) and query.has("q") and query.has("status") {
+  call = Call { query, habits: @habits, flaws: @flaws, serial: @requests }
+  if @flaws.has(:search_crashes_with_status) and query.has("q") and query.has("status") {
     return (500, "")
   }
 
@@ -240,7 +234,7 @@ pub fn Shop.change(edit self, change: Change) {
     :add => @products.insert(0, Product { ..@products[0], id: 1000 + @requests })
     :remove => _ = @products.pop()
     :replace_last => @products[@products.size - 1].id = 1000 + @requests
-    :mend => @bugs.clear()
+    :mend => @flaws.clear()
     :go_down => @is_down = true
   }
 }
@@ -271,13 +265,7 @@ pub fn scattered(start: Int, end: Int, seed: Int = 1) -> List<Int> {
   positions
 }
 
-data Call {
-  query: Map<Text, Text>,
-  habits: Habits,
-  bugs: List<Bug>,
-  flaws: List<Flaw>,
-  serial: Int,
-}
+data Call { query: Map<Text, Text>, habits: Habits, flaws: List<Flaw>, serial: Int }
 
 fn Call.number(self, param: Str) -> Int? { (try @query.get(param)).to_int() }
 
@@ -311,7 +299,7 @@ fn Call.has_empty_range(self) -> Bool {
 
 fn Call.selects(self, product: Product) -> Bool {
   passed = @filters().map(param => @passes(product, param, @query[param]))
-  not passed.has(false) or (@bugs.has(:filters_joined_by_or) and passed.has(true))
+  not passed.has(false) or (@flaws.has(:filters_joined_by_or) and passed.has(true))
 }
 
 fn Call.passes(self, product: Product, param: Str, wanted: Str) -> Bool {
@@ -320,11 +308,9 @@ fn Call.passes(self, product: Product, param: Str, wanted: Str) -> Bool {
     _ if @flaws.has(:ignores(param)) => true
     _ if @query.any((other, _) => @flaws.has(:ignores_beside(param, other))) => true
     _ if @flaws.has(:finds_nothing(param)) => false
-    "status" if @bugs.has(:status_ignored) => true
-    "status" if @bugs.has(:status_lost_beside_max_price) and @query.has("max_price") => true
-    "name_below" if @bugs.has(:name_below_inclusive) => name <= @collated(wanted)
-    "name_from" if @bugs.has(:name_from_matches_only_equals) => name == @collated(wanted)
-    "min_price" if @bugs.has(:min_price_exclusive) and product.price == wanted.to_int() => false
+    "name_below" if @flaws.has(:name_below_inclusive) => name <= @collated(wanted)
+    "name_from" if @flaws.has(:name_from_matches_only_equals) => name == @collated(wanted)
+    "min_price" if @flaws.has(:min_price_exclusive) and product.price == wanted.to_int() => false
     "status" => product.status == wanted
     "not_status" => product.status != wanted
     "live" => "{product.live}" == wanted
@@ -355,7 +341,7 @@ fn Call.sorted(self, take products: List<Product>) -> List<Product> {
   var rng = random.new(@serial)
   sort = @query.get("sort") else {
     if @habits.recency is :orders_list { products.sort_by(product => -product.updated_at) }
-    if @bugs.has(:unsorted_reshuffled) { rng.shuffle(edit products) }
+    if @flaws.has(:unsorted_reshuffled) { rng.shuffle(edit products) }
     return products
   }
 
@@ -370,24 +356,24 @@ fn Call.sorted(self, take products: List<Product>) -> List<Product> {
     return products
   }
 
-  if @bugs.has(:sort_lost_beside_filter) and not @filters().is_empty() { return products }
+  if @flaws.has(:sort_lost_beside_filter) and not @filters().is_empty() { return products }
 
-  if not @bugs.has(:ties_reshuffled) { rng = random.new(products.size * 10 + sort.size) }
+  if not @flaws.has(:ties_reshuffled) { rng = random.new(products.size * 10 + sort.size) }
   rng.shuffle(edit products)
   if @habits.recency is :breaks_ties { products.sort_by(product => -product.updated_at) }
 
   if sort.ends_with("name") {
     products.sort_by(product => @collated(product.name))
-  } else if @bugs.has(:prices_sorted_as_text) {
+  } else if @flaws.has(:prices_sorted_as_text) {
     products.sort_by(product => "{product.price else -1}")
   } else {
     products.sort_by(product => product.price else -1)
   }
 
-  if sort == "-name" and @bugs.has(:name_never_descends) { return products }
+  if sort == "-name" and @flaws.has(:name_never_descends) { return products }
   if sort.starts_with("-") { products.reverse() }
   if @flaws.has(:swaps_directions(sort.trim_prefix("-"))) { products.reverse() }
-  if sort.ends_with("price") and @bugs.has(:price_sort_drops_nulls) {
+  if sort.ends_with("price") and @flaws.has(:price_sort_drops_nulls) {
     products.retain(product => product.price is not none)
   }
 
@@ -430,10 +416,10 @@ fn Call.respond(self, matching: [Product], in_stock: Int) -> (u16, Text) {
     }
   }
 
-  if start > 0 and @bugs.has(:pages_skip_one) { start += 1 }
-  if start > 0 and @bugs.has(:pages_overlap) { start -= 1 }
-  if @bugs.has(:first_page_skipped) { start += limit }
-  if @bugs.has(:position_ignored) { start = 0 }
+  if start > 0 and @flaws.has(:pages_skip_one) { start += 1 }
+  if start > 0 and @flaws.has(:pages_overlap) { start -= 1 }
+  if @flaws.has(:first_page_skipped) { start += limit }
+  if @flaws.has(:position_ignored) { start = 0 }
   if start > 0 and start >= found.size {
     match @habits.past_end {
       :empty => {}
@@ -443,7 +429,7 @@ fn Call.respond(self, matching: [Product], in_stock: Int) -> (u16, Text) {
     }
   }
 
-  count = if @bugs.has(:one_too_many) { limit + 1 } else { limit }
+  count = if @flaws.has(:one_too_many) { limit + 1 } else { limit }
   var items = copy found[min(start, found.size)..].first_items(count)
   if limit < 12 {
     items.retain(product => not @has_sorted_flaw(:skips(product.id)))
@@ -456,8 +442,8 @@ fn Call.respond(self, matching: [Product], in_stock: Int) -> (u16, Text) {
   }
 
   var total: Int? = found.size
-  if @bugs.has(:total_ignores_filters) { total = in_stock }
-  if @bugs.has(:total_counts_page) { total = items.size }
+  if @flaws.has(:total_ignores_filters) { total = in_stock }
+  if @flaws.has(:total_counts_page) { total = items.size }
   if @query.any((param, _) => @flaws.has(:loses_total(param))) { total = none }
   finds_nothing = found.is_empty() and not @filters().is_empty()
   if @habits.counts_sparingly and (start > 0 or finds_nothing) { total = none }
