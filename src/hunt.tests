@@ -1,28 +1,18 @@
-import ./report { Report }
 import ./service { Service }
 import ./tally { Verdict }
 import ./testing/helpers
 import ./testing/outline { Outline, Style, Ties }
 import ./testing/planted { Planted }
 import ./testing/shop { Change, Flaw, Habits, Param, Shop, stock }
+import ./testing/summary { faults, printed }
 
-// A line for each fault, with its area and the parameters that it needs.
-fn summary(hunt: Tally) -> Text {
-  lines = hunt.findings.groups().map(group => {
-    parts = if group.size > 1 { "many" } else { findings.needs(group[0].cause).join(", ") }
-    "{group[0].cause.symptom.area.name}({parts})"
-  })
-
-  lines.sorted().join(" ")
-}
-
-fn faults(flaws: [Flaw], habits: Habits = Habits {}, seed: Int = 1) -> Text {
-  with Service = Shop { flaws: copy flaws, habits } { summary(run(habits.reader(), seed, 20)) }
+fn faults_with(flaws: [Flaw], habits: Habits = Habits {}, seed: Int = 1) -> Text {
+  with Service = Shop { flaws: copy flaws, habits } { faults(run(habits.reader(), seed, 20)) }
 }
 
 test "each bug is reported as one fault" {
   bug = each(Planted.all)
-  expect faults([bug.flaw], Habits { style: each(Style.offset, :page, :cursor) }) == bug.fault
+  expect faults_with([bug.flaw], Habits { style: each(Style.offset, :page, :cursor) }) == bug.fault
 }
 
 test "each bug is reported as one fault, whatever the seed" (
@@ -30,18 +20,18 @@ test "each bug is reported as one fault, whatever the seed" (
   seed: Int,
   ignores_case: Bool,
 ) {
-  expect faults([bug.flaw], Habits { ignores_case }, seed) == bug.fault
+  expect faults_with([bug.flaw], Habits { ignores_case }, seed) == bug.fault
 }
 
 test "signed URLs only hide a bug that lists the records differently each time" {
   bug = each(Planted.all)
   if bug.flaw is :ties_reshuffled | :unsorted_reshuffled { return }
-  expect faults([bug.flaw], Habits { signs_urls: true }) == bug.fault
+  expect faults_with([bug.flaw], Habits { signs_urls: true }) == bug.fault
 }
 
 test "broken paging is found, and nothing else is blamed, with no total to go by" {
   bug = each(Planted.ties, :unsorted, :skipping, :overlapping, :first_page, :position)
-  expect faults([bug.flaw], Habits { has_total: false }) == bug.fault
+  expect faults_with([bug.flaw], Habits { has_total: false }) == bug.fault
 }
 
 type Stocked = Int where 2 <= it <= 26
@@ -57,15 +47,15 @@ test "any one record that's repeated or lost among ties is a fault of paging" (
   reader = habits.outline().only(["price"]).reader()
   with Service = Shop { products: tied, habits, flaws: [flaw] } {
     is_paged = habits.style is not :unpaged
-    expect summary(run(reader, 1, 0))
-      == if flaw is :repeats(_) or is_paged { "paging(sort by price)" } else { "" }
+    expect faults(run(reader, 1, 0))
+      == if flaw is :repeats(_) or is_paged { "paging: sort by price" } else { "" }
   }
 }
 
 test "several bugs at once are told apart" (seed: Int) {
   bugs: [Planted] = [:min_price, :status_lost, :crash, :price_order, :ties, :high_total]
-  expect faults(bugs.map(bug => bug.flaw), seed: seed)
-    == bugs.map(bug => bug.fault).sorted().join(" ")
+  expect faults_with(bugs.map(bug => bug.flaw), seed: seed)
+    == bugs.map(bug => bug.fault).sorted().join("; ")
 }
 
 type Write = reprice | add | remove
@@ -82,7 +72,7 @@ test "a correct service isn't accused while others write to it" (writes: Writes,
       Service.schedule(Change.from_name(write.name) else panic("a write is a change"), at_request)
     }
 
-    expect summary(run(habits.reader(), 1, 5, is_fresh)) == ""
+    expect faults(run(habits.reader(), 1, 5, is_fresh)) == ""
   }
 }
 
@@ -101,7 +91,7 @@ test "a correct service isn't accused for writes to a field, whether or not it's
   if each(false, true) { described.add_field("updated_at", "number") }
 
   writer = shop.Writer { positions: copy shop.scattered(0, 30, seed)[..busy], period }
-  with Service = Shop { habits, writer } { expect summary(run(described.reader(), 1, 0)) == "" }
+  with Service = Shop { habits, writer } { expect faults(run(described.reader(), 1, 0)) == "" }
 }
 
 // Such a writer soon brings the list back to an order that it had before.
@@ -110,7 +100,7 @@ test "a correct service isn't accused while a few of its records are edited in t
   reader = habits.outline().only(["price"]).reader()
   writer = shop.Writer { positions: shop.scattered(0, each(2..6)), period: each(1..8) }
   with Service = Shop { products: stock(1, each(20, 40, 60)), habits, writer } {
-    expect summary(run(reader, 1, 0)) == ""
+    expect faults(run(reader, 1, 0)) == ""
   }
 }
 
@@ -124,7 +114,7 @@ test "a correct service isn't accused while a value keeps changing back, describ
   }
 
   is_fresh = each(false, true)
-  with Service = Shop { habits, writer } { expect summary(run(reader, 1, 5, is_fresh)) == "" }
+  with Service = Shop { habits, writer } { expect faults(run(reader, 1, 5, is_fresh)) == "" }
 }
 
 test "data that never holds still gives no verdict"
@@ -137,7 +127,7 @@ test "data that never holds still gives no verdict"
 test "writes behind a page that fails aren't taken for faults"
     with Service = Shop { flaws: [:fails_from(12)] } {
   for at_request in 1..20_000 { Service.schedule(:replace_last, at_request) }
-  expect summary(run(Habits {}.reader(), 1, 0)) == "errors()"
+  expect faults(run(Habits {}.reader(), 1, 0)) == "errors"
 }
 
 type Depth = Int where 1 <= it <= 24
@@ -151,7 +141,7 @@ test "wherever the plain list fails, that's the only fault of a shop that others
   habits = Habits { style: each(Style.offset, :page, :cursor), has_total }
   with Service = Shop { habits, flaws: [:fails_from(depth)] } {
     for write in 1..2000 { Service.schedule(:replace_last, write * period) }
-    expect summary(run(habits.reader(), 1, 0)) == "errors()"
+    expect faults(run(habits.reader(), 1, 0)) == "errors"
   }
 }
 
@@ -159,7 +149,7 @@ test "wherever the plain list fails, that's the only fault of a shop that others
 fn faults_behind_end(habits: Habits, status: u16, writer: shop.Writer) -> Text {
   reader = habits.outline().only(["price"]).reader()
   with Service = Shop { products: stock(1, 60), habits, flaws: [:ends_at(1, status)], writer } {
-    summary(run(reader, 1, 5))
+    faults(run(reader, 1, 5))
   }
 }
 
@@ -175,7 +165,7 @@ test "however the plain list ends early, writes to the rest add no fault" (
 
   // After a cursor these are errors, and don't pass for the end.
   if habits.style is :cursor and status is 400 | 416 | 422 { return }
-  expect faults_behind_end(habits, status, writer) == "paging()"
+  expect faults_behind_end(habits, status, writer) == "paging"
 }
 
 type Hidden = Int where 12 <= it < 60
@@ -185,25 +175,25 @@ test "behind a refused page, even a price that keeps changing back adds no fault
   period: Period,
 ) {
   writer = shop.Writer { positions: [position], period, does: :flips_price }
-  expect faults_behind_end(Habits {}, each(u16(204), 404, 400, 416, 422), writer) == "paging()"
+  expect faults_behind_end(Habits {}, each(u16(204), 404, 400, 416, 422), writer) == "paging"
 }
 
 test "on still data, a plain list that loses some records doesn't hide a filter's fault" {
   habits = Habits { past_end: each(shop.PastEnd.all) }
-  expect faults([:pages_skip_one, :ignores("status")], habits) == "extra(status) paging()"
-  expect faults([each(Flaw.first_page_skipped, :position_ignored), :ignores("status")])
-    == "extra(status) paging()"
+  expect faults_with([:pages_skip_one, :ignores("status")], habits) == "extra: status; paging"
+  expect faults_with([each(Flaw.first_page_skipped, :position_ignored), :ignores("status")])
+    == "extra: status; paging"
 }
 
 fn with_promise(ties: Ties) -> Text {
   reader = Outline { ..Habits {}.outline(), ties }.reader()
-  with Service = Shop {} { summary(run(reader, 1, 0)) }
+  with Service = Shop {} { faults(run(reader, 1, 0)) }
 }
 
 test "shuffled ties are a fault only if the service promised an order" {
   expect with_promise(Ties { order: "any" }) == ""
-  expect with_promise(Ties { order: "stable" }) == "ties(many)"
-  expect with_promise(Ties { order: "ascending", by: "id" }) == "ties(many)"
+  expect with_promise(Ties { order: "stable" }) == "ties: many"
+  expect with_promise(Ties { order: "ascending", by: "id" }) == "ties: many"
 }
 
 test "a promise about ties passes when no records tie" {
@@ -221,7 +211,7 @@ test "a promise of stable ties is checked with no filter, and with no choice of 
   with Service = Shop {} { expect run(reader, 1, 5).verdict() == :agrees }
   with Service = Shop { flaws: [:ties_reshuffled] } {
     area = if style is :unpaged { "ties" } else { "paging" }
-    expect summary(run(reader, 1, 5)) == "{area}(sort by price)"
+    expect faults(run(reader, 1, 5)) == "{area}: sort by price"
   }
 }
 
@@ -288,7 +278,7 @@ test "a total that's lost beside any parameter is one fault, which needs that pa
   habits = Habits { style: each(Style.all), counts_sparingly: each(false, true) }
   with Service = Shop { flaws: [:loses_total(param)], habits } {
     needs = if param == "sort" { "many" } else { param }
-    expect summary(run(habits.reader(), 1, 5)) == "uncounted({needs})"
+    expect faults(run(habits.reader(), 1, 5)) == "uncounted: {needs}"
   }
 }
 
@@ -308,13 +298,13 @@ test "refusing a range is a fault just when real values can make one that has ro
   }))
 
   with Service = Shop { products, habits: Habits { empty_range, ignores_case } } {
-    expect summary(run(reader, seed, 3)) == ""
+    expect faults(run(reader, seed, 3)) == ""
 
     Service.flaws = [:refuses_beside(low.name, high.name)]
     has_room = values.size
       >= if (low.operator, high.operator) == ("at_least", "at_most") { 1 } else { 2 }
-    needs = [low.name, high.name].sorted().join(", ")
-    expect summary(run(reader, seed, 0)) == if has_room { "errors({needs})" } else { "" }
+    needs = [low.name, high.name].sorted().join(" + ")
+    expect faults(run(reader, seed, 0)) == if has_room { "errors: {needs}" } else { "" }
   }
 }
 
@@ -324,7 +314,7 @@ fn run_on(take served: Shop, seed: Int, is_fresh: Bool) -> Run {
   reader = served.habits.reader()
   with Service = take served {
     start = Service.get.calls.size
-    report = Report { address: "SHOP", shows_all: true }.write(run(reader, seed, 10, is_fresh))
+    report = printed(run(reader, seed, 10, is_fresh), shows_all: true)
     Run { report, queries: Service.get.calls[start..].map(call => "{call.args.query}") }
   }
 }

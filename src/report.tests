@@ -1,6 +1,7 @@
 import ./hunt
 import ./service { Service }
 import ./testing/shop { Habits, Shop }
+import ./testing/summary { printed }
 
 fn shown(address: Str, queries: List<Text>) -> Text {
   Report { address, shows_all: false }.exhibit_lines(Exhibit { queries, remark: "odd" }).join("|")
@@ -18,9 +19,7 @@ test "a list of more than four pages is printed as its first two and its last" {
     == "  GET ?1|  GET ?2|  ... 2 more pages, and then|  GET ?5|      over all its pages, odd"
 }
 
-fn report_on_shop() -> Text {
-  Report { address: "SHOP", shows_all: false }.write(hunt.run(Habits {}.reader(), 1, 0))
-}
+fn report_on_shop() -> Text { printed(hunt.run(Habits {}.reader(), 1, 0)) }
 
 test "a service's values can't send escapes to the terminal"
     with Service = Shop { flaws: [:ignores("status")] } {
@@ -45,7 +44,7 @@ test "a run on changing data says what it set aside, and how little it settled"
 test "a list that's shuffled for every page gets no verdict, and a word about unsteady paging"
     with Service = Shop { flaws: [:unsorted_reshuffled] } {
   reader = Habits {}.outline().only(["status"]).reader()
-  said = Report { address: "SHOP", shows_all: false }.write(hunt.run(reader, 1, 0))
+  said = printed(hunt.run(reader, 1, 0))
   expect said.contains(" Unsteady paging can look the same as changing data.\nNo verdict after ")
 }
 

@@ -1,13 +1,13 @@
 // Whole runs on small shops, whose records may or may not be able to show a filter or a sort at
 // work.
 import ./hunt
-import ./report { Report }
 import ./service { Service }
 import ./testing/outline { Outline, Style }
 import ./testing/shop { Flaw, Habits, Order, Param, Product, Searching, Shop, describe, stock }
+import ./testing/summary { printed }
 
 fn report_on(described: Outline, seed: Int = 1) -> Text {
-  Report { address: "SHOP", shows_all: true }.write(hunt.run(described.reader(), seed, 0))
+  printed(hunt.run(described.reader(), seed, 0), shows_all: true)
 }
 
 fn passes(said: Str) -> Bool { said.starts_with("The answers agree") }

@@ -4,12 +4,12 @@ import ./filter_sighting { FilterSighting }
 import ./hunt
 import ./probe { Probe }
 import ./reader { Reader }
-import ./report { Report }
 import ./search { Filter, Search }
 import ./service { Service }
 import ./tally { Tally }
 import ./testing/boutique { Boutique, Flaw, Garment, Habits, Param, Variant, stock }
 import ./testing/helpers { ticked }
+import ./testing/summary { faults, outcome, printed }
 
 with Service = Boutique {}
 
@@ -17,33 +17,27 @@ const tick_boxes: [Param] = [:min_price, :status, :tags, :all_tags, :no_tags, :c
 
 fn reader(params: [Param]) -> Reader { Service.habits.outline(params).reader() }
 
-fn report_on(found: Tally) -> Text { Report { address: "SHOP", shows_all: false }.write(found) }
-
-// What a run says of each fault and each gap, or else its verdict.
-fn outcome(params: [Param], seed: Int = 1, random_count: Size = 10) -> Text {
-  found = hunt.run(reader(params), seed, random_count)
-  lines = report_on(found).lines().map(line => "{line.trim()}")
-  said = lines.filter(
-    line => ["Needs", "Also", "Not checked", "Stopped"].any(start => line.starts_with(start))
-  )
-  if said.is_empty() { found.verdict().name } else { said.join("; ") }
+fn run(params: [Param], seed: Int = 1, random_count: Size = 10) -> Tally {
+  hunt.run(reader(params), seed, random_count)
 }
 
 test "a correct filter on an array passes, in whatever order its elements come" (habits: Habits) {
   Service.habits = habits
-  expect outcome([:min_price, :tag, :shade]) == "agrees"
+  expect outcome(run([:min_price, :tag, :shade])) == "agrees"
 }
 
 test "a wrong filter on an array is one fault, in whatever order its elements come" {
   param = each(Param.tag, :shade)
   Service.habits = each(Habits {}, Habits { shuffles_arrays: true, signs_urls: true })
-  Service.flaws = [each(Flaw.ignores(param.name), Flaw.reads_one_element(param.name))]
-  expect outcome([:min_price, :tag, :shade]) == "Needs: {param.name}"
+  (flaw, area) =
+    each((Flaw.ignores(param.name), "extra"), (:reads_one_element(param.name), "missing"))
+  Service.flaws = [flaw]
+  expect outcome(run([:min_price, :tag, :shade])) == "{area}: {param.name}"
 }
 
 test "arrays that are all empty are too little to check" {
   Service.garments = stock(1, 20, most_tags: 0)
-  expect outcome([:tag]).starts_with("Not checked: no record has a value in the field tags[].")
+  expect outcome(run([:tag])).starts_with("unchecked: no record has a value in the field tags[];")
 }
 
 test "a baseline notices any change to an array's described values, but not a new order" {
@@ -74,18 +68,18 @@ test "a member of an array's objects is named when it hides a fault, and can be 
   Service.habits = Habits { shuffles_arrays: true, signs_urls: true }
   Service.flaws = [:reshuffles_ties]
   var described = reader([:tag, :shade])
-  expect report_on(hunt.run(described, 1, 0))
+  expect printed(hunt.run(described, 1, 0))
     .contains("\nUndescribed fields that changed: variants[].photo. Put ")
 
   described.description.ignore = ["variants[].photo"]
-  expect report_on(hunt.run(described, 1, 0))
+  expect printed(hunt.run(described, 1, 0))
     .starts_with("Fault 1: a list has a record twice\n  Needs: sort by price\n")
 }
 
 test "a correct service is never accused, whichever variants have to meet two filters" (seed: Int) {
   Service.garments = stock(seed, 20)
   Service.habits.meeting = each(boutique.Meeting.all)
-  expect not outcome([:shade, :color, :size, :no_size], seed).contains("Needs")
+  expect faults(run([:shade, :color, :size, :no_size], seed)) == ""
 }
 
 test "two filters on one array still have to list a record with an element that meets both" {
@@ -93,14 +87,14 @@ test "two filters on one array still have to list a record with an element that 
   (param, other) =
     each((Param.color, Param.size), (:color, :no_size), (:all_tags, :tags), (:no_tags, :tags))
   Service.flaws = [:finds_nothing_beside(param.name, other.name)]
-  expect outcome([param, other], each(1..4)) == "Needs: {param.name} + {other.name}"
+  expect outcome(run([param, other], each(1..4))) == "missing: {param.name} + {other.name}"
 }
 
 test "none_of has to list an empty array, and may leave out a null" {
   Service.habits = Habits { joins_values: each(false, true), lists_null_tags: each(false, true) }
-  expect outcome(tick_boxes) == "agrees"
+  expect outcome(run(tick_boxes)) == "agrees"
   Service.flaws = [:drops_empty_tags]
-  expect outcome(tick_boxes) == "Needs: no_tags"
+  expect outcome(run(tick_boxes)) == "missing: no_tags"
 }
 
 test "a correct service passes, and is never sent a value that holds the separator" {
@@ -112,7 +106,7 @@ test "a correct service passes, and is never sent a value that holds the separat
     meeting: each(boutique.Meeting.any_variants, :one_variant),
   }
 
-  expect outcome(tick_boxes, random_count: 100) == "agrees"
+  expect outcome(run(tick_boxes, random_count: 100)) == "agrees"
   expect Service.get.calls.any(call => call.args.query.contains("a%2C%20b"))
     != Service.habits.joins_values
 }
@@ -137,7 +131,7 @@ table Case     | flaw: Flaw                               | title: Str          
 
 fn expect_one_fault(case: Case, seed: Int) {
   Service.flaws = [case.flaw]
-  said = report_on(hunt.run(reader(tick_boxes), seed, each(0, 30)))
+  said = printed(run(tick_boxes, seed, each(0, 30)))
   expect said.starts_with("Fault 1: {case.title}") and said.lines()[1] == "  Needs: {case.needs}"
   expect said.count("Fault") == 1 and not said.contains("Also") and not said.contains("Not checked")
 }
@@ -162,16 +156,16 @@ test "the lists have to agree even for texts that may count as equal" {
   Service.habits.ignores_case = true
   Service.flaws = [:minds_case_of_several]
   param = each(Param.tags, :all_tags, :no_tags)
-  expect outcome([param], each(1..6)) == "Needs: {param.name} (2 values)"
+  expect outcome(run([param], each(1..6))) == "values: {param.name} (2 values)"
 }
 
 test "a fault's requests are printed as they were sent" {
   Service.habits.joins_values = each(false, true)
   Service.flaws = [:heeds_first("tags", 2)]
-  said = report_on(hunt.run(reader([:tags]), 1, 0))
-  printed = said.lines().filter_map(line => line.strip_prefix("  GET SHOP?"))
-  expect printed.all(query => Service.get.calls.any(call => call.args.query == query))
-  expect printed.any(
+  said = printed(run([:tags], 1, 0))
+  queries = said.lines().filter_map(line => line.strip_prefix("  GET SHOP?"))
+  expect queries.all(query => Service.get.calls.any(call => call.args.query == query))
+  expect queries.any(
     query => query.count(if Service.habits.joins_values { "," } else { "&tags=" }) == 2
   )
 }
@@ -179,8 +173,8 @@ test "a fault's requests are printed as they were sent" {
 test "all_of can't be checked if no record has two tags" {
   Service.garments = stock(1, 60, most_tags: 1)
   Service.habits = Habits { joins_values: each(false, true), ignores_case: each(false, true) }
-  expect outcome(tick_boxes)
-    == "Not checked: the filter all_tags was never seen to heed more than one value."
+  expect outcome(run(tick_boxes))
+    == "unchecked: the filter all_tags was never seen to heed more than one value"
 }
 
 type Tag = sale | big_sale | eco | big_eco | gift
@@ -213,7 +207,7 @@ test "a correct filter passes just when two real values can show it at work" (
       and not (param is :all_tags and both.is_empty())
   }))
 
-  found = hunt.run(reader([param]), seed, 0)
+  found = run([param], seed, 0)
   expect found.findings.all.is_empty() and found.settled == found.planned
   expect found.unchecked().any(gap => gap.contains(" {param.name}")) != can_show
 }
@@ -223,7 +217,7 @@ test "a filter that heeds one value never passes" (tagging: Tagging, habits: Hab
   _ = stock_up(tagging)
   Service.habits = habits
   Service.flaws = [each(Flaw.heeds_first(param.name, 1), Flaw.heeds_last(param.name))]
-  expect outcome([param], seed, 0).contains(" {param.name}")
+  expect outcome(run([param], seed, 0)).contains(" {param.name}")
 }
 
 test "the one pair that can show a filter at work is found among many" {
@@ -237,7 +231,7 @@ test "the one pair that can show a filter at work is found among many" {
   })
 
   Service.garments[2].tags = ["all", "own 2"]
-  expect outcome([:all_tags], each(1..3), 0) == "agrees"
+  expect outcome(run([:all_tags], each(1..3), 0)) == "agrees"
 }
 
 test "a filter's line says when the limit on further pairs left some unsent" {
@@ -246,29 +240,28 @@ test "a filter's line says when the limit on further pairs left some unsent" {
   for edit garment in Service.garments { garment.tags = [] }
   Service.garments[0].tags = List.filled_by(count, at => "tag {at}")
   limit = ", and the limit of 100 further pairs was reached with some still unsent"
-  expect outcome([:all_tags])
-    == "Not checked: the filter all_tags was never seen to heed more than one value{if count == 15 { limit } else { "" }}."
+  expect outcome(run([:all_tags]))
+    == "unchecked: the filter all_tags was never seen to heed more than one value{if count == 15 { limit } else { "" }}"
 }
 
 test "each filter is checked beside several values of each other" {
   (param, several) = (each(tick_boxes), each(tick_boxes[1..]))
   if param == several { return }
 
-  Service.flaws = [
-    each(
-      Flaw.lost_beside_several(param.name, several.name),
-      Flaw.empty_beside_several(param.name, several.name),
-    ),
-  ]
+  (flaw, area) = each(
+    (Flaw.lost_beside_several(param.name, several.name), "extra"),
+    (:empty_beside_several(param.name, several.name), "missing"),
+  )
+  Service.flaws = [flaw]
   parts = ["{param.name}", "{several.name} (2 values)"].sorted()
-  expect outcome([param, several], each(1..4), 0) == "Needs: {parts.join(" + ")}"
+  expect outcome(run([param, several], each(1..4), 0)) == "{area}: {parts.join(" + ")}"
 }
 
 test "no fault is printed while someone adds or takes away a tag at every 5th request" {
   set_time_limit(120s)
   Service.habits.joins_values = each(false, true)
   Service.writer = boutique.Writer { period: 5 }
-  expect not outcome(tick_boxes).contains("Needs")
+  expect faults(run(tick_boxes)) == ""
 }
 
 test "a correct service isn't accused while a value in an array keeps changing back" {
@@ -282,12 +275,12 @@ test "a correct service isn't accused while a value in an array keeps changing b
   does = each(boutique.Edit.flips_one_tag, :swaps_sizes)
   Service.writer = boutique.Writer { period: each(1..8), busy: 1, does }
   params: [Param] = if does is :swaps_sizes { [:color, :size] } else { [:tags, :no_tags] }
-  expect not outcome(params).contains("Needs")
+  expect faults(run(params)) == ""
 }
 
 test "both times that two values are seen to be heeded, each list is asked for afresh" {
   Service.garments = stock(1, 8)
-  expect outcome([:status], random_count: 0) == "agrees"
+  expect outcome(run([:status], random_count: 0)) == "agrees"
   sent = Service.get.calls.map(call => "{call.args.query}")
   expect List.filled_by(sent.size, at => sent[at..].first_items(8)).any(run => {
     run.size == 8 and run[..4] == run[4..] and run[1].count("status=") == 2

@@ -4,6 +4,7 @@ import ./hunt
 import ./service { Service }
 import ./tally { Tally }
 import ./testing/catalog { Catalog, Cursor, Flaw, Habits, Links, Mix, Param }
+import ./testing/summary { faults }
 
 with Service = Catalog {}
 
@@ -13,15 +14,6 @@ fn run(seed: Int, random_count: Size = 0) -> Tally {
 
 // With each of 20 seeds, and with random comparisons or without.
 fn run_each_way() -> Tally { run(each(1..=20), each(0, 100)) }
-
-// Each fault's area, and what it needs.
-fn faults(found: Tally) -> Text {
-  lines = found.findings.all.map(finding => {
-    "{finding.cause.symptom.area.name}: {findings.needs(finding.cause).join(" + ")}"
-  })
-
-  lines.join("; ")
-}
 
 // The service has to pass without the flaw.
 fn expect_fault(flaw: Flaw, fault: Str) {
