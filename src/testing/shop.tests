@@ -90,6 +90,9 @@ pub shared data Shop {
   uses_headers: Bool = false,
 }
 
+// How many products to draw: from too few for a second page to enough for a third.
+pub type Stocked = Int where 2 <= it <= 26
+
 // There are few values, so that many records tie.
 pub fn stock(seed: Int, count: Size) -> List<Product> {
   names = ["red lamp", "Red Lamp", "blue lamp", "Oak desk", "red chair", "Zinc & tin"]

@@ -1,10 +1,10 @@
-// Whole runs on small shops, whose records may or may not be able to show a filter or a sort at
-// work.
-import ./hunt
-import ./service { Service }
-import ./testing/outline { Outline, Style }
-import ./testing/shop { Flaw, Habits, Order, Param, Product, Searching, Shop, describe, stock }
-import ./testing/summary { printed }
+// Small shops, whose records may or may not be able to show a filter or a sort at work.
+import /src/hunt
+import /src/service { Service }
+import /src/tally { Verdict }
+import /src/testing/outline { Outline, Style }
+import /src/testing/shop { Flaw, Habits, Order, Param, Product, Searching, Shop, describe, stock }
+import /src/testing/summary { printed }
 
 fn report_on(described: Outline, seed: Int = 1) -> Text {
   printed(hunt.run(described.reader(), seed, 0), shows_all: true)
@@ -246,4 +246,28 @@ test "a sort that's in a fault isn't doubted too" {
     said = report_on(describe([], [:price_up]))
     expect said.contains("Needs: sort by price") and not said.contains("Not checked")
   }
+}
+
+test "a correct service agrees, unless it has too little to check" {
+  stocked = stock(1, 30)
+  without_prices = stocked.map(product => Product { ..product, price: none })
+  expect verdict_on(stocked) == :agrees
+  expect verdict_on(without_prices) == :inconclusive
+  expect verdict_on(stocked[..each(0, 1)]) == :inconclusive
+}
+
+fn verdict_on(stocked: [Product]) -> Verdict {
+  with Service = Shop { products: copy stocked } { hunt.run(Habits {}.reader(), 1, 5).verdict() }
+}
+
+fn unchecked_in(stocked: [Product], fields: [Str]) -> List<Text> {
+  var described = describe([])
+  for field in fields { described.add_field(field, "number") }
+  with Service = Shop { products: copy stocked } { hunt.run(described.reader(), 1, 5).unchecked() }
+}
+
+test "one record, or a field that no record has, is too little even with no filter or sort" {
+  expect unchecked_in(stock(1, 2), []) == []
+  expect unchecked_in(stock(1, 1), []) == ["the list has too few records to compare"]
+  expect unchecked_in(stock(1, 2), ["prize"]) == ["no record has a value in the field prize"]
 }

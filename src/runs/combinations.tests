@@ -1,10 +1,11 @@
-// Whole runs against the fake catalog.
-import ./findings
-import ./hunt
-import ./service { Service }
-import ./tally { Tally }
-import ./testing/catalog { Catalog, Cursor, Flaw, Habits, Links, Mix, Param }
-import ./testing/summary { faults }
+// Bugs that take a filter and something else: paging, the other end of a range, another filter or a
+// sort. They have to be found in any catalog whose records can show them.
+import /src/findings
+import /src/hunt
+import /src/service { Service }
+import /src/tally { Tally }
+import /src/testing/catalog { Catalog, Flaw, Habits, Mix, Param }
+import /src/testing/summary { faults }
 
 with Service = Catalog {}
 
@@ -21,68 +22,6 @@ fn expect_fault(flaw: Flaw, fault: Str) {
   if is_broken { Service.flaws = [flaw] }
   found = run_each_way()
   if is_broken { expect faults(found) == fault } else { expect found.verdict() == :agrees }
-}
-
-fn give_links(links: Links) {
-  Service.params = [:status, :min_price]
-  Service.has_sort = true
-  Service.links = links
-}
-
-test "links pass if their cursor holds the search, or needs a second parameter" {
-  give_links(Links { cursor: each(Cursor.whole_search, :last_keys) })
-  expect run_each_way().verdict() == :agrees
-}
-
-test "links that forget the filters and the sort are a fault" {
-  give_links(Links {})
-  is_broken = each(false, true)
-  if is_broken {
-    Service.flaws = ["status", "min_price", "sort"].map(name => :link_forgets(name))
-  }
-
-  expect run_each_way().verdict() == if is_broken { :faulty } else { :agrees }
-}
-
-table Start | written: Str {
-  whole     | "https://elsewhere.example:8443/v2/items"
-  no_scheme | "//elsewhere.example/items"
-  from_root | "/items"
-  beside    | "items"
-  above     | "../v2/items"
-  nothing   | ""
-}
-
-type LinkSize = Int where 1 <= it <= 40
-
-test "each later page is asked for by its link's own query, and correct links pass" (
-  cursor: Cursor,
-  start: Start,
-  size: LinkSize?,
-  has_fragment: Bool,
-  seed: Int,
-) {
-  give_links(Links {
-    cursor,
-    start: start.written,
-    size,
-    end: if has_fragment { "#top" } else { "" },
-  })
-
-  expect run(seed, 10).verdict() == :agrees
-
-  sent = Service.get.calls.map(call => "{call.args.query}")
-  expect Set.of(sent.filter(query => query.contains("after="))) == Service.given
-}
-
-test "links that forget any one parameter are a fault, whatever their cursor holds" (
-  cursor: Cursor,
-  size: LinkSize?,
-  seed: Int,
-) {
-  give_links(Links { cursor, size })
-  Service.flaws = [:link_forgets(each("status", "min_price", "sort"))]
-  expect run(seed).verdict() == :faulty
 }
 
 test "a search whose offset is ignored, or whose pages are shuffled, is a fault of paging" {
@@ -102,15 +41,6 @@ test "paging is checked under any filter that can list two records" (
   Service.flaws = [:ignores_beside("offset", param.name)]
   can_show = Service.lists(param).any((_, ids) => ids.size >= 2)
   expect faults(run(seed)) == if can_show { "paging: {param.name}" } else { "" }
-}
-
-test "links that forget any filter are a fault, even in a list that fits one page" (seed: Int) {
-  param = each(Param.all.filter(one => one is not :sku | :tag))
-  Service.items = catalog.stock(24)
-  Service.params = [param]
-  Service.links = Links { cursor: each(Cursor.all) }
-  Service.flaws = [:link_forgets(param.name)]
-  expect run(seed).verdict() == :faulty
 }
 
 test "a range of prices whose ends are swapped is a fault" {

@@ -1,15 +1,15 @@
-// Whole runs against the fake boutique.
-import ./baseline { Baseline }
-import ./filter_sighting { FilterSighting }
-import ./hunt
-import ./probe { Probe }
-import ./reader { Reader }
-import ./search { Filter, Search }
-import ./service { Service }
-import ./tally { Tally }
-import ./testing/boutique { Boutique, Flaw, Garment, Habits, Param, Variant, stock }
-import ./testing/helpers { ticked }
-import ./testing/summary { faults, outcome, printed }
+// Filters that take several values, and filters on arrays, in the fake boutique.
+import /src/baseline { Baseline }
+import /src/filter_sighting { FilterSighting }
+import /src/hunt
+import /src/probe { Probe }
+import /src/reader { Reader }
+import /src/search { Filter, Search }
+import /src/service { Service }
+import /src/tally { Tally }
+import /src/testing/boutique { Boutique, Flaw, Garment, Habits, Param, Variant, stock }
+import /src/testing/helpers { ticked }
+import /src/testing/summary { faults, outcome, printed }
 
 with Service = Boutique {}
 
