@@ -1,5 +1,6 @@
-// These tests run the real main against a fake shop, on a simulated network.
+// These tests run the real main, and look at what it prints and how it exits.
 import server/scenarios { CommandResult, Peers, peer_address, run_command, set_peer }
+import ./testing/command { test_shop, with_machine }
 import ./testing/outline { Outline, Paging, Position }
 import ./testing/shop { Habits, Order, Shop, describe, stock }
 
@@ -8,21 +9,31 @@ with scenarios
 with Peers = Shop {}
 
 fn with_tool(scene: fn()) {
-  shop_json = Habits {}.outline().json()
-  scenarios.run(
-    main,
-    autostart: false,
-    settings: ["FILTERS_TOKEN=placeholder"],
-    files: [("shop.json", shop_json), ("bad.json", `{"fields": {"a": {"type": "color"}}}`)],
-    scene,
-  )
+  with_machine(Habits {}.outline(), ["FILTERS_TOKEN=placeholder"], scene)
 }
 
-// In what it prints, SHOP stands for the list's address.
-fn test_shop(options: Str = "") -> CommandResult {
-  address = "{peer_address("shop")}/products"
-  result = run_command("{address} shop.json --random 0 {options}")
-  CommandResult { ..result, stdout: result.stdout.replace(address, "SHOP") }
+// Nothing listens here, so a command line that's accepted gets no further than its first request.
+const nowhere = "http://127.0.0.1:1/items"
+
+const unanswered = CommandResult {
+  exit_code: 3,
+  stdout: "Stopped early: the service didn't answer: not sent, because the connection failed: "
+    + "connection refused.\nNo verdict.\n",
+}
+
+// The description is in d.json.
+fn run_described(described: Str, line: Str = "{nowhere} d.json") -> CommandResult {
+  var result = CommandResult {}
+  with_tool(() => {
+    scenarios.write_file("d.json", described)
+    result = run_command(line)
+  })
+
+  result
+}
+
+fn expect_refused(result: CommandResult, word: Str) {
+  expect result.exit_code == 2 and result.stdout == "" and result.stderr.contains(word)
 }
 
 test "a correct shop passes" {
@@ -113,6 +124,7 @@ test "a wrong command line exits with 2" {
       stderr: "filters-agree: \"missing.json\": no such file or folder\n",
     }
 
+    scenarios.write_file("bad.json", `{"fields": {"a": {"type": "color"}}}`)
     expect run_command("http://shop.example bad.json").stderr.contains("fields.a.type")
     expect run_command("http://shop.example/?status=new shop.json").stderr
       == "filters-agree: in the description, the parameter status is in the URL too\n"
@@ -129,9 +141,8 @@ test "a description with nothing to compare is refused, before any request" {
   )
   with_tool(() => {
     scenarios.write_file("shop.json", described)
-    result = test_shop()
-    expect result.exit_code == 2 and result.stdout == "" and Peers.requests == 0
-    expect result.stderr.contains("nothing to compare")
+    expect_refused(test_shop(), "nothing to compare")
+    expect Peers.requests == 0
   })
 }
 
@@ -140,14 +151,7 @@ test "a total or a sort alone is something to compare" {
     `{"total": {"header": "x-total-count"}, "fields": {}}`,
     `{"fields": {"price": {"type": "number", "descending": "sort=-price"}}}`,
   )
-  with_tool(() => {
-    scenarios.write_file("d.json", described)
-    expect run_command("http://127.0.0.1:1/items d.json") == CommandResult {
-      exit_code: 3,
-      stdout: "Stopped early: the service didn't answer: not sent, because the connection failed: "
-        + "connection refused.\nNo verdict.\n",
-    }
-  })
+  expect run_described(described) == unanswered
 }
 
 fn test_described(described: Outline) -> CommandResult {
@@ -363,20 +367,9 @@ fn ignoring(paths: Str, field: Str, id: Str) -> Text {
     + `, "fields": {"`
     + field
     + `": {"type": "number", "descending": "sort=down"}}}`
-  var said = ""
-  with_tool(() => {
-    scenarios.write_file("d.json", described)
-    result = run_command("http://127.0.0.1:1/items d.json")
-    if result.stderr.is_empty() {
-      expect result.exit_code == 3 and result.stdout.ends_with("refused.\nNo verdict.\n")
-    } else {
-      expect result.exit_code == 2 and result.stdout == ""
-    }
-
-    said = result.stderr.trim_prefix("filters-agree: in the description, ").trim()
-  })
-
-  said
+  result = run_described(described)
+  if result != unanswered { expect_refused(result, "in the description") }
+  result.stderr.trim_prefix("filters-agree: in the description, ").trim()
 }
 
 test ignoring {
@@ -427,16 +420,6 @@ test "writes behind a page that answers 400 aren't taken for faults" {
   })
 }
 
-fn run_unreachable(described: Str, options: Str = "") -> CommandResult {
-  var result = CommandResult {}
-  with_tool(() => {
-    scenarios.write_file("d.json", described)
-    result = run_command("http://127.0.0.1:1/items d.json {options}")
-  })
-
-  result
-}
-
 test "filters with several values, and arrays, can be described" {
   described = each(
     `{"fields": {"condition": {"type": "code", "filters": {"in[]": "any_of", `
@@ -445,11 +428,7 @@ test "filters with several values, and arrays, can be described" {
       + `"every": {"operator": "all_of", "separator": "|"}}}, "variants[].color": `
       + `{"type": "code", "filters": {"color": "any_of"}}}, "ignore": ["variants[].photo"]}`,
   )
-  expect run_unreachable(described) == CommandResult {
-    exit_code: 3,
-    stdout: "Stopped early: the service didn't answer: not sent, because the connection failed: "
-      + "connection refused.\nNo verdict.\n",
-  }
+  expect run_described(described) == unanswered
 }
 
 test "a wrong use of several values or of an array exits with 2, and names the field" {
@@ -464,38 +443,23 @@ test "a wrong use of several values or of an array exits with 2, and names the f
       `{"type": "code", "filters": {"color": "equals"}}}, "ignore": ["variants"]`,
     ),
   )
-  result = run_unreachable(`{"fields": {"` + field + `": ` + rest + `}`)
-  expect result.exit_code == 2 and result.stdout == "" and result.stderr.contains(field)
+  expect_refused(run_described(`{"fields": {"` + field + `": ` + rest + `}`), field)
 }
 
 test "--fresh is an option that takes no value, and --help lists it" {
-  with_tool(() => {
-    scenarios.write_file(
-      "d.json",
-      `{"fields": {"price": {"type": "number", "filters": {"min_price": "at_least"}, `
-        + `"ascending": "sort=price"}}}`,
-    )
-    scenarios.write_file("empty.json", `{"fields": {}}`)
-    address = "http://127.0.0.1:1/items"
-    for line in [
-      "{address} d.json --fresh",
-      "--fresh {address} d.json",
-      "{address} d.json --fresh --all --rate 50 --seed 7",
-    ] {
-      expect run_command(line) == CommandResult {
-        exit_code: 3,
-        stdout: "Stopped early: the service didn't answer: not sent, because the connection "
-          + "failed: connection refused.\nNo verdict.\n",
-      }
-    }
+  described = `{"fields": {"price": {"type": "number", "filters": {"min_price": "at_least"}, `
+    + `"ascending": "sort=price"}}}`
+  for line in [
+    "{nowhere} d.json --fresh",
+    "--fresh {nowhere} d.json",
+    "{nowhere} d.json --fresh --all --rate 50 --seed 7",
+  ] {
+    expect run_described(described, line) == unanswered
+  }
 
-    for (rest, word) in [("d.json --fresh=yes", "value"), ("empty.json --fresh", "compare")] {
-      result = run_command("{address} {rest}")
-      expect result.exit_code == 2 and result.stdout == "" and result.stderr.contains(word)
-    }
-
-    expect run_command("--help").stdout.contains("--fresh")
-  })
+  expect_refused(run_described(described, "{nowhere} d.json --fresh=yes"), "value")
+  expect_refused(run_described(`{"fields": {}}`, "{nowhere} d.json --fresh"), "compare")
+  expect run_described(described, "--help").stdout.contains("--fresh")
 }
 
 test "reuse works with a total and a cursor in headers, and keeps nothing for the next run" {
@@ -540,12 +504,6 @@ test "links, unique fields, searches and ranges can be described, but a cursor n
       "--seed 20",
     ),
   )
-  expect run_unreachable(described, options) == CommandResult {
-    exit_code: 3,
-    stdout: "Stopped early: the service didn't answer: not sent, because the connection failed: "
-      + "connection refused.\nNo verdict.\n",
-  }
-
-  refused = run_unreachable(paging + `"cursor", ` + linked)
-  expect refused.exit_code == 2 and refused.stdout == "" and refused.stderr.contains("param")
+  expect run_described(described, "{nowhere} d.json {options}") == unanswered
+  expect_refused(run_described(paging + `"cursor", ` + linked), "param")
 }
