@@ -507,3 +507,36 @@ test "links, unique fields, searches and ranges can be described, but a cursor n
   expect run_described(described, "{nowhere} d.json {options}") == unanswered
   expect_refused(run_described(paging + `"cursor", ` + linked), "param")
 }
+
+const by_status = `{"fields": {"status": {"type": "code", "filters": {"status": "equals"}}}}`
+
+test "the URL may have a query of its own, even one that needs encoding" {
+  expect run_described(by_status, `'` + nowhere + `?shop=7&where=a<"b"' d.json`) == unanswered
+}
+
+test "a wrong URL or limit exits with 2, and says what's wrong" {
+  (line, word) = each(
+    ("{nowhere}?status=new d.json", "status"),
+    ("ftp://127.0.0.1:1/items d.json", "https"),
+    ("{nowhere} d.json --max-pages 0", "max-pages"),
+  )
+  expect_refused(run_described(by_status, line), word)
+}
+
+test "a description that can't be right exits with 2, and says what's wrong" {
+  (described, word) = each(
+    (
+      `{"paging": {"size": "limit", "max_size": 25, "by": {"style": "page", "param": "page"}}, `
+        + `"fields": {"pages": {"type": "number", "filters": {"limit": "at_most"}}}}`,
+      "limit",
+    ),
+    (
+      `{"fields": {"name": {"type": "text", "ascending": "sort=name"}}, `
+        + `"ties": {"order": "with_sort", "by": "name"}}`,
+      "code",
+    ),
+    (`{"fields": {"price": {"type": "number", "filters": {"q": "search"}}}}`, "text"),
+    (`{"pageing": {}, ` + by_status[1..], "pageing"),
+  )
+  expect_refused(run_described(described), word)
+}
