@@ -1,36 +1,16 @@
 #!/usr/bin/env python3
 """Runs the built program against the demo's shop, and replays requests that it prints."""
 import json
-import os
 import re
-import subprocess
 import sys
-import threading
-from contextlib import contextmanager
-from pathlib import Path
 from urllib.request import ProxyHandler, build_opener
 
-DEMO = Path(__file__).resolve().parent.parent / "demo"
 sys.dont_write_bytecode = True
-sys.path.insert(0, str(DEMO))
-import shop
+from harness import demo_description, demo_shop, run, running
 
 
-@contextmanager
-def serving(count, is_buggy):
-    with shop.make_server(0, count, is_buggy) as server:
-        threading.Thread(target=server.serve_forever, daemon=True).start()
-        try:
-            yield f"http://127.0.0.1:{server.server_port}/products?shop=7"
-        finally:
-            server.shutdown()
-
-
-def run(address, exit_code):
-    command = [os.environ["PROGRAM"], address, DEMO / "shop.json"]
-    done = subprocess.run(command, capture_output=True, encoding="utf-8", timeout=300)
-    assert (done.returncode, done.stderr) == (exit_code, ""), done
-    return done.stdout
+def report_on(address, exit_code):
+    return run(f"{address}/products?shop=7", demo_description(), exit_code=exit_code).report
 
 
 def replay(fault):
@@ -42,11 +22,11 @@ def ids(pages):
     return [product["id"] for page in pages for product in page["products"]]
 
 
-with serving(400, is_buggy=False) as address:
-    assert run(address, 0).endswith("on 400 records.\n")
+with running(demo_shop.make_server(0, 400, is_buggy=False)) as address:
+    assert report_on(address, 0).endswith("on 400 records.\n")
 
-with serving(400, is_buggy=True) as address:
-    report = run(address, 1)
+with running(demo_shop.make_server(0, 400, is_buggy=True)) as address:
+    report = report_on(address, 1)
     blocks = report.split("\n\n")[:-1]
     needs = [re.search(r"Needs: (.*)", block)[1] for block in blocks]
     assert sorted(needs) == ["min_price + status", "q", "sort by name", "until"], report
