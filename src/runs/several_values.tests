@@ -220,7 +220,7 @@ test "a filter that heeds one value never passes" (tagging: Tagging, habits: Hab
   expect outcome(run([param], seed, 0)).contains(" {param.name}")
 }
 
-test "the one pair that can show a filter at work is found among many" {
+test "the one group of two that can show a filter at work is found among many" {
   Service.garments = stock(1, 300).map(garment => Garment {
     ..garment,
     tags: if garment.id > 2 {
@@ -288,8 +288,8 @@ test "both times that two values are seen to be heeded, each list is asked for a
 }
 
 test "two values only count as heeded if the lists show it again" {
-  pair = Filter { ..ticked("tags[]", :any_of, ["eco", "gift"]), param: "tags" }
-  probe = Probe { search: Search {}, page_size: 10, relation: :combined(pair) }
+  group = Filter { ..ticked("tags[]", :any_of, ["eco", "gift"]), param: "tags" }
+  probe = Probe { search: Search {}, page_size: 10, relation: :combined(group) }
   listings = probe.read(reader([:tags]))
   is_lasting = each(false, true)
   if not is_lasting { Service.flaws = [:heeds_last("tags")] }
