@@ -12,8 +12,8 @@
 3. Tied records may come in any order, unless the service promises one.
 4. Paging that repeats a record or loses one is a fault, even among ties.
 5. Every simplified example still shows the contradiction that it started from.
-6. I'm only told that everything agrees if everything could be checked, and every filter and sort that
-   I described was seen to work. A filter that takes several values has to heed more than one.
+6. I'm only told that everything agrees if everything could be checked, and every filter and sort
+   that I described was seen to work. A filter that takes several values has to heed more than one.
 7. My client's data is only read, and never changed.
 8. An answer is never used for any request but its own. For a service whose answer goes only by the
    URL, the report is the same with and without `--fresh`.
@@ -28,8 +28,9 @@ The owner accepts that rules 1 and 2 have the limits that README.md gives.
 - Before a new fault other than an error is reported, the baseline is read nine more times, at
   uneven intervals. The contradiction is set aside if it changes and then changes back. If an
   undescribed field changes, the contradiction is repeated again, with that change counted.
-- A comparison whose contradiction is set aside is tried three times in all. If it never settles, the
-  run can't pass. If the baseline moved too, the report says that unsteady paging can look the same.
+- A comparison whose contradiction is set aside is tried three times in all. If it never settles,
+  the run can't pass. If the baseline moved too, the report says that unsteady paging can look the
+  same.
 - An undescribed field that's null is the same as one that's missing, and the order of an object's
   members is no change. Moving a value from one of an array's objects to another is one.
 - Undescribed fields aren't named for a contradiction during which a described value changed too. If
@@ -44,23 +45,24 @@ The owner accepts that rules 1 and 2 have the limits that README.md gives.
 ### The values that are sent
 - A run can't pass with fewer than two records, or with a field or a filter that has no value to
   sample. That's known from the baseline, so it's said even if the run stops early.
-- Empty values, and values with spaces at either end, aren't sent. Nor is one whose end could be read
-  as the start of the separator, as in `a|` before `||`.
+- Empty values, and values with spaces at either end, aren't sent. Nor is one whose end could be
+  read as the start of the separator, as in `a|` before `||`.
 - A word is a run of letters and digits in any script, with their accents and vowel signs. If every
   text has each word that was sampled, the longest word that some text lacks is sent too.
 - Until a filter has been seen to work, it's sent up to 100 of the records' values or words, in the
-  list's order. For `contains`, that includes whole texts with no punctuation. Until it has been seen
-  to heed two values, it's sent up to 100 further groups of two. If either limit leaves some unsent,
-  its "Not checked:" line says so.
-- Two spellings of one number or time are never sent together. Two texts that may count as equal are.
+  list's order. For `contains`, that includes whole texts with no punctuation. Until it has been
+  seen to heed two values, it's sent up to 100 further groups of two. If either limit leaves some
+  unsent, its "Not checked:" line says so.
+- Two spellings of one number or time are never sent together. Two texts that may count as equal
+  are.
 - A comma between values is sent as it is, and any other separator is percent-encoded.
-- Each filter is read at two page sizes with its longest list, and with the one that's nearest to half
-  of the records. To find them, up to 100 of the commonest values or words are sent.
-- The list that's read under each sort is the filter's shortest that leaves a record out. An empty one
-  is only used if there's no other.
-- Two filters are sent together in both orders, with values that leave something to list if there are
-  any. Their further values, for that or for a range, come from the likeliest records first, and are
-  skipped if either filter wasn't seen to work.
+- Each filter is read at two page sizes with its longest list, and with the one that's nearest to
+  half of the records. To find them, up to 100 of the commonest values or words are sent.
+- The list that's read under each sort is the filter's shortest that leaves a record out. An empty
+  one is only used if there's no other.
+- Two filters are sent together in both orders, with values that leave something to list if there
+  are any. Their further values, for that or for a range, come from the likeliest records first, and
+  are skipped if either filter wasn't seen to work.
 
 ### Filters, ranges and sorts
 - The same records have to show twice running that a filter leaves one out, or heeds two values. A
@@ -100,17 +102,19 @@ The owner accepts that rules 1 and 2 have the limits that README.md gives.
     chosen to leave nothing to list, such as a city and another country.
 
 ### Pages, totals and links
-- Past the end of a list that's paged by offset or by number, the same page may come again and again.
-- A total has to be exact on every page that has one, apart from an empty one past the end. Where one
-  is described, a search whose first page lists records without it is a fault. Later pages, and a
-  search that finds nothing, may go without. A plain list with no total stops the run.
+- Past the end of a list that's paged by offset or by number, the same page may come again and
+  again.
+- A total has to be exact on every page that has one, apart from an empty one past the end. Where
+  one is described, a search whose first page lists records without it is a fault. Later pages, and
+  a search that finds nothing, may go without. A plain list with no total stops the run.
 - A `next` that's missing, null, false or empty ends a list. Any number is a cursor, even 0, so an
   error for it is a fault.
-- A `next` is a link if it's an http or https URL, if it starts with the list's own path, or if it has
-  a query and starts with `/`, `./` or `../`. So is any other whose query has the cursor's parameter,
-  or has some `name=value` and leads to the list's path. The last record's id is never one.
-- A link's fragment is dropped. What a URL can't hold, such as a space or a quote, is percent-encoded,
-  there and in the query that I gave.
+- A `next` is a link if it's an http or https URL, if it starts with the list's own path, or if it
+  has a query and starts with `/`, `./` or `../`. So is any other whose query has the cursor's
+  parameter, or has some `name=value` and leads to the list's path. The last record's id is never
+  one.
+- A link's fragment is dropped. What a URL can't hold, such as a space or a quote, is
+  percent-encoded, there and in the query that I gave.
 - A link pages only by its path if it names another path, and its query has nothing but a page size
   that the first page's lacked.
 
@@ -118,7 +122,8 @@ The owner accepts that rules 1 and 2 have the limits that README.md gives.
 - Once paging is known to be broken for a search, a missing record is put down to that, unless the
   total shows that the list is whole.
 - Like faults in paging, totals, ties or combinations of parameters are printed as one, with the
-  other parameters named. A fault that needs fewer of a filter's values replaces one that needs more.
+  other parameters named. A fault that needs fewer of a filter's values replaces one that needs
+  more.
 - An example may have one filter more than its "Needs" line, to keep its lists short. A list of more
   than four pages is printed as its first two and its last.
 
@@ -126,10 +131,10 @@ The owner accepts that rules 1 and 2 have the limits that README.md gives.
 - A list is reused whole or not at all, so its pages are of one age, and no old cursor is sent. When
   the room is full, the list that was used longest ago goes first.
 - A comparison's second and third tries, shrinking, and further values for paging or for two filters
-  together are always asked afresh. A sorted list is only reused once it has come the same twice, and
-  never after it has differed, since its ties may be reshuffled only now and then.
-- If a comparison with reused lists has a contradiction that no known fault explains, those lists are
-  asked for again first. That isn't a try, and what goes away then isn't counted as set aside.
+  together are always asked afresh. A sorted list is only reused once it has come the same twice,
+  and never after it has differed, since its ties may be reshuffled only now and then.
+- If a comparison with reused lists has a contradiction that no known fault explains, those lists
+  are asked for again first. That isn't a try, and what goes away then isn't counted as set aside.
 
 ### Descriptions
 - `[]` has to follow a name, and to end the path or come before a dot. Two in a path are refused in

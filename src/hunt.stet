@@ -134,7 +134,7 @@ fn Hunt.run_rounds(edit self, seed: Int, random_count: Size) {
   @tally.planned += second_round.size
   @settle_each(second_round)
 
-  // The first stage is the one that tries paging. Without this, the proof needs the longer search.
+  // The first stage is the one that tries paging.
   prove were_run(stages[0].probes)
   prove every wanted: Search {
     if plan.resizes(stages[0].probes, wanted) { was_resized(wanted) }
